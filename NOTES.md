@@ -1,0 +1,48 @@
+# Notes
+
+## Open questions
+The brief leaves these open. Each says what the app does for now.
+
+- **Is a circle made of people or of items?** Ann may wait for one of Bo's items while Bo waits for a different one of Ann's. The brief says "circles of people", so that's marked as a circle. If the items themselves wait for each other, so that none can go first, the circle is also marked as a deadlock.
+- **Does a chain pass through a person, or only through an item?** Only through an item. If Bo's report waits for Ann, and Cy waits for Bo's slides, then Ann isn't holding up Cy.
+- **When is an item stale?** Once it has been carried over for three working days, which are Monday to Friday for everyone. A lead can change the number.
+- **Should reopening an item bring its waits back?** It doesn't, since finishing cleared them. Those who were waiting are told that it's open again, and can wait again with one press.
+- **What happens to the items of someone who leaves?** Nobody else may finish them, so they're dropped when the account is disabled, and whoever was waiting is told.
+
+## Rules that always hold
+
+### Who may see and do what
+One server is one team, and nobody joins without an invitation.
+
+| Who | Sees | Does |
+|-|-|-|
+| A visitor | The sign-in form | Signs in, or resets their password |
+| A member | Everyone's items, waits and check-ins | Plans, rewords, finishes, drops and reopens their own items, says what those wait for, and checks in |
+| A lead | Also the diagram of the waits, notes for the lead, and email addresses | Also says when items go stale, and invites and disables members |
+| An admin | The same as a lead | Also gives out roles, and disables leads and other admins |
+
+### Items
+1. Only I can finish my item. Not even a lead can do it for me.
+2. Nobody can plan an item in my name, or reword, reopen or take over one of mine. Nobody can drop it while I'm on the team.
+3. My item stays on my list, day after day, until it's finished or dropped. It's never erased, and its age never starts over.
+
+### Waits
+4. Nobody is left waiting for an item that's finished or dropped, even if they added the wait at the same moment. Such an item waits for nothing itself.
+5. Only I can say that my item is waiting, and it can only wait for a colleague's item.
+6. My wait stays until I take it off, or one of its two items is finished or dropped.
+7. When what I was waiting for is finished or dropped, I'm told which.
+
+### Who is held up
+8. An item holds up each colleague who has an item that waits for it, directly or down a chain.
+9. A colleague who is held up along two chains is counted once.
+10. Nobody counts as holding up themselves, even in a circle.
+11. My list has the items that hold up the most colleagues first.
+
+### Check-ins
+12. Only I can write my check-in.
+13. My note for the lead is seen only by me, the leads and the admins. Nobody else can tell that there is one.
+
+## Other things that a user would notice
+- Each person's day follows their own time zone, and so does the age of their items.
+- Among items that hold up equally many colleagues, the oldest comes first.
+- An item that's still waiting for something can be finished anyway.
