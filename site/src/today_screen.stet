@@ -1,0 +1,39 @@
+// A member's own day.
+import ../../src/items
+import ../../src/today
+import ./layout { Layout }
+
+view TodayScreen() at "/" in Layout {
+  live day = await Server.today.mine()
+
+  <title>"Today"</title>
+  <header>
+    <h1>"Today"</h1>
+    <button on.click={Server.sign_out("/")}>"Sign out"</button>
+  </header>
+  <PlanForm/>
+  <ul class="list open-items">
+    for item in @day.open { <li><span class="title">{item.title}</span></li> }
+  </ul>
+}
+
+view PlanForm() {
+  <form
+    class="row"
+    on.submit={
+      _ = await Server.items.plan(form)
+      form.reset()
+    }
+  >
+    <div>
+      <input
+        name="title"
+        aria-label="What do you plan to do?"
+        placeholder="What do you plan to do?"
+        autocomplete="off"
+        required
+      />
+    </div>
+    <button>"Add"</button>
+  </form>
+}
