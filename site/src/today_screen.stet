@@ -1,15 +1,14 @@
 // A member's own day.
 import ../../src/items
 import ../../src/today
-import ./layout { Layout }
+import ./layout { Shell }
 
-view TodayScreen() at "/" in Layout {
+view TodayScreen() at "/" in Shell {
   live day = await Server.today.mine()
 
   <title>"Today"</title>
   <header>
     <h1>"Today"</h1>
-    <button on.click={Server.sign_out("/")}>"Sign out"</button>
   </header>
   <PlanForm/>
   <ul class="list open-items">
