@@ -41,6 +41,7 @@ fn set_up_users(name: Str) -> Customer {
   (user, signed_out, admin) = (joined(name), joined("old-{name}"), signed_in("admin"))
   expect signed_out.post("/_calls/sign_out", "").status() == 204
   ((lead, _), (leaver, leaver_id)) = (invited("lead-{name}", :lead), invited("left-{name}", :lead))
+  user.send(Server.account.set_zone("Europe/Berlin"))
   Customer {
     people: [user],
     staff: [copy admin, copy lead],  // They may see every user's data.

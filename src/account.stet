@@ -1,16 +1,52 @@
 // Signing in, and a user's own account.
+import calls { Edit }
+import text_search
+import tzdata
 import server/backend { Password, Session, User }
 import ./access
+import ./calendar
 import ./state { database, State }
 
 pub type UserName = state.UserName
 
-pub fn name_of(db: State, user_id: Str) -> Text { db.names.get(user_id) else "" }
+pub fn name_of(db: State, user_id: Str) -> Text { db.people.get(user_id)?.name else "" }
 
-pub data Me { name: Text, is_lead: Bool, is_admin: Bool }
+pub data Me { name: UserName, zone: Text?, is_lead: Bool, is_admin: Bool }
 
 export query me(user: User, db: State) -> Me {
-  Me { name: name_of(db, user.id), is_lead: access.is_lead(user), is_admin: access.is_admin(user) }
+  person = access.own_details(db, user)
+  Me {
+    name: person.name,
+    zone: person.zone,
+    is_lead: access.is_lead(user),
+    is_admin: access.is_admin(user),
+  }
+}
+
+export mutation rename(user: User, edit db: State, name: Edit<UserName>) -> UserName {
+  var person = access.own_details(db, user)
+  person.name = name.over(person.name)
+  db.people.put(user.id, person)
+  person.name
+}
+
+const max_zones_offered = 50
+
+export query find_zones(_user: User, typed: Text) -> List<Text> {
+  wanted = typed.trim().replace(" ", "_")
+  var found = tzdata.names().filter(name => text_search.contains(name, wanted))
+  found.truncate(max_zones_offered)
+  found
+}
+
+export mutation set_zone(user: User, edit db: State, zone: Text) {
+  if not calendar.is_zone(zone) {
+    fail calls.invalid("That time zone isn't known here. Choose one under Settings.")
+  }
+
+  var person = access.own_details(db, user)
+  person.zone = zone
+  db.people.put(user.id, person)
 }
 
 export mutation sign_in(edit session: Session, email: Text, password: Password) by anyone {

@@ -1,8 +1,10 @@
 // What the server saves, and the rules that it follows. Rows are held in memory, and each change is
 // synced to a log on disk before the reply is sent.
+import time { Date }
 import server/members
 import server/saved_state
 import server/store
+import ./calendar
 import ./roles { Role }
 
 // A form shows the message that follows each `where`.
@@ -13,16 +15,23 @@ pub type Title = Text
   where not it.is_blank() and it.char_count() <= 200,
     "Say what you plan to do, in up to 200 characters."
 
-// Something that one person plans to do.
-pub data Item { owner_id: Text, title: Title }
+// `zone` is a name such as Europe/Berlin, and is none until they first open the page.
+pub data Person { name: UserName, zone: Text? = none }
+
+// Something that one person plans to do. Its date is by their calendar.
+pub data Item { owner_id: Text, title: Title, planned_on: Date }
 
 pub type State {
-  // By user id. Show these to others, and not email addresses.
-  pub names: store.Table<Text, UserName> = store.Table(),
-  pub items: store.Table<Text, Item> = store.Table(),  // by id
+  pub people: store.Table<Text, Person> = store.Table(),  // by account id
+  pub items: store.Table<Text, Item> = store.Table(),     // by id
 }
 
 pub State is store.Tables
+
+// The date where this person is.
+pub fn State.today_for(self, person_id: Str, now: Moment) -> Date {
+  calendar.today(@people.get(person_id)?.zone, now)
+}
 
 pub const database = saved_state.Database<State>.new()
 
@@ -46,12 +55,12 @@ pub State is saved_state.Stored {
   // nothing is saved. To add a rule, copy one of these, and test it in state.tests.
   fn rules(before: State, after: State, edit tx: saved_state.Tx) {
     // A new table won't compile until it's listed here. Give it a rule, or write `name: _`.
-    State { names, items } = after
+    State { people, items } = after
 
-    only_own_name = names.all_changes(before.names, (member_id, _, _) => member_id == tx.user_id)
+    only_own_details = people.all_changes(before.people, (id, _, _) => id == tx.user_id)
     tx.guard_rule(
-      "only a lead can set someone else's name",
-      only_own_name or tx.role >= Role.lead.rank(),
+      "only a lead can change someone else's details",
+      only_own_details or tx.role >= Role.lead.rank(),
     )
 
     only_own_items = items.all_old_rows(before.items, item => item.owner_id == tx.user_id)

@@ -1,6 +1,7 @@
 // What the screens share.
 import avatar { Avatar }
 import icons { Icon }
+import locale
 import router
 import widgets/dialog
 import widgets/menus
@@ -30,6 +31,13 @@ pub view Shell(children: view()) in Layout {
   live me = await Server.account.me()
 
   task live { await Server.follow_changes() }
+
+  // A newcomer's days follow their device, until they choose otherwise.
+  task adopt_zone {
+    run while @me.zone is none
+
+    await Server.account.set_zone(locale.zone_name() else "UTC")
+  }
 
   <div class="shell">
     <header>

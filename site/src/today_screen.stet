@@ -1,6 +1,8 @@
 // A member's own day.
+import locale
 import ../../src/items
 import ../../src/today
+import ./badges { Age }
 import ./layout { Shell }
 
 view TodayScreen() at "/" in Shell {
@@ -8,11 +10,13 @@ view TodayScreen() at "/" in Shell {
 
   <title>"Today"</title>
   <header>
-    <h1>"Today"</h1>
+    <hgroup><h1>"Today"</h1><p>{locale.date(@day.date, :full)}</p></hgroup>
   </header>
   <PlanForm/>
   <ul class="list open-items">
-    for item in @day.open { <li><span class="title">{item.title}</span></li> }
+    for item in @day.open {
+      <li><span class="title">{item.title}</span><Age days={item.age}/></li>
+    }
   </ul>
 }
 

@@ -1,0 +1,13 @@
+// Each person's day follows their own time zone, and so does the age of their items.
+import time { Date }
+import tzdata
+
+pub fn is_zone(name: Str) -> Bool { tzdata.load(name) is not none }
+
+// Someone who has no zone yet is in UTC.
+pub fn today(zone_name: Text?, now: Moment) -> Date {
+  tzdata.load(zone_name else "UTC")?.to_local(now).date else time.date(now)
+}
+
+// Someone who flies west may have planned an item "tomorrow", which counts as today.
+pub fn age(planned_on: Date, today: Date) -> Int { max(0, time.days_between(planned_on, today)) }

@@ -1,0 +1,19 @@
+fn march(day: Int) -> Date { Date.of(2027, 3, day) else panic("March has that day") }
+
+test "the same moment is a different day in different zones" {
+  now = march(2).start_of_day() + 1h
+  expect today("America/Los_Angeles", now) == march(1)
+  expect today("Asia/Tokyo", now) == march(2)
+  expect today(none, now) == march(2)
+}
+
+test "a day ends at local midnight, even when the clocks have just changed" {
+  expect today("America/New_York", march(14).start_of_day() + 4h) == march(13)
+  expect today("America/New_York", march(15).start_of_day() + 4h) == march(15)
+}
+
+test "an age counts calendar days, and is never negative" {
+  expect age(march(5), march(5)) == 0
+  expect age(march(5), march(8)) == 3
+  expect age(march(5), march(4)) == 0
+}
