@@ -13,3 +13,25 @@
 .sign-in-again[open] { display: grid; gap: 1rem }
 .sign-in-again > .row { order: -1 }
 .sign-in-again::backdrop { background: var(--background) }
+
+/* Lists of items */
+.items { list-style: none; margin: 0; padding: 0 }
+.item { display: flex; align-items: flex-start; gap: .5rem; padding-block: .875rem }
+.item + .item { border-block-start: 1px solid var(--border) }
+.item > .body { flex: 1; min-width: 0; display: grid; gap: .375rem }
+.title { margin: 0; font-weight: 550; overflow-wrap: anywhere }
+.facts { display: flex; flex-wrap: wrap; gap: .375rem; margin: 0 }
+.finished .title, .dropped .title { font-weight: 400 }
+.dropped .title { color: var(--muted-foreground); text-decoration: line-through }
+.ended-items .item { padding-block: .5rem }
+.ended-items .item > .body { gap: 0 }
+
+.tick {
+  flex: none; display: grid; place-items: center; width: 1.5rem; height: 1.5rem; min-height: 0;
+  margin-inline-end: .25rem; padding: 0; border: 1.5px solid var(--input); border-radius: 50%;
+  color: transparent;
+}
+.tick svg { width: .9rem; height: .9rem; stroke-width: 3 }
+button.tick:is(:hover, :focus-visible) { border-color: var(--success-mark); color: var(--success) }
+.finished .tick { border: 0; background: var(--success-soft); color: var(--success) }
+.dropped .tick { border: 0; background: var(--secondary); color: var(--muted-foreground) }

@@ -1,6 +1,7 @@
 // Who may see and do what. Queries and mutations get their rows from these functions, and don't
 // test the user themselves.
 import calls
+import time { Date }
 import server/backend { User }
 import ./roles { Role }
 import ./state { Item, Person, State }
@@ -13,6 +14,34 @@ pub fn own_details(db: State, user: User) -> Person {
   db.people.get(user.id) else fail calls.not_found("Your account has been removed.")
 }
 
-pub fn own_items(db: State, user: User) -> List<(Text, Item)> {
-  db.items.all().to_list().filter(((_, item)) => item.owner_id == user.id)
+pub fn own_open_items(db: State, user: User) -> List<(Text, Item)> {
+  db.items.all_with_key(it => it.open_for, user.id).to_list()
+}
+
+// Everyone's items that were finished or dropped on this date or later, the earliest first.
+pub fn items_ended_since(db: State, _user: User, date: Date) -> List<(Text, Item)> {
+  db.items.all_by(it => it.ended_on).from(date).to_list()
+}
+
+// The whole team may read an item.
+pub fn item(db: State, _user: User, id: Str) -> Item {
+  db.items.get(id) else fail calls.not_found("There's no such item.")
+}
+
+// Only its owner may change it.
+pub fn own_item(db: State, user: User, id: Str) -> Item {
+  claim succeeds == (db.items.get(id)?.owner_id == user.id)
+
+  found = item(db, user, id)
+  if found.owner_id != user.id { fail calls.forbidden("Only its owner can change that item.") }
+  found
+}
+
+pub fn own_open_item(db: State, user: User, id: Str) -> Item {
+  found = own_item(db, user, id)
+  if found.ending is some(ending) {
+    fail calls.invalid("That item has already been {ending.outcome.name}.")
+  }
+
+  found
 }

@@ -11,3 +11,14 @@ pub fn today(zone_name: Text?, now: Moment) -> Date {
 
 // Someone who flies west may have planned an item "tomorrow", which counts as today.
 pub fn age(planned_on: Date, today: Date) -> Int { max(0, time.days_between(planned_on, today)) }
+
+// The last of Monday to Friday that came before `day`. A check-in looks back to that.
+pub fn previous_working_day(day: Date) -> Date {
+  days_back = match day.weekday() {
+    1 => 3
+    7 => 2
+    else => 1
+  }
+
+  day.plus_days(-days_back) else day
+}

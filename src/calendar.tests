@@ -17,3 +17,8 @@ test "an age counts calendar days, and is never negative" {
   expect age(march(5), march(8)) == 3
   expect age(march(5), march(4)) == 0
 }
+
+test "the weekend and Monday look back to Friday" {
+  expect previous_working_day(march(each(6, 7, 8))) == march(5)
+  expect previous_working_day(march(9)) == march(8)
+}

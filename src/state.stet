@@ -18,12 +18,27 @@ pub type Title = Text
 // `zone` is a name such as Europe/Berlin, and is none until they first open the page.
 pub data Person { name: UserName, zone: Text? = none }
 
-// Something that one person plans to do. Its date is by their calendar.
-pub data Item { owner_id: Text, title: Title, planned_on: Date }
+pub type Outcome = finished | dropped
+pub data Ending { outcome: Outcome, date: Date }
+
+// Something that one person plans to do. It's open until it has an ending. Its dates are by its
+// owner's calendar.
+pub data Item { owner_id: Text, title: Title, planned_on: Date, ending: Ending? = none }
+
+pub data ItemIndexes { open_for: store.Index<Text>, ended_on: store.Index<Date> }
+
+pub ItemIndexes is store.Indexes<Text, Item> {
+  fn add_keys(edit self, _id: Text, item: Item) {
+    match item.ending {
+      none => @open_for.add(item.owner_id)
+      some(ending) => @ended_on.add(ending.date)
+    }
+  }
+}
 
 pub type State {
-  pub people: store.Table<Text, Person> = store.Table(),  // by account id
-  pub items: store.Table<Text, Item> = store.Table(),     // by id
+  pub people: store.Table<Text, Person> = store.Table(),                            // by account id
+  pub items: store.Table<Text, Item, store.InMemory, ItemIndexes> = store.Table(),  // by id
 }
 
 pub State is store.Tables
@@ -67,5 +82,22 @@ pub State is saved_state.Stored {
       and items.all_new_values(before.items, item => item.owner_id, id => id == tx.user_id)
     kept_own_items = tx.keeps_rule("only its owner can plan or change an item", only_own_items)
     proved require kept_own_items
+
+    only_owner_finishes = items.all_new_values(
+      before.items,
+      item => (item.ending?.outcome, item.owner_id),
+      ((outcome, owner_id)) => outcome != :finished or owner_id == tx.user_id,
+    )
+    kept_finishing = tx.keeps_rule("only its owner can finish an item", only_owner_finishes)
+    proved require kept_finishing
+
+    items_last = items.all_changes(before.items, (_, old_item, new_item) => {
+      was = old_item else return true
+      new_item is some(item) and item.owner_id == was.owner_id and item.planned_on == was.planned_on
+    })
+
+    kept_items =
+      tx.keeps_rule("an item is never erased, and keeps its owner and its age", items_last)
+    proved require kept_items
   }
 }

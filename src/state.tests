@@ -27,3 +27,18 @@ test "only its owner can plan or change an item" {
   expect is_allowed("ann", current => current.items.put(id, anns_item))
   expect not is_allowed("bo", current => current.items.put(id, anns_item))
 }
+
+fn end_item(edit current: State, id: Str, outcome: Outcome) {
+  _ = current.items.update(id, item => { item.ending = Ending { outcome, date: day } })
+}
+
+test "only its owner can finish an item" {
+  expect is_allowed("ann", current => end_item(edit current, "1", :finished))
+  expect not is_allowed("bo", each(0, 1, 5), current => end_item(edit current, "1", :finished))
+}
+
+test "an item is never erased, and keeps its age" {
+  younger = Item { owner_id: "ann", title: "API", planned_on: Date { ..day, day: 2 } }
+  expect not is_allowed("ann", current => current.items.put("1", younger))
+  expect not is_allowed("ann", current => current.items.remove("1"))
+}

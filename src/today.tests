@@ -23,3 +23,18 @@ test "an open item carries over at its owner's midnight, with its age" {
     expect tab.texts(css(".age")) == ["1 day old", "New today"]
   })
 }
+
+test "on Monday a member sees what they finished on Friday, but not on Thursday" {
+  play(() => {
+    (ann, bo) = (joined("Ann"), joined("Bo"))
+    wait(72h)
+    ann.send(Server.items.end(ann.send(Server.items.plan("Thursday's")), :finished))
+    wait(24h)
+    ann.send(Server.items.end(ann.send(Server.items.plan("Friday's")), :finished))
+    bo.send(Server.items.end(bo.send(Server.items.plan("Bo's")), :finished))
+    wait(72h)
+    tab = ann.open_tab("/")
+    expect tab.texts(css(".ended-items .title")) == ["Friday's"]
+    expect tab.is_visible("You finished it 3 days ago")
+  })
+}

@@ -44,6 +44,7 @@ view ZoneForm(zone: Str) {
   var typed = ""
   live found = Server.account.find_zones(@typed)
 
+  // allow(unchecked-edit): It's one choice, which only its owner makes, so the latest should win.
   <form
     on.submit={
       await Server.account.set_zone(form)

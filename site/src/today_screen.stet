@@ -2,7 +2,7 @@
 import locale
 import ../../src/items
 import ../../src/today
-import ./badges { Age }
+import ./item_row { EndedRow, OpenRow }
 import ./layout { Shell }
 
 view TodayScreen() at "/" in Shell {
@@ -12,12 +12,22 @@ view TodayScreen() at "/" in Shell {
   <header>
     <hgroup><h1>"Today"</h1><p>{locale.date(@day.date, :full)}</p></hgroup>
   </header>
-  <PlanForm/>
-  <ul class="list open-items">
-    for item in @day.open {
-      <li><span class="title">{item.title}</span><Age days={item.age}/></li>
+  <section class="stack">
+    <h2>"Your plan"</h2>
+    <PlanForm/>
+    if @day.open.is_empty() {
+      <p class="empty">"Nothing is open. What you add stays here until you tick it off."</p>
     }
-  </ul>
+    <ul class="items open-items" tabindex="-1">
+      for item in @day.open { <OpenRow item={item}/> }
+    </ul>
+    if not @day.ended.is_empty() {
+      <h2>"Off your list"</h2>
+      <ul class="items ended-items">
+        for item in @day.ended { <EndedRow item={item} today={@day.date}/> }
+      </ul>
+    }
+  </section>
 }
 
 view PlanForm() {

@@ -1,0 +1,73 @@
+// The rows of a member's own list.
+import editing { Draft }
+import icons { Icon }
+import locale
+import time { Date }
+import widgets/menus
+import ../../src/items { Outcome }
+import ../../src/listing { EndedItem, OpenItem }
+import ./badges { Age }
+
+pub view OpenRow(item: OpenItem) {
+  var is_rewording = false
+
+  fn end(outcome: Outcome) { await Server.items.end(item.id, outcome) }
+
+  <li class="item" tabindex="-1">
+    <button class="plain tick" aria-label="Finish {item.title}" on.click={await end(:finished)}>
+      <Icon name={icons.check}/>
+    </button>
+    <div class="body">
+      if @is_rewording {
+        <TitleEditor item={item} on.close={@is_rewording = false}/>
+      } else {
+        <p class="title">{item.title}</p>
+      }
+      <p class="facts"><Age days={item.age}/></p>
+    </div>
+    <menus.Menu aria-label="More for {item.title}" class="ghost icon small">
+      view label() { <Icon name={icons.ellipsis}/> }
+      <menus.MenuItem on.click={@is_rewording = true}>"Reword"</menus.MenuItem>
+      <menus.MenuItem on.click={await end(:dropped)}>"Drop"</menus.MenuItem>
+    </menus.Menu>
+  </li>
+}
+
+view TitleEditor(item: OpenItem, on.close) {
+  var draft = Draft.of(item.title)
+
+  <form
+    class="row"
+    edits={edit @draft}
+    key={item.id}
+    on.submit={
+      await Server.items.reword(item.id, form)
+      on.close()
+    }
+  >
+    <div><input aria-label="Wording" value={edit @draft} required autofocus/></div>
+    <button>"Save"</button>
+    <button type="button" class="ghost" on.click={on.close()}>"Cancel"</button>
+  </form>
+}
+
+pub view EndedRow(item: EndedItem, today: Date) {
+  <li class="item {item.outcome.name}" tabindex="-1">
+    <span class="tick">
+      <Icon name={if item.outcome is :finished { icons.check } else { icons.x }}/>
+    </span>
+    <div class="body">
+      <p class="title">{item.title}</p>
+      <small class="muted">
+        "You {item.outcome.name} it {locale.relative_date(item.date, today)}"
+      </small>
+    </div>
+    <button
+      class="ghost small"
+      aria-label="Reopen {item.title}"
+      on.click={await Server.items.reopen(item.id)}
+    >
+      "Reopen"
+    </button>
+  </li>
+}
