@@ -3,6 +3,8 @@
 import calls
 import time { Date }
 import server/backend { User }
+import ./board { Board, Card, Link }
+import ./calendar
 import ./roles { Role }
 import ./state { Item, Person, State }
 
@@ -14,8 +16,27 @@ pub fn own_details(db: State, user: User) -> Person {
   db.people.get(user.id) else fail calls.not_found("Your account has been removed.")
 }
 
-pub fn own_open_items(db: State, user: User) -> List<(Text, Item)> {
-  db.items.all_with_key(it => it.open_for, user.id).to_list()
+// The whole team may see every open item and every wait.
+pub fn team_board(db: State, _user: User, now: Moment) -> Board {
+  var cards = List<Card>()
+  for row in db.people.all() { cards.append(cards_of(db, row.key(), row.value(), now)) }
+
+  links = db.waits.all().to_list().map(((key, wait)) => {
+    Link { waiting_id: key.0, needed_id: key.1, since: wait.since }
+  })
+
+  Board(cards, links)
+}
+
+fn cards_of(db: State, owner_id: Str, owner: Person, now: Moment) -> List<Card> {
+  today = calendar.today(owner.zone, now)
+  db.items.all_with_key(it => it.open_for, owner_id).to_list().map(((id, item)) => Card {
+    id,
+    title: item.title,
+    owner_id,
+    owner: owner.name,
+    age: calendar.age(item.planned_on, today),
+  })
 }
 
 // Everyone's items that were finished or dropped on this date or later, the earliest first.
@@ -41,6 +62,15 @@ pub fn own_open_item(db: State, user: User, id: Str) -> Item {
   found = own_item(db, user, id)
   if found.ending is some(ending) {
     fail calls.invalid("That item has already been {ending.outcome.name}.")
+  }
+
+  found
+}
+
+pub fn colleagues_item(db: State, user: User, id: Str) -> Item {
+  found = item(db, user, id)
+  if found.owner_id == user.id {
+    fail calls.invalid("An item can only wait for a colleague's.")
   }
 
   found

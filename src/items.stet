@@ -3,6 +3,7 @@ import calls { Edit }
 import server/backend { Now, Tx, User }
 import ./access
 import ./state { Ending, Item, State }
+import ./waits
 
 pub type Title = state.Title
 pub type Outcome = state.Outcome
@@ -26,6 +27,7 @@ export mutation end(user: User, edit db: State, now: Now, id: Text, outcome: Out
   var item = access.own_open_item(db, user, id)
   item.ending = Ending { outcome, date: db.today_for(user.id, now) }
   db.items.put(id, item)
+  waits.clear(edit db.waits, id)
 }
 
 export mutation reopen(user: User, edit db: State, id: Text) {

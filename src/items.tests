@@ -1,9 +1,17 @@
 import test_tabs { css }
-import server/scenarios { anonymous, kill, start, wait }
+import server/scenarios { TestClient, anonymous, kill, start, wait }
 import ./account { joined }
 import ./main { play }
 import ./roles { Role }
 import ./today
+import ./waits
+
+// Returns the new item's id.
+pub fn planned(owner: TestClient, title: Title, needs: [Text] = []) -> Text {
+  id = owner.send(Server.items.plan(title))
+  for needed_id in needs { owner.send(Server.waits.add(id, needed_id)) }
+  id
+}
 
 test "a member's plans are listed for them, and not for a colleague" with scenarios, test_tabs {
   play(() => {

@@ -2,11 +2,17 @@
 import time { Date }
 import server/backend { User }
 import ./access
+import ./board { Board, Card }
 import ./calendar
-import ./state { Outcome, State, Title }
+import ./state { Outcome, State }
 
-pub data OpenItem { key id: Text, title: Title, age: Int }
+pub data OpenItem { card: Card, needs: List<Card> }
 pub data EndedItem { key id: Text, title: Text, outcome: Outcome, date: Date }
+
+pub fn open_items(board: Board, owner_id: Str) -> List<OpenItem> {
+  own = board.cards.values().filter(card => card.owner_id == owner_id)
+  own.map(card => OpenItem { card, needs: board.needs(card.id) })
+}
 
 // What someone has finished or dropped since the start of their previous working day, the latest
 // day first.

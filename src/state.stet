@@ -6,6 +6,7 @@ import server/saved_state
 import server/store
 import ./calendar
 import ./roles { Role }
+import ./team_rules
 
 // A form shows the message that follows each `where`.
 pub type UserName = Text
@@ -36,9 +37,26 @@ pub ItemIndexes is store.Indexes<Text, Item> {
   }
 }
 
+// The id of the item that's waiting, and then the id of the one that it needs.
+pub type WaitKey = (Text, Text)
+pub data Wait { since: Moment }
+
+// Finds a wait by either of its items.
+pub data WaitIndexes { item: store.Index<Text> }
+
+pub WaitIndexes is store.Indexes<WaitKey, Wait> {
+  fn add_keys(edit self, key: WaitKey, _wait: Wait) {
+    @item.add(key.0)
+    @item.add(key.1)
+  }
+}
+
+pub type WaitTable = store.Table<WaitKey, Wait, store.InMemory, WaitIndexes>
+
 pub type State {
   pub people: store.Table<Text, Person> = store.Table(),                            // by account id
   pub items: store.Table<Text, Item, store.InMemory, ItemIndexes> = store.Table(),  // by id
+  pub waits: WaitTable = store.Table(),
 }
 
 pub State is store.Tables
@@ -46,6 +64,10 @@ pub State is store.Tables
 // The date where this person is.
 pub fn State.today_for(self, person_id: Str, now: Moment) -> Date {
   calendar.today(@people.get(person_id)?.zone, now)
+}
+
+pub fn State.is_open(self, item_id: Str) -> Bool {
+  @items.get(item_id) is some(item) and item.ending is none
 }
 
 pub const database = saved_state.Database<State>.new()
@@ -66,38 +88,60 @@ pub State is saved_state.Stored {
   keeps_jobs = true
   staff_role = Role.lead.rank()  // The lowest rank for an export that takes `Staff`.
 
-  // This runs after every change, whichever mutation, job or sign-up made it. If a rule is broken,
-  // nothing is saved. To add a rule, copy one of these, and test it in state.tests.
+  // These run after every change, and nothing is saved if one is broken. Each `proved require` also
+  // shows that no mutation can break its rule. team_rules.stet spells them out.
   fn rules(before: State, after: State, edit tx: saved_state.Tx) {
-    // A new table won't compile until it's listed here. Give it a rule, or write `name: _`.
-    State { people, items } = after
+    // A new table won't compile until it's listed here, as a reminder to give it a rule.
+    State { people: _, items: _, waits: _ } = after
 
-    only_own_details = people.all_changes(before.people, (id, _, _) => id == tx.user_id)
     tx.guard_rule(
       "only a lead can change someone else's details",
-      only_own_details or tx.role >= Role.lead.rank(),
+      team_rules.only_own_details(before, after, tx.user_id) or tx.role >= Role.lead.rank(),
     )
 
-    only_own_items = items.all_old_rows(before.items, item => item.owner_id == tx.user_id)
-      and items.all_new_values(before.items, item => item.owner_id, id => id == tx.user_id)
-    kept_own_items = tx.keeps_rule("only its owner can plan or change an item", only_own_items)
-    proved require kept_own_items
-
-    only_owner_finishes = items.all_new_values(
-      before.items,
-      item => (item.ending?.outcome, item.owner_id),
-      ((outcome, owner_id)) => outcome != :finished or owner_id == tx.user_id,
+    own_items = tx.keeps_rule(
+      "only its owner can plan or change an item",
+      team_rules.only_own_items(before, after, tx.user_id),
     )
-    kept_finishing = tx.keeps_rule("only its owner can finish an item", only_owner_finishes)
-    proved require kept_finishing
+    proved require own_items
 
-    items_last = items.all_changes(before.items, (_, old_item, new_item) => {
-      was = old_item else return true
-      new_item is some(item) and item.owner_id == was.owner_id and item.planned_on == was.planned_on
-    })
+    finishing = tx.keeps_rule(
+      "only its owner can finish an item",
+      team_rules.only_owners_finish(before, after, tx.user_id),
+    )
+    proved require finishing
 
-    kept_items =
-      tx.keeps_rule("an item is never erased, and keeps its owner and its age", items_last)
-    proved require kept_items
+    items_last = tx.keeps_rule(
+      "an item is never erased, and keeps its owner and its age",
+      team_rules.items_last(before, after),
+    )
+    proved require items_last
+
+    own_waits = tx.keeps_rule(
+      "only its owner can make an item wait, and only for a colleague's",
+      team_rules.only_own_waits(before, after, tx.user_id),
+    )
+    proved require own_waits
+
+    waits_last = tx.keeps_rule(
+      "a wait stays until it's taken off, or one of its items ends",
+      team_rules.waits_last(before, after, tx.user_id),
+    )
+    proved require waits_last
+  }
+
+  // A new release also tests these on the rows that it starts with.
+  fn invariants(before: State, after: State, edit checks: saved_state.Checks) {
+    begin_open = checks.keeps_rule(
+      "a new wait joins two open items",
+      team_rules.new_waits_join_open_items(before, after),
+    )
+    proved require begin_open
+
+    cleared = checks.keeps_rule(
+      "an item that has ended is in no wait",
+      team_rules.ended_items_have_no_waits(before, after),
+    )
+    proved require cleared
   }
 }

@@ -1,13 +1,20 @@
 // These tests break each rule in `State.rules` on purpose. The mutations never do, so nothing else
 // would notice if a rule were weakened or removed. The same works for a rule that you add.
 
+import ./waits
+
 const day = Date { year: 2027, month: 3, day: 1 }
 
-// Returns whether the rules let `user_id` make this edit, starting from a State in which Ann has
-// one item.
+// Returns whether the rules let `user_id` make this edit. Beforehand, Ann has item 1, and Bo's item
+// is waiting for it. Cy has one that's open, and one that's finished.
 fn is_allowed(user_id: Str, role: Int = 0, make_edit: fn(edit State)) -> Bool {
   var before = State {}
-  before.items.insert("1", Item { owner_id: "ann", title: "API", planned_on: day })
+  for (id, owner_id) in [("1", "ann"), ("bo's", "bo"), ("cy's", "cy"), ("done", "cy")] {
+    before.items.insert(id, Item { owner_id, title: "API", planned_on: day })
+  }
+
+  end_item(edit before, "done", :finished)
+  add_wait(edit before, "bo's", "1")
   var after = copy before, tx = saved_state.fake_tx(user_id, Moment.epoch(), role)
   make_edit(edit after)
   saved_state.run_rules(before, after, edit tx)
@@ -30,6 +37,11 @@ test "only its owner can plan or change an item" {
 
 fn end_item(edit current: State, id: Str, outcome: Outcome) {
   _ = current.items.update(id, item => { item.ending = Ending { outcome, date: day } })
+  waits.clear(edit current.waits, id)
+}
+
+fn add_wait(edit current: State, id: Str, needed_id: Str) {
+  current.waits.put((id, needed_id), Wait { since: Moment.epoch() })
 }
 
 test "only its owner can finish an item" {
@@ -41,4 +53,28 @@ test "an item is never erased, and keeps its age" {
   younger = Item { owner_id: "ann", title: "API", planned_on: Date { ..day, day: 2 } }
   expect not is_allowed("ann", current => current.items.put("1", younger))
   expect not is_allowed("ann", current => current.items.remove("1"))
+}
+
+test "only its owner can make an item wait, and only for a colleague's" {
+  expect is_allowed("cy", current => add_wait(edit current, "cy's", "1"))
+  expect not is_allowed(each("ann", "bo"), current => add_wait(edit current, "cy's", "1"))
+  expect not is_allowed("cy", current => add_wait(edit current, "cy's", "cy's"))
+}
+
+test "a wait stays until it's taken off, or one of its items ends" {
+  expect is_allowed("bo", current => current.waits.remove(("bo's", "1")))
+  expect not is_allowed(each("ann", "cy"), current => current.waits.remove(("bo's", "1")))
+}
+
+test "a new wait joins two open items" {
+  expect not is_allowed("ann", current => add_wait(edit current, "1", each("done", "missing")))
+  expect not is_allowed("cy", current => add_wait(edit current, "done", "1"))
+}
+
+test "an item that has ended is in no wait" {
+  (owner_id, id) = each(("ann", "1"), ("bo", "bo's"))
+  expect not is_allowed(owner_id, current => {
+    end_item(edit current, id, each(:finished, :dropped))
+    add_wait(edit current, "bo's", "1")
+  })
 }

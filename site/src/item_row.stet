@@ -11,21 +11,25 @@ import ./badges { Age }
 pub view OpenRow(item: OpenItem) {
   var is_rewording = false
 
-  fn end(outcome: Outcome) { await Server.items.end(item.id, outcome) }
+  fn end(outcome: Outcome) { await Server.items.end(item.card.id, outcome) }
 
   <li class="item" tabindex="-1">
-    <button class="plain tick" aria-label="Finish {item.title}" on.click={await end(:finished)}>
+    <button
+      class="plain tick"
+      aria-label="Finish {item.card.title}"
+      on.click={await end(:finished)}
+    >
       <Icon name={icons.check}/>
     </button>
     <div class="body">
       if @is_rewording {
         <TitleEditor item={item} on.close={@is_rewording = false}/>
       } else {
-        <p class="title">{item.title}</p>
+        <p class="title">{item.card.title}</p>
       }
-      <p class="facts"><Age days={item.age}/></p>
+      <p class="facts"><Age days={item.card.age}/></p>
     </div>
-    <menus.Menu aria-label="More for {item.title}" class="ghost icon small">
+    <menus.Menu aria-label="More for {item.card.title}" class="ghost icon small">
       view label() { <Icon name={icons.ellipsis}/> }
       <menus.MenuItem on.click={@is_rewording = true}>"Reword"</menus.MenuItem>
       <menus.MenuItem on.click={await end(:dropped)}>"Drop"</menus.MenuItem>
@@ -34,14 +38,14 @@ pub view OpenRow(item: OpenItem) {
 }
 
 view TitleEditor(item: OpenItem, on.close) {
-  var draft = Draft.of(item.title)
+  var draft = Draft.of(item.card.title)
 
   <form
     class="row"
     edits={edit @draft}
-    key={item.id}
+    key={item.card.id}
     on.submit={
-      await Server.items.reword(item.id, form)
+      await Server.items.reword(item.card.id, form)
       on.close()
     }
   >

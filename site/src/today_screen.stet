@@ -19,7 +19,7 @@ view TodayScreen() at "/" in Shell {
       <p class="empty">"Nothing is open. What you add stays here until you tick it off."</p>
     }
     <ul class="items open-items" tabindex="-1">
-      for item in @day.open { <OpenRow item={item}/> }
+      for item in @day.open key item.card.id { <OpenRow item={item}/> }
     </ul>
     if not @day.ended.is_empty() {
       <h2>"Off your list"</h2>

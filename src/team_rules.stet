@@ -1,0 +1,60 @@
+// The rules of NOTES.md that are about saved data. Each compares the State before a change with the
+// State after it, and `user_id` is whoever made the change.
+import ./state { State }
+
+pub fn only_own_details(before: State, after: State, user_id: Str) -> Bool {
+  after.people.all_changes(before.people, (id, _, _) => id == user_id)
+}
+
+// ## Items
+
+pub fn only_own_items(before: State, after: State, user_id: Str) -> Bool {
+  after.items.all_old_rows(before.items, item => item.owner_id == user_id)
+    and after.items.all_new_values(before.items, item => item.owner_id, id => id == user_id)
+}
+
+pub fn only_owners_finish(before: State, after: State, user_id: Str) -> Bool {
+  after.items.all_new_values(
+    before.items,
+    item => (item.ending?.outcome, item.owner_id),
+    ((outcome, owner_id)) => outcome != :finished or owner_id == user_id,
+  )
+}
+
+pub fn items_last(before: State, after: State) -> Bool {
+  after.items.all_changes(before.items, (_, old_item, new_item) => {
+    was = old_item else return true
+    new_item is some(item) and item.owner_id == was.owner_id and item.planned_on == was.planned_on
+  })
+}
+
+// ## Waits
+
+fn owner_of(db: State, item_id: Str) -> Text? { db.items.get(item_id)?.owner_id }
+
+fn are_open(db: State, key: state.WaitKey) -> Bool { db.is_open(key.0) and db.is_open(key.1) }
+
+pub fn only_own_waits(before: State, after: State, user_id: Str) -> Bool {
+  after.waits.all_changes(before.waits, (key, _, new_wait) => {
+    new_wait is none or (owner_of(after, key.0) == user_id and owner_of(after, key.1) != user_id)
+  })
+}
+
+pub fn waits_last(before: State, after: State, user_id: Str) -> Bool {
+  after.waits.all_changes(before.waits, (key, _, new_wait) => {
+    new_wait is not none or owner_of(after, key.0) == user_id or not are_open(after, key)
+  })
+}
+
+pub fn new_waits_join_open_items(before: State, after: State) -> Bool {
+  after.waits.all_changes(
+    before.waits,
+    (key, _, new_wait) => new_wait is none or are_open(after, key),
+  )
+}
+
+pub fn ended_items_have_no_waits(before: State, after: State) -> Bool {
+  after.items.all_changes(before.items, (id, _, _) => {
+    after.is_open(id) or after.waits.count_by(it => it.item, id) == 0
+  })
+}

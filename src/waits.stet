@@ -1,0 +1,44 @@
+// Saying what an item is waiting for.
+import calls
+import server/backend { Now, User }
+import ./access
+import ./account
+import ./state { State, Wait, WaitKey, WaitTable }
+
+// Changes are saved one at a time. So if the needed item is being finished at the same moment,
+// either this comes first and the wait is cleared with the rest, or it comes second and is refused.
+export mutation add(user: User, edit db: State, now: Now, id: Text, needed_id: Text) {
+  _ = access.own_open_item(db, user, id)
+  needed = access.colleagues_item(db, user, needed_id)
+  if needed.ending is some(ending) {
+    owner = account.name_of(db, needed.owner_id)
+    fail calls.invalid(
+      "{owner} has already {ending.outcome.name} “{needed.title}”, so there's nothing to wait for."
+    )
+  }
+
+  if not db.waits.has((id, needed_id)) { db.waits.insert((id, needed_id), Wait { since: now }) }
+}
+
+export mutation remove(user: User, edit db: State, id: Text, needed_id: Text) {
+  _ = access.own_item(db, user, id)
+  db.waits.remove((id, needed_id))
+}
+
+// Removes every wait on an item that has just ended, and every wait of its own.
+pub fn clear(edit waits: WaitTable, id: Str) {
+  claim every key: WaitKey {
+    waits.row(key) == if key.0 == id or key.1 == id { none } else { (old waits).row(key) }
+  }
+
+  claim waits.count_by(it => it.item, id) == 0
+
+  keys = waits.all_with_key(it => it.item, id).keys()
+  for done, cleared in keys {
+    invariant every key: WaitKey {
+      waits.row(key) == if keys[..done].has(key) { none } else { (old waits).row(key) }
+    }
+
+    waits.remove(cleared)
+  }
+}

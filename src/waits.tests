@@ -1,0 +1,86 @@
+import tasks
+import server/scenarios { TestClient }
+import ./account { joined }
+import ./items { planned }
+import ./main { play }
+import ./today
+
+with scenarios
+
+// The titles of all that someone's items are waiting for.
+fn awaited_by(member: TestClient) -> List<Text> {
+  member.send(Server.today.mine()).open.flat_map(item => item.needs.map(card => "{card.title}"))
+}
+
+test "ending an item clears every wait on it and no other, and reopening brings none back" {
+  play(() => {
+    (ann, bo, cy) = (joined("Ann"), joined("Bo"), joined("Cy"))
+    (api, keys) = (planned(ann, "API"), planned(ann, "Keys"))
+    _ = (planned(bo, "App", [api, keys]), planned(cy, "Docs", [api]))
+    ann.send(Server.items.end(api, each(:finished, :dropped)))
+    expect awaited_by(bo) == ["Keys"] and awaited_by(cy).is_empty()
+    ann.send(Server.items.reopen(api))
+    expect awaited_by(bo) == ["Keys"] and awaited_by(cy).is_empty()
+  })
+}
+
+test "no wait is left, however finishing and adding waits are interleaved" {
+  play(() => {
+    team = [joined("Ann"), joined("Bo"), joined("Cy")]
+    ids = team.map(member => planned(member, "Work"))
+    replies = simulate(only: [], () => tasks.map_index(3, i => {
+      if i == 1 {
+        return team[i].post_call(Server.items.end(ids[1], :finished))
+      }
+
+      team[i].post_call(Server.waits.add(ids[i], ids[1]))
+    }))
+
+    expect replies[1].status() == 200
+    for i in [0, 2] {
+      expect replies[i].status() == 200 or replies[i].contains("Bo has already finished")
+      expect awaited_by(team[i]).is_empty()
+    }
+  })
+}
+
+test "a crash can't finish an item and leave its waits, or clear them and leave it open" {
+  play(() => {
+    (ann, bo) = (joined("Ann"), joined("Bo"))
+    api = planned(ann, "API")
+    _ = planned(bo, "App", [api])
+    _ = simulate(() => ann.post_call(Server.items.end(api, :finished)))
+    expect awaited_by(bo).size == ann.send(Server.today.mine()).open.size
+  })
+}
+
+test "a wait that makes no sense is refused, with the reason" {
+  play(() => {
+    (ann, bo) = (joined("Ann"), joined("Bo"))
+    (api, keys, app) = (planned(ann, "API"), planned(ann, "Keys"), planned(bo, "App"))
+    expect ann.send(Server.waits.add(api, keys)) fails e
+      and e.message == "An item can only wait for a colleague's."
+    expect ann.send(Server.waits.add(api, "made-up")) fails e
+      and e.message == "There's no such item."
+
+    ann.send(Server.items.end(keys, :dropped))
+    expect ann.send(Server.waits.add(keys, app)) fails e
+      and e.message == "That item has already been dropped."
+    expect bo.send(Server.waits.add(app, keys)) fails e
+      and e.message == "Ann has already dropped “Keys”, so there's nothing to wait for."
+  })
+}
+
+test "only the one who is waiting can add a wait or take it off, and twice is the same as once" {
+  play(() => {
+    (ann, bo) = (joined("Ann", :lead), joined("Bo"))
+    api = planned(ann, "API")
+    app = planned(bo, "App", [api, api])
+    expect ann.send(Server.waits.add(app, planned(ann, "Keys"))) fails e and e.kind is :forbidden
+    expect ann.send(Server.waits.remove(app, api)) fails e and e.kind is :forbidden
+    expect awaited_by(bo) == ["API"]
+
+    for _ in 0..2 { bo.send(Server.waits.remove(app, api)) }
+    expect awaited_by(bo).is_empty()
+  })
+}
