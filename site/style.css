@@ -35,3 +35,18 @@
 button.tick:is(:hover, :focus-visible) { border-color: var(--success-mark); color: var(--success) }
 .finished .tick { border: 0; background: var(--success-soft); color: var(--success) }
 .dropped .tick { border: 0; background: var(--secondary); color: var(--muted-foreground) }
+
+/* What an item is waiting for */
+.strip {
+  display: flex; align-items: center; gap: .5rem; width: fit-content; max-width: 100%;
+  padding-inline: .625rem .125rem; border-radius: var(--radius); background: var(--secondary);
+  font-size: .875rem;
+}
+.strip > svg { flex: none; width: .9rem; height: .9rem }
+.strip p { margin: 0; padding-block: .3rem; overflow-wrap: anywhere }
+
+.wait-picker { width: 34rem; margin-block-start: 12vh }
+.wait-picker h2 { overflow-wrap: anywhere }
+.wait-picker [role=listbox] { max-height: 45vh; overflow: auto }
+.wait-picker [role=option] { display: flex; align-items: center; gap: .75rem; padding-block: .375rem }
+.choice { display: grid }

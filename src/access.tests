@@ -2,6 +2,7 @@ import server/access_test { Customer }
 import server/scenarios { anonymous }
 import server/two_worlds
 import ./account { joined, signed_in }
+import ./items { planned }
 import ./main { play }
 import ./people { invited }
 
@@ -10,7 +11,13 @@ import ./people { invited }
 // something, list that here.
 test "each route keeps users apart" with scenarios {
   set_time_limit(5m)
-  access_test.run(play, set_up_users, [:shared("/_calls/reset/*")])
+  access_test.run(play, set_up_users, [
+    :shared("/_calls/reset/*"),
+    :shared("/_calls/account/find_zones"),
+    // The team shares its open items, and any of them can be waited for.
+    :shared("/_calls/waits/choices"),
+    :shared_input("/_calls/waits/*", "needed_id"),
+  ])
 }
 
 // The test above lets a `:shared` route send anything. This one plays a scene twice, changing only
@@ -42,6 +49,7 @@ fn set_up_users(name: Str) -> Customer {
   expect signed_out.post("/_calls/sign_out", "").status() == 204
   ((lead, _), (leaver, leaver_id)) = (invited("lead-{name}", :lead), invited("left-{name}", :lead))
   user.send(Server.account.set_zone("Europe/Berlin"))
+  _ = planned(user, "{name} builds it", [planned(lead, "Design it")])
   Customer {
     people: [user],
     staff: [copy admin, copy lead],  // They may see every user's data.

@@ -1,9 +1,17 @@
 // Saying what an item is waiting for.
 import calls
+import text_search
 import server/backend { Now, User }
 import ./access
 import ./account
+import ./board { Card }
 import ./state { State, Wait, WaitKey, WaitTable }
+
+// The items that the user's could wait for, by their owner's name.
+export query choices(user: User, db: State, now: Now) -> List<Card> {
+  cards = access.team_board(db, user, now).cards.values()
+  cards.filter(card => card.owner_id != user.id).sorted_by(card => text_search.fold(card.owner))
+}
 
 // Changes are saved one at a time. So if the needed item is being finished at the same moment,
 // either this comes first and the wait is cleared with the rest, or it comes second and is refused.

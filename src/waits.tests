@@ -1,5 +1,6 @@
 import tasks
-import server/scenarios { TestClient }
+import test_tabs { css }
+import server/scenarios { TestClient, wait }
 import ./account { joined }
 import ./items { planned }
 import ./main { play }
@@ -82,5 +83,38 @@ test "only the one who is waiting can add a wait or take it off, and twice is th
 
     for _ in 0..2 { bo.send(Server.waits.remove(app, api)) }
     expect awaited_by(bo).is_empty()
+  })
+}
+
+// ## Through the page
+
+test "a member finds a colleague's item, waits for it, and stops waiting" with test_tabs {
+  play(() => {
+    (ann, bo, cy) = (joined("Ann"), joined("Bo"), joined("Cy"))
+    _ = (planned(cy, "API docs"), planned(ann, "API"), planned(bo, "App", [planned(ann, "Keys")]))
+    ann.send(Server.items.end(planned(ann, "Old API"), :finished))
+    tab = bo.open_tab("/")
+    tab.click("Add a wait to App")
+    expect tab.texts(css(".choice .title")) == ["API", "API docs"]
+    tab.type("Find a colleague's item", "api cy")
+    tab.click(css(".choice"))
+    expect tab.texts(css(".need p")) == ["Waiting for Cy: API docs", "Waiting for Ann: Keys"]
+    tab.click("Stop App waiting for Keys")
+    expect tab.texts(css(".need p")) == ["Waiting for Cy: API docs"]
+  })
+}
+
+test "someone whose wait is overtaken by the finish is told that it's done" with test_tabs {
+  play(() => {
+    (ann, bo) = (joined("Ann"), joined("Bo"))
+    (api, _) = (planned(ann, "API"), planned(bo, "App"))
+    tab = bo.open_tab("/")
+    tab.click("Add a wait to App")
+    tab.set_network(:late_request(2s))
+    tab.click(css(".choice"))
+    ann.send(Server.items.end(api, :finished))
+    wait(5s)
+    expect tab.is_visible("Ann has already finished “API”, so there's nothing to wait for.")
+    expect tab.count(css(".need")) == 0
   })
 }

@@ -4,12 +4,16 @@ import icons { Icon }
 import locale
 import time { Date }
 import widgets/menus
+import ../../src/board { Card }
 import ../../src/items { Outcome }
 import ../../src/listing { EndedItem, OpenItem }
+import ../../src/waits
 import ./badges { Age }
+import ./wait_picker { WaitPicker }
 
 pub view OpenRow(item: OpenItem) {
   var is_rewording = false
+  var is_picking = false
 
   fn end(outcome: Outcome) { await Server.items.end(item.card.id, outcome) }
 
@@ -28,13 +32,36 @@ pub view OpenRow(item: OpenItem) {
         <p class="title">{item.card.title}</p>
       }
       <p class="facts"><Age days={item.card.age}/></p>
+      for needed in item.needs { <Need item={item.card} needed={needed}/> }
     </div>
+    <button
+      class="ghost small"
+      aria-label="Add a wait to {item.card.title}"
+      on.click={@is_picking = true}
+    >
+      <Icon name={icons.hourglass}/><span class="wide-only">"Add a wait"</span>
+    </button>
     <menus.Menu aria-label="More for {item.card.title}" class="ghost icon small">
       view label() { <Icon name={icons.ellipsis}/> }
       <menus.MenuItem on.click={@is_rewording = true}>"Reword"</menus.MenuItem>
       <menus.MenuItem on.click={await end(:dropped)}>"Drop"</menus.MenuItem>
     </menus.Menu>
+    if @is_picking { <WaitPicker item={item} on.close={@is_picking = false}/> }
   </li>
+}
+
+view Need(item: Card, needed: Card) {
+  <div class="strip need">
+    <Icon name={icons.hourglass}/>
+    <p>"Waiting for " <b>{needed.owner}</b> ": {needed.title}"</p>
+    <button
+      class="ghost icon small"
+      aria-label="Stop {item.title} waiting for {needed.title}"
+      on.click={await Server.waits.remove(item.id, needed.id)}
+    >
+      <Icon name={icons.x}/>
+    </button>
+  </div>
 }
 
 view TitleEditor(item: OpenItem, on.close) {
