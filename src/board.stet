@@ -1,5 +1,6 @@
 // The team's open items and the waits between them, at one moment. Every screen is worked out from
 // a Board, so they can't disagree.
+import ./graph { Graph }
 import ./state { Title }
 
 // An open item. `owner` is its owner's name, and `age` is in days.
@@ -7,17 +8,47 @@ pub data Card { key id: Text, title: Title, owner_id: Text, owner: Text, age: In
 
 pub data Link { waiting_id: Text, needed_id: Text, since: Moment }
 
-pub type Board { pub readonly cards: Map<Text, Card>, pub readonly links: List<Link> }
-
-pub fn Board.new(cards: [Card], take links: List<Link>) -> Board {
-  Board { cards: Map.of(cards, card => (card.id, card)), links }
+pub type Board {
+  pub readonly cards: Map<Text, Card>,
+  pub readonly links: List<Link>,
+  pub readonly graph: Graph,
 }
 
-pub fn Board.card(self, id: Str) -> Card {
+pub fn Board.new(cards: [Card], take links: List<Link>) -> Board {
+  claim every waiter: Text {
+    every needed: Text {
+      result.graph.waits_for(waiter, needed)
+        == result.links.any(link => link.waiting_id == waiter and link.needed_id == needed)
+    }
+  }
+
+  var waits = Graph()
+  for link in links { waits.add(link.waiting_id, link.needed_id) }
+
+  Board { cards: Map.of(cards, card => (card.id, card)), links, graph: waits }
+}
+
+pub fn Board.card(self, id: Str) -> read Card {
   @cards.get(id) else panic("the store's rules keep both items of a wait open")
 }
 
 // What this item is directly waiting for.
 pub fn Board.needs(self, id: Str) -> List<Card> {
   @links.filter(link => link.waiting_id == id).map(link => @card(link.needed_id))
+}
+
+// The ids of the colleagues whom an item holds up, the nearest first. It's a Set, so someone who is
+// held up along two chains is in it once.
+pub fn Board.held_up_by(self, card: Card) -> Set<Text> {
+  claim not result.has(card.owner_id)
+  claim every person_id: Text {
+    if person_id != card.owner_id {
+      result.has(person_id) == any id: Text {
+        @graph.is_behind(id, card.id) and @cards.get(id)?.owner_id == person_id
+      }
+    }
+  }
+
+  owners = @graph.behind(card.id).keys().map(id => copy @card(id).owner_id)
+  Set.of(owners.filter(owner_id => owner_id != card.owner_id))
 }
