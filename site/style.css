@@ -14,6 +14,9 @@
 .sign-in-again > .row { order: -1 }
 .sign-in-again::backdrop { background: var(--background) }
 
+.with-aside { display: grid; gap: 2rem 3rem; align-items: start; grid-template-columns: minmax(0, 1fr) }
+@media (min-width: 60rem) { .with-aside { grid-template-columns: minmax(0, 1fr) 24rem } }
+
 /* Lists of items */
 .items { list-style: none; margin: 0; padding: 0 }
 .item { display: flex; align-items: flex-start; gap: .5rem; padding-block: .875rem }
@@ -50,3 +53,16 @@ button.tick:is(:hover, :focus-visible) { border-color: var(--success-mark); colo
 .wait-picker [role=listbox] { max-height: 45vh; overflow: auto }
 .wait-picker [role=option] { display: flex; align-items: center; gap: .75rem; padding-block: .375rem }
 .choice { display: grid }
+
+/* A chain is drawn like the stops on a line. */
+.chain ol { list-style: none; margin: .25rem 0; padding: 0; font-size: .875rem }
+.chain li { position: relative; margin: 0; padding: .125rem 0; padding-inline-start: 1.125rem; overflow-wrap: anywhere }
+.chain li::before, .chain li:not(:last-child)::after { content: ""; position: absolute }
+.chain li::before {
+  inset-inline-start: 0; top: .5rem; z-index: 1; box-sizing: border-box; width: 9px; height: 9px;
+  border: 1.5px solid var(--input); border-radius: 50%; background: var(--card);
+}
+.chain li::after { inset-inline-start: 4px; top: .75rem; width: 1px; height: 100%; background: var(--input) }
+.chain li:last-child::before { border: 0; background: var(--primary-text) }
+.waiters .item:last-child { padding-block-end: 0 }
+.waiters .item > .body { gap: .125rem }

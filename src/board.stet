@@ -37,6 +37,11 @@ pub fn Board.needs(self, id: Str) -> List<Card> {
   @links.filter(link => link.waiting_id == id).map(link => @card(link.needed_id))
 }
 
+pub fn Board.waiting_since(self, waiting_id: Str, needed_id: Str) -> Moment {
+  link = @links.first_where(it => it.waiting_id == waiting_id and it.needed_id == needed_id)
+  link?.since else panic("the graph has only the waits in `links`")
+}
+
 // The ids of the colleagues whom an item holds up, the nearest first. It's a Set, so someone who is
 // held up along two chains is in it once.
 pub fn Board.held_up_by(self, card: Card) -> Set<Text> {

@@ -6,12 +6,29 @@ import ./board { Board, Card }
 import ./calendar
 import ./state { Outcome, State }
 
-pub data OpenItem { card: Card, needs: List<Card> }
+// `held_up` is how many colleagues it holds up.
+pub data OpenItem { card: Card, needs: List<Card>, held_up: Size }
 pub data EndedItem { key id: Text, title: Text, outcome: Outcome, date: Date }
 
+pub fn OpenItem.new(board: Board, card: Card) -> OpenItem {
+  claim result.card == card and result.held_up == board.held_up_by(card).size
+
+  OpenItem { card, needs: board.needs(card.id), held_up: board.held_up_by(card).size }
+}
+
+// Someone's list. Those that hold up the most colleagues come first, and then the oldest.
 pub fn open_items(board: Board, owner_id: Str) -> List<OpenItem> {
+  claim every i in 1..result.size { result[i - 1].held_up >= result[i].held_up }
+  claim every item in result {
+    item.card.owner_id == owner_id and item.held_up == board.held_up_by(item.card).size
+  }
+
+  claim every card in board.cards.values() {
+    if card.owner_id == owner_id { result.any(item => item.card == card) }
+  }
+
   own = board.cards.values().filter(card => card.owner_id == owner_id)
-  own.map(card => OpenItem { card, needs: board.needs(card.id) })
+  own.map(card => OpenItem(board, card)).sorted_by(item => (-Int(item.held_up), -item.card.age))
 }
 
 // What someone has finished or dropped since the start of their previous working day, the latest

@@ -1,8 +1,9 @@
 import test_tabs { css }
 import server/scenarios { wait }
 import ./account { joined }
-import ./items
+import ./items { planned }
 import ./main { play }
+import ./waits
 
 with scenarios, test_tabs
 
@@ -36,5 +37,52 @@ test "on Monday a member sees what they finished on Friday, but not on Thursday"
     tab = ann.open_tab("/")
     expect tab.texts(css(".ended-items .title")) == ["Friday's"]
     expect tab.is_visible("You finished it 3 days ago")
+  })
+}
+
+test "a new member's day says what to do" {
+  play(() => {
+    tab = joined("Ann").open_tab("/")
+    expect tab.is_visible("Nobody is waiting on you")
+      and tab.has_text(css(".empty"), "Nothing is open")
+  })
+}
+
+test "the list is ordered by colleagues held up, and not by waits or by age" {
+  play(() => {
+    (ann, bo, cy, di) = (joined("Ann"), joined("Bo"), joined("Cy"), joined("Di"))
+    _ = planned(ann, "Expenses")
+    wait(24h)
+    (_, keys, api) = (planned(ann, "Lunch"), planned(ann, "Keys"), planned(ann, "API"))
+    for number in 1..=5 { _ = planned(bo, "Server {number}", [keys]) }
+
+    app = planned(bo, "App", [api])
+    launch = planned(di, "Launch", [app, planned(cy, "Docs", [app])])
+    ann.send(Server.waits.add(api, launch))
+
+    tab = ann.open_tab("/")
+    expect tab.texts(css(".open-items .title")) == ["API", "Keys", "Expenses", "Lunch"]
+    expect tab.texts(css(".holds-up")) == ["Holds up 3 colleagues", "Holds up 1 colleague"]
+    expect tab.is_visible("3 colleagues are waiting on you")
+    expect tab.texts(css(".waiters .title")) == ["Bo", "Cy", "Di"]
+  })
+}
+
+test "a member sees each chain that leads to them, until a link in it is finished" {
+  play(() => {
+    (ann, bo, cy) = (joined("Ann"), joined("Bo"), joined("Cy"))
+    app = planned(bo, "App", [planned(ann, "API")])
+    wait(3h)
+    _ = planned(cy, "Docs", [app])
+    wait(2h + 1m)
+    tab = ann.open_tab("/")
+    expect tab.texts(css(".chain small"))
+      == ["Directly, as of 5 hours ago", "Down a chain, as of 2 hours ago"]
+    expect tab.texts(css(".chain li"))
+      == ["App", "waits for API", "Docs", "waits for Bo: App", "waits for API"]
+
+    bo.send(Server.items.end(app, :finished))
+    wait(3s)
+    expect tab.is_visible("Nobody is waiting on you") and tab.count(css(".holds-up")) == 0
   })
 }

@@ -5,3 +5,11 @@ pub fn age_text(days: Int) -> Text {
 }
 
 pub view Age(days: Int) { <span class="badge age">{age_text(days)}</span> }
+
+pub view HoldsUp(count: Int) {
+  if count > 0 {
+    <span class="badge primary holds-up">
+      "Holds up {count.with_noun("colleague", "colleagues")}"
+    </span>
+  }
+}

@@ -8,7 +8,7 @@ import ../../src/board { Card }
 import ../../src/items { Outcome }
 import ../../src/listing { EndedItem, OpenItem }
 import ../../src/waits
-import ./badges { Age }
+import ./badges { Age, HoldsUp }
 import ./wait_picker { WaitPicker }
 
 pub view OpenRow(item: OpenItem) {
@@ -31,7 +31,7 @@ pub view OpenRow(item: OpenItem) {
       } else {
         <p class="title">{item.card.title}</p>
       }
-      <p class="facts"><Age days={item.card.age}/></p>
+      <p class="facts"><HoldsUp count={item.held_up}/><Age days={item.card.age}/></p>
       for needed in item.needs { <Need item={item.card} needed={needed}/> }
     </div>
     <button

@@ -1,9 +1,11 @@
 // A member's own day.
 import locale
+import ../../src/chains { Waiter }
 import ../../src/items
-import ../../src/today
+import ../../src/today { MyDay }
 import ./item_row { EndedRow, OpenRow }
 import ./layout { Shell }
+import ./waiter_list { WaiterList }
 
 view TodayScreen() at "/" in Shell {
   live day = await Server.today.mine()
@@ -12,22 +14,43 @@ view TodayScreen() at "/" in Shell {
   <header>
     <hgroup><h1>"Today"</h1><p>{locale.date(@day.date, :full)}</p></hgroup>
   </header>
-  <section class="stack">
+  <div class="with-aside">
+    <Plan day={@day}/>
+    <aside class="stack"><WaitingOnYou waiters={@day.waiters}/></aside>
+  </div>
+}
+
+view Plan(day: MyDay) {
+  <div class="stack">
     <h2>"Your plan"</h2>
     <PlanForm/>
-    if @day.open.is_empty() {
+    if day.open.is_empty() {
       <p class="empty">"Nothing is open. What you add stays here until you tick it off."</p>
     }
     <ul class="items open-items" tabindex="-1">
-      for item in @day.open key item.card.id { <OpenRow item={item}/> }
+      for item in day.open key item.card.id { <OpenRow item={item}/> }
     </ul>
-    if not @day.ended.is_empty() {
+    if not day.ended.is_empty() {
       <h2>"Off your list"</h2>
       <ul class="items ended-items">
-        for item in @day.ended { <EndedRow item={item} today={@day.date}/> }
+        for item in day.ended { <EndedRow item={item} today={day.date}/> }
       </ul>
     }
-  </section>
+  </div>
+}
+
+view WaitingOnYou(waiters: [Waiter]) {
+  <div class="card waiting-on-you">
+    if waiters.is_empty() {
+      <h2>"Nobody is waiting on you"</h2>
+      <p class="muted">
+        "Whoever needs one of your items, directly or down a chain, shows up here."
+      </p>
+    } else {
+      <h2>"{waiters.size.with_noun("colleague is", "colleagues are")} waiting on you"</h2>
+      <WaiterList waiters={waiters}/>
+    }
+  </div>
 }
 
 view PlanForm() {

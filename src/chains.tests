@@ -1,0 +1,30 @@
+import ./board { ItemNumber, board_of, generated_board }
+
+fn ids_in(chain: Chain) -> List<Text> {
+  [copy chain.first.id] + chain.between.map(card => copy card.id) + [copy chain.last.id]
+}
+
+test "a colleague is shown by their shortest chain" {
+  board = board_of("b1>a1 c1>b1 d1>c1 d1>b1 e1>d1")
+  chains = waiters_on(board, [board.card("a1")]).flat_map(waiter => copy waiter.chains)
+  expect chains.map(chain => ids_in(chain).join(">"))
+    == ["b1>a1", "c1>b1>a1", "d1>b1>a1", "e1>d1>b1>a1"]
+}
+
+test "each colleague who is counted has one chain, of real waits" (
+  waits: List<(ItemNumber, ItemNumber)>,
+) {
+  board = generated_board(waits)
+  for _, card in board.cards {
+    waiters = waiters_on(board, [card])
+    expect Set.of(waiters.map(waiter => copy waiter.id)) == board.held_up_by(card)
+    for waiter in waiters {
+      expect waiter.chains.size == 1
+      ids = ids_in(waiter.chains[0])
+      expect ids[0].starts_with(waiter.id) and ids.last() == card.id
+      for i in 1..ids.size {
+        expect board.needs(ids[i - 1]).any(needed => needed.id == ids[i])
+      }
+    }
+  }
+}
