@@ -39,9 +39,15 @@ fn cards_of(db: State, owner_id: Str, owner: Person, now: Moment) -> List<Card> 
   })
 }
 
-// Everyone's items that were finished or dropped on this date or later, the earliest first.
+// Everyone's items that were finished or dropped on this date or later.
 pub fn items_ended_since(db: State, _user: User, date: Date) -> List<(Text, Item)> {
   db.items.all_by(it => it.ended_on).from(date).to_list()
+}
+
+// The items that one of the user's own was waiting for when they ended.
+pub fn noticed_items(db: State, user: User, id: Str) -> List<(Text, Item)> {
+  _ = own_item(db, user, id)
+  db.items.get_all(db.notices.all().under(id).keys().map(key => copy key.1))
 }
 
 // The whole team may read an item.

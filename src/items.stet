@@ -25,9 +25,9 @@ export mutation reword(user: User, edit db: State, id: Text, title: Edit<Title>)
 // Finishes or drops an item.
 export mutation end(user: User, edit db: State, now: Now, id: Text, outcome: Outcome) {
   var item = access.own_open_item(db, user, id)
-  item.ending = Ending { outcome, date: db.today_for(user.id, now) }
+  item.ending = Ending { outcome, date: db.today_for(user.id, now), at: now }
   db.items.put(id, item)
-  waits.clear(edit db.waits, id)
+  waits.clear(edit db, id)
 }
 
 export mutation reopen(user: User, edit db: State, id: Text) {

@@ -32,12 +32,15 @@ pub fn open_items(board: Board, owner_id: Str) -> List<OpenItem> {
 }
 
 // What someone has finished or dropped since the start of their previous working day, the latest
-// day first.
+// first.
 pub fn recently_ended(db: State, user: User, owner_id: Str, today: Date) -> List<EndedItem> {
   recent = access.items_ended_since(db, user, calendar.previous_working_day(today))
-  recent.reversed().filter_map(((id, item)) => {
-    if item.owner_id != owner_id { return none }
-    ending = try item.ending
-    some(EndedItem { id, title: item.title, outcome: ending.outcome, date: ending.date })
-  })
+  recent
+    .sorted_by(((_, item)) => item.ending?.at else Moment.epoch())
+    .reversed()
+    .filter_map(((id, item)) => {
+      if item.owner_id != owner_id { return none }
+      ending = try item.ending
+      some(EndedItem { id, title: item.title, outcome: ending.outcome, date: ending.date })
+    })
 }

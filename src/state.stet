@@ -20,7 +20,7 @@ pub type Title = Text
 pub data Person { name: UserName, zone: Text? = none }
 
 pub type Outcome = finished | dropped
-pub data Ending { outcome: Outcome, date: Date }
+pub data Ending { outcome: Outcome, date: Date, at: Moment }
 
 // Something that one person plans to do. It's open until it has an ending. Its dates are by its
 // owner's calendar.
@@ -53,10 +53,16 @@ pub WaitIndexes is store.Indexes<WaitKey, Wait> {
 
 pub type WaitTable = store.Table<WaitKey, Wait, store.InMemory, WaitIndexes>
 
+// What's left of a wait whose needed item has ended, until whoever was waiting has read of it.
+pub data Notice {}
+
+pub type NoticeTable = store.Table<WaitKey, Notice>
+
 pub type State {
   pub people: store.Table<Text, Person> = store.Table(),                            // by account id
   pub items: store.Table<Text, Item, store.InMemory, ItemIndexes> = store.Table(),  // by id
   pub waits: WaitTable = store.Table(),
+  pub notices: NoticeTable = store.Table(),
 }
 
 pub State is store.Tables
@@ -92,7 +98,7 @@ pub State is saved_state.Stored {
   // shows that no mutation can break its rule. team_rules.stet spells them out.
   fn rules(before: State, after: State, edit tx: saved_state.Tx) {
     // A new table won't compile until it's listed here, as a reminder to give it a rule.
-    State { people: _, items: _, waits: _ } = after
+    State { people: _, items: _, waits: _, notices: _ } = after
 
     tx.guard_rule(
       "only a lead can change someone else's details",
@@ -128,6 +134,12 @@ pub State is saved_state.Stored {
       team_rules.waits_last(before, after, tx.user_id),
     )
     proved require waits_last
+
+    told = tx.keeps_rule(
+      "whoever was waiting is told that the item has ended",
+      team_rules.waiters_are_told(before, after, tx.user_id),
+    )
+    proved require told
   }
 
   // A new release also tests these on the rows that it starts with.

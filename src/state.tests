@@ -15,6 +15,7 @@ fn is_allowed(user_id: Str, role: Int = 0, make_edit: fn(edit State)) -> Bool {
 
   end_item(edit before, "done", :finished)
   add_wait(edit before, "bo's", "1")
+  before.notices.put(("bo's", "done"), Notice {})
   var after = copy before, tx = saved_state.fake_tx(user_id, Moment.epoch(), role)
   make_edit(edit after)
   saved_state.run_rules(before, after, edit tx)
@@ -36,8 +37,11 @@ test "only its owner can plan or change an item" {
 }
 
 fn end_item(edit current: State, id: Str, outcome: Outcome) {
-  _ = current.items.update(id, item => { item.ending = Ending { outcome, date: day } })
-  waits.clear(edit current.waits, id)
+  _ = current.items.update(id, item => {
+    item.ending = Ending { outcome, date: day, at: Moment.epoch() }
+  })
+
+  waits.clear(edit current, id)
 }
 
 fn add_wait(edit current: State, id: Str, needed_id: Str) {
@@ -77,4 +81,14 @@ test "an item that has ended is in no wait" {
     end_item(edit current, id, each(:finished, :dropped))
     add_wait(edit current, "bo's", "1")
   })
+}
+
+test "whoever was waiting is told that the item has ended" {
+  expect not is_allowed("ann", current => {
+    end_item(edit current, "1", :finished)
+    current.notices.remove(("bo's", "1"))
+  })
+
+  expect not is_allowed("cy", current => current.notices.remove(("bo's", "done")))
+  expect is_allowed("bo", current => current.notices.remove(("bo's", "done")))
 }

@@ -46,6 +46,17 @@ pub fn waits_last(before: State, after: State, user_id: Str) -> Bool {
   })
 }
 
+// A wait that someone else clears leaves a notice, and only its reader can remove that.
+pub fn waiters_are_told(before: State, after: State, user_id: Str) -> Bool {
+  leaves_notices = after.waits.all_changes(before.waits, (key, _, new_wait) => {
+    new_wait is not none or owner_of(after, key.0) == user_id or after.notices.has(key)
+  })
+
+  leaves_notices and after.notices.all_changes(before.notices, (key, _, new_notice) => {
+    new_notice is not none or owner_of(after, key.0) == user_id
+  })
+}
+
 pub fn new_waits_join_open_items(before: State, after: State) -> Bool {
   after.waits.all_changes(
     before.waits,

@@ -2,11 +2,22 @@
 import time { Date }
 import server/backend { Now, User }
 import ./access
+import ./account
 import ./chains { Waiter }
 import ./listing { EndedItem, OpenItem }
-import ./state { State }
+import ./state { Ending, State }
 
-pub data MyDay { date: Date, open: List<OpenItem>, ended: List<EndedItem>, waiters: List<Waiter> }
+// Says what has become of an item that the member's `item_id` was waiting for. It has no ending if
+// it has since been reopened.
+pub data News { item_id: Text, key needed_id: Text, title: Text, owner: Text, ending: Ending? }
+
+pub data MyDay {
+  date: Date,
+  open: List<OpenItem>,
+  ended: List<EndedItem>,
+  waiters: List<Waiter>,
+  news: List<News>,
+}
 
 export query mine(user: User, db: State, now: Now) -> MyDay {
   date = db.today_for(user.id, now)
@@ -17,5 +28,16 @@ export query mine(user: User, db: State, now: Now) -> MyDay {
     open,
     ended: listing.recently_ended(db, user, user.id, date),
     waiters: chains.waiters_on(board, open.map(item => copy item.card)),
+    news: open.flat_map(item => news_for(db, user, item.card.id)),
   }
+}
+
+fn news_for(db: State, user: User, item_id: Str) -> List<News> {
+  access.noticed_items(db, user, item_id).map(((needed_id, needed)) => News {
+    item_id,
+    needed_id,
+    title: needed.title,
+    owner: account.name_of(db, needed.owner_id),
+    ending: needed.ending,
+  })
 }

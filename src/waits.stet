@@ -5,7 +5,7 @@ import server/backend { Now, User }
 import ./access
 import ./account
 import ./board { Card }
-import ./state { State, Wait, WaitKey, WaitTable }
+import ./state { Notice, NoticeTable, State, Wait, WaitKey, WaitTable }
 
 // The items that the user's could wait for, by their owner's name.
 export query choices(user: User, db: State, now: Now) -> List<Card> {
@@ -26,6 +26,7 @@ export mutation add(user: User, edit db: State, now: Now, id: Text, needed_id: T
   }
 
   if not db.waits.has((id, needed_id)) { db.waits.insert((id, needed_id), Wait { since: now }) }
+  db.notices.remove((id, needed_id))
 }
 
 export mutation remove(user: User, edit db: State, id: Text, needed_id: Text) {
@@ -33,8 +34,34 @@ export mutation remove(user: User, edit db: State, id: Text, needed_id: Text) {
   db.waits.remove((id, needed_id))
 }
 
+export mutation dismiss_notice(user: User, edit db: State, id: Text, needed_id: Text) {
+  _ = access.own_item(db, user, id)
+  db.notices.remove((id, needed_id))
+}
+
 // Removes every wait on an item that has just ended, and every wait of its own.
-pub fn clear(edit waits: WaitTable, id: Str) {
+pub fn clear(edit db: State, id: Str) {
+  keys = db.waits.all_with_key(it => it.item, id).keys()
+  leave_notices(edit db.notices, keys.filter(key => key.1 == id))
+  remove_all(edit db.waits, id)
+}
+
+fn leave_notices(edit notices: NoticeTable, keys: [WaitKey]) {
+  claim every key: WaitKey {
+    (notices.row(key) is not none) == (keys.has(key) or (old notices).row(key) is not none)
+  }
+
+  for done, told in keys {
+    invariant every key: WaitKey {
+      (notices.row(key) is not none)
+        == (keys[..done].has(key) or (old notices).row(key) is not none)
+    }
+
+    notices.put(told, Notice {})
+  }
+}
+
+fn remove_all(edit waits: WaitTable, id: Str) {
   claim every key: WaitKey {
     waits.row(key) == if key.0 == id or key.1 == id { none } else { (old waits).row(key) }
   }

@@ -118,3 +118,38 @@ test "someone whose wait is overtaken by the finish is told that it's done" with
     expect tab.count(css(".need")) == 0
   })
 }
+
+test "finishing asks first if someone is waiting, and then their screen says so" with test_tabs {
+  play(() => {
+    (ann, bo) = (joined("Ann"), joined("Bo"))
+    _ = (planned(bo, "App", [planned(ann, "API")]), planned(bo, "Slides"))
+    (anns, bos) = (ann.open_tab("/"), bo.open_tab("/"))
+    anns.click("Finish API")
+    anns.click("Cancel")
+    expect awaited_by(bo) == ["API"]
+
+    anns.click("Finish API")
+    anns.click("Finish it")
+    wait(5m + 5s)
+    expect bos.texts(css(".strip p")) == ["Ann finished “API” 5 minutes ago"]
+    bos.click("Dismiss the news of API")
+    expect bos.count(css(".strip")) == 0
+  })
+}
+
+test "a member hears that an item was dropped and then reopened, and waits again" with test_tabs {
+  play(() => {
+    (ann, bo) = (joined("Ann"), joined("Bo"))
+    api = planned(ann, "API")
+    app = planned(bo, "App", [api])
+    ann.send(Server.items.end(api, :dropped))
+    expect ann.send(Server.waits.dismiss_notice(app, api)) fails e and e.kind is :forbidden
+    tab = bo.open_tab("/")
+    expect tab.has_text(css(".news"), "Ann dropped “API”")
+
+    ann.send(Server.items.reopen(api))
+    wait(3s)
+    tab.click("Wait again for API")
+    expect tab.texts(css(".strip p")) == ["Waiting for Ann: API"]
+  })
+}

@@ -3,19 +3,35 @@ import editing { Draft }
 import icons { Icon }
 import locale
 import time { Date }
+import widgets/dialog
 import widgets/menus
-import ../../src/board { Card }
 import ../../src/items { Outcome }
 import ../../src/listing { EndedItem, OpenItem }
-import ../../src/waits
+import ../../src/today { News }
 import ./badges { Age, HoldsUp }
 import ./wait_picker { WaitPicker }
+import ./wait_strips { Need, NewsStrip }
 
-pub view OpenRow(item: OpenItem) {
+// Reopening an item doesn't bring its waits back, so this asks before any are cleared.
+fn is_sure(item: OpenItem, outcome: Outcome) -> Bool {
+  if item.held_up == 0 and item.needs.is_empty() { return true }
+  verb = if outcome is :finished { "Finish" } else { "Drop" }
+  detail = if item.held_up > 0 {
+    "That clears every wait on it, and tells whoever was waiting."
+  } else {
+    "It's still waiting for a colleague, and that wait will be cleared."
+  }
+
+  await dialog.confirm("{verb} “{item.card.title}”?", detail: detail, accept: "{verb} it")
+}
+
+pub view OpenRow(item: OpenItem, news: [News]) {
   var is_rewording = false
   var is_picking = false
 
-  fn end(outcome: Outcome) { await Server.items.end(item.card.id, outcome) }
+  fn end(outcome: Outcome) {
+    if await is_sure(item, outcome) { await Server.items.end(item.card.id, outcome) }
+  }
 
   <li class="item" tabindex="-1">
     <button
@@ -33,6 +49,7 @@ pub view OpenRow(item: OpenItem) {
       }
       <p class="facts"><HoldsUp count={item.held_up}/><Age days={item.card.age}/></p>
       for needed in item.needs { <Need item={item.card} needed={needed}/> }
+      for piece in news if piece.item_id == item.card.id { <NewsStrip news={piece}/> }
     </div>
     <button
       class="ghost small"
@@ -48,20 +65,6 @@ pub view OpenRow(item: OpenItem) {
     </menus.Menu>
     if @is_picking { <WaitPicker item={item} on.close={@is_picking = false}/> }
   </li>
-}
-
-view Need(item: Card, needed: Card) {
-  <div class="strip need">
-    <Icon name={icons.hourglass}/>
-    <p>"Waiting for " <b>{needed.owner}</b> ": {needed.title}"</p>
-    <button
-      class="ghost icon small"
-      aria-label="Stop {item.title} waiting for {needed.title}"
-      on.click={await Server.waits.remove(item.id, needed.id)}
-    >
-      <Icon name={icons.x}/>
-    </button>
-  </div>
 }
 
 view TitleEditor(item: OpenItem, on.close) {

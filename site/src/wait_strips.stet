@@ -1,0 +1,50 @@
+// The lines under an item that say what it's waiting for, and what it no longer has to.
+import icons { Icon }
+import widgets/relative_time { RelativeTime }
+import ../../src/board { Card }
+import ../../src/today { News }
+import ../../src/waits
+
+pub view Need(item: Card, needed: Card) {
+  <div class="strip need">
+    <Icon name={icons.hourglass}/>
+    <p>"Waiting for " <b>{needed.owner}</b> ": {needed.title}"</p>
+    <button
+      class="ghost icon small"
+      aria-label="Stop {item.title} waiting for {needed.title}"
+      on.click={await Server.waits.remove(item.id, needed.id)}
+    >
+      <Icon name={icons.x}/>
+    </button>
+  </div>
+}
+
+pub view NewsStrip(news: News) {
+  live is_good = news.ending?.outcome == :finished
+
+  <div class="strip news" class.good={@is_good}>
+    <Icon name={if @is_good { icons.check } else { icons.info }}/>
+    <p>
+      <b>{news.owner}</b>
+      if news.ending is some(ending) {
+        " {ending.outcome.name} “{news.title}” " <RelativeTime at={ending.at} is_past={true}/>
+      } else {
+        " has reopened “{news.title}”. "
+        <button
+          class="link"
+          aria-label="Wait again for {news.title}"
+          on.click={await Server.waits.add(news.item_id, news.needed_id)}
+        >
+          "Wait again"
+        </button>
+      }
+    </p>
+    <button
+      class="ghost icon small"
+      aria-label="Dismiss the news of {news.title}"
+      on.click={await Server.waits.dismiss_notice(news.item_id, news.needed_id)}
+    >
+      <Icon name={icons.x}/>
+    </button>
+  </div>
+}
