@@ -68,3 +68,9 @@ button.tick:is(:hover, :focus-visible) { border-color: var(--success-mark); colo
 .chain li:last-child::before { border: 0; background: var(--primary-text) }
 .waiters .item:last-child { padding-block-end: 0 }
 .waiters .item > .body { gap: .125rem }
+
+/* Check-ins */
+textarea.short { min-height: 2.5rem }
+.note { margin: 0; white-space: pre-line; overflow-wrap: anywhere }
+.for-lead { padding: .5rem .75rem; border: 1px dashed var(--input); border-radius: var(--radius) }
+.for-lead small { display: flex; align-items: center; gap: .375rem }

@@ -3,10 +3,13 @@
 import calls
 import time { Date }
 import server/backend { User }
+import server/private_rows { Private }
 import ./board { Board, Card, Link }
 import ./calendar
 import ./roles { Role }
-import ./state { Item, Person, State }
+import ./state { CheckIn, CheckInKey, Item, Note, Person, State }
+
+// ## People
 
 // An admin can do all that a lead can.
 pub fn is_lead(user: User) -> Bool { user.role >= Role.lead.rank() }
@@ -15,6 +18,8 @@ pub fn is_admin(user: User) -> Bool { user.role >= Role.admin.rank() }
 pub fn own_details(db: State, user: User) -> Person {
   db.people.get(user.id) else fail calls.not_found("Your account has been removed.")
 }
+
+// ## Items and waits
 
 // The whole team may see every open item and every wait.
 pub fn team_board(db: State, _user: User, now: Moment) -> Board {
@@ -80,4 +85,19 @@ pub fn colleagues_item(db: State, user: User, id: Str) -> Item {
   }
 
   found
+}
+
+// ## Check-ins
+
+// The whole team may read a check-in.
+pub fn check_in(db: State, _user: User, key: CheckInKey) -> CheckIn? { db.check_ins.get(key) }
+
+// A note for the lead is only for its author and the leads. To anyone else it's blank, as if there
+// were none.
+pub fn lead_note(user: User, stored: Private<Note>?) -> Note {
+  claim result.is_empty() or stored?.owner == user.id or user.role >= Role.lead.rank()
+
+  note = stored else return ""
+  if note.owner != user.id and not is_lead(user) { return "" }
+  note.read(private_rows.read_as(note.owner)) else never
 }

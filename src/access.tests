@@ -2,6 +2,7 @@ import server/access_test { Customer }
 import server/scenarios { anonymous }
 import server/two_worlds
 import ./account { joined, signed_in }
+import ./check_ins { Notes }
 import ./items { planned }
 import ./main { play }
 import ./people { invited }
@@ -32,6 +33,19 @@ test "only a lead can tell what a member's email address is" with scenarios {
       outsiders: [bo, anonymous()],
       () => admin.post_call(Server.people.invite("Ann", "ann@example.com", :member)),
       () => admin.post_call(Server.people.invite("Ann", "amy@example.com", :member)),
+    )
+  })
+}
+
+test "a colleague can't tell whether a check-in has a note for the lead" with scenarios {
+  set_time_limit(5m)
+  two_worlds.run(play, worlds => {
+    (ann, bo) = (joined("ann"), joined("bo"))
+    _ = worlds.secretly_either(
+      owner: ann,
+      outsiders: [bo, anonymous()],
+      () => ann.post_call(Server.check_ins.post(Notes { for_team: "Fine", for_lead: "Not fine" })),
+      () => ann.post_call(Server.check_ins.post(Notes { for_team: "Fine", for_lead: "" })),
     )
   })
 }

@@ -2,6 +2,7 @@
 // synced to a log on disk before the reply is sent.
 import time { Date }
 import server/members
+import server/private_rows { Private }
 import server/saved_state
 import server/store
 import ./calendar
@@ -15,6 +16,8 @@ pub type UserName = Text
 pub type Title = Text
   where not it.is_blank() and it.char_count() <= 200,
     "Say what you plan to do, in up to 200 characters."
+
+pub type Note = Text where it.char_count() <= 2_000, "Keep the note to 2,000 characters."
 
 // `zone` is a name such as Europe/Berlin, and is none until they first open the page.
 pub data Person { name: UserName, zone: Text? = none }
@@ -58,11 +61,17 @@ pub data Notice {}
 
 pub type NoticeTable = store.Table<WaitKey, Notice>
 
+// The id of its author, and the date where they were.
+pub type CheckInKey = (Text, Date)
+pub data CheckIn { note: Note, at: Moment }
+
 pub type State {
   pub people: store.Table<Text, Person> = store.Table(),                            // by account id
   pub items: store.Table<Text, Item, store.InMemory, ItemIndexes> = store.Table(),  // by id
   pub waits: WaitTable = store.Table(),
   pub notices: NoticeTable = store.Table(),
+  pub check_ins: store.Table<CheckInKey, CheckIn> = store.Table(),
+  pub lead_notes: store.Table<CheckInKey, Private<Note>> = store.Table(),
 }
 
 pub State is store.Tables
@@ -98,7 +107,7 @@ pub State is saved_state.Stored {
   // shows that no mutation can break its rule. team_rules.stet spells them out.
   fn rules(before: State, after: State, edit tx: saved_state.Tx) {
     // A new table won't compile until it's listed here, as a reminder to give it a rule.
-    State { people: _, items: _, waits: _, notices: _ } = after
+    State { people: _, items: _, waits: _, notices: _, check_ins: _, lead_notes: _ } = after
 
     tx.guard_rule(
       "only a lead can change someone else's details",
@@ -140,6 +149,12 @@ pub State is saved_state.Stored {
       team_rules.waiters_are_told(before, after, tx.user_id),
     )
     proved require told
+
+    own_check_ins = tx.keeps_rule(
+      "only its author can write a check-in",
+      team_rules.only_own_check_ins(before, after, tx.user_id),
+    )
+    proved require own_check_ins
   }
 
   // A new release also tests these on the rows that it starts with.

@@ -92,3 +92,14 @@ test "whoever was waiting is told that the item has ended" {
   expect not is_allowed("cy", current => current.notices.remove(("bo's", "done")))
   expect is_allowed("bo", current => current.notices.remove(("bo's", "done")))
 }
+
+test "only its author can write a check-in" {
+  check_in = CheckIn { note: "Hello", at: Moment.epoch() }
+  expect is_allowed("ann", current => current.check_ins.put(("ann", day), check_in))
+  expect not is_allowed("bo", current => current.check_ins.put(("ann", day), check_in))
+
+  (author_id, reader_id) = (each("ann", "bo"), each("ann", "bo"))
+  note = Private<Note>(reader_id, "Help")
+  expect is_allowed("ann", current => current.lead_notes.put((author_id, day), note))
+    == (author_id == "ann" and reader_id == "ann")
+}

@@ -69,3 +69,11 @@ pub fn ended_items_have_no_waits(before: State, after: State) -> Bool {
     after.is_open(id) or after.waits.count_by(it => it.item, id) == 0
   })
 }
+
+// ## Check-ins
+
+pub fn only_own_check_ins(before: State, after: State, user_id: Str) -> Bool {
+  after.check_ins.all_changes(before.check_ins, (key, _, _) => key.0 == user_id)
+    and after.lead_notes.all_changes(before.lead_notes, (key, _, _) => key.0 == user_id)
+    and after.lead_notes.all_new_values(before.lead_notes, note => note.owner, id => id == user_id)
+}

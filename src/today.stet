@@ -4,6 +4,7 @@ import server/backend { Now, User }
 import ./access
 import ./account
 import ./chains { Waiter }
+import ./check_ins { Posted }
 import ./listing { EndedItem, OpenItem }
 import ./state { Ending, State }
 
@@ -13,6 +14,7 @@ pub data News { item_id: Text, key needed_id: Text, title: Text, owner: Text, en
 
 pub data MyDay {
   date: Date,
+  check_in: Posted?,
   open: List<OpenItem>,
   ended: List<EndedItem>,
   waiters: List<Waiter>,
@@ -25,6 +27,7 @@ export query mine(user: User, db: State, now: Now) -> MyDay {
   open = listing.open_items(board, user.id)
   MyDay {
     date,
+    check_in: check_ins.find(db, user, user.id, date),
     open,
     ended: listing.recently_ended(db, user, user.id, date),
     waiters: chains.waiters_on(board, open.map(item => copy item.card)),

@@ -3,6 +3,7 @@ import locale
 import ../../src/chains { Waiter }
 import ../../src/items
 import ../../src/today { MyDay }
+import ./check_in { CheckInCard }
 import ./item_row { EndedRow, OpenRow }
 import ./layout { Shell }
 import ./waiter_list { WaiterList }
@@ -16,7 +17,9 @@ view TodayScreen() at "/" in Shell {
   </header>
   <div class="with-aside">
     <Plan day={@day}/>
-    <aside class="stack"><WaitingOnYou waiters={@day.waiters}/></aside>
+    <aside class="stack">
+      <CheckInCard check_in={@day.check_in}/><WaitingOnYou waiters={@day.waiters}/>
+    </aside>
   </div>
 }
 

@@ -1,0 +1,50 @@
+// The few words that each member writes once a day.
+import calls { Edit }
+import time { Date }
+import server/backend { Now, User }
+import server/private_rows { Private }
+import ./access
+import ./state { CheckIn, CheckInKey, Note, State }
+
+// Either note may be blank.
+pub data Notes { for_team: Note, for_lead: Note }
+pub data Posted { date: Date, at: Moment, notes: Notes }
+
+// Someone's check-in for one day, with what the user may see of it.
+pub fn find(db: State, user: User, person_id: Str, date: Date) -> Posted? {
+  saved = try access.check_in(db, user, (person_id, date))
+  for_lead = access.lead_note(user, db.lead_notes.get((person_id, date)))
+  Posted { date, at: saved.at, notes: Notes { for_team: saved.note, for_lead } }
+}
+
+// The page sends no date, so a check-in that's begun before midnight isn't refused after it.
+export mutation post(user: User, edit db: State, now: Now, notes: Notes) {
+  key: CheckInKey = (user.id, db.today_for(user.id, now))
+  if db.check_ins.has(key) {
+    fail calls.invalid("You've already checked in today. You can edit what you wrote.")
+  }
+
+  save(edit db, key, notes, now)
+}
+
+export mutation amend(
+  user: User,
+  edit db: State,
+  now: Now,
+  date: Date,
+  change: Edit<Notes>,
+) -> Notes {
+  posted = find(db, user, user.id, date) else fail calls.not_found("You didn't check in that day.")
+  if date < db.today_for(user.id, now) {
+    fail calls.invalid("That day is over, so its check-in can't be changed.")
+  }
+
+  notes = change.over(posted.notes)
+  save(edit db, (user.id, date), notes, posted.at)
+  notes
+}
+
+fn save(edit db: State, key: CheckInKey, notes: Notes, at: Moment) {
+  db.check_ins.put(key, CheckIn { note: notes.for_team, at })
+  db.lead_notes.put(key, Private(key.0, notes.for_lead))
+}

@@ -1,0 +1,61 @@
+import tasks
+import test_tabs { css }
+import server/scenarios { TestClient, wait }
+import ./account { joined }
+import ./main { play }
+import ./today
+
+with scenarios
+
+pub fn check_in(member: TestClient, for_team: Note, for_lead: Note = "") {
+  member.send(Server.check_ins.post(Notes { for_team, for_lead }))
+}
+
+test "a member checks in, edits it, and is asked again the next day" with test_tabs {
+  play(() => {
+    ann = joined("Ann")
+    tab = ann.open_tab("/")
+    tab.type("For the team", "Out at noon")
+    tab.type("Just for your lead", "Dentist")
+    tab.click("Check in")
+    expect tab.texts(css(".note")) == ["Out at noon", "Dentist"]
+
+    tab.click("Edit")
+    tab.type("For the team", "Here all day")
+    tab.type("Just for your lead", "")
+    tab.click("Save")
+    expect tab.texts(css(".note")) == ["Here all day"]
+
+    tab.close()
+    wait(24h)
+    expect ann.open_tab("/").value("For the team") == ""
+  })
+}
+
+test "of two devices that check in at once, one is told that it's been done" {
+  play(() => {
+    ann = joined("Ann")
+    replies = simulate(only: [], () => tasks.map_index(2, i => {
+      ann.post_call(Server.check_ins.post(Notes { for_team: "Device {i}", for_lead: "" }))
+    }))
+
+    expect replies.count(reply => reply.status() == 200) == 1
+    expect replies.count(reply => reply.contains("already checked in today")) == 1
+  })
+}
+
+test "a check-in can't be edited from a screen that's behind, or once its day is over" {
+  play(() => {
+    ann = joined("Ann")
+    check_in(ann, "First")
+    posted = ann.send(Server.today.mine()).check_in else panic("she has checked in")
+    edits = ["Second", "Third"].map(for_team => {
+      Server.check_ins.amend(posted.date, Edit.of(posted.notes, Notes { for_team, for_lead: "" }))
+    })
+
+    _ = ann.send(edits[0])
+    expect ann.send(edits[1]) fails e and e.code == "changed_elsewhere"
+    wait(24h)
+    expect ann.send(edits[1]) fails e and e.message.starts_with("That day is over")
+  })
+}
