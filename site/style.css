@@ -74,3 +74,17 @@ textarea.short { min-height: 2.5rem }
 .note { margin: 0; white-space: pre-line; overflow-wrap: anywhere }
 .for-lead { padding: .5rem .75rem; border: 1px dashed var(--input); border-radius: var(--radius) }
 .for-lead small { display: flex; align-items: center; gap: .375rem }
+
+/* A card for each person */
+.cards { display: grid; gap: 1rem; grid-template-columns: repeat(auto-fill, minmax(min(100%, 20rem), 1fr)) }
+.cards > .card { align-content: start }
+.who { display: flex; align-items: center; gap: .75rem }
+.who > div { flex: 1; min-width: 0; overflow-wrap: anywhere }
+.who h2 { margin: 0; font-size: 1rem }
+.said { display: grid; gap: .375rem; padding-inline-start: .75rem; border-inline-start: 3px solid var(--accent) }
+.lines { display: grid; gap: .75rem; list-style: none; margin: 0; padding: 0 }
+.lines:empty { display: none }
+.lines li { display: flex; gap: .625rem; margin: 0 }
+.lines li > svg { flex: none; margin-block-start: .2rem; color: var(--input) }
+.lines li > div { display: grid; gap: .25rem; min-width: 0; overflow-wrap: anywhere }
+.lines li.finished > svg { color: var(--success) }

@@ -19,12 +19,15 @@ pub fn own_details(db: State, user: User) -> Person {
   db.people.get(user.id) else fail calls.not_found("Your account has been removed.")
 }
 
+// The whole team may see everyone's name and zone.
+pub fn teammates(db: State, _user: User) -> List<(Text, Person)> { db.people.all().to_list() }
+
 // ## Items and waits
 
 // The whole team may see every open item and every wait.
-pub fn team_board(db: State, _user: User, now: Moment) -> Board {
+pub fn team_board(db: State, user: User, now: Moment) -> Board {
   var cards = List<Card>()
-  for row in db.people.all() { cards.append(cards_of(db, row.key(), row.value(), now)) }
+  for (id, person) in teammates(db, user) { cards.append(cards_of(db, id, person, now)) }
 
   links = db.waits.all().to_list().map(((key, wait)) => {
     Link { waiting_id: key.0, needed_id: key.1, since: wait.since }

@@ -1,3 +1,4 @@
+import calls { Edit }
 import server/access_test { Customer }
 import server/scenarios { anonymous }
 import server/two_worlds
@@ -6,6 +7,7 @@ import ./check_ins { Notes }
 import ./items { planned }
 import ./main { play }
 import ./people { invited }
+import ./today
 
 // This fails if a user can see or change what's another's, or use what's only for staff. It finds
 // each export by itself, so keep it when you replace the example. If the app is meant to share
@@ -15,7 +17,8 @@ test "each route keeps users apart" with scenarios {
   access_test.run(play, set_up_users, [
     :shared("/_calls/reset/*"),
     :shared("/_calls/account/find_zones"),
-    // The team shares its open items, and any of them can be waited for.
+    // The team shares its items and check-ins, and any open item can be waited for.
+    :shared("/_calls/team/everyone"),
     :shared("/_calls/waits/choices"),
     :shared_input("/_calls/waits/*", "needed_id"),
   ])
@@ -64,6 +67,9 @@ fn set_up_users(name: Str) -> Customer {
   ((lead, _), (leaver, leaver_id)) = (invited("lead-{name}", :lead), invited("left-{name}", :lead))
   user.send(Server.account.set_zone("Europe/Berlin"))
   _ = planned(user, "{name} builds it", [planned(lead, "Design it")])
+  notes = Notes { for_team: "{name} is here", for_lead: "{name} is tired" }
+  user.send(Server.check_ins.post(notes))
+  _ = user.send(Server.check_ins.amend(user.send(Server.today.mine()).date, Edit.of(notes, notes)))
   Customer {
     people: [user],
     staff: [copy admin, copy lead],  // They may see every user's data.

@@ -4,6 +4,7 @@ import time { Date }
 import server/backend { Now, User }
 import server/private_rows { Private }
 import ./access
+import ./calendar
 import ./state { CheckIn, CheckInKey, Note, State }
 
 // Either note may be blank.
@@ -15,6 +16,15 @@ pub fn find(db: State, user: User, person_id: Str, date: Date) -> Posted? {
   saved = try access.check_in(db, user, (person_id, date))
   for_lead = access.lead_note(user, db.lead_notes.get((person_id, date)))
   Posted { date, at: saved.at, notes: Notes { for_team: saved.note, for_lead } }
+}
+
+// Their latest check-in since the start of their previous working day.
+pub fn recent(db: State, user: User, person_id: Str, today: Date) -> Posted? {
+  for date in calendar.previous_working_day(today).through(today).reversed() {
+    if find(db, user, person_id, date) is some(posted) { return posted }
+  }
+
+  none
 }
 
 // The page sends no date, so a check-in that's begun before midnight isn't refused after it.

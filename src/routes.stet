@@ -8,6 +8,7 @@ import ./items
 import ./people
 import ./reset
 import ./state { database }
+import ./team
 import ./today
 import ./waits
 
@@ -25,6 +26,7 @@ pub fn add(edit router: backend.Router) {
   items.add_routes(edit router)
   people.add_routes(edit router)
   reset.add_routes(edit router)
+  team.add_routes(edit router)
   today.add_routes(edit router)
   waits.add_routes(edit router)
   backend.add_sign_out(edit router, database)

@@ -44,6 +44,7 @@ pub view Shell(children: view()) in Layout {
       <a class="brand" href="/"><Icon name={icons.sunrise}/>"Check-ins"</a>
       <nav>
         <a href="/" aria-current={current("")}><Icon name={icons.list_checks}/>"Today"</a>
+        <a href="/team" aria-current={current("team")}><Icon name={icons.users}/>"Team"</a>
         if @me.is_lead {
           <a href="/people" aria-current={current("people")}>
             <Icon name={icons.user_cog}/>"People"

@@ -1,0 +1,90 @@
+// Everyone's check-in and list, side by side.
+import avatar { Avatar }
+import icons { Icon }
+import locale
+import widgets/relative_time { RelativeTime }
+import ../../src/listing { OpenItem }
+import ../../src/team { Teammate }
+import ./badges { Age, HoldsUp }
+import ./check_in { NoteTexts }
+import ./layout { Shell }
+
+fn has_checked_in(teammate: Teammate) -> Bool { teammate.check_in?.date == teammate.today }
+
+view TeamScreen() at "/team" in Shell {
+  live everyone = await Server.team.everyone()
+  var now = Clock.now()
+
+  task keep_time {
+    loop {
+      await sleep(10s)
+      @now = Clock.now()
+    }
+  }
+
+  <title>"Team"</title>
+  <hgroup>
+    <h1>"Team"</h1>
+    <p>
+      "{@everyone.count(has_checked_in)} of {@everyone.size} checked in, each for their own today"
+    </p>
+  </hgroup>
+  <div class="cards">
+    for teammate in @everyone { <TeammateCard teammate={teammate} now={@now}/> }
+  </div>
+}
+
+view TeammateCard(teammate: Teammate, now: Moment) {
+  <article class="card stack teammate" aria-label={teammate.name}>
+    <div class="who">
+      <Avatar name={teammate.name}/>
+      <div>
+        <h2>{teammate.name}</h2>
+        <small class="muted clock">{local_time(teammate.zone, now)}</small>
+      </div>
+      if has_checked_in(teammate) {
+        <span class="status success">"Checked in"</span>
+      } else {
+        <span class="status">"Not yet"</span>
+      }
+    </div>
+    if teammate.check_in is some(posted) {
+      <div class="said">
+        <NoteTexts notes={posted.notes}/>
+        <small class="muted">
+          "Last checked in " <RelativeTime at={posted.at} is_past={true}/>
+        </small>
+      </div>
+    }
+    <ul class="lines">
+      for item in teammate.open key item.card.id { <OpenLine item={item}/> }
+      for item in teammate.finished {
+        <li class="finished">
+          <Icon name={icons.check}/>
+          <p class="title"><span class="sr-only">"Finished: "</span>{item.title}</p>
+        </li>
+      }
+    </ul>
+    if teammate.open.is_empty() { <p class="muted">"Nothing is open."</p> }
+  </article>
+}
+
+view OpenLine(item: OpenItem) {
+  <li>
+    <Icon name={icons.circle}/>
+    <div>
+      <p class="title">{item.card.title}</p>
+      <p class="facts"><HoldsUp count={item.held_up}/><Age days={item.card.age}/></p>
+      for needed in item.needs {
+        <small class="muted need">"Waiting for " <b>{needed.owner}</b> ": {needed.title}"</small>
+      }
+    </div>
+  </li>
+}
+
+// Such as "Mon 6:00 PM, Tokyo".
+fn local_time(zone_name: Text?, now: Moment) -> Text {
+  zone = zone_name else return "No time zone yet"
+  place = (zone.cut_last('/').1 else zone).replace("_", " ")
+  "{locale.moment_date(now, :short_weekday, zone)} {locale.moment_time(now, :short, zone)}, {place}"
+}

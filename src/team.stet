@@ -1,0 +1,38 @@
+// Where everyone stands, as they'd have said at the meeting.
+import text_search
+import time { Date }
+import server/backend { Now, User }
+import ./access
+import ./calendar
+import ./check_ins { Posted }
+import ./listing { EndedItem, OpenItem }
+import ./state { State }
+
+// `today` is the date where they are.
+pub data Teammate {
+  key id: Text,
+  name: Text,
+  zone: Text?,
+  today: Date,
+  check_in: Posted?,
+  open: List<OpenItem>,
+  finished: List<EndedItem>,
+}
+
+export query everyone(user: User, db: State, now: Now) -> List<Teammate> {
+  board = access.team_board(db, user, now)
+  teammates = access.teammates(db, user).map(((id, person)) => {
+    today = calendar.today(person.zone, now)
+    Teammate {
+      id,
+      name: person.name,
+      zone: person.zone,
+      today,
+      check_in: check_ins.recent(db, user, id, today),
+      open: listing.open_items(board, id),
+      finished: listing.recently_ended(db, user, id, today).filter(it => it.outcome is :finished),
+    }
+  })
+
+  teammates.sorted_by(teammate => text_search.fold(teammate.name))
+}

@@ -1,0 +1,50 @@
+import test_tabs { css }
+import server/scenarios { wait }
+import ./account { joined }
+import ./check_ins { check_in }
+import ./items { planned }
+import ./main { play }
+
+with scenarios, test_tabs
+
+test "each person's card has their own open and finished items, and what they're waiting for" {
+  play(() => {
+    (bo, ann) = (joined("Bo"), joined("Ann"))
+    _ = (planned(ann, "Expenses"), planned(bo, "App", [planned(ann, "API")]))
+    ann.send(Server.items.end(planned(ann, "Keys"), :finished))
+    ann.send(Server.items.end(planned(ann, "Lunch"), :dropped))
+
+    tab = bo.open_tab("/team")
+    expect tab.texts(css(".teammate h2")) == ["Admin", "Ann", "Bo"]
+    expect tab.texts(css("article[aria-label=Ann] .title")) == ["API", "Expenses", "Finished: Keys"]
+    expect tab.texts(css(".holds-up")) == ["Holds up 1 colleague"]
+    expect tab.texts(css("article[aria-label=Bo] .need")) == ["Waiting for Ann: API"]
+  })
+}
+
+test "who has checked in goes by each person's own day, and yesterday's note still shows" {
+  play(() => {
+    (ann, bo) = (joined("Ann"), joined("Bo"))
+    ann.send(Server.account.set_zone("Asia/Tokyo"))
+    bo.send(Server.account.set_zone("America/New_York"))
+    check_in(ann, "Good night")
+    check_in(bo, "Good morning")
+    wait(7h)
+
+    tab = bo.open_tab("/team")
+    expect tab.has_text(css("hgroup"), "1 of 3 checked in")
+    expect tab.texts(css(".status")) == ["Not yet", "Not yet", "Checked in"]
+    expect tab.texts(css(".clock"))
+      == ["No time zone yet", "Tue 1:00 AM, Tokyo", "Mon 11:00 AM, New York"]
+    expect tab.texts(css(".note")) == ["Good night", "Good morning"]
+  })
+}
+
+test "a note for the lead is shown to a lead, and never sent to a colleague" {
+  play(() => {
+    check_in(joined("Ann"), "Fine", "Overloaded")
+    expect joined("Lee", :lead).open_tab("/team").texts(css(".note")) == ["Fine", "Overloaded"]
+    tab = joined("Bo").open_tab("/team")
+    expect tab.texts(css(".note")) == ["Fine"] and not tab.received_text().contains("Overloaded")
+  })
+}
