@@ -19,6 +19,7 @@ pub data Teammate {
   finished: List<EndedItem>,
 }
 
+// They're in order of name, but those with nothing to show come last.
 export query everyone(user: User, db: State, now: Now) -> List<Teammate> {
   board = access.team_board(db, user, now)
   teammates = access.teammates(db, user).map(((id, person)) => {
@@ -34,5 +35,9 @@ export query everyone(user: User, db: State, now: Now) -> List<Teammate> {
     }
   })
 
-  teammates.sorted_by(teammate => text_search.fold(teammate.name))
+  teammates.sorted_by(teammate => (teammate.is_quiet(), text_search.fold(teammate.name)))
+}
+
+fn Teammate.is_quiet(self) -> Bool {
+  @check_in is none and @open.is_empty() and @finished.is_empty()
 }

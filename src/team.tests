@@ -15,7 +15,7 @@ test "each person's card has their own open and finished items, and what they're
     ann.send(Server.items.end(planned(ann, "Lunch"), :dropped))
 
     tab = bo.open_tab("/team")
-    expect tab.texts(css(".teammate h2")) == ["Admin", "Ann", "Bo"]
+    expect tab.texts(css(".teammate h2")) == ["Ann", "Bo", "Admin"]
     expect tab.texts(css("article[aria-label=Ann] .title")) == ["API", "Expenses", "Finished: Keys"]
     expect tab.texts(css(".holds-up")) == ["Holds up 1 colleague"]
     expect tab.texts(css("article[aria-label=Bo] .need")) == ["Waiting for Ann: API"]
@@ -33,9 +33,9 @@ test "who has checked in goes by each person's own day, and yesterday's note sti
 
     tab = bo.open_tab("/team")
     expect tab.has_text(css("hgroup"), "1 of 3 checked in")
-    expect tab.texts(css(".status")) == ["Not yet", "Not yet", "Checked in"]
+    expect tab.texts(css(".status")) == ["Not yet", "Checked in", "Not yet"]
     expect tab.texts(css(".clock"))
-      == ["No time zone yet", "Tue 1:00 AM, Tokyo", "Mon 11:00 AM, New York"]
+      == ["Tue 1:00 AM, Tokyo", "Mon 11:00 AM, New York", "No time zone yet"]
     expect tab.texts(css(".note")) == ["Good night", "Good morning"]
   })
 }

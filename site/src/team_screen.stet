@@ -23,12 +23,14 @@ view TeamScreen() at "/team" in Shell {
   }
 
   <title>"Team"</title>
-  <hgroup>
-    <h1>"Team"</h1>
-    <p>
-      "{@everyone.count(has_checked_in)} of {@everyone.size} checked in, each for their own today"
-    </p>
-  </hgroup>
+  <header>
+    <hgroup>
+      <h1>"Team"</h1>
+      <p>
+        "{@everyone.count(has_checked_in)} of {@everyone.size} checked in today, each by their own clock"
+      </p>
+    </hgroup>
+  </header>
   <div class="cards">
     for teammate in @everyone { <TeammateCard teammate={teammate} now={@now}/> }
   </div>

@@ -1,0 +1,54 @@
+// A believable team, partway through a week, for tests and screenshots.
+import server/scenarios { TestClient, wait }
+import ./account { joined }
+import ./check_ins { check_in }
+import ./items { planned }
+import ./roles { Role }
+import ./waits
+
+fn joined_in(zone: Str, name: Str, role: Role = :member) -> TestClient {
+  member = joined(name, role)
+  member.send(Server.account.set_zone(zone))
+  member
+}
+
+// Plays Monday to Friday, and returns the lead and the member who holds up the most.
+pub fn example_week() -> (TestClient, TestClient) {
+  maya = joined_in("Europe/London", "Maya Okafor", :lead)
+  priya = joined_in("Asia/Kolkata", "Priya Nair")
+  kenji = joined_in("Asia/Tokyo", "Kenji Sato")
+  lena = joined_in("Europe/Berlin", "Lena Vogt")
+  tomas = joined_in("America/Sao_Paulo", "Tomas Silva")
+  erin = joined_in("America/New_York", "Erin Walsh")
+
+  api = planned(priya, "Ship the refunds API")
+  _ = planned(maya, "Get the payment provider's contract signed")
+  keys = planned(tomas, "Rotate the staging keys")
+  wait(48h)
+
+  designs = planned(lena, "Design the refund screens")
+  app = planned(kenji, "Build refunds into the mobile app", [api, designs])
+  guide = planned(erin, "Write the help center's guide to refunds", [api, app])
+  schema = planned(priya, "Settle the ledger's new schema")
+  migration = planned(tomas, "Rehearse the ledger migration", [schema])
+  wait(24h)
+
+  priya.send(Server.waits.add(schema, migration))
+  _ = planned(priya, "Load test checkout", [keys])
+  _ = planned(maya, "Announce refunds to customers", [guide])
+  _ = planned(tomas, "Turn on live payouts")
+  _ = planned(lena, "Redraw the onboarding emails", [planned(erin, "Draft the onboarding copy")])
+  priya.send(Server.items.end(planned(priya, "Fix rounding in yen invoices"), :finished))
+  check_in(erin, "Interviewed three customers. All of them asked about refunds.")
+  wait(21h)
+
+  kenji.send(Server.items.end(planned(kenji, "Release 4.2 to the app stores"), :finished))
+  check_in(kenji, "4.2 is out! I can start on refunds as soon as the API is up.")
+  wait(2h)
+
+  tomas.send(Server.items.end(keys, :finished))
+  check_in(lena, "Leaving at three today.", "The refund screens keep growing. Can we cut some?")
+  wait(1h)
+
+  (maya, priya)
+}
