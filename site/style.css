@@ -14,6 +14,7 @@
 .sign-in-again > .row { order: -1 }
 .sign-in-again::backdrop { background: var(--background) }
 
+label.inline { display: flex; align-items: center; gap: .5rem; white-space: nowrap; font-weight: 400 }
 .with-aside { display: grid; gap: 2rem 3rem; align-items: start; grid-template-columns: minmax(0, 1fr) }
 @media (min-width: 60rem) { .with-aside { grid-template-columns: minmax(0, 1fr) 24rem } }
 

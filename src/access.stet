@@ -44,6 +44,7 @@ fn cards_of(db: State, owner_id: Str, owner: Person, now: Moment) -> List<Card> 
     owner_id,
     owner: owner.name,
     age: calendar.age(item.planned_on, today),
+    is_stale: calendar.working_age(item.planned_on, today) >= db.stale_after,
   })
 }
 

@@ -4,7 +4,7 @@ import ./graph { Graph }
 import ./state { Title }
 
 // An open item. `owner` is its owner's name, and `age` is in days.
-pub data Card { key id: Text, title: Title, owner_id: Text, owner: Text, age: Int }
+pub data Card { key id: Text, title: Title, owner_id: Text, owner: Text, age: Int, is_stale: Bool }
 
 pub data Link { waiting_id: Text, needed_id: Text, since: Moment }
 

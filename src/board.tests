@@ -11,7 +11,7 @@ pub fn board_of(waits: Str) -> Board {
 
   var cards = List<Card>()
   for id in ids {
-    cards.push(Card { id, title: id, owner_id: id[..1], owner: id[..1], age: 0 })
+    cards.push(Card { id, title: id, owner_id: id[..1], owner: id[..1], age: 0, is_stale: false })
   }
 
   Board(cards, links)

@@ -22,3 +22,15 @@ pub fn previous_working_day(day: Date) -> Date {
 
   day.plus_days(-days_back) else day
 }
+
+// How many times an item has been carried over into a working day. A weekend doesn't count, so
+// Friday's plans aren't stale on Monday.
+pub fn working_age(planned_on: Date, today: Date) -> Int {
+  days = age(planned_on, today)
+  var count = days / 7 * 5
+  for extra in 0..days % 7 {
+    if (planned_on.weekday() + extra) % 7 < 5 { count += 1 }
+  }
+
+  count
+}

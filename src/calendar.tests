@@ -22,3 +22,9 @@ test "the weekend and Monday look back to Friday" {
   expect previous_working_day(march(each(6, 7, 8))) == march(5)
   expect previous_working_day(march(9)) == march(8)
 }
+
+test "a working age counts the weekdays after the day that an item was planned" {
+  (planned_on, now) = (march(each(1..=7)), march(each(1..=31)))
+  weekdays = planned_on.through(now).count(day => day > planned_on and day.weekday() <= 5)
+  expect working_age(planned_on, now) == weekdays
+}

@@ -19,6 +19,8 @@ pub type Title = Text
 
 pub type Note = Text where it.char_count() <= 2_000, "Keep the note to 2,000 characters."
 
+pub type StaleAfter = Int where 1 <= it <= 30, "Choose from 1 to 30 working days."
+
 // `zone` is a name such as Europe/Berlin, and is none until they first open the page.
 pub data Person { name: UserName, zone: Text? = none }
 
@@ -72,6 +74,7 @@ pub type State {
   pub notices: NoticeTable = store.Table(),
   pub check_ins: store.Table<CheckInKey, CheckIn> = store.Table(),
   pub lead_notes: store.Table<CheckInKey, Private<Note>> = store.Table(),
+  pub stale_after: StaleAfter = 3,  // working days
 }
 
 pub State is store.Tables
@@ -107,11 +110,17 @@ pub State is saved_state.Stored {
   // shows that no mutation can break its rule. team_rules.stet spells them out.
   fn rules(before: State, after: State, edit tx: saved_state.Tx) {
     // A new table won't compile until it's listed here, as a reminder to give it a rule.
-    State { people: _, items: _, waits: _, notices: _, check_ins: _, lead_notes: _ } = after
+    State { people: _, items: _, waits: _, notices: _, check_ins: _, lead_notes: _, stale_after } =
+      after
 
     tx.guard_rule(
       "only a lead can change someone else's details",
       team_rules.only_own_details(before, after, tx.user_id) or tx.role >= Role.lead.rank(),
+    )
+
+    tx.guard_rule(
+      "only a lead can say when items go stale",
+      stale_after == before.stale_after or tx.role >= Role.lead.rank(),
     )
 
     own_items = tx.keeps_rule(

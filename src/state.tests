@@ -103,3 +103,8 @@ test "only its author can write a check-in" {
   expect is_allowed("ann", current => current.lead_notes.put((author_id, day), note))
     == (author_id == "ann" and reader_id == "ann")
 }
+
+test "only a lead can say when items go stale" {
+  expect is_allowed("ann", Role.lead.rank(), current => { current.stale_after = 5 })
+  expect not is_allowed("ann", current => { current.stale_after = 5 })
+}

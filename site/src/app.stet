@@ -9,6 +9,7 @@ import ./reset_screens
 import ./sign_in { SignInForm }
 import ./team_screen
 import ./today_screen
+import ./waits_screen
 
 // The page's settings, which an ordinary app leaves as they are.
 const config = site.Config {}

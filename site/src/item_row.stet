@@ -8,7 +8,7 @@ import widgets/menus
 import ../../src/items { Outcome }
 import ../../src/listing { EndedItem, OpenItem }
 import ../../src/today { News }
-import ./badges { Age, HoldsUp }
+import ./badges { Facts }
 import ./wait_picker { WaitPicker }
 import ./wait_strips { Need, NewsStrip }
 
@@ -47,7 +47,7 @@ pub view OpenRow(item: OpenItem, news: [News]) {
       } else {
         <p class="title">{item.card.title}</p>
       }
-      <p class="facts"><HoldsUp count={item.held_up}/><Age days={item.card.age}/></p>
+      <Facts item={item}/>
       for needed in item.needs { <Need item={item.card} needed={needed}/> }
       for piece in news if piece.item_id == item.card.id { <NewsStrip news={piece}/> }
     </div>

@@ -46,6 +46,7 @@ pub view Shell(children: view()) in Layout {
         <a href="/" aria-current={current("")}><Icon name={icons.list_checks}/>"Today"</a>
         <a href="/team" aria-current={current("team")}><Icon name={icons.users}/>"Team"</a>
         if @me.is_lead {
+          <a href="/waits" aria-current={current("waits")}><Icon name={icons.workflow}/>"Waits"</a>
           <a href="/people" aria-current={current("people")}>
             <Icon name={icons.user_cog}/>"People"
           </a>

@@ -5,7 +5,7 @@ import locale
 import widgets/relative_time { RelativeTime }
 import ../../src/listing { OpenItem }
 import ../../src/team { Teammate }
-import ./badges { Age, HoldsUp }
+import ./badges { Facts }
 import ./check_in { NoteTexts }
 import ./layout { Shell }
 
@@ -76,7 +76,7 @@ view OpenLine(item: OpenItem) {
     <Icon name={icons.circle}/>
     <div>
       <p class="title">{item.card.title}</p>
-      <p class="facts"><HoldsUp count={item.held_up}/><Age days={item.card.age}/></p>
+      <Facts item={item}/>
       for needed in item.needs {
         <small class="muted need">"Waiting for " <b>{needed.owner}</b> ": {needed.title}"</small>
       }

@@ -1,0 +1,21 @@
+// What only the leads see: all of the team's open items and waits at once.
+import server/backend { Now, Staff, User }
+import ./access
+import ./listing { OpenItem }
+import ./state { State }
+
+pub type StaleAfter = state.StaleAfter
+
+pub data Overview { items: List<OpenItem>, stale_after: StaleAfter }
+
+export query get(lead: Staff, db: State, now: Now) -> Overview {
+  board = access.team_board(db, User.of_staff(lead), now)
+  Overview {
+    items: board.cards.values().map(card => OpenItem(board, card)),
+    stale_after: db.stale_after,
+  }
+}
+
+export mutation set_stale_after(_lead: Staff, edit db: State, days: StaleAfter) {
+  db.stale_after = days
+}
