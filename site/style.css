@@ -89,3 +89,15 @@ textarea.short { min-height: 2.5rem }
 .lines li > svg { flex: none; margin-block-start: .2rem; color: var(--input) }
 .lines li > div { display: grid; gap: .25rem; min-width: 0; overflow-wrap: anywhere }
 .lines li.finished > svg { color: var(--success) }
+
+/* Circles and deadlocks have the same colors wherever they're shown. */
+.circle { --mark: light-dark(#7c3aed, #c4a7ff); --mark-soft: light-dark(#f3edff, #2c2440) }
+.deadlock { --mark: var(--destructive); --mark-soft: var(--destructive-soft) }
+
+.circles { display: grid; gap: .5rem; max-height: 16rem; overflow: auto; list-style: none; padding: 0 }
+.circles li {
+  display: flex; flex-wrap: wrap; align-items: center; gap: .25rem 1rem; margin: 0;
+  padding: .625rem 1rem; border-radius: var(--radius); background: var(--mark-soft);
+}
+.circles li > div { flex: 1 1 14rem }
+.circles .kind { width: 4.5rem; color: var(--mark); font-weight: 600 }

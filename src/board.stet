@@ -22,9 +22,7 @@ pub fn Board.new(cards: [Card], take links: List<Link>) -> Board {
     }
   }
 
-  var waits = Graph()
-  for link in links { waits.add(link.waiting_id, link.needed_id) }
-
+  waits = Graph(links.map(link => (copy link.waiting_id, copy link.needed_id)))
   Board { cards: Map.of(cards, card => (card.id, card)), links, graph: waits }
 }
 

@@ -3,8 +3,6 @@
 // `waiters` has the ids that directly wait for each id.
 pub type Graph { waiters: Map<Text, List<Text>> = Map() }
 
-pub fn Graph.new() -> Graph { Graph {} }
-
 pub spec fn Graph.waits_for(self, waiter: Str, needed: Str) -> Bool {
   @waiters.get(needed) is some(ids) and ids.has(waiter)
 }
@@ -24,8 +22,18 @@ pub spec fn Graph.is_behind(self, waiter: Str, needed: Str) -> Bool {
   any steps: Int { @is_within(waiter, needed, steps) }
 }
 
-pub fn Graph.add(edit self, waiter: Str, needed: Str) {
-  @waiters.get_or_insert(needed, []).push(waiter)
+// Each wait is a waiter's id, and then the id that it needs.
+pub fn Graph.new(waits: [(Text, Text)]) -> Graph {
+  claim every waiter: Text {
+    every needed: Text {
+      result.waits_for(waiter, needed) == waits.any(wait => wait.0 == waiter and wait.1 == needed)
+    }
+  }
+
+  var graph = Graph {}
+  for (waiter, needed) in waits { graph.waiters.get_or_insert(needed, []).push(waiter) }
+
+  graph
 }
 
 // Finds all that's behind `start`, the nearest first. Each id comes with the next one on its
@@ -85,6 +93,22 @@ pub fn Graph.behind(self, start: Str) -> Map<Text, Text> {
   }
 
   found
+}
+
+// The shortest circle that a wait is part of, if there is one. It begins with `waiter` and
+// `needed`, each id waits for the next, and the last waits for the first.
+pub fn Graph.circle_through(self, waiter: Str, needed: Str) -> List<Text>? {
+  claim (result is not none) == @is_behind(needed, waiter)
+
+  next_ids = @behind(waiter)
+  if not next_ids.has(needed) { return none }
+  var circle: List<Text> = [waiter], id: Text = needed
+  while id != waiter {
+    circle.push(id)
+    id = next_ids.get(id) else panic("each id that's found leads to another")
+  }
+
+  circle
 }
 
 // ## For the proof of `behind`

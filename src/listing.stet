@@ -4,16 +4,22 @@ import server/backend { User }
 import ./access
 import ./board { Board, Card }
 import ./calendar
+import ./circles
 import ./state { Outcome, State }
 
 // `held_up` is how many colleagues it holds up.
-pub data OpenItem { card: Card, needs: List<Card>, held_up: Size }
+pub data OpenItem { card: Card, needs: List<Card>, held_up: Size, is_deadlocked: Bool }
 pub data EndedItem { key id: Text, title: Text, outcome: Outcome, date: Date }
 
 pub fn OpenItem.new(board: Board, card: Card) -> OpenItem {
   claim result.card == card and result.held_up == board.held_up_by(card).size
 
-  OpenItem { card, needs: board.needs(card.id), held_up: board.held_up_by(card).size }
+  OpenItem {
+    card,
+    needs: board.needs(card.id),
+    held_up: board.held_up_by(card).size,
+    is_deadlocked: circles.is_deadlocked(board, card.id),
+  }
 }
 
 // Someone's list. Those that hold up the most colleagues come first, and then the oldest.

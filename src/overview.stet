@@ -1,17 +1,26 @@
 // What only the leads see: all of the team's open items and waits at once.
 import server/backend { Now, Staff, User }
 import ./access
+import ./circles { Arrow, Circle }
 import ./listing { OpenItem }
 import ./state { State }
 
 pub type StaleAfter = state.StaleAfter
 
-pub data Overview { items: List<OpenItem>, stale_after: StaleAfter }
+pub data Overview {
+  items: List<OpenItem>,
+  arrows: List<Arrow>,
+  circles: List<Circle>,
+  stale_after: StaleAfter,
+}
 
 export query get(lead: Staff, db: State, now: Now) -> Overview {
   board = access.team_board(db, User.of_staff(lead), now)
+  arrows = circles.arrows(board)
   Overview {
     items: board.cards.values().map(card => OpenItem(board, card)),
+    arrows,
+    circles: circles.find(board, arrows),
     stale_after: db.stale_after,
   }
 }

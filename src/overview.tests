@@ -3,6 +3,7 @@ import server/scenarios { wait }
 import ./account { joined }
 import ./items { planned }
 import ./main { play }
+import ./waits
 
 with scenarios, test_tabs
 
@@ -41,7 +42,7 @@ test "the lead's totals and table cover every open item" {
     ann.send(Server.items.end(planned(ann, "Keys"), :finished))
 
     tab = lee.open_tab("/waits")
-    expect tab.texts(css(".stats dd")) == ["5", "2", "2"]
+    expect tab.texts(css(".stats dd")) == ["5", "2", "2", "0"]
     expect tab.texts(css("tbody td")).chunks(6).map(row => row.join("|")) == [
       "API|Ann||2|3|Stale",
       "App|Bo|Ann|1|0|Fresh",
@@ -49,5 +50,28 @@ test "the lead's totals and table cover every open item" {
       "Budget|Lee||0|3|Stale",
       "Launch|Lee|Bo|0|0|Fresh",
     ]
+  })
+}
+
+test "circles are spelled out for the lead, and go when they're broken" {
+  play(() => {
+    (ann, bo, lee) = (joined("Ann"), joined("Bo"), joined("Lee", :lead))
+    api = planned(ann, "API")
+    launch = planned(lee, "Launch", [planned(bo, "App", [api])])
+    ann.send(Server.waits.add(api, launch))
+    _ = planned(bo, "Hiring", [planned(lee, "Budget")])
+
+    tab = lee.open_tab("/waits")
+    expect tab.texts(css(".circles .kind")) == ["Deadlock", "Circle"]
+    expect tab.texts(css(".circles .title")) == [
+      "Ann waits for Lee, who waits for Bo, who waits for Ann.",
+      "Bo waits for Lee, who waits for Bo.",
+    ]
+    expect tab.texts(css(".stats dd")) == ["5", "3", "0", "3"]
+    expect bo.open_tab("/").count(css(".deadlocked")) == 1
+
+    lee.send(Server.items.end(launch, :dropped))
+    wait(3s)
+    expect tab.count(css(".circles li")) == 0
   })
 }

@@ -16,5 +16,6 @@ pub view Facts(item: OpenItem) {
       if item.card.is_stale { "Stale, " }
       {age_text(item.card.age)}
     </span>
+    if item.is_deadlocked { <span class="badge danger deadlocked">"In a deadlock"</span> }
   </p>
 }

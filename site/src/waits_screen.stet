@@ -1,5 +1,6 @@
 // The lead's view of who is waiting for whom.
 import ../../src/overview { Overview, StaleAfter }
+import ./circle_list { CircleList }
 import ./item_table { ItemTable }
 import ./layout { Shell }
 
@@ -12,6 +13,7 @@ view WaitsScreen() at "/waits" in Shell {
     <StaleSetting days={@team.stale_after}/>
   </header>
   <Totals team={@team}/>
+  if not @team.circles.is_empty() { <CircleList circles={@team.circles}/> }
   <section><h2>"Every open item"</h2><ItemTable items={@team.items}/></section>
 }
 
@@ -25,6 +27,9 @@ view Totals(team: Overview) {
       <dd>"{Set.of(@waiting.map(item => copy item.card.owner_id)).size}"</dd>
     </div>
     <div><dt>"Stale items"</dt><dd>"{team.items.count(item => item.card.is_stale)}"</dd></div>
+    <div>
+      <dt>"Items in a deadlock"</dt><dd>"{team.items.count(item => item.is_deadlocked)}"</dd>
+    </div>
   </dl>
 }
 

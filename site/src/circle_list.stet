@@ -1,0 +1,30 @@
+// The circles of people who are waiting on each other, in words.
+import ../../src/circles { Circle }
+
+// Such as "Ann waits for Bo, who waits for Ann."
+fn in_words(circle: Circle) -> Text {
+  first = circle.names[0]
+  "{first} waits for {circle.names[1..].join(", who waits for ")}, who waits for {first}."
+}
+
+pub view CircleList(circles: [Circle]) {
+  <ul class="circles">
+    for circle in circles {
+      <li class={if circle.is_deadlock { "deadlock" } else { "circle" }}>
+        <span class="kind">
+          if circle.is_deadlock { "Deadlock" } else { "Circle" }
+        </span>
+        <div>
+          <p class="title">{in_words(circle)}</p>
+          <small class="muted">
+            if circle.is_deadlock {
+              "Their items wait for each other, so none can go first. They need to talk."
+            } else {
+              "They're waiting for different items, so this may clear by itself."
+            }
+          </small>
+        </div>
+      </li>
+    }
+  </ul>
+}

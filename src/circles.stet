@@ -1,0 +1,96 @@
+// Finds people who are waiting on each other. That's a deadlock if their items wait for each other
+// too, since then none of those can go first.
+import ./board { Board, Card, Link }
+import ./graph { Graph }
+
+pub type Mark = plain | circle | deadlock
+pub data Arrow { waiting_id: Text, needed_id: Text, mark: Mark }
+
+// Each of the people waits for the next, and the last for the first. `arrows` are those waits.
+pub data Circle { key id: Text, is_deadlock: Bool, names: List<Text>, arrows: List<Arrow> }
+
+pub fn is_deadlocked(board: Board, id: Str) -> Bool {
+  claim result == board.graph.is_behind(id, id)
+
+  board.graph.behind(id).has(id)
+}
+
+fn owners(board: Board, waiting_id: Str, needed_id: Str) -> (Text, Text) {
+  (board.card(waiting_id).owner_id, board.card(needed_id).owner_id)
+}
+
+fn people_graph(board: Board) -> Graph {
+  Graph(board.links.map(link => owners(board, link.waiting_id, link.needed_id)))
+}
+
+// Every wait, marked by the worst that it's part of.
+pub fn arrows(board: Board) -> List<Arrow> {
+  people = people_graph(board)
+  board.links.map(link => {
+    Arrow {
+      waiting_id: link.waiting_id,
+      needed_id: link.needed_id,
+      mark: mark_for(board, people, link),
+    }
+  })
+}
+
+fn mark_for(board: Board, people: Graph, link: Link) -> Mark {
+  if board.graph.behind(link.waiting_id).has(link.needed_id) { return :deadlock }
+  (waiter, needed) = owners(board, link.waiting_id, link.needed_id)
+  if people.behind(waiter).has(needed) { :circle } else { :plain }
+}
+
+// A tangled team has far too many circles to list. So this gives the deadlocks and then the
+// smallest circles, and leaves out any whose waits have all been shown already.
+pub fn find(board: Board, all_arrows: [Arrow]) -> List<Circle> {
+  people = people_graph(board)
+  var candidates = all_arrows.filter_map(arrow => {
+    (waiter, needed) = owners(board, arrow.waiting_id, arrow.needed_id)
+    ring = try (board.graph.circle_through(arrow.waiting_id, arrow.needed_id)
+      else people.circle_through(waiter, needed))
+    some((copy arrow, ring))
+  })
+
+  candidates.sort_by(((arrow, ring)) => (arrow.mark is not :deadlock, ring.size))
+
+  var found = List<Circle>()
+  for (arrow, ring) in candidates {
+    if found.any(circle => circle.arrows.has(arrow)) { continue }
+    found.push(
+      if arrow.mark is :deadlock {
+        of_items(board, ring)
+      } else {
+        of_people(board, ring, all_arrows)
+      }
+    )
+  }
+
+  found
+}
+
+// Each id with the one that it waits for.
+fn steps(ring: [Text]) -> List<(Text, Text)> {
+  List.filled_by(ring.size, i => (copy ring[i], copy ring[(i + 1) % ring.size]))
+}
+
+fn of_items(board: Board, ring: [Text]) -> Circle {
+  Circle {
+    id: ring.join(" "),
+    is_deadlock: true,
+    names: ring.map(id => copy board.card(id).owner),
+    arrows: steps(ring)
+      .map(((waiting_id, needed_id)) => Arrow { waiting_id, needed_id, mark: :deadlock }),
+  }
+}
+
+fn of_people(board: Board, ring: [Text], all_arrows: [Arrow]) -> Circle {
+  var circle = Circle { id: ring.join(" "), is_deadlock: false, names: [], arrows: [] }
+  for step in steps(ring) {
+    waits = all_arrows.filter(arrow => owners(board, arrow.waiting_id, arrow.needed_id) == step)
+    circle.names.push(board.card(waits[0].waiting_id).owner)
+    circle.arrows.append(waits)
+  }
+
+  circle
+}
