@@ -94,7 +94,7 @@ textarea.short { min-height: 2.5rem }
 .circle { --mark: light-dark(#7c3aed, #c4a7ff); --mark-soft: light-dark(#f3edff, #2c2440) }
 .deadlock { --mark: var(--destructive); --mark-soft: var(--destructive-soft) }
 
-.circles { display: grid; gap: .5rem; max-height: 16rem; overflow: auto; list-style: none; padding: 0 }
+.circles { display: grid; gap: .5rem; max-height: 45vh; overflow: auto; list-style: none; padding: 0 }
 .circles li {
   display: flex; flex-wrap: wrap; align-items: center; gap: .25rem 1rem; margin: 0;
   padding: .625rem 1rem; border-radius: var(--radius); background: var(--mark-soft);

@@ -3,7 +3,7 @@
 import ./board { Board, Card, Link }
 import ./graph { Graph }
 
-pub type Mark = plain | circle | deadlock
+pub type Mark = ordinary | circle | deadlock
 pub data Arrow { waiting_id: Text, needed_id: Text, mark: Mark }
 
 // Each of the people waits for the next, and the last for the first. `arrows` are those waits.
@@ -38,7 +38,7 @@ pub fn arrows(board: Board) -> List<Arrow> {
 fn mark_for(board: Board, people: Graph, link: Link) -> Mark {
   if board.graph.behind(link.waiting_id).has(link.needed_id) { return :deadlock }
   (waiter, needed) = owners(board, link.waiting_id, link.needed_id)
-  if people.behind(waiter).has(needed) { :circle } else { :plain }
+  if people.behind(waiter).has(needed) { :circle } else { :ordinary }
 }
 
 // A tangled team has far too many circles to list. So this gives the deadlocks and then the

@@ -31,8 +31,8 @@ test "the marks match the slow model, and the list has just the marked waits" (
   for arrow in marked {
     (from, to) = (arrow.waiting_id, arrow.needed_id)
     expect (arrow.mark is :deadlock) == items.has((to, from))
-    expect (arrow.mark is not :plain) == people.has((Text(to[..1]), Text(from[..1])))
-    expect (arrow.mark is not :plain) == listed.any(it => it.arrows.has(arrow))
+    expect (arrow.mark is not :ordinary) == people.has((Text(to[..1]), Text(from[..1])))
+    expect (arrow.mark is not :ordinary) == listed.any(it => it.arrows.has(arrow))
     expect (arrow.mark is :deadlock) == listed.any(it => it.is_deadlock and it.arrows.has(arrow))
   }
 }

@@ -1,6 +1,7 @@
 // What only the leads see: all of the team's open items and waits at once.
 import server/backend { Now, Staff, User }
 import ./access
+import ./chains { Waiter }
 import ./circles { Arrow, Circle }
 import ./listing { OpenItem }
 import ./state { State }
@@ -23,6 +24,13 @@ export query get(lead: Staff, db: State, now: Now) -> Overview {
     circles: circles.find(board, arrows),
     stale_after: db.stale_after,
   }
+}
+
+// Nobody is waiting on an item that has just ended.
+export query waiters_on(lead: Staff, db: State, now: Now, id: Text) -> List<Waiter> {
+  board = access.team_board(db, User.of_staff(lead), now)
+  card = board.cards.get(id) else return []
+  chains.waiters_on(board, [card])
 }
 
 export mutation set_stale_after(_lead: Staff, edit db: State, days: StaleAfter) {

@@ -1,6 +1,7 @@
-import test_tabs { css }
+import test_tabs { BrowserTab, css }
 import server/scenarios { wait }
 import ./account { joined }
+import ./example_team { example_week }
 import ./items { planned }
 import ./main { play }
 import ./waits
@@ -73,5 +74,83 @@ test "circles are spelled out for the lead, and go when they're broken" {
     lee.send(Server.items.end(launch, :dropped))
     wait(3s)
     expect tab.count(css(".circles li")) == 0
+  })
+}
+
+// ## The diagram
+
+// The title of the box that has this point on its left or right side.
+fn box_at(tab: BrowserTab, x: Int, y: Int) -> Text {
+  for i, title in tab.texts(css(".box .title")) {
+    frame = css(".frame:nth-of-type({i + 1})")
+    [left, top, width, height] = ["x", "y", "width", "height"].filter_map(
+      name => tab.attribute(frame, name)?.to_int()
+    ) else panic("a box has a place and a size")
+    if (x == left or x == left + width) and top < y < top + height { return title }
+  }
+
+  "nothing"
+}
+
+// Reads each arrow as a person would, by the boxes at its two ends and by its style.
+fn drawn_arrows(tab: BrowserTab) -> List<Text> {
+  List
+    .filled_by(tab.count(css(".arrow")), i => {
+      selector: Text = ".arrow:nth-of-type({i + 1})"
+      path = tab.attribute(css(selector), "d") else ""
+      numbers = path.words().list().filter_map(word => word.to_int())
+      end = numbers[numbers.size - 2..]
+      marks =
+        ["ordinary", "circle", "deadlock"].filter(mark => tab.count(css("{selector}.{mark}")) == 1)
+      "{box_at(tab, numbers[0], numbers[1])} > {box_at(tab, end[0], end[1])}: {marks.join(" ")}"
+    })
+    .sorted()
+}
+
+test "the diagram has each wait the right way round, with stale items and circles marked" {
+  play(() => {
+    (ann, bo, cy, lee) = (joined("Ann"), joined("Bo"), joined("Cy"), joined("Lee", :lead))
+    (api, _) = (planned(ann, "API"), planned(cy, "Expenses"))
+    wait(72h)
+    app = planned(bo, "App", [api])
+    ann.send(Server.waits.add(api, app))
+    _ = (planned(cy, "Docs", [app]), planned(bo, "Icons", [planned(cy, "Logo")]))
+    _ = (planned(lee, "Launch", [api]), planned(lee, "Lunch"))
+
+    tab = lee.open_tab("/waits")
+    expect drawn_arrows(tab) == [
+      "API > App: deadlock",
+      "App > API: deadlock",
+      "Docs > App: circle",
+      "Icons > Logo: circle",
+      "Launch > API: ordinary",
+    ]
+    expect tab.texts(css(".box .title"))
+      == ["API", "App", "Icons", "Expenses", "Docs", "Logo", "Launch"]
+    expect tab.texts(css(".box .owner")) == ["Ann", "Bo", "Bo", "Cy", "Cy", "Cy", "Lee"]
+    expect tab.texts(css(".box b")) == ["Holds up 3", "Holds up 3", "Holds up 1"]
+    expect tab.texts(css(".box.stale .title")) == ["API", "Expenses"]
+    expect tab.texts(css(".box.deadlock .title")) == ["API", "App"]
+
+    tab.click(css(".circles .circle button"))
+    expect tab.texts(css(".faded .title")) == ["API", "Expenses", "Launch"]
+    expect tab.count(css(".arrow.faded")) == 3
+  })
+}
+
+test "the lead opens a box to see whom it holds up" {
+  play(() => {
+    tab = example_week().0.open_tab("/waits")
+    tab.click(css(".box", showing: "Build refunds"))
+    expect tab.texts(css(".waiters .title")) == ["Erin Walsh", "Maya Okafor"]
+    expect tab.texts(css("dialog .need b")) == ["Priya Nair", "Lena Vogt"]
+  })
+}
+
+test "with nothing to draw, the lead is told so" {
+  play(() => {
+    tab = joined("Lee", :lead).open_tab("/waits")
+    expect tab.has_text(css("main"), "Nobody is waiting for anybody")
+      and tab.count(css(".diagram")) == 0
   })
 }

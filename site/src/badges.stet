@@ -1,8 +1,11 @@
 // The small facts that are shown beside an item, on every screen.
+import ../../src/board { Card }
 import ../../src/listing { OpenItem }
 
-pub fn age_text(days: Int) -> Text {
-  if days == 0 { "New today" } else { "{days.with_noun("day", "days")} old" }
+pub fn age_text(card: Card) -> Text {
+  if card.age == 0 { return "New today" }
+  days = card.age.with_noun("day", "days")
+  if card.is_stale { "Stale, {days} old" } else { "{days} old" }
 }
 
 pub view Facts(item: OpenItem) {
@@ -12,10 +15,7 @@ pub view Facts(item: OpenItem) {
         "Holds up {item.held_up.with_noun("colleague", "colleagues")}"
       </span>
     }
-    <span class="badge age" class.warning={item.card.is_stale}>
-      if item.card.is_stale { "Stale, " }
-      {age_text(item.card.age)}
-    </span>
+    <span class="badge age" class.warning={item.card.is_stale}>{age_text(item.card)}</span>
     if item.is_deadlocked { <span class="badge danger deadlocked">"In a deadlock"</span> }
   </p>
 }

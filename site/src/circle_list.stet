@@ -1,4 +1,5 @@
 // The circles of people who are waiting on each other, in words.
+import icons { Icon }
 import ../../src/circles { Circle }
 
 // Such as "Ann waits for Bo, who waits for Ann."
@@ -7,7 +8,8 @@ fn in_words(circle: Circle) -> Text {
   "{first} waits for {circle.names[1..].join(", who waits for ")}, who waits for {first}."
 }
 
-pub view CircleList(circles: [Circle]) {
+// `chosen_id` is the circle that's singled out in the diagram.
+pub view CircleList(circles: [Circle], edit chosen_id: Text?) {
   <ul class="circles">
     for circle in circles {
       <li class={if circle.is_deadlock { "deadlock" } else { "circle" }}>
@@ -24,6 +26,13 @@ pub view CircleList(circles: [Circle]) {
             }
           </small>
         </div>
+        <button
+          class="ghost small"
+          aria-pressed={@chosen_id == circle.id}
+          on.click={@chosen_id = if @chosen_id == circle.id { none } else { circle.id }}
+        >
+          <Icon name={icons.focus}/>"Highlight"
+        </button>
       </li>
     }
   </ul>

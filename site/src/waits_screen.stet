@@ -1,11 +1,16 @@
 // The lead's view of who is waiting for whom.
 import ../../src/overview { Overview, StaleAfter }
 import ./circle_list { CircleList }
+import ./diagram { Diagram }
+import ./item_sheet { ItemSheet }
 import ./item_table { ItemTable }
 import ./layout { Shell }
 
 view WaitsScreen() at "/waits" in Shell {
   live team = await Server.overview.get()
+  var circle_id: Text? = none
+  var open_id: Text? = none
+  live singled_out = @team.circles.filter(it => it.id == @circle_id).flat_map(it => copy it.arrows)
 
   <title>"Waits"</title>
   <header>
@@ -13,7 +18,22 @@ view WaitsScreen() at "/waits" in Shell {
     <StaleSetting days={@team.stale_after}/>
   </header>
   <Totals team={@team}/>
-  if not @team.circles.is_empty() { <CircleList circles={@team.circles}/> }
+  if not @team.circles.is_empty() {
+    <CircleList circles={@team.circles} chosen_id={edit @circle_id}/>
+  }
+  if @team.arrows.is_empty() and not @team.items.any(item => item.card.is_stale) {
+    <p class="empty">"Nobody is waiting for anybody. When someone is, it's drawn here."</p>
+  } else {
+    <Diagram
+      items={@team.items}
+      arrows={@team.arrows}
+      singled_out={@singled_out}
+      on.open={@open_id = value}
+    />
+  }
+  if @team.items.first_where(it => it.card.id == @open_id) is some(item) {
+    <ItemSheet item={item} on.close={@open_id = none}/>
+  }
   <section><h2>"Every open item"</h2><ItemTable items={@team.items}/></section>
 }
 
