@@ -2,7 +2,7 @@
 import calls { Edit }
 import server/backend { Now, Tx, User }
 import ./access
-import ./state { Ending, Item, State }
+import ./state { Ending, Item, ItemTable, State }
 import ./waits
 
 pub type Title = state.Title
@@ -27,11 +27,40 @@ export mutation end(user: User, edit db: State, now: Now, id: Text, outcome: Out
   var item = access.own_open_item(db, user, id)
   item.ending = Ending { outcome, date: db.today_for(user.id, now), at: now }
   db.items.put(id, item)
-  waits.clear(edit db, id)
+  waits.clear(edit db, [id])
 }
 
 export mutation reopen(user: User, edit db: State, id: Text) {
   var item = access.own_item(db, user, id)
   item.ending = none
   db.items.put(id, item)
+}
+
+// Nobody else may finish the items of someone who has left, so colleagues would wait forever.
+pub fn drop_all_of(edit db: State, leaver_id: Str, now: Moment) {
+  ids = db.items.all_with_key(it => it.open_for, leaver_id).keys()
+  ending = Ending { outcome: :dropped, date: db.today_for(leaver_id, now), at: now }
+  end_all(edit db.items, ids, ending)
+  waits.clear(edit db, ids)
+}
+
+fn end_all(edit items: ItemTable, ids: [Text], ending: Ending) {
+  claim are_ended(items, old items, ids, ending)
+
+  for done, id in ids {
+    invariant are_ended(items, old items, ids[..done], ending)
+
+    _ = items.update(id, item => { item.ending = ending })
+  }
+}
+
+// Whether these items have been given the ending, and nothing else has changed.
+spec fn are_ended(after: ItemTable, before: ItemTable, ids: [Text], ending: Ending) -> Bool {
+  every id: Text {
+    if ids.has(id) and before.row(id) is some(item) {
+      identical(after.row(id), some(Item { ..item, ending }))
+    } else {
+      identical(after.row(id), before.row(id))
+    }
+  }
 }

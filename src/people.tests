@@ -1,10 +1,15 @@
+import tasks
 import test_tabs { open_tab }
 import server/scenarios { TestClient, anonymous, checkpoint }
 import ./account { email_of, mailed_code, signed_in }
+import ./items { planned }
 import ./main { play }
 import ./people
 import ./reset
 import ./roles { Role }
+import ./team
+import ./today
+import ./waits
 
 // Returns someone whom the admin has invited, and their account's id.
 pub fn invited(name: Str, role: Role = :member) -> (TestClient, Text) {
@@ -32,9 +37,12 @@ test "an admin invites someone as a lead, demotes them, and disables them"
 
     ann = signed_in("ann")
     expect ann.send(Server.people.list()).size == 2
-    office.click("Make ann@example.com member")
+    office.click("Change ann@example.com")
+    office.click("Make member")
     expect ann.send(Server.people.list()) fails e and e.kind is :forbidden
-    office.click("Disable ann@example.com")
+    office.click("Change ann@example.com")
+    office.click("Disable")
+    office.click("Disable them")
     expect ann.send(Server.people.list()) fails e and e.kind is :signed_out
   })
 }
@@ -56,5 +64,50 @@ test "an admin can disable another, even the first, but not themselves" with sce
     ann.send(Server.people.set_disabled(id_of(ann, "admin"), true))
     expect first.send(Server.people.list()) fails e and e.kind is :signed_out
     expect ann.send(Server.people.set_disabled(ann_id, true)) fails e and e.kind is :forbidden
+  })
+}
+
+test "when someone leaves, their open items are dropped and their waiters are told" with scenarios {
+  play(() => {
+    ((ann, ann_id), (bo, _), admin) = (invited("Ann"), invited("Bo"), signed_in("admin"))
+    ann.send(Server.items.end(planned(ann, "Keys"), :finished))
+    _ = planned(bo, "App", [planned(ann, "API", [planned(bo, "Spec")])])
+    admin.send(Server.people.set_disabled(ann_id, true))
+
+    day = bo.send(Server.today.mine())
+    expect day.open.size == 2
+      and day.open.all(item => item.needs.is_empty())
+      and day.waiters.is_empty()
+    expect day.news.size == 1 and day.news[0].ending?.outcome == :dropped
+    expect not bo.send(Server.team.everyone()).any(teammate => teammate.id == ann_id)
+
+    admin.send(Server.people.set_disabled(ann_id, false))
+    ended = signed_in("Ann").send(Server.today.mine()).ended
+    expect ended.map(item => "{item.title} {item.outcome.name}") == ["API dropped", "Keys finished"]
+    expect bo.send(Server.team.everyone()).any(teammate => teammate.id == ann_id)
+  })
+}
+
+test "an item that's planned just as its owner is disabled isn't left open" with scenarios {
+  play(() => {
+    ((ann, ann_id), admin) = (invited("Ann"), signed_in("admin"))
+    _ = simulate(only: [], () => tasks.map_index(2, i => {
+      if i == 0 {
+        return admin.post_call(Server.people.set_disabled(ann_id, true))
+      }
+
+      ann.post_call(Server.items.plan("API"))
+    }))
+
+    expect admin.send(Server.waits.choices()).is_empty()
+  })
+}
+
+test "someone who has joined can't be renamed by a new invitation, or withdrawn" with scenarios {
+  play(() => {
+    ((ann, ann_id), admin) = (invited("Ann"), signed_in("admin"))
+    expect admin.send(Server.people.invite("Impostor", email_of("Ann"), :member)) fails _
+    expect admin.send(Server.people.withdraw(ann_id)) fails _
+    expect ann.send(Server.account.me()).name == "Ann"
   })
 }

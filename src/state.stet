@@ -22,7 +22,7 @@ pub type Note = Text where it.char_count() <= 2_000, "Keep the note to 2,000 cha
 pub type StaleAfter = Int where 1 <= it <= 30, "Choose from 1 to 30 working days."
 
 // `zone` is a name such as Europe/Berlin, and is none until they first open the page.
-pub data Person { name: UserName, zone: Text? = none }
+pub data Person { name: UserName, zone: Text? = none, has_left: Bool = false }
 
 pub type Outcome = finished | dropped
 pub data Ending { outcome: Outcome, date: Date, at: Moment }
@@ -42,21 +42,13 @@ pub ItemIndexes is store.Indexes<Text, Item> {
   }
 }
 
+pub type ItemTable = store.Table<Text, Item, store.InMemory, ItemIndexes>
+
 // The id of the item that's waiting, and then the id of the one that it needs.
 pub type WaitKey = (Text, Text)
 pub data Wait { since: Moment }
 
-// Finds a wait by either of its items.
-pub data WaitIndexes { item: store.Index<Text> }
-
-pub WaitIndexes is store.Indexes<WaitKey, Wait> {
-  fn add_keys(edit self, key: WaitKey, _wait: Wait) {
-    @item.add(key.0)
-    @item.add(key.1)
-  }
-}
-
-pub type WaitTable = store.Table<WaitKey, Wait, store.InMemory, WaitIndexes>
+pub type WaitTable = store.Table<WaitKey, Wait>
 
 // What's left of a wait whose needed item has ended, until whoever was waiting has read of it.
 pub data Notice {}
@@ -68,8 +60,8 @@ pub type CheckInKey = (Text, Date)
 pub data CheckIn { note: Note, at: Moment }
 
 pub type State {
-  pub people: store.Table<Text, Person> = store.Table(),                            // by account id
-  pub items: store.Table<Text, Item, store.InMemory, ItemIndexes> = store.Table(),  // by id
+  pub people: store.Table<Text, Person> = store.Table(),  // by account id
+  pub items: ItemTable = store.Table(),                   // by id
   pub waits: WaitTable = store.Table(),
   pub notices: NoticeTable = store.Table(),
   pub check_ins: store.Table<CheckInKey, CheckIn> = store.Table(),
@@ -124,7 +116,7 @@ pub State is saved_state.Stored {
     )
 
     own_items = tx.keeps_rule(
-      "only its owner can plan or change an item",
+      "only its owner can plan or change an item, though a leaver's can be dropped",
       team_rules.only_own_items(before, after, tx.user_id),
     )
     proved require own_items

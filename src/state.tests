@@ -41,7 +41,7 @@ fn end_item(edit current: State, id: Str, outcome: Outcome) {
     item.ending = Ending { outcome, date: day, at: Moment.epoch() }
   })
 
-  waits.clear(edit current, id)
+  waits.clear(edit current, [Text(id)])
 }
 
 fn add_wait(edit current: State, id: Str, needed_id: Str) {
@@ -107,4 +107,14 @@ test "only its author can write a check-in" {
 test "only a lead can say when items go stale" {
   expect is_allowed("ann", Role.lead.rank(), current => { current.stale_after = 5 })
   expect not is_allowed("ann", current => { current.stale_after = 5 })
+}
+
+test "a lead can drop an item only if its owner has left, and can't finish it even then" {
+  (has_left, outcome) = (each(false, true), each(Outcome.finished, Outcome.dropped))
+  is_accepted = is_allowed("lee", Role.lead.rank(), current => {
+    current.people.put("ann", Person { name: "Ann", has_left })
+    end_item(edit current, "1", outcome)
+  })
+
+  expect is_accepted == (has_left and outcome is :dropped)
 }

@@ -22,7 +22,8 @@ pub data Teammate {
 // They're in order of name, but those with nothing to show come last.
 export query everyone(user: User, db: State, now: Now) -> List<Teammate> {
   board = access.team_board(db, user, now)
-  teammates = access.teammates(db, user).map(((id, person)) => {
+  present = access.teammates(db, user).filter(((_, person)) => not person.has_left)
+  teammates = present.map(((id, person)) => {
     today = calendar.today(person.zone, now)
     Teammate {
       id,

@@ -1,6 +1,6 @@
 // The rules of NOTES.md that are about saved data. Each compares the State before a change with the
 // State after it, and `user_id` is whoever made the change.
-import ./state { State }
+import ./state { Item, State, WaitKey }
 
 pub fn only_own_details(before: State, after: State, user_id: Str) -> Bool {
   after.people.all_changes(before.people, (id, _, _) => id == user_id)
@@ -9,8 +9,18 @@ pub fn only_own_details(before: State, after: State, user_id: Str) -> Bool {
 // ## Items
 
 pub fn only_own_items(before: State, after: State, user_id: Str) -> Bool {
-  after.items.all_old_rows(before.items, item => item.owner_id == user_id)
+  edits_are_own = after.items.all_changes(before.items, (_, old_item, new_item) => {
+    was = old_item else return true
+    was.owner_id == user_id
+      or (after.people.get(was.owner_id)?.has_left == true and is_only_dropped(was, new_item))
+  })
+
+  edits_are_own
     and after.items.all_new_values(before.items, item => item.owner_id, id => id == user_id)
+}
+
+fn is_only_dropped(was: Item, item: Item?) -> Bool {
+  was.ending is none and item?.ending?.outcome == :dropped and item?.title == was.title
 }
 
 pub fn only_owners_finish(before: State, after: State, user_id: Str) -> Bool {
@@ -32,7 +42,7 @@ pub fn items_last(before: State, after: State) -> Bool {
 
 fn owner_of(db: State, item_id: Str) -> Text? { db.items.get(item_id)?.owner_id }
 
-fn are_open(db: State, key: state.WaitKey) -> Bool { db.is_open(key.0) and db.is_open(key.1) }
+fn are_open(db: State, key: WaitKey) -> Bool { db.is_open(key.0) and db.is_open(key.1) }
 
 pub fn only_own_waits(before: State, after: State, user_id: Str) -> Bool {
   after.waits.all_changes(before.waits, (key, _, new_wait) => {
@@ -46,10 +56,14 @@ pub fn waits_last(before: State, after: State, user_id: Str) -> Bool {
   })
 }
 
-// A wait that someone else clears leaves a notice, and only its reader can remove that.
+// A wait that someone else clears leaves a notice, unless the waiting item has ended too. Only its
+// reader can remove a notice.
 pub fn waiters_are_told(before: State, after: State, user_id: Str) -> Bool {
   leaves_notices = after.waits.all_changes(before.waits, (key, _, new_wait) => {
-    new_wait is not none or owner_of(after, key.0) == user_id or after.notices.has(key)
+    new_wait is not none
+      or owner_of(after, key.0) == user_id
+      or not after.is_open(key.0)
+      or after.notices.has(key)
   })
 
   leaves_notices and after.notices.all_changes(before.notices, (key, _, new_notice) => {
@@ -65,8 +79,9 @@ pub fn new_waits_join_open_items(before: State, after: State) -> Bool {
 }
 
 pub fn ended_items_have_no_waits(before: State, after: State) -> Bool {
+  waits = after.waits.all().keys()
   after.items.all_changes(before.items, (id, _, _) => {
-    after.is_open(id) or after.waits.count_by(it => it.item, id) == 0
+    after.is_open(id) or waits.all(key => key.0 != id and key.1 != id)
   })
 }
 

@@ -39,11 +39,11 @@ export mutation dismiss_notice(user: User, edit db: State, id: Text, needed_id: 
   db.notices.remove((id, needed_id))
 }
 
-// Removes every wait on an item that has just ended, and every wait of its own.
-pub fn clear(edit db: State, id: Str) {
-  keys = db.waits.all_with_key(it => it.item, id).keys()
-  leave_notices(edit db.notices, keys.filter(key => key.1 == id))
-  remove_all(edit db.waits, id)
+// Removes every wait on items that have just ended, and every wait of their own.
+pub fn clear(edit db: State, ids: [Text]) {
+  keys = db.waits.all().keys()
+  leave_notices(edit db.notices, keys.filter(key => ids.has(key.1)))
+  remove_all(edit db.waits, keys.filter(key => ids.has(key.0) or ids.has(key.1)))
 }
 
 fn leave_notices(edit notices: NoticeTable, keys: [WaitKey]) {
@@ -61,14 +61,11 @@ fn leave_notices(edit notices: NoticeTable, keys: [WaitKey]) {
   }
 }
 
-fn remove_all(edit waits: WaitTable, id: Str) {
+fn remove_all(edit waits: WaitTable, keys: [WaitKey]) {
   claim every key: WaitKey {
-    waits.row(key) == if key.0 == id or key.1 == id { none } else { (old waits).row(key) }
+    waits.row(key) == if keys.has(key) { none } else { (old waits).row(key) }
   }
 
-  claim waits.count_by(it => it.item, id) == 0
-
-  keys = waits.all_with_key(it => it.item, id).keys()
   for done, cleared in keys {
     invariant every key: WaitKey {
       waits.row(key) == if keys[..done].has(key) { none } else { (old waits).row(key) }

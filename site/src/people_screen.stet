@@ -1,4 +1,9 @@
 // The leads' list of accounts. For anyone else the query is refused, and they get the error page.
+import avatar { Avatar }
+import icons { Icon }
+import widgets/dialog
+import widgets/menus
+import widgets/toasts
 import ../../src/account
 import ../../src/people { Account }
 import ../../src/roles { Role }
@@ -9,29 +14,38 @@ view PeopleScreen() at "/people" in Shell {
   live me = await Server.account.me()
 
   <title>"People"</title>
-  <h1>"People"</h1>
-  <ul class="list">
-    for person in @everyone { <PersonRow person={person} is_admin={@me.is_admin}/> }
-  </ul>
-  <h2>"Invite someone"</h2>
+  <header>
+    <hgroup><h1>"People"</h1><p>"Everyone here can see the team's items and check-ins"</p></hgroup>
+  </header>
+  <div class="with-aside">
+    <ul class="list accounts">
+      for person in @everyone { <PersonRow person={person} is_admin={@me.is_admin}/> }
+    </ul>
+    <InviteForm is_admin={@me.is_admin}/>
+  </div>
+}
+
+view InviteForm(is_admin: Bool) {
   <form
     class="card"
     on.submit={
       await Server.people.invite(form)
       form.reset()
+      toasts.show("The invitation is on its way.", kind: :success)
     }
   >
+    <h2>"Invite someone"</h2>
     <Field label="Their name" name="name" required autocomplete="off"/>
     <Field label="Their email" name="email" type="email" required autocomplete="off"/>
     <label>
       "Their role"
       <select name="role">
-        for role in Role.all.filter(it => @me.is_admin or it is :member) key role {
+        for role in Role.all.filter(it => is_admin or it is :member) key role {
           <option value={role}>{role.name}</option>
         }
       </select>
     </label>
-    if @me.is_admin {
+    if is_admin {
       <p class="muted">"An admin can demote or disable any other admin, including you."</p>
     }
     <button class="primary">"Invite"</button>
@@ -40,37 +54,43 @@ view PeopleScreen() at "/people" in Shell {
 
 view PersonRow(person: Account, is_admin: Bool) {
   <li tabindex="-1">
-    <div>
-      "{person.name} ({person.email})"
-      <small>
-        {person.role.name}
-        if person.is_invited { ", invited" }
-      </small>
-    </div>
-    if person.may_change {
-      for role in Role.all.filter(it => is_admin and it != person.role) key role {
-        <button
-          aria-label="Make {person.email} {role.name}"
-          on.click={await Server.people.set_role(person.id, role)}
-        >
-          "Make {role.name}"
-        </button>
-      }
-      verb = if person.is_disabled { "Enable" } else { "Disable" }
-      <button
-        aria-label="{verb} {person.email}"
-        on.click={await Server.people.set_disabled(person.id, not person.is_disabled)}
-      >
-        {verb}
-      </button>
-      if person.is_invited {
-        <button
-          aria-label="Delete {person.email}"
-          on.click={await Server.people.withdraw(person.id)}
-        >
-          "Delete"
-        </button>
-      }
-    }
+    <Avatar name={person.name}/>
+    <div>{person.name}<small>"{person.email}, {person.role.name}"</small></div>
+    if person.is_invited { <span class="badge">"Invited"</span> }
+    if person.is_disabled { <span class="badge warning">"Disabled"</span> }
+    if person.may_change { <AccountActions person={person} is_admin={is_admin}/> }
   </li>
+}
+
+view AccountActions(person: Account, is_admin: Bool) {
+  fn disable() {
+    is_sure = await dialog.confirm(
+      "Disable {person.name}?",
+      detail: "They'll be signed out, and their open items will be dropped. Whoever is waiting for those will be told.",
+      accept: "Disable them",
+      is_destructive: true,
+    )
+    if is_sure { await Server.people.set_disabled(person.id, true) }
+  }
+
+  <menus.Menu aria-label="Change {person.email}" class="ghost icon small">
+    view label() { <Icon name={icons.ellipsis}/> }
+    for role in Role.all.filter(it => is_admin and it != person.role) key role {
+      <menus.MenuItem on.click={await Server.people.set_role(person.id, role)}>
+        "Make {role.name}"
+      </menus.MenuItem>
+    }
+    if person.is_disabled {
+      <menus.MenuItem on.click={await Server.people.set_disabled(person.id, false)}>
+        "Enable"
+      </menus.MenuItem>
+    } else {
+      <menus.MenuItem on.click={await disable()}>"Disable"</menus.MenuItem>
+    }
+    if person.is_invited {
+      <menus.MenuItem on.click={await Server.people.withdraw(person.id)}>
+        "Withdraw the invitation"
+      </menus.MenuItem>
+    }
+  </menus.Menu>
 }
