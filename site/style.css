@@ -101,3 +101,10 @@ textarea.short { min-height: 2.5rem }
 }
 .circles li > div { flex: 1 1 14rem }
 .circles .kind { width: 4.5rem; color: var(--mark); font-weight: 600 }
+
+/* The journal */
+.day-chooser input { width: auto }
+.said:empty { display: none }
+.deeds li { align-items: baseline }
+.deeds .badge { flex: none; justify-content: center; width: 4.5rem }
+.deeds .title { font-weight: 400 }

@@ -48,6 +48,14 @@ fn cards_of(db: State, owner_id: Str, owner: Person, now: Moment) -> List<Card> 
   })
 }
 
+pub fn items_planned_on(db: State, _user: User, date: Date) -> List<Item> {
+  db.items.all_with_key(it => it.planned_on, date).values()
+}
+
+pub fn items_ended_on(db: State, _user: User, date: Date) -> List<Item> {
+  db.items.all_with_key(it => it.ended_on, date).values()
+}
+
 // Everyone's items that were finished or dropped on this date or later.
 pub fn items_ended_since(db: State, _user: User, date: Date) -> List<(Text, Item)> {
   db.items.all_by(it => it.ended_on).from(date).to_list()

@@ -18,6 +18,7 @@ test "each route keeps users apart" with scenarios {
     :shared("/_calls/reset/*"),
     :shared("/_calls/account/find_zones"),
     // The team shares its items and check-ins, and any open item can be waited for.
+    :shared("/_calls/journal/day"),
     :shared("/_calls/team/everyone"),
     :shared("/_calls/waits/choices"),
     :shared_input("/_calls/waits/*", "needed_id"),

@@ -5,6 +5,7 @@ import ./account
 import ./account_mail
 import ./check_ins
 import ./items
+import ./journal
 import ./overview
 import ./people
 import ./reset
@@ -25,6 +26,7 @@ pub fn add(edit router: backend.Router) {
   account.add_routes(edit router)
   check_ins.add_routes(edit router)
   items.add_routes(edit router)
+  journal.add_routes(edit router)
   overview.add_routes(edit router)
   people.add_routes(edit router)
   reset.add_routes(edit router)

@@ -31,10 +31,15 @@ pub data Ending { outcome: Outcome, date: Date, at: Moment }
 // owner's calendar.
 pub data Item { owner_id: Text, title: Title, planned_on: Date, ending: Ending? = none }
 
-pub data ItemIndexes { open_for: store.Index<Text>, ended_on: store.Index<Date> }
+pub data ItemIndexes {
+  open_for: store.Index<Text>,
+  planned_on: store.Index<Date>,
+  ended_on: store.Index<Date>,
+}
 
 pub ItemIndexes is store.Indexes<Text, Item> {
   fn add_keys(edit self, _id: Text, item: Item) {
+    @planned_on.add(item.planned_on)
     match item.ending {
       none => @open_for.add(item.owner_id)
       some(ending) => @ended_on.add(ending.date)

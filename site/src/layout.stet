@@ -45,6 +45,9 @@ pub view Shell(children: view()) in Layout {
       <nav>
         <a href="/" aria-current={current("")}><Icon name={icons.list_checks}/>"Today"</a>
         <a href="/team" aria-current={current("team")}><Icon name={icons.users}/>"Team"</a>
+        <a href="/journal" aria-current={current("journal")}>
+          <Icon name={icons.calendar_days}/>"Journal"
+        </a>
         if @me.is_lead {
           <a href="/waits" aria-current={current("waits")}><Icon name={icons.workflow}/>"Waits"</a>
           <a href="/people" aria-current={current("people")}>

@@ -1,0 +1,71 @@
+// One day's check-ins, with what was planned, finished and dropped.
+import avatar { Avatar }
+import icons { Icon }
+import locale
+import router
+import time { Date }
+import ../../src/journal { Deed, Entry }
+import ./check_in { NoteTexts }
+import ./layout { Shell }
+
+view JournalScreen(date: Date? = none) at "/journal" in Shell {
+  live day = await Server.journal.day(date)
+
+  <title>"Journal"</title>
+  <header>
+    <hgroup><h1>"Journal"</h1><p>{locale.date(@day.date, :full)}</p></hgroup>
+    <DayChooser date={@day.date}/>
+  </header>
+  if @day.entries.is_empty() {
+    <p class="empty">"Nobody has written anything for this day."</p>
+  }
+  <div class="cards">
+    for entry in @day.entries { <EntryCard entry={entry}/> }
+  </div>
+}
+
+view DayChooser(date: Date) {
+  <div class="row day-chooser">
+    if date.plus_days(-1) is some(before) {
+      <a class="button icon" href="/journal?date={before}" aria-label="Previous day">
+        <Icon name={icons.chevron_left}/>
+      </a>
+    }
+    <input
+      type="date"
+      aria-label="Day"
+      value={date}
+      on.change={router.replace("/journal?date={value}")}
+    />
+    if date.plus_days(1) is some(after) {
+      <a class="button icon" href="/journal?date={after}" aria-label="Next day">
+        <Icon name={icons.chevron_right}/>
+      </a>
+    }
+  </div>
+}
+
+view EntryCard(entry: Entry) {
+  <article class="card stack" aria-label={entry.name}>
+    <div class="who">
+      <Avatar name={entry.name}/>
+      <div><h2>{entry.name}</h2></div>
+      if entry.check_in is not none { <span class="status success">"Checked in"</span> }
+    </div>
+    if entry.check_in is some(posted) { <div class="said"><NoteTexts notes={posted.notes}/></div> }
+    <ul class="lines deeds">
+      for i, deed in entry.deeds key i { <DeedLine deed={deed}/> }
+    </ul>
+  </article>
+}
+
+view DeedLine(deed: Deed) {
+  <li>
+    match deed.outcome {
+      none => <span class="badge primary">"Planned"</span>
+      some(:finished) => <span class="badge success">"Finished"</span>
+      some(:dropped) => <span class="badge">"Dropped"</span>
+    }
+    <p class="title">{deed.title}</p>
+  </li>
+}

@@ -1,0 +1,43 @@
+import test_tabs { css }
+import server/scenarios { wait }
+import ./account { joined }
+import ./check_ins { check_in }
+import ./items { planned }
+import ./main { play }
+
+with scenarios, test_tabs
+
+test "the journal has what each person wrote and did, on their own date" {
+  play(() => {
+    (ann, bo) = (joined("Ann"), joined("Bo"))
+    bo.send(Server.account.set_zone("Pacific/Honolulu"))
+    (api, lunch, _) = (planned(ann, "API"), planned(ann, "Lunch"), planned(bo, "Sunday's"))
+    check_in(ann, "Starting the API", "Overloaded")
+    wait(24h)
+    for id in [api, planned(ann, "Typo")] { ann.send(Server.items.end(id, :finished)) }
+    ann.send(Server.items.end(lunch, :dropped))
+    _ = planned(bo, "App")
+
+    tab = bo.open_tab("/journal")
+    expect tab.is_visible("Monday, March 1, 2027")
+    expect tab.texts(css("article[aria-label=Ann] .title")) == ["API", "Lunch"]
+    expect tab.texts(css("article[aria-label=Bo] .title")) == ["App"]
+    expect tab.texts(css(".deeds .badge")) == ["Planned", "Planned", "Planned"]
+    expect tab.texts(css(".note")) == ["Starting the API"]
+
+    tab.click("Next day")
+    expect tab.texts(css("article h2")) == ["Ann"]
+    expect tab.texts(css(".deeds .title")) == ["API", "Lunch", "Typo"]
+    expect tab.texts(css(".deeds .badge")) == ["Finished", "Dropped", "Finished"]
+
+    tab.type("Day", "2027-02-28")
+    expect tab.texts(css(".deeds .title")) == ["Sunday's"]
+  })
+}
+
+test "a day far in the past or the future is just empty" {
+  play(() => {
+    tab = joined("Ann").open_tab(each("/journal?date=0001-01-01", "/journal?date=9999-12-31"))
+    expect tab.is_visible("Nobody has written anything for this day.")
+  })
+}
