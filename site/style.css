@@ -23,6 +23,8 @@ label.inline { display: flex; align-items: center; gap: .5rem; white-space: nowr
 .item { display: flex; align-items: flex-start; gap: .5rem; padding-block: .875rem }
 .item + .item { border-block-start: 1px solid var(--border) }
 .item > .body { flex: 1; min-width: 0; display: grid; gap: .375rem }
+.open-items .item { display: grid; grid-template-columns: auto minmax(0, 1fr) auto auto; align-items: center; row-gap: .25rem }
+.open-items .details { grid-column: 2 / -1; display: grid; gap: .375rem }
 .title { margin: 0; font-weight: 550; overflow-wrap: anywhere }
 .facts { display: flex; flex-wrap: wrap; gap: .375rem; margin: 0 }
 .finished .title, .dropped .title { font-weight: 400 }
@@ -55,7 +57,7 @@ button.tick:is(:hover, :focus-visible) { border-color: var(--success-mark); colo
 .wait-picker h2 { overflow-wrap: anywhere }
 .wait-picker [role=listbox] { max-height: 45vh; overflow: auto }
 .wait-picker [role=option] { display: flex; align-items: center; gap: .75rem; padding-block: .375rem }
-.choice { display: grid }
+.choice { flex: 1; display: grid; width: 0; white-space: normal }
 
 /* A chain is drawn like the stops on a line. */
 .chain ol { list-style: none; margin: .25rem 0; padding: 0; font-size: .875rem }

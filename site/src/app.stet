@@ -20,7 +20,8 @@ const config = site.Config {}
 view ErrorPage(error: CallError) at else in Porch {
   // If a session has just ended, the layout is already offering a sign-in.
   if error.kind is :signed_out and not Server.session_ended {
-    <SignInForm/>
+    // It's the Shell that was refused, so there's no <main> around this yet.
+    <main class="flow narrow porch"><SignInForm/></main>
   } else {
     <h1>{error.message}</h1>
     <a href="/">"Go to your day"</a>

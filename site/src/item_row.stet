@@ -47,9 +47,6 @@ pub view OpenRow(item: OpenItem, news: [News]) {
       } else {
         <p class="title">{item.card.title}</p>
       }
-      <Facts item={item}/>
-      for needed in item.needs { <Need item={item.card} needed={needed}/> }
-      for piece in news if piece.item_id == item.card.id { <NewsStrip news={piece}/> }
     </div>
     <button
       class="ghost small"
@@ -63,6 +60,11 @@ pub view OpenRow(item: OpenItem, news: [News]) {
       <menus.MenuItem on.click={@is_rewording = true}>"Reword"</menus.MenuItem>
       <menus.MenuItem on.click={await end(:dropped)}>"Drop"</menus.MenuItem>
     </menus.Menu>
+    <div class="details">
+      <Facts item={item}/>
+      for needed in item.needs { <Need item={item.card} needed={needed}/> }
+      for piece in news if piece.item_id == item.card.id { <NewsStrip news={piece}/> }
+    </div>
     if @is_picking { <WaitPicker item={item} on.close={@is_picking = false}/> }
   </li>
 }

@@ -15,6 +15,13 @@ view TodayScreen() at "/" in Shell {
   <header>
     <hgroup><h1>"Today"</h1><p>{locale.date(@day.date, :full)}</p></hgroup>
   </header>
+
+  // On a phone, the chains come after the plan, where they could be missed.
+  if not @day.waiters.is_empty() {
+    <a class="alert primary narrow-only" href="#waiting-on-you">
+      "Waiting on you: {locale.list(@day.waiters.map(waiter => copy waiter.name))}"
+    </a>
+  }
   <div class="with-aside">
     <Plan day={@day}/>
     <aside class="stack">
@@ -43,7 +50,7 @@ view Plan(day: MyDay) {
 }
 
 view WaitingOnYou(waiters: [Waiter]) {
-  <div class="card waiting-on-you">
+  <div class="card" id="waiting-on-you">
     if waiters.is_empty() {
       <h2>"Nobody is waiting on you"</h2>
       <p class="muted">
