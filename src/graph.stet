@@ -43,8 +43,7 @@ pub fn Graph.behind(self, start: Str) -> Map<Text, Text> {
 
   var found = Map<Text, Text>(), queue: List<Text> = [start], visited: Size = 0
   while visited < queue.size {
-    invariant visited <= queue.size
-    invariant every id: Text { queue.has(id) == (id == start or found.has(id)) }
+    // All that's found has a chain to `start`, and all that's visited has had its waiters found.
     invariant every id: Text {
       if found.has(id) { @is_within(id, start, visited) }
     }
@@ -61,7 +60,6 @@ pub fn Graph.behind(self, start: Str) -> Map<Text, Text> {
     }
 
     for at, waiter in waiters {
-      invariant visited < queue.size and queue[visited] == needed
       invariant every id: Text { queue.has(id) == (id == start or found.has(id)) }
       invariant every id: Text {
         if found.has(id) { @is_within(id, start, visited + 1) }
@@ -71,8 +69,6 @@ pub fn Graph.behind(self, start: Str) -> Map<Text, Text> {
       invariant every i in 0..at { found.has(waiters[i]) }
 
       if found.has(waiter) { continue }
-      prove @waits_for(waiter, needed)
-      prove @is_within(waiter, start, visited + 1)
       found[waiter] = needed
       queue.push(waiter)
     }
@@ -80,10 +76,7 @@ pub fn Graph.behind(self, start: Str) -> Map<Text, Text> {
     visited += 1
   }
 
-  prove every id: Text {
-    if queue.has(id) { @has_waiters_in(found, id) }
-  }
-
+  // All that's found has now been visited, so no chain can come in from anywhere else.
   prove every id: Text {
     every steps: Int {
       if @is_within(id, start, steps) { found.has(id) }

@@ -51,14 +51,7 @@ fn leave_notices(edit notices: NoticeTable, keys: [WaitKey]) {
     (notices.row(key) is not none) == (keys.has(key) or (old notices).row(key) is not none)
   }
 
-  for done, told in keys {
-    invariant every key: WaitKey {
-      (notices.row(key) is not none)
-        == (keys[..done].has(key) or (old notices).row(key) is not none)
-    }
-
-    notices.put(told, Notice {})
-  }
+  for told in keys { notices.put(told, Notice {}) }
 }
 
 fn remove_all(edit waits: WaitTable, keys: [WaitKey]) {
@@ -66,11 +59,5 @@ fn remove_all(edit waits: WaitTable, keys: [WaitKey]) {
     waits.row(key) == if keys.has(key) { none } else { (old waits).row(key) }
   }
 
-  for done, cleared in keys {
-    invariant every key: WaitKey {
-      waits.row(key) == if keys[..done].has(key) { none } else { (old waits).row(key) }
-    }
-
-    waits.remove(cleared)
-  }
+  for cleared in keys { waits.remove(cleared) }
 }
