@@ -5,13 +5,15 @@ import server/two_worlds
 import ./account { joined, signed_in }
 import ./check_ins { Notes }
 import ./items { planned }
+import ./journal
 import ./main { play }
 import ./people { invited }
+import ./team
 import ./today
+import ./waits
 
-// This fails if a user can see or change what's another's, or use what's only for staff. It finds
-// each export by itself, so keep it when you replace the example. If the app is meant to share
-// something, list that here.
+// This fails if a user can see or change what's another's, or use what's only for leads. It finds
+// each export by itself, so only what the team is meant to share is listed.
 test "each route keeps users apart" with scenarios {
   set_time_limit(5m)
   access_test.run(play, set_up_users, [
@@ -26,8 +28,7 @@ test "each route keeps users apart" with scenarios {
 }
 
 // The test above lets a `:shared` route send anything. This one plays a scene twice, changing only
-// a secret, and fails if any route then sends an outsider something different. Copy it for each
-// thing that your app hides, such as a private title or a bid.
+// a secret, and fails if any route then sends an outsider something different.
 test "only a lead can tell what a member's email address is" with scenarios {
   set_time_limit(5m)
   two_worlds.run(play, worlds => {
@@ -51,6 +52,18 @@ test "a colleague can't tell whether a check-in has a note for the lead" with sc
       () => ann.post_call(Server.check_ins.post(Notes { for_team: "Fine", for_lead: "Not fine" })),
       () => ann.post_call(Server.check_ins.post(Notes { for_team: "Fine", for_lead: "" })),
     )
+  })
+}
+
+test "what the team shares is refused to a visitor, and to someone who has left" with scenarios {
+  play(() => {
+    (leaver, leaver_id) = invited("ann")
+    signed_in("admin").send(Server.people.set_disabled(leaver_id, true))
+    for outsider in [anonymous(), leaver] {
+      expect outsider.send(Server.team.everyone()) fails e and e.kind is :signed_out
+      expect outsider.send(Server.journal.day(none)) fails e and e.kind is :signed_out
+      expect outsider.send(Server.waits.choices()) fails e and e.kind is :signed_out
+    }
   })
 }
 

@@ -20,11 +20,13 @@ test "a member checks in, edits it, and is asked again the next day" with test_t
     tab.click("Check in")
     expect tab.texts(css(".note")) == ["Out at noon", "Dentist"]
 
+    wait(2m + 5s)
     tab.click("Edit")
     tab.type("For the team", "Here all day")
     tab.type("Just for your lead", "")
     tab.click("Save")
     expect tab.texts(css(".note")) == ["Here all day"]
+    expect tab.texts(css(".check-in h2")) == ["You checked in 2 minutes ago"]
 
     tab.close()
     wait(24h)

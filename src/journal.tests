@@ -16,13 +16,14 @@ test "the journal has what each person wrote and did, on their own date" {
     wait(24h)
     for id in [api, planned(ann, "Typo")] { ann.send(Server.items.end(id, :finished)) }
     ann.send(Server.items.end(lunch, :dropped))
-    _ = planned(bo, "App")
+    bo.send(Server.items.end(planned(bo, "App"), :finished))
 
     tab = bo.open_tab("/journal")
     expect tab.is_visible("Monday, March 1, 2027")
     expect tab.texts(css("article[aria-label=Ann] .title")) == ["API", "Lunch"]
     expect tab.texts(css("article[aria-label=Bo] .title")) == ["App"]
-    expect tab.texts(css(".deeds .badge")) == ["Planned", "Planned", "Planned"]
+    expect tab.texts(css(".deeds .badge")) == ["Planned", "Planned", "Finished"]
+    expect tab.count(css(".status")) == 1 and tab.count(css("article[aria-label=Ann] .status")) == 1
     expect tab.texts(css(".note")) == ["Starting the API"]
 
     tab.click("Next day")

@@ -48,3 +48,13 @@ test "a note for the lead is shown to a lead, and never sent to a colleague" {
     expect tab.texts(css(".note")) == ["Fine"] and not tab.received_text().contains("Overloaded")
   })
 }
+
+test "only someone's latest check-in is shown" {
+  play(() => {
+    ann = joined("Ann")
+    check_in(ann, "Monday's")
+    wait(24h)
+    check_in(ann, "Tuesday's")
+    expect ann.open_tab("/team").texts(css(".note")) == ["Tuesday's"]
+  })
+}

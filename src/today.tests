@@ -86,3 +86,13 @@ test "a member sees each chain that leads to them, until a link in it is finishe
     expect tab.is_visible("Nobody is waiting on you") and tab.count(css(".holds-up")) == 0
   })
 }
+
+test "a colleague who needs two of a member's items is listed once, with both chains" {
+  play(() => {
+    (ann, bo) = (joined("Ann"), joined("Bo"))
+    _ = planned(bo, "App", [planned(ann, "API"), planned(ann, "Keys")])
+    tab = ann.open_tab("/")
+    expect tab.is_visible("1 colleague is waiting on you")
+    expect tab.texts(css(".chain li")) == ["App", "waits for API", "App", "waits for Keys"]
+  })
+}

@@ -153,3 +153,15 @@ test "a member hears that an item was dropped and then reopened, and waits again
     expect tab.texts(css(".strip p")) == ["Waiting for Ann: API"]
   })
 }
+
+test "an item that's still waiting can be finished, after a question" with test_tabs {
+  play(() => {
+    bo = joined("Bo")
+    _ = planned(bo, "App", [planned(joined("Ann"), "API")])
+    tab = bo.open_tab("/")
+    tab.click("Finish App")
+    expect tab.has_text(css("dialog"), "It's still waiting for a colleague")
+    tab.click("Finish it")
+    expect tab.texts(css(".finished .title")) == ["App"]
+  })
+}
