@@ -43,6 +43,17 @@ One server is one team, and nobody joins without an invitation.
 13. My note for the lead is seen only by me, the leads and the admins. Nobody else can tell that there is one.
 
 ## Other things that a user would notice
-- Each person's day follows their own time zone, and so does the age of their items.
+- Each person's day follows their own time zone, and so does the age of their items. The zone is taken from the first device that they use, and after that only changes in Settings.
+- An age is shown in calendar days, though only working days make an item stale.
 - Among items that hold up equally many colleagues, the oldest comes first.
 - An item that's still waiting for something can be finished anyway.
+- Finishing or dropping an item asks first if the screen shows that it's part of a wait.
+- Today and Team look back to the start of each person's previous working day, so Monday shows Friday. The page offers Reopen for that long, and the Journal has the rest.
+- The Journal shows an item as it's worded now. One that has been reopened no longer shows as finished or dropped.
+- A colleague who is held up is shown with their shortest chain to each item that holds them up.
+- The diagram has every item that's stale or part of a wait, and marks every wait that's in a circle. The list above it has the deadlocks and then the smallest circles, enough to cover every marked wait, and not every possible circle.
+- Members see which items are stale or in a deadlock too.
+- There's one check-in a day, whose notes may be blank. It can be edited until its author's midnight.
+- Someone who becomes a lead can read the earlier notes for the lead.
+- Someone who is disabled leaves the Team screen, and stays in the Journal. Enabling them doesn't reopen their items.
+- An item has up to 200 characters, a note up to 2,000, and a name up to 100. Items can go stale after 1 to 30 working days.
