@@ -110,15 +110,17 @@ pub State is saved_state.Stored {
     State { people: _, items: _, waits: _, notices: _, check_ins: _, lead_notes: _, stale_after } =
       after
 
-    tx.guard_rule(
+    own_details = tx.keeps_rule(
       "only a lead can change someone else's details",
       team_rules.only_own_details(before, after, tx.user_id) or tx.role >= Role.lead.rank(),
     )
+    proved require own_details
 
-    tx.guard_rule(
+    staleness = tx.keeps_rule(
       "only a lead can say when items go stale",
       stale_after == before.stale_after or tx.role >= Role.lead.rank(),
     )
+    proved require staleness
 
     own_items = tx.keeps_rule(
       "only its owner can plan or change an item, though a leaver's can be dropped",
