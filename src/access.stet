@@ -19,6 +19,11 @@ pub fn own_details(db: State, user: User) -> Person {
   db.people.get(user.id) else fail calls.not_found("Your account has been removed.")
 }
 
+// Someone who has left can't sign in. This keeps the store's rules from resting on that.
+pub fn check_on_team(db: State, user: User) {
+  if not db.is_on_team(user.id) { fail calls.forbidden("You're no longer on the team.") }
+}
+
 // The whole team may see everyone's name and zone.
 pub fn teammates(db: State, _user: User) -> List<(Text, Person)> { db.people.all().to_list() }
 

@@ -10,6 +10,7 @@ pub type Outcome = state.Outcome
 
 // Returns the new item's id.
 export mutation plan(user: User, edit db: State, edit tx: Tx, title: Title) -> Text {
+  access.check_on_team(db, user)
   id = tx.new_id()
   db.items.insert(id, Item { owner_id: user.id, title, planned_on: db.today_for(user.id, tx.now) })
   id
@@ -31,6 +32,7 @@ export mutation end(user: User, edit db: State, now: Now, id: Text, outcome: Out
 }
 
 export mutation reopen(user: User, edit db: State, id: Text) {
+  access.check_on_team(db, user)
   var item = access.own_item(db, user, id)
   item.ending = none
   db.items.put(id, item)

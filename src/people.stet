@@ -75,6 +75,10 @@ Invitation is backend.Change {
 // Removes someone who hasn't accepted, which ends their link and frees their address.
 export mutation withdraw(staff: Staff, edit db: State, edit tx: Tx, id: Text) {
   members.withdraw_invitation(edit tx, id, members.as_staff(staff), database)
+  if db.items.count_by(it => it.open_for, id) > 0 {
+    panic("someone who has never signed in has no items")
+  }
+
   db.people.remove(id)
 }
 

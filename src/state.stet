@@ -85,6 +85,33 @@ pub fn State.is_open(self, item_id: Str) -> Bool {
   @items.get(item_id) is some(item) and item.ending is none
 }
 
+// Whether they have a row in `people`, and haven't left.
+pub fn State.is_on_team(self, person_id: Str) -> Bool {
+  @people.get(person_id) is some(person) and not person.has_left
+}
+
+// Claims read the rows by these, so that they don't share a slip with the code.
+pub spec fn State.has_open_item(self, id: Str) -> Bool {
+  @items.row(id) is some(item) and item.ending is none
+}
+
+pub spec fn State.has_teammate(self, id: Str) -> Bool {
+  @people.row(id) is some(person) and not person.has_left
+}
+
+// What's true of all the saved rows together, and what the screens rely on.
+pub spec fn State.is_valid(self) -> Bool {
+  waits_are_open = every key: WaitKey {
+    if @waits.row(key) is not none { @has_open_item(key.0) and @has_open_item(key.1) }
+  }
+
+  waits_are_open and every id: Text {
+    if @items.row(id) is some(item) and item.ending is none { @has_teammate(item.owner_id) }
+  }
+}
+
+pub proof fn new_state_is_valid() { claim State {}.is_valid() }
+
 pub const database = saved_state.Database<State>.new()
 
 // Users sign in with an email address that they've shown is theirs. Their session is in a cookie.
@@ -178,5 +205,21 @@ pub State is saved_state.Stored {
       team_rules.ended_items_have_no_waits(before, after),
     )
     proved require cleared
+
+    owned = checks.keeps_rule(
+      "an open item's owner is on the team",
+      team_rules.open_items_have_owners(before, after),
+    )
+    proved require owned
+
+    none_left = checks.keeps_rule(
+      "nobody leaves the team with an item open",
+      team_rules.leavers_have_no_open_items(before, after),
+    )
+    proved require none_left
+
+    // Each of those looks only at what changed. Together they cover every row.
+    have_passed = checks.have_passed()
+    proved require if before.is_valid() and have_passed { after.is_valid() }
   }
 }

@@ -6,9 +6,10 @@ import ./waits
 const day = Date { year: 2027, month: 3, day: 1 }
 
 // Returns whether the rules let `user_id` make this edit. Beforehand, Ann has item 1, and Bo's item
-// is waiting for it. Cy has one that's open, and one that's finished.
+// is waiting for it. Cy has one that's open, and one that's finished. Di has none.
 fn is_allowed(user_id: Str, role: Int = 0, make_edit: fn(edit State)) -> Bool {
   var before = State {}
+  for id in ["ann", "bo", "cy", "di"] { before.people.insert(id, Person { name: "Someone" }) }
   for (id, owner_id) in [("1", "ann"), ("bo's", "bo"), ("cy's", "cy"), ("done", "cy")] {
     before.items.insert(id, Item { owner_id, title: "API", planned_on: day })
   }
@@ -117,4 +118,25 @@ test "a lead can drop an item only if its owner has left, and can't finish it ev
   })
 
   expect is_accepted == (has_left and outcome is :dropped)
+}
+
+test "someone who has an open item can't be removed, or marked as having left" {
+  id = each("ann", "di")
+  expect is_allowed("lee", Role.lead.rank(), current => current.people.remove(id)) == (id == "di")
+  expect is_allowed("lee", Role.lead.rank(), current => mark_as_left(edit current, id))
+    == (id == "di")
+}
+
+fn mark_as_left(edit current: State, id: Str) {
+  _ = current.people.update(id, person => { person.has_left = true })
+}
+
+test "an open item's owner is on the team" {
+  (owner_id, has_left) = (each("di", "stranger"), each(false, true))
+  is_accepted = is_allowed(owner_id, Role.lead.rank(), current => {
+    if has_left { mark_as_left(edit current, owner_id) }
+    current.items.put("2", Item { owner_id, title: "Docs", planned_on: day })
+  })
+
+  expect is_accepted == (owner_id == "di" and not has_left)
 }

@@ -38,6 +38,21 @@ pub fn items_last(before: State, after: State) -> Bool {
   })
 }
 
+pub fn open_items_have_owners(before: State, after: State) -> Bool {
+  after.items.all_new_values(
+    before.items,
+    item => (item.ending is none, item.owner_id),
+    ((is_open, owner_id)) => not is_open or after.is_on_team(owner_id),
+  )
+}
+
+pub fn leavers_have_no_open_items(before: State, after: State) -> Bool {
+  after.people.all_changes(before.people, (id, _, _) => {
+    is_leaving = before.is_on_team(id) and not after.is_on_team(id)
+    not is_leaving or after.items.count_by(it => it.open_for, id) == 0
+  })
+}
+
 // ## Waits
 
 fn owner_of(db: State, item_id: Str) -> Text? { db.items.get(item_id)?.owner_id }
