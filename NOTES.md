@@ -23,7 +23,7 @@ One server is one team, and nobody joins without an invitation.
 
 ### Items
 1. Only I can finish my item. Not even a lead can do it for me.
-2. Nobody can plan an item in my name, or reword, reopen or take over one of mine. Nobody can drop it while I'm on the team, and once I've left I have no open item.
+2. Nobody can plan an item in my name, or reword, reopen or take over one of mine. Nobody can drop it unless my account is disabled, and then I'm left with no open item.
 3. My item stays on my list, day after day, until it's finished or dropped. It's never erased, and its age never starts over.
 
 ### Waits

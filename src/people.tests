@@ -111,3 +111,17 @@ test "someone who has joined can't be renamed by a new invitation, or withdrawn"
     expect ann.send(Server.account.me()).name == "Ann"
   })
 }
+
+test "an invitee who is disabled can't be invited again, and can be withdrawn" with scenarios {
+  play(() => {
+    (admin, inviting) = (signed_in("admin"), Server.people.invite("Ann", email_of("Ann"), :member))
+    for _ in 0..2 { admin.send(inviting) }
+    id = id_of(admin, "Ann")
+    admin.send(Server.people.set_disabled(id, true))
+    expect admin.send(inviting) fails e and e.code == "taken"
+
+    admin.send(Server.people.set_disabled(id, each(false, true)))
+    admin.send(Server.people.withdraw(id))
+    expect admin.send(Server.team.everyone()).map(teammate => copy teammate.name) == ["Admin"]
+  })
+}

@@ -143,6 +143,12 @@ pub State is saved_state.Stored {
     )
     proved require own_details
 
+    // This one is only checked, since a proof can't follow the library's edits to an account.
+    tx.guard_rule(
+      "someone is marked as having left just if their account is disabled",
+      team_rules.leavers_are_disabled(after, tx.members),
+    )
+
     staleness = tx.keeps_rule(
       "only a lead can say when items go stale",
       stale_after == before.stale_after or tx.role >= Role.lead.rank(),

@@ -110,33 +110,63 @@ test "only a lead can say when items go stale" {
   expect not is_allowed("ann", current => { current.stale_after = 5 })
 }
 
-test "a lead can drop an item only if its owner has left, and can't finish it even then" {
-  (has_left, outcome) = (each(false, true), each(Outcome.finished, Outcome.dropped))
-  is_accepted = is_allowed("lee", Role.lead.rank(), current => {
-    current.people.put("ann", Person { name: "Ann", has_left })
-    end_item(edit current, "1", outcome)
-  })
-
-  expect is_accepted == (has_left and outcome is :dropped)
+test "an open item's owner is on the team" {
+  owner_id = each("di", "stranger")
+  item = Item { owner_id, title: "Docs", planned_on: day }
+  expect is_allowed(owner_id, current => current.items.put("2", item)) == (owner_id == "di")
 }
 
-test "someone who has an open item can't be removed, or marked as having left" {
+test "someone who has an open item can't be removed" {
   id = each("ann", "di")
   expect is_allowed("lee", Role.lead.rank(), current => current.people.remove(id)) == (id == "di")
-  expect is_allowed("lee", Role.lead.rank(), current => mark_as_left(edit current, id))
-    == (id == "di")
+}
+
+// ## Leaving
+
+// Returns the rule that a lead's edit breaks, if any. The edit gets the id of a member who has item
+// 1, and whose account the same change may disable.
+fn rule_broken_by_lead(is_disabled: Bool, make_edit: fn(edit State, Str)) -> Text? {
+  var before = State {}, tx = saved_state.fake_tx("lee", Moment.epoch(), Role.lead.rank())
+  id = copy members.add_account(edit tx, "ann", members.no_password(), database).id
+  before.people.insert(id, Person { name: "Ann" })
+  before.items.insert("1", Item { owner_id: id, title: "API", planned_on: day })
+  if is_disabled {
+    members.disable(edit tx, id, members.allowed_by_app(), database)
+  }
+
+  var after = copy before
+  make_edit(edit after, id)
+  saved_state.run_rules(before, after, edit tx)
+  tx.broken_rule.map(rule => "{rule.text()}")
 }
 
 fn mark_as_left(edit current: State, id: Str) {
   _ = current.people.update(id, person => { person.has_left = true })
 }
 
-test "an open item's owner is on the team" {
-  (owner_id, has_left) = (each("di", "stranger"), each(false, true))
-  is_accepted = is_allowed(owner_id, Role.lead.rank(), current => {
-    if has_left { mark_as_left(edit current, owner_id) }
-    current.items.put("2", Item { owner_id, title: "Docs", planned_on: day })
+test "a lead can drop an item only if its owner has left, and can't finish it even then" {
+  (has_left, is_disabled) = (each(false, true), each(false, true))
+  outcome = each(Outcome.finished, Outcome.dropped)
+  broken = rule_broken_by_lead(is_disabled, (current, id) => {
+    if has_left { mark_as_left(edit current, id) }
+    end_item(edit current, "1", outcome)
   })
 
-  expect is_accepted == (owner_id == "di" and not has_left)
+  expect (broken is none) == (has_left and is_disabled and outcome is :dropped)
+}
+
+test "a lead can't reword the item that they drop" {
+  broken = rule_broken_by_lead(true, (current, id) => {
+    mark_as_left(edit current, id)
+    end_item(edit current, "1", :dropped)
+    _ = current.items.update("1", item => { item.title = "Nothing much" })
+  })
+
+  expect broken == "only its owner can plan or change an item, though a leaver's can be dropped"
+}
+
+test "nobody is disabled without being marked as having left, or with an item open" {
+  expect rule_broken_by_lead(true, (_, _) => {})
+    == "someone is marked as having left just if their account is disabled"
+  expect rule_broken_by_lead(true, mark_as_left) == "nobody leaves the team with an item open"
 }

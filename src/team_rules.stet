@@ -1,9 +1,17 @@
 // The rules of NOTES.md that are about saved data. Each compares the State before a change with the
 // State after it, and `user_id` is whoever made the change.
+import server/members { Members }
 import ./state { Item, State, WaitKey }
 
 pub fn only_own_details(before: State, after: State, user_id: Str) -> Bool {
   after.people.all_changes(before.people, (id, _, _) => id == user_id)
+}
+
+// This reads the whole team, since an account can be disabled without any row's changing.
+pub fn leavers_are_disabled(after: State, accounts: Members) -> Bool {
+  after.people.all()
+    .to_list()
+    .all(((id, person)) => { person.has_left == (accounts.get(id)?.disabled == true) })
 }
 
 // ## Items
