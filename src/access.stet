@@ -31,8 +31,38 @@ pub fn teammates(db: State, _user: User) -> List<(Text, Person)> { db.people.all
 
 // The whole team may see every open item and every wait.
 pub fn team_board(db: State, user: User, now: Moment) -> Board {
+  // It has just the open items, each as it was saved.
+  claim every _, card in result.cards { is_card_of_open_item(db, card, now) }
+  claim if db.is_valid() {
+    every id: Text { result.cards.has(id) == db.has_open_item(id) }
+  }
+
+  // It has just the saved waits, and both items of each.
+  claim every id: Text {
+    every needed_id: Text {
+      result.graph.waits_for(id, needed_id) == (db.waits.row((id, needed_id)) is not none)
+    }
+  }
+
+  claim every link in result.links {
+    db.waits.row((link.waiting_id, link.needed_id))?.since == link.since
+  }
+
+  claim result.links.all_distinct(link => (link.waiting_id, link.needed_id))
+  claim if db.is_valid() { result.is_whole() }
+
   var cards = List<Card>()
-  for (id, person) in teammates(db, user) { cards.append(cards_of(db, id, person, now)) }
+  everyone = teammates(db, user)
+  for done, (id, person) in everyone {
+    invariant every card in cards { is_card_of_open_item(db, card, now) }
+    invariant every i in 0..done { has_open_items_of(db, cards, everyone[i].0) }
+
+    cards.append(cards_of(db, id, person, now))
+  }
+
+  prove every id: Text {
+    if db.people.row(id) is not none { has_open_items_of(db, cards, id) }
+  }
 
   links = db.waits.all().to_list().map(((key, wait)) => {
     Link { waiting_id: key.0, needed_id: key.1, since: wait.since }
@@ -41,7 +71,29 @@ pub fn team_board(db: State, user: User, now: Moment) -> Board {
   Board(cards, links)
 }
 
+spec fn is_card_of_open_item(db: State, card: Card, now: Moment) -> Bool {
+  item = db.items.row(card.id) else return false
+  owner = db.people.row(item.owner_id) else return false
+  item.ending is none
+    and card.title == item.title
+    and card.owner_id == item.owner_id
+    and card.owner == owner.name
+    and card.age == calendar.age(item.planned_on, calendar.today(owner.zone, now))
+}
+
+spec fn has_open_items_of(db: State, cards: [Card], owner_id: Str) -> Bool {
+  every id: Text {
+    if db.has_open_item(id) and db.items.row(id)?.owner_id == owner_id {
+      cards.any(card => card.id == id)
+    }
+  }
+}
+
 fn cards_of(db: State, owner_id: Str, owner: Person, now: Moment) -> List<Card> {
+  proved require db.people.row(owner_id) == owner
+  claim every card in result { is_card_of_open_item(db, card, now) }
+  claim has_open_items_of(db, result, owner_id)
+
   today = calendar.today(owner.zone, now)
   db.items.all_with_key(it => it.open_for, owner_id).to_list().map(((id, item)) => Card {
     id,

@@ -13,21 +13,32 @@ pub type Board {
   pub readonly links: List<Link>,
   pub readonly graph: Graph,
 }
-
-pub fn Board.new(cards: [Card], take links: List<Link>) -> Board {
+  claim every id, card in @cards { card.id == id }
   claim every waiter: Text {
     every needed: Text {
-      result.graph.waits_for(waiter, needed)
-        == result.links.any(link => link.waiting_id == waiter and link.needed_id == needed)
+      @graph.waits_for(waiter, needed)
+        == @links.any(link => link.waiting_id == waiter and link.needed_id == needed)
     }
   }
+
+pub fn Board.new(cards: [Card], take links: List<Link>) -> Board {
+  claim result.links == old links
+  claim every card in cards { result.cards.has(card.id) }
+  claim every _, card in result.cards { cards.has(card) }
 
   waits = Graph(links.map(link => (copy link.waiting_id, copy link.needed_id)))
   Board { cards: Map.of(cards, card => (card.id, card)), links, graph: waits }
 }
 
+pub spec fn Board.shows(self, card: Card) -> Bool { @cards.get(card.id) == card }
+
+// Whether both items of each wait have a card.
+pub spec fn Board.is_whole(self) -> Bool {
+  every link in @links { @cards.has(link.waiting_id) and @cards.has(link.needed_id) }
+}
+
 pub fn Board.card(self, id: Str) -> read Card {
-  @cards.get(id) else panic("the store's rules keep both items of a wait open")
+  @cards.get(id) else panic("the store's rules keep both items of a wait on the board")
 }
 
 // What this item is directly waiting for.
