@@ -1,4 +1,5 @@
 // What waits for what, by id. The ids may be of items or of people, and there may be circles.
+part proofs/graph
 
 // `waiters` has the ids that directly wait for each id.
 pub type Graph { waiters: Map<Text, List<Text>> = Map() }
@@ -8,7 +9,7 @@ pub spec fn Graph.waits_for(self, waiter: Str, needed: Str) -> Bool {
 }
 
 // Whether a chain of at most `steps` waits leads from `waiter` to `needed`.
-spec fn Graph.is_within(self, waiter: Str, needed: Str, steps: Int) -> Bool {
+pub spec fn Graph.is_within(self, waiter: Str, needed: Str, steps: Int) -> Bool {
   decreases steps
 
   if steps <= 0 { return false }
@@ -36,55 +37,75 @@ pub fn Graph.new(waits: [(Text, Text)]) -> Graph {
   graph
 }
 
+// Whether a shortest chain from `id` to `start` begins with its wait for `next`.
+pub spec fn Graph.is_best_step(self, id: Str, next: Str, start: Str) -> Bool {
+  @waits_for(id, next)
+    and (next == start or every steps: Int {
+      if @is_within(id, start, steps) { @is_within(next, start, steps - 1) }
+    })
+}
+
+// Whether `far` has no shorter chain to `start` than `near` has.
+pub spec fn Graph.is_as_near(self, near: Str, far: Str, start: Str) -> Bool {
+  every steps: Int {
+    if @is_within(far, start, steps) { @is_within(near, start, steps) }
+  }
+}
+
 // Finds all that's behind `start`, the nearest first. Each id comes with the next one on its
 // shortest chain to `start`, which is among them itself if it's in a circle.
 pub fn Graph.behind(self, start: Str) -> Map<Text, Text> {
   claim every id: Text { result.has(id) == @is_behind(id, start) }
+  claim every id, next in result { @is_best_step(id, next, start) }
+  claim every j in 0..result.size {
+    every i in 0..j {
+      @is_as_near(result.entry_list()[i].key, result.entry_list()[j].key, start)
+    }
+  }
 
   var found = Map<Text, Text>(), queue: List<Text> = [start], visited: Size = 0
+  spec var depths = SpecMap<Text, Int>()
   while visited < queue.size {
-    // All that's found has a chain to `start`, and all that's visited has had its waiters found.
-    invariant every id: Text {
-      if found.has(id) { @is_within(id, start, visited) }
+    invariant is_queued(found, depths, queue, start)
+    invariant @has_chains(found, depths, start)
+    invariant every id, _ in found {
+      depth_of(depths, id) <= min(visited, depth_at(depths, queue, visited) + 1)
+        or visited == queue.size
     }
 
-    invariant every i in 0..visited { @has_waiters_in(found, queue[i]) }
+    invariant every i in 0..visited {
+      @has_waiters_in(found, depths, queue[i], depth_at(depths, queue, i) + 1)
+    }
 
     needed = copy queue[visited]
     waiters = @waiters.get(needed) else []
-    prove queue.has(needed)
-    prove every id: Text {
-      if found.has(id) { @is_within(id, start, visited + 1) }
-    } by {
-      one_more_step_is_enough(self, id, start, visited)
-    }
+    spec depth = depth_at(depths, queue, visited) + 1
 
     for at, waiter in waiters {
-      invariant every id: Text { queue.has(id) == (id == start or found.has(id)) }
-      invariant every id: Text {
-        if found.has(id) { @is_within(id, start, visited + 1) }
+      invariant is_queued(found, depths, queue, start)
+      invariant @has_chains(found, depths, start)
+      invariant visited < queue.size
+        and queue[visited] == needed
+        and depth == depth_at(depths, queue, visited) + 1
+      invariant every id, _ in found { depth_of(depths, id) <= depth }
+      invariant every i in 0..visited {
+        @has_waiters_in(found, depths, queue[i], depth_at(depths, queue, i) + 1)
       }
 
-      invariant every i in 0..visited { @has_waiters_in(found, queue[i]) }
       invariant every i in 0..at { found.has(waiters[i]) }
 
       if found.has(waiter) { continue }
+      prove @waits_for(waiter, needed)
+      prove @is_within(waiter, start, depth)
       found[waiter] = needed
       queue.push(waiter)
+      spec depths = depths.with_entry(waiter, depth)
     }
 
     visited += 1
   }
 
-  // All that's found has now been visited, so no chain can come in from anywhere else.
-  prove every id: Text {
-    every steps: Int {
-      if @is_within(id, start, steps) { found.has(id) }
-    }
-  } by {
-    no_chain_is_missed(self, found, id, start, steps)
-  }
-
+  proof search_is_complete(self, found, depths, queue, start)
   found
 }
 
@@ -102,40 +123,4 @@ pub fn Graph.circle_through(self, waiter: Str, needed: Str) -> List<Text>? {
   }
 
   circle
-}
-
-// ## For the proof of `behind`
-
-spec fn Graph.has_waiters_in(self, found: Map<Text, Text>, needed: Str) -> Bool {
-  every waiter: Text {
-    if @waits_for(waiter, needed) { found.has(waiter) }
-  }
-}
-
-proof fn one_more_step_is_enough(graph: Graph, id: Str, start: Str, steps: Int) {
-  decreases steps
-  claim if graph.is_within(id, start, steps) { graph.is_within(id, start, steps + 1) }
-
-  if steps <= 0 { return }
-  prove every next: Text {
-    if graph.is_within(next, start, steps - 1) { graph.is_within(next, start, steps) }
-  } by {
-    one_more_step_is_enough(graph, next, start, steps - 1)
-  }
-}
-
-proof fn no_chain_is_missed(graph: Graph, found: Map<Text, Text>, id: Str, start: Str, steps: Int) {
-  require every needed: Text {
-    if needed == start or found.has(needed) { graph.has_waiters_in(found, needed) }
-  }
-
-  decreases steps
-  claim if graph.is_within(id, start, steps) { found.has(id) }
-
-  if steps <= 0 { return }
-  prove every next: Text {
-    if graph.is_within(next, start, steps - 1) { found.has(next) }
-  } by {
-    no_chain_is_missed(graph, found, next, start, steps - 1)
-  }
 }
