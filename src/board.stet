@@ -51,18 +51,28 @@ pub fn Board.waiting_since(self, waiting_id: Str, needed_id: Str) -> Moment {
   link?.since else panic("the graph has only the waits in `links`")
 }
 
+// Whether this person is a colleague of the card's owner, and has an item that waits for the card,
+// directly or down a chain.
+pub spec fn Board.holds_up(self, card: Card, person_id: Str) -> Bool {
+  person_id != card.owner_id and any id: Text {
+    @graph.is_behind(id, card.id) and @cards.get(id)?.owner_id == person_id
+  }
+}
+
 // The ids of the colleagues whom an item holds up, the nearest first. It's a Set, so someone who is
 // held up along two chains is in it once.
 pub fn Board.held_up_by(self, card: Card) -> Set<Text> {
   claim not result.has(card.owner_id)
-  claim every person_id: Text {
-    if person_id != card.owner_id {
-      result.has(person_id) == any id: Text {
-        @graph.is_behind(id, card.id) and @cards.get(id)?.owner_id == person_id
-      }
+  claim every person_id: Text { result.has(person_id) == @holds_up(card, person_id) }
+
+  owners = @graph.behind(card.id).keys().map(id => copy @card(id).owner_id)
+  prove every id: Text {
+    if @graph.is_behind(id, card.id) {
+      @cards.get(id) is some(waiting) and owners.has(waiting.owner_id)
     }
   }
 
-  owners = @graph.behind(card.id).keys().map(id => copy @card(id).owner_id)
-  Set.of(owners.filter(owner_id => owner_id != card.owner_id))
+  colleagues = owners.filter(owner_id => owner_id != card.owner_id)
+  prove every person_id: Text { colleagues.has(person_id) == @holds_up(card, person_id) }
+  Set.of(colleagues)
 }

@@ -26,7 +26,9 @@ pub fn OpenItem.new(board: Board, card: Card) -> OpenItem {
 pub fn open_items(board: Board, owner_id: Str) -> List<OpenItem> {
   claim every i in 1..result.size { result[i - 1].held_up >= result[i].held_up }
   claim every item in result {
-    item.card.owner_id == owner_id and item.held_up == board.held_up_by(item.card).size
+    board.shows(item.card)
+      and item.card.owner_id == owner_id
+      and item.held_up == board.held_up_by(item.card).size
   }
 
   claim every card in board.cards.values() {
