@@ -19,12 +19,46 @@ fn owners(board: Board, waiting_id: Str, needed_id: Str) -> (Text, Text) {
   (board.card(waiting_id).owner_id, board.card(needed_id).owner_id)
 }
 
+// One person waits for another if any item of theirs waits for one of the other's.
 fn people_graph(board: Board) -> Graph {
+  claim every waiter: Text {
+    every needed: Text {
+      result.waits_for(waiter, needed) == board.links.any(link => {
+        board.cards.get(link.waiting_id)?.owner_id == waiter
+          and board.cards.get(link.needed_id)?.owner_id == needed
+      })
+    }
+  }
+
   Graph(board.links.map(link => owners(board, link.waiting_id, link.needed_id)))
+}
+
+// Whether there's an arrow for each wait, the right way round and with the right mark.
+pub spec fn are_arrows_of(drawn: [Arrow], board: Board) -> Bool {
+  drawn.size == board.links.size and every i, link in board.links {
+    drawn[i].waiting_id == link.waiting_id
+      and drawn[i].needed_id == link.needed_id
+      and is_mark_for(drawn[i].mark, board, people_graph(board), link)
+  }
+}
+
+// A wait is in a deadlock if a chain of items leads back from what it needs, and otherwise in a
+// circle if a chain of people leads back from that item's owner.
+spec fn is_mark_for(mark: Mark, board: Board, people: Graph, link: Link) -> Bool {
+  if board.graph.is_behind(link.needed_id, link.waiting_id) { return mark is :deadlock }
+  waiting = board.cards.get(link.waiting_id) else return false
+  needed = board.cards.get(link.needed_id) else return false
+  if people.is_behind(needed.owner_id, waiting.owner_id) {
+    mark is :circle
+  } else {
+    mark is :ordinary
+  }
 }
 
 // Every wait, marked by the worst that it's part of.
 pub fn arrows(board: Board) -> List<Arrow> {
+  claim are_arrows_of(result, board)
+
   people = people_graph(board)
   board.links.map(link => {
     Arrow {
@@ -36,6 +70,8 @@ pub fn arrows(board: Board) -> List<Arrow> {
 }
 
 fn mark_for(board: Board, people: Graph, link: Link) -> Mark {
+  claim is_mark_for(result, board, people, link)
+
   if board.graph.behind(link.waiting_id).has(link.needed_id) { return :deadlock }
   (waiter, needed) = owners(board, link.waiting_id, link.needed_id)
   if people.behind(waiter).has(needed) { :circle } else { :ordinary }
