@@ -16,6 +16,11 @@ pub data Overview {
 }
 
 export query get(lead: Staff, db: State, now: Now) -> Overview {
+  spec saved = access.team_board(db, User.of_staff(lead), now)
+  claim succeeds and result.items.map(item => item.card) == saved.cards.values()
+  claim succeeds and every item in result.items { item.is_right(saved) }
+  claim succeeds and circles.are_arrows_of(result.arrows, saved)
+
   board = access.team_board(db, User.of_staff(lead), now)
   arrows = circles.arrows(board)
   Overview {

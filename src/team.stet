@@ -21,6 +21,14 @@ pub data Teammate {
 
 // They're in order of name, but those with nothing to show come last.
 export query everyone(user: User, db: State, now: Now) -> List<Teammate> {
+  spec saved = access.team_board(db, user, now)
+  claim succeeds and every id: Text {
+    result.any(teammate => teammate.id == id) == db.has_teammate(id)
+  }
+
+  claim succeeds
+    and every teammate in result { listing.is_list_of(teammate.open, saved, teammate.id) }
+
   board = access.team_board(db, user, now)
   present = access.teammates(db, user).filter(((_, person)) => not person.has_left)
   teammates = present.map(((id, person)) => {
@@ -35,6 +43,12 @@ export query everyone(user: User, db: State, now: Now) -> List<Teammate> {
       finished: listing.recently_ended(db, user, id, today).filter(it => it.outcome is :finished),
     }
   })
+
+  prove every id: Text { present.any(row => row.0 == id) == db.has_teammate(id) }
+  prove every i, row in present { teammates[i].id == row.0 }
+  prove every id: Text {
+    teammates.any(teammate => teammate.id == id) == db.has_teammate(id)
+  }
 
   teammates.sorted_by(teammate => (teammate.is_quiet(), text_search.fold(teammate.name)))
 }

@@ -3,6 +3,7 @@ import time { Date }
 import server/backend { Now, User }
 import ./access
 import ./account
+import ./board { Card }
 import ./chains { Waiter }
 import ./check_ins { Posted }
 import ./listing { EndedItem, OpenItem }
@@ -21,7 +22,23 @@ pub data MyDay {
   news: List<News>,
 }
 
+spec fn MyDay.cards(self) -> [Card] { @open.map(item => item.card) }
+
 export query mine(user: User, db: State, now: Now) -> MyDay {
+  spec saved = access.team_board(db, user, now)
+  claim succeeds and listing.is_list_of(result.open, saved, user.id)
+  claim succeeds and chains.are_held_up(result.waiters, saved, result.cards())
+  claim succeeds and every waiter in result.waiters { waiter.is_explained(saved, result.cards()) }
+  claim succeeds and every item in result.open { tells_all(result.news, db, item.card.id) }
+
+  // I'm never shown as waiting on myself, and none of my open items drops off my list.
+  claim succeeds and every waiter in result.waiters { waiter.id != user.id }
+  claim succeeds and every id: Text {
+    if db.is_valid() and db.has_open_item(id) and db.items.row(id)?.owner_id == user.id {
+      result.open.any(item => item.card.id == id)
+    }
+  }
+
   date = db.today_for(user.id, now)
   board = access.team_board(db, user, now)
   open = listing.open_items(board, user.id)
@@ -35,7 +52,24 @@ export query mine(user: User, db: State, now: Now) -> MyDay {
   }
 }
 
+// Whether each notice on the item is there, with what has become of the item that it needed.
+spec fn tells_all(all_news: [News], db: State, item_id: Str) -> Bool {
+  every needed_id: Text {
+    if db.notices.row((item_id, needed_id)) is not none
+        and db.items.row(needed_id) is some(needed) {
+      all_news.any(
+        news => news.item_id == item_id
+          and news.needed_id == needed_id
+          and news.ending == needed.ending
+      )
+    }
+  }
+}
+
 fn news_for(db: State, user: User, item_id: Str) -> List<News> {
+  claim succeeds == (db.items.row(item_id)?.owner_id == user.id)
+  claim if succeeds { tells_all(result, db, item_id) }
+
   access.noticed_items(db, user, item_id).map(((needed_id, needed)) => News {
     item_id,
     needed_id,
