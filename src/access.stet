@@ -83,9 +83,7 @@ spec fn is_card_of_open_item(db: State, card: Card, now: Moment) -> Bool {
 
 spec fn has_open_items_of(db: State, cards: [Card], owner_id: Str) -> Bool {
   every id: Text {
-    if db.has_open_item(id) and db.items.row(id)?.owner_id == owner_id {
-      cards.any(card => card.id == id)
-    }
+    if db.has_open_item(id) and db.is_owner(owner_id, id) { cards.any(card => card.id == id) }
   }
 }
 

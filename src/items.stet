@@ -2,7 +2,7 @@
 import calls { Edit }
 import server/backend { Now, Tx, User }
 import ./access
-import ./state { Ending, Item, ItemTable, State }
+import ./state { Ending, Item, ItemTable, State, WaitKey }
 import ./waits
 
 pub type Title = state.Title
@@ -10,6 +10,14 @@ pub type Outcome = state.Outcome
 
 // Returns the new item's id.
 export mutation plan(user: User, edit db: State, edit tx: Tx, title: Title) -> Text {
+  claim succeeds == (old db).has_teammate(user.id)
+  claim if succeeds {
+    (old db.items).row(result) is none
+      and db.items.differs_only_at(old db.items, result)
+      and db.items.row(result)
+        == Item { owner_id: user.id, title, planned_on: db.today_for(user.id, tx.now) }
+  }
+
   access.check_on_team(db, user)
   id = tx.new_id()
   db.items.insert(id, Item { owner_id: user.id, title, planned_on: db.today_for(user.id, tx.now) })
@@ -17,6 +25,11 @@ export mutation plan(user: User, edit db: State, edit tx: Tx, title: Title) -> T
 }
 
 export mutation reword(user: User, edit db: State, id: Text, title: Edit<Title>) -> Title {
+  claim db.items.differs_only_at(old db.items, id)
+  claim if succeeds {
+    (old db.items).row(id) is some(was) and db.items.row(id) == Item { ..was, title: result }
+  }
+
   var item = access.own_open_item(db, user, id)
   item.title = title.over(item.title)
   db.items.put(id, item)
@@ -25,6 +38,30 @@ export mutation reword(user: User, edit db: State, id: Text, title: Edit<Title>)
 
 // Finishes or drops an item.
 export mutation end(user: User, edit db: State, now: Now, id: Text, outcome: Outcome) {
+  claim succeeds == ((old db).is_owner(user.id, id) and (old db).has_open_item(id))
+  claim db.items.differs_only_at(old db.items, id)
+  claim if succeeds {
+    (old db.items).row(id) is some(was)
+      and db.items.row(id)
+        == Item { ..was, ending: Ending { outcome, date: db.today_for(user.id, now), at: now } }
+  }
+
+  // It clears every wait that the item is in, and no other.
+  claim if succeeds {
+    every key: WaitKey {
+      db.waits.row(key) == if key.0 == id or key.1 == id { none } else { (old db.waits).row(key) }
+    }
+  }
+
+  // Just those that were waiting for it get a notice.
+  claim if succeeds {
+    every key: WaitKey {
+      (db.notices.row(key) is not none)
+        == ((old db.notices).row(key) is not none
+          or (key.1 == id and (old db.waits).row(key) is not none))
+    }
+  }
+
   var item = access.own_open_item(db, user, id)
   item.ending = Ending { outcome, date: db.today_for(user.id, now), at: now }
   db.items.put(id, item)
@@ -32,6 +69,12 @@ export mutation end(user: User, edit db: State, now: Now, id: Text, outcome: Out
 }
 
 export mutation reopen(user: User, edit db: State, id: Text) {
+  claim succeeds == ((old db).is_owner(user.id, id) and (old db).has_teammate(user.id))
+  claim db.items.differs_only_at(old db.items, id) and identical(db.waits, old db.waits)
+  claim if succeeds {
+    (old db.items).row(id) is some(was) and db.items.row(id) == Item { ..was, ending: none }
+  }
+
   access.check_on_team(db, user)
   var item = access.own_item(db, user, id)
   item.ending = none

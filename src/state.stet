@@ -95,6 +95,10 @@ pub spec fn State.has_open_item(self, id: Str) -> Bool {
   @items.row(id) is some(item) and item.ending is none
 }
 
+pub spec fn State.is_owner(self, person_id: Str, item_id: Str) -> Bool {
+  @items.row(item_id)?.owner_id == person_id
+}
+
 pub spec fn State.has_teammate(self, id: Str) -> Bool {
   @people.row(id) is some(person) and not person.has_left
 }

@@ -34,7 +34,7 @@ export query mine(user: User, db: State, now: Now) -> MyDay {
   // I'm never shown as waiting on myself, and none of my open items drops off my list.
   claim succeeds and every waiter in result.waiters { waiter.id != user.id }
   claim succeeds and every id: Text {
-    if db.is_valid() and db.has_open_item(id) and db.items.row(id)?.owner_id == user.id {
+    if db.is_valid() and db.has_open_item(id) and db.is_owner(user.id, id) {
       result.open.any(item => item.card.id == id)
     }
   }
@@ -67,7 +67,7 @@ spec fn tells_all(all_news: [News], db: State, item_id: Str) -> Bool {
 }
 
 fn news_for(db: State, user: User, item_id: Str) -> List<News> {
-  claim succeeds == (db.items.row(item_id)?.owner_id == user.id)
+  claim succeeds == db.is_owner(user.id, item_id)
   claim if succeeds { tells_all(result, db, item_id) }
 
   access.noticed_items(db, user, item_id).map(((needed_id, needed)) => News {

@@ -16,6 +16,17 @@ export query choices(user: User, db: State, now: Now) -> List<Card> {
 // Changes are saved one at a time. So if the needed item is being finished at the same moment,
 // either this comes first and the wait is cleared with the rest, or it comes second and is refused.
 export mutation add(user: User, edit db: State, now: Now, id: Text, needed_id: Text) {
+  spec are_open = (old db).has_open_item(id) and (old db).has_open_item(needed_id)
+  claim succeeds
+    == (are_open and (old db).is_owner(user.id, id) and not (old db).is_owner(user.id, needed_id))
+  claim db.waits.differs_only_at(old db.waits, (id, needed_id))
+    and identical(db.items, old db.items)
+
+  // A wait that's added again keeps its date.
+  claim if succeeds {
+    db.waits.row((id, needed_id))?.since == ((old db.waits).row((id, needed_id))?.since else now)
+  }
+
   _ = access.own_open_item(db, user, id)
   needed = access.colleagues_item(db, user, needed_id)
   if needed.ending is some(ending) {
@@ -30,11 +41,20 @@ export mutation add(user: User, edit db: State, now: Now, id: Text, needed_id: T
 }
 
 export mutation remove(user: User, edit db: State, id: Text, needed_id: Text) {
+  claim succeeds == (old db).is_owner(user.id, id)
+  claim db.waits.differs_only_at(old db.waits, (id, needed_id))
+    and identical(db.items, old db.items)
+  claim if succeeds { db.waits.row((id, needed_id)) is none }
+
   _ = access.own_item(db, user, id)
   db.waits.remove((id, needed_id))
 }
 
 export mutation dismiss_notice(user: User, edit db: State, id: Text, needed_id: Text) {
+  claim succeeds == (old db).is_owner(user.id, id)
+  claim db.notices.differs_only_at(old db.notices, (id, needed_id))
+  claim if succeeds { db.notices.row((id, needed_id)) is none }
+
   _ = access.own_item(db, user, id)
   db.notices.remove((id, needed_id))
 }
