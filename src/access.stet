@@ -163,6 +163,9 @@ pub fn check_in(db: State, _user: User, key: CheckInKey) -> CheckIn? { db.check_
 // were none.
 pub fn lead_note(user: User, stored: Private<Note>?) -> Note {
   claim result.is_empty() or stored?.owner == user.id or user.role >= Role.lead.rank()
+  claim if stored is some(note) and (note.owner == user.id or user.role >= Role.lead.rank()) {
+    note == Private(note.owner, result)
+  }
 
   note = stored else return ""
   if note.owner != user.id and not is_lead(user) { return "" }

@@ -20,15 +20,20 @@ pub fn find(db: State, user: User, person_id: Str, date: Date) -> Posted? {
 
 // Their latest check-in since the start of their previous working day.
 pub fn recent(db: State, user: User, person_id: Str, today: Date) -> Posted? {
-  for date in calendar.previous_working_day(today).through(today).reversed() {
-    if find(db, user, person_id, date) is some(posted) { return posted }
-  }
+  find(db, user, person_id, try latest_date(db, user, person_id, today))
+}
 
-  none
+fn latest_date(db: State, user: User, person_id: Str, today: Date) -> Date? {
+  days = calendar.previous_working_day(today).through(today)
+  days.last_where(date => access.check_in(db, user, (person_id, date)) is not none)
 }
 
 // The page sends no date, so a check-in that's begun before midnight isn't refused after it.
 export mutation post(user: User, edit db: State, now: Now, notes: Notes) {
+  spec today = (old db).today_for(user.id, now)
+  claim succeeds == ((old db.check_ins).row((user.id, today)) is none)
+  claim if succeeds { is_saved(db, old db, (user.id, today), notes, now) }
+
   key: CheckInKey = (user.id, db.today_for(user.id, now))
   if db.check_ins.has(key) {
     fail calls.invalid("You've already checked in today. You can edit what you wrote.")
@@ -44,6 +49,12 @@ export mutation amend(
   date: Date,
   change: Edit<Notes>,
 ) -> Notes {
+  // It keeps its time, so an edit of just the note for the lead leaves no trace for the team.
+  claim if succeeds {
+    (old db.check_ins).row((user.id, date)) is some(was)
+      and is_saved(db, old db, (user.id, date), result, was.at)
+  }
+
   posted = find(db, user, user.id, date) else fail calls.not_found("You didn't check in that day.")
   if date < db.today_for(user.id, now) {
     fail calls.invalid("That day is over, so its check-in can't be changed.")
@@ -52,6 +63,20 @@ export mutation amend(
   notes = change.over(posted.notes)
   save(edit db, (user.id, date), notes, posted.at)
   notes
+}
+
+// Whether the check-in has been saved, with the note for the lead in its own table and nowhere
+// else.
+spec fn is_saved(after: State, before: State, key: CheckInKey, notes: Notes, at: Moment) -> Bool {
+  after.check_ins.row(key) == CheckIn { note: notes.for_team, at }
+    and after.lead_notes.row(key) == Private(key.0, notes.for_lead)
+    and after.check_ins.differs_only_at(before.check_ins, key)
+    and after.lead_notes.differs_only_at(before.lead_notes, key)
+    and identical(after, State {
+      ..before,
+      check_ins: after.check_ins,
+      lead_notes: after.lead_notes,
+    })
 }
 
 fn save(edit db: State, key: CheckInKey, notes: Notes, at: Moment) {

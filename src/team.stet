@@ -3,6 +3,7 @@ import text_search
 import time { Date }
 import server/backend { Now, User }
 import ./access
+import ./board { Board }
 import ./calendar
 import ./check_ins { Posted }
 import ./listing { EndedItem, OpenItem }
@@ -19,15 +20,41 @@ pub data Teammate {
   finished: List<EndedItem>,
 }
 
-// They're in order of name, but those with nothing to show come last.
-export query everyone(user: User, db: State, now: Now) -> List<Teammate> {
-  spec saved = access.team_board(db, user, now)
-  claim succeeds and every id: Text {
-    result.any(teammate => teammate.id == id) == db.has_teammate(id)
+// Whether `teammates` has just those who are on the team, each with their own list.
+spec fn is_the_team(teammates: [Teammate], db: State, saved: Board) -> Bool {
+  has_everyone = every id: Text {
+    teammates.any(teammate => teammate.id == id) == db.has_teammate(id)
   }
 
-  claim succeeds
-    and every teammate in result { listing.is_list_of(teammate.open, saved, teammate.id) }
+  has_everyone
+    and every teammate in teammates { listing.is_list_of(teammate.open, saved, teammate.id) }
+}
+
+export query everyone(user: User, db: State, now: Now) -> List<Teammate> {
+  claim succeeds and is_the_team(result, db, access.team_board(db, user, now))
+
+  teammates = with_their_items(db, user, now)
+  checked_in = teammates.map(teammate => Teammate {
+    ..teammate,
+    check_in: check_ins.recent(db, user, teammate.id, teammate.today),
+  })
+
+  prove every i, teammate in teammates { checked_in[i].id == teammate.id }
+  prove every id: Text {
+    checked_in.any(teammate => teammate.id == id) == db.has_teammate(id)
+  }
+
+  in_order(checked_in)
+}
+
+// They're in order of name, but those with nothing to show come last.
+fn in_order(teammates: [Teammate]) -> List<Teammate> {
+  teammates.sorted_by(teammate => (teammate.is_quiet(), text_search.fold(teammate.name)))
+}
+
+// This leaves out the check-ins, so that the proof in privacy.stet needn't look inside it.
+fn with_their_items(db: State, user: User, now: Moment) -> List<Teammate> {
+  claim is_the_team(result, db, access.team_board(db, user, now))
 
   board = access.team_board(db, user, now)
   present = access.teammates(db, user).filter(((_, person)) => not person.has_left)
@@ -38,7 +65,7 @@ export query everyone(user: User, db: State, now: Now) -> List<Teammate> {
       name: person.name,
       zone: person.zone,
       today,
-      check_in: check_ins.recent(db, user, id, today),
+      check_in: none,
       open: listing.open_items(board, id),
       finished: listing.recently_ended(db, user, id, today).filter(it => it.outcome is :finished),
     }
@@ -50,7 +77,7 @@ export query everyone(user: User, db: State, now: Now) -> List<Teammate> {
     teammates.any(teammate => teammate.id == id) == db.has_teammate(id)
   }
 
-  teammates.sorted_by(teammate => (teammate.is_quiet(), text_search.fold(teammate.name)))
+  teammates
 }
 
 fn Teammate.is_quiet(self) -> Bool {

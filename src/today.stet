@@ -48,7 +48,7 @@ export query mine(user: User, db: State, now: Now) -> MyDay {
     open,
     ended: listing.recently_ended(db, user, user.id, date),
     waiters: chains.waiters_on(board, open.map(item => copy item.card)),
-    news: open.flat_map(item => news_for(db, user, item.card.id)),
+    news: all_news_for(db, user, open),
   }
 }
 
@@ -64,6 +64,15 @@ spec fn tells_all(all_news: [News], db: State, item_id: Str) -> Bool {
       )
     }
   }
+}
+
+fn all_news_for(db: State, user: User, items: [OpenItem]) -> List<News> {
+  claim succeeds == every item in items { db.is_owner(user.id, item.card.id) }
+  claim if succeeds {
+    every item in items { tells_all(result, db, item.card.id) }
+  }
+
+  items.flat_map(item => news_for(db, user, item.card.id))
 }
 
 fn news_for(db: State, user: User, item_id: Str) -> List<News> {
