@@ -1,6 +1,6 @@
 import calls { Edit }
 import server/access_test { Customer }
-import server/scenarios { anonymous }
+import server/scenarios { anonymous, move_clock, wait }
 import server/two_worlds
 import ./account { joined, signed_in }
 import ./check_ins { Notes }
@@ -52,6 +52,31 @@ test "a colleague can't tell whether a check-in has a note for the lead" with sc
       () => ann.post_call(Server.check_ins.post(Notes { for_team: "Fine", for_lead: "Not fine" })),
       () => ann.post_call(Server.check_ins.post(Notes { for_team: "Fine", for_lead: "" })),
     )
+  })
+}
+
+// Team still shows Monday's check-in on Tuesday, and after that only the Journal does.
+test "a colleague can't tell that a note for the lead was added, changed or removed, then or later"
+    with scenarios {
+  set_time_limit(5m)
+  (was, now, later) =
+    each(("", "Not fine", 0h), ("Not fine", "Worse than ever", 24h), ("Not fine", "", 72h))
+  two_worlds.run(play, worlds => {
+    (ann, bo) = (joined("ann"), joined("bo"))
+    check_ins.check_in(ann, "Fine", was)
+    posted = ann.send(Server.today.mine()).check_in else panic("she has checked in")
+    wait(1m)
+    change = Edit.of(posted.notes, Notes { for_team: "Fine", for_lead: now })
+    _ = worlds.secretly(
+      owner: ann,
+      outsiders: [bo, anonymous()],
+      () => ann.post_call(Server.check_ins.amend(posted.date, change)),
+    )
+
+    move_clock(later)
+    for reader in [ann, bo] {
+      expect reader.send(Server.journal.day(posted.date)).entries.size == 1
+    }
   })
 }
 

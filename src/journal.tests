@@ -1,9 +1,12 @@
 import test_tabs { css }
 import server/scenarios { wait }
-import ./account { joined }
+import ./account { joined, signed_in }
 import ./check_ins { check_in }
 import ./items { planned }
 import ./main { play }
+import ./people { invited }
+import ./roles { Role }
+import ./today
 
 with scenarios, test_tabs
 
@@ -40,5 +43,20 @@ test "a day far in the past or the future is just empty" {
   play(() => {
     tab = joined("Ann").open_tab(each("/journal?date=0001-01-01", "/journal?date=9999-12-31"))
     expect tab.is_visible("Nobody has written anything for this day.")
+  })
+}
+
+test "an old note for the lead is read by its author, and by whoever is a lead now" {
+  play(() => {
+    (ann, (bo, bo_id), admin) = (joined("Ann"), invited("Bo"), signed_in("admin"))
+    check_in(ann, "Fine", "Overloaded")
+    monday = Server.journal.day(ann.send(Server.today.mine()).date)
+    wait(72h)
+    expect ann.send(monday).entries[0].check_in?.notes.for_lead == "Overloaded"
+    for role in [Role.lead, :member, :admin] {
+      admin.send(Server.people.set_role(bo_id, role))
+      expect bo.send(monday).entries[0].check_in?.notes.for_lead
+        == (if role is :member { "" } else { "Overloaded" })
+    }
   })
 }
