@@ -2,7 +2,7 @@ import tasks
 import test_tabs { css }
 import server/scenarios { TestClient, wait }
 import ./account { joined }
-import ./main { play }
+import ./main { play, play_without_page }
 import ./today
 
 with scenarios
@@ -35,14 +35,17 @@ test "a member checks in, edits it, and is asked again the next day" with test_t
 }
 
 test "of two devices that check in at once, one is told that it's been done" {
-  play(() => {
+  play_without_page(() => {
     ann = joined("Ann")
+    notes = List.filled_by(2, i => Notes { for_team: "Device {i}", for_lead: "Worry {i}" })
     replies = simulate(only: [], () => tasks.map_index(2, i => {
-      ann.post_call(Server.check_ins.post(Notes { for_team: "Device {i}", for_lead: "" }))
+      ann.post_call(Server.check_ins.post(notes[i]))
     }))
 
     expect replies.count(reply => reply.status() == 200) == 1
     expect replies.count(reply => reply.contains("already checked in today")) == 1
+    winner = if replies[0].status() == 200 { 0 } else { 1 }
+    expect ann.send(Server.today.mine()).check_in?.notes == notes[winner]
   })
 }
 

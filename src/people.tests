@@ -3,7 +3,7 @@ import test_tabs { open_tab }
 import server/scenarios { TestClient, anonymous, checkpoint }
 import ./account { email_of, mailed_code, signed_in }
 import ./items { planned }
-import ./main { play }
+import ./main { play, play_without_page }
 import ./people
 import ./reset
 import ./roles { Role }
@@ -89,17 +89,38 @@ test "when someone leaves, their open items are dropped and their waiters are to
 }
 
 test "an item that's planned just as its owner is disabled isn't left open" with scenarios {
-  play(() => {
+  play_without_page(() => {
     ((ann, ann_id), admin) = (invited("Ann"), signed_in("admin"))
-    _ = simulate(only: [], () => tasks.map_index(2, i => {
-      if i == 0 {
-        return admin.post_call(Server.people.set_disabled(ann_id, true))
-      }
+    (disabling, planning) = simulate(
+      only: [],
+      () => tasks.all(
+        () => admin.post_call(Server.people.set_disabled(ann_id, true)),
+        () => ann.post_call(Server.items.plan("API")),
+      ),
+    )
 
-      ann.post_call(Server.items.plan("API"))
-    }))
-
+    expect disabling.status() == 200 and planning.status() is 200 | 401
     expect admin.send(Server.waits.choices()).is_empty()
+  })
+}
+
+test "whoever waits for an item just as its owner is disabled is told, and isn't left waiting"
+    with scenarios {
+  play_without_page(() => {
+    ((ann, ann_id), admin) = (invited("Ann"), signed_in("admin"))
+    (api, app) = (planned(ann, "API"), planned(admin, "App"))
+    (disabling, waiting) = simulate(
+      only: [],
+      () => tasks.all(
+        () => admin.post_call(Server.people.set_disabled(ann_id, true)),
+        () => admin.post_call(Server.waits.add(app, api)),
+      ),
+    )
+
+    was_accepted = waiting.status() == 200
+    expect disabling.status() == 200 and (was_accepted or waiting.contains("has already dropped"))
+    day = admin.send(Server.today.mine())
+    expect day.open[0].needs.is_empty() and day.news.size == (if was_accepted { 1 } else { 0 })
   })
 }
 

@@ -1,9 +1,9 @@
 import tasks
 import test_tabs { css }
 import server/scenarios { TestClient, wait }
-import ./account { joined }
-import ./items { planned }
-import ./main { play }
+import ./account { joined, signed_in }
+import ./items { Outcome, planned }
+import ./main { play, play_without_page }
 import ./today
 
 with scenarios
@@ -25,22 +25,25 @@ test "ending an item clears every wait on it and no other, and reopening brings 
   })
 }
 
-test "no wait is left, however finishing and adding waits are interleaved" {
-  play(() => {
-    team = [joined("Ann"), joined("Bo"), joined("Cy")]
+// With one waiter a run is shorter, so more orders are tried.
+test "no wait is left, however ending an item and adding waits are interleaved" {
+  (waiter_count, outcome) = (each(1, 2), each(Outcome.finished, Outcome.dropped))
+  play_without_page(() => {
+    team = [signed_in("admin")] + List.filled_by(waiter_count, i => joined("waiter{i}"))
     ids = team.map(member => planned(member, "Work"))
-    replies = simulate(only: [], () => tasks.map_index(3, i => {
-      if i == 1 {
-        return team[i].post_call(Server.items.end(ids[1], :finished))
-      }
-
-      team[i].post_call(Server.waits.add(ids[i], ids[1]))
+    replies = simulate(only: [], () => tasks.map_index(team.size, i => {
+      if i == 0 { return team[i].post_call(Server.items.end(ids[0], outcome)) }
+      team[i].post_call(Server.waits.add(ids[i], ids[0]))
     }))
 
-    expect replies[1].status() == 200
-    for i in [0, 2] {
-      expect replies[i].status() == 200 or replies[i].contains("Bo has already finished")
-      expect awaited_by(team[i]).is_empty()
+    expect replies[0].status() == 200
+    for i in 1..team.size {
+      was_accepted = replies[i].status() == 200
+      expect was_accepted or replies[i].contains("Admin has already {outcome.name}")
+
+      // Either way they're told, by the refusal or by the news.
+      day = team[i].send(Server.today.mine())
+      expect day.open[0].needs.is_empty() and day.news.size == (if was_accepted { 1 } else { 0 })
     }
   })
 }
@@ -50,8 +53,11 @@ test "a crash can't finish an item and leave its waits, or clear them and leave 
     (ann, bo) = (joined("Ann"), joined("Bo"))
     api = planned(ann, "API")
     _ = planned(bo, "App", [api])
-    _ = simulate(() => ann.post_call(Server.items.end(api, :finished)))
-    expect awaited_by(bo).size == ann.send(Server.today.mine()).open.size
+    reply = simulate(() => ann.post_call(Server.items.end(api, :finished)))
+    still_open = ann.send(Server.today.mine()).open.size
+    expect awaited_by(bo).size == still_open
+    expect bo.send(Server.today.mine()).news.size == 1 - still_open
+    if reply.end is :status(200) { expect still_open == 0 }
   })
 }
 
