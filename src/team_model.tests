@@ -1,0 +1,159 @@
+// Plays generated steps on the server and on a plain model of NOTES.md. The proofs are about calls
+// that return, so this is also what shows that no order of steps leaves a screen that panics.
+import server/scenarios { TestClient, kill, start }
+import ./account { signed_in }
+import ./board { joined_up }
+import ./items { Outcome, planned }
+import ./main { play_without_page }
+import ./overview
+import ./people { invited }
+import ./team
+import ./today
+import ./waits
+
+// Three people have two items each, and item n belongs to person n % 3.
+const names: List<Text> = ["Ann", "Bo", "Cy"]
+
+type Who = Int where 0 <= it < 3
+type Which = Int where 0 <= it < 6
+
+// The owner of the first item takes the step. The admin disables someone, or enables them again.
+type Step =
+  | end(Which, Outcome)
+  | reopen(Which)
+  | wait(Which, Which)
+  | stop_waiting(Which, Which)
+  | dismiss(Which, Which)
+  | toggle_disabled(Who)
+  | crash
+
+type Steps = List<Step> where it.size <= 16
+
+type Model {
+  ids: List<Text>,
+  outcomes: Map<Text, Outcome> = Map(),
+  waits: List<(Text, Text)> = [],
+  notices: List<(Text, Text)> = [],
+  has_left: [Bool; 3] = [false; 3],
+}
+
+fn Model.owner(self, id: Text) -> Int { (@ids.find(id) else panic("it's one of the six")) % 3 }
+fn Model.is_open(self, id: Str) -> Bool { not @outcomes.has(id) }
+
+fn Model.open_ids(self, who: Int) -> List<Text> {
+  @ids.filter(id => @owner(id) == who and @is_open(id))
+}
+
+fn Model.allows(self, step: Step) -> Bool {
+  match step {
+    :end(n, _) => not @has_left[n % 3] and @is_open(@ids[n])
+    :wait(n, needed) =>
+      not @has_left[n % 3] and n % 3 != needed % 3 and @is_open(@ids[n]) and @is_open(@ids[needed])
+    :reopen(n) | :stop_waiting(n, _) | :dismiss(n, _) => not @has_left[n % 3]
+    :toggle_disabled(_) | :crash => true
+  }
+}
+
+fn Model.end(edit self, id: Text, outcome: Outcome) {
+  @outcomes[id] = outcome
+  @notices.append(@waits.filter(wait => wait.1 == id))
+  @waits.retain(wait => wait.0 != id and wait.1 != id)
+}
+
+fn Model.apply(edit self, step: Step) {
+  ids = copy @ids
+  match step {
+    :end(n, outcome) => @end(ids[n], outcome)
+    :reopen(n) => _ = @outcomes.swap_remove(ids[n])
+    :wait(n, needed) => {
+      if not @waits.has((ids[n], ids[needed])) { @waits.push((ids[n], ids[needed])) }
+      @notices.retain(notice => notice != (ids[n], ids[needed]))
+    }
+    :stop_waiting(n, needed) => @waits.retain(wait => wait != (ids[n], ids[needed]))
+    :dismiss(n, needed) => @notices.retain(notice => notice != (ids[n], ids[needed]))
+    :toggle_disabled(who) => {
+      @has_left[who] = not @has_left[who]
+      for id in @open_ids(who) { @end(id, :dropped) }
+    }
+    :crash => {}
+  }
+}
+
+type Team { admin: TestClient, members: List<(TestClient, Text)>, ids: List<Text> }
+
+// Returns the reply's status.
+fn Team.apply(edit self, step: Step, has_left: [Bool]) -> Int {
+  reply = match step {
+    :end(n, outcome) => @members[n % 3].0.post_call(Server.items.end(@ids[n], outcome))
+    :reopen(n) => @members[n % 3].0.post_call(Server.items.reopen(@ids[n]))
+    :wait(n, needed) => @members[n % 3].0.post_call(Server.waits.add(@ids[n], @ids[needed]))
+    :stop_waiting(n, needed) =>
+      @members[n % 3].0.post_call(Server.waits.remove(@ids[n], @ids[needed]))
+    :dismiss(n, needed) =>
+      @members[n % 3].0.post_call(Server.waits.dismiss_notice(@ids[n], @ids[needed]))
+    :toggle_disabled(who) => {
+      toggled = @admin.post_call(Server.people.set_disabled(@members[who].1, not has_left[who]))
+      if has_left[who] { @members[who].0 = signed_in(names[who]) }
+      toggled
+    }
+    :crash => {
+      kill()
+      start([])
+      return 200
+    }
+  }
+
+  reply.status()
+}
+
+fn check_day(member: TestClient, who: Int, model: Model) {
+  (day, own) = (member.send(Server.today.mine()), model.open_ids(who))
+  expect day.open.map(item => copy item.card.id).sorted() == own.sorted()
+
+  chains = joined_up(model.waits).filter(((from, to)) => own.has(to) and not own.has(from))
+  held_up = names.filter(name => chains.any(chain => names[model.owner(chain.0)] == name))
+  expect day.waiters.map(waiter => copy waiter.name).sorted() == held_up
+  expect day.news.map(news => (copy news.item_id, copy news.needed_id)).sorted()
+    == model.notices.filter(notice => own.has(notice.0)).sorted()
+  expect day.news.all(news => news.ending?.outcome == model.outcomes.get(news.needed_id))
+}
+
+fn Team.check_screens(self, model: Model) {
+  for who, (member, _) in @members {
+    if not model.has_left[who] { check_day(member, who, model) }
+  }
+
+  drawn = @admin.send(Server.overview.get()).arrows
+  expect drawn.map(arrow => (copy arrow.waiting_id, copy arrow.needed_id)).sorted()
+    == model.waits.sorted()
+  expect @admin.send(Server.team.everyone()).sum(teammate => teammate.open.size)
+    == model.ids.count(id => model.is_open(id))
+}
+
+fn play_steps(steps: [Step]) {
+  members = names.map(name => invited(name))
+  ids = List.filled_by(6, n => planned(members[n % 3].0, "Work"))
+  var real = Team { admin: signed_in("admin"), members, ids }, model = Model { ids }
+
+  // The items begin in one long chain, so that most steps touch a wait.
+  chain: List<Step> = [:wait(1, 0), :wait(2, 1), :wait(3, 2), :wait(4, 3), :wait(5, 4)]
+  for i, step in chain + steps {
+    status = real.apply(step, model.has_left)
+    expect (status == 200) == model.allows(step) and status < 500
+    if status == 200 { model.apply(step) }
+    if i >= chain.size { real.check_screens(model) }
+  }
+}
+
+test "the server agrees with a plain model" (steps: Steps) with scenarios {
+  set_time_limit(2m)
+  play_without_page(() => play_steps(steps))
+}
+
+test "the server agrees with the model when someone in a deadlock leaves and returns"
+    with scenarios {
+  play_without_page(() => play_steps([
+    :wait(0, 5), :toggle_disabled(0), :wait(1, 0), :reopen(0), :crash, :toggle_disabled(0),
+    :reopen(0), :wait(1, 0), :end(0, :finished), :dismiss(1, 0),
+  ]))
+}
