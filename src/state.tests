@@ -5,9 +5,9 @@ import ./waits
 
 const day = Date { year: 2027, month: 3, day: 1 }
 
-// Returns whether the rules let `user_id` make this edit. Beforehand, Ann has item 1, and Bo's item
-// is waiting for it. Cy has one that's open, and one that's finished. Di has none.
-fn is_allowed(user_id: Str, role: Int = 0, make_edit: fn(edit State)) -> Bool {
+// Returns the State before and after an edit. Beforehand, Ann has item 1, and Bo's item is waiting
+// for it. Cy has one that's open, and one that's finished. Di has none.
+fn change_by(make_edit: fn(edit State)) -> (State, State) {
   var before = State {}
   for id in ["ann", "bo", "cy", "di"] { before.people.insert(id, Person { name: "Someone" }) }
   for (id, owner_id) in [("1", "ann"), ("bo's", "bo"), ("cy's", "cy"), ("done", "cy")] {
@@ -17,8 +17,15 @@ fn is_allowed(user_id: Str, role: Int = 0, make_edit: fn(edit State)) -> Bool {
   end_item(edit before, "done", :finished)
   add_wait(edit before, "bo's", "1")
   before.notices.put(("bo's", "done"), Notice {})
-  var after = copy before, tx = saved_state.fake_tx(user_id, Moment.epoch(), role)
+  var after = copy before
   make_edit(edit after)
+  (before, after)
+}
+
+// Returns whether the rules let `user_id` make this edit.
+fn is_allowed(user_id: Str, role: Int = 0, make_edit: fn(edit State)) -> Bool {
+  (before, after) = change_by(make_edit)
+  var tx = saved_state.fake_tx(user_id, Moment.epoch(), role)
   saved_state.run_rules(before, after, edit tx)
   tx.broken_rule is none  // It's an Error, whose text() is the rule's message, or else its name.
 }
@@ -169,4 +176,51 @@ test "nobody is disabled without being marked as having left, or with an item op
   expect rule_broken_by_lead(true, (_, _) => {})
     == "someone is marked as having left just if their account is disabled"
   expect rule_broken_by_lead(true, mark_as_left) == "nobody leaves the team with an item open"
+}
+
+// ## Each rule by itself
+// Another rule refuses these edits too, which would hide a slip in the one that's tested.
+
+test "a leaver's item can only be dropped, and only if it's open" {
+  (id, outcome) = (each("cy's", "done"), each(Outcome.finished, Outcome.dropped))
+  (before, after) = change_by(current => {
+    mark_as_left(edit current, "cy")
+    _ = current.items.update(id, item => {
+      item.ending = Ending { outcome, date: day, at: Moment.epoch() + 1h }
+    })
+  })
+
+  expect team_rules.only_own_items(before, after, "lee") == (id == "cy's" and outcome is :dropped)
+}
+
+test "the rule about finishing refuses a colleague" {
+  (before, after) = change_by(current => end_item(edit current, "1", :finished))
+  expect not team_rules.only_owners_finish(before, after, "bo")
+}
+
+test "an item that's in no wait can't be erased or change hands either" {
+  (before, after) = change_by(current => {
+    current.items.remove("cy's")
+    if each(false, true) {
+      current.items.put("cy's", Item { owner_id: "bo", title: "API", planned_on: day })
+    }
+  })
+
+  expect not team_rules.items_last(before, after)
+}
+
+test "a colleague can't take a wait off by leaving a notice" {
+  expect not is_allowed("ann", current => {
+    current.waits.remove(("bo's", "1"))
+    current.notices.put(("bo's", "1"), Notice {})
+  })
+}
+
+test "a leaver's item can't be reopened" {
+  (before, after) = change_by(current => {
+    mark_as_left(edit current, "cy")
+    _ = current.items.update("done", item => { item.ending = none })
+  })
+
+  expect not team_rules.open_items_have_owners(before, after)
 }
