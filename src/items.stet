@@ -83,6 +83,8 @@ export mutation reopen(user: User, edit db: State, id: Text) {
 
 // Nobody else may finish the items of someone who has left, so colleagues would wait forever.
 pub fn drop_all_of(edit db: State, leaver_id: Str, now: Moment) {
+  claim every id: Text { not (db.is_owner(leaver_id, id) and db.has_open_item(id)) }
+
   ids = db.items.all_with_key(it => it.open_for, leaver_id).keys()
   ending = Ending { outcome: :dropped, date: db.today_for(leaver_id, now), at: now }
   end_all(edit db.items, ids, ending)

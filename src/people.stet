@@ -75,14 +75,14 @@ Invitation is backend.Change {
 // Removes someone who hasn't accepted, which ends their link and frees their address.
 export mutation withdraw(staff: Staff, edit db: State, edit tx: Tx, id: Text) {
   members.withdraw_invitation(edit tx, id, members.as_staff(staff), database)
-  if db.items.count_by(it => it.open_for, id) > 0 {
-    panic("someone who has never signed in has no items")
-  }
+  if db.owns_open_items(id) { panic("someone who has never signed in has no items") }
 
   db.people.remove(id)
 }
 
 export mutation set_role(staff: Staff, edit _db: State, edit tx: Tx, id: Text, role: Role) {
+  claim if succeeds { staff.role >= Role.admin.rank() }
+
   roles.check_at_least(staff.role, :admin)
   members.set_role(edit tx, id, role.rank(), members.as_staff(staff), database)
 }
@@ -95,6 +95,9 @@ export mutation set_disabled(
   id: Text,
   is_disabled: Bool,
 ) {
+  claim if succeeds { db.has_teammate(id) != is_disabled }
+  claim if not is_disabled { identical(db.items, old db.items) }
+
   if is_disabled {
     members.disable(edit tx, id, members.as_staff(staff), database)
   } else {

@@ -58,6 +58,16 @@ test "a lead can't give a role, or change their equals or an admin" with scenari
   })
 }
 
+test "a lead can't promote a member, and enabling one who never left drops nothing" with scenarios {
+  play(() => {
+    ((lee, _), (ann, ann_id)) = (invited("Lee", :lead), invited("Ann"))
+    _ = planned(ann, "API")
+    expect lee.send(Server.people.set_role(ann_id, :lead)) fails e and e.kind is :forbidden
+    lee.send(Server.people.set_disabled(ann_id, false))
+    expect ann.send(Server.today.mine()).open.size == 1
+  })
+}
+
 test "an admin can disable another, even the first, but not themselves" with scenarios {
   play(() => {
     ((ann, ann_id), first) = (invited("ann", :admin), signed_in("admin"))

@@ -85,6 +85,14 @@ pub fn State.is_open(self, item_id: Str) -> Bool {
   @items.get(item_id) is some(item) and item.ending is none
 }
 
+pub fn State.owns_open_items(self, person_id: Str) -> Bool {
+  claim result == any id: Text { @is_owner(person_id, id) and @has_open_item(id) }
+
+  ids = @items.all_with_key(it => it.open_for, person_id).keys()
+  prove if not ids.is_empty() { @is_owner(person_id, ids[0]) and @has_open_item(ids[0]) }
+  not ids.is_empty()
+}
+
 // Whether they have a row in `people`, and haven't left.
 pub fn State.is_on_team(self, person_id: Str) -> Bool {
   @people.get(person_id) is some(person) and not person.has_left
@@ -147,10 +155,17 @@ pub State is saved_state.Stored {
     )
     proved require own_details
 
-    // This one is only checked, since a proof can't follow the library's edits to an account.
+    // These two are only checked, since a proof can't follow the library's edits to an account.
     tx.guard_rule(
       "someone is marked as having left just if their account is disabled",
       team_rules.leavers_are_disabled(after, tx.members),
+    )
+
+    // A lead could otherwise let anyone read the notes for the lead.
+    tx.guard_rule(
+      "only an admin can make someone a lead or an admin",
+      tx.role >= Role.admin.rank()
+        or tx.members.new_roles().all(given => given.role == Role.member.rank()),
     )
 
     staleness = tx.keeps_rule(

@@ -128,6 +128,15 @@ test "someone who has an open item can't be removed" {
   expect is_allowed("lee", Role.lead.rank(), current => current.people.remove(id)) == (id == "di")
 }
 
+test "only an admin can make someone a lead or an admin" {
+  (giver, given) = (each(Role.lead, Role.admin), each(Role.member, Role.lead, Role.admin))
+  var tx = saved_state.fake_tx("lee", Moment.epoch(), giver.rank())
+  ann = members.add_account(edit tx, "ann", members.no_password(), database)
+  members.set_role(edit tx, ann.id, given.rank(), members.allowed_by_app(), database)
+  saved_state.run_rules(State {}, State {}, edit tx)
+  expect (tx.broken_rule is none) == (giver is :admin or given is :member)
+}
+
 // ## Leaving
 
 // Returns the rule that a lead's edit breaks, if any. The edit gets the id of a member who has item

@@ -57,7 +57,7 @@ pub fn open_items_have_owners(before: State, after: State) -> Bool {
 pub fn leavers_have_no_open_items(before: State, after: State) -> Bool {
   after.people.all_changes(before.people, (id, _, _) => {
     is_leaving = before.is_on_team(id) and not after.is_on_team(id)
-    not is_leaving or after.items.count_by(it => it.open_for, id) == 0
+    not (is_leaving and after.owns_open_items(id))
   })
 }
 
