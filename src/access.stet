@@ -74,11 +74,13 @@ pub fn team_board(db: State, user: User, now: Moment) -> Board {
 spec fn is_card_of_open_item(db: State, card: Card, now: Moment) -> Bool {
   item = db.items.row(card.id) else return false
   owner = db.people.row(item.owner_id) else return false
+  today = calendar.today(owner.zone, now)
   item.ending is none
     and card.title == item.title
     and card.owner_id == item.owner_id
     and card.owner == owner.name
-    and card.age == calendar.age(item.planned_on, calendar.today(owner.zone, now))
+    and card.age == calendar.age(item.planned_on, today)
+    and card.is_stale == (calendar.working_age(item.planned_on, today) >= db.stale_after)
 }
 
 spec fn has_open_items_of(db: State, cards: [Card], owner_id: Str) -> Bool {

@@ -64,3 +64,22 @@ test "a check-in can't be edited from a screen that's behind, or once its day is
     expect ann.send(edits[1]) fails e and e.message.starts_with("That day is over")
   })
 }
+
+// A scene starts on Monday at 18:00 in Tokyo and 01:00 in Los Angeles. In Honolulu it's Sunday.
+test "a check-in can be edited until midnight where its author is now" {
+  (zone, later, is_allowed) = each(
+    ("Asia/Tokyo", 7h, false),
+    ("America/Los_Angeles", 22h, true),
+    ("Pacific/Honolulu", 1m, true),
+  )
+
+  play(() => {
+    ann = joined("Ann")
+    check_in(ann, "Monday's")
+    posted = ann.send(Server.today.mine()).check_in else panic("she has checked in")
+    ann.send(Server.account.set_zone(zone))
+    wait(later)
+    reply = ann.post_call(Server.check_ins.amend(posted.date, Edit.of(posted.notes, posted.notes)))
+    expect if is_allowed { reply.status() == 200 } else { reply.contains("That day is over") }
+  })
+}

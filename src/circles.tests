@@ -28,6 +28,10 @@ test "the marks match the slow model, and the list has just the marked waits" (
   marked = arrows(board)
   listed = find(board, marked)
   expect marked.size == board.links.size
+  for i, circle in listed {
+    expect circle.arrows.any(arrow => not listed[..i].any(earlier => earlier.arrows.has(arrow)))
+  }
+
   for arrow in marked {
     (from, to) = (arrow.waiting_id, arrow.needed_id)
     expect (arrow.mark is :deadlock) == items.has((to, from))

@@ -102,5 +102,7 @@ test "a screen that's behind can't overwrite a new wording, or drop what's finis
     ann.send(Server.items.end(id, :finished))
     expect ann.send(Server.items.end(id, :dropped)) fails e
       and e.message == "That item has already been finished."
+    expect ann.send(Server.items.reword(id, Edit.of("Billing API", "Everything"))) fails e
+      and e.message == "That item has already been finished."
   })
 }

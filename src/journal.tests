@@ -60,3 +60,14 @@ test "an old note for the lead is read by its author, and by whoever is a lead n
     }
   })
 }
+
+test "someone who has left stays in the journal, with their items dropped on their own date" {
+  play(() => {
+    ((ann, ann_id), admin) = (invited("Ann"), signed_in("admin"))
+    ann.send(Server.account.set_zone("Pacific/Honolulu"))
+    _ = planned(ann, "API")
+    sunday = Server.journal.day(ann.send(Server.today.mine()).date)
+    admin.send(Server.people.set_disabled(ann_id, true))
+    expect admin.send(sunday).entries[0].deeds == [Deed { title: "API", outcome: :dropped }]
+  })
+}

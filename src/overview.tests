@@ -154,3 +154,12 @@ test "with nothing to draw, the lead is told so" {
       and tab.count(css(".diagram")) == 0
   })
 }
+
+test "a stale item is drawn even if nobody is waiting for anything" {
+  play(() => {
+    lee = joined("Lee", :lead)
+    _ = planned(lee, "Budget")
+    wait(72h)
+    expect lee.open_tab("/waits").texts(css(".box.stale .title")) == ["Budget"]
+  })
+}

@@ -30,6 +30,14 @@ fn is_allowed(user_id: Str, role: Int = 0, make_edit: fn(edit State)) -> Bool {
   tx.broken_rule is none  // It's an Error, whose text() is the rule's message, or else its name.
 }
 
+test "the limits are those of NOTES.md, and count characters" {
+  over = each(0, 1)
+  expect (UserName.of("é".repeat(100 + over)) is none) == (over == 1)
+  expect (Title.of("é".repeat(200 + over)) is none) == (over == 1)
+  expect (Note.of("é".repeat(2_000 + over)) is none) == (over == 1)
+  expect (StaleAfter.of(each(1 - over, 30 + over)) is none) == (over == 1)
+}
+
 test "only a lead can change someone else's details" {
   expect is_allowed("ann", current => current.people.put("ann", Person { name: "Ann" }))
   expect not is_allowed("bo", current => current.people.put("ann", Person { name: "Ann" }))

@@ -58,3 +58,25 @@ test "only someone's latest check-in is shown" {
     expect ann.open_tab("/team").texts(css(".note")) == ["Tuesday's"]
   })
 }
+
+test "Friday's check-in shows on Monday, but not on Tuesday" {
+  play(() => {
+    ann = joined("Ann")
+    wait(96h)
+    check_in(ann, "Friday's")
+    wait(72h)
+    expect ann.send(Server.team.everyone()).count(it => it.check_in is not none) == 1
+    wait(24h)
+    expect ann.send(Server.team.everyone()).all(it => it.check_in is none)
+  })
+}
+
+test "an item goes stale at its owner's midnight, and not the reader's" {
+  play(() => {
+    (ann, bo) = (joined("Ann"), joined("Bo"))
+    ann.send(Server.account.set_zone("Asia/Tokyo"))
+    _ = (planned(ann, "API"), planned(bo, "App"))
+    wait(55h)
+    expect bo.open_tab("/team").texts(css(".age")) == ["Stale, 3 days old", "2 days old"]
+  })
+}

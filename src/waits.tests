@@ -171,3 +171,16 @@ test "an item that's still waiting can be finished, after a question" with test_
     expect tab.texts(css(".finished .title")) == ["App"]
   })
 }
+
+test "dropping an item that someone is waiting for asks first too" with test_tabs {
+  play(() => {
+    (ann, bo) = (joined("Ann"), joined("Bo"))
+    _ = planned(bo, "App", [planned(ann, "API")])
+    tab = ann.open_tab("/")
+    tab.click("More for API")
+    tab.click("Drop")
+    expect awaited_by(bo) == ["API"]
+    tab.click("Drop it")
+    expect awaited_by(bo).is_empty()
+  })
+}
