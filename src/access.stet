@@ -120,8 +120,21 @@ pub fn items_ended_since(db: State, _user: User, date: Date) -> List<(Text, Item
 
 // The items that one of the user's own was waiting for when they ended.
 pub fn noticed_items(db: State, user: User, id: Str) -> List<(Text, Item)> {
+  claim every needed_id: Text {
+    if succeeds
+        and db.notices.row((id, needed_id)) is not none
+        and db.items.row(needed_id) is some(needed) {
+      result.any(row => row.0 == needed_id and row.1.ending == needed.ending)
+    }
+  }
+
   _ = own_item(db, user, id)
-  db.items.get_all(db.notices.all().under(id).keys().map(key => copy key.1))
+  needed_ids = db.notices.all().under(id).keys().map(key => copy key.1)
+  prove every needed_id: Text {
+    if db.notices.row((id, needed_id)) is not none { needed_ids.has(needed_id) }
+  }
+
+  db.items.get_all(needed_ids)
 }
 
 // The whole team may read an item.

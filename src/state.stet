@@ -219,32 +219,24 @@ pub State is saved_state.Stored {
 
   // A new release also tests these on the rows that it starts with.
   fn invariants(before: State, after: State, edit checks: saved_state.Checks) {
-    begin_open = checks.keeps_rule(
-      "a new wait joins two open items",
-      team_rules.new_waits_join_open_items(before, after),
-    )
-    proved require begin_open
+    begin_open = team_rules.new_waits_join_open_items(before, after)
+    kept_begin_open = checks.keeps_rule("a new wait joins two open items", begin_open)
+    proved require kept_begin_open
 
-    cleared = checks.keeps_rule(
-      "an item that has ended is in no wait",
-      team_rules.ended_items_have_no_waits(before, after),
-    )
-    proved require cleared
+    cleared = team_rules.ended_items_have_no_waits(before, after)
+    kept_cleared = checks.keeps_rule("an item that has ended is in no wait", cleared)
+    proved require kept_cleared
 
-    owned = checks.keeps_rule(
-      "an open item's owner is on the team",
-      team_rules.open_items_have_owners(before, after),
-    )
-    proved require owned
+    owned = team_rules.open_items_have_owners(before, after)
+    kept_owned = checks.keeps_rule("an open item's owner is on the team", owned)
+    proved require kept_owned
 
-    none_left = checks.keeps_rule(
-      "nobody leaves the team with an item open",
-      team_rules.leavers_have_no_open_items(before, after),
-    )
-    proved require none_left
+    none_left = team_rules.leavers_have_no_open_items(before, after)
+    kept_none_left = checks.keeps_rule("nobody leaves the team with an item open", none_left)
+    proved require kept_none_left
 
     // Each of those looks only at what changed. Together they cover every row.
-    have_passed = checks.have_passed()
-    proved require if before.is_valid() and have_passed { after.is_valid() }
+    all_hold = checks.have_passed() and begin_open and cleared and owned and none_left
+    proved require if before.is_valid() and all_hold { after.is_valid() }
   }
 }
