@@ -33,6 +33,13 @@ export query get(lead: Staff, db: State, now: Now) -> Overview {
 
 // Nobody is waiting on an item that has just ended.
 export query waiters_on(lead: Staff, db: State, now: Now, id: Text) -> List<Waiter> {
+  spec saved = access.team_board(db, User.of_staff(lead), now)
+  claim if saved.cards.get(id) is some(item) {
+    succeeds
+      and chains.are_held_up(result, saved, [item])
+      and result.all(waiter => waiter.is_explained(saved, [item]))
+  }
+
   board = access.team_board(db, User.of_staff(lead), now)
   card = board.cards.get(id) else return []
   chains.waiters_on(board, [card])
