@@ -21,6 +21,8 @@ One server is one team, and nobody joins without an invitation.
 | A lead | Also the diagram of the waits, notes for the lead, and email addresses | Also says when items go stale, and invites and disables members |
 | An admin | The same as a lead | Also gives out roles, and disables leads and other admins |
 
+Only an admin can make someone a lead or an admin.
+
 ### Items
 1. Only I can finish my item. Not even a lead can do it for me.
 2. Nobody can plan an item in my name, or reword, reopen or take over one of mine. Nobody can drop it unless my account is disabled, and then I'm left with no open item.

@@ -21,29 +21,49 @@ Sign in at http://127.0.0.1:8081, put your name in Settings, and invite the team
     stet test --thorough --scripts    # runs the tests, and the built server, which needs Python 3.9
 
 ## What's proved
-These are proved of every change that the server can save, and are checked again before each save:
+**Every change that the server can save** keeps these, which are checked again before each save:
 - Only an item's owner can plan, reword, finish or reopen it. Nobody else can drop it, unless its owner is marked as having left.
 - No item is erased, changes hands, or loses the date that it was planned on.
+- Every open item belongs to someone on the team. Nobody is removed, or marked as having left, with an item open.
 - No change leaves a wait on an item that's finished or dropped, or leaves such an item waiting.
 - Only an item's owner can make it wait, and only for a colleague's item. The wait stays until they take it off, or one of the two items ends.
-- When someone else clears an open item's wait, a notice is saved, which only that item's owner can remove. Showing it is only tested.
+- When someone else clears an open item's wait, a notice is saved, which only that item's owner can remove.
 - Only its author can write a check-in.
+- Only a lead or an admin can change someone else's details, or say when items go stale.
 
-These are proved of the functions that work them out. Reading their input from the store, and drawing their answers, are only tested:
+**A fair request goes through,** and saves what was asked, for planning, finishing, dropping and reopening an item, adding and removing a wait, dismissing a notice, and checking in. Ending an item clears its waits and no others. These proofs are of each mutation's own code. Reaching it from the page, and passing the two checks in the next section, are only tested.
+
+**What the screens are sent** agrees with the saved items and waits:
 - An item holds up exactly those colleagues whose items wait for it, directly or down a chain of any length. Each is counted once, and its owner never is.
-- A person's list has all of their open items and nobody else's, with those that hold up the most colleagues first.
-- An item is in a deadlock exactly if a chain of waits leads from it back to itself.
-- The one function that can open a saved note for the lead gives it only to its author, a lead or an admin.
+- On Today and Team, a person's list has each of their open items once, and nothing else, with what it's waiting for. Those that hold up the most colleagues come first, and then those with the greatest age in days. Team has everyone who hasn't left.
+- "Waiting on you" has exactly the colleagues whom your items hold up, each once and never you. Each has a chain to every item of yours that holds them up. It's made of saved waits, and none of their items has a shorter one. The same goes for an item that a lead opens.
+- Today has every notice on your open items, with whether the awaited item is now finished, dropped or open again.
+- The lead gets every open item, and an arrow for each wait. An item or an arrow is marked as in a deadlock exactly if a chain of items leads back to it. Any other arrow is marked as in a circle exactly if a chain of people does.
 
-The proofs take Stet's store and sign-in on trust, and are about calls that return.
+**A note for the lead** makes no difference to what another ordinary member is sent for Today, Team, the Journal, their account or the choice of waits, even in a refusal. Posting or editing a check-in saves that note in one table alone. The one function that can open it gives it to its author, the leads and the admins, and to nobody else. This says nothing of how long a reply takes, and a new query isn't covered until it's added to src/privacy.stet.
+
+The proofs take Stet's store and sign-in on trust, and are about calls that return, so they don't rule out a panic. They take dates and ages from src/calendar.stet and ranks from src/roles.stet, which are only tested.
+
+## What's checked as it runs
+Two rules aren't proved, but a change that breaks one isn't saved:
+- Someone is marked as having left exactly if their account is disabled.
+- Only an admin can make someone a lead or an admin.
+
+A new release also won't start on saved data that has a wait on an item that isn't open, or an open item whose owner isn't on the team.
 
 ## What's only tested
-Everything else, which includes all of the page, and that a fair request is accepted and saves what was asked. So are dates, ages and staleness, the chains that are shown, the circles of people, the diagram, who may open which screen, and that a colleague can't tell whether there's a note for the lead.
+Everything else, which includes all of the page. So are these:
+- Dates, ages and staleness, and what the Journal and the lists of ended items show.
+- That a rewording, or an edit of a check-in, is accepted and saves what was typed.
+- The order of those who are waiting on you, each chain's date, and that no chain is shown twice.
+- The list of circles above the diagram.
+- Accounts, who may open which screen, and that a member can't learn an email address.
+- That the replies to a colleague's own changes don't give away a note for the lead.
 
-The tests play several people at once, with screens that are out of date, lost replies and crashes. Circles are compared with a slow model on generated teams. test/large_team.py runs 40 people, 400 open items and 500 waits through the built server.
+The tests play several people at once, with screens that are out of date, lost replies and crashes. Each race is tried in some dozens of orders, and `stet test --for 5m` tries more. The whole server, and the circles, are compared with plain models on generated input. test/large_team.py runs 40 people, 400 open items and 500 waits through the built server.
 
 ## Reading the code
-Start with src/state.stet and src/team_rules.stet, which have the data and its rules, and src/access.stet, which says who may see and do what. src/graph.stet and src/board.stet work out who is held up. The page starts in site/src/app.stet.
+Start with src/state.stet and src/team_rules.stet, which have the data and its rules, and src/access.stet, which says who may see and do what. src/graph.stet and src/board.stet work out who is held up, and src/proofs/ has the lemmas for that. The page starts in site/src/app.stet.
 
 The page uses Stet's look, data table, zoomable frame, dialogs, menus, toasts and combobox. It leaves out these parts that might have fitted:
 - **tree_view** for the chains, since waits join up and go round, and a chain should be readable without opening anything.
