@@ -3,65 +3,14 @@
 
 It then finishes items while colleagues add waits on them, kills the server, and checks again.
 """
-import json
-import os
 import random
-import re
-import subprocess
 import time
 import urllib.error
-import urllib.request
 from concurrent.futures import ThreadPoolExecutor
 
+from built_server import invited, is_serving, signed_in, start_server, wait_for
+
 PEOPLE, ITEMS_EACH, WAITS = 40, 10, 500
-URL, PASSWORD, LOG = os.environ["URL"], "a-long-password", "server.log"
-
-
-def wait_for(find):
-    for _ in range(1200):
-        if found := find():
-            return found
-        time.sleep(0.05)
-    raise TimeoutError(open(LOG).read()[-2000:])
-
-
-def is_serving():
-    try:
-        return urllib.request.urlopen(f"{URL}/healthz").status == 200
-    except OSError:
-        return False
-
-
-def start_server():
-    settings = {"ADMIN_EMAIL": "admin@example.com", "ADMIN_PASSWORD": PASSWORD, "SMTP": "log"}
-    log = open(LOG, "a")
-    return subprocess.Popen(os.environ["PROGRAM"], env=os.environ | settings, stdout=log, stderr=log)
-
-
-class Client:
-    cookie = ""
-
-    def call(self, export, **arguments):
-        headers = {"Content-Type": "application/json", "Origin": URL, "Cookie": self.cookie}
-        body = json.dumps(arguments).encode()
-        reply = urllib.request.urlopen(urllib.request.Request(f"{URL}/_calls/{export}", body, headers))
-        if cookies := reply.headers.get_all("Set-Cookie"):
-            self.cookie = "; ".join(cookie.split(";")[0] for cookie in cookies)
-        return json.loads(reply.read() or "null")
-
-
-def signed_in(email):
-    client = Client()
-    client.call("account/sign_in", email=email, password=PASSWORD)
-    return client
-
-
-def invited(admin, number):
-    email = f"member{number}@example.com"
-    admin.call("people/invite", name=f"Member {number}", email=email, role="member")
-    codes = wait_for(lambda: re.findall(r"/reset#([\w.-]+)", open(LOG).read())[number:])
-    Client().call("reset/set_password", code=codes[0], password=PASSWORD)
-    return signed_in(email)
 
 
 def held_up(item, owners, waits):
