@@ -33,8 +33,9 @@ export mutation rename(user: User, edit db: State, name: Edit<UserName>) -> User
 const max_zones_offered = 50
 
 export query find_zones(_user: User, typed: Text) -> List<Text> {
-  wanted = typed.trim().replace(" ", "_")
-  var found = tzdata.names().filter(name => text_search.contains(name, wanted))
+  // What's typed may be megabytes long, so it's folded once, and not for each zone.
+  wanted = text_search.fold(typed.trim().replace(" ", "_"))
+  var found = tzdata.names().filter(name => text_search.fold(name).contains(wanted))
   found.truncate(max_zones_offered)
   found
 }
