@@ -80,3 +80,14 @@ test "an item goes stale at its owner's midnight, and not the reader's" {
     expect bo.open_tab("/team").texts(css(".age")) == ["Stale, 3 days old", "2 days old"]
   })
 }
+
+// In Honolulu it's still Sunday.
+test "a check-in stays on Team when its author moves to where its day hasn't begun" {
+  play(() => {
+    ann = joined("Ann")
+    check_in(ann, "Flying today", "I need help")
+    ann.send(Server.account.set_zone("Pacific/Honolulu"))
+    tab = joined("Lee", :lead).open_tab("/team")
+    expect tab.texts(css(".note")) == ["Flying today", "I need help"]
+  })
+}

@@ -96,3 +96,12 @@ test "a colleague who needs two of a member's items is listed once, with both ch
     expect tab.texts(css(".chain li")) == ["App", "waits for API", "App", "waits for Keys"]
   })
 }
+
+test "an item that was finished before a move west wasn't finished tomorrow" {
+  play(() => {
+    ann = joined("Ann")
+    ann.send(Server.items.end(planned(ann, "API"), :finished))
+    ann.send(Server.account.set_zone("Pacific/Honolulu"))
+    expect ann.open_tab("/").texts(css(".ended-items small")) == ["You finished it today"]
+  })
+}
