@@ -1,9 +1,10 @@
 import test_tabs { css }
-import server/scenarios { wait }
-import ./account { joined }
+import server/scenarios { move_clock, wait }
+import ./account { joined, signed_in }
 import ./check_ins { check_in }
 import ./items { planned }
-import ./main { play }
+import ./main { play, play_without_page }
+import ./today
 
 with scenarios, test_tabs
 
@@ -89,5 +90,33 @@ test "a check-in stays on Team when its author moves to where its day hasn't beg
     ann.send(Server.account.set_zone("Pacific/Honolulu"))
     tab = joined("Lee", :lead).open_tab("/team")
     expect tab.texts(css(".note")) == ["Flying today", "I need help"]
+  })
+}
+
+// Kiritimati is 25 hours ahead of Pago Pago, so a move can take a date back by two days.
+const zones: List<Text> = [
+  "Pacific/Kiritimati", "Pacific/Pago_Pago", "Asia/Tokyo", "America/Los_Angeles",
+]
+
+test "wherever someone moves, their latest check-in is shown, and nothing is dated ahead" {
+  between_moves = each(20m, 5h, 23h)
+  journey = zones.flat_map(from => zones.flat_map(to => [copy from, copy to]))
+  play_without_page(() => {
+    traveler = signed_in("admin")
+    var written = List<Posted>()
+    for zone in journey {
+      move_clock(between_moves)
+      traveler.send(Server.items.end(planned(traveler, "Pack"), :finished))
+      if traveler.send(Server.today.mine()).check_in is none {
+        check_in(traveler, "Off to {zone}")
+        written.push(traveler.send(Server.today.mine()).check_in else panic("it was just posted"))
+      }
+
+      traveler.send(Server.account.set_zone(zone))
+      (day, team) = (traveler.send(Server.today.mine()), traveler.send(Server.team.everyone()))
+      since = calendar.previous_working_day(day.date)
+      expect team[0].check_in == written.last_where(posted => posted.date >= since)
+      expect day.ended.all(item => item.date <= day.date)
+    }
   })
 }
