@@ -56,6 +56,7 @@ Only an admin can make someone a lead or an admin.
 - The diagram has every item that's stale or part of a wait, and marks every wait that's in a circle. The list above it has the deadlocks and then the smallest circles, enough to cover every marked wait, and not every possible circle.
 - Members see which items are stale or in a deadlock too.
 - There's one check-in a day, whose notes may be blank. It can be edited until its author's midnight.
+- A check-in keeps its date when its author changes zone, so after a move west it may count as tomorrow's, and yesterday's may be open to edits again. Team shows the one that they wrote last.
 - Someone who becomes a lead can read the earlier notes for the lead.
 - Someone who is disabled leaves the Team screen, and stays in the Journal. Enabling them doesn't reopen their items.
 - An item has up to 200 characters, a note up to 2,000, and a name up to 100. Items can go stale after 1 to 30 working days.

@@ -174,6 +174,11 @@ pub fn colleagues_item(db: State, user: User, id: Str) -> Item {
 // The whole team may read a check-in.
 pub fn check_in(db: State, _user: User, key: CheckInKey) -> CheckIn? { db.check_ins.get(key) }
 
+// Someone's check-ins for this date or later.
+pub fn check_ins_since(db: State, _user: User, person_id: Str, date: Date) -> List<(CheckInKey, CheckIn)> {
+  db.check_ins.all().under(person_id).from((person_id, date)).to_list()
+}
+
 // A note for the lead is only for its author and the leads. To anyone else it's blank, as if there
 // were none.
 pub fn lead_note(user: User, stored: Private<Note>?) -> Note {

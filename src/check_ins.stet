@@ -23,9 +23,11 @@ pub fn recent(db: State, user: User, person_id: Str, today: Date) -> Posted? {
   find(db, user, person_id, try latest_date(db, user, person_id, today))
 }
 
+// After a move west, the one that was written last may be dated after today, or before another.
 fn latest_date(db: State, user: User, person_id: Str, today: Date) -> Date? {
-  days = calendar.previous_working_day(today).through(today)
-  days.last_where(date => access.check_in(db, user, (person_id, date)) is not none)
+  rows = access.check_ins_since(db, user, person_id, calendar.previous_working_day(today))
+  ((_, date), _) = try rows.max_by(((_, saved)) => saved.at)
+  date
 }
 
 // The page sends no date, so a check-in that's begun before midnight isn't refused after it.

@@ -61,7 +61,7 @@ pub fn open_items(board: Board, owner_id: Str) -> List<OpenItem> {
 }
 
 // What someone has finished or dropped since the start of their previous working day, the latest
-// first.
+// first. After a move west, what they ended "tomorrow" counts as today.
 pub fn recently_ended(db: State, user: User, owner_id: Str, today: Date) -> List<EndedItem> {
   recent = access.items_ended_since(db, user, calendar.previous_working_day(today))
   recent
@@ -70,6 +70,6 @@ pub fn recently_ended(db: State, user: User, owner_id: Str, today: Date) -> List
     .filter_map(((id, item)) => {
       if item.owner_id != owner_id { return none }
       ending = try item.ending
-      some(EndedItem { id, title: item.title, outcome: ending.outcome, date: ending.date })
+      some(EndedItem { id, title: item.title, outcome: ending.outcome, date: min(ending.date, today) })
     })
 }

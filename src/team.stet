@@ -9,12 +9,14 @@ import ./check_ins { Posted }
 import ./listing { EndedItem, OpenItem }
 import ./state { State }
 
-// `today` is the date where they are.
+// `today` is the date where they are, and `has_checked_in` is for that date. `check_in` is their
+// latest, which may be for another.
 pub data Teammate {
   key id: Text,
   name: Text,
   zone: Text?,
   today: Date,
+  has_checked_in: Bool,
   check_in: Posted?,
   open: List<OpenItem>,
   finished: List<EndedItem>,
@@ -52,7 +54,7 @@ fn in_order(teammates: [Teammate]) -> List<Teammate> {
   teammates.sorted_by(teammate => (teammate.is_quiet(), text_search.fold(teammate.name)))
 }
 
-// This leaves out the check-ins, so that the proof in privacy.stet needn't look inside it.
+// This leaves out the notes, so that the proof in privacy.stet needn't look inside it.
 fn with_their_items(db: State, user: User, now: Moment) -> List<Teammate> {
   claim is_the_team(result, db, access.team_board(db, user, now))
 
@@ -65,6 +67,7 @@ fn with_their_items(db: State, user: User, now: Moment) -> List<Teammate> {
       name: person.name,
       zone: person.zone,
       today,
+      has_checked_in: access.check_in(db, user, (id, today)) is not none,
       check_in: none,
       open: listing.open_items(board, id),
       finished: listing.recently_ended(db, user, id, today).filter(it => it.outcome is :finished),

@@ -102,10 +102,10 @@ test "wherever someone moves, their latest check-in is shown, and nothing is dat
   between_moves = each(20m, 5h, 23h)
   journey = zones.flat_map(from => zones.flat_map(to => [copy from, copy to]))
   play_without_page(() => {
-    traveler = signed_in("admin")
     var written = List<Posted>()
     for zone in journey {
       move_clock(between_moves)
+      traveler = signed_in("admin")  // The longest journey outlasts a session.
       traveler.send(Server.items.end(planned(traveler, "Pack"), :finished))
       if traveler.send(Server.today.mine()).check_in is none {
         check_in(traveler, "Off to {zone}")
@@ -116,6 +116,7 @@ test "wherever someone moves, their latest check-in is shown, and nothing is dat
       (day, team) = (traveler.send(Server.today.mine()), traveler.send(Server.team.everyone()))
       since = calendar.previous_working_day(day.date)
       expect team[0].check_in == written.last_where(posted => posted.date >= since)
+      expect team[0].has_checked_in == written.any(posted => posted.date == day.date)
       expect day.ended.all(item => item.date <= day.date)
     }
   })

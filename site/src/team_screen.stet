@@ -9,8 +9,6 @@ import ./badges { Facts }
 import ./check_in { NoteTexts }
 import ./layout { Shell }
 
-fn has_checked_in(teammate: Teammate) -> Bool { teammate.check_in?.date == teammate.today }
-
 view TeamScreen() at "/team" in Shell {
   live everyone = await Server.team.everyone()
   var now = Clock.now()
@@ -27,7 +25,7 @@ view TeamScreen() at "/team" in Shell {
     <hgroup>
       <h1>"Team"</h1>
       <p>
-        "{@everyone.count(has_checked_in)} of {@everyone.size} checked in today, each by their own clock"
+        "{@everyone.count(it => it.has_checked_in)} of {@everyone.size} checked in today, each by their own clock"
       </p>
     </hgroup>
   </header>
@@ -44,7 +42,7 @@ view TeammateCard(teammate: Teammate, now: Moment) {
         <h2>{teammate.name}</h2>
         <small class="muted clock">{local_time(teammate.zone, now)}</small>
       </div>
-      if has_checked_in(teammate) {
+      if teammate.has_checked_in {
         <span class="status success">"Checked in"</span>
       } else {
         <span class="status">"Not yet"</span>
