@@ -20,20 +20,31 @@ fn press_keys(tab: BrowserTab, field: Str, keys: Str, late: Int, export_name: St
   wait(5s)
 }
 
-test "the journal goes to the date that's typed" {
+test "the journal goes to the date that's typed, whichever reply is late" {
+  set_time_limit(2m)
   play(() => {
-    tab = joined("Ann").open_tab("/journal")
-    press_keys(tab, "Day", "1 2 1 5 2 0 2 6", 3, "journal/day")
-    expect tab.value("Day") == "2026-12-15"
-    expect tab.is_visible("Tuesday, December 15, 2026")
+    tab = joined("Ann").open_tab("/")
+    for late in 0..8 {
+      tab.visit("/journal")
+      press_keys(tab, "Day", "1 2 1 5 2 0 2 6", late, "journal/day")
+      expect tab.value("Day") == "2026-12-15"
+      expect tab.is_visible("Tuesday, December 15, 2026")
+      expect tab.address() == "/journal?date=2026-12-15"
+    }
   })
 }
 
-test "each press of an arrow changes when items go stale by a day" {
+test "each press of an arrow changes when items go stale by a day, whichever reply is late" {
+  set_time_limit(2m)
   play(() => {
     lee = joined("Lee", :lead)
     tab = lee.open_tab("/waits")
-    press_keys(tab, "Items go stale after", "down down down down", 0, "set_stale_after")
-    expect lee.send(Server.overview.get()).stale_after == 7
+    for late in 0..3 {
+      for (keys, days) in [("down down down", 6), ("up down up", 5), ("up up up down", 3)] {
+        press_keys(tab, "Items go stale after", keys, late, "set_stale_after")
+        expect lee.send(Server.overview.get()).stale_after == days
+        expect tab.value("Items go stale after") == "{days}"
+      }
+    }
   })
 }
