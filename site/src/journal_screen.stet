@@ -2,19 +2,19 @@
 import avatar { Avatar }
 import icons { Icon }
 import locale
-import router
 import time { Date }
 import ../../src/journal { Deed, Entry }
 import ./check_in { NoteTexts }
 import ./layout { Shell }
 
-view JournalScreen(date: Date? = none) at "/journal" in Shell {
-  live day = await Server.journal.day(date)
+view JournalScreen(edit date: Date? = none) at "/journal" in Shell {
+  live day = await Server.journal.day(@date)
 
   <title>"Journal"</title>
   <header>
     <hgroup><h1>"Journal"</h1><p>{locale.date(@day.date, :full)}</p></hgroup>
-    <DayChooser date={@day.date}/>
+    // A reply may be for a half-typed date, so the field doesn't follow those.
+    <DayChooser date={@date else @day.date} on.choose={@date = value}/>
   </header>
   if @day.entries.is_empty() {
     <p class="empty">"Nobody has written anything for this day."</p>
@@ -24,7 +24,7 @@ view JournalScreen(date: Date? = none) at "/journal" in Shell {
   </div>
 }
 
-view DayChooser(date: Date) {
+view DayChooser(date: Date, on.choose: Date) {
   <div class="row day-chooser">
     if date.plus_days(-1) is some(before) {
       <a class="button icon" href="/journal?date={before}" aria-label="Previous day">
@@ -35,7 +35,7 @@ view DayChooser(date: Date) {
       type="date"
       aria-label="Day"
       value={date}
-      on.change={router.replace("/journal?date={value}")}
+      on.change={on.choose(value)}
     />
     if date.plus_days(1) is some(after) {
       <a class="button icon" href="/journal?date={after}" aria-label="Next day">

@@ -54,9 +54,12 @@ view Totals(team: Overview) {
 }
 
 view StaleSetting(days: StaleAfter) {
+  // A choice shows before it's saved, so that the next key goes on from it.
+  live chosen = Server.overview.set_stale_after.pending.last()?.args.days else days
+
   <label class="inline">
     "Items go stale after"
-    <select value={days} on.change={await Server.overview.set_stale_after(value)}>
+    <select value={@chosen} on.change={Server.overview.set_stale_after(value)}>
       for choice in 1..=30 {
         <option value="{choice}">{choice.with_noun("working day", "working days")}</option>
       }
