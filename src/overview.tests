@@ -77,6 +77,16 @@ test "circles are spelled out for the lead, and go when they're broken" {
   })
 }
 
+test "the lead isn't told that two people in a deadlock may clear it by waiting" {
+  play(() => {
+    (ann, lee) = (joined("Ann"), joined("Lee", :lead))
+    budget = planned(lee, "Budget")
+    lee.send(Server.waits.add(budget, planned(ann, "Quote", [budget])))
+    _ = planned(ann, "Hiring", [budget])
+    expect not lee.open_tab("/waits").has_text(css(".circles"), "may clear by itself")
+  })
+}
+
 // ## The diagram
 
 // The title of the box that has this point on its left or right side.
