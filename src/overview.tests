@@ -87,6 +87,26 @@ test "the lead isn't told that two people in a deadlock may clear it by waiting"
   })
 }
 
+test "a circle is said to clear by itself just if none of its waits is in a deadlock" {
+  stride = each(1, 5, 7, 11)
+  play(() => {
+    team = [joined("Lee", :lead), joined("Ann"), joined("Bo")]
+    ids = List.filled_by(6, n => planned(team[n % 3], "Work"))
+    tab = team[0].open_tab("/waits")
+
+    // Each stride adds all the waits that these items can have, in an order of its own.
+    for step in 0..36 {
+      (waiting, needed) = (step * stride / 6 % 6, step * stride % 6)
+      if waiting % 3 == needed % 3 { continue }
+      team[waiting % 3].send(Server.waits.add(ids[waiting], ids[needed]))
+      wait(3s)
+      listed = team[0].send(Server.overview.get()).circles
+      expect tab.texts(css(".circles small")).map(advice => advice.contains("may clear by itself"))
+        == listed.map(circle => circle.arrows.all(arrow => arrow.mark is :circle))
+    }
+  })
+}
+
 // ## The diagram
 
 // The title of the box that has this point on its left or right side.
