@@ -21,6 +21,8 @@ pub view CircleList(circles: [Circle], edit chosen_id: Text?) {
           <small class="muted">
             if circle.is_deadlock {
               "Their items wait for each other, so none can go first. They need to talk."
+            } else if circle.arrows.any(arrow => arrow.mark is :deadlock) {
+              "Some of these waits are in a deadlock above, so start with that."
             } else {
               "They're waiting for different items, so this may clear by itself."
             }
