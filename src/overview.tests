@@ -177,6 +177,20 @@ test "the lead opens a box to see whom it holds up" {
   })
 }
 
+test "a box's sheet closes when its item is finished, and stays closed if that's reopened" {
+  play(() => {
+    (ann, lee) = (joined("Ann"), joined("Lee", :lead))
+    api = planned(ann, "API", [planned(lee, "Keys")])
+    tab = lee.open_tab("/waits")
+    tab.click(css(".box", showing: "API"))
+    for change in [Server.items.end(api, :finished), Server.items.reopen(api)] {
+      ann.send(change)
+      wait(3s)
+      expect tab.count(css("dialog")) == 0
+    }
+  })
+}
+
 test "with nothing to draw, the lead is told so" {
   play(() => {
     tab = joined("Lee", :lead).open_tab("/waits")
