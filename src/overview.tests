@@ -2,7 +2,7 @@ import test_tabs { BrowserTab, css }
 import server/scenarios { wait }
 import ./account { joined }
 import ./example_team { example_week }
-import ./items { planned }
+import ./items { Outcome, planned }
 import ./main { play }
 import ./waits
 
@@ -188,6 +188,27 @@ test "a box's sheet closes when its item is finished, and stays closed if that's
       wait(3s)
       expect tab.count(css("dialog")) == 0
     }
+  })
+}
+
+test "once what the lead had chosen has gone, their screen stays like a fresh one" {
+  choice = each(css(".box", showing: "API"), css(".circles button"))
+  outcome = each(Outcome.finished, Outcome.dropped)
+  play(() => {
+    (ann, lee) = (joined("Ann"), joined("Lee", :lead))
+    keys = planned(lee, "Keys")
+    api = planned(ann, "API", [keys])
+    lee.send(Server.waits.add(keys, api))
+    (tab, untouched) = (lee.open_tab("/waits"), lee.open_tab("/waits"))
+    tab.click(choice)
+
+    ann.send(Server.items.end(api, outcome))
+    wait(3s)
+    ann.send(Server.items.reopen(api))
+    ann.send(Server.waits.add(api, keys))
+    lee.send(Server.waits.add(keys, api))
+    wait(3s)
+    expect tab.count(css("[aria-pressed=true]")) == 0 and tab.screen() == untouched.screen()
   })
 }
 
