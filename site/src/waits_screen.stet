@@ -11,6 +11,15 @@ view WaitsScreen() at "/waits" in Shell {
   var circle_id: Text? = none
   var open_id: Text? = none
   live singled_out = @team.circles.filter(it => it.id == @circle_id).flat_map(it => copy it.arrows)
+  live opened = @team.items.first_where(it => it.card.id == @open_id)
+
+  // An item can be reopened, and a circle can form again. Neither should come back as chosen.
+  task forget_what_has_gone {
+    restart on @team
+
+    if @opened is none { @open_id = none }
+    if @singled_out.is_empty() { @circle_id = none }
+  }
 
   <title>"Waits"</title>
   <header>
@@ -31,7 +40,7 @@ view WaitsScreen() at "/waits" in Shell {
       on.open={@open_id = value}
     />
   }
-  if @team.items.first_where(it => it.card.id == @open_id) is some(item) {
+  if @opened is some(item) {
     <ItemSheet item={item} on.close={@open_id = none}/>
   }
   <section><h2>"Every open item"</h2><ItemTable items={@team.items}/></section>
