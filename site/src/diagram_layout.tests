@@ -1,3 +1,5 @@
+import random
+
 const box_count = 9
 
 type BoxNumber = Int where 0 <= it < box_count
@@ -62,4 +64,15 @@ test "with no circles, every line runs to the right" (pairs: List<(BoxNumber, Bo
 test "two items that wait for each other get two separate lines" {
   lines = arrange(2, edges_of([(0, 1), (1, 0)])).lines
   expect lines[0].all(point => not lines[1].has(point))
+}
+
+// The lead's tab is frozen while this runs, so don't raise this test's time limit.
+test "a tangle of 400 boxes and 1,500 lines is laid out quickly" {
+  var rng = random.new(1), edges = List<Edge>()
+  while edges.size < 1_500 {
+    edge = Edge { from: rng.below(400), to: rng.below(400) }
+    if edge.from != edge.to and not edges.has(edge) { edges.push(edge) }
+  }
+
+  expect arrange(400, edges).lines.size == edges.size
 }
