@@ -67,12 +67,22 @@ test "two items that wait for each other get two separate lines" {
 }
 
 // The lead's tab is frozen while this runs, so don't raise this test's time limit.
-test "a tangle of 400 boxes and 1,500 lines is laid out quickly" {
+test "1,500 lines are laid out quickly, however many boxes they join and however far they reach" {
+  (count, has_chain) = (each(80, 400, 1_000), each(false, true))
   var rng = random.new(1), edges = List<Edge>()
+
+  // A chain gives each box a column, so the other lines cross the most columns that they can.
+  if has_chain {
+    edges = List.filled_by(count - 1, box => Edge { from: box, to: box + 1 })
+  }
+
   while edges.size < 1_500 {
-    edge = Edge { from: rng.below(400), to: rng.below(400) }
+    edge = Edge { from: rng.below(count), to: rng.below(count) }
     if edge.from != edge.to and not edges.has(edge) { edges.push(edge) }
   }
 
-  expect arrange(400, edges).lines.size == edges.size
+  layout = arrange(count, edges)
+  for number, edge in edges {
+    expect is_on_side(layout.lines[number][0], layout.corners[edge.from])
+  }
 }
