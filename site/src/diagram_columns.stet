@@ -5,18 +5,27 @@ pub data Edge { from: Int, to: Int }
 
 // Boxes that are joined by edges, whichever way those point. The largest group is first.
 pub fn groups(count: Int, edges: [Edge]) -> List<List<Int>> {
-  var labels = List.filled_by(count, box => Int(box))
+  var neighbors = List.filled(count, List<Int>())
   for edge in edges {
-    (kept, merged) = (labels[edge.from], labels[edge.to])
-    for edit label in labels {
-      if label == merged { label = kept }
-    }
+    neighbors[edge.from].push(edge.to)
+    neighbors[edge.to].push(edge.from)
   }
 
-  var members = Map<Int, List<Int>>()
-  for box, label in labels { members.get_or_insert(label, []).push(box) }
+  var found = List<List<Int>>(), is_seen = List.filled(count, false)
+  for start in 0..count {
+    if is_seen[start] { continue }
+    var group = List<Int>(), to_visit: List<Int> = [start]
+    while to_visit.pop() is some(box) {
+      if is_seen[box] { continue }
+      is_seen[box] = true
+      group.push(box)
+      to_visit.extend(neighbors[box])
+    }
 
-  members.values().sorted_by(group => -group.size)
+    found.push(group.sorted())
+  }
+
+  found.sorted_by(group => -group.size)
 }
 
 // Gives each box a column, so that every edge points to the right, unless it closes a circle.

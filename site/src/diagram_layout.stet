@@ -17,8 +17,9 @@ pub data Point { x: Int, y: Int }
 // `corners` has each box's top left corner, and `lines` has each edge's points, from its start.
 pub data Layout { width: Int, height: Int, corners: List<Point>, lines: List<List<Point>> }
 
-// A place in a column, for a box or for a line that's passing through.
-data Slot { column: Int, height: Int, top: Int = 0, neighbors: List<Int> = [] }
+// A place in a column, for a box or for a line that's passing through. `hops` are the pieces of
+// line that join it to other slots.
+data Slot { column: Int, height: Int, top: Int = 0, hops: List<Edge> = [] }
 
 fn Slot.left(self) -> Int { margin + @column * column_step }
 fn Slot.middle(self) -> Int { @top + @height / 2 }
@@ -29,18 +30,14 @@ pub fn arrange(count: Int, edges: [Edge]) -> Layout {
   var routes = List<List<Int>>()
   for edge in edges { routes.push(add_route(edit slots, edge)) }
 
-  hops = routes.flat_map(route => List.filled_by(route.size - 1, i => Edge {
-    from: route[i],
-    to: route[i + 1],
-  }))
-
+  hops = slots.flat_map(slot => copy slot.hops)
   column_count = max(least_columns, slots.map(slot => slot.column + 1).max() else 0)
   bottom = place_groups(edit slots, diagram_columns.groups(slots.size, hops), column_count)
   Layout {
     width: (column_count - 1) * column_step + box_width + 2 * margin,
     height: bottom + margin,
     corners: slots[..count].map(slot => Point { x: slot.left(), y: slot.top }),
-    lines: routes.map(route => line_along(slots, hops, route)),
+    lines: routes.map(route => line_along(slots, route)),
   }
 }
 
@@ -56,8 +53,9 @@ fn add_route(edit slots: List<Slot>, edge: Edge) -> List<Int> {
 
   route.push(edge.to)
   for i in 1..route.size {
-    slots[route[i - 1]].neighbors.push(route[i])
-    slots[route[i]].neighbors.push(route[i - 1])
+    hop = Edge { from: route[i - 1], to: route[i] }
+    slots[hop.from].hops.push(hop)
+    slots[hop.to].hops.push(hop)
   }
 
   route
@@ -68,7 +66,9 @@ fn place_groups(edit slots: List<Slot>, groups: [List<Int>], column_count: Int) 
   var next_column = 0, top = margin, bottom = margin
   for group in groups {
     width = group.map(slot => slots[slot].column + 1).max() else 0
-    columns = List.filled_by(width, column => group.filter(slot => slots[slot].column == column))
+    var columns = List.filled(width, List<Int>())
+    for slot in group { columns[slots[slot].column].push(slot) }
+
     height = columns.map(column => height_of(slots, column)).max() else 0
     untangle(edit slots, columns, height)
 
@@ -91,14 +91,15 @@ fn untangle(edit slots: List<Slot>, take columns: List<List<Int>>, height: Int) 
 
   for _ in 0..4 {
     for edit column in columns {
-      column.sort_by(slot => middle_of_neighbors(slots, slots[slot]))
+      column.sort_by(slot => middle_of_neighbors(slots, slot))
       stack(edit slots, column, height)
     }
   }
 }
 
-fn middle_of_neighbors(slots: [Slot], slot: Slot) -> Int {
-  slot.neighbors.sum(other => slots[other].middle()) / max(1, slot.neighbors.size)
+fn middle_of_neighbors(slots: [Slot], near: Int) -> Int {
+  hops = slots[near].hops
+  hops.sum(hop => slots[far_end(hop, near)].middle()) / max(1, hops.size)
 }
 
 fn height_of(slots: [Slot], column: [Int]) -> Int {
@@ -114,11 +115,11 @@ fn stack(edit slots: List<Slot>, column: [Int], height: Int) {
   }
 }
 
-fn line_along(slots: [Slot], hops: [Edge], route: [Int]) -> List<Point> {
+fn line_along(slots: [Slot], route: [Int]) -> List<Point> {
   var points = List<Point>()
   for i in 1..route.size {
     hop = Edge { from: route[i - 1], to: route[i] }
-    points.extend([port(slots, hops, hop, hop.from), port(slots, hops, hop, hop.to)])
+    points.extend([port(slots, hop, hop.from), port(slots, hop, hop.to)])
   }
 
   points
@@ -129,12 +130,10 @@ fn far_end(hop: Edge, near: Int) -> Int {
 }
 
 // Where a hop meets one of its slots. Those that share a side are spread along it.
-fn port(slots: [Slot], hops: [Edge], hop: Edge, near: Int) -> Point {
+fn port(slots: [Slot], hop: Edge, near: Int) -> Point {
   (slot, far_column) = (slots[near], slots[far_end(hop, near)].column)
-  sharing = hops
-    .filter(
-      it => (it.from == near or it.to == near) and slots[far_end(it, near)].column == far_column
-    )
+  sharing = slot.hops
+    .filter(it => slots[far_end(it, near)].column == far_column)
     .sorted_by(it => slots[far_end(it, near)].middle())
   place = sharing.find(hop) else panic("this hop is one of them")
   Point {
