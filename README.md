@@ -27,7 +27,7 @@ Sign in at http://127.0.0.1:8081, put your name in Settings, and invite the team
 - Every open item belongs to someone on the team. Nobody is removed, or marked as having left, with an item open.
 - No change leaves a wait on an item that's finished or dropped, or leaves such an item waiting.
 - Only an item's owner can make it wait, and only for a colleague's item. The wait stays until they take it off, or one of the two items ends.
-- When someone else clears an open item's wait, a notice is saved, which only that item's owner can remove.
+- When an item ends, each open item that was waiting for it gets a notice, which only its owner can remove. A notice is never made in any other way than by the end of an item that was being waited for.
 - Only its author can write a check-in.
 - Only a lead or an admin can change someone else's details, or say when items go stale.
 

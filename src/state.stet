@@ -210,6 +210,12 @@ pub State is saved_state.Stored {
     )
     proved require told
 
+    true_notices = tx.keeps_rule(
+      "a notice is only left for someone who was waiting, as the item ends",
+      team_rules.notices_are_true(before, after),
+    )
+    proved require true_notices
+
     own_check_ins = tx.keeps_rule(
       "only its author can write a check-in",
       team_rules.only_own_check_ins(before, after, tx.user_id),

@@ -109,6 +109,14 @@ test "whoever was waiting is told that the item has ended" {
   expect is_allowed("bo", current => current.notices.remove(("bo's", "done")))
 }
 
+test "nobody is told of a wait that they didn't have, or that hasn't ended" {
+  expect not is_allowed("ann", current => current.notices.put(("bo's", "1"), Notice {}))
+  expect not is_allowed("ann", current => {
+    end_item(edit current, "1", :finished)
+    current.notices.put(("cy's", "1"), Notice {})
+  })
+}
+
 test "only its author can write a check-in" {
   check_in = CheckIn { note: "Hello", at: Moment.epoch() }
   expect is_allowed("ann", current => current.check_ins.put(("ann", day), check_in))
@@ -240,4 +248,14 @@ test "a leaver's item can't be reopened" {
   })
 
   expect not team_rules.open_items_have_owners(before, after)
+}
+
+// Bo is a lead here, who has disabled Ann.
+test "whoever was waiting is told even if it was their own change that ended the item" {
+  (before, after) = change_by(current => {
+    end_item(edit current, "1", :dropped)
+    current.notices.remove(("bo's", "1"))
+  })
+
+  expect not team_rules.waiters_are_told(before, after, "bo")
 }

@@ -79,18 +79,28 @@ pub fn waits_last(before: State, after: State, user_id: Str) -> Bool {
   })
 }
 
-// A wait that someone else clears leaves a notice, unless the waiting item has ended too. Only its
-// reader can remove a notice.
+fn has_just_ended(before: State, after: State, id: Str) -> Bool {
+  before.is_open(id) and not after.is_open(id)
+}
+
+// A wait that's cleared, and not just taken off, leaves a notice, unless the waiting item has ended
+// too. Only its reader can remove a notice.
 pub fn waiters_are_told(before: State, after: State, user_id: Str) -> Bool {
   leaves_notices = after.waits.all_changes(before.waits, (key, _, new_wait) => {
     new_wait is not none
-      or owner_of(after, key.0) == user_id
+      or (owner_of(after, key.0) == user_id and not has_just_ended(before, after, key.1))
       or not after.is_open(key.0)
       or after.notices.has(key)
   })
 
   leaves_notices and after.notices.all_changes(before.notices, (key, _, new_notice) => {
     new_notice is not none or owner_of(after, key.0) == user_id
+  })
+}
+
+pub fn notices_are_true(before: State, after: State) -> Bool {
+  after.notices.all_changes(before.notices, (key, _, new_notice) => {
+    new_notice is none or (before.waits.has(key) and has_just_ended(before, after, key.1))
   })
 }
 
