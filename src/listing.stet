@@ -70,6 +70,11 @@ pub fn recently_ended(db: State, user: User, owner_id: Str, today: Date) -> List
     .filter_map(((id, item)) => {
       if item.owner_id != owner_id { return none }
       ending = try item.ending
-      some(EndedItem { id, title: item.title, outcome: ending.outcome, date: min(ending.date, today) })
+      some(EndedItem {
+        id,
+        title: item.title,
+        outcome: ending.outcome,
+        date: min(ending.date, today),
+      })
     })
 }

@@ -31,12 +31,7 @@ view DayChooser(date: Date, on.choose: Date) {
         <Icon name={icons.chevron_left}/>
       </a>
     }
-    <input
-      type="date"
-      aria-label="Day"
-      value={date}
-      on.change={on.choose(value)}
-    />
+    <input type="date" aria-label="Day" value={date} on.change={on.choose(value)}/>
     if date.plus_days(1) is some(after) {
       <a class="button icon" href="/journal?date={after}" aria-label="Next day">
         <Icon name={icons.chevron_right}/>
