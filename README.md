@@ -31,13 +31,13 @@ Sign in at http://127.0.0.1:8081, put your name in Settings, and invite the team
 - Only its author can write a check-in.
 - Only a lead or an admin can change someone else's details, or say when items go stale.
 
-**A fair request goes through,** and saves what was asked, for planning, finishing, dropping and reopening an item, adding and removing a wait, dismissing a notice, and checking in. Ending an item clears its waits and no others. These proofs are of each mutation's own code. Reaching it from the page, and passing the two checks in the next section, are only tested.
+**A fair request goes through,** and saves what was asked, for planning, finishing, dropping and reopening an item, adding and removing a wait, dismissing a notice, and checking in. Ending an item clears its waits and no others. Disabling someone changes nobody else's items, and no wait between those. These proofs are of each mutation's own code. Reaching it from the page, and passing the two checks in the next section, are only tested.
 
 **What the screens are sent** agrees with the saved items and waits:
 - An item holds up exactly those colleagues whose items wait for it, directly or down a chain of any length. Each is counted once, and its owner never is.
 - On Today and Team, a person's list has each of their open items once, and nothing else, with what it's waiting for. Those that hold up the most colleagues come first, and then those with the greatest age in days. Team has everyone who hasn't left.
 - "Waiting on you" has exactly the colleagues whom your items hold up, each once and never you. Each has a chain to every item of yours that holds them up. It's made of saved waits, and none of their items has a shorter one. The same goes for an item that a lead opens.
-- Today has every notice on your open items, with whether the awaited item is now finished, dropped or open again.
+- Today has every notice on your open items, and no news without a notice. Each has the awaited item's wording, and whether it's now finished, dropped or open again.
 - The lead gets every open item, and an arrow for each wait. An item or an arrow is marked as in a deadlock exactly if a chain of items leads back to it. Any other arrow is marked as in a circle exactly if a chain of people does.
 
 **A note for the lead** makes no difference to what another ordinary member is sent for Today, Team, the Journal, their account or the choice of waits, even in a refusal. Posting or editing a check-in saves that note in one table alone. The one function that can open it gives it to its author, the leads and the admins, and to nobody else. This says nothing of how long a reply takes, and a new query isn't covered until it's added to src/privacy.stet.

@@ -128,12 +128,17 @@ pub fn noticed_items(db: State, user: User, id: Str) -> List<(Text, Item)> {
     }
   }
 
+  claim if succeeds {
+    result.all(row => db.notices.row((id, row.0)) is not none and db.items.row(row.0) == row.1)
+  }
+
   _ = own_item(db, user, id)
   needed_ids = db.notices.all().under(id).keys().map(key => copy key.1)
   prove every needed_id: Text {
     if db.notices.row((id, needed_id)) is not none { needed_ids.has(needed_id) }
   }
 
+  prove every needed_id in needed_ids { db.notices.row((id, needed_id)) is not none }
   db.items.get_all(needed_ids)
 }
 
@@ -175,7 +180,12 @@ pub fn colleagues_item(db: State, user: User, id: Str) -> Item {
 pub fn check_in(db: State, _user: User, key: CheckInKey) -> CheckIn? { db.check_ins.get(key) }
 
 // Someone's check-ins for this date or later.
-pub fn check_ins_since(db: State, _user: User, person_id: Str, date: Date) -> List<(CheckInKey, CheckIn)> {
+pub fn check_ins_since(
+  db: State,
+  _user: User,
+  person_id: Str,
+  date: Date,
+) -> List<(CheckInKey, CheckIn)> {
   db.check_ins.all().under(person_id).from((person_id, date)).to_list()
 }
 

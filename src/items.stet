@@ -84,8 +84,14 @@ export mutation reopen(user: User, edit db: State, id: Text) {
 // Nobody else may finish the items of someone who has left, so colleagues would wait forever.
 pub fn drop_all_of(edit db: State, leaver_id: Str, now: Moment) {
   claim every id: Text { not (db.is_owner(leaver_id, id) and db.has_open_item(id)) }
+  claim every key: WaitKey {
+    if not ((old db).is_owner(leaver_id, key.0) or (old db).is_owner(leaver_id, key.1)) {
+      db.waits.row(key) == (old db.waits).row(key)
+    }
+  }
 
   ids = db.items.all_with_key(it => it.open_for, leaver_id).keys()
+  prove every id in ids { db.is_owner(leaver_id, id) }
   ending = Ending { outcome: :dropped, date: db.today_for(leaver_id, now), at: now }
   end_all(edit db.items, ids, ending)
   waits.clear(edit db, ids)

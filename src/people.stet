@@ -14,7 +14,7 @@ import ./account_mail
 import ./items
 import ./roles
 import ./roles { Role }
-import ./state { database, Person, State }
+import ./state { database, Person, State, WaitKey }
 
 // If the role went to whoever joined first, a stranger could take over a new server. If no admin
 // can sign in, a new ADMIN_EMAIL adds another, who can then disable the old ones.
@@ -96,7 +96,22 @@ export mutation set_disabled(
   is_disabled: Bool,
 ) {
   claim if succeeds { db.has_teammate(id) != is_disabled }
-  claim if not is_disabled { identical(db.items, old db.items) }
+  claim if not is_disabled {
+    identical(db.items, old db.items) and identical(db.waits, old db.waits)
+  }
+
+  // Nobody else loses an item or a wait. The store's rules alone wouldn't protect the lead's own.
+  claim every item_id: Text {
+    if not (old db).is_owner(id, item_id) {
+      identical(db.items.row(item_id), (old db.items).row(item_id))
+    }
+  }
+
+  claim every key: WaitKey {
+    if not ((old db).is_owner(id, key.0) or (old db).is_owner(id, key.1)) {
+      db.waits.row(key) == (old db.waits).row(key)
+    }
+  }
 
   if is_disabled {
     members.disable(edit tx, id, members.as_staff(staff), database)

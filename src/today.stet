@@ -30,6 +30,7 @@ export query mine(user: User, db: State, now: Now) -> MyDay {
   claim succeeds and chains.are_held_up(result.waiters, saved, result.cards())
   claim succeeds and every waiter in result.waiters { waiter.is_explained(saved, result.cards()) }
   claim succeeds and every item in result.open { tells_all(result.news, db, item.card.id) }
+  claim succeeds and every news in result.news { news.is_true(db) }
 
   // I'm never shown as waiting on myself, and none of my open items drops off my list.
   claim succeeds and every waiter in result.waiters { waiter.id != user.id }
@@ -66,11 +67,21 @@ spec fn tells_all(all_news: [News], db: State, item_id: Str) -> Bool {
   }
 }
 
+// Whether it comes from a notice, and names the right item, with what has become of it.
+spec fn News.is_true(self, db: State) -> Bool {
+  db.notices.row((@item_id, @needed_id)) is not none
+    and db.items.row(@needed_id) is some(needed)
+    and @title == needed.title
+    and @ending == needed.ending
+}
+
 fn all_news_for(db: State, user: User, items: [OpenItem]) -> List<News> {
   claim succeeds == every item in items { db.is_owner(user.id, item.card.id) }
   claim if succeeds {
     every item in items { tells_all(result, db, item.card.id) }
   }
+
+  claim if succeeds { result.all(news => news.is_true(db)) }
 
   items.flat_map(item => news_for(db, user, item.card.id))
 }
@@ -78,6 +89,7 @@ fn all_news_for(db: State, user: User, items: [OpenItem]) -> List<News> {
 fn news_for(db: State, user: User, item_id: Str) -> List<News> {
   claim succeeds == db.is_owner(user.id, item_id)
   claim if succeeds { tells_all(result, db, item_id) }
+  claim if succeeds { result.all(news => news.is_true(db)) }
 
   access.noticed_items(db, user, item_id).map(((needed_id, needed)) => News {
     item_id,
