@@ -31,7 +31,7 @@ Sign in at http://127.0.0.1:8081, put your name in Settings, and invite the team
 - Only its author can write a check-in.
 - Only a lead or an admin can change someone else's details, or say when items go stale.
 
-**A fair request goes through,** and saves what was asked, for planning, finishing, dropping and reopening an item, adding and removing a wait, dismissing a notice, and checking in. Ending an item clears its waits and no others. Disabling someone changes nobody else's items, and no wait between those. These proofs are of each mutation's own code. Reaching it from the page, and passing the two checks in the next section, are only tested.
+**A fair request goes through,** and saves what was asked, for planning, finishing, dropping and reopening an item, adding and removing a wait, dismissing a notice, and checking in. If a rewording or an edit of a check-in is accepted, it saves what was typed. Ending an item clears its waits and no others. Disabling someone changes nobody else's items, and no wait between those. These proofs are of each mutation's own code. Reaching it from the page, and passing the two checks in the next section, are only tested.
 
 **What the screens are sent** agrees with the saved items and waits:
 - An item holds up exactly those colleagues whose items wait for it, directly or down a chain of any length. Each is counted once, and its owner never is.
@@ -54,7 +54,7 @@ A new release also won't start on saved data that has a wait on an item that isn
 ## What's only tested
 Everything else, which includes all of the page. So are these:
 - Dates, ages and staleness, and what the Journal and the lists of ended items show.
-- That a rewording, or an edit of a check-in, is accepted and saves what was typed.
+- That a rewording, or an edit of a check-in, is accepted.
 - The order of those who are waiting on you, each chain's date, and that no chain is shown twice.
 - The list of circles above the diagram.
 - Accounts, who may open which screen, and that a member can't learn an email address.

@@ -57,6 +57,11 @@ export mutation amend(
       and is_saved(db, old db, (user.id, date), result, was.at)
   }
 
+  // It saves what was typed.
+  claim if succeeds {
+    find(old db, user, user.id, date) is some(was) and result == change.over(was.notes)
+  }
+
   posted = find(db, user, user.id, date) else fail calls.not_found("You didn't check in that day.")
   if date < db.today_for(user.id, now) {
     fail calls.invalid("That day is over, so its check-in can't be changed.")

@@ -30,6 +30,11 @@ export mutation reword(user: User, edit db: State, id: Text, title: Edit<Title>)
     (old db.items).row(id) is some(was) and db.items.row(id) == Item { ..was, title: result }
   }
 
+  // It saves what was typed.
+  claim if succeeds {
+    (old db.items).row(id) is some(was) and result == title.over(was.title)
+  }
+
   var item = access.own_open_item(db, user, id)
   item.title = title.over(item.title)
   db.items.put(id, item)
