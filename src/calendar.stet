@@ -4,7 +4,8 @@ import tzdata
 
 pub fn is_zone(name: Str) -> Bool { tzdata.load(name) is not none }
 
-// Someone who has no zone yet is in UTC.
+// Someone who has no zone yet is in UTC. So is someone whose zone is newer than this release, as
+// after a rollback, since a panic here would take down the whole team's screens.
 pub fn today(zone_name: Text?, now: Moment) -> Date {
   tzdata.load(zone_name else "UTC")?.to_local(now).date else time.date(now)
 }
@@ -20,7 +21,7 @@ pub fn previous_working_day(day: Date) -> Date {
     else => 1
   }
 
-  day.plus_days(-days_back) else day
+  day.plus_days(-days_back) else panic("today isn't the calendar's first week")
 }
 
 // How many times an item has been carried over into a working day. A weekend doesn't count, so
