@@ -3,11 +3,24 @@
 ## Open questions
 The brief leaves these open. Each says what the app does for now.
 
+### To settle before a release
+The rules allow each of these, and someone could be harmed by it.
+
+- **Should a new lead see earlier notes for the lead?** They do, so if Ann wrote privately about Bo, he can read it once he's promoted. The alternative is to show a lead only what's written after their promotion.
+- **Should a leaver's invitations end with their account?** They don't, so a lead who invites a second address of their own can come back as a member within a week. For now, withdraw any such invitation on People. The alternative is to save who sent each one, and withdraw those.
+- **Should disabling someone be undoable?** It isn't. A lead who disables and then enables a member has dropped all their items and cleared the waits, and the screens say that the member dropped them. The alternatives are to say why they were dropped, or to restore them.
+- **Should a waiter be told of a rewording?** They aren't. If Ann turns "API" into "Lunch", Bo is now waiting for that. The alternative is a notice with the old wording.
+- **Should names be unique?** They aren't, and members can't see addresses, so one can take a colleague's name and seem to check in as them. The alternative is to refuse a name that's in use.
+- **Should there be a limit on open items and waits?** There's none. Two members who chain 2,000 items together can lose their Today screen, and every open Team tab then costs the server 0.6 s every 2 s, until a lead disables one of them. The alternative is a limit for each person.
+
+### Others
 - **Is a circle made of people or of items?** Ann may wait for one of Bo's items while Bo waits for a different one of Ann's. The brief says "circles of people", so that's marked as a circle. If the items themselves wait for each other, so that none can go first, the circle is also marked as a deadlock.
 - **Does a chain pass through a person, or only through an item?** Only through an item. If Bo's report waits for Ann, and Cy waits for Bo's slides, then Ann isn't holding up Cy.
 - **When is an item stale?** Once it has been carried over for three working days, which are Monday to Friday for everyone. A lead can change the number.
-- **Should reopening an item bring its waits back?** It doesn't, since finishing cleared them. Those who were waiting are told that it's open again, and can wait again with one press.
+- **Should reopening an item bring its waits back?** It doesn't, since finishing cleared them. Those who were waiting are told that it's open again, and can wait again with one press, but only if they haven't yet dismissed the news of its end.
 - **What happens to the items of someone who leaves?** Nobody else may finish them, so they're dropped when the account is disabled, and whoever was waiting is told.
+- **Who is expected to check in?** Everyone who hasn't left. So Team's "3 of 5 checked in" counts the first admin, and anyone who is invited and hasn't joined.
+- **May an unsent note for the lead be stored on the device?** It isn't, in case the device is shared, so a reload loses it with no warning.
 
 ## Rules that always hold
 
@@ -53,10 +66,9 @@ Only an admin can make someone a lead or an admin.
 - Today and Team look back to the start of each person's previous working day, so Monday shows Friday. The page offers Reopen for that long, and the Journal has the rest.
 - The Journal shows an item as it's worded now. One that has been reopened no longer shows as finished or dropped.
 - A colleague who is held up is shown with their shortest chain to each item that holds them up.
-- The diagram has every item that's stale or part of a wait, and marks every wait that's in a circle. The list above it has the deadlocks and then the smallest circles, enough to cover every marked wait, and not every possible circle.
+- The diagram has every item that's stale or part of a wait, and marks every wait that's in a circle. The list above it has the deadlocks and then the smallest circles, enough to cover every marked wait, and not every possible circle. A circle that shares a wait with a deadlock says so.
 - Members see which items are stale or in a deadlock too.
 - There's one check-in a day, whose notes may be blank. It can be edited until its author's midnight.
 - A check-in keeps its date when its author changes zone, so after a move west it may count as tomorrow's, and yesterday's may be open to edits again. Team shows the one that they wrote last.
-- Someone who becomes a lead can read the earlier notes for the lead.
 - Someone who is disabled leaves the Team screen, and stays in the Journal. Enabling them doesn't reopen their items.
 - An item has up to 200 characters, a note up to 2,000, and a name up to 100. Items can go stale after 1 to 30 working days.

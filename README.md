@@ -27,7 +27,7 @@ Sign in at http://127.0.0.1:8081, put your name in Settings, and invite the team
 - Every open item belongs to someone on the team. Nobody is removed, or marked as having left, with an item open.
 - No change leaves a wait on an item that's finished or dropped, or leaves such an item waiting.
 - Only an item's owner can make it wait, and only for a colleague's item. The wait stays until they take it off, or one of the two items ends.
-- When an item ends, each open item that was waiting for it gets a notice, which only its owner can remove. A notice is never made in any other way than by the end of an item that was being waited for.
+- When an item ends, each open item that was waiting for it gets a notice, which only its owner can remove. A notice only ever comes from a wait whose awaited item has just ended.
 - Only its author can write a check-in.
 - Only a lead or an admin can change someone else's details, or say when items go stale.
 
@@ -53,14 +53,14 @@ A new release also won't start on saved data that has a wait on an item that isn
 
 ## What's only tested
 Everything else, which includes all of the page. So are these:
-- Dates, ages and staleness, and what the Journal and the lists of ended items show.
+- Dates, ages and staleness, which check-in Team shows, and what the Journal and the lists of ended items show.
 - That a rewording, or an edit of a check-in, is accepted.
 - The order of those who are waiting on you, each chain's date, and that no chain is shown twice.
 - The list of circles above the diagram.
 - Accounts, who may open which screen, and that a member can't learn an email address.
 - That the replies to a colleague's own changes don't give away a note for the lead.
 
-The tests play several people at once, with screens that are out of date, lost replies and crashes. Each race is tried in some dozens of orders, and `stet test --for 5m` tries more. The whole server, and the circles, are compared with plain models on generated input. test/large_team.py runs 40 people, 400 open items and 500 waits through the built server.
+The tests play several people at once, with screens that are out of date, lost replies and crashes. Each race is tried in some dozens of orders, and `stet test --for 5m` tries more. The whole server, and the circles, are compared with plain models on generated input. test/large_team.py runs 40 people, 400 open items and 500 waits through the built server, and test/long_texts.py sends each export the longest text that fits.
 
 ## Reading the code
 Start with src/state.stet and src/team_rules.stet, which have the data and its rules, and src/access.stet, which says who may see and do what. src/graph.stet and src/board.stet work out who is held up, and src/proofs/ has the lemmas for that. The page starts in site/src/app.stet.
