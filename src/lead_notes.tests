@@ -1,0 +1,90 @@
+// Who can read a note for the lead, as people's roles change.
+import calls { Edit }
+import tasks
+import test_tabs { css }
+import server/scenarios { TestClient, kill, start, wait }
+import ./account { joined, signed_in }
+import ./check_ins { Notes, check_in }
+import ./main { play }
+import ./people { invited }
+import ./state { Note }
+import ./team
+import ./today
+
+with scenarios, test_tabs
+
+fn amend(author: TestClient, for_team: Note, for_lead: Note) {
+  posted = author.send(Server.today.mine()).check_in else panic("they've checked in")
+  change = Edit.of(posted.notes, Notes { for_team, for_lead })
+  _ = author.send(Server.check_ins.amend(posted.date, change))
+}
+
+// The notes for the lead that are shown on Team, which the Journal has to agree with.
+fn notes_shown_to(reader: TestClient) -> List<Text> {
+  tab = reader.open_tab("/team")
+  on_team = tab.texts(css(".for-lead .note"))
+  tab.visit("/journal")
+  expect tab.texts(css(".for-lead .note")) == on_team
+  tab.close()
+  on_team
+}
+
+test "a new lead sees no sign of a note until its text changes" {
+  play(() => {
+    (lee, ann, (bo, bo_id)) = (joined("Lee", :lead), joined("Ann"), invited("Bo"))
+    check_in(ann, "Fine", "Bo is hard to reach")
+    signed_in("admin").send(Server.people.set_role(bo_id, :lead))
+    di = joined("Di", :lead)
+    expect notes_shown_to(bo).is_empty() and notes_shown_to(di).is_empty()
+    expect notes_shown_to(lee) == ["Bo is hard to reach"]
+
+    amend(ann, "Out at noon", "Bo is hard to reach")
+    expect notes_shown_to(bo).is_empty() and notes_shown_to(di).is_empty()
+
+    amend(ann, "Out at noon", "All fine now")
+    for lead in [lee, bo, di] { expect notes_shown_to(lead) == ["All fine now"] }
+  })
+}
+
+test "being made a member is a break, and being made an admin isn't" {
+  play(() => {
+    ((lee, lee_id), admin) = (invited("Lee", :lead), signed_in("admin"))
+    check_in(joined("Ann"), "Fine", "Ann's")
+    admin.send(Server.people.set_role(lee_id, :admin))
+    expect notes_shown_to(lee) == ["Ann's"]
+
+    admin.send(Server.people.set_role(lee_id, :member))
+    admin.send(Server.people.set_role(lee_id, :lead))
+    check_in(joined("Cy"), "Fine", "Cy's")
+    expect notes_shown_to(lee) == ["Cy's"]
+
+    kill()
+    start([])
+    expect notes_shown_to(lee) == ["Cy's"] and notes_shown_to(admin) == ["Ann's", "Cy's"]
+  })
+}
+
+test "an admin who is added at start-up reads only what's written afterwards" {
+  play(() => {
+    check_in(joined("Ann"), "Fine", "Ann's")
+    start(["ADMIN_EMAIL=second@example.com"])
+    check_in(joined("Cy"), "Fine", "Cy's")
+    expect notes_shown_to(signed_in("second")) == ["Cy's"]
+  })
+}
+
+test "a request that began before a demotion doesn't get a note that was written after it" {
+  play(() => {
+    ((lee, lee_id), ann, admin) = (invited("Lee", :lead), joined("Ann"), signed_in("admin"))
+    (reply, _) = tasks.all(
+      () => lee.with_slow_body(3s).post_call(Server.team.everyone()),
+      () => {
+        wait(1s)
+        expect admin.post_call(Server.people.set_role(lee_id, :member)).status() == 200
+        ann.post_call(Server.check_ins.post(Notes { for_team: "Fine", for_lead: "About Lee" }))
+      },
+    )
+
+    expect reply.contains("Fine") and not reply.contains("About Lee")
+  })
+}
