@@ -6,7 +6,6 @@ The brief leaves these open. Each says what the app does for now.
 ### To settle before a release
 The rules allow each of these, and someone could be harmed by it.
 
-- **Should a new lead see earlier notes for the lead?** They do, so if Ann wrote privately about Bo, he can read it once he's promoted. The alternative is to show a lead only what's written after their promotion.
 - **Should a leaver's invitations end with their account?** They don't, so a lead who invites a second address of their own can come back as a member within a week. For now, withdraw any such invitation on People. The alternative is to save who sent each one, and withdraw those.
 - **Should disabling someone be undoable?** It isn't. A lead who disables and then enables a member has dropped all their items and cleared the waits, and the screens say that the member dropped them. The alternatives are to say why they were dropped, or to restore them.
 - **Should a waiter be told of a rewording?** They aren't. If Ann turns "API" into "Lunch", Bo is now waiting for that. The alternative is a notice with the old wording.
@@ -31,7 +30,7 @@ One server is one team, and nobody joins without an invitation.
 |-|-|-|
 | A visitor | The sign-in form | Signs in, or resets their password |
 | A member | Everyone's items, waits and check-ins | Plans, rewords, finishes, drops and reopens their own items, says what those wait for, and checks in |
-| A lead | Also the diagram of the waits, notes for the lead, and email addresses | Also says when items go stale, and invites and disables members |
+| A lead | Also the diagram of the waits, the notes for the lead that rule 13 allows, and email addresses | Also says when items go stale, and invites and disables members |
 | An admin | The same as a lead | Also gives out roles, and disables leads and other admins |
 
 Only an admin can make someone a lead or an admin.
@@ -55,7 +54,7 @@ Only an admin can make someone a lead or an admin.
 
 ### Check-ins
 12. Only I can write my check-in.
-13. My note for the lead is seen only by me, the leads and the admins. Nobody else can tell that there is one.
+13. My note for the lead is seen only by me, and by those who have been a lead or an admin without a break since its text last changed. Only being made a member is a break. Nobody else can tell that there is one.
 
 ## Other things that a user would notice
 - Each person's day follows their own time zone, and so does the age of their items. The zone is taken from the first device that they use, and after that only changes in Settings.
@@ -69,6 +68,8 @@ Only an admin can make someone a lead or an admin.
 - The diagram has every item that's stale or part of a wait, and marks every wait that's in a circle. The list above it has the deadlocks and then the smallest circles, enough to cover every marked wait, and not every possible circle. A circle that shares a wait with a deadlock says so.
 - Members see which items are stale or in a deadlock too.
 - There's one check-in a day, whose notes may be blank. It can be edited until its author's midnight.
+- Someone who is invited as a lead or an admin is one from the invitation, and not from when they accept it.
+- A note for the lead from before promotions were recorded is read by those who were leads or admins when that began, until they're made members.
 - A check-in keeps its date when its author changes zone, so after a move west it may count as tomorrow's, and yesterday's may be open to edits again. Team shows the one that they wrote last.
 - Someone who is disabled leaves the Team screen, and stays in the Journal. Enabling them doesn't reopen their items.
 - An item has up to 200 characters, a note up to 2,000, and a name up to 100. Items can go stale after 1 to 30 working days.

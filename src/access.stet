@@ -7,7 +7,7 @@ import server/private_rows { Private }
 import ./board { Board, Card, Link }
 import ./calendar
 import ./roles { Role }
-import ./state { CheckIn, CheckInKey, Item, Note, Person, State }
+import ./state { CheckIn, CheckInKey, Item, LeadNote, Note, Person, State }
 
 // ## People
 
@@ -189,15 +189,33 @@ pub fn check_ins_since(
   db.check_ins.all().under(person_id).from((person_id, date)).to_list()
 }
 
-// A note for the lead is only for its author and the leads. To anyone else it's blank, as if there
-// were none.
-pub fn lead_note(user: User, stored: Private<Note>?) -> Note {
-  claim result.is_empty() or stored?.owner == user.id or user.role >= Role.lead.rank()
-  claim if stored is some(note) and (note.owner == user.id or user.role >= Role.lead.rank()) {
-    note == Private(note.owner, result)
+// Whether the user has been a lead or an admin, without a break, since the note's text last
+// changed. `user.role` is from when their request began, so they may have been made a member since.
+fn has_led_since(db: State, user: User, note: LeadNote) -> Bool {
+  is_lead(user) and match db.people.get(user.id)?.standing {
+    some(:original) => true
+    some(:promoted(number)) => number <= note.promotions
+    some(:member) | none => false
+  }
+}
+
+spec fn is_reader(db: State, user: User, note: LeadNote) -> Bool {
+  standing = db.people.row(user.id)?.standing
+  was_lead = standing is some(:original)
+    or (standing is some(:promoted(number)) and number <= note.promotions)
+  note.text.owner == user.id or (user.role >= Role.lead.rank() and was_lead)
+}
+
+// A note for the lead is only for its author and the leads that it was written to. To anyone else
+// it's blank, as if there were none.
+pub fn lead_note(db: State, user: User, stored: LeadNote?) -> Note {
+  claim if stored is some(note) and is_reader(db, user, note) {
+    note.text == Private(note.text.owner, result)
+  } else {
+    result.is_empty()
   }
 
   note = stored else return ""
-  if note.owner != user.id and not is_lead(user) { return "" }
-  note.read(private_rows.read_as(note.owner)) else never
+  if note.text.owner != user.id and not has_led_since(db, user, note) { return "" }
+  note.text.read(private_rows.read_as(note.text.owner)) else never
 }

@@ -5,7 +5,7 @@ import server/backend { Now, User }
 import server/private_rows { Private }
 import ./access
 import ./calendar
-import ./state { CheckIn, CheckInKey, Note, State }
+import ./state { CheckIn, CheckInKey, LeadNote, Note, State }
 
 // Either note may be blank.
 pub data Notes { for_team: Note, for_lead: Note }
@@ -14,7 +14,7 @@ pub data Posted { date: Date, at: Moment, notes: Notes }
 // Someone's check-in for one day, with what the user may see of it.
 pub fn find(db: State, user: User, person_id: Str, date: Date) -> Posted? {
   saved = try access.check_in(db, user, (person_id, date))
-  for_lead = access.lead_note(user, db.lead_notes.get((person_id, date)))
+  for_lead = access.lead_note(db, user, db.lead_notes.get((person_id, date)))
   Posted { date, at: saved.at, notes: Notes { for_team: saved.note, for_lead } }
 }
 
@@ -76,7 +76,7 @@ export mutation amend(
 // else.
 spec fn is_saved(after: State, before: State, key: CheckInKey, notes: Notes, at: Moment) -> Bool {
   after.check_ins.row(key) == CheckIn { note: notes.for_team, at }
-    and after.lead_notes.row(key) == Private(key.0, notes.for_lead)
+    and after.lead_notes.row(key)?.text == Private(key.0, notes.for_lead)
     and after.check_ins.differs_only_at(before.check_ins, key)
     and after.lead_notes.differs_only_at(before.lead_notes, key)
     and identical(after, State {
@@ -88,5 +88,8 @@ spec fn is_saved(after: State, before: State, key: CheckInKey, notes: Notes, at:
 
 fn save(edit db: State, key: CheckInKey, notes: Notes, at: Moment) {
   db.check_ins.put(key, CheckIn { note: notes.for_team, at })
-  db.lead_notes.put(key, Private(key.0, notes.for_lead))
+  text = Private(key.0, notes.for_lead)
+  if db.lead_notes.get(key)?.text != text {
+    db.lead_notes.put(key, LeadNote { text, promotions: db.promotions })
+  }
 }

@@ -46,17 +46,16 @@ test "a day far in the past or the future is just empty" {
   })
 }
 
-test "an old note for the lead is read by its author, and by whoever is a lead now" {
+test "an old note for the lead is read by its author, and by whoever has been a lead ever since" {
   play(() => {
-    (ann, (bo, bo_id), admin) = (joined("Ann"), invited("Bo"), signed_in("admin"))
+    (ann, (bo, bo_id), admin) = (joined("Ann"), invited("Bo", :lead), signed_in("admin"))
     check_in(ann, "Fine", "Overloaded")
     monday = Server.journal.day(ann.send(Server.today.mine()).date)
     wait(72h)
     expect ann.send(monday).entries[0].check_in?.notes.for_lead == "Overloaded"
-    for role in [Role.lead, :member, :admin] {
+    for (role, shown) in [(Role.lead, "Overloaded"), (:member, ""), (:admin, "")] {
       admin.send(Server.people.set_role(bo_id, role))
-      expect bo.send(monday).entries[0].check_in?.notes.for_lead
-        == (if role is :member { "" } else { "Overloaded" })
+      expect bo.send(monday).entries[0].check_in?.notes.for_lead == shown
     }
   })
 }

@@ -14,7 +14,7 @@ import ./account_mail
 import ./items
 import ./roles
 import ./roles { Role }
-import ./state { database, Person, State, WaitKey }
+import ./state { database, Person, Standing, State, WaitKey }
 
 // If the role went to whoever joined first, a stranger could take over a new server. If no admin
 // can sign in, a new ADMIN_EMAIL adds another, who can then disable the old ones.
@@ -25,9 +25,29 @@ pub fn add_first_admin() {
     database,
     Role.admin.rank(),
     (draft, admin) => {
-      draft.state.people.insert(admin.id, Person { name: "Admin" })
+      standing = next_promotion(edit draft.state)
+      draft.state.people.insert(admin.id, Person { name: "Admin", standing })
     },
   )
+}
+
+fn next_promotion(edit db: State) -> Standing {
+  db.promotions += 1
+  :promoted(db.promotions)
+}
+
+// A move between lead and admin leaves their standing as it was.
+fn give_role(staff: Staff, edit db: State, edit tx: Tx, id: Str, role: Role) {
+  old_rank = tx.members.get(id)?.role else fail calls.not_found()
+  members.set_role(edit tx, id, role.rank(), members.as_staff(staff), database)
+  var person = db.people.get(id) else fail calls.not_found()
+  if role is :member {
+    person.standing = :member
+  } else if old_rank < Role.lead.rank() {
+    person.standing = next_promotion(edit db)
+  }
+
+  db.people.put(id, person)
 }
 
 pub data Account {
@@ -67,8 +87,9 @@ Invitation is backend.Change {
   fn save(self, staff: Staff, edit db: State, edit tx: Tx) {
     if @role is not :member { roles.check_at_least(staff.role, :admin) }
     member = password_reset.invite(edit tx, @email, members.as_staff(staff), database)
-    members.set_role(edit tx, member.id, @role.rank(), members.as_staff(staff), database)
-    db.people.put(member.id, Person { name: @name })
+    standing = db.people.get(member.id)?.standing else :member
+    db.people.put(member.id, Person { name: @name, standing })
+    give_role(staff, edit db, edit tx, member.id, @role)
   }
 }
 
@@ -80,11 +101,11 @@ export mutation withdraw(staff: Staff, edit db: State, edit tx: Tx, id: Text) {
   db.people.remove(id)
 }
 
-export mutation set_role(staff: Staff, edit _db: State, edit tx: Tx, id: Text, role: Role) {
+export mutation set_role(staff: Staff, edit db: State, edit tx: Tx, id: Text, role: Role) {
   claim if succeeds { staff.role >= Role.admin.rank() }
 
   roles.check_at_least(staff.role, :admin)
-  members.set_role(edit tx, id, role.rank(), members.as_staff(staff), database)
+  give_role(staff, edit db, edit tx, id, role)
 }
 
 // For someone who has left. They're signed out and can't sign in, and their open items are dropped.

@@ -1,27 +1,34 @@
-// Proves that a note for the lead makes no difference to what a colleague is sent. Nothing calls
-// this code. Add a function for each new query that a member may call.
+// Proves that a note for the lead makes no difference to what a colleague is sent, even one who
+// has since been promoted. Nothing calls this code. Add a function for each new query that a member
+// may call, or that shows a check-in.
 import time { Date }
 import server/backend { Now, User }
-import server/private_rows { Private }
 import ./account
 import ./check_ins
 import ./journal
-import ./state { CheckInKey, Note, State }
+import ./state { CheckInKey, LeadNote, State }
 import ./team
 import ./today
 import ./waits
 
 // Adds or replaces a note for the lead, or with none, removes it.
-pub data NoteChange { key: CheckInKey, note: Note? }
+pub data NoteChange { key: CheckInKey, note: LeadNote? }
 
 // This doesn't ask access.stet or roles.stet, or a slip there would change the rule with the code.
+fn is_outsider(db: State, user: User, stored: LeadNote?) -> Bool {
+  note = stored else return true
+  standing = db.people.get(user.id)?.standing
+  came_later = standing is some(:promoted(number)) and number > note.promotions
+  note.text.owner != user.id and (user.role == 0 or standing is some(:member) or came_later)
+}
+
 fn NoteChange.is_hidden_from(self, db: State, user: User) -> Bool {
-  user.role == 0 and @key.0 != user.id and db.lead_notes.get(@key)?.owner != user.id
+  is_outsider(db, user, db.lead_notes.get(@key)) and is_outsider(db, user, @note)
 }
 
 fn NoteChange.apply(self, edit db: State) {
   match @note {
-    some(note) => db.lead_notes.put(@key, Private(@key.0, note))
+    some(note) => db.lead_notes.put(@key, note)
     none => db.lead_notes.remove(@key)
   }
 }

@@ -21,8 +21,20 @@ pub type Note = Text where it.char_count() <= 2_000, "Keep the note to 2,000 cha
 
 pub type StaleAfter = Int where 1 <= it <= 30, "Choose from 1 to 30 working days."
 
+// How long someone has been a lead or an admin. Promotions are numbered, and not timed, since a
+// clock can stand still or go back.
+pub type Standing =
+  | member
+  | promoted(number: Int)
+  | original  // A member, or else a lead or an admin, since before promotions were numbered.
+
 // `zone` is a name such as Europe/Berlin, and is none until they first open the page.
-pub data Person { name: UserName, zone: Text? = none, has_left: Bool = false }
+pub data Person {
+  name: UserName,
+  zone: Text? = none,
+  has_left: Bool = false,
+  standing: Standing = :original,
+}
 
 pub type Outcome = finished | dropped
 pub data Ending { outcome: Outcome, date: Date, at: Moment }
@@ -64,14 +76,23 @@ pub type NoticeTable = store.Table<WaitKey, Notice>
 pub type CheckInKey = (Text, Date)
 pub data CheckIn { note: Note, at: Moment }
 
+// `promotions` is how many there had been when its text last changed.
+pub data LeadNote { text: Private<Note>, promotions: Int }
+
+pub LeadNote is store.Row {
+  version = 2
+  fn upgrade(take text: Private<Note>) -> LeadNote { LeadNote { text, promotions: 0 } }
+}
+
 pub type State {
   pub people: store.Table<Text, Person> = store.Table(),  // by account id
   pub items: ItemTable = store.Table(),                   // by id
   pub waits: WaitTable = store.Table(),
   pub notices: NoticeTable = store.Table(),
   pub check_ins: store.Table<CheckInKey, CheckIn> = store.Table(),
-  pub lead_notes: store.Table<CheckInKey, Private<Note>> = store.Table(),
+  pub lead_notes: store.Table<CheckInKey, LeadNote> = store.Table(),
   pub stale_after: StaleAfter = 3,  // working days
+  pub promotions: Int = 0,  // how often a member or a newcomer has become a lead or an admin
 }
 
 pub State is store.Tables
@@ -146,8 +167,16 @@ pub State is saved_state.Stored {
   // shows that no mutation can break its rule. team_rules.stet spells them out.
   fn rules(before: State, after: State, edit tx: saved_state.Tx) {
     // A new table won't compile until it's listed here, as a reminder to give it a rule.
-    State { people: _, items: _, waits: _, notices: _, check_ins: _, lead_notes: _, stale_after } =
-      after
+    State {
+      people: _,
+      items: _,
+      waits: _,
+      notices: _,
+      check_ins: _,
+      lead_notes: _,
+      stale_after,
+      promotions: _,
+    } = after
 
     own_details = tx.keeps_rule(
       "only a lead can change someone else's details",
@@ -155,7 +184,7 @@ pub State is saved_state.Stored {
     )
     proved require own_details
 
-    // These two are only checked, since a proof can't follow the library's edits to an account.
+    // These three are only checked, since a proof can't follow the library's edits to an account.
     tx.guard_rule(
       "someone is marked as having left just if their account is disabled",
       team_rules.leavers_are_disabled(after, tx.members),
@@ -167,6 +196,15 @@ pub State is saved_state.Stored {
       tx.role >= Role.admin.rank()
         or tx.members.new_roles().all(given => given.role == Role.member.rank()),
     )
+
+    tx.guard_rule(
+      "someone's standing follows their role",
+      team_rules.standings_follow_roles(after, tx.members),
+    )
+
+    promotions =
+      tx.keeps_rule("a promotion is never backdated", team_rules.promotions_are_new(before, after))
+    proved require promotions
 
     staleness = tx.keeps_rule(
       "only a lead can say when items go stale",
@@ -221,6 +259,12 @@ pub State is saved_state.Stored {
       team_rules.only_own_check_ins(before, after, tx.user_id),
     )
     proved require own_check_ins
+
+    readers = tx.keeps_rule(
+      "a note for the lead gains readers just when its text changes",
+      team_rules.notes_keep_their_readers(before, after),
+    )
+    proved require readers
   }
 
   // A new release also tests these on the rows that it starts with.

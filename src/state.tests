@@ -123,7 +123,7 @@ test "only its author can write a check-in" {
   expect not is_allowed("bo", current => current.check_ins.put(("ann", day), check_in))
 
   (author_id, reader_id) = (each("ann", "bo"), each("ann", "bo"))
-  note = Private<Note>(reader_id, "Help")
+  note = LeadNote { text: Private<Note>(reader_id, "Help"), promotions: 0 }
   expect is_allowed("ann", current => current.lead_notes.put((author_id, day), note))
     == (author_id == "ann" and reader_id == "ann")
 }
@@ -151,6 +151,43 @@ test "only an admin can make someone a lead or an admin" {
   members.set_role(edit tx, ann.id, given.rank(), members.allowed_by_app(), database)
   saved_state.run_rules(State {}, State {}, edit tx)
   expect (tx.broken_rule is none) == (giver is :admin or given is :member)
+}
+
+test "someone's standing follows their role" {
+  (role, standing) = (each(Role.member, Role.lead), each(Standing.member, Standing.original))
+  var current = State {}, tx = saved_state.fake_tx("lee", Moment.epoch(), Role.admin.rank())
+  ann = members.add_account(edit tx, "ann", members.no_password(), database)
+  current.people.insert(ann.id, Person { name: "Ann", standing })
+  members.set_role(edit tx, ann.id, role.rank(), members.allowed_by_app(), database)
+  saved_state.run_rules(current, current, edit tx)
+  expect (tx.broken_rule is none) == ((role is :member) == (standing is :member))
+}
+
+test "a promotion is never backdated" {
+  standing =
+    each(Standing.original, Standing.promoted(0), Standing.promoted(1), Standing.promoted(2))
+  is_saved = is_allowed("lee", Role.admin.rank(), current => {
+    current.promotions = 1
+    current.people.put("eve", Person { name: "Eve", standing })
+  })
+
+  expect is_saved == (standing is :promoted(1))
+  expect not is_allowed("lee", Role.admin.rank(), current => { current.promotions -= 1 })
+}
+
+test "a note for the lead gains readers just when its text changes" {
+  var before = State { promotions: 2 }
+  before.lead_notes.put(("ann", day), LeadNote {
+    text: Private<Note>("ann", "Help"),
+    promotions: 1,
+  })
+
+  (is_changed, promotions) = (each(false, true), each(0..4))
+  var after = copy before, tx = saved_state.fake_tx("ann", Moment.epoch(), 0)
+  text = Private<Note>("ann", if is_changed { "Fine" } else { "Help" })
+  after.lead_notes.put(("ann", day), LeadNote { text, promotions })
+  saved_state.run_rules(before, after, edit tx)
+  expect (tx.broken_rule is none) == (promotions == (if is_changed { 2 } else { 1 }))
 }
 
 // ## Leaving

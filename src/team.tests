@@ -43,8 +43,9 @@ test "who has checked in goes by each person's own day, and yesterday's note sti
 
 test "a note for the lead is shown to a lead, and never sent to a colleague" {
   play(() => {
+    lee = joined("Lee", :lead)
     check_in(joined("Ann"), "Fine", "Overloaded")
-    expect joined("Lee", :lead).open_tab("/team").texts(css(".note")) == ["Fine", "Overloaded"]
+    expect lee.open_tab("/team").texts(css(".note")) == ["Fine", "Overloaded"]
     tab = joined("Bo").open_tab("/team")
     expect tab.texts(css(".note")) == ["Fine"] and not tab.received_text().contains("Overloaded")
   })
@@ -85,10 +86,10 @@ test "an item goes stale at its owner's midnight, and not the reader's" {
 // In Honolulu it's still Sunday.
 test "a check-in stays on Team when its author moves to where its day hasn't begun" {
   play(() => {
-    ann = joined("Ann")
+    (ann, lee) = (joined("Ann"), joined("Lee", :lead))
     check_in(ann, "Flying today", "I need help")
     ann.send(Server.account.set_zone("Pacific/Honolulu"))
-    tab = joined("Lee", :lead).open_tab("/team")
+    tab = lee.open_tab("/team")
     expect tab.texts(css(".note")) == ["Flying today", "I need help"]
   })
 }

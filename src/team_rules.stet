@@ -1,6 +1,7 @@
 // The rules of NOTES.md that are about saved data. Each compares the State before a change with the
 // State after it, and `user_id` is whoever made the change.
 import server/members { Members }
+import ./roles { Role }
 import ./state { Item, State, WaitKey }
 
 pub fn only_own_details(before: State, after: State, user_id: Str) -> Bool {
@@ -12,6 +13,27 @@ pub fn leavers_are_disabled(after: State, accounts: Members) -> Bool {
   after.people.all()
     .to_list()
     .all(((id, person)) => { person.has_left == (accounts.get(id)?.disabled == true) })
+}
+
+pub fn standings_follow_roles(after: State, accounts: Members) -> Bool {
+  accounts.new_roles().all(given => {
+    person = after.people.get(given.id) else return true
+    (person.standing is :member) == (given.role == Role.member.rank())
+  })
+}
+
+// Whoever gets a new standing is outside every note that has been written so far.
+pub fn promotions_are_new(before: State, after: State) -> Bool {
+  after.promotions >= before.promotions
+    and after.people.all_new_values(
+      before.people,
+      person => person.standing,
+      standing => match standing {
+        :member => true
+        :promoted(number) => before.promotions < number <= after.promotions
+        :original => false
+      },
+    )
 }
 
 // ## Items
@@ -123,5 +145,17 @@ pub fn ended_items_have_no_waits(before: State, after: State) -> Bool {
 pub fn only_own_check_ins(before: State, after: State, user_id: Str) -> Bool {
   after.check_ins.all_changes(before.check_ins, (key, _, _) => key.0 == user_id)
     and after.lead_notes.all_changes(before.lead_notes, (key, _, _) => key.0 == user_id)
-    and after.lead_notes.all_new_values(before.lead_notes, note => note.owner, id => id == user_id)
+    and after.lead_notes.all_new_values(
+      before.lead_notes,
+      note => note.text.owner,
+      id => id == user_id,
+    )
+}
+
+pub fn notes_keep_their_readers(before: State, after: State) -> Bool {
+  after.lead_notes.all_changes(before.lead_notes, (_, old_note, new_note) => {
+    note = new_note else return true
+    if old_note is some(was) and was.text == note.text { return note.promotions == was.promotions }
+    note.promotions == before.promotions
+  })
 }
