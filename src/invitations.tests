@@ -1,9 +1,10 @@
 // What becomes of an invitation when its sender is disabled or demoted.
+import tasks
 import test_tabs { css }
 import server/scenarios { TestClient, anonymous, checkpoint }
 import ./account { email_of, joined, mailed_code, signed_in }
-import ./main { play }
-import ./people { invited }
+import ./main { play, play_without_page }
+import ./people { id_of, invited }
 import ./reset
 import ./roles { Role }
 import ./team
@@ -59,5 +60,78 @@ test "a disabled lead can't come back under a second address" {
     code = sent_by(max, "Maxwell")
     signed_in("admin").send(Server.people.set_disabled(max_id, true))
     expect not is_accepted(code)
+  })
+}
+
+// With no new role, they're disabled.
+test "any loss of rights, and no other change, withdraws just the invitations that were theirs" {
+  was = each(Role.lead, Role.admin)
+  becomes: Role? = each(none, some(Role.member), some(Role.lead), some(Role.admin))
+  is_loss = becomes is none | some(:member) or (was is :admin and becomes is some(:lead))
+  play_without_page(() => {
+    ((max, max_id), admin) = (invited("Max", was), signed_in("admin"))
+    expect is_accepted(sent_by(max, "Accepted"))
+    _ = (sent_by(max, "Handed over"), sent_by(admin, "Taken over"), sent_by(max, "Shut out"))
+    admin.send(Server.people.set_disabled(id_of(admin, "Shut out"), true))
+    others = [sent_by(admin, "Handed over"), sent_by(admin, "Unrelated")]
+    highest: Role = if was is :admin { :admin } else { :member }
+    own = [sent_by(max, "Taken over"), sent_by(max, "Pending", highest), sent_by(max, "Promoted")]
+    admin.send(Server.people.set_role(id_of(admin, "Promoted"), :lead))
+
+    match becomes {
+      some(role) => admin.send(Server.people.set_role(max_id, role))
+      none => admin.send(Server.people.set_disabled(max_id, true))
+    }
+
+    // Giving their rights back restores nothing.
+    admin.send(Server.people.set_disabled(max_id, false))
+    admin.send(Server.people.set_role(max_id, :admin))
+
+    staying: List<Text> = ["Accepted", "Admin", "Handed over", "Max", "Unrelated"]
+    spared: List<Text> = if is_loss { [] } else { ["Pending", "Promoted", "Taken over"] }
+    expect enabled_names(admin) == (staying + spared).sorted()
+    expect admin.send(Server.people.list()).any(person => person.name == "Shut out") != is_loss
+    for code in own { expect is_accepted(code) != is_loss }
+    for code in others { expect is_accepted(code) }
+  })
+}
+
+test "an invitation that's sent just as its sender loses their rights doesn't outlast them" {
+  is_disabled = each(false, true)
+  play_without_page(() => {
+    ((max, max_id), admin) = (invited("Max", :lead), signed_in("admin"))
+    loss = if is_disabled {
+      Server.people.set_disabled(max_id, true)
+    } else {
+      Server.people.set_role(max_id, :member)
+    }
+
+    (losing, inviting) = simulate(
+      only: [],
+      () => tasks.all(
+        () => admin.post_call(loss),
+        () => max.post_call(Server.people.invite("Sam", email_of("Sam"), :member)),
+      ),
+    )
+
+    expect losing.status() == 200
+    expect inviting.status() == 200 or inviting.status() == (if is_disabled { 401 } else { 403 })
+    expect not enabled_names(admin).has("Sam")
+  })
+}
+
+test "someone who accepts just as their sender is disabled has either joined or gone" {
+  play_without_page(() => {
+    ((max, max_id), admin) = (invited("Max", :lead), signed_in("admin"))
+    code = sent_by(max, "Sam")
+    (disabling, has_joined) = simulate(
+      only: [],
+      () => tasks.all(
+        () => admin.post_call(Server.people.set_disabled(max_id, true)),
+        () => is_accepted(code),
+      ),
+    )
+
+    expect disabling.status() == 200 and enabled_names(admin).has("Sam") == has_joined
   })
 }
