@@ -6,7 +6,6 @@ The brief leaves these open. Each says what the app does for now.
 ### To settle before a release
 The rules allow each of these, and someone could be harmed by it.
 
-- **Should a leaver's invitations end with their account?** They don't, so a lead who invites a second address of their own can come back as a member within a week. For now, withdraw any such invitation on People. The alternative is to save who sent each one, and withdraw those.
 - **Should disabling someone be undoable?** It isn't. A lead who disables and then enables a member has dropped all their items and cleared the waits, and the screens say that the member dropped them. The alternatives are to say why they were dropped, or to restore them.
 - **Should a waiter be told of a rewording?** They aren't. If Ann turns "API" into "Lunch", Bo is now waiting for that. The alternative is a notice with the old wording.
 - **Should names be unique?** They aren't, and members can't see addresses, so one can take a colleague's name and seem to check in as them. The alternative is to refuse a name that's in use.
@@ -56,6 +55,9 @@ Only an admin can make someone a lead or an admin.
 12. Only I can write my check-in.
 13. My note for the lead is seen only by me, and by those who have been a lead or an admin without a break since its text last changed. Only being made a member is a break. Nobody else can tell that there is one.
 
+### Accounts
+14. Disabling or demoting someone withdraws their unaccepted invitations, and nothing restores those. An invitation belongs to whoever sent it last.
+
 ## Other things that a user would notice
 - Each person's day follows their own time zone, and so does the age of their items. The zone is taken from the first device that they use, and after that only changes in Settings.
 - An age is shown in calendar days, though only working days make an item stale.
@@ -72,4 +74,6 @@ Only an admin can make someone a lead or an admin.
 - A note for the lead from before promotions were recorded is read by those who were leads or admins when that began, until they're made members.
 - A check-in keeps its date when its author changes zone, so after a move west it may count as tomorrow's, and yesterday's may be open to edits again. Team shows the one that they wrote last.
 - Someone who is disabled leaves the Team screen, and stays in the Journal. Enabling them doesn't reopen their items.
+- Making an admin a lead is a demotion too. People asks before any demotion, and before disabling, and says that invitations will be withdrawn.
+- An invitation from before senders were recorded belongs to nobody, until it's sent again.
 - An item has up to 200 characters, a note up to 2,000, and a name up to 100. Items can go stale after 1 to 30 working days.

@@ -48,6 +48,7 @@ fn give_role(staff: Staff, edit db: State, edit tx: Tx, id: Str, role: Role) {
   }
 
   db.people.put(id, person)
+  if role.rank() < old_rank { withdraw_all_from(staff, edit db, edit tx, id) }
 }
 
 pub data Account {
@@ -55,6 +56,7 @@ pub data Account {
   name: Text,
   email: Text,
   role: Role,
+  lower_roles: List<Role>,
   is_invited: Bool,
   is_disabled: Bool,
   may_change: Bool,
@@ -66,6 +68,7 @@ export query list(staff: Staff) -> List<Account> {
     name: account.name_of(database.state(), member.id),
     email: member.name,
     role: roles.with_rank(member.role),
+    lower_roles: Role.all.filter(role => role.rank() < member.role),
     is_invited: member.invited,
     is_disabled: member.disabled,
     may_change: member.role < staff.role
@@ -88,17 +91,30 @@ Invitation is backend.Change {
     if @role is not :member { roles.check_at_least(staff.role, :admin) }
     member = password_reset.invite(edit tx, @email, members.as_staff(staff), database)
     standing = db.people.get(member.id)?.standing else :member
-    db.people.put(member.id, Person { name: @name, standing })
+    db.people.put(member.id, Person { name: @name, standing, invited_by: staff.id })
     give_role(staff, edit db, edit tx, member.id, @role)
   }
 }
 
 // Removes someone who hasn't accepted, which ends their link and frees their address.
 export mutation withdraw(staff: Staff, edit db: State, edit tx: Tx, id: Text) {
+  remove_invitee(staff, edit db, edit tx, id)
+}
+
+fn remove_invitee(staff: Staff, edit db: State, edit tx: Tx, id: Str) {
   members.withdraw_invitation(edit tx, id, members.as_staff(staff), database)
   if db.owns_open_items(id) { panic("someone who has never signed in has no items") }
 
   db.people.remove(id)
+}
+
+// Someone who loses their rights could otherwise get back in, by an invitation to a second address.
+fn withdraw_all_from(staff: Staff, edit db: State, edit tx: Tx, sender_id: Str) {
+  for (id, person) in db.people.all().to_list() {
+    if person.invited_by == sender_id and tx.members.get(id)?.invited == true {
+      remove_invitee(staff, edit db, edit tx, id)
+    }
+  }
 }
 
 export mutation set_role(staff: Staff, edit db: State, edit tx: Tx, id: Text, role: Role) {
@@ -108,7 +124,8 @@ export mutation set_role(staff: Staff, edit db: State, edit tx: Tx, id: Text, ro
   give_role(staff, edit db, edit tx, id, role)
 }
 
-// For someone who has left. They're signed out and can't sign in, and their open items are dropped.
+// For someone who has left. They're signed out and can't sign in, their invitations are withdrawn,
+// and their open items are dropped.
 export mutation set_disabled(
   staff: Staff,
   edit db: State,
@@ -136,6 +153,7 @@ export mutation set_disabled(
 
   if is_disabled {
     members.disable(edit tx, id, members.as_staff(staff), database)
+    withdraw_all_from(staff, edit db, edit tx, id)
   } else {
     members.enable(edit tx, id, members.as_staff(staff), database)
   }

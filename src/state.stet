@@ -34,6 +34,7 @@ pub data Person {
   zone: Text? = none,
   has_left: Bool = false,
   standing: Standing = :original,
+  invited_by: Text? = none,  // the id of whoever last sent their invitation, if that was saved
 }
 
 pub type Outcome = finished | dropped

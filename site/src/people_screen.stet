@@ -62,23 +62,37 @@ view PersonRow(person: Account, is_admin: Bool) {
   </li>
 }
 
+const invitations_warning = "Any of their invitations that haven't been accepted will be withdrawn."
+
 view AccountActions(person: Account, is_admin: Bool) {
   fn disable() {
     is_sure = await dialog.confirm(
       "Disable {person.name}?",
-      detail: "They'll be signed out, and their open items will be dropped. Whoever is waiting for those will be told.",
+      detail: "They'll be signed out, and their open items will be dropped. Whoever is waiting for those will be told. {invitations_warning}",
       accept: "Disable them",
       is_destructive: true,
     )
     if is_sure { await Server.people.set_disabled(person.id, true) }
   }
 
+  fn set_role(role: Role) {
+    if person.lower_roles.has(role) {
+      is_sure = await dialog.confirm(
+        "Make {person.name} a {role.name}?",
+        detail: invitations_warning,
+        accept: "Demote them",
+        is_destructive: true,
+      )
+      if not is_sure { return }
+    }
+
+    await Server.people.set_role(person.id, role)
+  }
+
   <menus.Menu aria-label="Change {person.email}" class="ghost icon small">
     view label() { <Icon name={icons.ellipsis}/> }
     for role in Role.all.filter(it => is_admin and it != person.role) key role {
-      <menus.MenuItem on.click={await Server.people.set_role(person.id, role)}>
-        "Make {role.name}"
-      </menus.MenuItem>
+      <menus.MenuItem on.click={await set_role(role)}>"Make {role.name}"</menus.MenuItem>
     }
     if person.is_disabled {
       <menus.MenuItem on.click={await Server.people.set_disabled(person.id, false)}>
