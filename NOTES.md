@@ -6,7 +6,6 @@ The brief leaves these open. Each says what the app does for now.
 ### To settle before a release
 The rules allow each of these, and someone could be harmed by it.
 
-- **Should disabling someone be undoable?** It isn't. A lead who disables and then enables a member has dropped all their items and cleared the waits, and the screens say that the member dropped them. The alternatives are to say why they were dropped, or to restore them.
 - **Should a waiter be told of a rewording?** They aren't. If Ann turns "API" into "Lunch", Bo is now waiting for that. The alternative is a notice with the old wording.
 - **Should names be unique?** They aren't, and members can't see addresses, so one can take a colleague's name and seem to check in as them. The alternative is to refuse a name that's in use.
 - **Should there be a limit on open items and waits?** There's none. Two members who chain 2,000 items together can lose their Today screen, and every open Team tab then costs the server 0.6 s every 2 s, until a lead disables one of them. The alternative is a limit for each person.
@@ -36,7 +35,7 @@ Only an admin can make someone a lead or an admin.
 
 ### Items
 1. Only I can finish my item. Not even a lead can do it for me.
-2. Nobody can plan an item in my name, or reword, reopen or take over one of mine. Nobody can drop it unless my account is disabled, and then I'm left with no open item.
+2. Nobody can plan an item in my name, or reword, reopen or take over one of mine. Nobody can drop it unless my account is disabled, and then I'm left with no open item. Wherever such a drop is shown, it's put down to the disabling and not to me, even once I'm enabled again.
 3. My item stays on my list, day after day, until it's finished or dropped. It's never erased, and its age never starts over.
 
 ### Waits
@@ -73,7 +72,7 @@ Only an admin can make someone a lead or an admin.
 - Someone who is invited as a lead or an admin is one from the invitation, and not from when they accept it.
 - A note for the lead from before promotions were recorded is read by those who were leads or admins when that began, until they're made members.
 - A check-in keeps its date when its author changes zone, so after a move west it may count as tomorrow's, and yesterday's may be open to edits again. Team shows the one that they wrote last.
-- Someone who is disabled leaves the Team screen, and stays in the Journal. Enabling them doesn't reopen their items.
+- Someone who is disabled leaves the Team screen, and stays in the Journal. Enabling them doesn't reopen their items. A drop from before causes were recorded is shown as its owner's.
 - Making an admin a lead is a demotion too. People asks before any demotion, and before disabling, and says that invitations will be withdrawn.
 - An invitation from before senders were recorded belongs to nobody, until it's sent again.
 - An item has up to 200 characters, a note up to 2,000, and a name up to 100. Items can go stale after 1 to 30 working days.

@@ -159,7 +159,8 @@ pub fn own_item(db: State, user: User, id: Str) -> Item {
 pub fn own_open_item(db: State, user: User, id: Str) -> Item {
   found = own_item(db, user, id)
   if found.ending is some(ending) {
-    fail calls.invalid("That item has already been {ending.outcome.name}.")
+    reason = if ending.is_by_disabling { " because your account was disabled" } else { "" }
+    fail calls.invalid("That item has already been {ending.outcome.name}{reason}.")
   }
 
   found

@@ -28,7 +28,7 @@ test "a drop is put down to the disabling, until its owner drops the item hersel
     for button in ["Reopen API", "More for API", "Drop"] { anns.click(button) }
     wait(2m + 5s)
     expect bos.texts(css(".news p")) == ["Ann dropped “API” 2 minutes ago"]
-    expect journal.texts(css(".deeds .badge")) == ["Dropped"]
+    expect journal.texts(css(".deeds .badge")) == ["Dropped", "Planned"]
       and journal.count(css(".deeds small")) == 0
     expect anns.texts(css(".ended-items small")) == ["You dropped it today"]
   })

@@ -97,7 +97,13 @@ pub fn drop_all_of(edit db: State, leaver_id: Str, now: Moment) {
 
   ids = db.items.all_with_key(it => it.open_for, leaver_id).keys()
   prove every id in ids { db.is_owner(leaver_id, id) }
-  ending = Ending { outcome: :dropped, date: db.today_for(leaver_id, now), at: now }
+  ending = Ending {
+    outcome: :dropped,
+    date: db.today_for(leaver_id, now),
+    at: now,
+    is_by_disabling: true,
+  }
+
   end_all(edit db.items, ids, ending)
   waits.clear(edit db, ids)
 }

@@ -7,7 +7,7 @@ import ./check_ins { Posted }
 import ./state { Item, Outcome, State }
 
 // A deed with no outcome is the planning of an item.
-pub data Deed { title: Text, outcome: Outcome? }
+pub data Deed { title: Text, outcome: Outcome? = none, is_by_disabling: Bool = false }
 pub data Entry { key id: Text, name: Text, check_in: Posted?, deeds: List<Deed> }
 pub data Day { date: Date, entries: List<Entry> }
 
@@ -32,8 +32,9 @@ export query day(user: User, db: State, now: Now, wanted: Date?) -> Day {
 }
 
 fn deed_on(date: Date, item: Item) -> Deed {
-  Deed {
-    title: item.title,
-    outcome: if item.ending?.date == date { item.ending?.outcome } else { none },
+  if item.ending is some(ending) and ending.date == date {
+    Deed { title: item.title, outcome: ending.outcome, is_by_disabling: ending.is_by_disabling }
+  } else {
+    Deed { title: item.title }
   }
 }

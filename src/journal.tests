@@ -67,6 +67,7 @@ test "someone who has left stays in the journal, with their items dropped on the
     _ = planned(ann, "API")
     sunday = Server.journal.day(ann.send(Server.today.mine()).date)
     admin.send(Server.people.set_disabled(ann_id, true))
-    expect admin.send(sunday).entries[0].deeds == [Deed { title: "API", outcome: :dropped }]
+    expect admin.send(sunday).entries[0].deeds
+      == [Deed { title: "API", outcome: :dropped, is_by_disabling: true }]
   })
 }

@@ -9,7 +9,14 @@ import ./state { Outcome, State }
 
 // `held_up` is how many colleagues it holds up.
 pub data OpenItem { card: Card, needs: List<Card>, held_up: Size, is_deadlocked: Bool }
-pub data EndedItem { key id: Text, title: Text, outcome: Outcome, date: Date }
+
+pub data EndedItem {
+  key id: Text,
+  title: Text,
+  outcome: Outcome,
+  is_by_disabling: Bool,
+  date: Date,
+}
 
 // Whether it's on the board, and all that it says agrees with the board's waits.
 pub spec fn OpenItem.is_right(self, board: Board) -> Bool {
@@ -74,6 +81,7 @@ pub fn recently_ended(db: State, user: User, owner_id: Str, today: Date) -> List
         id,
         title: item.title,
         outcome: ending.outcome,
+        is_by_disabling: ending.is_by_disabling,
         date: min(ending.date, today),
       })
     })

@@ -129,7 +129,8 @@ test "whoever waits for an item just as its owner is disabled is told, and isn't
     )
 
     was_accepted = waiting.status() == 200
-    expect disabling.status() == 200 and (was_accepted or waiting.contains("has already dropped"))
+    expect disabling.status() == 200
+      and (was_accepted or waiting.contains("was dropped because Ann"))
     day = admin.send(Server.today.mine())
     expect day.open[0].needs.is_empty() and day.news.size == (if was_accepted { 1 } else { 0 })
   })

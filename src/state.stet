@@ -38,7 +38,9 @@ pub data Person {
 }
 
 pub type Outcome = finished | dropped
-pub data Ending { outcome: Outcome, date: Date, at: Moment }
+
+// `is_by_disabling` marks a drop that its owner didn't make: their account was disabled.
+pub data Ending { outcome: Outcome, date: Date, at: Moment, is_by_disabling: Bool = false }
 
 // Something that one person plans to do. It's open until it has an ending. Its dates are by its
 // owner's calendar.
@@ -224,6 +226,12 @@ pub State is saved_state.Stored {
       team_rules.only_owners_finish(before, after, tx.user_id),
     )
     proved require finishing
+
+    causes = tx.keeps_rule(
+      "an ending is put down to its true cause",
+      team_rules.causes_are_true(before, after, tx.user_id),
+    )
+    proved require causes
 
     items_last = tx.keeps_rule(
       "an item is never erased, and keeps its owner and its age",

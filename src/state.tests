@@ -52,9 +52,9 @@ test "only its owner can plan or change an item" {
   expect not is_allowed("bo", current => current.items.put(id, anns_item))
 }
 
-fn end_item(edit current: State, id: Str, outcome: Outcome) {
+fn end_item(edit current: State, id: Str, outcome: Outcome, is_by_disabling: Bool = false) {
   _ = current.items.update(id, item => {
-    item.ending = Ending { outcome, date: day, at: Moment.epoch() }
+    item.ending = Ending { outcome, date: day, at: Moment.epoch(), is_by_disabling }
   })
 
   waits.clear(edit current, [Text(id)])
@@ -218,7 +218,7 @@ test "a lead can drop an item only if its owner has left, and can't finish it ev
   outcome = each(Outcome.finished, Outcome.dropped)
   broken = rule_broken_by_lead(is_disabled, (current, id) => {
     if has_left { mark_as_left(edit current, id) }
-    end_item(edit current, "1", outcome)
+    end_item(edit current, "1", outcome, is_by_disabling: true)
   })
 
   expect (broken is none) == (has_left and is_disabled and outcome is :dropped)
@@ -227,11 +227,24 @@ test "a lead can drop an item only if its owner has left, and can't finish it ev
 test "a lead can't reword the item that they drop" {
   broken = rule_broken_by_lead(true, (current, id) => {
     mark_as_left(edit current, id)
-    end_item(edit current, "1", :dropped)
+    end_item(edit current, "1", :dropped, is_by_disabling: true)
     _ = current.items.update("1", item => { item.title = "Nothing much" })
   })
 
   expect broken == "only its owner can plan or change an item, though a leaver's can be dropped"
+}
+
+test "an ending is put down to its true cause" {
+  broken = rule_broken_by_lead(true, (current, id) => {
+    mark_as_left(edit current, id)
+    end_item(edit current, "1", :dropped)
+  })
+
+  expect broken == "an ending is put down to its true cause"
+  expect not is_allowed(
+    "ann",
+    current => end_item(edit current, "1", :dropped, is_by_disabling: true),
+  )
 }
 
 test "nobody is disabled without being marked as having left, or with an item open" {

@@ -61,6 +61,18 @@ pub fn only_owners_finish(before: State, after: State, user_id: Str) -> Bool {
   )
 }
 
+pub fn causes_are_true(before: State, after: State, user_id: Str) -> Bool {
+  after.items.all_new_values(
+    before.items,
+    item => (item.ending?.is_by_disabling, item.owner_id),
+    ((is_by_disabling, owner_id)) => match is_by_disabling {
+      some(true) => after.people.get(owner_id)?.has_left == true
+      some(false) => owner_id == user_id
+      none => true
+    },
+  )
+}
+
 pub fn items_last(before: State, after: State) -> Bool {
   after.items.all_changes(before.items, (_, old_item, new_item) => {
     was = old_item else return true

@@ -31,9 +31,13 @@ export mutation add(user: User, edit db: State, now: Now, id: Text, needed_id: T
   needed = access.colleagues_item(db, user, needed_id)
   if needed.ending is some(ending) {
     owner = account.name_of(db, needed.owner_id)
-    fail calls.invalid(
-      "{owner} has already {ending.outcome.name} “{needed.title}”, so there's nothing to wait for."
-    )
+    what_happened: Text = if ending.is_by_disabling {
+      "“{needed.title}” was dropped because {owner}'s account was disabled"
+    } else {
+      "{owner} has already {ending.outcome.name} “{needed.title}”"
+    }
+
+    fail calls.invalid("{what_happened}, so there's nothing to wait for.")
   }
 
   if not db.waits.has((id, needed_id)) { db.waits.insert((id, needed_id), Wait { since: now }) }

@@ -95,7 +95,12 @@ pub view EndedRow(item: EndedItem, today: Date) {
     <div class="body">
       <p class="title">{item.title}</p>
       <small class="muted">
-        "You {item.outcome.name} it {locale.relative_date(item.date, today)}"
+        day = locale.relative_date(item.date, today)
+        if item.is_by_disabling {
+          "Dropped because your account was disabled {day}"
+        } else {
+          "You {item.outcome.name} it {day}"
+        }
       </small>
     </div>
     <button

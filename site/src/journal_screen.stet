@@ -49,18 +49,23 @@ view EntryCard(entry: Entry) {
     </div>
     if entry.check_in is some(posted) { <div class="said"><NoteTexts notes={posted.notes}/></div> }
     <ul class="lines deeds">
-      for i, deed in entry.deeds key i { <DeedLine deed={deed}/> }
+      for i, deed in entry.deeds key i { <DeedLine deed={deed} owner={entry.name}/> }
     </ul>
   </article>
 }
 
-view DeedLine(deed: Deed) {
+view DeedLine(deed: Deed, owner: Str) {
   <li>
     match deed.outcome {
       none => <span class="badge primary">"Planned"</span>
       some(:finished) => <span class="badge success">"Finished"</span>
       some(:dropped) => <span class="badge">"Dropped"</span>
     }
-    <p class="title">{deed.title}</p>
+    <div>
+      <p class="title">{deed.title}</p>
+      if deed.is_by_disabling {
+        <small class="muted">"Dropped because {owner}'s account was disabled"</small>
+      }
+    </div>
   </li>
 }

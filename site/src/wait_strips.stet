@@ -25,10 +25,14 @@ pub view NewsStrip(news: News) {
   <div class="strip news" class.good={@is_good}>
     <Icon name={if @is_good { icons.check } else { icons.info }}/>
     <p>
-      <b>{news.owner}</b>
-      if news.ending is some(ending) {
+      if news.ending is some(ending) and ending.is_by_disabling {
+        "“{news.title}” was dropped because " <b>{news.owner}</b> "'s account was disabled "
+        <RelativeTime at={ending.at} is_past={true}/>
+      } else if news.ending is some(ending) {
+        <b>{news.owner}</b>
         " {ending.outcome.name} “{news.title}” " <RelativeTime at={ending.at} is_past={true}/>
       } else {
+        <b>{news.owner}</b>
         " has reopened “{news.title}”. "
         <button
           class="link"
