@@ -1,0 +1,72 @@
+// What someone is shown when the item that they're waiting for is reworded.
+import calls { Edit }
+import test_tabs { css }
+import server/scenarios { TestClient, wait }
+import ./account { joined }
+import ./items { Title, planned }
+import ./main { play }
+
+with scenarios, test_tabs
+
+// This then waits for open tabs to catch up.
+fn reword(owner: TestClient, id: Str, from: Title, to: Title) {
+  _ = owner.send(Server.items.reword(id, Edit.of(from, to)))
+  wait(3s)
+}
+
+test "each waiter is shown the wording that they began with, also in the news of its end" {
+  play(() => {
+    (ann, bo, cy) = (joined("Ann"), joined("Bo"), joined("Cy"))
+    api = planned(ann, "API")
+    _ = planned(bo, "Screens", [api, planned(ann, "Keys")])
+    reword(ann, api, "API", "API v2")
+    _ = planned(cy, "Docs", [api])
+    reword(ann, api, "API v2", "Lunch")
+    (bos, cys) = (bo.open_tab("/"), cy.open_tab("/"))
+    expect bos.texts(css(".strip p"))
+      == ["Waiting for Ann: Lunch", "Reworded. It was “API”.", "Waiting for Ann: Keys"]
+    expect cys.texts(css(".strip p")) == ["Waiting for Ann: Lunch", "Reworded. It was “API v2”."]
+
+    reword(ann, api, "Lunch", "API")
+    expect bos.count(css(".rewording")) == 0
+    expect cys.texts(css(".strip p")) == ["Waiting for Ann: API", "Reworded. It was “API v2”."]
+
+    ann.send(Server.items.end(api, :finished))
+    wait(2m + 5s)
+    expect bos.texts(css(".news p")) == ["Ann finished “API” 2 minutes ago"]
+    expect cys.texts(css(".news p")) == ["Ann finished “API” (it was “API v2”) 2 minutes ago"]
+  })
+}
+
+test "dismissing a rewording keeps the wait, and covers only the wording that was shown" {
+  play(() => {
+    (ann, bo) = (joined("Ann"), joined("Bo"))
+    api = planned(ann, "API")
+    _ = planned(bo, "Screens", [api])
+    reword(ann, api, "API", "Lunch")
+    tab = bo.open_tab("/")
+    tab.set_network(:late_request(2s), only: "dismiss_rewording")
+    tab.click("Dismiss the rewording of Lunch for Screens")
+    reword(ann, api, "Lunch", "Dinner")
+    expect tab.texts(css(".strip p")) == ["Waiting for Ann: Dinner", "Reworded. It was “Lunch”."]
+
+    tab.click("Dismiss the rewording of Dinner for Screens")
+    wait(3s)
+    expect tab.texts(css(".strip p")) == ["Waiting for Ann: Dinner"]
+  })
+}
+
+test "the news keeps the wording that was waited for, until they wait again" {
+  play(() => {
+    (ann, bo) = (joined("Ann"), joined("Bo"))
+    api = planned(ann, "API")
+    _ = planned(bo, "Screens", [api])
+    for change in [Server.items.end(api, :dropped), Server.items.reopen(api)] { ann.send(change) }
+
+    reword(ann, api, "API", "Lunch")
+    tab = bo.open_tab("/")
+    expect tab.has_text(css(".news"), "Ann has reopened “Lunch” (it was “API”).")
+    tab.click("Wait again for Lunch")
+    expect tab.texts(css(".strip p")) == ["Waiting for Ann: Lunch"]
+  })
+}
