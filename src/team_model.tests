@@ -1,9 +1,10 @@
 // Plays generated steps on the server and on a plain model of NOTES.md. The proofs are about calls
 // that return, so this is also what shows that no order of steps leaves a screen that panics.
+import calls { Edit }
 import server/scenarios { TestClient, kill, start }
 import ./account { signed_in }
 import ./board { joined_up }
-import ./items { Outcome, planned }
+import ./items { Outcome, Title, planned }
 import ./main { play_without_page }
 import ./overview
 import ./people { invited }
@@ -16,11 +17,13 @@ const names: List<Text> = ["Ann", "Bo", "Cy"]
 
 type Who = Int where 0 <= it < 3
 type Which = Int where 0 <= it < 6
+type Wording = drafting | building | shipping
 
 // The owner of the first item takes the step. The admin disables someone, or enables them again.
 type Step =
   | end(Which, Outcome)
   | reopen(Which)
+  | reword(Which, Wording)
   | wait(Which, Which)
   | stop_waiting(Which, Which)
   | dismiss(Which, Which)
@@ -34,11 +37,14 @@ type Model {
   outcomes: Map<Text, Outcome> = Map(),
   waits: List<(Text, Text)> = [],
   notices: List<(Text, Text)> = [],
+  wordings: Map<Text, Wording> = Map(),
+  known_as: Map<(Text, Text), Wording> = Map(),  // for each wait or notice
   has_left: [Bool; 3] = [false; 3],
 }
 
 fn Model.owner(self, id: Text) -> Int { (@ids.find(id) else panic("it's one of the six")) % 3 }
 fn Model.is_open(self, id: Str) -> Bool { not @outcomes.has(id) }
+fn Model.wording(self, id: Str) -> Wording { @wordings.get(id) else :drafting }
 
 fn Model.open_ids(self, who: Int) -> List<Text> {
   @ids.filter(id => @owner(id) == who and @is_open(id))
@@ -46,7 +52,7 @@ fn Model.open_ids(self, who: Int) -> List<Text> {
 
 fn Model.allows(self, step: Step) -> Bool {
   match step {
-    :end(n, _) => not @has_left[n % 3] and @is_open(@ids[n])
+    :end(n, _) | :reword(n, _) => not @has_left[n % 3] and @is_open(@ids[n])
     :wait(n, needed) =>
       not @has_left[n % 3] and n % 3 != needed % 3 and @is_open(@ids[n]) and @is_open(@ids[needed])
     :reopen(n) | :stop_waiting(n, _) | :dismiss(n, _) => not @has_left[n % 3]
@@ -65,8 +71,13 @@ fn Model.apply(edit self, step: Step) {
   match step {
     :end(n, outcome) => @end(ids[n], outcome)
     :reopen(n) => _ = @outcomes.swap_remove(ids[n])
+    :reword(n, wording) => @wordings[ids[n]] = wording
     :wait(n, needed) => {
-      if not @waits.has((ids[n], ids[needed])) { @waits.push((ids[n], ids[needed])) }
+      if not @waits.has((ids[n], ids[needed])) {
+        @waits.push((ids[n], ids[needed]))
+        @known_as[(ids[n], ids[needed])] = @wording(ids[needed])
+      }
+
       @notices.retain(notice => notice != (ids[n], ids[needed]))
     }
     :stop_waiting(n, needed) => @waits.retain(wait => wait != (ids[n], ids[needed]))
@@ -82,18 +93,23 @@ fn Model.apply(edit self, step: Step) {
 type Team { admin: TestClient, members: List<(TestClient, Text)>, ids: List<Text> }
 
 // Returns the reply's status.
-fn Team.apply(edit self, step: Step, has_left: [Bool]) -> Int {
+fn Team.apply(edit self, step: Step, model: Model) -> Int {
   reply = match step {
     :end(n, outcome) => @members[n % 3].0.post_call(Server.items.end(@ids[n], outcome))
     :reopen(n) => @members[n % 3].0.post_call(Server.items.reopen(@ids[n]))
+    :reword(n, wording) => {
+      change = Edit<Title>.of(model.wording(@ids[n]).name, wording.name)
+      @members[n % 3].0.post_call(Server.items.reword(@ids[n], change))
+    }
     :wait(n, needed) => @members[n % 3].0.post_call(Server.waits.add(@ids[n], @ids[needed]))
     :stop_waiting(n, needed) =>
       @members[n % 3].0.post_call(Server.waits.remove(@ids[n], @ids[needed]))
     :dismiss(n, needed) =>
       @members[n % 3].0.post_call(Server.waits.dismiss_notice(@ids[n], @ids[needed]))
     :toggle_disabled(who) => {
-      toggled = @admin.post_call(Server.people.set_disabled(@members[who].1, not has_left[who]))
-      if has_left[who] { @members[who].0 = signed_in(names[who]) }
+      toggled =
+        @admin.post_call(Server.people.set_disabled(@members[who].1, not model.has_left[who]))
+      if model.has_left[who] { @members[who].0 = signed_in(names[who]) }
       toggled
     }
     :crash => {
@@ -116,6 +132,13 @@ fn check_day(member: TestClient, who: Int, model: Model) {
   expect day.news.map(news => (copy news.item_id, copy news.needed_id)).sorted()
     == model.notices.filter(notice => own.has(notice.0)).sorted()
   expect day.news.all(news => news.ending?.outcome == model.outcomes.get(news.needed_id))
+
+  sent = member.post_call(Server.today.mine())
+  for key in model.waits + model.notices {
+    if own.has(key.0) {
+      expect model.known_as.get(key) is some(known) and sent.contains(known.name)
+    }
+  }
 }
 
 fn Team.check_screens(self, model: Model) {
@@ -132,13 +155,13 @@ fn Team.check_screens(self, model: Model) {
 
 fn play_steps(steps: [Step]) {
   members = names.map(name => invited(name))
-  ids = List.filled_by(6, n => planned(members[n % 3].0, "Work"))
+  ids = List.filled_by(6, n => planned(members[n % 3].0, "drafting"))
   var real = Team { admin: signed_in("admin"), members, ids }, model = Model { ids }
 
   // The items begin in one long chain, so that most steps touch a wait.
   chain: List<Step> = [:wait(1, 0), :wait(2, 1), :wait(3, 2), :wait(4, 3), :wait(5, 4)]
   for i, step in chain + steps {
-    status = real.apply(step, model.has_left)
+    status = real.apply(step, model)
     expect (status == 200) == model.allows(step) and status < 500
     if status == 200 { model.apply(step) }
     if i >= chain.size { real.check_screens(model) }
@@ -156,4 +179,10 @@ test "the server agrees with the model when someone in a deadlock leaves and ret
     :wait(0, 5), :toggle_disabled(0), :wait(1, 0), :reopen(0), :crash, :toggle_disabled(0),
     :reopen(0), :wait(1, 0), :end(0, :finished), :dismiss(1, 0),
   ]))
+}
+
+test "the server agrees with the model once every item has been reworded" (steps: Steps)
+    with scenarios {
+  set_time_limit(2m)
+  play_without_page(() => play_steps(List.filled_by(6, n => Step.reword(n, :building)) + steps))
 }
