@@ -6,7 +6,6 @@ The brief leaves these open. Each says what the app does for now.
 ### To settle before a release
 The rules allow each of these, and someone could be harmed by it.
 
-- **Should a waiter be told of a rewording?** They aren't. If Ann turns "API" into "Lunch", Bo is now waiting for that. The alternative is a notice with the old wording.
 - **Should names be unique?** They aren't, and members can't see addresses, so one can take a colleague's name and seem to check in as them. The alternative is to refuse a name that's in use.
 - **Should there be a limit on open items and waits?** There's none. Two members who chain 2,000 items together can lose their Today screen, and every open Team tab then costs the server 0.6 s every 2 s, until a lead disables one of them. The alternative is a limit for each person.
 
@@ -28,7 +27,7 @@ One server is one team, and nobody joins without an invitation.
 |-|-|-|
 | A visitor | The sign-in form | Signs in, or resets their password |
 | A member | Everyone's items, waits and check-ins | Plans, rewords, finishes, drops and reopens their own items, says what those wait for, and checks in |
-| A lead | Also the diagram of the waits, the notes for the lead that rule 13 allows, and email addresses | Also says when items go stale, and invites and disables members |
+| A lead | Also the diagram of the waits, the notes for the lead that rule 14 allows, and email addresses | Also says when items go stale, and invites and disables members |
 | An admin | The same as a lead | Also gives out roles, and disables leads and other admins |
 
 Only an admin can make someone a lead or an admin.
@@ -43,19 +42,20 @@ Only an admin can make someone a lead or an admin.
 5. Only I can say that my item is waiting, and it can only wait for a colleague's item.
 6. My wait stays until I take it off, or one of its two items is finished or dropped.
 7. When what I was waiting for is finished or dropped, I'm told which.
+8. What I'm waiting for is never reworded without my Today showing it. That gives the wording from when I began waiting, or last dismissed a rewording, whenever it differs from the present one. So does the news of its end. Only I can dismiss a rewording, which keeps the wait, and covers only the wording that my screen showed.
 
 ### Who is held up
-8. An item holds up each colleague who has an item that waits for it, directly or down a chain.
-9. A colleague who is held up along two chains is counted once.
-10. Nobody counts as holding up themselves, even in a circle.
-11. My list has the items that hold up the most colleagues first.
+9. An item holds up each colleague who has an item that waits for it, directly or down a chain.
+10. A colleague who is held up along two chains is counted once.
+11. Nobody counts as holding up themselves, even in a circle.
+12. My list has the items that hold up the most colleagues first.
 
 ### Check-ins
-12. Only I can write my check-in.
-13. My note for the lead is seen only by me, and by those who have been a lead or an admin without a break since its text last changed. Only being made a member is a break. Nobody else can tell that there is one.
+13. Only I can write my check-in.
+14. My note for the lead is seen only by me, and by those who have been a lead or an admin without a break since its text last changed. Only being made a member is a break. Nobody else can tell that there is one.
 
 ### Accounts
-14. Disabling or demoting someone withdraws their unaccepted invitations, and nothing restores those. An invitation belongs to whoever sent it last.
+15. Disabling or demoting someone withdraws their unaccepted invitations, and nothing restores those. An invitation belongs to whoever sent it last.
 
 ## Other things that a user would notice
 - Each person's day follows their own time zone, and so does the age of their items. The zone is taken from the first device that they use, and after that only changes in Settings.
@@ -63,6 +63,7 @@ Only an admin can make someone a lead or an admin.
 - Among items that hold up equally many colleagues, the oldest comes first.
 - An item that's still waiting for something can be finished anyway.
 - Finishing or dropping an item asks first if the screen shows that it's part of a wait.
+- Each wait has its own earlier wording. Waiting again starts afresh, but adding a wait that's already there dismisses nothing. A wait from before wordings were recorded shows the rewordings since that began.
 - Today and Team look back to the start of each person's previous working day, so Monday shows Friday. The page offers Reopen for that long, and the Journal has the rest.
 - The Journal shows an item as it's worded now. One that has been reopened no longer shows as finished or dropped.
 - A colleague who is held up is shown with their shortest chain to each item that holds them up.

@@ -50,7 +50,8 @@ button.tick:is(:hover, :focus-visible) { border-color: var(--success-mark); colo
 }
 .strip > svg { flex: none; width: .9rem; height: .9rem }
 .strip p { margin: 0; padding-block: .3rem; overflow-wrap: anywhere }
-.news { background: var(--warning-soft); color: var(--warning) }
+.rewording { margin-inline-start: 1.375rem; max-width: calc(100% - 1.375rem) }
+.news, .rewording { background: var(--warning-soft); color: var(--warning) }
 .news.good { background: var(--success-soft); color: var(--success) }
 
 .wait-picker { width: 34rem; margin-block-start: 12vh }

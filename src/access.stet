@@ -7,7 +7,7 @@ import server/private_rows { Private }
 import ./board { Board, Card, Link }
 import ./calendar
 import ./roles { Role }
-import ./state { CheckIn, CheckInKey, Item, LeadNote, Note, Person, State }
+import ./state { CheckIn, CheckInKey, Item, LeadNote, Note, Person, State, Title }
 
 // ## People
 
@@ -140,6 +140,12 @@ pub fn noticed_items(db: State, user: User, id: Str) -> List<(Text, Item)> {
 
   prove every needed_id in needed_ids { db.notices.row((id, needed_id)) is not none }
   db.items.get_all(needed_ids)
+}
+
+// The wording that the user knows of what one of their items is waiting for, if it's been reworded.
+pub fn known_wording(db: State, user: User, waiting: Card, needed_id: Str) -> Title? {
+  if waiting.owner_id != user.id { return none }
+  db.waits.get((waiting.id, needed_id))?.known_as
 }
 
 // The whole team may read an item.

@@ -35,7 +35,10 @@ export mutation reword(user: User, edit db: State, id: Text, title: Edit<Title>)
     (old db.items).row(id) is some(was) and result == title.over(was.title)
   }
 
+  claim every key: WaitKey { db.waits.row(key)?.since == (old db.waits).row(key)?.since }
+
   var item = access.own_open_item(db, user, id)
+  waits.keep_wording(edit db.waits, id, item.title)
   item.title = title.over(item.title)
   db.items.put(id, item)
   item.title

@@ -5,6 +5,7 @@ import server/scenarios { TestClient, wait }
 import ./account { joined }
 import ./items { Title, planned }
 import ./main { play }
+import ./waits
 
 with scenarios, test_tabs
 
@@ -68,5 +69,17 @@ test "the news keeps the wording that was waited for, until they wait again" {
     expect tab.has_text(css(".news"), "Ann has reopened “Lunch” (it was “API”).")
     tab.click("Wait again for Lunch")
     expect tab.texts(css(".strip p")) == ["Waiting for Ann: Lunch"]
+  })
+}
+
+test "nobody else can dismiss a rewording" {
+  play(() => {
+    (ann, bo) = (joined("Ann", :admin), joined("Bo"))
+    api = planned(ann, "API")
+    screens = planned(bo, "Screens", [api])
+    reword(ann, api, "API", "Lunch")
+    expect ann.send(Server.waits.dismiss_rewording(screens, api, "Lunch")) fails e
+      and e.kind is :forbidden
+    expect bo.open_tab("/").is_visible("Reworded. It was “API”.")
   })
 }

@@ -66,12 +66,16 @@ pub type ItemTable = store.Table<Text, Item, store.InMemory, ItemIndexes>
 
 // The id of the item that's waiting, and then the id of the one that it needs.
 pub type WaitKey = (Text, Text)
-pub data Wait { since: Moment }
+
+// `known_as` is how the needed item was worded when the wait began, or when a rewording was last
+// dismissed. It's none until the first rewording.
+pub data Wait { since: Moment, known_as: Title? = none }
 
 pub type WaitTable = store.Table<WaitKey, Wait>
 
 // What's left of a wait whose needed item has ended, until whoever was waiting has read of it.
-pub data Notice {}
+// `known_as` is none only in those that were saved before wordings were.
+pub data Notice { known_as: Title? = none }
 
 pub type NoticeTable = store.Table<WaitKey, Notice>
 
@@ -262,6 +266,12 @@ pub State is saved_state.Stored {
       team_rules.notices_are_true(before, after),
     )
     proved require true_notices
+
+    wordings = tx.keeps_rule(
+      "only a waiter can give up the wording that they know",
+      team_rules.known_wordings_last(before, after, tx.user_id),
+    )
+    proved require wordings
 
     own_check_ins = tx.keeps_rule(
       "only its author can write a check-in",

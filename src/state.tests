@@ -48,8 +48,13 @@ test "only a lead can change someone else's details" {
 
 test "only its owner can plan or change an item" {
   (id, anns_item) = (each("1", "2"), Item { owner_id: "ann", title: "Docs", planned_on: day })
-  expect is_allowed("ann", current => current.items.put(id, anns_item))
-  expect not is_allowed("bo", current => current.items.put(id, anns_item))
+  user_id = each("ann", "bo")
+  is_saved = is_allowed(user_id, current => {
+    waits.keep_wording(edit current.waits, id, "API")
+    current.items.put(id, anns_item)
+  })
+
+  expect is_saved == (user_id == "ann")
 }
 
 fn end_item(edit current: State, id: Str, outcome: Outcome, is_by_disabling: Bool = false) {
@@ -110,11 +115,36 @@ test "whoever was waiting is told that the item has ended" {
 }
 
 test "nobody is told of a wait that they didn't have, or that hasn't ended" {
-  expect not is_allowed("ann", current => current.notices.put(("bo's", "1"), Notice {}))
+  expect not is_allowed("ann", current => current.notices.put(("bo's", "1"), Notice {
+    known_as: "API",
+  }))
+
   expect not is_allowed("ann", current => {
     end_item(edit current, "1", :finished)
-    current.notices.put(("cy's", "1"), Notice {})
+    current.notices.put(("cy's", "1"), Notice { known_as: "API" })
   })
+}
+
+test "only a waiter can give up the wording that they know" {
+  known_as: Title? = each(none, Title.of("API"), Title.of("Lunch"))
+  wait = Wait { since: Moment.epoch(), known_as }
+  may_reword = is_allowed("ann", current => {
+    _ = current.items.update("1", item => { item.title = "Lunch" })
+    current.waits.put(("bo's", "1"), wait)
+  })
+
+  may_end = is_allowed("ann", current => {
+    end_item(edit current, "1", :finished)
+    current.notices.put(("bo's", "1"), Notice { known_as })
+  })
+
+  expect may_reword == (known_as == "API") and may_end == (known_as == "API")
+  expect is_allowed("bo", current => current.waits.put(("bo's", "1"), wait))
+}
+
+test "a colleague can't change when a wait began" {
+  wait = Wait { since: Moment.epoch() + 1h, known_as: "API" }
+  expect not is_allowed("ann", current => current.waits.put(("bo's", "1"), wait))
 }
 
 test "only its author can write a check-in" {
@@ -287,7 +317,7 @@ test "an item that's in no wait can't be erased or change hands either" {
 test "a colleague can't take a wait off by leaving a notice" {
   expect not is_allowed("ann", current => {
     current.waits.remove(("bo's", "1"))
-    current.notices.put(("bo's", "1"), Notice {})
+    current.notices.put(("bo's", "1"), Notice { known_as: "API" })
   })
 }
 

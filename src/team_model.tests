@@ -27,6 +27,7 @@ type Step =
   | wait(Which, Which)
   | stop_waiting(Which, Which)
   | dismiss(Which, Which)
+  | dismiss_rewording(Which, Which, shown: Wording)
   | toggle_disabled(Who)
   | crash
 
@@ -46,6 +47,12 @@ fn Model.owner(self, id: Text) -> Int { (@ids.find(id) else panic("it's one of t
 fn Model.is_open(self, id: Str) -> Bool { not @outcomes.has(id) }
 fn Model.wording(self, id: Str) -> Wording { @wordings.get(id) else :drafting }
 
+// This is blank if the waiter knows the present wording.
+fn Model.earlier_wording(self, key: (Text, Text)) -> Text {
+  known = @known_as.get(key) else panic("it's been waited for")
+  if known == @wording(key.1) { "" } else { known.name }
+}
+
 fn Model.open_ids(self, who: Int) -> List<Text> {
   @ids.filter(id => @owner(id) == who and @is_open(id))
 }
@@ -55,7 +62,8 @@ fn Model.allows(self, step: Step) -> Bool {
     :end(n, _) | :reword(n, _) => not @has_left[n % 3] and @is_open(@ids[n])
     :wait(n, needed) =>
       not @has_left[n % 3] and n % 3 != needed % 3 and @is_open(@ids[n]) and @is_open(@ids[needed])
-    :reopen(n) | :stop_waiting(n, _) | :dismiss(n, _) => not @has_left[n % 3]
+    :reopen(n) | :stop_waiting(n, _) | :dismiss(n, _) | :dismiss_rewording(n, _, _) =>
+      not @has_left[n % 3]
     :toggle_disabled(_) | :crash => true
   }
 }
@@ -82,6 +90,9 @@ fn Model.apply(edit self, step: Step) {
     }
     :stop_waiting(n, needed) => @waits.retain(wait => wait != (ids[n], ids[needed]))
     :dismiss(n, needed) => @notices.retain(notice => notice != (ids[n], ids[needed]))
+    :dismiss_rewording(n, needed, shown) => {
+      if @waits.has((ids[n], ids[needed])) { @known_as[(ids[n], ids[needed])] = shown }
+    }
     :toggle_disabled(who) => {
       @has_left[who] = not @has_left[who]
       for id in @open_ids(who) { @end(id, :dropped) }
@@ -106,6 +117,8 @@ fn Team.apply(edit self, step: Step, model: Model) -> Int {
       @members[n % 3].0.post_call(Server.waits.remove(@ids[n], @ids[needed]))
     :dismiss(n, needed) =>
       @members[n % 3].0.post_call(Server.waits.dismiss_notice(@ids[n], @ids[needed]))
+    :dismiss_rewording(n, needed, shown) =>
+      @members[n % 3].0.post_call(Server.waits.dismiss_rewording(@ids[n], @ids[needed], shown.name))
     :toggle_disabled(who) => {
       toggled =
         @admin.post_call(Server.people.set_disabled(@members[who].1, not model.has_left[who]))
@@ -132,13 +145,13 @@ fn check_day(member: TestClient, who: Int, model: Model) {
   expect day.news.map(news => (copy news.item_id, copy news.needed_id)).sorted()
     == model.notices.filter(notice => own.has(notice.0)).sorted()
   expect day.news.all(news => news.ending?.outcome == model.outcomes.get(news.needed_id))
-
-  sent = member.post_call(Server.today.mine())
-  for key in model.waits + model.notices {
-    if own.has(key.0) {
-      expect model.known_as.get(key) is some(known) and sent.contains(known.name)
-    }
+  for news in day.news {
+    expect (news.was else "") == model.earlier_wording((news.item_id, news.needed_id))
   }
+
+  reworded = model.waits.filter(wait => own.has(wait.0) and model.earlier_wording(wait) != "")
+  expect day.rewordings.map(it => "{it.item_id} {it.needed_id} {it.was}").sorted()
+    == reworded.map(wait => "{wait.0} {wait.1} {model.earlier_wording(wait)}").sorted()
 }
 
 fn Team.check_screens(self, model: Model) {
@@ -185,4 +198,13 @@ test "the server agrees with the model once every item has been reworded" (steps
     with scenarios {
   set_time_limit(2m)
   play_without_page(() => play_steps(List.filled_by(6, n => Step.reword(n, :building)) + steps))
+}
+
+test "the server agrees with the model when rewordings are dismissed, repeated and overtaken"
+    with scenarios {
+  play_without_page(() => play_steps([
+    :wait(4, 0), :reword(0, :building), :wait(1, 0), :dismiss(1, 0), :crash,
+    :dismiss_rewording(1, 0, :building), :reword(0, :drafting), :stop_waiting(1, 0), :wait(1, 0),
+    :reword(0, :shipping), :toggle_disabled(0), :dismiss_rewording(1, 0, :shipping),
+  ]))
 }

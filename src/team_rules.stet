@@ -2,7 +2,7 @@
 // State after it, and `user_id` is whoever made the change.
 import server/members { Members }
 import ./roles { Role }
-import ./state { Item, State, WaitKey }
+import ./state { Item, State, Title, WaitKey }
 
 pub fn only_own_details(before: State, after: State, user_id: Str) -> Bool {
   after.people.all_changes(before.people, (id, _, _) => id == user_id)
@@ -102,8 +102,10 @@ fn owner_of(db: State, item_id: Str) -> Text? { db.items.get(item_id)?.owner_id 
 fn are_open(db: State, key: WaitKey) -> Bool { db.is_open(key.0) and db.is_open(key.1) }
 
 pub fn only_own_waits(before: State, after: State, user_id: Str) -> Bool {
-  after.waits.all_changes(before.waits, (key, _, new_wait) => {
-    new_wait is none or (owner_of(after, key.0) == user_id and owner_of(after, key.1) != user_id)
+  after.waits.all_changes(before.waits, (key, old_wait, new_wait) => {
+    new_wait is none
+      or new_wait?.since == old_wait?.since
+      or (owner_of(after, key.0) == user_id and owner_of(after, key.1) != user_id)
   })
 }
 
@@ -136,6 +138,33 @@ pub fn notices_are_true(before: State, after: State) -> Bool {
   after.notices.all_changes(before.notices, (key, _, new_notice) => {
     new_notice is none or (before.waits.has(key) and has_just_ended(before, after, key.1))
   })
+}
+
+fn known_wording(db: State, key: WaitKey) -> Title? {
+  db.waits.get(key)?.known_as else db.items.get(key.1)?.title
+}
+
+// The wording that a waiter knows outlasts a rewording, anyone else's change, and the item's end.
+pub fn known_wordings_last(before: State, after: State, user_id: Str) -> Bool {
+  are_saved = after.items.all_changes(before.items, (id, old_item, new_item) => {
+    old_item is none
+      or old_item?.title == new_item?.title
+      or after.waits.all()
+        .keys()
+        .all(key => key.1 != id or after.waits.get(key)?.known_as is not none)
+  })
+
+  are_kept = after.waits.all_changes(before.waits, (key, _, new_wait) => {
+    new_wait is none
+      or owner_of(after, key.0) == user_id
+      or new_wait?.known_as == known_wording(before, key)
+  })
+
+  are_passed_on = after.notices.all_changes(before.notices, (key, _, new_notice) => {
+    new_notice is none or new_notice?.known_as == known_wording(before, key)
+  })
+
+  are_saved and are_kept and are_passed_on
 }
 
 pub fn new_waits_join_open_items(before: State, after: State) -> Bool {

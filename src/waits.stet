@@ -5,7 +5,7 @@ import server/backend { Now, User }
 import ./access
 import ./account
 import ./board { Card }
-import ./state { Notice, NoticeTable, State, Wait, WaitKey, WaitTable }
+import ./state { ItemTable, Notice, NoticeTable, State, Title, Wait, WaitKey, WaitTable }
 
 // The items that the user's could wait for, by their owner's name.
 export query choices(user: User, db: State, now: Now) -> List<Card> {
@@ -22,9 +22,9 @@ export mutation add(user: User, edit db: State, now: Now, id: Text, needed_id: T
   claim db.waits.differs_only_at(old db.waits, (id, needed_id))
     and identical(db.items, old db.items)
 
-  // A wait that's added again keeps its date.
+  // A wait that's added again keeps its date, and any rewording.
   claim if succeeds {
-    db.waits.row((id, needed_id))?.since == ((old db.waits).row((id, needed_id))?.since else now)
+    db.waits.row((id, needed_id)) == ((old db.waits).row((id, needed_id)) else Wait { since: now })
   }
 
   _ = access.own_open_item(db, user, id)
@@ -63,19 +63,62 @@ export mutation dismiss_notice(user: User, edit db: State, id: Text, needed_id: 
   db.notices.remove((id, needed_id))
 }
 
+// `shown` is the new wording as their screen had it, so a later rewording is still shown. If the
+// wait has gone, this does nothing.
+export mutation dismiss_rewording(
+  user: User,
+  edit db: State,
+  id: Text,
+  needed_id: Text,
+  shown: Title,
+) {
+  claim succeeds == (old db).is_owner(user.id, id)
+  claim db.waits.differs_only_at(old db.waits, (id, needed_id))
+    and identical(db.notices, old db.notices)
+  claim if succeeds and (old db.waits).row((id, needed_id)) is some(was) {
+    db.waits.row((id, needed_id)) == Wait { ..was, known_as: shown }
+  }
+
+  _ = access.own_item(db, user, id)
+  _ = db.waits.update((id, needed_id), wait => { wait.known_as = shown })
+}
+
+// Saves an item's wording in each wait on it that has none, before that's reworded.
+pub fn keep_wording(edit waits: WaitTable, needed_id: Str, title: Title) {
+  keys = waits.all().keys().filter(key => key.1 == needed_id)
+  for done, key in keys {
+    invariant every other: WaitKey {
+      if keys[..done].has(other) and (old waits).row(other) is some(was) {
+        waits.row(other) == Wait { ..was, known_as: was.known_as else title }
+      } else {
+        waits.row(other) == (old waits).row(other)
+      }
+    }
+
+    _ = waits.update(key, wait => {
+      if wait.known_as is none { wait.known_as = title }
+    })
+  }
+}
+
 // Removes every wait on items that have just ended, and every wait of their own.
 pub fn clear(edit db: State, ids: [Text]) {
   keys = db.waits.all().keys()
-  leave_notices(edit db.notices, keys.filter(key => ids.has(key.1)))
+  leave_notices(edit db.notices, db.waits, db.items, keys.filter(key => ids.has(key.1)))
   remove_all(edit db.waits, keys.filter(key => ids.has(key.0) or ids.has(key.1)))
 }
 
-fn leave_notices(edit notices: NoticeTable, keys: [WaitKey]) {
+fn notice_for(waits: WaitTable, items: ItemTable, key: WaitKey) -> Notice {
+  Notice { known_as: waits.get(key)?.known_as else items.get(key.1)?.title }
+}
+
+fn leave_notices(edit notices: NoticeTable, waits: WaitTable, items: ItemTable, keys: [WaitKey]) {
   claim every key: WaitKey {
-    (notices.row(key) is not none) == (keys.has(key) or (old notices).row(key) is not none)
+    notices.row(key)
+      == if keys.has(key) { some(notice_for(waits, items, key)) } else { (old notices).row(key) }
   }
 
-  for told in keys { notices.put(told, Notice {}) }
+  for told in keys { notices.put(told, notice_for(waits, items, told)) }
 }
 
 fn remove_all(edit waits: WaitTable, keys: [WaitKey]) {

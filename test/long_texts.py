@@ -21,6 +21,7 @@ SAMPLES = {
     "Bool": True,
     "Role": "member",
     "Outcome": "finished",
+    "Title": "API",
     "Edit<Title>": {"was": "API", "now": "Docs"},
 }
 SUPPLIED_BY_SERVER = {"User", "Staff", "Session", "State", "Tx", "Now"}

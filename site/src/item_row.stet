@@ -7,10 +7,10 @@ import widgets/dialog
 import widgets/menus
 import ../../src/items { Outcome }
 import ../../src/listing { EndedItem, OpenItem }
-import ../../src/today { News }
+import ../../src/today { News, Rewording }
 import ./badges { Facts }
 import ./wait_picker { WaitPicker }
-import ./wait_strips { Need, NewsStrip }
+import ./wait_strips { Need, NewsStrip, RewordingStrip }
 
 // Reopening an item doesn't bring its waits back, so this asks before any are cleared.
 fn is_sure(item: OpenItem, outcome: Outcome) -> Bool {
@@ -25,7 +25,7 @@ fn is_sure(item: OpenItem, outcome: Outcome) -> Bool {
   await dialog.confirm("{verb} “{item.card.title}”?", detail: detail, accept: "{verb} it")
 }
 
-pub view OpenRow(item: OpenItem, news: [News]) {
+pub view OpenRow(item: OpenItem, news: [News], rewordings: [Rewording]) {
   var is_rewording = false
   var is_picking = false
 
@@ -62,7 +62,13 @@ pub view OpenRow(item: OpenItem, news: [News]) {
     </menus.Menu>
     <div class="details">
       <Facts item={item}/>
-      for needed in item.needs { <Need item={item.card} needed={needed}/> }
+      for needed in item.needs {
+        <Need item={item.card} needed={needed}/>
+        for rewording in rewordings
+            if rewording.item_id == item.card.id and rewording.needed_id == needed.id {
+          <RewordingStrip item={item.card} needed={needed} was={rewording.was}/>
+        }
+      }
       for piece in news if piece.item_id == item.card.id { <NewsStrip news={piece}/> }
     </div>
     if @is_picking { <WaitPicker item={item} on.close={@is_picking = false}/> }

@@ -38,7 +38,9 @@ view Plan(day: MyDay) {
       <p class="empty">"Nothing is open. What you add stays here until you tick it off."</p>
     }
     <ul class="items open-items" tabindex="-1">
-      for item in day.open key item.card.id { <OpenRow item={item} news={day.news}/> }
+      for item in day.open key item.card.id {
+        <OpenRow item={item} news={day.news} rewordings={day.rewordings}/>
+      }
     </ul>
     if not day.ended.is_empty() {
       <h2>"Off your list"</h2>

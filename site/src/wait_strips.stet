@@ -19,21 +19,39 @@ pub view Need(item: Card, needed: Card) {
   </div>
 }
 
+pub view RewordingStrip(item: Card, needed: Card, was: Str) {
+  <div class="strip rewording">
+    <Icon name={icons.pencil}/>
+    <p>"Reworded. It was “{was}”."</p>
+    <button
+      class="ghost icon small"
+      aria-label="Dismiss the rewording of {needed.title} for {item.title}"
+      on.click={await Server.waits.dismiss_rewording(item.id, needed.id, needed.title)}
+    >
+      <Icon name={icons.x}/>
+    </button>
+  </div>
+}
+
 pub view NewsStrip(news: News) {
   live is_good = news.ending?.outcome == :finished
+  live wordings: Text = match news.was {
+    some(was) => "“{news.title}” (it was “{was}”)"
+    none => "“{news.title}”"
+  }
 
   <div class="strip news" class.good={@is_good}>
     <Icon name={if @is_good { icons.check } else { icons.info }}/>
     <p>
       if news.ending is some(ending) and ending.is_by_disabling {
-        "“{news.title}” was dropped because " <b>{news.owner}</b> "'s account was disabled "
+        "{@wordings} was dropped because " <b>{news.owner}</b> "'s account was disabled "
         <RelativeTime at={ending.at} is_past={true}/>
       } else if news.ending is some(ending) {
         <b>{news.owner}</b>
-        " {ending.outcome.name} “{news.title}” " <RelativeTime at={ending.at} is_past={true}/>
+        " {ending.outcome.name} {@wordings} " <RelativeTime at={ending.at} is_past={true}/>
       } else {
         <b>{news.owner}</b>
-        " has reopened “{news.title}”. "
+        " has reopened {@wordings}. "
         <button
           class="link"
           aria-label="Wait again for {news.title}"
