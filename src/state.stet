@@ -191,6 +191,12 @@ pub State is saved_state.Stored {
     )
     proved require own_details
 
+    free_names = tx.keeps_rule(
+      "nobody is given a name that's in use",
+      team_rules.new_names_are_free(before, after),
+    )
+    proved require free_names
+
     // These three are only checked, since a proof can't follow the library's edits to an account.
     tx.guard_rule(
       "someone is marked as having left just if their account is disabled",

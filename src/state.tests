@@ -46,6 +46,23 @@ test "only a lead can change someone else's details" {
   }))
 }
 
+test "nobody is given a name that's in use" {
+  name: UserName = each("Eve", " someONE ")
+  newcomer = Person { name, standing: :member }
+  expect is_allowed("lee", Role.lead.rank(), current => current.people.put("eve", newcomer))
+    == (name == "Eve")
+  expect not is_allowed("lee", Role.lead.rank(), current => {
+    for id in ["ann", "bo"] { current.people.put(id, Person { name: "Kit" }) }
+  })
+}
+
+test "a name that was already shared stops no other change" {
+  expect is_allowed("ann", current => current.people.put("ann", Person {
+    name: "SOMEONE",
+    zone: "Asia/Tokyo",
+  }))
+}
+
 test "only its owner can plan or change an item" {
   (id, anns_item) = (each("1", "2"), Item { owner_id: "ann", title: "Docs", planned_on: day })
   user_id = each("ann", "bo")

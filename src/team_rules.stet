@@ -1,11 +1,22 @@
 // The rules of NOTES.md that are about saved data. Each compares the State before a change with the
 // State after it, and `user_id` is whoever made the change.
 import server/members { Members }
+import ./names
 import ./roles { Role }
 import ./state { Item, State, Title, WaitKey }
 
 pub fn only_own_details(before: State, after: State, user_id: Str) -> Bool {
   after.people.all_changes(before.people, (id, _, _) => id == user_id)
+}
+
+// Two people may have been saved with one name before this was a rule, and they can keep it.
+pub fn new_names_are_free(before: State, after: State) -> Bool {
+  after.people.all_changes(before.people, (id, old_person, new_person) => {
+    person = new_person else return true
+    key = names.key_of(person.name)
+    if old_person is some(was) and names.key_of(was.name) == key { return true }
+    after.people.all().to_list().all(((other_id, other)) => other_id == id or names.key_of(other.name) != key)
+  })
 }
 
 // This reads the whole team, since an account can be disabled without any row's changing.
