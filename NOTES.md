@@ -6,7 +6,6 @@ The brief leaves these open. Each says what the app does for now.
 ### To settle before a release
 The rules allow each of these, and someone could be harmed by it.
 
-- **Should names be unique?** They aren't, and members can't see addresses, so one can take a colleague's name and seem to check in as them. The alternative is to refuse a name that's in use.
 - **Should there be a limit on open items and waits?** There's none. Two members who chain 2,000 items together can lose their Today screen, and every open Team tab then costs the server 0.6 s every 2 s, until a lead disables one of them. The alternative is a limit for each person.
 
 ### Others
@@ -56,6 +55,7 @@ Only an admin can make someone a lead or an admin.
 
 ### Accounts
 15. Disabling or demoting someone withdraws their unaccepted invitations, and nothing restores those. An invitation belongs to whoever sent it last.
+16. No change gives someone a name that another account has, even an invited or disabled one. Case, spaces at the ends and repeated spaces are ignored.
 
 ## Other things that a user would notice
 - Each person's day follows their own time zone, and so does the age of their items. The zone is taken from the first device that they use, and after that only changes in Settings.
@@ -76,4 +76,6 @@ Only an admin can make someone a lead or an admin.
 - Someone who is disabled leaves the Team screen, and stays in the Journal. Enabling them doesn't reopen their items. A drop from before causes were recorded is shown as its owner's.
 - Making an admin a lead is a demotion too. People asks before any demotion, and before disabling, and says that invitations will be withdrawn.
 - An invitation from before senders were recorded belongs to nobody, until it's sent again.
+- People who already shared a name before that was refused can keep it, and change its case or spacing.
+- An admin who is added at start-up is called "Admin", or else the first of "Admin 2", "Admin 3" and so on that's free.
 - An item has up to 200 characters, a note up to 2,000, and a name up to 100. Items can go stale after 1 to 30 working days.

@@ -5,6 +5,7 @@ import tzdata
 import server/backend { Password, Session, User }
 import ./access
 import ./calendar
+import ./names
 import ./state { database, State }
 
 pub type UserName = state.UserName
@@ -26,6 +27,7 @@ export query me(user: User, db: State) -> Me {
 export mutation rename(user: User, edit db: State, name: Edit<UserName>) -> UserName {
   var person = access.own_details(db, user)
   person.name = name.over(person.name)
+  names.check_free_for(db, user.id, person.name)
   db.people.put(user.id, person)
   person.name
 }

@@ -3,7 +3,7 @@ import calls { Edit }
 import tasks
 import test_tabs
 import server/scenarios { start }
-import ./account { UserName, email_of, joined, signed_in }
+import ./account { email_of, joined, signed_in }
 import ./main { play, play_without_page }
 import ./people { invited }
 

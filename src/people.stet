@@ -12,6 +12,7 @@ import ./account
 import ./account { UserName }
 import ./account_mail
 import ./items
+import ./names
 import ./roles
 import ./roles { Role }
 import ./state { database, Person, Standing, State, WaitKey }
@@ -25,8 +26,9 @@ pub fn add_first_admin() {
     database,
     Role.admin.rank(),
     (draft, admin) => {
+      name = names.for_new_admin(draft.state)
       standing = next_promotion(edit draft.state)
-      draft.state.people.insert(admin.id, Person { name: "Admin", standing })
+      draft.state.people.insert(admin.id, Person { name, standing })
     },
   )
 }
@@ -90,13 +92,14 @@ Invitation is backend.Change {
   fn save(self, staff: Staff, edit db: State, edit tx: Tx) {
     if @role is not :member { roles.check_at_least(staff.role, :admin) }
     member = password_reset.invite(edit tx, @email, members.as_staff(staff), database)
+    names.check_free_for(db, member.id, @name)
     standing = db.people.get(member.id)?.standing else :member
     db.people.put(member.id, Person { name: @name, standing, invited_by: staff.id })
     give_role(staff, edit db, edit tx, member.id, @role)
   }
 }
 
-// Removes someone who hasn't accepted, which ends their link and frees their address.
+// Removes someone who hasn't accepted, which ends their link and frees their name and address.
 export mutation withdraw(staff: Staff, edit db: State, edit tx: Tx, id: Text) {
   remove_invitee(staff, edit db, edit tx, id)
 }

@@ -15,7 +15,9 @@ pub fn new_names_are_free(before: State, after: State) -> Bool {
     person = new_person else return true
     key = names.key_of(person.name)
     if old_person is some(was) and names.key_of(was.name) == key { return true }
-    after.people.all().to_list().all(((other_id, other)) => other_id == id or names.key_of(other.name) != key)
+    after.people.all()
+      .to_list()
+      .all(((other_id, other)) => other_id == id or names.key_of(other.name) != key)
   })
 }
 
