@@ -1,9 +1,10 @@
 // How many open items and waits one person can have.
+import tasks
 import test_tabs { css }
 import server/scenarios { TestClient, wait }
 import ./account { joined }
 import ./items { planned }
-import ./main { play }
+import ./main { play, play_without_page }
 import ./today
 import ./waits
 
@@ -60,5 +61,43 @@ test "a 201st wait is refused until one goes, and a colleague's waits don't coun
     ann.send(Server.waits.remove(anns[0], bos[0]))
     tab.click(css(".choice"))
     expect tab.is_visible("Stop Last waiting for Keys") and tab.count(css(".need")) == 200
+  })
+}
+
+test "however plans and reopenings race for the last place, exactly one gets it" {
+  set_time_limit(2m)
+  play_without_page(() => {
+    ann = joined("Ann")
+    ended = planned_many(ann, 2)
+    for id in ended { ann.send(Server.items.end(id, :finished)) }
+
+    open = planned_many(ann, 99)
+    replies = simulate(only: [], () => tasks.map_index(4, i => {
+      if i < 2 { return ann.post_call(Server.items.reopen(ended[i])) }
+      ann.post_call(Server.items.plan("API"))
+    }))
+
+    expect replies.count(reply => reply.status() == 200) == 1
+    expect replies.count(reply => reply.contains(too_many_items)) == 3
+    ann.send(Server.items.reopen(open[0]))  // It's open already, so it takes no room.
+    expect ann.send(Server.today.mine()).open.size == 100
+  })
+}
+
+test "however waits race for the last place, exactly one gets it" {
+  set_time_limit(2m)
+  play_without_page(() => {
+    (ann, bo) = (joined("Ann"), joined("Bo"))
+    (bos, keys) = (planned_many(bo, 20), planned(bo, "Keys"))
+    anns = planned_many(ann, 10, bos)
+    ann.send(Server.waits.remove(anns[0], bos[0]))
+    replies = simulate(only: [], () => tasks.map_index(3, i => {
+      ann.post_call(Server.waits.add(anns[i], keys))
+    }))
+
+    expect replies.count(reply => reply.status() == 200) == 1
+    expect replies.count(reply => reply.contains(too_many_waits)) == 2
+    ann.send(Server.waits.add(anns[1], bos[1]))  // It's there already, so it takes no room.
+    expect ann.send(Server.today.mine()).open.sum(item => item.needs.size) == 200
   })
 }

@@ -21,6 +21,10 @@ pub type Note = Text where it.char_count() <= 2_000, "Keep the note to 2,000 cha
 
 pub type StaleAfter = Int where 1 <= it <= 30, "Choose from 1 to 30 working days."
 
+// These are for each person. A wait counts against whoever is waiting.
+pub const max_open_items = 100
+pub const max_waits = 200
+
 // How long someone has been a lead or an admin. Promotions are numbered, and not timed, since a
 // clock can stand still or go back.
 pub type Standing =
@@ -121,6 +125,16 @@ pub fn State.owns_open_items(self, person_id: Str) -> Bool {
   not ids.is_empty()
 }
 
+pub fn State.count_open_items(self, person_id: Str) -> Int {
+  @items.count_by(it => it.open_for, person_id)
+}
+
+pub fn State.count_waits(self, person_id: Str) -> Int {
+  claim result == @wait_total(person_id)
+
+  @waits.all().to_list().count(((key, _)) => @items.get(key.0)?.owner_id == person_id)
+}
+
 // Whether they have a row in `people`, and haven't left.
 pub fn State.is_on_team(self, person_id: Str) -> Bool {
   @people.get(person_id) is some(person) and not person.has_left
@@ -137,6 +151,14 @@ pub spec fn State.is_owner(self, person_id: Str, item_id: Str) -> Bool {
 
 pub spec fn State.has_teammate(self, id: Str) -> Bool {
   @people.row(id) is some(person) and not person.has_left
+}
+
+pub spec fn State.open_total(self, person_id: Str) -> Int {
+  @items.rows_with(it => it.open_for, person_id).size()
+}
+
+pub spec fn State.wait_total(self, person_id: Str) -> Int {
+  @waits.entries().count(((key, _)) => @items.row(key.0)?.owner_id == person_id)
 }
 
 // What's true of all the saved rows together, and what the screens rely on.
@@ -248,6 +270,19 @@ pub State is saved_state.Stored {
       team_rules.items_last(before, after),
     )
     proved require items_last
+
+    // These two aren't invariants, since data that's already over a limit has to load.
+    item_limit = tx.keeps_rule(
+      "no item is opened past its owner's limit",
+      team_rules.new_items_fit(before, after),
+    )
+    proved require item_limit
+
+    wait_limit = tx.keeps_rule(
+      "no wait is added past its waiter's limit",
+      team_rules.new_waits_fit(before, after),
+    )
+    proved require wait_limit
 
     own_waits = tx.keeps_rule(
       "only its owner can make an item wait, and only for a colleague's",

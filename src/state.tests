@@ -237,6 +237,27 @@ test "a note for the lead gains readers just when its text changes" {
   expect (tx.broken_rule is none) == (promotions == (if is_changed { 2 } else { 1 }))
 }
 
+test "no item is opened past its owner's limit, by planning or by reopening" {
+  (total, is_reopening) = (each(100, 101), each(false, true))
+  is_saved = is_allowed("cy", current => {
+    item = Item { owner_id: "cy", title: "API", planned_on: day }
+    for n in 2..total { current.items.put("new {n}", item) }
+
+    current.items.put(if is_reopening { "done" } else { "last" }, item)
+  })
+
+  expect is_saved == (total == 100)
+}
+
+test "no wait is added past its waiter's limit" {
+  total = each(200, 201)
+  (before, after) = change_by(current => {
+    for n in 0..total { add_wait(edit current, "1", "needed {n}") }
+  })
+
+  expect team_rules.new_waits_fit(before, after) == (total == 200)
+}
+
 // ## Leaving
 
 // Returns the rule that a lead's edit breaks, if any. The edit gets the id of a member who has item

@@ -3,7 +3,7 @@
 import server/members { Members }
 import ./names
 import ./roles { Role }
-import ./state { Item, State, Title, WaitKey }
+import ./state { Item, State, Title, WaitKey, max_open_items, max_waits }
 
 pub fn only_own_details(before: State, after: State, user_id: Str) -> Bool {
   after.people.all_changes(before.people, (id, _, _) => id == user_id)
@@ -93,6 +93,14 @@ pub fn items_last(before: State, after: State) -> Bool {
   })
 }
 
+pub fn new_items_fit(before: State, after: State) -> Bool {
+  after.items.all_new_values(
+    before.items,
+    item => (item.ending is none, item.owner_id),
+    ((is_open, owner_id)) => not is_open or after.count_open_items(owner_id) <= max_open_items,
+  )
+}
+
 pub fn open_items_have_owners(before: State, after: State) -> Bool {
   after.items.all_new_values(
     before.items,
@@ -119,6 +127,12 @@ pub fn only_own_waits(before: State, after: State, user_id: Str) -> Bool {
     new_wait is none
       or new_wait?.since == old_wait?.since
       or (owner_of(after, key.0) == user_id and owner_of(after, key.1) != user_id)
+  })
+}
+
+pub fn new_waits_fit(before: State, after: State) -> Bool {
+  after.waits.all_changes(before.waits, (key, old_wait, _) => {
+    old_wait is not none or (owner_of(after, key.0) is some(id) and after.count_waits(id) <= max_waits)
   })
 }
 
