@@ -6,7 +6,6 @@ The brief leaves these open. Each says what the app does for now.
 ### To settle before a release
 The rules allow each of these, and someone could be harmed by it.
 
-- **Should there be a limit on open items and waits?** There's none. Two members who chain 2,000 items together can lose their Today screen, and every open Team tab then costs the server 0.6 s every 2 s, until a lead disables one of them. The alternative is a limit for each person.
 
 ### Others
 - **Is a circle made of people or of items?** Ann may wait for one of Bo's items while Bo waits for a different one of Ann's. The brief says "circles of people", so that's marked as a circle. If the items themselves wait for each other, so that none can go first, the circle is also marked as a deadlock.
@@ -56,6 +55,9 @@ Only an admin can make someone a lead or an admin.
 ### Accounts
 15. Disabling or demoting someone withdraws their unaccepted invitations, and nothing restores those. An invitation belongs to whoever sent it last.
 16. No change gives someone a name that another account has, even an invited or disabled one. Case, spaces at the ends and repeated spaces are ignored.
+
+### Limits
+17. No change takes me past 100 open items, or past 200 waits across my own items. Colleagues' waits for me don't count. If my saved data is already over a limit, it still loads, and I can do anything but add to that count.
 
 ## Other things that a user would notice
 - Each person's day follows their own time zone, and so does the age of their items. The zone is taken from the first device that they use, and after that only changes in Settings.

@@ -2,15 +2,23 @@
 import calls { Edit }
 import server/backend { Now, Tx, User }
 import ./access
-import ./state { Ending, Item, ItemTable, State, WaitKey }
+import ./state { Ending, Item, ItemTable, State, WaitKey, max_open_items }
 import ./waits
 
 pub type Title = state.Title
 pub type Outcome = state.Outcome
 
+fn check_has_room(db: State, owner_id: Str) {
+  if db.count_open_items(owner_id) >= max_open_items {
+    fail calls.invalid(
+      "You can have at most {max_open_items} open items. Finish or drop some first."
+    )
+  }
+}
+
 // Returns the new item's id.
 export mutation plan(user: User, edit db: State, edit tx: Tx, title: Title) -> Text {
-  claim succeeds == (old db).has_teammate(user.id)
+  claim succeeds == ((old db).has_teammate(user.id) and (old db).open_total(user.id) < 100)
   claim if succeeds {
     (old db.items).row(result) is none
       and db.items.differs_only_at(old db.items, result)
@@ -19,6 +27,7 @@ export mutation plan(user: User, edit db: State, edit tx: Tx, title: Title) -> T
   }
 
   access.check_on_team(db, user)
+  check_has_room(db, user.id)
   id = tx.new_id()
   db.items.insert(id, Item { owner_id: user.id, title, planned_on: db.today_for(user.id, tx.now) })
   id
@@ -77,7 +86,8 @@ export mutation end(user: User, edit db: State, now: Now, id: Text, outcome: Out
 }
 
 export mutation reopen(user: User, edit db: State, id: Text) {
-  claim succeeds == ((old db).is_owner(user.id, id) and (old db).has_teammate(user.id))
+  spec has_room = (old db).has_open_item(id) or (old db).open_total(user.id) < 100
+  claim succeeds == ((old db).is_owner(user.id, id) and (old db).has_teammate(user.id) and has_room)
   claim db.items.differs_only_at(old db.items, id) and identical(db.waits, old db.waits)
   claim if succeeds {
     (old db.items).row(id) is some(was) and db.items.row(id) == Item { ..was, ending: none }
@@ -85,6 +95,7 @@ export mutation reopen(user: User, edit db: State, id: Text) {
 
   access.check_on_team(db, user)
   var item = access.own_item(db, user, id)
+  if item.ending is not none { check_has_room(db, user.id) }
   item.ending = none
   db.items.put(id, item)
 }

@@ -132,7 +132,8 @@ pub fn only_own_waits(before: State, after: State, user_id: Str) -> Bool {
 
 pub fn new_waits_fit(before: State, after: State) -> Bool {
   after.waits.all_changes(before.waits, (key, old_wait, _) => {
-    old_wait is not none or (owner_of(after, key.0) is some(id) and after.count_waits(id) <= max_waits)
+    old_wait is not none
+      or (owner_of(after, key.0) is some(id) and after.count_waits(id) <= max_waits)
   })
 }
 

@@ -5,7 +5,7 @@ import server/backend { Now, User }
 import ./access
 import ./account
 import ./board { Card }
-import ./state { ItemTable, Notice, NoticeTable, State, Title, Wait, WaitKey, WaitTable }
+import ./state { ItemTable, Notice, NoticeTable, State, Title, Wait, WaitKey, WaitTable, max_waits }
 
 // The items that the user's could wait for, by their owner's name.
 export query choices(user: User, db: State, now: Now) -> List<Card> {
@@ -17,8 +17,13 @@ export query choices(user: User, db: State, now: Now) -> List<Card> {
 // either this comes first and the wait is cleared with the rest, or it comes second and is refused.
 export mutation add(user: User, edit db: State, now: Now, id: Text, needed_id: Text) {
   spec are_open = (old db).has_open_item(id) and (old db).has_open_item(needed_id)
+  spec has_room =
+    (old db.waits).row((id, needed_id)) is not none or (old db).wait_total(user.id) < 200
   claim succeeds
-    == (are_open and (old db).is_owner(user.id, id) and not (old db).is_owner(user.id, needed_id))
+    == (are_open
+      and has_room
+      and (old db).is_owner(user.id, id)
+      and not (old db).is_owner(user.id, needed_id))
   claim db.waits.differs_only_at(old db.waits, (id, needed_id))
     and identical(db.items, old db.items)
 
@@ -40,7 +45,16 @@ export mutation add(user: User, edit db: State, now: Now, id: Text, needed_id: T
     fail calls.invalid("{what_happened}, so there's nothing to wait for.")
   }
 
-  if not db.waits.has((id, needed_id)) { db.waits.insert((id, needed_id), Wait { since: now }) }
+  if not db.waits.has((id, needed_id)) {
+    if db.count_waits(user.id) >= max_waits {
+      fail calls.invalid(
+        "Your items can have at most {max_waits} waits in all. Take some off first."
+      )
+    }
+
+    db.waits.insert((id, needed_id), Wait { since: now })
+  }
+
   db.notices.remove((id, needed_id))
 }
 

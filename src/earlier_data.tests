@@ -1,0 +1,58 @@
+// Rows that an earlier release saved, and that no request can make now. So these tests call the
+// exports directly.
+import calls { CallError, Edit }
+import time { Date }
+import server/backend { fake_user }
+import server/saved_state
+import ./account
+import ./items
+import ./state { Item, Person, State, Wait }
+import ./today
+import ./waits
+
+const now = Moment.epoch()
+
+// Both are called Ann. One has 110 open items, each of which waits for two of the other's.
+fn earlier_state() -> State {
+  var db = State {}
+  for owner_id in ["ann", "bo"] {
+    db.people.insert(owner_id, Person { name: "Ann" })
+    item = Item { owner_id, title: "API", planned_on: Date { year: 1970, month: 1, day: 1 } }
+    for n in 0..110 { db.items.insert("{owner_id} {n}", item) }
+  }
+
+  for n in 0..220 {
+    db.waits.insert(("ann {n / 2}", "bo {n % 2}"), Wait { since: now })
+  }
+
+  db
+}
+
+test "someone who is over both limits, and shares a name, can do everything else" {
+  (before, ann) = (earlier_state(), fake_user("ann"))
+  var db = copy before, tx = saved_state.fake_tx("ann", now, 0)
+  _ = account.rename(ann, edit db, Edit.of("Ann", "ANN"))
+  account.set_zone(ann, edit db, "Asia/Tokyo")
+  _ = items.reword(ann, edit db, "ann 0", Edit.of("API", "Docs"))
+  items.end(ann, edit db, now, "ann 1", :finished)
+  waits.remove(ann, edit db, "ann 2", "bo 0")
+  waits.add(ann, edit db, now, "ann 3", "bo 0")
+  waits.dismiss_rewording(ann, edit db, "ann 4", "bo 0", "API")
+  saved_state.run_rules(before, db, edit tx)
+  expect tx.broken_rule is none and today.mine(ann, db, now).open.size == 109
+
+  expect items.plan(ann, edit db, edit tx, "More") fails CallError(e)
+    and e.message.contains("100 open items")
+  expect items.reopen(ann, edit db, "ann 1") fails CallError(e)
+    and e.message.contains("100 open items")
+  expect waits.add(ann, edit db, now, "ann 2", "bo 0") fails CallError(e)
+    and e.message.contains("200 waits")
+}
+
+test "someone who only has too many items can still wait" {
+  before = earlier_state()
+  var db = copy before, tx = saved_state.fake_tx("bo", now, 0)
+  waits.add(fake_user("bo"), edit db, now, "bo 0", "ann 0")
+  saved_state.run_rules(before, db, edit tx)
+  expect tx.broken_rule is none
+}
