@@ -83,3 +83,20 @@ test "a check-in can be edited until midnight where its author is now" {
     expect if is_allowed { reply.status() == 200 } else { reply.contains("That day is over") }
   })
 }
+
+// ## The keyboard
+
+test "the focus goes from Check in to Edit, into the note, and back to Edit" with test_tabs {
+  play(() => {
+    tab = joined("Ann").open_tab("/")
+    tab.press_in("Check in", "enter")
+    for button in ["Save", "Cancel"] {
+      expect tab.is_focused("Edit")
+      tab.press("enter")
+      expect tab.is_focused("For the team")
+      tab.press_in(button, "enter")
+    }
+
+    expect tab.is_focused("Edit")
+  })
+}
