@@ -100,3 +100,35 @@ test "the focus goes from Check in to Edit, into the note, and back to Edit" wit
     expect tab.is_focused("Edit")
   })
 }
+
+test "each button of a check-in hands the focus on, however its reply comes" with test_tabs {
+  play(() => {
+    tab = joined("Ann").open_tab("/")
+    for (button, export_name) in [("Check in", "check_ins/post"), ("Save", "check_ins/amend")] {
+      tab.type("For the team", button)
+      tab.set_network(
+        each(:late_reply(2s), :late_reply(8s), :late_request(2s), :lost_reply(1)),
+        only: export_name,
+      )
+      tab.press_in(css("button", text: button), "enter")
+      wait(45s)
+      expect tab.is_focused("Edit")
+      tab.press("enter")
+      expect tab.is_focused("For the team")
+    }
+  })
+}
+
+test "a check-in doesn't take the focus from someone who is elsewhere" with test_tabs {
+  play(() => {
+    (ann, plan) = (joined("Ann"), "What do you plan to do?")
+    (tab, other) = (ann.open_tab("/"), ann.open_tab("/"))
+    tab.set_network(:late_request(2s), only: "check_ins/post")
+    tab.press_in("Check in", "enter")
+    tab.focus(plan)
+    wait(10s)
+    expect tab.is_focused(plan) and not other.is_focused("Edit")
+    tab.reload()
+    expect not tab.is_focused("Edit")
+  })
+}
