@@ -72,6 +72,7 @@ Only an admin can make someone a lead or an admin.
 - The diagram has every item that's stale or part of a wait, and marks every wait that's in a circle. The list above it has the deadlocks and then the smallest circles, enough to cover every marked wait, and not every possible circle. A circle that shares a wait with a deadlock says so.
 - Members see which items are stale or in a deadlock too.
 - There's one check-in a day, whose notes may be blank. It can be edited until its author's midnight.
+- In a check-in, "Edit" puts the focus in "For the team". "Check in", "Save" and "Cancel" put it on "Edit", unless the person has gone to another field meanwhile.
 - Someone who is invited as a lead or an admin is one from the invitation, and not from when they accept it.
 - A note for the lead from before promotions were recorded is read by those who were leads or admins when that began, until they're made members.
 - A check-in keeps its date when its author changes zone, so after a move west it may count as tomorrow's, and yesterday's may be open to edits again. Team shows the one that they wrote last.

@@ -92,6 +92,7 @@ test "the focus goes from Check in to Edit, into the note, and back to Edit" wit
     tab.press_in("Check in", "enter")
     for button in ["Save", "Cancel"] {
       expect tab.is_focused("Edit")
+      wait(1s)  // Just after a save, Enter is dropped as a double press.
       tab.press("enter")
       expect tab.is_focused("For the team")
       tab.press_in(button, "enter")
@@ -125,7 +126,7 @@ test "a check-in doesn't take the focus from someone who is elsewhere" with test
     (tab, other) = (ann.open_tab("/"), ann.open_tab("/"))
     tab.set_network(:late_request(2s), only: "check_ins/post")
     tab.press_in("Check in", "enter")
-    tab.focus(plan)
+    tab.click(plan)
     wait(10s)
     expect tab.is_focused(plan) and not other.is_focused("Edit")
     tab.reload()

@@ -4,6 +4,10 @@ import icons { Icon }
 import widgets/relative_time { RelativeTime }
 import ../../src/check_ins { Notes, Posted }
 
+// Each button here removes itself, so it hands the focus to one of these.
+const edit_button_id = "edit-check-in"
+const team_note_id = "note-for-team"
+
 pub view CheckInCard(check_in: Posted?) {
   <div class="card stack check-in">
     if check_in is some(posted) { <OwnCheckIn posted={posted}/> } else { <NewCheckIn/> }
@@ -20,6 +24,7 @@ view NewCheckIn() {
     on.submit={
       await Server.check_ins.post(form)
       form.reset()
+      Window.focus(edit_button_id)
     }
   >
     <NoteFields notes={edit @draft}/>
@@ -33,11 +38,11 @@ view OwnCheckIn(posted: Posted) {
   <div class="row">
     <h2>"You checked in " <RelativeTime at={posted.at} is_past={true}/></h2>
     if not @is_editing {
-      <button class="ghost small end" on.click={@is_editing = true}>"Edit"</button>
+      <button id={edit_button_id} class="ghost small end" on.click={@is_editing = true; Window.focus(team_note_id)}>"Edit"</button>
     }
   </div>
   if @is_editing {
-    <CheckInEditor posted={posted} on.close={@is_editing = false}/>
+    <CheckInEditor posted={posted} on.close={@is_editing = false; Window.focus(edit_button_id)}/>
   } else {
     <NoteTexts notes={posted.notes}/>
   }
@@ -66,6 +71,7 @@ view NoteFields(edit notes: Draft<Notes>) {
   <label>
     "For the team"
     <textarea
+      id={team_note_id}
       value={edit @notes.for_team}
       placeholder="Anything that your list doesn't say?"
     ></textarea>
