@@ -109,6 +109,14 @@ pub fn drop_all_of(edit db: State, leaver_id: Str, now: Moment) {
     }
   }
 
+  // No wait is left on an item that this ends.
+  claim every key: WaitKey {
+    if db.waits.row(key) is not none {
+      identical(db.items.row(key.0), (old db.items).row(key.0))
+        and identical(db.items.row(key.1), (old db.items).row(key.1))
+    }
+  }
+
   ids = db.items.all_with_key(it => it.open_for, leaver_id).keys()
   prove every id in ids { db.is_owner(leaver_id, id) }
   ending = Ending {

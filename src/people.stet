@@ -8,6 +8,7 @@ import calls
 import server/backend { After, Staff, Tx }
 import server/members
 import server/password_reset
+import server/store
 import ./account
 import ./account { UserName }
 import ./account_mail
@@ -39,10 +40,16 @@ fn next_promotion(edit db: State) -> Standing {
 }
 
 // A move between lead and admin leaves their standing as it was.
-fn give_role(staff: Staff, edit db: State, edit tx: Tx, id: Str, role: Role) {
+fn save_with_role(
+  staff: Staff,
+  edit db: State,
+  edit tx: Tx,
+  id: Str,
+  take person: Person,
+  role: Role,
+) {
   old_rank = tx.members.get(id)?.role else fail calls.not_found()
   members.set_role(edit tx, id, role.rank(), members.as_staff(staff), database)
-  var person = db.people.get(id) else fail calls.not_found()
   if role is :member {
     person.standing = :member
   } else if old_rank < Role.lead.rank() {
@@ -50,7 +57,6 @@ fn give_role(staff: Staff, edit db: State, edit tx: Tx, id: Str, role: Role) {
   }
 
   db.people.put(id, person)
-  if role.rank() < old_rank { withdraw_all_from(staff, edit db, edit tx, id) }
 }
 
 pub data Account {
@@ -94,37 +100,54 @@ Invitation is backend.Change {
     member = password_reset.invite(edit tx, @email, members.as_staff(staff), database)
     names.check_free_for(db, member.id, @name)
     standing = db.people.get(member.id)?.standing else :member
-    db.people.put(member.id, Person { name: @name, standing, invited_by: staff.id })
-    give_role(staff, edit db, edit tx, member.id, @role)
+    person = Person { name: @name, standing, invited_by: staff.id }
+    save_with_role(staff, edit db, edit tx, member.id, person, @role)
   }
 }
 
 // Removes someone who hasn't accepted, which ends their link and frees their name and address.
 export mutation withdraw(staff: Staff, edit db: State, edit tx: Tx, id: Text) {
-  remove_invitee(staff, edit db, edit tx, id)
-}
-
-fn remove_invitee(staff: Staff, edit db: State, edit tx: Tx, id: Str) {
-  members.withdraw_invitation(edit tx, id, members.as_staff(staff), database)
-  if db.owns_open_items(id) { panic("someone who has never signed in has no items") }
-
-  db.people.remove(id)
+  withdraw_all(staff, edit db, edit tx, [id])
 }
 
 // Someone who loses their rights could otherwise get back in, by an invitation to a second address.
 fn withdraw_all_from(staff: Staff, edit db: State, edit tx: Tx, sender_id: Str) {
-  for (id, person) in db.people.all().to_list() {
-    if person.invited_by == sender_id and tx.members.get(id)?.invited == true {
-      remove_invitee(staff, edit db, edit tx, id)
+  ids = db.people.all().keys().filter(id => {
+    db.people.get(id)?.invited_by == sender_id and tx.members.get(id)?.invited == true
+  })
+
+  withdraw_all(staff, edit db, edit tx, ids)
+}
+
+fn withdraw_all(staff: Staff, edit db: State, edit tx: Tx, ids: [Text]) {
+  for id in ids {
+    members.withdraw_invitation(edit tx, id, members.as_staff(staff), database)
+  }
+
+  if ids.any(id => db.owns_open_items(id)) { panic("someone who has never signed in has no items") }
+  remove_all(edit db.people, ids)
+}
+
+fn remove_all(edit people: store.Table<Text, Person>, ids: [Text]) {
+  claim every id: Text {
+    if ids.has(id) {
+      people.row(id) is none
+    } else {
+      identical(people.row(id), (old people).row(id))
     }
   }
+
+  for removed in ids { people.remove(removed) }
 }
 
 export mutation set_role(staff: Staff, edit db: State, edit tx: Tx, id: Text, role: Role) {
   claim if succeeds { staff.role >= Role.admin.rank() }
 
   roles.check_at_least(staff.role, :admin)
-  give_role(staff, edit db, edit tx, id, role)
+  person = db.people.get(id) else fail calls.not_found()
+  is_demotion = tx.members.get(id) is some(was) and role.rank() < was.role
+  save_with_role(staff, edit db, edit tx, id, person, role)
+  if is_demotion { withdraw_all_from(staff, edit db, edit tx, id) }
 }
 
 // For someone who has left. They're signed out and can't sign in, their invitations are withdrawn,

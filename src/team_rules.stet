@@ -198,7 +198,7 @@ pub fn known_wordings_last(before: State, after: State, user_id: Str) -> Bool {
 pub fn new_waits_join_open_items(before: State, after: State) -> Bool {
   after.waits.all_changes(
     before.waits,
-    (key, _, new_wait) => new_wait is none or are_open(after, key),
+    (key, old_wait, _) => old_wait is not none or are_open(after, key),
   )
 }
 

@@ -99,20 +99,35 @@ export mutation dismiss_rewording(
 
 // Saves an item's wording in each wait on it that has none, before that's reworded.
 pub fn keep_wording(edit waits: WaitTable, needed_id: Str, title: Title) {
-  keys = waits.all().keys().filter(key => key.1 == needed_id)
-  for done, key in keys {
-    invariant every other: WaitKey {
-      if keys[..done].has(other) and (old waits).row(other) is some(was) {
-        waits.row(other) == Wait { ..was, known_as: was.known_as else title }
+  claim every key: WaitKey {
+    waits.row(key)
+      == if key.1 == needed_id {
+        with_wording((old waits).row(key), title)
       } else {
-        waits.row(other) == (old waits).row(other)
+        (old waits).row(key)
       }
+  }
+
+  keys = waits.all().keys().filter(key => key.1 == needed_id)
+  for done, kept in keys {
+    invariant every key: WaitKey {
+      waits.row(key)
+        == if keys[..done].has(key) {
+          with_wording((old waits).row(key), title)
+        } else {
+          (old waits).row(key)
+        }
     }
 
-    _ = waits.update(key, wait => {
+    _ = waits.update(kept, wait => {
       if wait.known_as is none { wait.known_as = title }
     })
   }
+}
+
+spec fn with_wording(saved: Wait?, title: Title) -> Wait? {
+  wait = try saved
+  Wait { ..wait, known_as: wait.known_as else title }
 }
 
 // Removes every wait on items that have just ended, and every wait of their own.

@@ -38,11 +38,26 @@ view OwnCheckIn(posted: Posted) {
   <div class="row">
     <h2>"You checked in " <RelativeTime at={posted.at} is_past={true}/></h2>
     if not @is_editing {
-      <button id={edit_button_id} class="ghost small end" on.click={@is_editing = true; Window.focus(team_note_id)}>"Edit"</button>
+      <button
+        id={edit_button_id}
+        class="ghost small end"
+        on.click={
+          @is_editing = true
+          Window.focus(team_note_id)
+        }
+      >
+        "Edit"
+      </button>
     }
   </div>
   if @is_editing {
-    <CheckInEditor posted={posted} on.close={@is_editing = false; Window.focus(edit_button_id)}/>
+    <CheckInEditor
+      posted={posted}
+      on.close={
+        @is_editing = false
+        Window.focus(edit_button_id)
+      }
+    />
   } else {
     <NoteTexts notes={posted.notes}/>
   }
