@@ -1,20 +1,7 @@
 # Notes
 
 ## Open questions
-The brief leaves these open. Each says what the app does for now.
-
-### To settle before a release
-The rules allow each of these, and someone could be harmed by it.
-
-
-### Others
-- **Is a circle made of people or of items?** Ann may wait for one of Bo's items while Bo waits for a different one of Ann's. The brief says "circles of people", so that's marked as a circle. If the items themselves wait for each other, so that none can go first, the circle is also marked as a deadlock.
-- **Does a chain pass through a person, or only through an item?** Only through an item. If Bo's report waits for Ann, and Cy waits for Bo's slides, then Ann isn't holding up Cy.
-- **When is an item stale?** Once it has been carried over for three working days, which are Monday to Friday for everyone. A lead can change the number.
-- **Should reopening an item bring its waits back?** It doesn't, since finishing cleared them. Those who were waiting are told that it's open again, and can wait again with one press, but only if they haven't yet dismissed the news of its end.
-- **What happens to the items of someone who leaves?** Nobody else may finish them, so they're dropped when the account is disabled, and whoever was waiting is told.
-- **Who is expected to check in?** Everyone who hasn't left. So Team's "3 of 5 checked in" counts the first admin, and anyone who is invited and hasn't joined.
-- **May an unsent note for the lead be stored on the device?** It isn't, in case the device is shared, so a reload loses it with no warning.
+There are none. What the owner has decided is at the end.
 
 ## Rules that always hold
 
@@ -82,3 +69,20 @@ Only an admin can make someone a lead or an admin.
 - People who already shared a name before that was refused can keep it, and change its case or spacing.
 - An admin who is added at start-up is called "Admin", or else the first of "Admin 2", "Admin 3" and so on that's free.
 - An item has up to 200 characters, a note up to 2,000, and a name up to 100. Items can go stale after 1 to 30 working days.
+
+### Decided by the owner
+The brief left these open.
+
+- **Should a new lead see earlier notes for the lead?** No (rule 14).
+- **Should a leaver's invitations end with their account?** Yes, and with a demotion too (rule 15).
+- **Should disabling someone be undoable?** No. Enabling them reopens nothing, and the screens say why their items were dropped (rule 2).
+- **Should a waiter be told of a rewording?** Yes (rule 8).
+- **Should names be unique?** Yes (rule 16), though look-alike letters needn't be caught.
+- **Should there be a limit on open items and waits?** Yes (rule 17).
+- **Is a circle made of people or of items?** Ann may wait for one of Bo's items while Bo waits for a different one of Ann's. The brief says "circles of people", so that's marked as a circle. If the items themselves wait for each other, so that none can go first, the circle is also marked as a deadlock.
+- **Does a chain pass through a person, or only through an item?** Only through an item. If Bo's report waits for Ann, and Cy waits for Bo's slides, then Ann isn't holding up Cy.
+- **When is an item stale?** Once it has been carried over for three working days, which are Monday to Friday for everyone. A lead can change the number.
+- **Should reopening an item bring its waits back?** It doesn't, since finishing cleared them. Those who were waiting are told that it's open again, and can wait again with one press, but only if they haven't yet dismissed the news of its end.
+- **What happens to the items of someone who leaves?** Nobody else may finish them, so they're dropped when the account is disabled, and whoever was waiting is told.
+- **Who is expected to check in?** Everyone who hasn't left. So Team's "3 of 5 checked in" counts the first admin, and anyone who is invited and hasn't joined.
+- **May an unsent note for the lead be stored on the device?** It isn't, in case the device is shared, so a reload loses it with no warning.
