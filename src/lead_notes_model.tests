@@ -5,7 +5,7 @@ import server/scenarios { TestClient, anonymous, checkpoint, kill, move_clock, s
 import ./account { email_of, mailed_code, signed_in }
 import ./check_ins { Notes }
 import ./journal
-import ./main { play_without_page }
+import ./main { play, play_without_page }
 import ./people { id_of }
 import ./reset
 import ./roles { Role }
@@ -32,7 +32,7 @@ type Steps = List<Step> where it.size <= 12
 
 data Written { text: Text, readers: List<Text> }
 
-type Play {
+type Run {
   admin: TestClient,
   clients: Map<Text, TestClient> = Map(),
   codes: Map<Text, Text> = Map(),
@@ -40,13 +40,13 @@ type Play {
   notes: Map<Text, Written> = Map(),  // by author
 }
 
-fn Play.record_role(edit self, name: Str, role: Role) {
+fn Run.record_role(edit self, name: Str, role: Role) {
   @roles[name] = role
   if role is not :member { return }
   for _, edit note in @notes { note.readers.retain(reader => reader != name) }
 }
 
-fn Play.write(edit self, name: Str, notes: Notes) {
+fn Run.write(edit self, name: Str, notes: Notes) {
   author = @clients.get(name) else return
   match author.send(Server.today.mine()).check_in {
     some(was) => _ = author.send(Server.check_ins.amend(was.date, Edit.of(was.notes, notes)))
@@ -58,7 +58,7 @@ fn Play.write(edit self, name: Str, notes: Notes) {
   @notes[name] = Written { text: notes.for_lead, readers }
 }
 
-fn Play.apply(edit self, step: Step) {
+fn Run.apply(edit self, step: Step) {
   match step {
     :write(who, for_team, for_lead) =>
       @write(names[who], Notes { for_team: for_team.name, for_lead: for_lead?.name else "" })
@@ -91,7 +91,7 @@ fn Play.apply(edit self, step: Step) {
   }
 }
 
-fn Play.check_screens(self) {
+fn Run.check_screens(self) {
   for name, client in @clients {
     on_team = client.send(Server.team.everyone()).map(it => (copy it.name, copy it.check_in))
     entries = client.send(Server.journal.day(none)).entries
@@ -104,25 +104,25 @@ fn Play.check_screens(self) {
 }
 
 fn play_steps(steps: [Step]) {
-  var play = Play { admin: signed_in("admin") }
+  var run = Run { admin: signed_in("admin") }
   opening: List<Step> = [
     :invite(0, :lead), :accept(0), :invite(1, :member), :accept(1), :write(0, :tired, :tired),
     :write(1, :tired, :tired),
   ]
-  for step in opening { play.apply(step) }
+  for step in opening { run.apply(step) }
 
   // Everyone ends as a lead, which shows what each of them could ever read.
   closing: List<Step> = [:set_role(0, :lead), :set_role(1, :lead), :invite(2, :lead), :accept(2)]
   for step in steps + closing {
-    play.apply(step)
-    play.check_screens()
+    run.apply(step)
+    run.check_screens()
   }
 }
 
 test "a note is read by just those who have led ever since its text changed" (steps: Steps)
     with scenarios {
   set_time_limit(2m)
-  play_without_page(() => play_steps(steps))
+  play(() => play_steps(steps))
 }
 
 test "an invitation that's sent again changes a role as any other change does" with scenarios {

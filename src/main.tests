@@ -18,6 +18,7 @@ fn scene_settings() -> List<Text> {
 pub fn play(scene: fn()) { scenarios.run(main, settings: scene_settings(), scene) }
 
 // Loading the page is most of a short scene's work, so without it a race is tried in more orders.
+// Only `main` is restarted wholly afresh, and this server sends no mail after a restart.
 pub fn play_without_page(scene: fn()) {
   scenarios.run(() => {
     serve_calls() catch e { panic("the server didn't start: {e}") }
