@@ -69,7 +69,7 @@ Everything else, which includes all of the page. So are these:
 - Accounts, who may open which screen, and that a member can't learn an email address.
 - That the replies to a colleague's own changes don't give away a note for the lead.
 
-The tests play several people at once, with screens that are out of date, lost replies and crashes. Each race is tried in some dozens of orders, and `stet test --for 5m` tries more. The whole server, the readers of each note for the lead, and the circles are compared with plain models on generated input. test/large_team.py runs 40 people, 400 open items and 500 waits through the built server, test/full_lists.py races past the limits, and test/long_texts.py sends each export the longest text that fits.
+The tests play several people at once, with screens that are out of date, lost replies and crashes. Most races are tried in some dozens of orders, and those at a limit in only a few. `stet test --for 5m` tries more. The whole server, the readers of each note for the lead, and the circles are compared with plain models on generated input. test/large_team.py runs 40 people, 400 open items and 500 waits through the built server, test/full_lists.py races past the limits, and test/long_texts.py sends each export the longest text that fits.
 
 ## Reading the code
 Start with src/state.stet and src/team_rules.stet, which have the data and its rules, and src/access.stet, which says who may see and do what. src/graph.stet and src/board.stet work out who is held up, and src/proofs/ has the lemmas for that. The page starts in site/src/app.stet.
