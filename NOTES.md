@@ -1,7 +1,10 @@
 # Notes
 
 ## Open questions
-There are none. What the owner has decided is at the end.
+What the owner has decided is at the end.
+
+- **Should a lead's offer of someone else's item end if that lead is demoted or disabled?** It stands, since the ticket doesn't list that among the ways that an offer ends. The owner can withdraw it, and another lead can replace it.
+- **Whose calendar ages an item that has changed hands?** Its new owner's, from the date that it was planned on. So a handover across zones can move its age by a day, as a change of zone does.
 
 ## Rules that always hold
 
@@ -11,20 +14,20 @@ One server is one team, and nobody joins without an invitation.
 | Who | Sees | Does |
 |-|-|-|
 | A visitor | The sign-in form | Signs in, or resets their password |
-| A member | Everyone's items, waits and check-ins | Plans, rewords, finishes, drops and reopens their own items, says what those wait for, and checks in |
-| A lead | Also the diagram of the waits, the notes for the lead that rule 14 allows, and email addresses | Also says when items go stale, and invites and disables members |
+| A member | Everyone's items, waits, offers, time away and check-ins | Plans, rewords, finishes, drops and reopens their own items, says what those wait for, and checks in. Sets their own time away, offers their items, and answers offers |
+| A lead | Also the diagram of the waits, the notes for the lead that rule 14 allows, and email addresses | Also says when items go stale, invites and disables members, and offers the items of someone who is away |
 | An admin | The same as a lead | Also gives out roles, and disables leads and other admins |
 
 Only an admin can make someone a lead or an admin.
 
 ### Items
 1. Only I can finish my item. Not even a lead can do it for me.
-2. Nobody can plan an item in my name, or reword, reopen or take over one of mine. Nobody can drop it unless my account is disabled, and then I'm left with no open item. Wherever such a drop is shown, it's put down to the disabling and not to me, even once I'm enabled again.
-3. My item stays on my list, day after day, until it's finished or dropped. It's never erased, and its age never starts over.
+2. Nobody can plan an item in my name, or reword or reopen one of mine, or take it over except by rule 19. Nobody can drop it unless my account is disabled, and then I'm left with no open item. Wherever such a drop is shown, it's put down to the disabling and not to me, even once I'm enabled again.
+3. My item stays on my list, day after day, until it's finished, dropped or handed over. It's never erased, and its age never starts over.
 
 ### Waits
 4. Nobody is left waiting for an item that's finished or dropped, even if they added the wait at the same moment. Such an item waits for nothing itself.
-5. Only I can say that my item is waiting, and it can only wait for a colleague's item.
+5. Only I can say that my item is waiting, and I can only add a wait for a colleague's item.
 6. My wait stays until I take it off, or one of its two items is finished or dropped.
 7. When what I was waiting for is finished or dropped, I'm told which.
 8. What I'm waiting for is never reworded without my Today showing it. That gives the wording from when I began waiting, or last dismissed a rewording, whenever it differs from the present one. So does the news of its end. Only I can dismiss a rewording, which keeps the wait, and covers only the wording that my screen showed.
@@ -44,7 +47,19 @@ Only an admin can make someone a lead or an admin.
 16. No change gives someone a name that another account has, even an invited or disabled one. Case, spaces at the ends and repeated spaces are ignored.
 
 ### Limits
-17. No change takes me past 100 open items, or past 200 waits across my own items. Colleagues' waits for me don't count. If my saved data is already over a limit, it still loads, and I can do anything but add to that count.
+17. No change takes me past 100 open items, or past 200 waits across my own items. Colleagues' waits for me don't count. If my saved data is already over a limit, it still loads, and I can do anything but add to that count. Accepting an item adds it and its own waits.
+
+### Time away and handovers
+18. Only I can set, change or clear my one period away. Its days are by my own calendar, and the last can't be past, or before the first.
+19. My item changes hands only when a colleague accepts a standing offer, made by me, or by a lead or an admin while I'm away. Nobody is given an item without accepting it, in the wording that it has.
+20. An item always has exactly one owner, whatever happens at the same moment. Until it's accepted, it's wholly mine.
+21. An open item has one offer at most, to a colleague who has joined and isn't disabled. A new one replaces it, and only its maker or the item's owner can withdraw it.
+22. An offer ends when the item ends, or the owner or the colleague is disabled. An offer of someone else's item also ends when they're back. Nothing restores an offer.
+23. The owner and the offer's maker are each shown its answer, until they dismiss it.
+24. A handover loses no wait, and never starts an item's age over. The item keeps its waits in both directions, with their dates and earlier wordings, and its undismissed news.
+25. Waits that come to join two of one person's items stay. They can be in a deadlock, but are never marked as in a circle of people.
+26. Everyone but the new owner who waits directly for an item is shown who had it and who has it now, until they dismiss that.
+27. The Journal keeps the planning under whoever planned it, and shows each handover under both people, on each one's own date.
 
 ## Other things that a user would notice
 - Each person's day follows their own time zone, and so does the age of their items. The zone is taken from the first device that they use, and after that only changes in Settings.
@@ -56,8 +71,19 @@ Only an admin can make someone a lead or an admin.
 - Today and Team look back to the start of each person's previous working day, so Monday shows Friday. The page offers Reopen for that long, and the Journal has the rest.
 - The Journal shows an item as it's worded now. One that has been reopened no longer shows as finished or dropped.
 - A colleague who is held up is shown with their shortest chain to each item that holds them up.
-- The diagram has every item that's stale or part of a wait, and marks every wait that's in a circle. The list above it has the deadlocks and then the smallest circles, enough to cover every marked wait, and not every possible circle. A circle that shares a wait with a deadlock says so.
+- The diagram has every item that's stale or part of a wait, and marks every wait that's in a circle. The list above it has the deadlocks, and then the smallest circles folded into one line. Those are enough to cover every marked wait, and aren't every possible circle. A circle that shares a wait with a deadlock says so.
+- On a phone, the diagram opens at full size, on the item that holds up the most.
+- A chain says how long it has been whole, as in "Directly, for 2 days".
+- "People waiting" leaves out someone who only waits for their own items.
 - Members see which items are stale or in a deadlock too.
+- Time away is set on Today, which then lists the items that hold colleagues up, ready to offer. A lead offers the items of someone who is away from Team.
+- Team shows a period away in advance. During it, "Away through 12 March" shows on Team, beside each wait for their items, on the diagram, and when choosing a wait or whom to offer to. The year is added if it isn't this one.
+- Someone is back as soon as their period doesn't cover their today, even if that's because they changed it or their zone. Extending it isn't coming back.
+- Of someone who hasn't checked in, Team says "Off hours" before 7 AM and at weekends, where they are, and otherwise "Not yet". It says neither while they're away.
+- Someone has opened the app once they have a time zone. Until then, their hours are UTC's.
+- An answer gives the wording that was answered. An offer that's withdrawn, replaced or ended has no answer.
+- Each handover is its own piece of news for a waiter, and outlasts the wait.
+- If an item that has ever changed hands is reopened, the news says who has it, and not who reopened it.
 - There's one check-in a day, whose notes may be blank. It can be edited until its author's midnight.
 - In a check-in, "Edit" puts the focus in "For the team". "Check in", "Save" and "Cancel" put it on "Edit", unless the person has gone to another field meanwhile.
 - Someone who is invited as a lead or an admin is one from the invitation, and not from when they accept it.
@@ -84,5 +110,5 @@ The brief left these open.
 - **When is an item stale?** Once it has been carried over for three working days, which are Monday to Friday for everyone. A lead can change the number.
 - **Should reopening an item bring its waits back?** It doesn't, since finishing cleared them. Those who were waiting are told that it's open again, and can wait again with one press, but only if they haven't yet dismissed the news of its end.
 - **What happens to the items of someone who leaves?** Nobody else may finish them, so they're dropped when the account is disabled, and whoever was waiting is told.
-- **Who is expected to check in?** Everyone who hasn't left. So Team's "3 of 5 checked in" counts the first admin, and anyone who is invited and hasn't joined.
+- **Who is expected to check in?** Everyone who hasn't left, even in their off hours. But Team's "3 of 5 checked in" leaves out whoever is away or has never opened the app, unless they've checked in today.
 - **May an unsent note for the lead be stored on the device?** It isn't, in case the device is shared, so a reload loses it with no warning.
