@@ -76,8 +76,9 @@ test "a member sees each chain that leads to them, until a link in it is finishe
     _ = planned(cy, "Docs", [app])
     wait(2h + 1m)
     tab = ann.open_tab("/")
-    expect tab.texts(css(".chain small"))
-      == ["Directly, as of 5 hours ago", "Down a chain, as of 2 hours ago"]
+    expect tab.texts(css(".chain small")) == ["Directly, for 5 hours", "Down a chain, for 2 hours"]
+    wait(1h)
+    expect tab.texts(css(".chain small")) == ["Directly, for 6 hours", "Down a chain, for 3 hours"]
     expect tab.texts(css(".chain li"))
       == ["App", "waits for API", "Docs", "waits for Bo: App", "waits for API"]
 

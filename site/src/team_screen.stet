@@ -7,18 +7,11 @@ import ../../src/listing { OpenItem }
 import ../../src/team { Teammate }
 import ./badges { Facts }
 import ./check_in { NoteTexts }
+import ./clock
 import ./layout { Shell }
 
 view TeamScreen() at "/team" in Shell {
   live everyone = await Server.team.everyone()
-  var now = Clock.now()
-
-  task keep_time {
-    loop {
-      await sleep(10s)
-      @now = Clock.now()
-    }
-  }
 
   <title>"Team"</title>
   <header>
@@ -30,7 +23,7 @@ view TeamScreen() at "/team" in Shell {
     </hgroup>
   </header>
   <div class="cards">
-    for teammate in @everyone { <TeammateCard teammate={teammate} now={@now}/> }
+    for teammate in @everyone { <TeammateCard teammate={teammate} now={clock.now}/> }
   </div>
 }
 

@@ -1,7 +1,7 @@
 // The colleagues who are held up, each with the chains that explain why.
 import avatar { Avatar }
-import widgets/relative_time { RelativeTime }
 import ../../src/chains { Chain, Waiter }
+import ./clock
 
 pub view WaiterList(waiters: [Waiter]) {
   <ul class="items waiters">
@@ -17,11 +17,20 @@ pub view WaiterList(waiters: [Waiter]) {
   </ul>
 }
 
+// In the largest unit that has fully passed. A device's clock may be behind the server's.
+fn in_words(length: Duration) -> Text {
+  minutes = length.ms() / 60_000
+  if minutes < 1 { return "under a minute" }
+  if minutes < 60 { return minutes.with_noun("minute", "minutes") }
+  hours = minutes / 60
+  if hours < 24 { hours.with_noun("hour", "hours") } else { (hours / 24).with_noun("day", "days") }
+}
+
 view ChainSteps(chain: Chain) {
   <div class="chain">
     <small class="muted">
       if chain.between.is_empty() { "Directly" } else { "Down a chain" }
-      ", as of " <RelativeTime at={chain.since} is_past={true}/>
+      ", for {in_words(clock.now - chain.since)}"
     </small>
     <ol>
       <li>{chain.first.title}</li>
