@@ -34,10 +34,31 @@ test "who has checked in goes by each person's own day, and yesterday's note sti
 
     tab = bo.open_tab("/team")
     expect tab.has_text(css("hgroup"), "1 of 3 checked in")
-    expect tab.texts(css(".status")) == ["Not yet", "Checked in", "Not yet"]
+    expect tab.texts(css(".status")) == ["Off hours", "Checked in", "Not yet"]
     expect tab.texts(css(".clock"))
       == ["Tue 1:00 AM, Tokyo", "Mon 11:00 AM, New York", "No time zone yet"]
     expect tab.texts(css(".note")) == ["Good night", "Good morning"]
+  })
+}
+
+test "nobody is late before 7 AM or at the weekend, where they are" {
+  play(() => {
+    (erin, lee) = (joined("Erin"), joined("Lee"))
+    erin.send(Server.account.set_zone("America/New_York"))
+    move_clock(98h + 59m + 30s)  // The page looks at its clock every ten seconds.
+    tab = lee.open_tab("/team")
+    for (later, shown, status) in [
+      (0m, "Fri 6:59 AM", "Off hours"),
+      (1m, "Fri 7:00 AM", "Not yet"),
+      (16h + 59m, "Fri 11:59 PM", "Not yet"),
+      (12h + 1m, "Sat 12:00 PM", "Off hours"),
+      (24h, "Sun 12:00 PM", "Off hours"),
+      (19h, "Mon 7:00 AM", "Not yet"),
+    ] {
+      wait(later)
+      expect tab.texts(css("article[aria-label=Erin] :is(.clock, .status)"))
+        == ["{shown}, New York", copy status]
+    }
   })
 }
 

@@ -2,6 +2,7 @@
 import avatar { Avatar }
 import icons { Icon }
 import locale
+import time
 import widgets/relative_time { RelativeTime }
 import ../../src/listing { OpenItem }
 import ../../src/team { Teammate }
@@ -37,6 +38,8 @@ view TeammateCard(teammate: Teammate, now: Moment) {
       </div>
       if teammate.has_checked_in {
         <span class="status success">"Checked in"</span>
+      } else if is_off_hours(teammate.zone, now) {
+        <span class="status">"Off hours"</span>
       } else {
         <span class="status">"Not yet"</span>
       }
@@ -73,6 +76,12 @@ view OpenLine(item: OpenItem) {
       }
     </div>
   </li>
+}
+
+// Before 7 AM, or at the weekend. Someone who has no zone yet is in UTC, as their days are.
+fn is_off_hours(zone_name: Text?, now: Moment) -> Bool {
+  offset = locale.utc_offset(now, zone_name else "UTC") else return false
+  time.time_of_day(now + offset).hour < 7 or time.date(now + offset).weekday() > 5
 }
 
 // Such as "Mon 6:00 PM, Tokyo".
