@@ -102,6 +102,8 @@ textarea.short { min-height: 2.5rem }
   display: flex; flex-wrap: wrap; align-items: center; gap: .25rem 1rem; margin: 0;
   padding: .625rem 1rem; border-radius: var(--radius); background: var(--mark-soft);
 }
+.circles .fold { padding: 0 }
+.fold button { flex: 1; display: flex; align-items: center; justify-content: start; gap: .5rem; padding: .5rem 1rem; color: var(--mark); font-weight: 600 }
 .circles li > div { flex: 1 1 14rem }
 .circles .kind { width: 4.5rem; color: var(--mark); font-weight: 600 }
 

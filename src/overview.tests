@@ -1,5 +1,5 @@
 import test_tabs { BrowserTab, css }
-import server/scenarios { wait }
+import server/scenarios { TestClient, wait }
 import ./account { joined }
 import ./example_team { example_week }
 import ./items { Outcome, planned }
@@ -63,6 +63,7 @@ test "circles are spelled out for the lead, and go when they're broken" {
     _ = planned(bo, "Hiring", [planned(lee, "Budget")])
 
     tab = lee.open_tab("/waits")
+    tab.click("1 circle that isn't a deadlock")
     expect tab.texts(css(".circles .kind")) == ["Deadlock", "Circle"]
     expect tab.texts(css(".circles .title")) == [
       "Ann waits for Lee, who waits for Bo, who waits for Ann.",
@@ -83,7 +84,35 @@ test "the lead isn't told that two people in a deadlock may clear it by waiting"
     budget = planned(lee, "Budget")
     lee.send(Server.waits.add(budget, planned(ann, "Quote", [budget])))
     _ = planned(ann, "Hiring", [budget])
-    expect not lee.open_tab("/waits").has_text(css(".circles"), "may clear by itself")
+    tab = lee.open_tab("/waits")
+    tab.click(css(".fold button"))
+    expect not tab.has_text(css(".circles"), "may clear by itself")
+  })
+}
+
+// Makes ten boxes, with a deadlock and four other circles, and returns the lead.
+fn tangled_team() -> TestClient {
+  (lee, ann) = (joined("Lee", :lead), joined("Ann"))
+  budget = planned(lee, "Budget")
+  lee.send(Server.waits.add(budget, planned(ann, "Quote", [budget])))
+  bo = joined("Bo")
+  (site, api) = (planned(bo, "Site"), planned(bo, "API"))
+  for name in ["Cy", "Di", "Ed"] {
+    bo.send(Server.waits.add(site, planned(joined(name), "{name}'s part", [api])))
+  }
+
+  flo = joined("Flo")
+  _ = planned(flo, "Launch", [planned(bo, "Icons", [planned(flo, "Logo")])])
+  lee
+}
+
+test "a deadlock stays in view, and the other circles are one line that opens" {
+  play(() => {
+    tab = tangled_team().open_tab("/waits")
+    expect tab.texts(css(".circles .kind, .fold"))
+      == ["Deadlock", "4 circles that aren't deadlocks"]
+    tab.click("4 circles that aren't deadlocks")
+    expect tab.texts(css(".circles .kind")) == ["Deadlock", "Circle", "Circle", "Circle", "Circle"]
   })
 }
 
@@ -100,6 +129,7 @@ test "a circle is said to clear by itself just if none of its waits is in a dead
       if waiting % 3 == needed % 3 { continue }
       team[waiting % 3].send(Server.waits.add(ids[waiting], ids[needed]))
       wait(3s)
+      if tab.count(css(".fold [aria-expanded=false]")) == 1 { tab.click(css(".fold button")) }
       listed = team[0].send(Server.overview.get()).circles
       expect tab.texts(css(".circles small")).map(advice => advice.contains("may clear by itself"))
         == listed.map(circle => circle.arrows.all(arrow => arrow.mark is :circle))
@@ -162,9 +192,12 @@ test "the diagram has each wait the right way round, with stale items and circle
     expect tab.texts(css(".box.stale .title")) == ["API", "Expenses"]
     expect tab.texts(css(".box.deadlock .title")) == ["API", "App"]
 
-    tab.click(css(".circles .circle button"))
+    tab.click(css(".fold button"))
+    tab.click(css(".circles .circle [aria-pressed]"))
     expect tab.texts(css(".faded .title")) == ["API", "Expenses", "Launch"]
     expect tab.count(css(".arrow.faded")) == 3
+    tab.click(css(".fold button"))
+    expect tab.count(css(".faded")) == 0
   })
 }
 
