@@ -45,17 +45,18 @@ test "nobody is late before 7 AM or at the weekend, where they are" {
   play(() => {
     (erin, lee) = (joined("Erin"), joined("Lee"))
     erin.send(Server.account.set_zone("America/New_York"))
-    move_clock(98h + 59m + 30s)  // The page looks at its clock every ten seconds.
+    move_clock(98h + 58m + 30s)
     tab = lee.open_tab("/team")
     for (later, shown, status) in [
-      (0m, "Fri 6:59 AM", "Off hours"),
+      (1m, "Fri 6:59 AM", "Off hours"),
       (1m, "Fri 7:00 AM", "Not yet"),
       (16h + 59m, "Fri 11:59 PM", "Not yet"),
       (12h + 1m, "Sat 12:00 PM", "Off hours"),
       (24h, "Sun 12:00 PM", "Off hours"),
       (19h, "Mon 7:00 AM", "Not yet"),
     ] {
-      wait(later)
+      move_clock(later - 10s)
+      wait(10s)  // The page looks at its clock that often.
       expect tab.texts(css("article[aria-label=Erin] :is(.clock, .status)"))
         == ["{shown}, New York", copy status]
     }
