@@ -201,6 +201,43 @@ test "the diagram has each wait the right way round, with stale items and circle
   })
 }
 
+// A title's type is 14 pixels in a box that's 216 wide.
+fn check_opens_on(tab: BrowserTab, title: Str) {
+  (frame, box) =
+    (tab.bounding_box(css(".zoomable-frame")), tab.bounding_box(css(".box", showing: title)))
+  expect box.width * 14.0 / 216.0 >= 12.0
+  expect frame.x <= box.x and box.x + box.width <= frame.x + frame.width
+  expect frame.y <= box.y and box.y + box.height <= frame.y + frame.height
+  expect frame.height < 390.0
+}
+
+test "on a phone, the diagram opens at a readable size, on the item that holds up the most" {
+  set_time_limit(2m)
+  play(() => {
+    tab = tangled_team().open_tab("/")
+    for (width, height) in [(390, 844), (844, 390), (320, 568)] {
+      tab.resize(width, height)
+      tab.visit("/waits")
+      expect tab.count(css(".box")) == 10
+      check_opens_on(tab, "API")
+    }
+  })
+}
+
+test "on a phone, a tall diagram opens on that item too, even at its foot" {
+  set_time_limit(2m)
+  play(() => {
+    (lee, ann, bo) = (joined("Lee", :lead), joined("Ann"), joined("Bo"))
+    keys = planned(ann, "Keys")
+    for n in 0..20 { _ = planned(bo, "Server {n}", [keys]) }
+
+    _ = planned(lee, "Launch", [planned(bo, "App", [planned(ann, "API")])])
+    tab = lee.open_tab("/waits")
+    tab.resize(390, 844)
+    check_opens_on(tab, "API")
+  })
+}
+
 test "the lead opens a box to see whom it holds up" {
   play(() => {
     tab = example_week().0.open_tab("/waits")

@@ -1,8 +1,8 @@
 .diagram { overflow: hidden; border: 1px solid var(--border); border-radius: var(--radius); background: var(--card) }
 
-/* The padding leaves room for the zoom buttons, and the least height leaves a phone room to zoom. */
+/* The padding leaves room for the zoom buttons. */
 .diagram svg { display: block; width: 100%; height: auto; padding-block-end: 1.5rem }
-@media (max-width: 40rem) { .diagram svg { min-height: 20rem } }
+.diagram svg.fixed { padding: 0 }
 
 .faded { opacity: .2 }
 

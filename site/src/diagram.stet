@@ -1,10 +1,11 @@
 // Draws each item that's stale or in a wait as a box, with an arrow to whatever it's waiting for.
-import extra/zoomable { Zoomable }
+import viewport
+import extra/zoomable { Zoom, Zoomable }
 import ../../src/circles { Arrow, Mark }
 import ../../src/listing { OpenItem }
 import ./badges
 import ./diagram_columns { Edge }
-import ./diagram_layout { Point, box_height, box_width }
+import ./diagram_layout { Layout, Point, box_height, box_width }
 
 fn touches(arrow: Arrow, id: Str) -> Bool { arrow.waiting_id == id or arrow.needed_id == id }
 
@@ -30,6 +31,31 @@ fn curve_through(points: [Point]) -> Text {
   path
 }
 
+// On a phone the frame has a fixed shape, which is its width over its height. On a larger screen it
+// has none, and is as tall as the drawing.
+fn frame_shape(window_width: Int, window_height: Int) -> Int? {
+  if window_height <= 480 and window_width > window_height { return 3 }
+  if window_width <= 640 { 1 } else { none }
+}
+
+// How many of the drawing's pixels the frame is wide, when it shows them all.
+fn span(layout: Layout, shape: Int?) -> F64 {
+  F64(max(layout.width, layout.height * (shape else 0)))
+}
+
+// About what the page's margins take of a phone's width.
+const side_margins = 34
+
+// Shows the drawing at its full size, around one box. The box moves off the middle to keep the
+// frame filled, though never downward, since the foot of the frame may be off the screen.
+fn zoom_on(corner: Point, layout: Layout, shape: Int, window_width: Int) -> Zoom {
+  (width, across) = (max(box_width, window_width - side_margins), span(layout, shape))
+  (spare_x, spare_y) = (max(0, layout.width - width) / 2, max(0, layout.height - width / shape) / 2)
+  x = (corner.x + (box_width - layout.width) / 2).clamp(-spare_x, spare_x)
+  y = max(corner.y + (box_height - layout.height) / 2, -spare_y)
+  Zoom(across / F64(width), 0.5 + F64(x) / across, 0.5 + F64(y * shape) / across)
+}
+
 // If any arrows are `singled_out`, the rest of the diagram fades. `on.open` gets an item's id.
 pub view Diagram(items: [OpenItem], arrows: [Arrow], singled_out: [Arrow], on.open: Text) {
   live drawn =
@@ -37,10 +63,31 @@ pub view Diagram(items: [OpenItem], arrows: [Arrow], singled_out: [Arrow], on.op
   live edges = edges_between(@drawn, arrows)
   live layout = diagram_layout.arrange(@drawn.size, @edges)
   live is_focused = not singled_out.is_empty()
+  live shape = frame_shape(viewport.width, viewport.height)
+  var zoom = Zoom()
+
+  // After this the view is the lead's own, and a colleague's change doesn't move it.
+  task open_at_a_readable_size {
+    restart on @shape
+
+    most = @drawn.map(item => item.held_up).max()
+    @zoom = match (@shape, @drawn.find_where(item => item.held_up == most)) {
+      (some(fixed), some(i)) => zoom_on(@layout.corners[i], @layout, fixed, viewport.width)
+      else => Zoom()
+    }
+  }
 
   <figure class="diagram">
-    <Zoomable label="Diagram of the waits" most={max(4.0, F64(@layout.width) / 250.0)}>
-      <svg viewBox="0 0 {@layout.width} {@layout.height}">
+    <Zoomable
+      label="Diagram of the waits"
+      zoom={edit @zoom}
+      most={max(4.0, span(@layout, @shape) / 250.0)}
+    >
+      <svg
+        viewBox="0 0 {@layout.width} {@layout.height}"
+        class.fixed={@shape is not none}
+        style.aspect-ratio={@shape}
+      >
         <defs>
           for mark in Mark.all {
             <marker
