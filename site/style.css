@@ -27,6 +27,7 @@ label.inline { display: flex; align-items: center; gap: .5rem; white-space: nowr
 .open-items .details { grid-column: 2 / -1; display: grid; gap: .375rem }
 .title { margin: 0; font-weight: 550; overflow-wrap: anywhere }
 .facts { display: flex; flex-wrap: wrap; gap: .375rem; margin: 0 }
+.badge.away { background: light-dark(#dff3f4, #143638); color: light-dark(#0b5f66, #8fdde2) }
 .finished .title, .dropped .title { font-weight: 400 }
 .dropped .title { color: var(--muted-foreground); text-decoration: line-through }
 .ended-items .item { padding-block: .5rem }

@@ -7,7 +7,7 @@ import server/private_rows { Private }
 import ./board { Board, Card, Link }
 import ./calendar
 import ./roles { Role }
-import ./state { CheckIn, CheckInKey, Item, LeadNote, Note, Person, State, Title }
+import ./state { CheckIn, CheckInKey, Item, LeadNote, Note, Period, Person, State, Title }
 
 // ## People
 
@@ -26,6 +26,12 @@ pub fn check_on_team(db: State, user: User) {
 
 // The whole team may see everyone's name and zone.
 pub fn teammates(db: State, _user: User) -> List<(Text, Person)> { db.people.all().to_list() }
+
+// The whole team may see someone's time away, until it's over.
+pub fn time_away(db: State, _user: User, person_id: Str, today: Date) -> Period? {
+  period = try db.time_away.get(person_id)
+  if today <= period.last { period } else { none }
+}
 
 // ## Items and waits
 

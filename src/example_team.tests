@@ -6,7 +6,7 @@ import ./items { planned }
 import ./roles { Role }
 import ./waits
 
-fn joined_in(zone: Str, name: Str, role: Role = :member) -> TestClient {
+pub fn joined_in(zone: Str, name: Str, role: Role = :member) -> TestClient {
   member = joined(name, role)
   member.send(Server.account.set_zone(zone))
   member

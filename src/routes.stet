@@ -3,6 +3,7 @@ import server/backend
 import server/http
 import ./account
 import ./account_mail
+import ./away
 import ./check_ins
 import ./items
 import ./journal
@@ -24,6 +25,7 @@ pub fn config() -> http.Config {
 // A file's add_routes serves its queries and mutations.
 pub fn add(edit router: backend.Router) {
   account.add_routes(edit router)
+  away.add_routes(edit router)
   check_ins.add_routes(edit router)
   items.add_routes(edit router)
   journal.add_routes(edit router)

@@ -1,5 +1,6 @@
 // What the server saves, and the rules that it follows. Rows are held in memory, and each change is
 // synced to a log on disk before the reply is sent.
+import json { Json }
 import time { Date }
 import server/members
 import server/private_rows { Private }
@@ -40,6 +41,11 @@ pub data Person {
   standing: Standing = :original,
   invited_by: Text? = none,  // the id of whoever last sent their invitation, if that was saved
 }
+
+// Both days are included, and are by the calendar of whoever is away.
+pub data Period { first: Date, last: Date } where first <= last
+
+pub Period is Json  // The whole team may see all of it.
 
 pub type Outcome = finished | dropped
 
@@ -96,8 +102,9 @@ pub LeadNote is store.Row {
 }
 
 pub type State {
-  pub people: store.Table<Text, Person> = store.Table(),  // by account id
-  pub items: ItemTable = store.Table(),                   // by id
+  pub people: store.Table<Text, Person> = store.Table(),     // by account id
+  pub time_away: store.Table<Text, Period> = store.Table(),  // by account id
+  pub items: ItemTable = store.Table(),                      // by id
   pub waits: WaitTable = store.Table(),
   pub notices: NoticeTable = store.Table(),
   pub check_ins: store.Table<CheckInKey, CheckIn> = store.Table(),
@@ -111,6 +118,12 @@ pub State is store.Tables
 // The date where this person is.
 pub fn State.today_for(self, person_id: Str, now: Moment) -> Date {
   calendar.today(@people.get(person_id)?.zone, now)
+}
+
+// The last day of this person's time away, if they're away now.
+pub fn State.away_through(self, person_id: Str, now: Moment) -> Date? {
+  period = try @time_away.get(person_id)
+  if period.first <= @today_for(person_id, now) <= period.last { period.last } else { none }
 }
 
 pub fn State.is_open(self, item_id: Str) -> Bool {
@@ -198,6 +211,7 @@ pub State is saved_state.Stored {
     // A new table won't compile until it's listed here, as a reminder to give it a rule.
     State {
       people: _,
+      time_away: _,
       items: _,
       waits: _,
       notices: _,
@@ -212,6 +226,12 @@ pub State is saved_state.Stored {
       team_rules.only_own_details(before, after, tx.user_id) or tx.role >= Role.lead.rank(),
     )
     proved require own_details
+
+    own_time_away = tx.keeps_rule(
+      "nobody can change someone else's time away",
+      team_rules.only_own_time_away(before, after, tx.user_id),
+    )
+    proved require own_time_away
 
     free_names = tx.keeps_rule(
       "nobody is given a name that's in use",

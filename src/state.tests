@@ -46,6 +46,12 @@ test "only a lead can change someone else's details" {
   }))
 }
 
+test "nobody can change someone else's time away" {
+  (user_id, period) = (each("ann", "lee"), Period { first: day, last: day })
+  expect is_allowed(user_id, Role.admin.rank(), current => current.time_away.put("ann", period))
+    == (user_id == "ann")
+}
+
 test "nobody is given a name that's in use" {
   name: UserName = each("Eve", " someONE ")
   newcomer = Person { name, standing: :member }

@@ -7,16 +7,19 @@ import ./board { Board }
 import ./calendar
 import ./check_ins { Posted }
 import ./listing { EndedItem, OpenItem }
-import ./state { State }
+import ./state { Period, State }
 
 // `today` is the date where they are, and `has_checked_in` is for that date. `check_in` is their
-// latest, which may be for another.
+// latest, which may be for another. `is_counted` says whether the count of check-ins includes them.
 pub data Teammate {
   key id: Text,
   name: Text,
   zone: Text?,
   today: Date,
+  time_away: Period?,
+  is_away: Bool,
   has_checked_in: Bool,
+  is_counted: Bool,
   check_in: Posted?,
   open: List<OpenItem>,
   finished: List<EndedItem>,
@@ -62,12 +65,18 @@ fn with_their_items(db: State, user: User, now: Moment) -> List<Teammate> {
   present = access.teammates(db, user).filter(((_, person)) => not person.has_left)
   teammates = present.map(((id, person)) => {
     today = calendar.today(person.zone, now)
+    is_away = db.away_through(id, now) is not none
+    has_checked_in = access.check_in(db, user, (id, today)) is not none
     Teammate {
       id,
       name: person.name,
       zone: person.zone,
       today,
-      has_checked_in: access.check_in(db, user, (id, today)) is not none,
+      time_away: access.time_away(db, user, id, today),
+      is_away,
+      has_checked_in,
+      // Everyone gets a zone when they first open the app.
+      is_counted: has_checked_in or (not is_away and person.zone is not none),
       check_in: none,
       open: listing.open_items(board, id),
       finished: listing.recently_ended(db, user, id, today).filter(it => it.outcome is :finished),

@@ -33,7 +33,7 @@ test "who has checked in goes by each person's own day, and yesterday's note sti
     wait(7h)
 
     tab = bo.open_tab("/team")
-    expect tab.has_text(css("hgroup"), "1 of 3 checked in")
+    expect tab.has_text(css("hgroup"), "1 of 2 checked in")
     expect tab.texts(css(".status")) == ["Off hours", "Checked in", "Not yet"]
     expect tab.texts(css(".clock"))
       == ["Tue 1:00 AM, Tokyo", "Mon 11:00 AM, New York", "No time zone yet"]

@@ -9,6 +9,10 @@ pub fn only_own_details(before: State, after: State, user_id: Str) -> Bool {
   after.people.all_changes(before.people, (id, _, _) => id == user_id)
 }
 
+pub fn only_own_time_away(before: State, after: State, user_id: Str) -> Bool {
+  after.time_away.all_changes(before.time_away, (id, _, _) => id == user_id)
+}
+
 // Two people may have been saved with one name before this was a rule, and they can keep it.
 pub fn new_names_are_free(before: State, after: State) -> Bool {
   after.people.all_changes(before.people, (id, old_person, new_person) => {

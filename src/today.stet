@@ -7,7 +7,7 @@ import ./board { Card }
 import ./chains { Waiter }
 import ./check_ins { Posted }
 import ./listing { EndedItem, OpenItem }
-import ./state { Ending, State, Title }
+import ./state { Ending, Period, State, Title }
 
 // Says what has become of an item that the member's `item_id` was waiting for. It has no ending if
 // it has since been reopened. `was` is the wording that they knew, if that isn't `title`.
@@ -26,6 +26,7 @@ pub data Rewording { item_id: Text, key needed_id: Text, was: Title }
 pub data MyDay {
   date: Date,
   check_in: Posted?,
+  time_away: Period?,
   open: List<OpenItem>,
   ended: List<EndedItem>,
   waiters: List<Waiter>,
@@ -59,6 +60,7 @@ export query mine(user: User, db: State, now: Now) -> MyDay {
   MyDay {
     date,
     check_in: check_ins.find(db, user, user.id, date),
+    time_away: access.time_away(db, user, user.id, date),
     open,
     ended: listing.recently_ended(db, user, user.id, date),
     waiters: chains.waiters_on(board, open.map(item => copy item.card)),

@@ -1,11 +1,30 @@
 // The small facts that are shown beside an item, on every screen.
+import time { Date }
+import ../../src/away { Period }
 import ../../src/board { Card }
 import ../../src/listing { OpenItem }
+import ./clock
 
 pub fn age_text(card: Card) -> Text {
   if card.age == 0 { return "New today" }
   days = card.age.with_noun("day", "days")
   if card.is_stale { "Stale, {days} old" } else { "{days} old" }
+}
+
+// Such as "12 March", with the year if it isn't this one.
+fn day_text(day: Date) -> Text {
+  text: Text = "{day.day} {time.month_names[day.month - 1]}"
+  if day.year == time.date(clock.now).year { text } else { "{text} {day.year}" }
+}
+
+pub fn period_text(period: Period) -> Text {
+  if period.first == period.last { return "Away on {day_text(period.last)}" }
+  "Away from {day_text(period.first)} through {day_text(period.last)}"
+}
+
+// This draws nothing for someone who isn't away.
+pub view Away(through: Date?) {
+  if through is some(last) { <span class="badge away">"Away through {day_text(last)}"</span> }
 }
 
 pub view Facts(item: OpenItem) {

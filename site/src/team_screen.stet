@@ -6,7 +6,7 @@ import time
 import widgets/relative_time { RelativeTime }
 import ../../src/listing { OpenItem }
 import ../../src/team { Teammate }
-import ./badges { Facts }
+import ./badges { Away, Facts }
 import ./check_in { NoteTexts }
 import ./clock
 import ./layout { Shell }
@@ -19,7 +19,7 @@ view TeamScreen() at "/team" in Shell {
     <hgroup>
       <h1>"Team"</h1>
       <p>
-        "{@everyone.count(it => it.has_checked_in)} of {@everyone.size} checked in today, each by their own clock"
+        "{@everyone.count(it => it.has_checked_in)} of {@everyone.count(it => it.is_counted)} checked in today, each by their own clock"
       </p>
     </hgroup>
   </header>
@@ -38,12 +38,21 @@ view TeammateCard(teammate: Teammate, now: Moment) {
       </div>
       if teammate.has_checked_in {
         <span class="status success">"Checked in"</span>
-      } else if is_off_hours(teammate.zone, now) {
-        <span class="status">"Off hours"</span>
-      } else {
-        <span class="status">"Not yet"</span>
+      } else if not teammate.is_away {
+        <span class="status">
+          if is_off_hours(teammate.zone, now) { "Off hours" } else { "Not yet" }
+        </span>
       }
     </div>
+    if teammate.time_away is some(period) {
+      <p class="facts time-away">
+        if teammate.is_away {
+          <Away through={period.last}/>
+        } else {
+          <span class="badge">{badges.period_text(period)}</span>
+        }
+      </p>
+    }
     if teammate.check_in is some(posted) {
       <div class="said">
         <NoteTexts notes={posted.notes}/>

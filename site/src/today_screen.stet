@@ -6,6 +6,7 @@ import ../../src/today { MyDay }
 import ./check_in { CheckInCard }
 import ./item_row { EndedRow, OpenRow }
 import ./layout { Shell }
+import ./time_away { TimeAwayCard }
 import ./waiter_list { WaiterList }
 
 view TodayScreen() at "/" in Shell {
@@ -25,7 +26,9 @@ view TodayScreen() at "/" in Shell {
   <div class="with-aside">
     <Plan day={@day}/>
     <aside class="stack">
-      <CheckInCard check_in={@day.check_in}/><WaitingOnYou waiters={@day.waiters}/>
+      <CheckInCard check_in={@day.check_in}/>
+      <WaitingOnYou waiters={@day.waiters}/>
+      <TimeAwayCard day={@day}/>
     </aside>
   </div>
 }

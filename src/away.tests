@@ -1,0 +1,83 @@
+import test_tabs { css }
+import server/scenarios { move_clock, wait }
+import ./account { email_of, joined, signed_in }
+import ./check_ins { check_in }
+import ./example_team { joined_in }
+import ./main { play }
+import ./people
+import ./today
+
+with scenarios, test_tabs
+
+// A scene starts on the 1st.
+pub fn march(day: Int) -> Date { Date.of(2027, 3, day) else panic("March has 31 days") }
+
+test "a member sets, changes and clears their time away, and Team shows it in advance" {
+  play(() => {
+    (tab, team) = (joined("Kenji").open_tab("/"), joined("Ann").open_tab("/team"))
+    tab.click("Set time away")
+    expect tab.is_focused("First day")
+    tab.type("First day", "2027-03-12")
+    tab.type("Last day", "2027-03-08")
+    tab.click("Save time away")
+    expect tab.is_visible("The last day can't be before the first.")
+
+    tab.type("First day", "2027-03-08")
+    tab.type("Last day", "2027-03-12")
+    tab.click("Save time away")
+    wait(3s)
+    expect tab.is_visible("Away from 8 March through 12 March") and tab.is_focused("Change dates")
+    expect team.texts(css(".time-away")) == ["Away from 8 March through 12 March"]
+
+    for (last, shown) in [
+      ("2027-03-08", "Away on 8 March"),
+      ("2028-01-04", "Away from 8 March through 4 January 2028"),
+    ] {
+      tab.click("Change dates")
+      tab.type("Last day", last)
+      tab.click("Save time away")
+      wait(3s)
+      expect team.texts(css("article[aria-label=Kenji] .time-away")) == [copy shown]
+    }
+
+    tab.click("Clear time away")
+    wait(3s)
+    expect tab.is_focused("Set time away") and team.count(css(".time-away")) == 0
+  })
+}
+
+test "the last day can be today but not past, by their own calendar" {
+  play(() => {
+    (kenji, ann) = (joined_in("Asia/Tokyo", "Kenji"), joined("Ann"))
+    wait(7h)
+    expect kenji.send(Server.away.set(march(1), march(1))) fails e
+      and e.message == "The last day can't be in the past."
+    kenji.send(Server.away.set(march(1), march(2)))
+    ann.send(Server.away.set(march(1), march(1)))
+    move_clock(24h)
+    expect [kenji, ann].all(member => member.send(Server.today.mine()).time_away is none)
+  })
+}
+
+test "the count of check-ins leaves out whoever is away or has never come, until they check in" {
+  play(() => {
+    (kenji, ann) = (joined_in("Asia/Tokyo", "Kenji"), joined_in("UTC", "Ann"))
+    lee = joined_in("UTC", "Lee", :lead)
+    lee.send(Server.people.invite("Sam", email_of("Sam"), :member))
+    kenji.send(Server.away.set(march(8), march(12)))
+    expect lee.open_tab("/team").has_text(css("hgroup"), "0 of 3 checked in")
+
+    move_clock(24h * 8)
+    check_in(ann, "Here")
+    tab = lee.open_tab("/team")
+    expect tab.has_text(css("hgroup"), "1 of 2 checked in")
+    expect tab.texts(css("article[aria-label=Kenji] :is(.status, .time-away)"))
+      == ["Away through 12 March"]
+
+    for (member, count) in [(kenji, "2 of 3"), (signed_in("admin"), "3 of 4")] {
+      check_in(member, "Looking in")
+      wait(3s)
+      expect tab.has_text(css("hgroup"), "{count} checked in")
+    }
+  })
+}
