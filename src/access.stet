@@ -87,6 +87,8 @@ spec fn is_card_of_open_item(db: State, card: Card, now: Moment) -> Bool {
     and card.owner == owner.name
     and card.age == calendar.age(item.planned_on, today)
     and card.is_stale == (calendar.working_age(item.planned_on, today) >= db.stale_after)
+    and card.away_through
+      == if db.has_gone_away(item.owner_id, now) { db.time_away.row(item.owner_id)?.last } else { none }
 }
 
 spec fn has_open_items_of(db: State, cards: [Card], owner_id: Str) -> Bool {
@@ -101,6 +103,7 @@ fn cards_of(db: State, owner_id: Str, owner: Person, now: Moment) -> List<Card> 
   claim has_open_items_of(db, result, owner_id)
 
   today = calendar.today(owner.zone, now)
+  away_through = db.away_through(owner_id, now)
   db.items.all_with_key(it => it.open_for, owner_id).to_list().map(((id, item)) => Card {
     id,
     title: item.title,
@@ -108,6 +111,7 @@ fn cards_of(db: State, owner_id: Str, owner: Person, now: Moment) -> List<Card> 
     owner: owner.name,
     age: calendar.age(item.planned_on, today),
     is_stale: calendar.working_age(item.planned_on, today) >= db.stale_after,
+    away_through,
   })
 }
 

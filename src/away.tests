@@ -3,6 +3,7 @@ import server/scenarios { move_clock, wait }
 import ./account { email_of, joined, signed_in }
 import ./check_ins { check_in }
 import ./example_team { joined_in }
+import ./items { planned }
 import ./main { play }
 import ./people
 import ./today
@@ -79,5 +80,48 @@ test "the count of check-ins leaves out whoever is away or has never come, until
       wait(3s)
       expect tab.has_text(css("hgroup"), "{count} checked in")
     }
+  })
+}
+
+test "a wait says that its owner is away from their first midnight to their last, as the item ages" {
+  play(() => {
+    (kenji, ann) = (joined_in("Asia/Tokyo", "Kenji"), joined("Ann"))
+    _ = planned(ann, "App", [planned(kenji, "API")])
+    kenji.send(Server.away.set(march(8), march(12)))
+    tab = ann.open_tab("/")
+    for (later, shown) in [
+      (24h * 6 + 5h + 59m, "Waiting for Kenji: API"),
+      (1m, "Waiting for Kenji: API Away through 12 March"),  // 15:00 UTC on the 7th
+      (24h * 5 - 1m, "Waiting for Kenji: API Away through 12 March"),
+      (1m, "Waiting for Kenji: API"),
+    ] {
+      move_clock(later)
+      tab.reload()
+      expect tab.texts(css(".need p")) == [copy shown]
+    }
+
+    expect kenji.open_tab("/").texts(css(".open-items .age")) == ["Stale, 12 days old"]
+  })
+}
+
+test "time away shows wherever someone's items are waited for, drawn or chosen" {
+  play(() => {
+    (kenji, ann, lee) = (joined("Kenji"), joined("Ann"), joined("Lee", :lead))
+    _ = (planned(ann, "App", [planned(kenji, "API", [planned(lee, "Keys")])]), planned(ann, "Docs"))
+    kenji.send(Server.away.set(march(1), march(12)))
+    tab = lee.open_tab("/")
+    expect tab.texts(css(".chain li:has(.away)")) == ["waits for Kenji: API Away through 12 March"]
+    tab.click("Add a wait to Keys")
+    expect tab.texts(css(".choice small")) == ["Ann", "Ann", "Kenji Away through 12 March"]
+
+    tab.visit("/team")
+    expect tab.texts(css(".need"))
+      == ["Waiting for Kenji: API Away through 12 March", "Waiting for Lee: Keys"]
+
+    tab.visit("/waits")
+    expect tab.texts(css(".box:has(.away) :is(.title, .away)")) == ["API", "Away through 12 March"]
+    expect tab.has_text(css("tbody"), "Kenji (Away through 12 March)")
+    tab.click(css(".box", showing: "App"))
+    expect tab.texts(css("dialog .need")) == ["Waiting for Kenji: API Away through 12 March"]
   })
 }

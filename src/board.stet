@@ -1,10 +1,20 @@
 // The team's open items and the waits between them, at one moment. Every screen is worked out from
 // a Board, so they can't disagree.
+import time { Date }
 import ./graph { Graph }
 import ./state { Title }
 
-// An open item. `owner` is its owner's name, and `age` is in days.
-pub data Card { key id: Text, title: Title, owner_id: Text, owner: Text, age: Int, is_stale: Bool }
+// An open item. `owner` is its owner's name, and `age` is in days. It only has `away_through` while
+// its owner is away.
+pub data Card {
+  key id: Text,
+  title: Title,
+  owner_id: Text,
+  owner: Text,
+  age: Int,
+  is_stale: Bool,
+  away_through: Date? = none,
+}
 
 pub data Link { waiting_id: Text, needed_id: Text, since: Moment }
 

@@ -166,6 +166,11 @@ pub spec fn State.has_teammate(self, id: Str) -> Bool {
   @people.row(id) is some(person) and not person.has_left
 }
 
+pub spec fn State.has_gone_away(self, id: Str, now: Moment) -> Bool {
+  today = calendar.today(@people.row(id)?.zone, now)
+  @time_away.row(id) is some(period) and period.first <= today and today <= period.last
+}
+
 pub spec fn State.open_total(self, person_id: Str) -> Int {
   @items.rows_with(it => it.open_for, person_id).size()
 }

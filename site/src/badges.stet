@@ -22,9 +22,16 @@ pub fn period_text(period: Period) -> Text {
   "Away from {day_text(period.first)} through {day_text(period.last)}"
 }
 
+pub fn away_text(last: Date) -> Text { "Away through {day_text(last)}" }
+
 // This draws nothing for someone who isn't away.
 pub view Away(through: Date?) {
-  if through is some(last) { <span class="badge away">"Away through {day_text(last)}"</span> }
+  if through is some(last) { " " <span class="badge away">{away_text(last)}</span> }
+}
+
+pub view WaitingFor(needed: Card) {
+  "Waiting for " <b>{needed.owner}</b> ": {needed.title}"
+  <Away through={needed.away_through}/>
 }
 
 pub view Facts(item: OpenItem) {

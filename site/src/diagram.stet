@@ -3,9 +3,9 @@ import viewport
 import extra/zoomable { Zoom, Zoomable }
 import ../../src/circles { Arrow, Mark }
 import ../../src/listing { OpenItem }
-import ./badges
+import ./badges { Away }
 import ./diagram_columns { Edge }
-import ./diagram_layout { Layout, Point, box_height, box_width }
+import ./diagram_layout { Layout, Point, box_width, usual_box_height }
 
 fn touches(arrow: Arrow, id: Str) -> Bool { arrow.waiting_id == id or arrow.needed_id == id }
 
@@ -52,7 +52,7 @@ fn zoom_on(corner: Point, layout: Layout, shape: Int, window_width: Int) -> Zoom
   (width, across) = (max(box_width, window_width - side_margins), span(layout, shape))
   (spare_x, spare_y) = (max(0, layout.width - width) / 2, max(0, layout.height - width / shape) / 2)
   x = (corner.x + (box_width - layout.width) / 2).clamp(-spare_x, spare_x)
-  y = max(corner.y + (box_height - layout.height) / 2, -spare_y)
+  y = max(corner.y + (usual_box_height - layout.height) / 2, -spare_y)
   Zoom(across / F64(width), 0.5 + F64(x) / across, 0.5 + F64(y * shape) / across)
 }
 
@@ -61,7 +61,9 @@ pub view Diagram(items: [OpenItem], arrows: [Arrow], singled_out: [Arrow], on.op
   live drawn =
     items.filter(item => item.card.is_stale or arrows.any(arrow => touches(arrow, item.card.id)))
   live edges = edges_between(@drawn, arrows)
-  live layout = diagram_layout.arrange(@drawn.size, @edges)
+  live has_away_line = @drawn.any(item => item.card.away_through is not none)
+  live box_height = usual_box_height + (if @has_away_line { 20 } else { 0 })
+  live layout = diagram_layout.arrange(@drawn.size, @edges, box_height: @box_height)
   live is_focused = not singled_out.is_empty()
   live shape = frame_shape(viewport.width, viewport.height)
   var zoom = Zoom()
@@ -119,7 +121,7 @@ pub view Diagram(items: [OpenItem], arrows: [Arrow], singled_out: [Arrow], on.op
             x="{corner.x}"
             y="{corner.y}"
             width="{box_width}"
-            height="{box_height}"
+            height="{@box_height}"
             class.faded={@is_focused and not singled_out.any(arrow => touches(arrow, item.card.id))}
           >
             <ItemBox item={item} on.click={on.open(item.card.id)}/>
@@ -140,6 +142,7 @@ view ItemBox(item: OpenItem, ...button) {
   >
     <span class="title">{item.card.title}</span>
     <small class="owner">{item.card.owner}</small>
+    <Away through={item.card.away_through}/>
     <small class="figures">
       <span class="age">{badges.age_text(item.card)}</span>
       if item.held_up > 0 { <b>"Holds up {item.held_up}"</b> }

@@ -2,7 +2,7 @@
 import ./diagram_columns { Edge }
 
 pub const box_width = 216
-pub const box_height = 92
+pub const usual_box_height = 92
 
 const column_step = box_width + 72
 const row_gap = 20
@@ -24,7 +24,7 @@ data Slot { column: Int, height: Int, top: Int = 0, hops: List<Edge> = [] }
 fn Slot.left(self) -> Int { margin + @column * column_step }
 fn Slot.middle(self) -> Int { @top + @height / 2 }
 
-pub fn arrange(count: Int, edges: [Edge]) -> Layout {
+pub fn arrange(count: Int, edges: [Edge], box_height: Int = usual_box_height) -> Layout {
   var slots =
     diagram_columns.columns(count, edges).map(column => Slot { column, height: box_height })
   var routes = List<List<Int>>()

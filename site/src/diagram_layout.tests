@@ -18,13 +18,13 @@ fn edges_of(pairs: [(BoxNumber, BoxNumber)]) -> List<Edge> {
 fn enters(a: Point, b: Point, corner: Point) -> Bool {
   min(a.x, b.x) < corner.x + box_width
     and max(a.x, b.x) > corner.x
-    and min(a.y, b.y) < corner.y + box_height
+    and min(a.y, b.y) < corner.y + usual_box_height
     and max(a.y, b.y) > corner.y
 }
 
 fn is_on_side(point: Point, corner: Point) -> Bool {
   (point.x == corner.x or point.x == corner.x + box_width)
-    and corner.y < point.y < corner.y + box_height
+    and corner.y < point.y < corner.y + usual_box_height
 }
 
 test "every box is in the picture, and none overlaps another" (
@@ -32,7 +32,7 @@ test "every box is in the picture, and none overlaps another" (
 ) {
   layout = arrange(box_count, edges_of(pairs))
   for corner in layout.corners {
-    opposite = Point { x: corner.x + box_width, y: corner.y + box_height }
+    opposite = Point { x: corner.x + box_width, y: corner.y + usual_box_height }
     expect corner.x > 0
       and corner.y > 0
       and opposite.x < layout.width

@@ -3,7 +3,7 @@ import icons { Icon }
 import widgets/dialog
 import ../../src/listing { OpenItem }
 import ../../src/overview
-import ./badges { Facts }
+import ./badges { Away, Facts, WaitingFor }
 import ./waiter_list { WaiterList }
 
 pub view ItemSheet(item: OpenItem, on.close) {
@@ -12,14 +12,17 @@ pub view ItemSheet(item: OpenItem, on.close) {
   <dialog.Sheet side={:right} aria-label={item.card.title} on.close={on.close()}>
     <div class="stack">
       <div class="who">
-        <div><h2>{item.card.title}</h2><small class="muted">{item.card.owner}</small></div>
+        <div>
+          <h2>{item.card.title}</h2>
+          <small class="muted">{item.card.owner}<Away through={item.card.away_through}/></small>
+        </div>
         <button class="ghost icon" aria-label="Close" on.click={on.close()}>
           <Icon name={icons.x}/>
         </button>
       </div>
       <Facts item={item}/>
       for needed in item.needs {
-        <p class="note need">"Waiting for " <b>{needed.owner}</b> ": {needed.title}"</p>
+        <p class="note need"><WaitingFor needed={needed}/></p>
       }
       if @held_up is some(waiters) { <WaiterList waiters={waiters}/> }
     </div>

@@ -2,6 +2,7 @@
 import fields
 import extra/data_table { DataTable }
 import ../../src/listing { OpenItem }
+import ./badges
 
 data Row {
   id: Text,
@@ -17,7 +18,12 @@ Row is fields.Fields
 
 fn Row.new(item: OpenItem) -> Row {
   var names = Map<Text, Text>()
-  for needed in item.needs { names[needed.owner_id] = needed.owner }
+  for needed in item.needs {
+    names[needed.owner_id] = match needed.away_through {
+      some(last) => "{needed.owner} ({badges.away_text(last)})"
+      none => needed.owner
+    }
+  }
 
   Row {
     id: item.card.id,

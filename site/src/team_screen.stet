@@ -6,7 +6,7 @@ import time
 import widgets/relative_time { RelativeTime }
 import ../../src/listing { OpenItem }
 import ../../src/team { Teammate }
-import ./badges { Away, Facts }
+import ./badges { Away, Facts, WaitingFor }
 import ./check_in { NoteTexts }
 import ./clock
 import ./layout { Shell }
@@ -81,7 +81,7 @@ view OpenLine(item: OpenItem) {
       <p class="title">{item.card.title}</p>
       <Facts item={item}/>
       for needed in item.needs {
-        <small class="muted need">"Waiting for " <b>{needed.owner}</b> ": {needed.title}"</small>
+        <small class="muted need"><WaitingFor needed={needed}/></small>
       }
     </div>
   </li>

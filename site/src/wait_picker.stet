@@ -6,6 +6,7 @@ import widgets/dialog
 import ../../src/board { Card }
 import ../../src/listing { OpenItem }
 import ../../src/waits
+import ./badges { Away }
 
 const max_offered = 50
 
@@ -44,7 +45,8 @@ pub view WaitPicker(item: OpenItem, on.close) {
           view row(card) {
             <Avatar name={card.owner}/>
             <span class="choice">
-              <span class="title">{card.title}</span><small class="muted">{card.owner}</small>
+              <span class="title">{card.title}</span>
+              <small class="muted">{card.owner}<Away through={card.away_through}/></small>
             </span>
           }
         </combobox.Combobox>

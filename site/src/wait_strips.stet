@@ -4,11 +4,12 @@ import widgets/relative_time { RelativeTime }
 import ../../src/board { Card }
 import ../../src/today { News }
 import ../../src/waits
+import ./badges { WaitingFor }
 
 pub view Need(item: Card, needed: Card) {
   <div class="strip need">
     <Icon name={icons.hourglass}/>
-    <p>"Waiting for " <b>{needed.owner}</b> ": {needed.title}"</p>
+    <p><WaitingFor needed={needed}/></p>
     <button
       class="ghost icon small"
       aria-label="Stop {item.title} waiting for {needed.title}"

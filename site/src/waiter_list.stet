@@ -1,6 +1,7 @@
 // The colleagues who are held up, each with the chains that explain why.
 import avatar { Avatar }
 import ../../src/chains { Chain, Waiter }
+import ./badges { Away }
 import ./clock
 
 pub view WaiterList(waiters: [Waiter]) {
@@ -35,7 +36,7 @@ view ChainSteps(chain: Chain) {
     <ol>
       <li>{chain.first.title}</li>
       for card in chain.between {
-        <li><span class="muted">"waits for {card.owner}: "</span>{card.title}</li>
+        <li><span class="muted">"waits for {card.owner}: "</span>{card.title}<Away through={card.away_through}/></li>
       }
       <li><span class="muted">"waits for "</span><b>{chain.last.title}</b></li>
     </ol>
