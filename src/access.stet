@@ -4,7 +4,8 @@ import calls
 import time { Date }
 import server/backend { User }
 import server/private_rows { Private }
-import ./board { Board, Card, Link }
+import ./account
+import ./board { Board, Card, Link, Offered }
 import ./calendar
 import ./roles { Role }
 import ./state { CheckIn, CheckInKey, Item, LeadNote, Note, Period, Person, State, Title }
@@ -63,7 +64,7 @@ pub fn team_board(db: State, user: User, now: Moment) -> Board {
     invariant every card in cards { is_card_of_open_item(db, card, now) }
     invariant every i in 0..done { has_open_items_of(db, cards, everyone[i].0) }
 
-    cards.append(cards_of(db, id, person, now))
+    cards.append(cards_of(db, user, id, person, now))
   }
 
   prove every id: Text {
@@ -87,8 +88,13 @@ spec fn is_card_of_open_item(db: State, card: Card, now: Moment) -> Bool {
     and card.owner == owner.name
     and card.age == calendar.age(item.planned_on, today)
     and card.is_stale == (calendar.working_age(item.planned_on, today) >= db.stale_after)
+    and card.offer?.to_id == db.offers.row(card.id)?.to_id
     and card.away_through
-      == if db.has_gone_away(item.owner_id, now) { db.time_away.row(item.owner_id)?.last } else { none }
+      == if db.has_gone_away(item.owner_id, now) {
+        db.time_away.row(item.owner_id)?.last
+      } else {
+        none
+      }
 }
 
 spec fn has_open_items_of(db: State, cards: [Card], owner_id: Str) -> Bool {
@@ -97,7 +103,7 @@ spec fn has_open_items_of(db: State, cards: [Card], owner_id: Str) -> Bool {
   }
 }
 
-fn cards_of(db: State, owner_id: Str, owner: Person, now: Moment) -> List<Card> {
+fn cards_of(db: State, user: User, owner_id: Str, owner: Person, now: Moment) -> List<Card> {
   proved require db.people.row(owner_id) == owner
   claim every card in result { is_card_of_open_item(db, card, now) }
   claim has_open_items_of(db, result, owner_id)
@@ -112,6 +118,7 @@ fn cards_of(db: State, owner_id: Str, owner: Person, now: Moment) -> List<Card> 
     age: calendar.age(item.planned_on, today),
     is_stale: calendar.working_age(item.planned_on, today) >= db.stale_after,
     away_through,
+    offer: offer_of(db, user, id, owner_id),
   })
 }
 
@@ -189,6 +196,24 @@ pub fn colleagues_item(db: State, user: User, id: Str) -> Item {
   }
 
   found
+}
+
+// ## Offers
+
+// The whole team may see an offer.
+fn offer_of(db: State, user: User, id: Str, owner_id: Str) -> Offered? {
+  offer = try db.offers.get(id)
+  Offered {
+    to_id: offer.to_id,
+    to: account.name_of(db, offer.to_id),
+    by_id: offer.by_id,
+    by: account.name_of(db, offer.by_id),
+    may_withdraw: may_withdraw(user, owner_id, offer.by_id),
+  }
+}
+
+pub fn may_withdraw(user: User, owner_id: Str, maker_id: Str) -> Bool {
+  user.id == owner_id or user.id == maker_id
 }
 
 // ## Check-ins

@@ -7,6 +7,7 @@ import ./check_ins { Notes }
 import ./items { planned }
 import ./journal
 import ./main { play }
+import ./offers
 import ./people { invited }
 import ./team
 import ./today
@@ -24,6 +25,9 @@ test "each route keeps users apart" with scenarios {
     :shared("/_calls/team/everyone"),
     :shared("/_calls/waits/choices"),
     :shared_input("/_calls/waits/*", "needed_id"),
+    // Any colleague can be offered an item.
+    :shared("/_calls/offers/choices"),
+    :shared_input("/_calls/offers/*", "to_id"),
   ])
 }
 
@@ -87,6 +91,7 @@ test "what the team shares is refused to a visitor, and to someone who has left"
     for outsider in [anonymous(), leaver] {
       expect outsider.send(Server.team.everyone()) fails e and e.kind is :signed_out
       expect outsider.send(Server.journal.day(none)) fails e and e.kind is :signed_out
+      expect outsider.send(Server.offers.choices()) fails e and e.kind is :signed_out
       expect outsider.send(Server.waits.choices()) fails e and e.kind is :signed_out
     }
   })
@@ -103,9 +108,13 @@ const only_for_admins = """
 fn set_up_users(name: Str) -> Customer {
   (user, signed_out, admin) = (joined(name), joined("old-{name}"), signed_in("admin"))
   expect signed_out.post("/_calls/sign_out", "").status() == 204
-  ((lead, _), (leaver, leaver_id)) = (invited("lead-{name}", :lead), invited("left-{name}", :lead))
+  ((lead, lead_id), (leaver, leaver_id)) =
+    (invited("lead-{name}", :lead), invited("left-{name}", :lead))
   user.send(Server.account.set_zone("Europe/Berlin"))
-  _ = planned(user, "{name} builds it", [planned(lead, "Design it")])
+  built = planned(user, "{name} builds it", [planned(lead, "Design it")])
+  user.send(Server.offers.make(built, lead_id))
+  user.send(Server.offers.withdraw(built, lead_id))
+  user.send(Server.offers.make(built, lead_id))
   notes = Notes { for_team: "{name} is here", for_lead: "{name} is tired" }
   user.send(Server.check_ins.post(notes))
   _ = user.send(Server.check_ins.amend(user.send(Server.today.mine()).date, Edit.of(notes, notes)))

@@ -4,6 +4,9 @@ import time { Date }
 import ./graph { Graph }
 import ./state { Title }
 
+// An offer that stands, with the names of its colleague and its maker.
+pub data Offered { to_id: Text, to: Text, by_id: Text, by: Text, may_withdraw: Bool }
+
 // An open item. `owner` is its owner's name, and `age` is in days. It only has `away_through` while
 // its owner is away.
 pub data Card {
@@ -14,6 +17,7 @@ pub data Card {
   age: Int,
   is_stale: Bool,
   away_through: Date? = none,
+  offer: Offered? = none,
 }
 
 pub data Link { waiting_id: Text, needed_id: Text, since: Moment }

@@ -2,6 +2,7 @@
 import calls { Edit }
 import server/backend { Now, Tx, User }
 import ./access
+import ./offers
 import ./state { Ending, Item, ItemTable, State, WaitKey, max_open_items }
 import ./waits
 
@@ -83,6 +84,7 @@ export mutation end(user: User, edit db: State, now: Now, id: Text, outcome: Out
   item.ending = Ending { outcome, date: db.today_for(user.id, now), at: now }
   db.items.put(id, item)
   waits.clear(edit db, [id])
+  db.offers.remove(id)
 }
 
 export mutation reopen(user: User, edit db: State, id: Text) {
@@ -128,6 +130,7 @@ pub fn drop_all_of(edit db: State, leaver_id: Str, now: Moment) {
 
   end_all(edit db.items, ids, ending)
   waits.clear(edit db, ids)
+  offers.end_all(edit db.offers, ids)
 }
 
 fn end_all(edit items: ItemTable, ids: [Text], ending: Ending) {

@@ -14,6 +14,7 @@ import ./account { UserName }
 import ./account_mail
 import ./items
 import ./names
+import ./offers
 import ./roles
 import ./roles { Role }
 import ./state { database, Person, Standing, State, WaitKey }
@@ -151,7 +152,7 @@ export mutation set_role(staff: Staff, edit db: State, edit tx: Tx, id: Text, ro
 }
 
 // For someone who has left. They're signed out and can't sign in, their invitations are withdrawn,
-// and their open items are dropped.
+// their open items are dropped, and the offers to them end.
 export mutation set_disabled(
   staff: Staff,
   edit db: State,
@@ -188,5 +189,8 @@ export mutation set_disabled(
     fail calls.not_found()
   }
 
-  if is_disabled { items.drop_all_of(edit db, id, tx.now) }
+  if is_disabled {
+    items.drop_all_of(edit db, id, tx.now)
+    offers.end_all_to(edit db.offers, id)
+  }
 }

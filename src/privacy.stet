@@ -6,6 +6,7 @@ import server/backend { Now, User }
 import ./account
 import ./check_ins
 import ./journal
+import ./offers
 import ./state { CheckInKey, LeadNote, State }
 import ./team
 import ./today
@@ -86,6 +87,17 @@ pub fn choices_hide_it(edit db: State, user: User, now: Now, change: NoteChange)
   before = reply_to(() => waits.choices(user, db, now))
   change.apply(edit db)
   after = reply_to(() => waits.choices(user, db, now))
+  proof_only(identical(before, after))
+}
+
+pub fn colleagues_hide_it(edit db: State, user: User, now: Now, joined_ids: [Text], change: NoteChange) -> ProofOnly<Bool>
+    fails nothing {
+  claim result
+
+  if not change.is_hidden_from(db, user) { return proof_only(true) }
+  before = offers.choices_among(db, user, now, joined_ids)
+  change.apply(edit db)
+  after = offers.choices_among(db, user, now, joined_ids)
   proof_only(identical(before, after))
 }
 

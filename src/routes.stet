@@ -7,6 +7,7 @@ import ./away
 import ./check_ins
 import ./items
 import ./journal
+import ./offers
 import ./overview
 import ./people
 import ./reset
@@ -29,6 +30,7 @@ pub fn add(edit router: backend.Router) {
   check_ins.add_routes(edit router)
   items.add_routes(edit router)
   journal.add_routes(edit router)
+  offers.add_routes(edit router)
   overview.add_routes(edit router)
   people.add_routes(edit router)
   reset.add_routes(edit router)

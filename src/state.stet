@@ -89,6 +89,11 @@ pub data Notice { known_as: Title? = none }
 
 pub type NoticeTable = store.Table<WaitKey, Notice>
 
+// An item is on offer to `to_id`, and `by_id` made the offer.
+pub data Offer { to_id: Text, by_id: Text }
+
+pub type OfferTable = store.Table<Text, Offer>
+
 // The id of its author, and the date where they were.
 pub type CheckInKey = (Text, Date)
 pub data CheckIn { note: Note, at: Moment }
@@ -107,6 +112,7 @@ pub type State {
   pub items: ItemTable = store.Table(),                      // by id
   pub waits: WaitTable = store.Table(),
   pub notices: NoticeTable = store.Table(),
+  pub offers: OfferTable = store.Table(),  // by item id
   pub check_ins: store.Table<CheckInKey, CheckIn> = store.Table(),
   pub lead_notes: store.Table<CheckInKey, LeadNote> = store.Table(),
   pub stale_after: StaleAfter = 3,  // working days
@@ -220,6 +226,7 @@ pub State is saved_state.Stored {
       items: _,
       waits: _,
       notices: _,
+      offers: _,
       check_ins: _,
       lead_notes: _,
       stale_after,
@@ -338,6 +345,34 @@ pub State is saved_state.Stored {
       team_rules.known_wordings_last(before, after, tx.user_id),
     )
     proved require wordings
+
+    own_offers = tx.keeps_rule(
+      "only its owner can offer an item, and only to a colleague",
+      team_rules.only_own_offers(before, after, tx.user_id),
+    )
+    proved require own_offers
+
+    // This is only checked, since it reads the accounts.
+    tx.guard_rule(
+      "nothing is offered to someone who hasn't joined",
+      after.offers.all_new_values(
+        before.offers,
+        offer => offer.to_id,
+        id => tx.members.get(id)?.invited != true,
+      ),
+    )
+
+    offers_last = tx.keeps_rule(
+      "nobody else can take an offer away",
+      team_rules.offers_last(before, after, tx.user_id),
+    )
+    proved require offers_last
+
+    offers_end = tx.keeps_rule(
+      "an offer ends with its item, or when its colleague leaves",
+      team_rules.offers_end(before, after),
+    )
+    proved require offers_end
 
     own_check_ins = tx.keeps_rule(
       "only its author can write a check-in",

@@ -264,6 +264,44 @@ test "no wait is added past its waiter's limit" {
   expect team_rules.new_waits_fit(before, after) == (total == 200)
 }
 
+// ## Offers
+
+// Returns the rule that an edit breaks, if any. Beforehand, `maker_id` has offered item 1 to Cy.
+fn rule_broken_on_offer(maker_id: Str, user_id: Str, make_edit: fn(edit State)) -> Text? {
+  (_, before) =
+    change_by(current => current.offers.put("1", Offer { to_id: "cy", by_id: maker_id }))
+  var after = copy before, tx = saved_state.fake_tx(user_id, day.start_of_day(), Role.lead.rank())
+  make_edit(edit after)
+  saved_state.run_rules(before, after, edit tx)
+  tx.broken_rule.map(rule => "{rule.text()}")
+}
+
+test "only its owner can offer an item, in their own name, and only to a colleague" {
+  (user_id, by_id, to_id) = (each("ann", "bo"), each("ann", "bo"), each("ann", "cy", "stranger"))
+  expect is_allowed(user_id, current => current.offers.put("1", Offer { to_id, by_id }))
+    == (user_id == "ann" and by_id == "ann" and to_id == "cy")
+  expect not is_allowed("cy", current => current.offers.put("done", Offer {
+    to_id: "bo",
+    by_id: "cy",
+  }))
+}
+
+test "nobody else can take an offer away" {
+  user_id = each("ann", "bo")
+  broken = rule_broken_on_offer("ann", user_id, current => current.offers.remove("1"))
+  expect (broken is none) == (user_id == "ann")
+}
+
+test "an offer ends with its item, or when its colleague leaves" {
+  expect rule_broken_on_offer("ann", "ann", current => end_item(edit current, "1", :finished))
+    == "an offer ends with its item, or when its colleague leaves"
+
+  (_, before) = change_by(current => current.offers.put("1", Offer { to_id: "di", by_id: "ann" }))
+  var after = copy before
+  mark_as_left(edit after, "di")
+  expect not team_rules.offers_end(before, after)
+}
+
 // ## Leaving
 
 // Returns the rule that a lead's edit breaks, if any. The edit gets the id of a member who has item

@@ -213,6 +213,41 @@ pub fn ended_items_have_no_waits(before: State, after: State) -> Bool {
   })
 }
 
+// ## Offers
+
+pub fn only_own_offers(before: State, after: State, user_id: Str) -> Bool {
+  after.offers.all_changes(before.offers, (id, _, new_offer) => {
+    offer = new_offer else return true
+    owner_id = owner_of(after, id) else return false
+    after.is_open(id)
+      and after.is_on_team(offer.to_id)
+      and offer.to_id != owner_id
+      and offer.by_id == user_id
+      and owner_id == user_id
+  })
+}
+
+pub fn offers_last(before: State, after: State, user_id: Str) -> Bool {
+  after.offers.all_changes(before.offers, (id, old_offer, new_offer) => {
+    was = old_offer else return true
+    new_offer is not none
+      or owner_of(before, id) == user_id
+      or was.by_id == user_id
+      or not (after.is_open(id) and after.is_on_team(was.to_id))
+  })
+}
+
+// An owner who leaves has no open items, so this covers their offers too.
+pub fn offers_end(before: State, after: State) -> Bool {
+  end_with_items =
+    after.items.all_changes(before.items, (id, _, _) => after.is_open(id) or not after.offers.has(id))
+
+  end_with_items and after.people.all_changes(before.people, (id, _, new_person) => {
+    has_just_left = before.is_on_team(id) and new_person?.has_left == true
+    not has_just_left or after.offers.all().to_list().all(((_, offer)) => offer.to_id != id)
+  })
+}
+
 // ## Check-ins
 
 pub fn only_own_check_ins(before: State, after: State, user_id: Str) -> Bool {
