@@ -53,12 +53,15 @@ button.tick:is(:hover, :focus-visible) { border-color: var(--success-mark); colo
 .strip p { margin: 0; padding-block: .3rem; overflow-wrap: anywhere }
 .rewording { margin-inline-start: 1.375rem; max-width: calc(100% - 1.375rem) }
 .news, .rewording { background: var(--warning-soft); color: var(--warning) }
+.strip p:last-child { padding-inline-end: .5rem }
+.strip > button { flex: none }
+.offer { background: var(--primary-soft); color: var(--primary-text) }
 .news.good { background: var(--success-soft); color: var(--success) }
 
-.wait-picker { width: 34rem; margin-block-start: 12vh }
-.wait-picker h2 { overflow-wrap: anywhere }
-.wait-picker [role=listbox] { max-height: 45vh; overflow: auto }
-.wait-picker [role=option] { display: flex; align-items: center; gap: .75rem; padding-block: .375rem }
+.picker { width: 34rem; margin-block-start: 12vh }
+.picker h2 { overflow-wrap: anywhere }
+.picker [role=listbox] { max-height: 45vh; overflow: auto }
+.picker [role=option] { display: flex; align-items: center; gap: .75rem; padding-block: .375rem }
 .choice { flex: 1; display: grid; width: 0; white-space: normal }
 
 /* A chain is drawn like the stops on a line. */
@@ -93,6 +96,7 @@ textarea.short { min-height: 2.5rem }
 .lines li > svg { flex: none; margin-block-start: .2rem; color: var(--input) }
 .lines li > div { display: grid; gap: .25rem; min-width: 0; overflow-wrap: anywhere }
 .lines li.finished > svg { color: var(--success) }
+.lines li > div + button { flex: none; align-self: start; margin-inline-start: auto }
 
 /* Circles and deadlocks have the same colors wherever they're shown. */
 .circle { --mark: light-dark(#7c3aed, #c4a7ff); --mark-soft: light-dark(#f3edff, #2c2440) }

@@ -1,5 +1,7 @@
-import server/scenarios { TestClient }
+import test_tabs { css }
+import server/scenarios { TestClient, wait }
 import ./account { email_of, joined, signed_in }
+import ./away { march }
 import ./items { planned }
 import ./main { play }
 import ./people { id_of, invited }
@@ -70,5 +72,47 @@ test "an offer ends for good with its item, its owner or its colleague, and no o
     if ending != "Cy" { signed_in("Ann").send(Server.items.reopen(api)) }
     expect offers_seen_by(bo) == ["Bo's App to Di"]
     expect signed_in("Ann").send(Server.today.mine()).open[0].card.id == api
+  })
+}
+
+// ## Through the page
+
+test "a member offers an item, which the team sees, and withdraws it" with test_tabs {
+  play(() => {
+    (ann, bo, cy) = (joined("Ann"), joined("Bo"), joined("Cy"))
+    _ = planned(ann, "API")
+    bo.send(Server.away.set(march(1), march(12)))
+    (tab, team) = (ann.open_tab("/"), cy.open_tab("/team"))
+    tab.click("More for API")
+    tab.click("Offer to a colleague")
+    expect tab.texts(css(".choice")) == ["Admin", "Bo Away through 12 March", "Cy"]
+    tab.type("Find a colleague", "cy")
+    tab.click(css(".choice"))
+    wait(3s)
+    expect tab.texts(css(".offer p")) == ["Offered to Cy"] and tab.count(css("dialog")) == 0
+    expect team.texts(css("article[aria-label=Ann] .offer")) == ["Offered to Cy"]
+
+    tab.click("Withdraw the offer of API")
+    wait(3s)
+    expect tab.count(css(".offer")) == 0 and team.count(css(".offer")) == 0
+  })
+}
+
+test "someone who sets time away is shown the items that hold colleagues up, ready to offer"
+    with test_tabs {
+  play(() => {
+    (kenji, ann) = (joined("Kenji"), joined("Ann"))
+    _ = (planned(kenji, "Expenses"), planned(ann, "App", [planned(kenji, "API")]))
+    tab = kenji.open_tab("/")
+    expect tab.count(css(".ready-to-offer")) == 0
+    tab.click("Set time away")
+    tab.type("First day", "2027-03-08")
+    tab.type("Last day", "2027-03-12")
+    tab.click("Save time away")
+    expect tab.texts(css(".ready-to-offer .title")) == ["API"]
+
+    tab.click("Offer API")
+    tab.click(css(".choice", showing: "Ann"))
+    expect tab.texts(css(".ready-to-offer small")) == ["Holds up 1 colleague, offered to Ann"]
   })
 }

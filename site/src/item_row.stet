@@ -9,6 +9,7 @@ import ../../src/items { Outcome }
 import ../../src/listing { EndedItem, OpenItem }
 import ../../src/today { News, Rewording }
 import ./badges { Facts }
+import ./offering { OfferPicker, OfferStrip }
 import ./wait_picker { WaitPicker }
 import ./wait_strips { Need, NewsStrip, RewordingStrip }
 
@@ -28,6 +29,7 @@ fn is_sure(item: OpenItem, outcome: Outcome) -> Bool {
 pub view OpenRow(item: OpenItem, news: [News], rewordings: [Rewording]) {
   var is_rewording = false
   var is_picking = false
+  var is_offering = false
 
   fn end(outcome: Outcome) {
     if await is_sure(item, outcome) { await Server.items.end(item.card.id, outcome) }
@@ -58,10 +60,12 @@ pub view OpenRow(item: OpenItem, news: [News], rewordings: [Rewording]) {
     <menus.Menu aria-label="More for {item.card.title}" class="ghost icon small">
       view label() { <Icon name={icons.ellipsis}/> }
       <menus.MenuItem on.click={@is_rewording = true}>"Reword"</menus.MenuItem>
+      <menus.MenuItem on.click={@is_offering = true}>"Offer to a colleague"</menus.MenuItem>
       <menus.MenuItem on.click={await end(:dropped)}>"Drop"</menus.MenuItem>
     </menus.Menu>
     <div class="details">
       <Facts item={item}/>
+      <OfferStrip item={item.card}/>
       for needed in item.needs {
         <Need item={item.card} needed={needed}/>
         for rewording in rewordings
@@ -72,6 +76,7 @@ pub view OpenRow(item: OpenItem, news: [News], rewordings: [Rewording]) {
       for piece in news if piece.item_id == item.card.id { <NewsStrip news={piece}/> }
     </div>
     if @is_picking { <WaitPicker item={item} on.close={@is_picking = false}/> }
+    if @is_offering { <OfferPicker item={item.card} on.close={@is_offering = false}/> }
   </li>
 }
 

@@ -10,6 +10,7 @@ import ./badges { Away, Facts, WaitingFor }
 import ./check_in { NoteTexts }
 import ./clock
 import ./layout { Shell }
+import ./offering { OfferStrip }
 
 view TeamScreen() at "/team" in Shell {
   live everyone = await Server.team.everyone()
@@ -80,6 +81,7 @@ view OpenLine(item: OpenItem) {
     <div>
       <p class="title">{item.card.title}</p>
       <Facts item={item}/>
+      <OfferStrip item={item.card}/>
       for needed in item.needs {
         <small class="muted need"><WaitingFor needed={needed}/></small>
       }

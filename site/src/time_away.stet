@@ -1,9 +1,11 @@
-// Setting your own time away.
+// Setting your own time away, and offering what would hold colleagues up meanwhile.
 import icons { Icon }
 import ../../src/away { Period }
+import ../../src/listing { OpenItem }
 import ../../src/today { MyDay }
 import ./badges
 import ./layout { Field }
+import ./offering { OfferButton }
 
 // Each button here removes itself, so it hands the focus to one of these.
 const open_button_id = "set-time-away"
@@ -47,8 +49,33 @@ pub view TimeAwayCard(day: MyDay) {
           "Clear time away"
         </button>
       </div>
+      <ReadyToOffer items={day.open.filter(item => item.held_up > 0)}/>
     }
   </div>
+}
+
+view ReadyToOffer(items: [OpenItem]) {
+  <p class="muted">
+    if items.is_empty() {
+      "None of your items holds anyone up."
+    } else {
+      "These hold colleagues up, so you may want to offer them to someone."
+    }
+  </p>
+  <ul class="lines ready-to-offer">
+    for item in items key item.card.id {
+      <li>
+        <div>
+          <p class="title">{item.card.title}</p>
+          <small class="muted">
+            "Holds up {item.held_up.with_noun("colleague", "colleagues")}"
+            if item.card.offer is some(offer) { ", offered to {offer.to}" }
+          </small>
+        </div>
+        <OfferButton item={item.card}/>
+      </li>
+    }
+  </ul>
 }
 
 view PeriodForm(period: Period?, on.close) {

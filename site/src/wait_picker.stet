@@ -21,7 +21,7 @@ pub view WaitPicker(item: OpenItem, on.close) {
   live unchosen = (@choices else []).filter(card => not item.needs.any(need => need.id == card.id))
   live found = @unchosen.filter(card => is_match(card, @typed))
 
-  <dialog.Dialog aria-label="Add a wait" class="wait-picker" on.close={on.close()}>
+  <dialog.Dialog aria-label="Add a wait" class="picker" on.close={on.close()}>
     <div class="stack">
       <h2>"What is “{item.card.title}” waiting for?"</h2>
       if @choices is not none and @unchosen.is_empty() {
