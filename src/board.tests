@@ -22,11 +22,11 @@ pub type ItemNumber = Int where 0 <= it < 8
 
 pub fn id_of(number: Int) -> Text { "{["a", "b", "c", "d"][number % 4]}{number}" }
 
-// The store has each wait once, and none between one person's items.
+// The store has each wait once, and none from an item to itself.
 pub fn generated_board(waits: [(ItemNumber, ItemNumber)]) -> Board {
   var text = ""
   for (waiting, needed) in Set.of(waits) {
-    if waiting % 4 != needed % 4 { text.add("{id_of(waiting)}>{id_of(needed)} ") }
+    if waiting != needed { text.add("{id_of(waiting)}>{id_of(needed)} ") }
   }
 
   board_of(text)

@@ -6,7 +6,8 @@ import ./graph { Graph }
 pub type Mark = ordinary | circle | deadlock
 pub data Arrow { waiting_id: Text, needed_id: Text, mark: Mark }
 
-// Each of the people waits for the next, and the last for the first. `arrows` are those waits.
+// Each of the people waits for the next, and the last for the first. `arrows` are those waits. A
+// deadlock among one person's own items has just their name.
 pub data Circle { key id: Text, is_deadlock: Bool, names: List<Text>, arrows: List<Arrow> }
 
 pub fn is_deadlocked(board: Board, id: Str) -> Bool {
@@ -43,12 +44,12 @@ pub spec fn are_arrows_of(drawn: [Arrow], board: Board) -> Bool {
 }
 
 // A wait is in a deadlock if a chain of items leads back from what it needs, and otherwise in a
-// circle if a chain of people leads back from that item's owner.
+// circle if that item is a colleague's, and a chain of people leads back from them.
 spec fn is_mark_for(mark: Mark, board: Board, people: Graph, link: Link) -> Bool {
   if board.graph.is_behind(link.needed_id, link.waiting_id) { return mark is :deadlock }
   waiting = board.cards.get(link.waiting_id) else return false
   needed = board.cards.get(link.needed_id) else return false
-  if people.is_behind(needed.owner_id, waiting.owner_id) {
+  if needed.owner_id != waiting.owner_id and people.is_behind(needed.owner_id, waiting.owner_id) {
     mark is :circle
   } else {
     mark is :ordinary
@@ -74,7 +75,7 @@ fn mark_for(board: Board, people: Graph, link: Link) -> Mark {
 
   if board.graph.behind(link.waiting_id).has(link.needed_id) { return :deadlock }
   (waiter, needed) = owners(board, link.waiting_id, link.needed_id)
-  if people.behind(waiter).has(needed) { :circle } else { :ordinary }
+  if waiter != needed and people.behind(waiter).has(needed) { :circle } else { :ordinary }
 }
 
 // A tangled team has far too many circles to list. So this gives the deadlocks and then the
@@ -82,6 +83,7 @@ fn mark_for(board: Board, people: Graph, link: Link) -> Mark {
 pub fn find(board: Board, all_arrows: [Arrow]) -> List<Circle> {
   people = people_graph(board)
   var candidates = all_arrows.filter_map(arrow => {
+    if arrow.mark is :ordinary { return none }
     (waiter, needed) = owners(board, arrow.waiting_id, arrow.needed_id)
     ring = try (board.graph.circle_through(arrow.waiting_id, arrow.needed_id)
       else people.circle_through(waiter, needed))
@@ -111,10 +113,16 @@ fn steps(ring: [Text]) -> List<(Text, Text)> {
 }
 
 fn of_items(board: Board, ring: [Text]) -> Circle {
+  // Someone is named once for a run of their own items.
+  names = steps(ring).filter_map(((waiting_id, needed_id)) => {
+    (waiter, needed) = owners(board, waiting_id, needed_id)
+    if waiter == needed { none } else { some(copy board.card(waiting_id).owner) }
+  })
+
   Circle {
     id: ring.join(" "),
     is_deadlock: true,
-    names: ring.map(id => copy board.card(id).owner),
+    names: if names.is_empty() { [copy board.card(ring[0]).owner] } else { names },
     arrows: steps(ring)
       .map(((waiting_id, needed_id)) => Arrow { waiting_id, needed_id, mark: :deadlock }),
   }

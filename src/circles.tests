@@ -15,6 +15,13 @@ test "people who wait for each other are a circle, and a deadlock only if their 
   expect circles_in("a1>b1 b1>c1 c1>a1 d1>a1") == ["abc!"]
 }
 
+test "a wait between one person's items is in no circle of people, but can be in a deadlock" {
+  expect circles_in("a1>a2 b1>a1").is_empty()
+  expect arrows(board_of("a1>a2 a2>b1 b2>a3")).map(it => it.mark) == [:ordinary, :circle, :circle]
+  expect circles_in("a1>a2 a2>a1") == ["a!"]
+  expect circles_in("a1>a2 a2>b1 b1>a3 a3>a1") == ["ab!"]
+}
+
 test "deadlocks come first, then the smallest circles, and none is listed twice" {
   expect circles_in("a1>b1 b2>c1 c2>a2 d1>e1 e2>d2 d3>e3 f1>g1 g1>f1") == ["fg!", "de", "abc"]
 }
@@ -35,7 +42,8 @@ test "the marks match the slow model, and the list has just the marked waits" (
   for arrow in marked {
     (from, to) = (arrow.waiting_id, arrow.needed_id)
     expect (arrow.mark is :deadlock) == items.has((to, from))
-    expect (arrow.mark is not :ordinary) == people.has((Text(to[..1]), Text(from[..1])))
+    is_in_circle = from[..1] != to[..1] and people.has((Text(to[..1]), Text(from[..1])))
+    expect (arrow.mark is not :ordinary) == (is_in_circle or items.has((to, from)))
     expect (arrow.mark is not :ordinary) == listed.any(it => it.arrows.has(arrow))
     expect (arrow.mark is :deadlock) == listed.any(it => it.is_deadlock and it.arrows.has(arrow))
   }

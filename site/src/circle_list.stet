@@ -5,6 +5,7 @@ import ../../src/circles { Circle }
 // Such as "Ann waits for Bo, who waits for Ann."
 fn in_words(circle: Circle) -> Text {
   first = circle.names[0]
+  if circle.names.size == 1 { return "{first}'s own items wait for each other." }
   "{first} waits for {circle.names[1..].join(", who waits for ")}, who waits for {first}."
 }
 
@@ -45,7 +46,9 @@ view CircleRow(circle: Circle, edit chosen_id: Text?) {
     <div>
       <p class="title">{in_words(circle)}</p>
       <small class="muted">
-        if circle.is_deadlock {
+        if circle.names.size == 1 {
+          "None can go first, so they need to take a wait off."
+        } else if circle.is_deadlock {
           "Their items wait for each other, so none can go first. They need to talk."
         } else if circle.arrows.any(arrow => arrow.mark is :deadlock) {
           "Some of these waits are in a deadlock above, so start with that."

@@ -47,7 +47,7 @@ view WaitsScreen() at "/waits" in Shell {
 }
 
 view Totals(team: Overview) {
-  live waiting = team.items.filter(item => not item.needs.is_empty())
+  live waiting = team.items.filter(item => item.needs.any(it => it.owner_id != item.card.owner_id))
 
   <dl class="stats">
     <div><dt>"Open items"</dt><dd>"{team.items.size}"</dd></div>
