@@ -8,7 +8,7 @@ import ./account
 import ./board { Board, Card, Link, Offered }
 import ./calendar
 import ./roles { Role }
-import ./state { CheckIn, CheckInKey, Item, LeadNote, Note, Period, Person, State, Title }
+import ./state { CheckIn, CheckInKey, Item, LeadNote, Note, Offer, Period, Person, State, Title }
 
 // ## People
 
@@ -210,6 +210,12 @@ fn offer_of(db: State, user: User, id: Str, owner_id: Str) -> Offered? {
     by: account.name_of(db, offer.by_id),
     may_withdraw: may_withdraw(user, owner_id, offer.by_id),
   }
+}
+
+// Only its colleague may answer an offer.
+pub fn offer_to_answer(db: State, user: User, id: Str) -> Offer {
+  if db.offers.get(id) is some(offer) and offer.to_id == user.id { return offer }
+  fail calls.invalid("That offer no longer stands.")
 }
 
 pub fn may_withdraw(user: User, owner_id: Str, maker_id: Str) -> Bool {

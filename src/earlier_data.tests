@@ -6,7 +6,8 @@ import server/backend { fake_user }
 import server/saved_state
 import ./account
 import ./items
-import ./state { Item, Person, State, Wait }
+import ./offers
+import ./state { Item, Offer, Person, State, Wait }
 import ./today
 import ./waits
 
@@ -55,4 +56,19 @@ test "someone who only has too many items can still wait" {
   waits.add(fake_user("bo"), edit db, now, "bo 0", "ann 0")
   saved_state.run_rules(before, db, edit tx)
   expect tx.broken_rule is none
+}
+
+test "someone who only has too many waits can accept an item that has none" {
+  var before = earlier_state()
+  for n in 0..20 { before.items.remove("ann {109 - n}") }
+  for n in 0..40 { before.waits.remove(("ann {109 - n / 2}", "bo {n % 2}")) }
+  for n in 0..40 {
+    before.waits.insert(("ann {n}", "bo 2"), Wait { since: now })
+  }
+
+  before.offers.insert("bo 3", Offer { to_id: "ann", by_id: "bo" })
+  var db = copy before, tx = saved_state.fake_tx("ann", now, 0)
+  offers.accept(fake_user("ann"), edit db, edit tx, "bo 3", "API")
+  saved_state.run_rules(before, db, edit tx)
+  expect tx.broken_rule is none and db.count_waits("ann") == 220
 }

@@ -9,7 +9,7 @@ import ./waits
 pub type Title = state.Title
 pub type Outcome = state.Outcome
 
-fn check_has_room(db: State, owner_id: Str) {
+pub fn check_has_room(db: State, owner_id: Str) {
   if db.count_open_items(owner_id) >= max_open_items {
     fail calls.invalid(
       "You can have at most {max_open_items} open items. Finish or drop some first."

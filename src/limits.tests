@@ -3,8 +3,10 @@ import tasks
 import test_tabs { css }
 import server/scenarios { TestClient, wait }
 import ./account { joined }
-import ./items { planned }
+import ./items { Title, planned }
 import ./main { play, play_without_page }
+import ./offers
+import ./people { invited }
 import ./today
 import ./waits
 
@@ -99,5 +101,40 @@ test "however waits race for the last place, exactly one gets it" {
     expect replies.count(reply => reply.contains(too_many_waits)) == 2
     ann.send(Server.waits.add(anns[1], bos[1]))  // It's there already, so it takes no room.
     expect ann.send(Server.today.mine()).open.sum(item => item.needs.size) == 200
+  })
+}
+
+test "of two offers that are accepted for the last place, one goes through and the other stands" {
+  set_time_limit(2m)
+  play_without_page(() => {
+    (ann, (cy, cy_id)) = (joined("Ann"), invited("Cy"))
+    (offered, _) = (planned_many(ann, 2), planned_many(cy, 99))
+    for id in offered { ann.send(Server.offers.make(id, cy_id)) }
+
+    replies = simulate(only: [], () => tasks.map_index(2, n => {
+      cy.post_call(Server.offers.accept(offered[n], Title.of("Job {n}") else panic("it's short")))
+    }))
+
+    expect replies.count(reply => reply.status() == 200) == 1
+    refused = replies.find_where(reply => reply.contains(too_many_items)) else panic("neither was")
+    expect offers.offers_seen_by(ann) == ["Ann's Job {refused} to Cy"]
+    expect cy.send(Server.today.mine()).open.size == 100
+  })
+}
+
+test "an item's own waits count against whoever accepts it, and the waits for it don't" {
+  play(() => {
+    (ann, bo, (di, di_id)) = (joined("Ann"), joined("Bo"), invited("Di"))
+    bos = planned_many(bo, 20)
+    (api, dis) = (planned(ann, "API", bos[..2]), planned_many(di, 10, bos))
+    _ = planned_many(bo, 5, [api])
+    di.send(Server.waits.remove(dis[0], bos[0]))
+    ann.send(Server.offers.make(api, di_id))
+    expect di.send(Server.offers.accept(api, "API")) fails e and e.message.contains("200 waits")
+    expect offers.offers_seen_by(ann) == ["Ann's API to Di"]
+
+    di.send(Server.waits.remove(dis[0], bos[1]))
+    di.send(Server.offers.accept(api, "API"))
+    expect di.send(Server.today.mine()).open.sum(item => item.needs.size) == 200
   })
 }

@@ -1,10 +1,12 @@
-// Offering an item to a colleague.
+// Offering an item to a colleague, and their answer.
 import calls
 import text_search
 import time { Date }
 import server/backend { Now, Tx, User }
 import ./access
-import ./state { database, Offer, OfferTable, State }
+import ./account
+import ./items
+import ./state { database, Handover, Item, Offer, OfferTable, State, Title, max_waits }
 
 pub data Choice { key id: Text, name: Text, away_through: Date? }
 
@@ -43,6 +45,10 @@ export mutation withdraw(user: User, edit db: State, id: Text, to_id: Text) {
   claim if succeeds { db.offers.row(id) is none }
 
   item = access.item(db, user, id)
+  if item.owner_id == to_id {
+    fail calls.invalid("“{item.title}” is already {account.name_of(db, to_id)}'s.")
+  }
+
   offer = db.offers.get(id) else fail no_longer_stands()
   if offer.to_id != to_id { fail no_longer_stands() }
   if not access.may_withdraw(user, item.owner_id, offer.by_id) {
@@ -50,6 +56,57 @@ export mutation withdraw(user: User, edit db: State, id: Text, to_id: Text) {
   }
 
   db.offers.remove(id)
+}
+
+// `shown` is the wording that their screen had. Changes are saved one at a time, so if the item or
+// the offer ends at the same moment, whichever comes second finds the other done.
+export mutation accept(user: User, edit db: State, edit tx: Tx, id: Text, shown: Title) {
+  claim succeeds == may_accept(old db, user.id, id, shown)
+  claim db.items.differs_only_at(old db.items, id) and db.offers.differs_only_at(old db.offers, id)
+  claim if succeeds {
+    (old db.items).row(id) is some(was) and db.items.row(id) == Item { ..was, owner_id: user.id }
+  }
+
+  // No wait is lost or changed, and nor is any news of one.
+  claim identical(db.waits, old db.waits) and identical(db.notices, old db.notices)
+
+  _ = access.offer_to_answer(db, user, id)
+  access.check_on_team(db, user)
+  item = access.item(db, user, id)
+  if item.ending is not none or item.owner_id == user.id {
+    panic("the store's rules end an offer when its item ends or changes hands")
+  }
+
+  if item.title != shown {
+    fail calls.invalid("It's been reworded to “{item.title}”. Accept again if you still want it.")
+  }
+
+  items.check_has_room(db, user.id)
+  db.items.put(id, Item { ..item, owner_id: user.id })
+  if db.waits.count_under(id) > 0 and db.count_waits(user.id) > max_waits {
+    fail calls.invalid(
+      "Your items can have at most {max_waits} waits in all, and this one's would pass that. Take some off first."
+    )
+  }
+
+  db.offers.remove(id)
+  db.handovers.insert((id, db.handovers.count_under(id)), Handover {
+    from_id: item.owner_id,
+    from_date: db.today_for(item.owner_id, tx.now),
+    to_id: user.id,
+    to_date: db.today_for(user.id, tx.now),
+    at: tx.now,
+  })
+}
+
+spec fn may_accept(db: State, person_id: Str, id: Str, shown: Str) -> Bool {
+  waits_with_it =
+    db.waits.entries().count(((key, _)) => key.0 == id or db.items.row(key.0)?.owner_id == person_id)
+  db.offers.row(id)?.to_id == person_id
+    and db.has_teammate(person_id)
+    and db.items.row(id)?.title == shown
+    and db.open_total(person_id) < 100
+    and (db.waits.count_under(id) == 0 or waits_with_it <= 200)
 }
 
 fn no_longer_stands() -> calls.CallError { calls.invalid("That offer no longer stands.") }

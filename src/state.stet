@@ -94,6 +94,14 @@ pub data Offer { to_id: Text, by_id: Text }
 
 pub type OfferTable = store.Table<Text, Offer>
 
+// The id of the item, and how often it had changed hands before.
+pub type HandoverKey = (Text, Int)
+
+// Each date is by that person's own calendar.
+pub data Handover { from_id: Text, from_date: Date, to_id: Text, to_date: Date, at: Moment }
+
+pub type HandoverTable = store.Table<HandoverKey, Handover>
+
 // The id of its author, and the date where they were.
 pub type CheckInKey = (Text, Date)
 pub data CheckIn { note: Note, at: Moment }
@@ -113,6 +121,7 @@ pub type State {
   pub waits: WaitTable = store.Table(),
   pub notices: NoticeTable = store.Table(),
   pub offers: OfferTable = store.Table(),  // by item id
+  pub handovers: HandoverTable = store.Table(),
   pub check_ins: store.Table<CheckInKey, CheckIn> = store.Table(),
   pub lead_notes: store.Table<CheckInKey, LeadNote> = store.Table(),
   pub stale_after: StaleAfter = 3,  // working days
@@ -227,6 +236,7 @@ pub State is saved_state.Stored {
       waits: _,
       notices: _,
       offers: _,
+      handovers: _,
       check_ins: _,
       lead_notes: _,
       stale_after,
@@ -298,10 +308,22 @@ pub State is saved_state.Stored {
     proved require causes
 
     items_last = tx.keeps_rule(
-      "an item is never erased, and keeps its owner and its age",
+      "an item is never erased, and keeps its age",
       team_rules.items_last(before, after),
     )
     proved require items_last
+
+    accepted = tx.keeps_rule(
+      "an item only changes hands when a colleague accepts its offer",
+      team_rules.handovers_are_accepted(before, after, tx.user_id),
+    )
+    proved require accepted
+
+    recorded = tx.keeps_rule(
+      "each handover is recorded, for good",
+      team_rules.handovers_are_recorded(before, after, tx.now),
+    )
+    proved require recorded
 
     // These two aren't invariants, since data that's already over a limit has to load.
     item_limit = tx.keeps_rule(

@@ -302,6 +302,71 @@ test "an offer ends with its item, or when its colleague leaves" {
   expect not team_rules.offers_end(before, after)
 }
 
+// ## Handovers
+
+fn hand_over(edit current: State, to_id: Str) {
+  _ = current.items.update("1", item => { item.owner_id = to_id })
+  current.offers.remove("1")
+  at = day.start_of_day()
+  current.handovers.put(("1", 0), Handover {
+    from_id: "ann",
+    from_date: day,
+    to_id,
+    to_date: day,
+    at,
+  })
+}
+
+test "an item only changes hands when a colleague accepts its offer" {
+  (user_id, to_id) = (each("ann", "cy", "di"), each("cy", "di"))
+  broken = rule_broken_on_offer("ann", user_id, current => hand_over(edit current, to_id))
+  expect (broken is none) == (user_id == "cy" and to_id == "cy")
+
+  (before, after) = change_by(current => hand_over(edit current, to_id))
+  expect not team_rules.handovers_are_accepted(before, after, user_id)
+}
+
+type Slip = reword | renew | lose_wait | lose_notice | keep_offer | no_record | wrong_date
+
+test "a handover changes nothing but the owner, uses the offer up and is recorded" {
+  broken = rule_broken_on_offer("ann", "cy", current => {
+    hand_over(edit current, "cy")
+    match each(Slip.all) {
+      :reword => _ = current.items.update("1", item => { item.title = "Lunch" })
+      :renew => _ = current.items.update("1", item => { item.planned_on.day = 2 })
+      :lose_wait => current.waits.remove(("bo's", "1"))
+      :lose_notice => current.notices.remove(("bo's", "done"))
+      :keep_offer => current.offers.put("1", Offer { to_id: "cy", by_id: "ann" })
+      :no_record => current.handovers.remove(("1", 0))
+      :wrong_date => _ = current.handovers.update(("1", 0), it => { it.to_date.day = 2 })
+    }
+  })
+
+  expect broken is not none
+}
+
+test "a handover's record is never made up or removed" {
+  (before, after) = change_by(current => hand_over(edit current, "cy"))
+  var made_up = copy after, removed = copy after
+  made_up.items = copy before.items
+  removed.handovers.remove(("1", 0))
+  expect not team_rules.handovers_are_recorded(before, made_up, day.start_of_day())
+  expect not team_rules.handovers_are_recorded(after, removed, day.start_of_day())
+}
+
+test "no item is handed over past its new owner's limit of waits" {
+  total = each(200, 201)
+  (_, before) = change_by(current => {
+    for n in 0..total {
+      add_wait(edit current, if n == 0 { "cy's" } else { "1" }, "needed {n}")
+    }
+  })
+
+  var after = copy before
+  hand_over(edit after, "cy")
+  expect team_rules.new_waits_fit(before, after) == (total == 200)
+}
+
 // ## Leaving
 
 // Returns the rule that a lead's edit breaks, if any. The edit gets the id of a member who has item
@@ -385,14 +450,8 @@ test "the rule about finishing refuses a colleague" {
   expect not team_rules.only_owners_finish(before, after, "bo")
 }
 
-test "an item that's in no wait can't be erased or change hands either" {
-  (before, after) = change_by(current => {
-    current.items.remove("cy's")
-    if each(false, true) {
-      current.items.put("cy's", Item { owner_id: "bo", title: "API", planned_on: day })
-    }
-  })
-
+test "an item that's in no wait can't be erased either" {
+  (before, after) = change_by(current => current.items.remove("cy's"))
   expect not team_rules.items_last(before, after)
 }
 

@@ -3,7 +3,7 @@
 import server/members { Members }
 import ./names
 import ./roles { Role }
-import ./state { Item, State, Title, WaitKey, max_open_items, max_waits }
+import ./state { HandoverKey, Item, State, Title, WaitKey, max_open_items, max_waits }
 
 pub fn only_own_details(before: State, after: State, user_id: Str) -> Bool {
   after.people.all_changes(before.people, (id, _, _) => id == user_id)
@@ -59,6 +59,7 @@ pub fn only_own_items(before: State, after: State, user_id: Str) -> Bool {
   edits_are_own = after.items.all_changes(before.items, (_, old_item, new_item) => {
     was = old_item else return true
     was.owner_id == user_id
+      or new_item == Item { ..was, owner_id: user_id }  // handovers_are_accepted says when.
       or (after.people.get(was.owner_id)?.has_left == true and is_only_dropped(was, new_item))
   })
 
@@ -93,7 +94,7 @@ pub fn causes_are_true(before: State, after: State, user_id: Str) -> Bool {
 pub fn items_last(before: State, after: State) -> Bool {
   after.items.all_changes(before.items, (_, old_item, new_item) => {
     was = old_item else return true
-    new_item is some(item) and item.owner_id == was.owner_id and item.planned_on == was.planned_on
+    new_item is some(item) and item.planned_on == was.planned_on
   })
 }
 
@@ -135,7 +136,14 @@ pub fn only_own_waits(before: State, after: State, user_id: Str) -> Bool {
 }
 
 pub fn new_waits_fit(before: State, after: State) -> Bool {
-  after.waits.all_changes(before.waits, (key, old_wait, _) => {
+  handed_over_fit = after.items.all_changes(before.items, (id, old_item, new_item) => {
+    item = new_item else return true
+    not has_changed_hands(old_item, new_item)
+      or after.waits.count_under(id) == 0
+      or after.count_waits(item.owner_id) <= max_waits
+  })
+
+  handed_over_fit and after.waits.all_changes(before.waits, (key, old_wait, _) => {
     old_wait is not none
       or (owner_of(after, key.0) is some(id) and after.count_waits(id) <= max_waits)
   })
@@ -233,6 +241,7 @@ pub fn offers_last(before: State, after: State, user_id: Str) -> Bool {
     new_offer is not none
       or owner_of(before, id) == user_id
       or was.by_id == user_id
+      or was.to_id == user_id
       or not (after.is_open(id) and after.is_on_team(was.to_id))
   })
 }
@@ -245,6 +254,43 @@ pub fn offers_end(before: State, after: State) -> Bool {
   end_with_items and after.people.all_changes(before.people, (id, _, new_person) => {
     has_just_left = before.is_on_team(id) and new_person?.has_left == true
     not has_just_left or after.offers.all().to_list().all(((_, offer)) => offer.to_id != id)
+  })
+}
+
+// ## Handovers
+
+fn has_changed_hands(old_item: Item?, new_item: Item?) -> Bool {
+  old_item is some(was) and new_item is some(item) and item.owner_id != was.owner_id
+}
+
+// That uses the offer up, and changes no wait and no notice.
+pub fn handovers_are_accepted(before: State, after: State, user_id: Str) -> Bool {
+  after.items.all_changes(before.items, (id, old_item, new_item) => {
+    if not has_changed_hands(old_item, new_item) { return true }
+    before.is_open(id)
+      and before.offers.get(id)?.to_id == user_id
+      and new_item?.owner_id == user_id
+      and not after.offers.has(id)
+      and after.waits.all_changes(before.waits, (_, _, _) => false)
+      and after.notices.all_changes(before.notices, (_, _, _) => false)
+  })
+}
+
+pub fn handovers_are_recorded(before: State, after: State, now: Moment) -> Bool {
+  are_recorded = after.items.all_changes(before.items, (id, old_item, new_item) => {
+    key: HandoverKey = (id, before.handovers.count_under(id))
+    not has_changed_hands(old_item, new_item)
+      or (after.handovers.has(key) and not before.handovers.has(key))
+  })
+
+  are_recorded and after.handovers.all_changes(before.handovers, (key, old_row, new_row) => {
+    handover = new_row else return false
+    old_row is none
+      and handover.from_id != handover.to_id
+      and handover.from_id == owner_of(before, key.0)
+      and handover.to_id == owner_of(after, key.0)
+      and handover.from_date == before.today_for(handover.from_id, now)
+      and handover.to_date == before.today_for(handover.to_id, now)
   })
 }
 
