@@ -58,6 +58,10 @@ button.tick:is(:hover, :focus-visible) { border-color: var(--success-mark); colo
 .offer { background: var(--primary-soft); color: var(--primary-text) }
 .news.good { background: var(--success-soft); color: var(--success) }
 
+.incoming { display: grid; gap: .75rem; list-style: none; margin: 0; padding: 0 }
+.incoming li { display: grid; gap: .375rem; margin: 0; border-color: var(--primary-text); overflow-wrap: anywhere }
+.incoming .note { font-size: .875rem }
+
 .picker { width: 34rem; margin-block-start: 12vh }
 .picker h2 { overflow-wrap: anywhere }
 .picker [role=listbox] { max-height: 45vh; overflow: auto }

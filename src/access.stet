@@ -8,7 +8,9 @@ import ./account
 import ./board { Board, Card, Link, Offered }
 import ./calendar
 import ./roles { Role }
-import ./state { CheckIn, CheckInKey, Item, LeadNote, Note, Offer, Period, Person, State, Title }
+import ./state {
+  Answer, AnswerKey, CheckIn, CheckInKey, Item, LeadNote, Note, Offer, Period, Person, State, Title,
+}
 
 // ## People
 
@@ -216,6 +218,11 @@ fn offer_of(db: State, user: User, id: Str, owner_id: Str) -> Offered? {
 pub fn offer_to_answer(db: State, user: User, id: Str) -> Offer {
   if db.offers.get(id) is some(offer) and offer.to_id == user.id { return offer }
   fail calls.invalid("That offer no longer stands.")
+}
+
+// The answers that the user hasn't dismissed, the oldest first.
+pub fn own_answers(db: State, user: User) -> List<(AnswerKey, Answer)> {
+  db.answers.all().under(user.id).to_list()
 }
 
 pub fn may_withdraw(user: User, owner_id: Str, maker_id: Str) -> Bool {

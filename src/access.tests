@@ -108,13 +108,20 @@ const only_for_admins = """
 fn set_up_users(name: Str) -> Customer {
   (user, signed_out, admin) = (joined(name), joined("old-{name}"), signed_in("admin"))
   expect signed_out.post("/_calls/sign_out", "").status() == 204
-  ((lead, lead_id), (leaver, leaver_id)) =
-    (invited("lead-{name}", :lead), invited("left-{name}", :lead))
+  ((lead, _), (leaver, leaver_id)) = (invited("lead-{name}", :lead), invited("left-{name}", :lead))
   user.send(Server.account.set_zone("Europe/Berlin"))
   built = planned(user, "{name} builds it", [planned(lead, "Design it")])
-  user.send(Server.offers.make(built, lead_id))
-  user.send(Server.offers.withdraw(built, lead_id))
-  user.send(Server.offers.make(built, lead_id))
+  (user_id, admin_id) = (people.id_of(admin, name), people.id_of(admin, "admin"))
+  (given, refused) = (planned(admin, "Ship it"), planned(admin, "Sell it"))
+  for id in [given, refused] { admin.send(Server.offers.make(id, user_id)) }
+
+  user.send(Server.offers.accept(given, "Ship it"))
+  user.send(Server.offers.decline(refused))
+  user.send(Server.offers.make(built, admin_id))
+  user.send(Server.offers.withdraw(built, admin_id))
+  user.send(Server.offers.make(built, admin_id))
+  admin.send(Server.people.invite("new-{name}", "new-{name}@example.com", :member))
+  admin.send(Server.people.set_role(people.id_of(admin, "new-{name}"), :lead))
   notes = Notes { for_team: "{name} is here", for_lead: "{name} is tired" }
   user.send(Server.check_ins.post(notes))
   _ = user.send(Server.check_ins.amend(user.send(Server.today.mine()).date, Edit.of(notes, notes)))

@@ -6,7 +6,7 @@ import server/backend { Now, Tx, User }
 import ./access
 import ./account
 import ./items
-import ./state { database, Handover, Item, Offer, OfferTable, State, Title, max_waits }
+import ./state { database, Answer, Handover, Item, Offer, OfferTable, State, Title, max_waits }
 
 pub data Choice { key id: Text, name: Text, away_through: Date? }
 
@@ -67,10 +67,12 @@ export mutation accept(user: User, edit db: State, edit tx: Tx, id: Text, shown:
     (old db.items).row(id) is some(was) and db.items.row(id) == Item { ..was, owner_id: user.id }
   }
 
+  claim if succeeds { is_answered(db, old db, id, is_accepted: true) }
+
   // No wait is lost or changed, and nor is any news of one.
   claim identical(db.waits, old db.waits) and identical(db.notices, old db.notices)
 
-  _ = access.offer_to_answer(db, user, id)
+  offer = access.offer_to_answer(db, user, id)
   access.check_on_team(db, user)
   item = access.item(db, user, id)
   if item.ending is not none or item.owner_id == user.id {
@@ -89,7 +91,7 @@ export mutation accept(user: User, edit db: State, edit tx: Tx, id: Text, shown:
     )
   }
 
-  db.offers.remove(id)
+  answer(edit db, edit tx, id, item, offer, is_accepted: true)
   db.handovers.insert((id, db.handovers.count_under(id)), Handover {
     from_id: item.owner_id,
     from_date: db.today_for(item.owner_id, tx.now),
@@ -100,13 +102,61 @@ export mutation accept(user: User, edit db: State, edit tx: Tx, id: Text, shown:
 }
 
 spec fn may_accept(db: State, person_id: Str, id: Str, shown: Str) -> Bool {
-  waits_with_it =
-    db.waits.entries().count(((key, _)) => key.0 == id or db.items.row(key.0)?.owner_id == person_id)
+  waits_with_it = db.waits.entries()
+    .count(((key, _)) => key.0 == id or db.items.row(key.0)?.owner_id == person_id)
   db.offers.row(id)?.to_id == person_id
     and db.has_teammate(person_id)
     and db.items.row(id)?.title == shown
     and db.open_total(person_id) < 100
     and (db.waits.count_under(id) == 0 or waits_with_it <= 200)
+}
+
+export mutation decline(user: User, edit db: State, edit tx: Tx, id: Text) {
+  claim succeeds
+    == ((old db.offers).row(id)?.to_id == user.id and (old db.items).row(id) is not none)
+  claim identical(db, State { ..old db, offers: db.offers, answers: db.answers })
+    and db.offers.differs_only_at(old db.offers, id)
+  claim if succeeds { is_answered(db, old db, id, is_accepted: false) }
+
+  offer = access.offer_to_answer(db, user, id)
+  item = access.item(db, user, id)
+  answer(edit db, edit tx, id, item, offer, is_accepted: false)
+}
+
+// Ends the offer, and tells the item's owner and the offer's maker.
+fn answer(edit db: State, edit tx: Tx, id: Str, item: Item, offer: Offer, is_accepted: Bool) {
+  db.offers.remove(id)
+  answer_id = tx.new_id()
+  given = Answer {
+    title: item.title,
+    owner_id: item.owner_id,
+    to_id: offer.to_id,
+    is_accepted,
+    at: tx.now,
+  }
+
+  db.answers.insert((item.owner_id, answer_id), given)
+  if offer.by_id != item.owner_id { db.answers.insert((offer.by_id, answer_id), given) }
+}
+
+spec fn is_answered(after: State, before: State, id: Str, is_accepted: Bool) -> Bool {
+  item = before.items.row(id) else return false
+  offer = before.offers.row(id) else return false
+  after.offers.row(id) is none and any answer_id: Text {
+    (before.answers.row((item.owner_id, answer_id)) is none)
+      and after.answers.row((item.owner_id, answer_id)) is some(given)
+      and after.answers.row((offer.by_id, answer_id)) == given
+      and given.title == item.title
+      and given.to_id == offer.to_id
+      and given.is_accepted == is_accepted
+  }
+}
+
+export mutation dismiss_answer(user: User, edit db: State, id: Text) {
+  claim db.answers.differs_only_at(old db.answers, (user.id, id))
+    and db.answers.row((user.id, id)) is none
+
+  db.answers.remove((user.id, id))
 }
 
 fn no_longer_stands() -> calls.CallError { calls.invalid("That offer no longer stands.") }

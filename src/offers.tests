@@ -1,3 +1,4 @@
+import calls { Edit }
 import test_tabs { css }
 import server/scenarios { TestClient, wait }
 import ./account { email_of, joined, signed_in }
@@ -114,5 +115,71 @@ test "someone who sets time away is shown the items that hold colleagues up, rea
     tab.click("Offer API")
     tab.click(css(".choice", showing: "Ann"))
     expect tab.texts(css(".ready-to-offer small")) == ["Holds up 1 colleague, offered to Ann"]
+  })
+}
+
+test "only the latest offer is answered, in the wording that the item has" with test_tabs {
+  play(() => {
+    (ann, (bo, bo_id), (cy, cy_id)) = (joined("Ann"), invited("Bo"), invited("Cy"))
+    api = planned(ann, "API")
+    for to_id in [bo_id, cy_id] { ann.send(Server.offers.make(api, to_id)) }
+
+    for call in [Server.offers.accept(api, "API"), Server.offers.decline(api)] {
+      expect bo.send(call) fails e and e.message == "That offer no longer stands."
+    }
+
+    (anns, cys) = (ann.open_tab("/"), cy.open_tab("/"))
+    cys.set_network(:late_request(2s), only: "offers/accept")
+    cys.click("Accept API")
+    _ = ann.send(Server.items.reword(api, Edit.of("API", "Lunch")))
+    wait(5s)
+    expect cys.screen().contains("It's been reworded to “Lunch”.")
+    expect cys.texts(css(".incoming .title")) == ["Lunch"]
+
+    cys.click("Decline Lunch")
+    wait(2m + 5s)
+    expect anns.texts(css(".answer p")) == ["Cy declined “Lunch” 2 minutes ago"]
+    expect anns.texts(css(".open-items .title")) == ["Lunch"] and anns.count(css(".offer")) == 0
+    expect cys.count(css(".incoming, .answer, .item")) == 0
+
+    anns.click("Dismiss Cy's answer about Lunch")
+    expect anns.count(css(".answer")) == 0
+  })
+}
+
+test "a colleague is shown an offer's age, its waits and whom it holds up, and accepts it once"
+    with test_tabs {
+  play(() => {
+    (ann, bo, (cy, cy_id), di) = (joined("Ann"), joined("Bo"), invited("Cy"), joined("Di"))
+    api = planned(ann, "API", [planned(di, "Keys")])
+    _ = planned(di, "Docs", [planned(bo, "Screens", [api])])
+    wait(48h)
+    ann.send(Server.offers.make(api, cy_id))
+    tab = cy.open_tab("/")
+    expect tab.texts(css(".incoming :is(.title, .from, .age, .note)"))
+      == ["API", "From Ann", "2 days old", "Holds up Bo and Di", "Waiting for Di: Keys"]
+    expect bo.open_tab("/").count(css(".incoming")) == 0
+
+    tab.set_network(:lost_reply(1))
+    tab.click("Accept API")
+    wait(1m)
+    expect tab.texts(css(".open-items .title")) == ["API"] and tab.count(css(".incoming")) == 0
+    expect not tab.screen().contains("no longer stands")
+    expect ann.send(Server.today.mine()).answers.size == 1
+  })
+}
+
+test "someone whose withdrawal is overtaken by the acceptance is told so" with test_tabs {
+  play(() => {
+    (ann, (cy, cy_id)) = (joined("Ann"), invited("Cy"))
+    api = planned(ann, "API")
+    ann.send(Server.offers.make(api, cy_id))
+    tab = ann.open_tab("/")
+    tab.set_network(:late_request(2s), only: "offers/withdraw")
+    tab.click("Withdraw the offer of API")
+    cy.send(Server.offers.accept(api, "API"))
+    wait(5s)
+    expect tab.screen().contains("“API” is already Cy's.")
+    expect tab.has_text(css(".answer"), "Cy accepted “API”") and tab.count(css(".item")) == 0
   })
 }

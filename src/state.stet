@@ -94,6 +94,14 @@ pub data Offer { to_id: Text, by_id: Text }
 
 pub type OfferTable = store.Table<Text, Offer>
 
+// The id of whoever is to be shown it, and then its own.
+pub type AnswerKey = (Text, Text)
+
+// How `to_id` answered an offer of an item, with its owner and its wording at the time.
+pub data Answer { title: Title, owner_id: Text, to_id: Text, is_accepted: Bool, at: Moment }
+
+pub type AnswerTable = store.Table<AnswerKey, Answer>
+
 // The id of the item, and how often it had changed hands before.
 pub type HandoverKey = (Text, Int)
 
@@ -121,6 +129,7 @@ pub type State {
   pub waits: WaitTable = store.Table(),
   pub notices: NoticeTable = store.Table(),
   pub offers: OfferTable = store.Table(),  // by item id
+  pub answers: AnswerTable = store.Table(),
   pub handovers: HandoverTable = store.Table(),
   pub check_ins: store.Table<CheckInKey, CheckIn> = store.Table(),
   pub lead_notes: store.Table<CheckInKey, LeadNote> = store.Table(),
@@ -236,6 +245,7 @@ pub State is saved_state.Stored {
       waits: _,
       notices: _,
       offers: _,
+      answers: _,
       handovers: _,
       check_ins: _,
       lead_notes: _,
@@ -395,6 +405,12 @@ pub State is saved_state.Stored {
       team_rules.offers_end(before, after),
     )
     proved require offers_end
+
+    own_answers = tx.keeps_rule(
+      "an answer is only given in one's own name, and only removed by its reader",
+      team_rules.only_own_answers(before, after, tx.user_id),
+    )
+    proved require own_answers
 
     own_check_ins = tx.keeps_rule(
       "only its author can write a check-in",

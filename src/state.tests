@@ -302,6 +302,21 @@ test "an offer ends with its item, or when its colleague leaves" {
   expect not team_rules.offers_end(before, after)
 }
 
+test "an answer is only given in one's own name, and only removed by its reader" {
+  user_id = each("ann", "cy")
+  answer = Answer {
+    title: "API",
+    owner_id: "ann",
+    to_id: "cy",
+    is_accepted: false,
+    at: Moment.epoch(),
+  }
+
+  (without, given) = change_by(current => current.answers.put(("ann", "1"), answer))
+  expect team_rules.only_own_answers(without, given, user_id) == (user_id == "cy")
+  expect team_rules.only_own_answers(given, without, user_id) == (user_id == "ann")
+}
+
 // ## Handovers
 
 fn hand_over(edit current: State, to_id: Str) {

@@ -257,6 +257,13 @@ pub fn offers_end(before: State, after: State) -> Bool {
   })
 }
 
+pub fn only_own_answers(before: State, after: State, user_id: Str) -> Bool {
+  after.answers.all_changes(before.answers, (key, old_answer, new_answer) => match new_answer {
+    some(answer) => old_answer is none and answer.to_id == user_id
+    none => key.0 == user_id
+  })
+}
+
 // ## Handovers
 
 fn has_changed_hands(old_item: Item?, new_item: Item?) -> Bool {

@@ -6,6 +6,7 @@ import ./account
 import ./board { Card }
 import ./chains { Waiter }
 import ./check_ins { Posted }
+import ./inbox { Answered, Incoming }
 import ./listing { EndedItem, OpenItem }
 import ./state { Ending, Period, State, Title }
 
@@ -32,6 +33,8 @@ pub data MyDay {
   waiters: List<Waiter>,
   news: List<News>,
   rewordings: List<Rewording>,
+  offers: List<Incoming>,
+  answers: List<Answered>,
 }
 
 spec fn MyDay.cards(self) -> [Card] { @open.map(item => item.card) }
@@ -45,6 +48,7 @@ export query mine(user: User, db: State, now: Now) -> MyDay {
   claim succeeds and every news in result.news { news.is_true(db) }
   claim succeeds and every item in result.open { has_rewordings_of(result.rewordings, db, item) }
   claim succeeds and every rewording in result.rewordings { rewording.is_true(db, result.open) }
+  claim succeeds and inbox.are_offers_to(result.offers, saved, user.id)
 
   // I'm never shown as waiting on myself, and none of my open items drops off my list.
   claim succeeds and every waiter in result.waiters { waiter.id != user.id }
@@ -66,6 +70,8 @@ export query mine(user: User, db: State, now: Now) -> MyDay {
     waiters: chains.waiters_on(board, open.map(item => copy item.card)),
     news: all_news_for(db, user, open),
     rewordings: all_rewordings_for(db, user, open),
+    offers: inbox.offers(db, user, board),
+    answers: inbox.answers(db, user),
   }
 }
 

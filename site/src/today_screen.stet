@@ -6,6 +6,7 @@ import ../../src/today { MyDay }
 import ./check_in { CheckInCard }
 import ./item_row { EndedRow, OpenRow }
 import ./layout { Shell }
+import ./offer_inbox { OfferInbox }
 import ./time_away { TimeAwayCard }
 import ./waiter_list { WaiterList }
 
@@ -35,6 +36,7 @@ view TodayScreen() at "/" in Shell {
 
 view Plan(day: MyDay) {
   <div class="stack">
+    <OfferInbox offers={day.offers} answers={day.answers}/>
     <h2>"Your plan"</h2>
     <PlanForm/>
     if day.open.is_empty() {

@@ -1,0 +1,65 @@
+// The offers that you have to answer, and the answers to yours.
+import icons { Icon }
+import locale
+import widgets/relative_time { RelativeTime }
+import ../../src/inbox { Answered, Incoming }
+import ../../src/offers
+import ./badges { Away, Facts, WaitingFor }
+
+pub view OfferInbox(offers: [Incoming], answers: [Answered]) {
+  for answer in answers { <AnswerStrip answer={answer}/> }
+  if not offers.is_empty() {
+    <h2>"Offered to you"</h2>
+    <ul class="incoming">
+      for offer in offers key offer.item.card.id { <IncomingRow offer={offer}/> }
+    </ul>
+  }
+}
+
+view IncomingRow(offer: Incoming) {
+  live card = offer.item.card
+
+  <li class="card" tabindex="-1">
+    <p class="title">{@card.title}</p>
+    <small class="muted from">"From {@card.owner}"<Away through={@card.away_through}/></small>
+    <Facts item={offer.item}/>
+    if not offer.held_up.is_empty() {
+      <p class="note held-up">"Holds up {locale.list(offer.held_up)}"</p>
+    }
+    for needed in offer.item.needs { <p class="note need"><WaitingFor needed={needed}/></p> }
+    <div class="row">
+      <button
+        aria-label="Accept {@card.title}"
+        on.click={await Server.offers.accept(offer.item.card.id, offer.item.card.title)}
+      >
+        "Accept"
+      </button>
+      <button
+        class="ghost"
+        aria-label="Decline {@card.title}"
+        on.click={await Server.offers.decline(@card.id)}
+      >
+        "Decline"
+      </button>
+    </div>
+  </li>
+}
+
+view AnswerStrip(answer: Answered) {
+  <div class="strip news answer" class.good={answer.is_accepted}>
+    <Icon name={if answer.is_accepted { icons.check } else { icons.info }}/>
+    <p>
+      <b>{answer.colleague}</b>
+      if answer.is_accepted { " accepted " } else { " declined " }
+      if answer.owner is some(owner) { "{owner}'s " }
+      "“{answer.title}” " <RelativeTime at={answer.at} is_past={true}/>
+    </p>
+    <button
+      class="ghost icon small"
+      aria-label="Dismiss {answer.colleague}'s answer about {answer.title}"
+      on.click={await Server.offers.dismiss_answer(answer.id)}
+    >
+      <Icon name={icons.x}/>
+    </button>
+  </div>
+}
