@@ -52,7 +52,7 @@ button.tick:is(:hover, :focus-visible) { border-color: var(--success-mark); colo
 .strip > svg { flex: none; width: .9rem; height: .9rem }
 .strip p { margin: 0; padding-block: .3rem; overflow-wrap: anywhere }
 .rewording { margin-inline-start: 1.375rem; max-width: calc(100% - 1.375rem) }
-.news, .rewording { background: var(--warning-soft); color: var(--warning) }
+.news, .rewording, .handover { background: var(--warning-soft); color: var(--warning) }
 .strip p:last-child { padding-inline-end: .5rem }
 .strip > button { flex: none }
 .offer { background: var(--primary-soft); color: var(--primary-text) }

@@ -19,6 +19,9 @@ pub data Answered {
   at: Moment,
 }
 
+// Says that an item changed hands while the member's `item_id` was waiting for it.
+pub data Passed { item_id: Text, needed_id: Text, number: Int, title: Text, from: Text, to: Text, at: Moment }
+
 // Whether these are just the items that are on offer to this person.
 pub spec fn are_offers_to(offers: [Incoming], board: Board, person_id: Str) -> Bool {
   are_theirs =
@@ -51,5 +54,19 @@ pub fn answers(db: State, user: User) -> List<Answered> {
     colleague: account.name_of(db, answer.to_id),
     is_accepted: answer.is_accepted,
     at: answer.at,
+  })
+}
+
+pub fn handovers(db: State, user: User, items: [OpenItem]) -> List<Passed> {
+  items.flat_map(item => {
+    access.noticed_handovers(db, user, item.card).map((((needed_id, number), handover)) => Passed {
+      item_id: item.card.id,
+      needed_id,
+      number,
+      title: db.items.get(needed_id)?.title else panic("an item is never erased"),
+      from: account.name_of(db, handover.from_id),
+      to: account.name_of(db, handover.to_id),
+      at: handover.at,
+    })
   })
 }

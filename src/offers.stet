@@ -7,6 +7,7 @@ import ./access
 import ./account
 import ./items
 import ./state { database, Answer, Handover, Item, Offer, OfferTable, State, Title, max_waits }
+import ./waits
 
 pub data Choice { key id: Text, name: Text, away_through: Date? }
 
@@ -92,7 +93,9 @@ export mutation accept(user: User, edit db: State, edit tx: Tx, id: Text, shown:
   }
 
   answer(edit db, edit tx, id, item, offer, is_accepted: true)
-  db.handovers.insert((id, db.handovers.count_under(id)), Handover {
+  number = db.handovers.count_under(id)
+  waits.tell_of_handover(edit db, id, number, user.id)
+  db.handovers.insert((id, number), Handover {
     from_id: item.owner_id,
     from_date: db.today_for(item.owner_id, tx.now),
     to_id: user.id,

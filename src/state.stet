@@ -110,6 +110,11 @@ pub data Handover { from_id: Text, from_date: Date, to_id: Text, to_date: Date, 
 
 pub type HandoverTable = store.Table<HandoverKey, Handover>
 
+// The id of an item that was waiting, and then the key of a handover that its owner is to read of.
+pub type HandoverNoticeKey = (Text, Text, Int)
+pub data HandoverNotice {}
+pub type HandoverNoticeTable = store.Table<HandoverNoticeKey, HandoverNotice>
+
 // The id of its author, and the date where they were.
 pub type CheckInKey = (Text, Date)
 pub data CheckIn { note: Note, at: Moment }
@@ -131,6 +136,7 @@ pub type State {
   pub offers: OfferTable = store.Table(),  // by item id
   pub answers: AnswerTable = store.Table(),
   pub handovers: HandoverTable = store.Table(),
+  pub handover_notices: HandoverNoticeTable = store.Table(),
   pub check_ins: store.Table<CheckInKey, CheckIn> = store.Table(),
   pub lead_notes: store.Table<CheckInKey, LeadNote> = store.Table(),
   pub stale_after: StaleAfter = 3,  // working days
@@ -247,6 +253,7 @@ pub State is saved_state.Stored {
       offers: _,
       answers: _,
       handovers: _,
+      handover_notices: _,
       check_ins: _,
       lead_notes: _,
       stale_after,
@@ -334,6 +341,12 @@ pub State is saved_state.Stored {
       team_rules.handovers_are_recorded(before, after, tx.now),
     )
     proved require recorded
+
+    announced = tx.keeps_rule(
+      "whoever else waits for an item is told that it has changed hands",
+      team_rules.handovers_are_announced(before, after, tx.user_id),
+    )
+    proved require announced
 
     // These two aren't invariants, since data that's already over a limit has to load.
     item_limit = tx.keeps_rule(

@@ -322,6 +322,7 @@ test "an answer is only given in one's own name, and only removed by its reader"
 fn hand_over(edit current: State, to_id: Str) {
   _ = current.items.update("1", item => { item.owner_id = to_id })
   current.offers.remove("1")
+  waits.tell_of_handover(edit current, "1", 0, to_id)
   at = day.start_of_day()
   current.handovers.put(("1", 0), Handover {
     from_id: "ann",
@@ -341,9 +342,18 @@ test "an item only changes hands when a colleague accepts its offer" {
   expect not team_rules.handovers_are_accepted(before, after, user_id)
 }
 
-type Slip = reword | renew | lose_wait | lose_notice | keep_offer | no_record | wrong_date
+type Slip =
+  | reword
+  | renew
+  | lose_wait
+  | lose_notice
+  | keep_offer
+  | tell_nobody
+  | tell_di
+  | no_record
+  | wrong_date
 
-test "a handover changes nothing but the owner, uses the offer up and is recorded" {
+test "a handover changes nothing but the owner, uses the offer up, and is recorded and told" {
   broken = rule_broken_on_offer("ann", "cy", current => {
     hand_over(edit current, "cy")
     match each(Slip.all) {
@@ -352,12 +362,22 @@ test "a handover changes nothing but the owner, uses the offer up and is recorde
       :lose_wait => current.waits.remove(("bo's", "1"))
       :lose_notice => current.notices.remove(("bo's", "done"))
       :keep_offer => current.offers.put("1", Offer { to_id: "cy", by_id: "ann" })
+      :tell_nobody => current.handover_notices.remove(("bo's", "1", 0))
+      :tell_di => current.handover_notices.put(("di's", "1", 0), HandoverNotice {})
       :no_record => current.handovers.remove(("1", 0))
       :wrong_date => _ = current.handovers.update(("1", 0), it => { it.to_date.day = 2 })
     }
   })
 
   expect broken is not none
+}
+
+test "only its reader can remove the notice of a handover" {
+  (user_id, (_, before)) =
+    (each("ann", "bo", "cy"), change_by(current => hand_over(edit current, "cy")))
+  var after = copy before
+  after.handover_notices.remove(("bo's", "1", 0))
+  expect team_rules.handovers_are_announced(before, after, user_id) == (user_id == "bo")
 }
 
 test "a handover's record is never made up or removed" {

@@ -301,6 +301,27 @@ pub fn handovers_are_recorded(before: State, after: State, now: Moment) -> Bool 
   })
 }
 
+// Nobody is told of a handover that they weren't waiting through, and only its reader can remove
+// the notice.
+pub fn handovers_are_announced(before: State, after: State, user_id: Str) -> Bool {
+  all_are_told = after.items.all_changes(before.items, (id, old_item, new_item) => {
+    number = before.handovers.count_under(id)
+    not has_changed_hands(old_item, new_item) or after.waits.all().keys().all(key => {
+      key.1 != id
+        or owner_of(after, key.0) == new_item?.owner_id
+        or after.handover_notices.has((key.0, id, number))
+    })
+  })
+
+  all_are_told
+    and after.handover_notices.all_changes(before.handover_notices, (key, _, new_notice) => {
+      if new_notice is none { return owner_of(after, key.0) == user_id }
+      before.waits.has((key.0, key.1))
+        and after.handovers.has((key.1, key.2))
+        and not before.handovers.has((key.1, key.2))
+    })
+}
+
 // ## Check-ins
 
 pub fn only_own_check_ins(before: State, after: State, user_id: Str) -> Bool {

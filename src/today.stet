@@ -6,7 +6,7 @@ import ./account
 import ./board { Card }
 import ./chains { Waiter }
 import ./check_ins { Posted }
-import ./inbox { Answered, Incoming }
+import ./inbox { Answered, Incoming, Passed }
 import ./listing { EndedItem, OpenItem }
 import ./state { Ending, Period, State, Title }
 
@@ -18,6 +18,8 @@ pub data News {
   title: Text,
   was: Title?,
   owner: Text,
+  is_own: Bool,
+  has_changed_hands: Bool,
   ending: Ending?,
 }
 
@@ -35,6 +37,7 @@ pub data MyDay {
   rewordings: List<Rewording>,
   offers: List<Incoming>,
   answers: List<Answered>,
+  handovers: List<Passed>,
 }
 
 spec fn MyDay.cards(self) -> [Card] { @open.map(item => item.card) }
@@ -72,6 +75,7 @@ export query mine(user: User, db: State, now: Now) -> MyDay {
     rewordings: all_rewordings_for(db, user, open),
     offers: inbox.offers(db, user, board),
     answers: inbox.answers(db, user),
+    handovers: inbox.handovers(db, user, open),
   }
 }
 
@@ -120,6 +124,8 @@ fn news_for(db: State, user: User, item_id: Str) -> List<News> {
     title: needed.title,
     was: unless_same(db.notices.get((item_id, needed_id))?.known_as, needed.title),
     owner: account.name_of(db, needed.owner_id),
+    is_own: needed.owner_id == user.id,
+    has_changed_hands: db.handovers.has((needed_id, 0)),
     ending: needed.ending,
   })
 }

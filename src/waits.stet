@@ -5,7 +5,9 @@ import server/backend { Now, User }
 import ./access
 import ./account
 import ./board { Card }
-import ./state { ItemTable, Notice, NoticeTable, State, Title, Wait, WaitKey, WaitTable, max_waits }
+import ./state {
+  HandoverNotice, ItemTable, Notice, NoticeTable, State, Title, Wait, WaitKey, WaitTable, max_waits,
+}
 
 // The items that the user's could wait for, by their owner's name.
 export query choices(user: User, db: State, now: Now) -> List<Card> {
@@ -95,6 +97,33 @@ export mutation dismiss_rewording(
 
   _ = access.own_item(db, user, id)
   _ = db.waits.update((id, needed_id), wait => { wait.known_as = shown })
+}
+
+// `number` says which of the item's handovers their screen showed.
+export mutation dismiss_handover(
+  user: User,
+  edit db: State,
+  id: Text,
+  needed_id: Text,
+  number: Int,
+) {
+  claim succeeds == (old db).is_owner(user.id, id)
+  claim db.handover_notices.differs_only_at(old db.handover_notices, (id, needed_id, number))
+    and identical(db.waits, old db.waits)
+  claim if succeeds { db.handover_notices.row((id, needed_id, number)) is none }
+
+  _ = access.own_item(db, user, id)
+  db.handover_notices.remove((id, needed_id, number))
+}
+
+// Leaves a notice on each item that waits for this one, apart from its new owner's.
+pub fn tell_of_handover(edit db: State, needed_id: Str, number: Int, new_owner_id: Str) {
+  keys = db.waits.all()
+    .keys()
+    .filter(key => key.1 == needed_id and db.items.get(key.0)?.owner_id != new_owner_id)
+  for key in keys {
+    db.handover_notices.put((key.0, needed_id, number), HandoverNotice {})
+  }
 }
 
 // Saves an item's wording in each wait on it that has none, before that's reworded.

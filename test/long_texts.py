@@ -19,6 +19,7 @@ SAMPLES = {
     "UserName": "Ann",
     "Password": PASSWORD,
     "Bool": True,
+    "Int": 0,
     "Role": "member",
     "Outcome": "finished",
     "Title": "API",

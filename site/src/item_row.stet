@@ -7,18 +7,21 @@ import widgets/dialog
 import widgets/menus
 import ../../src/items { Outcome }
 import ../../src/listing { EndedItem, OpenItem }
-import ../../src/today { News, Rewording }
+import ../../src/today { MyDay }
 import ./badges { Facts }
 import ./offering { OfferPicker, OfferStrip }
 import ./wait_picker { WaitPicker }
-import ./wait_strips { Need, NewsStrip, RewordingStrip }
+import ./wait_strips { HandoverStrip, Need, NewsStrip, RewordingStrip }
 
 // Reopening an item doesn't bring its waits back, so this asks before any are cleared.
-fn is_sure(item: OpenItem, outcome: Outcome) -> Bool {
-  if item.held_up == 0 and item.needs.is_empty() { return true }
+fn is_sure(item: OpenItem, own: [OpenItem], outcome: Outcome) -> Bool {
+  is_awaited = item.held_up > 0 or own.any(other => other.needs.any(it => it.id == item.card.id))
+  if not is_awaited and item.needs.is_empty() { return true }
   verb = if outcome is :finished { "Finish" } else { "Drop" }
-  detail = if item.held_up > 0 {
+  detail = if is_awaited {
     "That clears every wait on it, and tells whoever was waiting."
+  } else if item.needs.all(needed => needed.owner_id == item.card.owner_id) {
+    "It's still waiting for another of your items, and that wait will be cleared."
   } else {
     "It's still waiting for a colleague, and that wait will be cleared."
   }
@@ -26,13 +29,13 @@ fn is_sure(item: OpenItem, outcome: Outcome) -> Bool {
   await dialog.confirm("{verb} “{item.card.title}”?", detail: detail, accept: "{verb} it")
 }
 
-pub view OpenRow(item: OpenItem, news: [News], rewordings: [Rewording]) {
+pub view OpenRow(item: OpenItem, day: MyDay) {
   var is_rewording = false
   var is_picking = false
   var is_offering = false
 
   fn end(outcome: Outcome) {
-    if await is_sure(item, outcome) { await Server.items.end(item.card.id, outcome) }
+    if await is_sure(item, day.open, outcome) { await Server.items.end(item.card.id, outcome) }
   }
 
   <li class="item" tabindex="-1">
@@ -68,12 +71,15 @@ pub view OpenRow(item: OpenItem, news: [News], rewordings: [Rewording]) {
       <OfferStrip item={item.card}/>
       for needed in item.needs {
         <Need item={item.card} needed={needed}/>
-        for rewording in rewordings
+        for rewording in day.rewordings
             if rewording.item_id == item.card.id and rewording.needed_id == needed.id {
           <RewordingStrip item={item.card} needed={needed} was={rewording.was}/>
         }
       }
-      for piece in news if piece.item_id == item.card.id { <NewsStrip news={piece}/> }
+      for passed in day.handovers if passed.item_id == item.card.id key (passed.needed_id, passed.number) {
+        <HandoverStrip item={item.card} passed={passed}/>
+      }
+      for piece in day.news if piece.item_id == item.card.id { <NewsStrip news={piece}/> }
     </div>
     if @is_picking { <WaitPicker item={item} on.close={@is_picking = false}/> }
     if @is_offering { <OfferPicker item={item.card} on.close={@is_offering = false}/> }

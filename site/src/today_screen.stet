@@ -44,7 +44,7 @@ view Plan(day: MyDay) {
     }
     <ul class="items open-items" tabindex="-1">
       for item in day.open key item.card.id {
-        <OpenRow item={item} news={day.news} rewordings={day.rewordings}/>
+        <OpenRow item={item} day={day}/>
       }
     </ul>
     if not day.ended.is_empty() {

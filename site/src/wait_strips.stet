@@ -2,6 +2,7 @@
 import icons { Icon }
 import widgets/relative_time { RelativeTime }
 import ../../src/board { Card }
+import ../../src/inbox { Passed }
 import ../../src/today { News }
 import ../../src/waits
 import ./badges { WaitingFor }
@@ -34,6 +35,23 @@ pub view RewordingStrip(item: Card, needed: Card, was: Str) {
   </div>
 }
 
+pub view HandoverStrip(item: Card, passed: Passed) {
+  <div class="strip handover">
+    <Icon name={icons.forward}/>
+    <p>
+      "“{passed.title}” passed from " <b>{passed.from}</b> " to " <b>{passed.to}</b> " "
+      <RelativeTime at={passed.at} is_past={true}/>
+    </p>
+    <button
+      class="ghost icon small"
+      aria-label="Dismiss the handover of {passed.title} to {passed.to} for {item.title}"
+      on.click={await Server.waits.dismiss_handover(item.id, passed.needed_id, passed.number)}
+    >
+      <Icon name={icons.x}/>
+    </button>
+  </div>
+}
+
 pub view NewsStrip(news: News) {
   live is_good = news.ending?.outcome == :finished
   live wordings: Text = match news.was {
@@ -50,9 +68,15 @@ pub view NewsStrip(news: News) {
       } else if news.ending is some(ending) {
         <b>{news.owner}</b>
         " {ending.outcome.name} {@wordings} " <RelativeTime at={ending.at} is_past={true}/>
+      } else if news.is_own {
+        "{@wordings} is open again, on your own list."
       } else {
-        <b>{news.owner}</b>
-        " has reopened {@wordings}. "
+        // Whoever has it now may not be the one who reopened it.
+        if news.has_changed_hands {
+          "{@wordings} is open again, and " <b>{news.owner}</b> " has it. "
+        } else {
+          <b>{news.owner}</b> " has reopened {@wordings}. "
+        }
         <button
           class="link"
           aria-label="Wait again for {news.title}"
