@@ -120,5 +120,5 @@ textarea.short { min-height: 2.5rem }
 .day-chooser input { width: auto }
 .said:empty { display: none }
 .deeds li { align-items: baseline }
-.deeds .badge { flex: none; justify-content: center; width: 4.5rem }
+.deeds .badge { flex: none; justify-content: center; width: 5rem }
 .deeds .title { font-weight: 400 }

@@ -124,8 +124,8 @@ fn cards_of(db: State, user: User, owner_id: Str, owner: Person, now: Moment) ->
   })
 }
 
-pub fn items_planned_on(db: State, _user: User, date: Date) -> List<Item> {
-  db.items.all_with_key(it => it.planned_on, date).values()
+pub fn items_planned_on(db: State, _user: User, date: Date) -> List<(Text, Item)> {
+  db.items.all_with_key(it => it.planned_on, date).to_list()
 }
 
 pub fn items_ended_on(db: State, _user: User, date: Date) -> List<Item> {
@@ -223,6 +223,15 @@ pub fn offer_to_answer(db: State, user: User, id: Str) -> Offer {
 // The answers that the user hasn't dismissed, the oldest first.
 pub fn own_answers(db: State, user: User) -> List<(AnswerKey, Answer)> {
   db.answers.all().under(user.id).to_list()
+}
+
+// The whole team may see every handover.
+pub fn handovers_given_on(db: State, _user: User, date: Date) -> List<(HandoverKey, Handover)> {
+  db.handovers.all_with_key(it => it.given_on, date).to_list()
+}
+
+pub fn handovers_taken_on(db: State, _user: User, date: Date) -> List<(HandoverKey, Handover)> {
+  db.handovers.all_with_key(it => it.taken_on, date).to_list()
 }
 
 // The handovers that the user has yet to read of, on one of their own items.

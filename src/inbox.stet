@@ -63,7 +63,7 @@ pub fn handovers(db: State, user: User, items: [OpenItem]) -> List<Passed> {
       item_id: item.card.id,
       needed_id,
       number,
-      title: db.items.get(needed_id)?.title else panic("an item is never erased"),
+      title: db.title_of(needed_id),
       from: account.name_of(db, handover.from_id),
       to: account.name_of(db, handover.to_id),
       at: handover.at,

@@ -1,7 +1,9 @@
-import test_tabs { css }
-import server/scenarios { wait }
+import test_tabs { BrowserTab, css }
+import server/scenarios { kill, move_clock, start, wait }
 import ./account { joined, signed_in }
 import ./check_ins { check_in }
+import ./example_team { joined_in }
+import ./handovers { hand_over }
 import ./items { planned }
 import ./main { play }
 import ./people { invited }
@@ -69,5 +71,44 @@ test "someone who has left stays in the journal, with their items dropped on the
     admin.send(Server.people.set_disabled(ann_id, true))
     expect admin.send(sunday).entries[0].deeds
       == [Deed { title: "API", outcome: :dropped, is_by_disabling: true }]
+  })
+}
+
+// What's on a day of March, as in "Ann | Planned | API".
+fn deeds_shown(tab: BrowserTab, day: Int) -> Text {
+  tab.visit("/journal?date=2027-03-{day.zero_pad(2)}")
+  tab.texts(css("article :is(h2, .badge, .title, .deeds small)")).join(" | ")
+}
+
+test "planning stays under whoever planned, and a handover is under both, on their own dates" {
+  play(() => {
+    (ann, cy, kenji) = (joined("Ann"), joined("Cy"), joined_in("Asia/Tokyo", "Kenji"))
+    api = planned(ann, "API")
+    move_clock(72h)
+    hand_over(ann, api, cy)
+    move_clock(31h)
+    hand_over(cy, api, kenji)
+    kenji.send(Server.items.end(api, :finished))
+    kill()
+    start([])
+
+    tab = ann.open_tab("/journal")
+    expect deeds_shown(tab, 1) == "Ann | Planned | API"
+    expect deeds_shown(tab, 4)
+      == "Ann | Handover | API | Handed over to Cy | Cy | Handover | API | Taken over from Ann"
+    expect deeds_shown(tab, 5) == "Cy | Handover | API | Handed over to Kenji"
+    expect deeds_shown(tab, 6) == "Kenji | Finished | API | Handover | API | Taken over from Cy"
+  })
+}
+
+test "an item that a colleague finishes on its first day is still listed as planned" {
+  play(() => {
+    (ann, cy) = (joined("Ann"), joined("Cy"))
+    api = planned(ann, "API")
+    hand_over(ann, api, cy)
+    cy.send(Server.items.end(api, :finished))
+    tab = ann.open_tab("/journal")
+    expect tab.texts(css("article[aria-label=Ann] .badge")) == ["Planned", "Handover"]
+    expect tab.texts(css("article[aria-label=Cy] .badge")) == ["Finished", "Handover"]
   })
 }

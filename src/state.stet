@@ -52,8 +52,8 @@ pub type Outcome = finished | dropped
 // `is_by_disabling` marks a drop that its owner didn't make: their account was disabled.
 pub data Ending { outcome: Outcome, date: Date, at: Moment, is_by_disabling: Bool = false }
 
-// Something that one person plans to do. It's open until it has an ending. Its dates are by its
-// owner's calendar.
+// Something that one person plans to do. It's open until it has an ending. Each date is by the
+// calendar of whoever owned it then.
 pub data Item { owner_id: Text, title: Title, planned_on: Date, ending: Ending? = none }
 
 pub data ItemIndexes {
@@ -108,7 +108,16 @@ pub type HandoverKey = (Text, Int)
 // Each date is by that person's own calendar.
 pub data Handover { from_id: Text, from_date: Date, to_id: Text, to_date: Date, at: Moment }
 
-pub type HandoverTable = store.Table<HandoverKey, Handover>
+pub data HandoverIndexes { given_on: store.Index<Date>, taken_on: store.Index<Date> }
+
+pub HandoverIndexes is store.Indexes<HandoverKey, Handover> {
+  fn add_keys(edit self, _key: HandoverKey, handover: Handover) {
+    @given_on.add(handover.from_date)
+    @taken_on.add(handover.to_date)
+  }
+}
+
+pub type HandoverTable = store.Table<HandoverKey, Handover, store.InMemory, HandoverIndexes>
 
 // The id of an item that was waiting, and then the key of a handover that its owner is to read of.
 pub type HandoverNoticeKey = (Text, Text, Int)
@@ -154,6 +163,10 @@ pub fn State.today_for(self, person_id: Str, now: Moment) -> Date {
 pub fn State.away_through(self, person_id: Str, now: Moment) -> Date? {
   period = try @time_away.get(person_id)
   if period.first <= @today_for(person_id, now) <= period.last { period.last } else { none }
+}
+
+pub fn State.title_of(self, item_id: Str) -> Title {
+  @items.get(item_id)?.title else panic("an item is never erased")
 }
 
 pub fn State.is_open(self, item_id: Str) -> Bool {

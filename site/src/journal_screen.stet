@@ -1,4 +1,4 @@
-// One day's check-ins, with what was planned, finished and dropped.
+// One day's check-ins, with what was planned, handed over, finished and dropped.
 import avatar { Avatar }
 import icons { Icon }
 import locale
@@ -57,12 +57,18 @@ view EntryCard(entry: Entry) {
 view DeedLine(deed: Deed, owner: Str) {
   <li>
     match deed.outcome {
+      none if deed.handover is not none => <span class="badge warning">"Handover"</span>
       none => <span class="badge primary">"Planned"</span>
       some(:finished) => <span class="badge success">"Finished"</span>
       some(:dropped) => <span class="badge">"Dropped"</span>
     }
     <div>
       <p class="title">{deed.title}</p>
+      match deed.handover {
+        some(:given(to)) => <small class="muted">"Handed over to {to}"</small>
+        some(:taken(from)) => <small class="muted">"Taken over from {from}"</small>
+        none => {}
+      }
       if deed.is_by_disabling {
         <small class="muted">"Dropped because {owner}'s account was disabled"</small>
       }
