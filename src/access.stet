@@ -90,7 +90,8 @@ spec fn is_card_of_open_item(db: State, card: Card, now: Moment) -> Bool {
     and card.owner == owner.name
     and card.age == calendar.age(item.planned_on, today)
     and card.is_stale == (calendar.working_age(item.planned_on, today) >= db.stale_after)
-    and card.offer?.to_id == db.offers.row(card.id)?.to_id
+    and card.offer?.to_id
+      == if db.has_standing_offer(card.id, now) { db.offers.row(card.id)?.to_id } else { none }
     and card.away_through
       == if db.has_gone_away(item.owner_id, now) {
         db.time_away.row(item.owner_id)?.last
@@ -120,7 +121,7 @@ fn cards_of(db: State, user: User, owner_id: Str, owner: Person, now: Moment) ->
     age: calendar.age(item.planned_on, today),
     is_stale: calendar.working_age(item.planned_on, today) >= db.stale_after,
     away_through,
-    offer: offer_of(db, user, id, owner_id),
+    offer: offer_of(db, user, id, owner_id, now),
   })
 }
 
@@ -203,8 +204,8 @@ pub fn colleagues_item(db: State, user: User, id: Str) -> Item {
 // ## Offers
 
 // The whole team may see an offer.
-fn offer_of(db: State, user: User, id: Str, owner_id: Str) -> Offered? {
-  offer = try db.offers.get(id)
+fn offer_of(db: State, user: User, id: Str, owner_id: Str, now: Moment) -> Offered? {
+  offer = try db.standing_offer(id, now)
   Offered {
     to_id: offer.to_id,
     to: account.name_of(db, offer.to_id),
@@ -214,9 +215,25 @@ fn offer_of(db: State, user: User, id: Str, owner_id: Str) -> Offered? {
   }
 }
 
+// A lead or an admin may offer the items of someone who is away.
+pub fn may_offer_for(db: State, user: User, owner_id: Str, now: Moment) -> Bool {
+  is_lead(user) and db.away_through(owner_id, now) is not none
+}
+
+pub fn item_to_offer(db: State, user: User, id: Str, now: Moment) -> Item {
+  found = item(db, user, id)
+  if found.owner_id == user.id { return own_open_item(db, user, id) }
+  if not may_offer_for(db, user, found.owner_id, now) {
+    fail calls.forbidden("Only its owner can offer that item, or a lead while they're away.")
+  }
+
+  if found.ending is not none { fail calls.invalid("That item is no longer open.") }
+  found
+}
+
 // Only its colleague may answer an offer.
-pub fn offer_to_answer(db: State, user: User, id: Str) -> Offer {
-  if db.offers.get(id) is some(offer) and offer.to_id == user.id { return offer }
+pub fn offer_to_answer(db: State, user: User, id: Str, now: Moment) -> Offer {
+  if db.standing_offer(id, now) is some(offer) and offer.to_id == user.id { return offer }
   fail calls.invalid("That offer no longer stands.")
 }
 

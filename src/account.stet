@@ -2,10 +2,11 @@
 import calls { Edit }
 import text_search
 import tzdata
-import server/backend { Password, Session, User }
+import server/backend { Now, Password, Session, User }
 import ./access
 import ./calendar
 import ./names
+import ./offers
 import ./state { database, State }
 
 pub type UserName = state.UserName
@@ -42,14 +43,16 @@ export query find_zones(_user: User, typed: Text) -> List<Text> {
   found
 }
 
-export mutation set_zone(user: User, edit db: State, zone: Text) {
+export mutation set_zone(user: User, edit db: State, now: Now, zone: Text) {
   if not calendar.is_zone(zone) {
     fail calls.invalid("That time zone isn't known here. Choose one under Settings.")
   }
 
   var person = access.own_details(db, user)
   person.zone = zone
+  offers.end_if_back(edit db, user.id, now)
   db.people.put(user.id, person)
+  offers.end_if_back(edit db, user.id, now)
 }
 
 export mutation sign_in(edit session: Session, email: Text, password: Password) by anyone {

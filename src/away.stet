@@ -2,6 +2,7 @@
 import calls
 import time { Date }
 import server/backend { Now, User }
+import ./offers
 import ./state { State }
 
 pub type Period = state.Period
@@ -20,11 +21,14 @@ export mutation set(user: User, edit db: State, now: Now, first: Date, last: Dat
     fail calls.invalid("The last day can't be in the past.", field: "last")
   }
 
+  offers.end_if_back(edit db, user.id, now)
   db.time_away.put(user.id, Period { first, last })
+  offers.end_if_back(edit db, user.id, now)
 }
 
-export mutation clear(user: User, edit db: State) {
+export mutation clear(user: User, edit db: State, now: Now) {
   claim db.time_away.row(user.id) is none
 
   db.time_away.remove(user.id)
+  offers.end_if_back(edit db, user.id, now)
 }

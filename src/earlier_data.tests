@@ -33,7 +33,7 @@ test "someone who is over both limits, and shares a name, can do everything else
   (before, ann) = (earlier_state(), fake_user("ann"))
   var db = copy before, tx = saved_state.fake_tx("ann", now, 0)
   _ = account.rename(ann, edit db, Edit.of("Ann", "ANN"))
-  account.set_zone(ann, edit db, "Asia/Tokyo")
+  account.set_zone(ann, edit db, now, "Asia/Tokyo")
   _ = items.reword(ann, edit db, "ann 0", Edit.of("API", "Docs"))
   items.end(ann, edit db, now, "ann 1", :finished)
   waits.remove(ann, edit db, "ann 2", "bo 0")

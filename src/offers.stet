@@ -30,7 +30,7 @@ export mutation make(user: User, edit db: State, edit tx: Tx, id: Text, to_id: T
     and db.offers.differs_only_at(old db.offers, id)
   claim if succeeds { db.offers.row(id) == Offer { to_id, by_id: user.id } }
 
-  item = access.own_open_item(db, user, id)
+  item = access.item_to_offer(db, user, id, tx.now)
   if to_id == item.owner_id { fail calls.invalid("An item can't be offered to its owner.") }
   if not db.is_on_team(to_id) or tx.members.get(to_id)?.invited != false {
     fail calls.invalid("An item can only be offered to someone who has joined and isn't disabled.")
@@ -40,7 +40,7 @@ export mutation make(user: User, edit db: State, edit tx: Tx, id: Text, to_id: T
 }
 
 // `to_id` is whom their screen showed, so a newer offer to someone else isn't withdrawn unseen.
-export mutation withdraw(user: User, edit db: State, id: Text, to_id: Text) {
+export mutation withdraw(user: User, edit db: State, now: Now, id: Text, to_id: Text) {
   claim identical(db, State { ..old db, offers: db.offers })
     and db.offers.differs_only_at(old db.offers, id)
   claim if succeeds { db.offers.row(id) is none }
@@ -50,7 +50,7 @@ export mutation withdraw(user: User, edit db: State, id: Text, to_id: Text) {
     fail calls.invalid("“{item.title}” is already {account.name_of(db, to_id)}'s.")
   }
 
-  offer = db.offers.get(id) else fail no_longer_stands()
+  offer = db.standing_offer(id, now) else fail no_longer_stands()
   if offer.to_id != to_id { fail no_longer_stands() }
   if not access.may_withdraw(user, item.owner_id, offer.by_id) {
     fail calls.forbidden("Only its maker or the item's owner can withdraw that offer.")
@@ -62,7 +62,7 @@ export mutation withdraw(user: User, edit db: State, id: Text, to_id: Text) {
 // `shown` is the wording that their screen had. Changes are saved one at a time, so if the item or
 // the offer ends at the same moment, whichever comes second finds the other done.
 export mutation accept(user: User, edit db: State, edit tx: Tx, id: Text, shown: Title) {
-  claim succeeds == may_accept(old db, user.id, id, shown)
+  claim succeeds == may_accept(old db, user.id, id, shown, tx.now)
   claim db.items.differs_only_at(old db.items, id) and db.offers.differs_only_at(old db.offers, id)
   claim if succeeds {
     (old db.items).row(id) is some(was) and db.items.row(id) == Item { ..was, owner_id: user.id }
@@ -73,7 +73,7 @@ export mutation accept(user: User, edit db: State, edit tx: Tx, id: Text, shown:
   // No wait is lost or changed, and nor is any news of one.
   claim identical(db.waits, old db.waits) and identical(db.notices, old db.notices)
 
-  offer = access.offer_to_answer(db, user, id)
+  offer = access.offer_to_answer(db, user, id, tx.now)
   access.check_on_team(db, user)
   item = access.item(db, user, id)
   if item.ending is not none or item.owner_id == user.id {
@@ -104,10 +104,11 @@ export mutation accept(user: User, edit db: State, edit tx: Tx, id: Text, shown:
   })
 }
 
-spec fn may_accept(db: State, person_id: Str, id: Str, shown: Str) -> Bool {
+spec fn may_accept(db: State, person_id: Str, id: Str, shown: Str, now: Moment) -> Bool {
   waits_with_it = db.waits.entries()
     .count(((key, _)) => key.0 == id or db.items.row(key.0)?.owner_id == person_id)
   db.offers.row(id)?.to_id == person_id
+    and db.has_standing_offer(id, now)
     and db.has_teammate(person_id)
     and db.items.row(id)?.title == shown
     and db.open_total(person_id) < 100
@@ -116,12 +117,12 @@ spec fn may_accept(db: State, person_id: Str, id: Str, shown: Str) -> Bool {
 
 export mutation decline(user: User, edit db: State, edit tx: Tx, id: Text) {
   claim succeeds
-    == ((old db.offers).row(id)?.to_id == user.id and (old db.items).row(id) is not none)
+    == ((old db.offers).row(id)?.to_id == user.id and (old db).has_standing_offer(id, tx.now))
   claim identical(db, State { ..old db, offers: db.offers, answers: db.answers })
     and db.offers.differs_only_at(old db.offers, id)
   claim if succeeds { is_answered(db, old db, id, is_accepted: false) }
 
-  offer = access.offer_to_answer(db, user, id)
+  offer = access.offer_to_answer(db, user, id, tx.now)
   item = access.item(db, user, id)
   answer(edit db, edit tx, id, item, offer, is_accepted: false)
 }
@@ -163,6 +164,17 @@ export mutation dismiss_answer(user: User, edit db: State, id: Text) {
 }
 
 fn no_longer_stands() -> calls.CallError { calls.invalid("That offer no longer stands.") }
+
+// Removes others' offers of this person's items, unless they're away. Call it both before and after
+// changing their period or their zone, so that going away again restores none.
+pub fn end_if_back(edit db: State, owner_id: Str, now: Moment) {
+  if db.away_through(owner_id, now) is not none { return }
+  ids = db.offers.all().keys().filter(id => {
+    db.items.get(id)?.owner_id == owner_id and db.offers.get(id)?.by_id != owner_id
+  })
+
+  end_all(edit db.offers, ids)
+}
 
 pub fn end_all_to(edit offers: OfferTable, leaver_id: Str) {
   claim every id: Text {

@@ -165,6 +165,17 @@ pub fn State.away_through(self, person_id: Str, now: Moment) -> Date? {
   if period.first <= @today_for(person_id, now) <= period.last { period.last } else { none }
 }
 
+// An offer of someone else's item ends when they're back. That needs no change to be saved, so its
+// row may outlast it.
+pub fn State.standing_offer(self, item_id: Str, now: Moment) -> Offer? {
+  claim result == if @has_standing_offer(item_id, now) { @offers.row(item_id) } else { none }
+
+  offer = try @offers.get(item_id)
+  item = try @items.get(item_id)
+  is_standing = offer.by_id == item.owner_id or @away_through(item.owner_id, now) is not none
+  if is_standing { offer } else { none }
+}
+
 pub fn State.title_of(self, item_id: Str) -> Title {
   @items.get(item_id)?.title else panic("an item is never erased")
 }
@@ -212,6 +223,12 @@ pub spec fn State.has_teammate(self, id: Str) -> Bool {
 pub spec fn State.has_gone_away(self, id: Str, now: Moment) -> Bool {
   today = calendar.today(@people.row(id)?.zone, now)
   @time_away.row(id) is some(period) and period.first <= today and today <= period.last
+}
+
+pub spec fn State.has_standing_offer(self, id: Str, now: Moment) -> Bool {
+  @offers.row(id) is some(offer)
+    and @items.row(id) is some(item)
+    and (offer.by_id == item.owner_id or @has_gone_away(item.owner_id, now))
 }
 
 pub spec fn State.open_total(self, person_id: Str) -> Int {
@@ -345,7 +362,7 @@ pub State is saved_state.Stored {
 
     accepted = tx.keeps_rule(
       "an item only changes hands when a colleague accepts its offer",
-      team_rules.handovers_are_accepted(before, after, tx.user_id),
+      team_rules.handovers_are_accepted(before, after, tx.user_id, tx.now),
     )
     proved require accepted
 
@@ -405,8 +422,8 @@ pub State is saved_state.Stored {
     proved require wordings
 
     own_offers = tx.keeps_rule(
-      "only its owner can offer an item, and only to a colleague",
-      team_rules.only_own_offers(before, after, tx.user_id),
+      "an item is only offered to a colleague, by its owner or by a lead while they're away",
+      team_rules.offers_are_allowed(before, after, tx.user_id, tx.role, tx.now),
     )
     proved require own_offers
 
@@ -431,6 +448,12 @@ pub State is saved_state.Stored {
       team_rules.offers_end(before, after),
     )
     proved require offers_end
+
+    never_restored = tx.keeps_rule(
+      "an offer of someone else's item doesn't outlast their return",
+      team_rules.offers_end_on_return(before, after, tx.now),
+    )
+    proved require never_restored
 
     own_answers = tx.keeps_rule(
       "an answer is only given in one's own name, and only removed by its reader",

@@ -276,7 +276,7 @@ fn rule_broken_on_offer(maker_id: Str, user_id: Str, make_edit: fn(edit State)) 
   tx.broken_rule.map(rule => "{rule.text()}")
 }
 
-test "only its owner can offer an item, in their own name, and only to a colleague" {
+test "a member can only offer their own item, in their own name, and only to a colleague" {
   (user_id, by_id, to_id) = (each("ann", "bo"), each("ann", "bo"), each("ann", "cy", "stranger"))
   expect is_allowed(user_id, current => current.offers.put("1", Offer { to_id, by_id }))
     == (user_id == "ann" and by_id == "ann" and to_id == "cy")
@@ -284,6 +284,32 @@ test "only its owner can offer an item, in their own name, and only to a colleag
     to_id: "bo",
     by_id: "cy",
   }))
+}
+
+test "only a lead can offer someone else's item, and only while they're away" {
+  (role, hours) = (each(Role.all), each(-1, 0, 23, 24))
+  (_, before) = change_by(current => current.time_away.put("ann", Period { first: day, last: day }))
+  var after = copy before
+  var tx = saved_state.fake_tx("bo", day.start_of_day() + 1h * hours, role.rank())
+  after.offers.put("1", Offer { to_id: each("bo", "cy"), by_id: "bo" })
+  saved_state.run_rules(before, after, edit tx)
+  expect (tx.broken_rule is none) == (role is not :member and 0 <= hours < 24)
+}
+
+test "an offer of someone else's item doesn't outlast their return" {
+  expect rule_broken_on_offer("bo", "cy", current => hand_over(edit current, "cy"))
+    == "an item only changes hands when a colleague accepts its offer"
+
+  (maker_id, is_moving) = (each("ann", "bo"), each(false, true))
+  broken = rule_broken_on_offer(maker_id, "ann", current => {
+    if is_moving {
+      _ = current.people.update("ann", person => { person.zone = "Asia/Tokyo" })
+    } else {
+      current.time_away.put("ann", Period { first: day, last: day })
+    }
+  })
+
+  expect (broken is none) == (maker_id == "ann")
 }
 
 test "nobody else can take an offer away" {
@@ -339,7 +365,7 @@ test "an item only changes hands when a colleague accepts its offer" {
   expect (broken is none) == (user_id == "cy" and to_id == "cy")
 
   (before, after) = change_by(current => hand_over(edit current, to_id))
-  expect not team_rules.handovers_are_accepted(before, after, user_id)
+  expect not team_rules.handovers_are_accepted(before, after, user_id, Moment.epoch())
 }
 
 type Slip =

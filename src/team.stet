@@ -18,6 +18,7 @@ pub data Teammate {
   today: Date,
   time_away: Period?,
   is_away: Bool,
+  may_offer_for: Bool,
   has_checked_in: Bool,
   is_counted: Bool,
   check_in: Posted?,
@@ -74,6 +75,7 @@ fn with_their_items(db: State, user: User, now: Moment) -> List<Teammate> {
       today,
       time_away: access.time_away(db, user, id, today),
       is_away,
+      may_offer_for: access.may_offer_for(db, user, id, now),
       has_checked_in,
       // Everyone gets a zone when they first open the app.
       is_counted: has_checked_in or (not is_away and person.zone is not none),

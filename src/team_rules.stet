@@ -223,7 +223,9 @@ pub fn ended_items_have_no_waits(before: State, after: State) -> Bool {
 
 // ## Offers
 
-pub fn only_own_offers(before: State, after: State, user_id: Str) -> Bool {
+fn is_away(db: State, person_id: Str, now: Moment) -> Bool { db.away_through(person_id, now) is not none }
+
+pub fn offers_are_allowed(before: State, after: State, user_id: Str, rank: Int, now: Moment) -> Bool {
   after.offers.all_changes(before.offers, (id, _, new_offer) => {
     offer = new_offer else return true
     owner_id = owner_of(after, id) else return false
@@ -231,7 +233,7 @@ pub fn only_own_offers(before: State, after: State, user_id: Str) -> Bool {
       and after.is_on_team(offer.to_id)
       and offer.to_id != owner_id
       and offer.by_id == user_id
-      and owner_id == user_id
+      and (owner_id == user_id or (rank >= Role.lead.rank() and is_away(after, owner_id, now)))
   })
 }
 
@@ -257,6 +259,24 @@ pub fn offers_end(before: State, after: State) -> Bool {
   })
 }
 
+// Time alone can't make someone away again once they're back, but a new period or zone can. So
+// such a change only keeps others' offers of their items if they're away both before and after it.
+pub fn offers_end_on_return(before: State, after: State, now: Moment) -> Bool {
+  for_periods =
+    after.time_away.all_changes(before.time_away, (id, _, _) => restores_none(before, after, id, now))
+
+  for_periods and after.people.all_changes(before.people, (id, old_person, new_person) => {
+    new_person is none or new_person?.zone == old_person?.zone or restores_none(before, after, id, now)
+  })
+}
+
+fn restores_none(before: State, after: State, owner_id: Str, now: Moment) -> Bool {
+  (is_away(before, owner_id, now) and is_away(after, owner_id, now))
+    or after.offers.all().to_list().all(((id, offer)) => {
+      offer.by_id == owner_id or owner_of(after, id) != owner_id
+    })
+}
+
 pub fn only_own_answers(before: State, after: State, user_id: Str) -> Bool {
   after.answers.all_changes(before.answers, (key, old_answer, new_answer) => match new_answer {
     some(answer) => old_answer is none and answer.to_id == user_id
@@ -271,11 +291,11 @@ fn has_changed_hands(old_item: Item?, new_item: Item?) -> Bool {
 }
 
 // That uses the offer up, and changes no wait and no notice.
-pub fn handovers_are_accepted(before: State, after: State, user_id: Str) -> Bool {
+pub fn handovers_are_accepted(before: State, after: State, user_id: Str, now: Moment) -> Bool {
   after.items.all_changes(before.items, (id, old_item, new_item) => {
     if not has_changed_hands(old_item, new_item) { return true }
     before.is_open(id)
-      and before.offers.get(id)?.to_id == user_id
+      and before.standing_offer(id, now)?.to_id == user_id
       and new_item?.owner_id == user_id
       and not after.offers.has(id)
       and after.waits.all_changes(before.waits, (_, _, _) => false)

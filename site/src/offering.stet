@@ -63,7 +63,10 @@ pub view OfferStrip(item: Card) {
   offer = item.offer else return
   <div class="strip offer">
     <Icon name={icons.forward}/>
-    <p>"Offered to " <b>{offer.to}</b></p>
+    <p>
+      "Offered to " <b>{offer.to}</b>
+      if offer.by_id != item.owner_id { " by {offer.by}" }
+    </p>
     if offer.may_withdraw {
       <button
         class="ghost small"

@@ -10,7 +10,7 @@ import ./badges { Away, Facts, WaitingFor }
 import ./check_in { NoteTexts }
 import ./clock
 import ./layout { Shell }
-import ./offering { OfferStrip }
+import ./offering { OfferButton, OfferStrip }
 
 view TeamScreen() at "/team" in Shell {
   live everyone = await Server.team.everyone()
@@ -63,7 +63,7 @@ view TeammateCard(teammate: Teammate, now: Moment) {
       </div>
     }
     <ul class="lines">
-      for item in teammate.open key item.card.id { <OpenLine item={item}/> }
+      for item in teammate.open key item.card.id { <OpenLine item={item} may_offer={teammate.may_offer_for}/> }
       for item in teammate.finished {
         <li class="finished">
           <Icon name={icons.check}/>
@@ -75,7 +75,7 @@ view TeammateCard(teammate: Teammate, now: Moment) {
   </article>
 }
 
-view OpenLine(item: OpenItem) {
+view OpenLine(item: OpenItem, may_offer: Bool) {
   <li>
     <Icon name={icons.circle}/>
     <div>
@@ -86,6 +86,7 @@ view OpenLine(item: OpenItem) {
         <small class="muted need"><WaitingFor needed={needed}/></small>
       }
     </div>
+    if may_offer { <OfferButton item={item.card}/> }
   </li>
 }
 
