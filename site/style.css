@@ -3,7 +3,7 @@
 /* The blue is calm, so that amber, violet and red are left for what needs attention. */
 @palette { color: #2f5fc4; gray: warm }
 
-:root { --radius: 10px }
+:root { --radius: 10px; --away: light-dark(#0b5f66, #8fdde2); --away-soft: light-dark(#dff3f4, #143638) }
 
 .porch { padding-block-start: 12vh }
 .sign-in { width: 100%; max-width: 24rem; margin-inline: auto }
@@ -27,7 +27,7 @@ label.inline { display: flex; align-items: center; gap: .5rem; white-space: nowr
 .open-items .details { grid-column: 2 / -1; display: grid; gap: .375rem }
 .title { margin: 0; font-weight: 550; overflow-wrap: anywhere }
 .facts { display: flex; flex-wrap: wrap; gap: .375rem; margin: 0 }
-.badge.away { background: light-dark(#dff3f4, #143638); color: light-dark(#0b5f66, #8fdde2) }
+.badge.away { background: var(--away-soft); color: var(--away) }
 .finished .title, .dropped .title { font-weight: 400 }
 .dropped .title { color: var(--muted-foreground); text-decoration: line-through }
 .ended-items .item { padding-block: .5rem }
@@ -55,7 +55,7 @@ button.tick:is(:hover, :focus-visible) { border-color: var(--success-mark); colo
 .news, .rewording, .handover { background: var(--warning-soft); color: var(--warning) }
 .strip p:last-child { padding-inline-end: .5rem }
 .strip > button { flex: none }
-.offer { background: var(--primary-soft); color: var(--primary-text) }
+.offer { background: var(--accent); color: var(--primary-text) }
 .news.good { background: var(--success-soft); color: var(--success) }
 
 .incoming { display: grid; gap: .75rem; list-style: none; margin: 0; padding: 0 }

@@ -36,7 +36,7 @@ test "only a lead offers someone else's item, only while they're away, and both 
     tab.click(css(".choice", showing: "Bo"))
     expect tab.texts(css(".offer p")) == ["Offered to Bo by Lee"]
     bos = bo.open_tab("/")
-    expect bos.texts(css(".from")) == ["From Kenji Away through 12 March Offered by Lee"]
+    expect bos.texts(css(".from")) == ["From Kenji Away through 12 March", "Offered by Lee"]
     bos.click("Accept API")
 
     tab.visit("/")

@@ -21,7 +21,7 @@
 .box:hover, .box:focus-visible { outline: 2px solid var(--ring); outline-offset: -2px }
 .box .title { display: -webkit-box; -webkit-box-orient: vertical; -webkit-line-clamp: 2; overflow: hidden }
 .box small { font-size: 12.5px; line-height: 18px; color: var(--muted-foreground); white-space: nowrap }
-.box .away { align-self: start; padding: 0 6px; font-size: 12px; line-height: 18px; white-space: nowrap }
+.box .away { color: var(--away); font-size: 12px }
 .box b { color: var(--primary-text) }
 .owner { overflow: hidden; text-overflow: ellipsis }
 .figures { display: flex; justify-content: space-between; margin-block-start: auto }

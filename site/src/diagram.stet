@@ -3,7 +3,7 @@ import viewport
 import extra/zoomable { Zoom, Zoomable }
 import ../../src/circles { Arrow, Mark }
 import ../../src/listing { OpenItem }
-import ./badges { Away }
+import ./badges
 import ./diagram_columns { Edge }
 import ./diagram_layout { Layout, Point, box_width, usual_box_height }
 
@@ -142,7 +142,7 @@ view ItemBox(item: OpenItem, ...button) {
   >
     <span class="title">{item.card.title}</span>
     <small class="owner">{item.card.owner}</small>
-    <Away through={item.card.away_through}/>
+    if item.card.away_through is some(last) { <small class="away">{badges.away_text(last)}</small> }
     <small class="figures">
       <span class="age">{badges.age_text(item.card)}</span>
       if item.held_up > 0 { <b>"Holds up {item.held_up}"</b> }

@@ -21,11 +21,10 @@ view IncomingRow(offer: Incoming) {
 
   <li class="card" tabindex="-1">
     <p class="title">{@card.title}</p>
-    <small class="muted from">
-      "From {@card.owner}"
-      <Away through={@card.away_through}/>
-      if @card.offer is some(made) and made.by_id != @card.owner_id { " Offered by {made.by}" }
-    </small>
+    <small class="muted from">"From {@card.owner}"<Away through={@card.away_through}/></small>
+    if @card.offer is some(made) and made.by_id != @card.owner_id {
+      <small class="muted from">"Offered by {made.by}"</small>
+    }
     <Facts item={offer.item}/>
     if not offer.held_up.is_empty() {
       <p class="note held-up">"Holds up {locale.list(offer.held_up)}"</p>
