@@ -9,7 +9,8 @@ import ./board { Board, Card, Link, Offered }
 import ./calendar
 import ./roles { Role }
 import ./state {
-  Answer, AnswerKey, CheckIn, CheckInKey, Handover, HandoverKey, Item, LeadNote, Note, Offer, Period, Person, State, Title,
+  Answer, AnswerKey, CheckIn, CheckInKey, Handover, HandoverKey, Item, LeadNote, Note, Offer,
+  Period, Person, State, Title,
 }
 
 // ## People
@@ -254,7 +255,9 @@ pub fn handovers_taken_on(db: State, _user: User, date: Date) -> List<(HandoverK
 // The handovers that the user has yet to read of, on one of their own items.
 pub fn noticed_handovers(db: State, user: User, waiting: Card) -> List<(HandoverKey, Handover)> {
   if waiting.owner_id != user.id { return [] }
-  db.handovers.get_all(db.handover_notices.all().under(waiting.id).keys().map(key => (copy key.1, key.2)))
+  db.handovers.get_all(
+    db.handover_notices.all().under(waiting.id).keys().map(key => (copy key.1, key.2))
+  )
 }
 
 pub fn may_withdraw(user: User, owner_id: Str, maker_id: Str) -> Bool {

@@ -20,12 +20,22 @@ pub data Answered {
 }
 
 // Says that an item changed hands while the member's `item_id` was waiting for it.
-pub data Passed { item_id: Text, needed_id: Text, number: Int, title: Text, from: Text, to: Text, at: Moment }
+pub data Passed {
+  item_id: Text,
+  needed_id: Text,
+  number: Int,
+  title: Text,
+  from: Text,
+  to: Text,
+  at: Moment,
+}
 
 // Whether these are just the items that are on offer to this person.
 pub spec fn are_offers_to(offers: [Incoming], board: Board, person_id: Str) -> Bool {
-  are_theirs =
-    every offer in offers { offer.item.is_right(board) and offer.item.card.offer?.to_id == person_id }
+  are_theirs = every offer in offers {
+    offer.item.is_right(board) and offer.item.card.offer?.to_id == person_id
+  }
+
   are_theirs and every _, card in board.cards {
     if card.offer?.to_id == person_id { offers.any(offer => offer.item.card == card) }
   }

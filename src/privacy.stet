@@ -90,8 +90,13 @@ pub fn choices_hide_it(edit db: State, user: User, now: Now, change: NoteChange)
   proof_only(identical(before, after))
 }
 
-pub fn colleagues_hide_it(edit db: State, user: User, now: Now, joined_ids: [Text], change: NoteChange) -> ProofOnly<Bool>
-    fails nothing {
+pub fn colleagues_hide_it(
+  edit db: State,
+  user: User,
+  now: Now,
+  joined_ids: [Text],
+  change: NoteChange,
+) -> ProofOnly<Bool> fails nothing {
   claim result
 
   if not change.is_hidden_from(db, user) { return proof_only(true) }

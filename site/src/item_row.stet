@@ -76,13 +76,17 @@ pub view OpenRow(item: OpenItem, day: MyDay) {
           <RewordingStrip item={item.card} needed={needed} was={rewording.was}/>
         }
       }
-      for passed in day.handovers if passed.item_id == item.card.id key (passed.needed_id, passed.number) {
+      for passed in day.handovers
+          if passed.item_id == item.card.id
+          key (passed.needed_id, passed.number) {
         <HandoverStrip item={item.card} passed={passed}/>
       }
       for piece in day.news if piece.item_id == item.card.id { <NewsStrip news={piece}/> }
     </div>
     if @is_picking { <WaitPicker item={item} on.close={@is_picking = false}/> }
-    if @is_offering { <OfferPicker item={item.card} on.close={@is_offering = false}/> }
+    if @is_offering {
+      <OfferPicker item={item.card} on.close={@is_offering = false}/>
+    }
   </li>
 }
 

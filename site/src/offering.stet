@@ -14,7 +14,9 @@ pub view OfferButton(item: Card) {
   <button class="ghost small" aria-label="Offer {item.title}" on.click={@is_picking = true}>
     <Icon name={icons.forward}/>"Offer"
   </button>
-  if @is_picking { <OfferPicker item={item} on.close={@is_picking = false}/> }
+  if @is_picking {
+    <OfferPicker item={item} on.close={@is_picking = false}/>
+  }
 }
 
 pub view OfferPicker(item: Card, on.close) {
@@ -61,6 +63,7 @@ pub view OfferPicker(item: Card, on.close) {
 // This draws nothing for an item that isn't on offer.
 pub view OfferStrip(item: Card) {
   offer = item.offer else return
+
   <div class="strip offer">
     <Icon name={icons.forward}/>
     <p>

@@ -63,7 +63,9 @@ view TeammateCard(teammate: Teammate, now: Moment) {
       </div>
     }
     <ul class="lines">
-      for item in teammate.open key item.card.id { <OpenLine item={item} may_offer={teammate.may_offer_for}/> }
+      for item in teammate.open key item.card.id {
+        <OpenLine item={item} may_offer={teammate.may_offer_for}/>
+      }
       for item in teammate.finished {
         <li class="finished">
           <Icon name={icons.check}/>

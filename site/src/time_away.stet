@@ -86,7 +86,14 @@ view PeriodForm(period: Period?, on.close) {
       on.close()
     }
   >
-    <Field id={first_day_id} label="First day" name="first" type="date" value={period?.first} required/>
+    <Field
+      id={first_day_id}
+      label="First day"
+      name="first"
+      type="date"
+      value={period?.first}
+      required
+    />
     <Field label="Last day" name="last" type="date" value={period?.last} required/>
     <div class="row">
       <button>"Save time away"</button>

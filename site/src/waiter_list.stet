@@ -36,7 +36,11 @@ view ChainSteps(chain: Chain) {
     <ol>
       <li>{chain.first.title}</li>
       for card in chain.between {
-        <li><span class="muted">"waits for {card.owner}: "</span>{card.title}<Away through={card.away_through}/></li>
+        <li>
+          <span class="muted">"waits for {card.owner}: "</span>
+          {card.title}
+          <Away through={card.away_through}/>
+        </li>
       }
       <li><span class="muted">"waits for "</span><b>{chain.last.title}</b></li>
     </ol>
