@@ -2,7 +2,6 @@
 import calls { Edit }
 import server/backend { Now, Tx, User }
 import ./access
-import ./offers
 import ./state { Ending, Item, ItemTable, State, WaitKey, max_open_items }
 import ./waits
 
@@ -111,6 +110,17 @@ pub fn drop_all_of(edit db: State, leaver_id: Str, now: Moment) {
     }
   }
 
+  claim every id: Text {
+    if db.has_open_item(id) { identical(db.items.row(id), (old db.items).row(id)) }
+  }
+
+  claim every key: WaitKey {
+    identical(db.notices.row(key), (old db.notices).row(key))
+      or ((old db.waits).row(key) is not none
+        and (old db).has_open_item(key.1)
+        and not db.has_open_item(key.1))
+  }
+
   // No wait is left on an item that this ends.
   claim every key: WaitKey {
     if db.waits.row(key) is not none {
@@ -130,7 +140,6 @@ pub fn drop_all_of(edit db: State, leaver_id: Str, now: Moment) {
 
   end_all(edit db.items, ids, ending)
   waits.clear(edit db, ids)
-  offers.end_all(edit db.offers, ids)
 }
 
 fn end_all(edit items: ItemTable, ids: [Text], ending: Ending) {

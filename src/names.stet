@@ -18,6 +18,12 @@ fn is_in_use(db: State, name: Str) -> Bool {
 
 // Anyone may keep their name or respell it, even one that they share from before this was checked.
 pub fn check_free_for(db: State, person_id: Str, name: Str) {
+  claim if succeeds {
+    (db.people.row(person_id) is some(own) and key_of(own.name) == key_of(name)) or every id: Text {
+      if db.people.row(id) is some(other) { key_of(other.name) != key_of(name) }
+    }
+  }
+
   is_own = db.people.get(person_id) is some(person) and key_of(person.name) == key_of(name)
   if not is_own and is_in_use(db, name) {
     fail calls.invalid("Someone else already has that name.", field: "name")

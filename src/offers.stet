@@ -6,7 +6,10 @@ import server/backend { Now, Tx, User }
 import ./access
 import ./account
 import ./items
-import ./state { database, Answer, Handover, Item, Offer, OfferTable, State, Title, max_waits }
+import ./roles { Role }
+import ./state {
+  database, Answer, Handover, Item, ItemTable, Offer, OfferTable, State, Title, max_waits,
+}
 import ./waits
 
 pub data Choice { key id: Text, name: Text, away_through: Date? }
@@ -26,6 +29,8 @@ pub fn choices_among(db: State, user: User, now: Moment, joined_ids: [Text]) -> 
 
 // This replaces any offer that the item has.
 export mutation make(user: User, edit db: State, edit tx: Tx, id: Text, to_id: Text) {
+  spec has_joined = (old tx).members.get(to_id)?.invited == false
+  claim succeeds == (has_joined and may_make(old db, user, id, to_id, tx.now))
   claim identical(db, State { ..old db, offers: db.offers })
     and db.offers.differs_only_at(old db.offers, id)
   claim if succeeds { db.offers.row(id) == Offer { to_id, by_id: user.id } }
@@ -39,11 +44,25 @@ export mutation make(user: User, edit db: State, edit tx: Tx, id: Text, to_id: T
   db.offers.put(id, Offer { to_id, by_id: user.id })
 }
 
+spec fn may_make(db: State, user: User, id: Str, to_id: Str, now: Moment) -> Bool {
+  item = db.items.row(id) else return false
+  is_covering = user.role >= Role.lead.rank() and db.has_gone_away(item.owner_id, now)
+  (item.owner_id == user.id or is_covering)
+    and item.ending is none
+    and db.has_teammate(to_id)
+    and to_id != item.owner_id
+}
+
 // `to_id` is whom their screen showed, so a newer offer to someone else isn't withdrawn unseen.
 export mutation withdraw(user: User, edit db: State, now: Now, id: Text, to_id: Text) {
   claim identical(db, State { ..old db, offers: db.offers })
     and db.offers.differs_only_at(old db.offers, id)
   claim if succeeds { db.offers.row(id) is none }
+  claim succeeds
+    == ((old db).has_standing_offer(id, now)
+      and (old db.offers).row(id)?.to_id == to_id
+      and not (old db).is_owner(to_id, id)
+      and ((old db).is_owner(user.id, id) or (old db.offers).row(id)?.by_id == user.id))
 
   item = access.item(db, user, id)
   if item.owner_id == to_id {
@@ -168,26 +187,51 @@ fn no_longer_stands() -> calls.CallError { calls.invalid("That offer no longer s
 // Removes others' offers of this person's items, unless they're away. Call it both before and after
 // changing their period or their zone, so that going away again restores none.
 pub fn end_if_back(edit db: State, owner_id: Str, now: Moment) {
-  if db.away_through(owner_id, now) is not none { return }
-  ids = db.offers.all().keys().filter(id => {
-    db.items.get(id)?.owner_id == owner_id and db.offers.get(id)?.by_id != owner_id
-  })
-
-  end_all(edit db.offers, ids)
+  if db.away_through(owner_id, now) is none {
+    end_all_by_others(edit db.offers, db.items, owner_id)
+  }
 }
 
-pub fn end_all_to(edit offers: OfferTable, leaver_id: Str) {
+fn end_all_by_others(edit offers: OfferTable, saved: ItemTable, owner_id: Str) {
   claim every id: Text {
-    offers.row(id)
-      == if (old offers).row(id)?.to_id == leaver_id { none } else { (old offers).row(id) }
+    if saved.row(id)?.owner_id == owner_id and (old offers).row(id)?.by_id != owner_id {
+      offers.row(id) is none
+    } else {
+      identical(offers.row(id), (old offers).row(id))
+    }
   }
 
-  end_all(edit offers, offers.all().keys().filter(id => offers.get(id)?.to_id == leaver_id))
+  ids = offers.all().keys().filter(id => {
+    saved.get(id)?.owner_id == owner_id and offers.get(id)?.by_id != owner_id
+  })
+
+  end_all(edit offers, ids)
 }
 
-pub fn end_all(edit offers: OfferTable, item_ids: [Text]) {
+// Ends the offers to someone who has left, and those of their items.
+pub fn end_all_with(edit offers: OfferTable, saved: ItemTable, leaver_id: Str) {
   claim every id: Text {
-    offers.row(id) == if item_ids.has(id) { none } else { (old offers).row(id) }
+    if saved.row(id)?.owner_id == leaver_id or (old offers).row(id)?.to_id == leaver_id {
+      offers.row(id) is none
+    } else {
+      identical(offers.row(id), (old offers).row(id))
+    }
+  }
+
+  ids = offers.all().keys().filter(id => {
+    saved.get(id)?.owner_id == leaver_id or offers.get(id)?.to_id == leaver_id
+  })
+
+  end_all(edit offers, ids)
+}
+
+fn end_all(edit offers: OfferTable, item_ids: [Text]) {
+  claim every id: Text {
+    if item_ids.has(id) {
+      offers.row(id) is none
+    } else {
+      identical(offers.row(id), (old offers).row(id))
+    }
   }
 
   for ended in item_ids { offers.remove(ended) }

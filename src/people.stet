@@ -100,9 +100,18 @@ Invitation is backend.Change {
     if @role is not :member { roles.check_at_least(staff.role, :admin) }
     member = password_reset.invite(edit tx, @email, members.as_staff(staff), database)
     names.check_free_for(db, member.id, @name)
-    standing = db.people.get(member.id)?.standing else :member
-    person = Person { name: @name, standing, invited_by: staff.id }
+    saved = db.people.get(member.id)
+    standing = saved?.standing else :member
+    person = Person { name: @name, zone: saved?.zone, standing, invited_by: staff.id }
     save_with_role(staff, edit db, edit tx, member.id, person, @role)
+
+    // The store's rule on names is too slow to prove of this change without these steps.
+    prove db.people.differs_only_at(old db.people, member.id)
+      and db.people.row(member.id)?.name == @name
+    prove ((old db.people).row(member.id) is some(was)
+        and names.key_of(was.name) == names.key_of(@name))
+      or db.people.entries()
+        .all(((id, other)) => id == member.id or names.key_of(other.name) != names.key_of(@name))
   }
 }
 
@@ -121,6 +130,12 @@ fn withdraw_all_from(staff: Staff, edit db: State, edit tx: Tx, sender_id: Str) 
 }
 
 fn withdraw_all(staff: Staff, edit db: State, edit tx: Tx, ids: [Text]) {
+  claim every item_id: Text {
+    if db.items.row(item_id) is some(item) and item.ending is none {
+      identical(db.people.row(item.owner_id), (old db.people).row(item.owner_id))
+    }
+  }
+
   for id in ids {
     members.withdraw_invitation(edit tx, id, members.as_staff(staff), database)
   }
@@ -152,7 +167,7 @@ export mutation set_role(staff: Staff, edit db: State, edit tx: Tx, id: Text, ro
 }
 
 // For someone who has left. They're signed out and can't sign in, their invitations are withdrawn,
-// their open items are dropped, and the offers to them end.
+// their open items are dropped, and any offer of those, or to them, ends.
 export mutation set_disabled(
   staff: Staff,
   edit db: State,
@@ -190,7 +205,25 @@ export mutation set_disabled(
   }
 
   if is_disabled {
+    offers.end_all_with(edit db.offers, db.items, id)
     items.drop_all_of(edit db, id, tx.now)
-    offers.end_all_to(edit db.offers, id)
   }
+
+  // The store's rules are too slow to prove of this change without these steps.
+  prove every item_id: Text {
+    if db.items.row(item_id) is some(item) and item.ending is none {
+      identical(db.items.row(item_id), (old db.items).row(item_id))
+        and (db.has_teammate(item.owner_id) or not (old db).has_teammate(item.owner_id))
+    }
+  }
+
+  prove every key: WaitKey {
+    if db.waits.row(key) is not none {
+      (old db.waits).row(key) is not none
+        and identical(db.items.row(key.0), (old db.items).row(key.0))
+        and identical(db.items.row(key.1), (old db.items).row(key.1))
+    }
+  }
+
+  prove if (old db).is_valid() { db.is_valid() }
 }

@@ -7,7 +7,7 @@ import ./board { Board }
 import ./calendar
 import ./check_ins { Posted }
 import ./listing { EndedItem, OpenItem }
-import ./state { Period, State }
+import ./state { Period, Person, State }
 
 // `today` is the date where they are, and `has_checked_in` is for that date. `check_in` is their
 // latest, which may be for another. `is_counted` says whether the count of check-ins includes them.
@@ -64,27 +64,7 @@ fn with_their_items(db: State, user: User, now: Moment) -> List<Teammate> {
 
   board = access.team_board(db, user, now)
   present = access.teammates(db, user).filter(((_, person)) => not person.has_left)
-  teammates = present.map(((id, person)) => {
-    today = calendar.today(person.zone, now)
-    is_away = db.away_through(id, now) is not none
-    has_checked_in = access.check_in(db, user, (id, today)) is not none
-    Teammate {
-      id,
-      name: person.name,
-      zone: person.zone,
-      today,
-      time_away: access.time_away(db, user, id, today),
-      is_away,
-      may_offer_for: access.may_offer_for(db, user, id, now),
-      has_checked_in,
-      // Everyone gets a zone when they first open the app.
-      is_counted: has_checked_in or (not is_away and person.zone is not none),
-      check_in: none,
-      open: listing.open_items(board, id),
-      finished: listing.recently_ended(db, user, id, today).filter(it => it.outcome is :finished),
-    }
-  })
-
+  teammates = present.map(((id, person)) => Teammate(db, user, board, id, person, now))
   prove every id: Text { present.any(row => row.0 == id) == db.has_teammate(id) }
   prove every i, row in present { teammates[i].id == row.0 }
   prove every id: Text {
@@ -92,6 +72,36 @@ fn with_their_items(db: State, user: User, now: Moment) -> List<Teammate> {
   }
 
   teammates
+}
+
+fn Teammate.new(
+  db: State,
+  user: User,
+  board: Board,
+  id: Str,
+  person: Person,
+  now: Moment,
+) -> Teammate {
+  claim result.id == id and listing.is_list_of(result.open, board, id)
+
+  today = calendar.today(person.zone, now)
+  is_away = db.away_through(id, now) is not none
+  has_checked_in = access.check_in(db, user, (id, today)) is not none
+  Teammate {
+    id,
+    name: person.name,
+    zone: person.zone,
+    today,
+    time_away: access.time_away(db, user, id, today),
+    is_away,
+    may_offer_for: access.may_offer_for(db, user, id, now),
+    has_checked_in,
+    // Everyone gets a zone when they first open the app.
+    is_counted: has_checked_in or (not is_away and person.zone is not none),
+    check_in: none,
+    open: listing.open_items(board, id),
+    finished: listing.recently_ended(db, user, id, today).filter(it => it.outcome is :finished),
+  }
 }
 
 fn Teammate.is_quiet(self) -> Bool {

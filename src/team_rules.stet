@@ -223,9 +223,17 @@ pub fn ended_items_have_no_waits(before: State, after: State) -> Bool {
 
 // ## Offers
 
-fn is_away(db: State, person_id: Str, now: Moment) -> Bool { db.away_through(person_id, now) is not none }
+fn is_away(db: State, person_id: Str, now: Moment) -> Bool {
+  db.away_through(person_id, now) is not none
+}
 
-pub fn offers_are_allowed(before: State, after: State, user_id: Str, rank: Int, now: Moment) -> Bool {
+pub fn offers_are_allowed(
+  before: State,
+  after: State,
+  user_id: Str,
+  rank: Int,
+  now: Moment,
+) -> Bool {
   after.offers.all_changes(before.offers, (id, _, new_offer) => {
     offer = new_offer else return true
     owner_id = owner_of(after, id) else return false
@@ -250,30 +258,37 @@ pub fn offers_last(before: State, after: State, user_id: Str) -> Bool {
 
 // An owner who leaves has no open items, so this covers their offers too.
 pub fn offers_end(before: State, after: State) -> Bool {
-  end_with_items =
-    after.items.all_changes(before.items, (id, _, _) => after.is_open(id) or not after.offers.has(id))
+  end_with_items = after.items.all_changes(
+    before.items,
+    (id, _, _) => after.is_open(id) or not after.offers.has(id),
+  )
 
   end_with_items and after.people.all_changes(before.people, (id, _, new_person) => {
     has_just_left = before.is_on_team(id) and new_person?.has_left == true
-    not has_just_left or after.offers.all().to_list().all(((_, offer)) => offer.to_id != id)
+    not has_just_left
+      or after.offers.all().keys().all(item_id => after.offers.get(item_id)?.to_id != id)
   })
 }
 
 // Time alone can't make someone away again once they're back, but a new period or zone can. So
 // such a change only keeps others' offers of their items if they're away both before and after it.
 pub fn offers_end_on_return(before: State, after: State, now: Moment) -> Bool {
-  for_periods =
-    after.time_away.all_changes(before.time_away, (id, _, _) => restores_none(before, after, id, now))
+  for_periods = after.time_away.all_changes(
+    before.time_away,
+    (id, _, _) => restores_none(before, after, id, now),
+  )
 
   for_periods and after.people.all_changes(before.people, (id, old_person, new_person) => {
-    new_person is none or new_person?.zone == old_person?.zone or restores_none(before, after, id, now)
+    new_person is none
+      or new_person?.zone == old_person?.zone
+      or restores_none(before, after, id, now)
   })
 }
 
 fn restores_none(before: State, after: State, owner_id: Str, now: Moment) -> Bool {
   (is_away(before, owner_id, now) and is_away(after, owner_id, now))
-    or after.offers.all().to_list().all(((id, offer)) => {
-      offer.by_id == owner_id or owner_of(after, id) != owner_id
+    or after.offers.all().keys().all(id => {
+      after.offers.get(id)?.by_id == owner_id or owner_of(after, id) != owner_id
     })
 }
 

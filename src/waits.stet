@@ -6,7 +6,8 @@ import ./access
 import ./account
 import ./board { Card }
 import ./state {
-  HandoverNotice, ItemTable, Notice, NoticeTable, State, Title, Wait, WaitKey, WaitTable, max_waits,
+  HandoverNotice, HandoverNoticeKey, HandoverNoticeTable, ItemTable, Notice, NoticeTable, State,
+  Title, Wait, WaitKey, WaitTable, max_waits,
 }
 
 // The items that the user's could wait for, by their owner's name.
@@ -118,12 +119,34 @@ export mutation dismiss_handover(
 
 // Leaves a notice on each item that waits for this one, apart from its new owner's.
 pub fn tell_of_handover(edit db: State, needed_id: Str, number: Int, new_owner_id: Str) {
+  claim identical(db, State { ..old db, handover_notices: db.handover_notices })
+  claim every key: HandoverNoticeKey {
+    if key.1 == needed_id
+        and key.2 == number
+        and db.waits.row((key.0, key.1)) is not none
+        and not db.is_owner(new_owner_id, key.0) {
+      db.handover_notices.row(key) is not none
+    } else {
+      identical(db.handover_notices.row(key), (old db.handover_notices).row(key))
+    }
+  }
+
   keys = db.waits.all()
     .keys()
     .filter(key => key.1 == needed_id and db.items.get(key.0)?.owner_id != new_owner_id)
-  for key in keys {
-    db.handover_notices.put((key.0, needed_id, number), HandoverNotice {})
+  leave_handover_notices(edit db.handover_notices, keys, number)
+}
+
+fn leave_handover_notices(edit notices: HandoverNoticeTable, keys: [WaitKey], number: Int) {
+  claim every key: HandoverNoticeKey {
+    if key.2 == number and keys.has((key.0, key.1)) {
+      notices.row(key) is not none
+    } else {
+      identical(notices.row(key), (old notices).row(key))
+    }
   }
+
+  for told in keys { notices.put((told.0, told.1, number), HandoverNotice {}) }
 }
 
 // Saves an item's wording in each wait on it that has none, before that's reworded.
