@@ -1,6 +1,6 @@
 import calls { Edit }
 import server/access_test { Customer }
-import server/scenarios { anonymous, move_clock, wait }
+import server/scenarios { TestClient, anonymous, move_clock, wait }
 import server/two_worlds
 import ./account { joined, signed_in }
 import ./check_ins { Notes }
@@ -31,6 +31,16 @@ test "each route keeps users apart" with scenarios {
   ])
 }
 
+// two_worlds can't find an offer to answer by itself.
+fn answer_offers(owner: TestClient, colleague: TestClient) {
+  colleague_id = people.id_of(signed_in("admin"), colleague.send(Server.account.me()).name)
+  (api, docs) = (planned(owner, "API"), planned(owner, "Docs"))
+  for id in [api, docs] { owner.send(Server.offers.make(id, colleague_id)) }
+
+  colleague.send(Server.offers.accept(api, "API"))
+  colleague.send(Server.offers.decline(docs))
+}
+
 // The test above lets a `:shared` route send anything. This one plays a scene twice, changing only
 // a secret, and fails if any route then sends an outsider something different.
 test "only a lead can tell what a member's email address is" with scenarios {
@@ -43,6 +53,8 @@ test "only a lead can tell what a member's email address is" with scenarios {
       () => admin.post_call(Server.people.invite("Ann", "ann@example.com", :member)),
       () => admin.post_call(Server.people.invite("Ann", "amy@example.com", :member)),
     )
+
+    answer_offers(admin, bo)
   })
 }
 
@@ -56,6 +68,8 @@ test "a colleague can't tell whether a check-in has a note for the lead" with sc
       () => ann.post_call(Server.check_ins.post(Notes { for_team: "Fine", for_lead: "Not fine" })),
       () => ann.post_call(Server.check_ins.post(Notes { for_team: "Fine", for_lead: "" })),
     )
+
+    answer_offers(ann, bo)
   })
 }
 
@@ -81,6 +95,8 @@ test "a colleague can't tell that a note for the lead was added, changed or remo
     for reader in [ann, bo] {
       expect reader.send(Server.journal.day(posted.date)).entries.size == 1
     }
+
+    answer_offers(ann, bo)
   })
 }
 
