@@ -398,6 +398,19 @@ test "a handover changes nothing but the owner, uses the offer up, and is record
   expect broken is not none
 }
 
+test "a leaver's item can't change hands as it's dropped" {
+  (_, before) = change_by(current => {
+    current.waits.remove(("bo's", "1"))
+    current.offers.put("1", Offer { to_id: "cy", by_id: "ann" })
+  })
+
+  var after = copy before
+  mark_as_left(edit after, "ann")
+  hand_over(edit after, "cy")
+  end_item(edit after, "1", :dropped, is_by_disabling: true)
+  expect not team_rules.handovers_are_accepted(before, after, "cy", Moment.epoch())
+}
+
 test "only its reader can remove the notice of a handover" {
   (user_id, (_, before)) =
     (each("ann", "bo", "cy"), change_by(current => hand_over(edit current, "cy")))

@@ -310,6 +310,7 @@ pub fn handovers_are_accepted(before: State, after: State, user_id: Str, now: Mo
   after.items.all_changes(before.items, (id, old_item, new_item) => {
     if not has_changed_hands(old_item, new_item) { return true }
     before.is_open(id)
+      and after.is_open(id)
       and before.standing_offer(id, now)?.to_id == user_id
       and new_item?.owner_id == user_id
       and not after.offers.has(id)
