@@ -3,8 +3,7 @@
 ## Open questions
 What the owner has decided is at the end.
 
-- **Should a lead's offer of someone else's item end if that lead is demoted or disabled?** It stands, since the ticket doesn't list that among the ways that an offer ends. The owner can withdraw it, and another lead can replace it.
-- **Whose calendar ages an item that has changed hands?** Its new owner's, from the date that it was planned on. So a handover across zones can move its age by a day, as a change of zone does.
+- **Who is shown an edit of just the note for the lead?** Only its author and the leads who can read the note, since a mark would tell anyone else that there is one (rules 14 and 30). So two people can see different times on one check-in.
 
 ## Rules that always hold
 
@@ -61,6 +60,12 @@ Only an admin can make someone a lead or an admin.
 26. Everyone but the new owner who waits directly for an item is shown who had it and who has it now, until they dismiss that.
 27. The Journal keeps the planning under whoever planned it, and shows each handover under both people, on each one's own date.
 
+### Edited check-ins
+28. If what I'm reading in a check-in has changed since it was posted, I'm shown that, with the time of the latest such edit. Changing it back, filling it in and clearing it all count. Edits from before they were recorded don't.
+29. A check-in that was never changed is never shown as edited. A save that changes nothing, or that's cancelled or refused, isn't an edit.
+30. An edit of just the note for the lead is only shown to those who can read that note. Clearing it isn't shown to a lead who couldn't read what was cleared.
+31. An edit never changes when I checked in, or for which day.
+
 ## Other things that a user would notice
 - Each person's day follows their own time zone, and so does the age of their items. The zone is taken from the first device that they use, and after that only changes in Settings.
 - An age is shown in calendar days, though only working days make an item stale.
@@ -77,14 +82,16 @@ Only an admin can make someone a lead or an admin.
 - "People waiting" leaves out someone who only waits for their own items.
 - Members see which items are stale or in a deadlock too.
 - Time away is set on Today, which then lists the items that hold colleagues up, ready to offer. A lead offers the items of someone who is away from Team.
-- Team shows a period away in advance. During it, "Away through 12 March" shows on Team, beside each wait for their items, on the diagram, and when choosing a wait or whom to offer to. The year is added if it isn't this one.
+- Team shows a period away in advance. During it, "Away through 12 March" shows on their card on Team, on the diagram, and when choosing a wait or whom to offer to. After an item's wording in a wait or a chain, it's "Ann is away through 12 March". The year is added if it isn't this one.
 - Someone is back as soon as their period doesn't cover their today, even if that's because they changed it or their zone. Extending it isn't coming back.
 - Of someone who hasn't checked in, Team says "Off hours" before 7 AM and at weekends, where they are, and otherwise "Not yet". It says neither while they're away.
 - Someone has opened the app once they have a time zone. Until then, their hours are UTC's.
+- An offer to me names those whom its item holds up, and doesn't also count them.
 - An answer gives the wording that was answered. An offer that's withdrawn, replaced or ended has no answer.
 - Each handover is its own piece of news for a waiter, and outlasts the wait.
 - If an item that has ever changed hands is reopened, the news says who has it, and not who reopened it.
 - There's one check-in a day, whose notes may be blank. It can be edited until its author's midnight.
+- An edited check-in says "Edited 5 minutes ago" under its notes, on Today, on Team and in the Journal. No earlier wording is shown. A change of spacing alone is an edit too.
 - In a check-in, "Edit" puts the focus in "For the team". "Check in", "Save" and "Cancel" put it on "Edit", unless the person has gone to another field meanwhile.
 - Someone who is invited as a lead or an admin is one from the invitation, and not from when they accept it.
 - A note for the lead from before promotions were recorded is read by those who were leads or admins when that began, until they're made members.
@@ -112,3 +119,5 @@ The brief left these open.
 - **What happens to the items of someone who leaves?** Nobody else may finish them, so they're dropped when the account is disabled, and whoever was waiting is told.
 - **Who is expected to check in?** Everyone who hasn't left, even in their off hours. But Team's "3 of 5 checked in" leaves out whoever is away or has never opened the app, unless they've checked in today.
 - **May an unsent note for the lead be stored on the device?** It isn't, in case the device is shared, so a reload loses it with no warning.
+- **Should a lead's offer of someone else's item end if that lead is demoted or disabled?** No, it stands. The owner can withdraw it, and another lead can replace it.
+- **Whose calendar ages an item that has changed hands?** Its new owner's, from the date that it was planned on. So a handover across zones can move its age by a day, as a change of zone does.
