@@ -9,13 +9,14 @@ import ./state { CheckIn, CheckInKey, LeadNote, Note, State }
 
 // Either note may be blank.
 pub data Notes { for_team: Note, for_lead: Note }
-pub data Posted { date: Date, at: Moment, notes: Notes }
+pub data Posted { date: Date, at: Moment, notes: Notes, edited_at: Moment? }
 
 // Someone's check-in for one day, with what the user may see of it.
 pub fn find(db: State, user: User, person_id: Str, date: Date) -> Posted? {
   saved = try access.check_in(db, user, (person_id, date))
   for_lead = access.lead_note(db, user, db.lead_notes.get((person_id, date)))
-  Posted { date, at: saved.at, notes: Notes { for_team: saved.note, for_lead } }
+  notes = Notes { for_team: saved.note, for_lead }
+  Posted { date, at: saved.at, notes, edited_at: saved.edited_at }
 }
 
 // Their latest check-in since the start of their previous working day.
@@ -41,7 +42,8 @@ export mutation post(user: User, edit db: State, now: Now, notes: Notes) {
     fail calls.invalid("You've already checked in today. You can edit what you wrote.")
   }
 
-  save(edit db, key, notes, now)
+  db.check_ins.put(key, CheckIn { note: notes.for_team, at: now })
+  save_for_lead(edit db, key, notes.for_lead)
 }
 
 export mutation amend(
@@ -51,7 +53,7 @@ export mutation amend(
   date: Date,
   change: Edit<Notes>,
 ) -> Notes {
-  // It keeps its time, so an edit of just the note for the lead leaves no trace for the team.
+  // It keeps its time.
   claim if succeeds {
     (old db.check_ins).row((user.id, date)) is some(was)
       and is_saved(db, old db, (user.id, date), result, was.at)
@@ -68,14 +70,20 @@ export mutation amend(
   }
 
   notes = change.over(posted.notes)
-  save(edit db, (user.id, date), notes, posted.at)
+  key: CheckInKey = (user.id, date)
+  if notes.for_team != posted.notes.for_team {
+    db.check_ins.put(key, CheckIn { note: notes.for_team, at: posted.at, edited_at: now })
+  }
+
+  save_for_lead(edit db, key, notes.for_lead)
   notes
 }
 
 // Whether the check-in has been saved, with the note for the lead in its own table and nowhere
 // else.
 spec fn is_saved(after: State, before: State, key: CheckInKey, notes: Notes, at: Moment) -> Bool {
-  after.check_ins.row(key) == CheckIn { note: notes.for_team, at }
+  after.check_ins.row(key)?.note == notes.for_team
+    and after.check_ins.row(key)?.at == at
     and after.lead_notes.row(key)?.text == Private(key.0, notes.for_lead)
     and after.check_ins.differs_only_at(before.check_ins, key)
     and after.lead_notes.differs_only_at(before.lead_notes, key)
@@ -86,9 +94,8 @@ spec fn is_saved(after: State, before: State, key: CheckInKey, notes: Notes, at:
     })
 }
 
-fn save(edit db: State, key: CheckInKey, notes: Notes, at: Moment) {
-  db.check_ins.put(key, CheckIn { note: notes.for_team, at })
-  text = Private(key.0, notes.for_lead)
+fn save_for_lead(edit db: State, key: CheckInKey, for_lead: Note) {
+  text = Private(key.0, for_lead)
   if db.lead_notes.get(key)?.text != text {
     db.lead_notes.put(key, LeadNote { text, promotions: db.promotions })
   }

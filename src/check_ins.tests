@@ -11,6 +11,12 @@ pub fn check_in(member: TestClient, for_team: Note, for_lead: Note = "") {
   member.send(Server.check_ins.post(Notes { for_team, for_lead }))
 }
 
+pub fn edit_check_in(author: TestClient, for_team: Note, for_lead: Note = "") {
+  posted = author.send(Server.today.mine()).check_in else panic("they've checked in")
+  change = Edit.of(posted.notes, Notes { for_team, for_lead })
+  _ = author.send(Server.check_ins.amend(posted.date, change))
+}
+
 test "a member checks in, edits it, and is asked again the next day" with test_tabs {
   play(() => {
     ann = joined("Ann")

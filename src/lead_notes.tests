@@ -1,23 +1,14 @@
 // Who can read a note for the lead, as people's roles change.
-import calls { Edit }
 import tasks
 import test_tabs { css }
 import server/scenarios { TestClient, kill, start, wait }
 import ./account { joined, signed_in }
-import ./check_ins { Notes, check_in }
+import ./check_ins { Notes, check_in, edit_check_in }
 import ./main { play }
 import ./people { invited }
-import ./state { Note }
 import ./team
-import ./today
 
 with scenarios, test_tabs
-
-fn amend(author: TestClient, for_team: Note, for_lead: Note) {
-  posted = author.send(Server.today.mine()).check_in else panic("they've checked in")
-  change = Edit.of(posted.notes, Notes { for_team, for_lead })
-  _ = author.send(Server.check_ins.amend(posted.date, change))
-}
 
 // The notes for the lead that are shown on Team, which the Journal has to agree with.
 fn notes_shown_to(reader: TestClient) -> List<Text> {
@@ -38,10 +29,10 @@ test "a new lead sees no sign of a note until its text changes" {
     expect notes_shown_to(bo).is_empty() and notes_shown_to(di).is_empty()
     expect notes_shown_to(lee) == ["Bo is hard to reach"]
 
-    amend(ann, "Out at noon", "Bo is hard to reach")
+    edit_check_in(ann, "Out at noon", "Bo is hard to reach")
     expect notes_shown_to(bo).is_empty() and notes_shown_to(di).is_empty()
 
-    amend(ann, "Out at noon", "All fine now")
+    edit_check_in(ann, "Out at noon", "All fine now")
     for lead in [lee, bo, di] { expect notes_shown_to(lead) == ["All fine now"] }
   })
 }

@@ -126,7 +126,9 @@ pub type HandoverNoticeTable = store.Table<HandoverNoticeKey, HandoverNotice>
 
 // The id of its author, and the date where they were.
 pub type CheckInKey = (Text, Date)
-pub data CheckIn { note: Note, at: Moment }
+
+// `edited_at` is when the note for the team last changed, if it has since edits were recorded.
+pub data CheckIn { note: Note, at: Moment, edited_at: Moment? = none }
 
 // `promotions` is how many there had been when its text last changed.
 pub data LeadNote { text: Private<Note>, promotions: Int }

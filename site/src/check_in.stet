@@ -59,7 +59,7 @@ view OwnCheckIn(posted: Posted) {
       }
     />
   } else {
-    <NoteTexts notes={posted.notes}/>
+    <NoteTexts posted={posted}/>
   }
 }
 
@@ -102,12 +102,17 @@ view NoteFields(edit notes: Draft<Notes>) {
   </label>
 }
 
-pub view NoteTexts(notes: Notes) {
+pub view NoteTexts(posted: Posted) {
+  notes = posted.notes
+
   if not notes.for_team.is_blank() { <p class="note">{notes.for_team}</p> }
   if not notes.for_lead.is_blank() {
     <div class="for-lead">
       <small class="muted"><Icon name={icons.lock}/>"Just for the lead"</small>
       <p class="note">{notes.for_lead}</p>
     </div>
+  }
+  if posted.edited_at is some(at) {
+    <small class="muted edited">"Edited " <RelativeTime at={at} is_past={true}/></small>
   }
 }

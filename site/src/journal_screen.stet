@@ -47,7 +47,7 @@ view EntryCard(entry: Entry) {
       <div><h2>{entry.name}</h2></div>
       if entry.check_in is not none { <span class="status success">"Checked in"</span> }
     </div>
-    if entry.check_in is some(posted) { <div class="said"><NoteTexts notes={posted.notes}/></div> }
+    if entry.check_in is some(posted) { <div class="said"><NoteTexts posted={posted}/></div> }
     <ul class="lines deeds">
       for i, deed in entry.deeds key i { <DeedLine deed={deed} owner={entry.name}/> }
     </ul>

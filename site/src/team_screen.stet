@@ -56,7 +56,7 @@ view TeammateCard(teammate: Teammate, now: Moment) {
     }
     if teammate.check_in is some(posted) {
       <div class="said">
-        <NoteTexts notes={posted.notes}/>
+        <NoteTexts posted={posted}/>
         <small class="muted">
           "Last checked in " <RelativeTime at={posted.at} is_past={true}/>
         </small>
