@@ -279,12 +279,13 @@ pub fn check_ins_since(
   db.check_ins.all().under(person_id).from((person_id, date)).to_list()
 }
 
-// Whether the user has been a lead or an admin, without a break, since the note's text last
-// changed. `user.role` is from when their request began, so they may have been made a member since.
-fn has_led_since(db: State, user: User, note: LeadNote) -> Bool {
+// Whether the user has been a lead or an admin, without a break, since there had been this many
+// promotions. `user.role` is from when their request began, so they may have been made a member
+// since.
+fn has_led_since(db: State, user: User, promotions: Int) -> Bool {
   is_lead(user) and match db.people.get(user.id)?.standing {
     some(:original) => true
-    some(:promoted(number)) => number <= note.promotions
+    some(:promoted(number)) => number <= promotions
     some(:member) | none => false
   }
 }
@@ -306,6 +307,17 @@ pub fn lead_note(db: State, user: User, stored: LeadNote?) -> Note {
   }
 
   note = stored else return ""
-  if note.text.owner != user.id and not has_led_since(db, user, note) { return "" }
+  if note.text.owner != user.id and not has_led_since(db, user, note.promotions) { return "" }
   note.text.read(private_rows.read_as(note.text.owner)) else never
+}
+
+// The time of the latest edit, if that was of just the note for the lead and the user may know of
+// it.
+pub fn lead_note_edited_at(db: State, user: User, stored: LeadNote?) -> Moment? {
+  claim if result is not none { stored is some(note) and is_reader(db, user, note) }
+
+  note = try stored
+  last = try note.last_edit
+  has_led = has_led_since(db, user, min(note.promotions, last.promotions))
+  if note.text.owner == user.id or has_led { last.at } else { none }
 }

@@ -5,18 +5,24 @@ import server/backend { Now, User }
 import server/private_rows { Private }
 import ./access
 import ./calendar
-import ./state { CheckIn, CheckInKey, LeadNote, Note, State }
+import ./state { CheckIn, CheckInKey, LeadEdit, LeadNote, Note, State }
 
 // Either note may be blank.
 pub data Notes { for_team: Note, for_lead: Note }
+
+// `edited_at` is the time of the latest edit to what the reader may see.
 pub data Posted { date: Date, at: Moment, notes: Notes, edited_at: Moment? }
 
 // Someone's check-in for one day, with what the user may see of it.
 pub fn find(db: State, user: User, person_id: Str, date: Date) -> Posted? {
   saved = try access.check_in(db, user, (person_id, date))
-  for_lead = access.lead_note(db, user, db.lead_notes.get((person_id, date)))
-  notes = Notes { for_team: saved.note, for_lead }
-  Posted { date, at: saved.at, notes, edited_at: saved.edited_at }
+  lead_note = db.lead_notes.get((person_id, date))
+  Posted {
+    date,
+    at: saved.at,
+    notes: Notes { for_team: saved.note, for_lead: access.lead_note(db, user, lead_note) },
+    edited_at: access.lead_note_edited_at(db, user, lead_note) else saved.edited_at,
+  }
 }
 
 // Their latest check-in since the start of their previous working day.
@@ -43,7 +49,7 @@ export mutation post(user: User, edit db: State, now: Now, notes: Notes) {
   }
 
   db.check_ins.put(key, CheckIn { note: notes.for_team, at: now })
-  save_for_lead(edit db, key, notes.for_lead)
+  save_for_lead(edit db, key, notes.for_lead, none)
 }
 
 export mutation amend(
@@ -53,6 +59,11 @@ export mutation amend(
   date: Date,
   change: Edit<Notes>,
 ) -> Notes {
+  // An edit of just the note for the lead leaves no trace for the team.
+  claim if succeeds and (old db.check_ins).row((user.id, date)) is some(was) {
+    if result.for_team == was.note { db.check_ins.row((user.id, date)) == was }
+  }
+
   // It keeps its time.
   claim if succeeds {
     (old db.check_ins).row((user.id, date)) is some(was)
@@ -73,10 +84,22 @@ export mutation amend(
   key: CheckInKey = (user.id, date)
   if notes.for_team != posted.notes.for_team {
     db.check_ins.put(key, CheckIn { note: notes.for_team, at: posted.at, edited_at: now })
+    save_for_lead(edit db, key, notes.for_lead, none)
+  } else {
+    last_edit = last_edit_after(db, key, notes.for_lead, now)
+    save_for_lead(edit db, key, notes.for_lead, last_edit)
   }
 
-  save_for_lead(edit db, key, notes.for_lead)
   notes
+}
+
+// What a note for the lead records once it's saved as `for_lead`, with no other change.
+fn last_edit_after(db: State, key: CheckInKey, for_lead: Note, now: Moment) -> LeadEdit? {
+  was = db.lead_notes.get(key) else LeadNote { text: Private<Note>(key.0, ""), promotions: 0 }
+  if was.text == Private(key.0, for_lead) { return was.last_edit }
+
+  // A mark with no note would tell a newer lead that there had been one.
+  LeadEdit { at: now, promotions: if for_lead.is_blank() { was.promotions } else { db.promotions } }
 }
 
 // Whether the check-in has been saved, with the note for the lead in its own table and nowhere
@@ -94,9 +117,12 @@ spec fn is_saved(after: State, before: State, key: CheckInKey, notes: Notes, at:
     })
 }
 
-fn save_for_lead(edit db: State, key: CheckInKey, for_lead: Note) {
+fn save_for_lead(edit db: State, key: CheckInKey, for_lead: Note, last_edit: LeadEdit?) {
   text = Private(key.0, for_lead)
-  if db.lead_notes.get(key)?.text != text {
-    db.lead_notes.put(key, LeadNote { text, promotions: db.promotions })
+  promotions = match db.lead_notes.get(key) {
+    some(was) if was.text == text => was.promotions
+    else => db.promotions
   }
+
+  db.lead_notes.put(key, LeadNote { text, promotions, last_edit })
 }

@@ -3,10 +3,11 @@ import calls { Edit }
 import tasks
 import test_tabs { BrowserTab, css }
 import server/scenarios { TestClient, kill, move_clock, start, wait }
-import ./account { joined }
+import ./account { joined, signed_in }
 import ./check_ins { Notes, check_in, edit_check_in }
 import ./example_team { joined_in }
 import ./main { play, play_without_page }
+import ./people { invited }
 import ./today
 
 with scenarios, test_tabs
@@ -168,5 +169,62 @@ test "of two devices that edit at once, one is saved, and a stale try leaves its
     move_clock(30m)
     expect ann.send(edits[1 - winner]) fails e and e.code == "changed_elsewhere"
     expect ann.send(Server.today.mine()).check_in == edited
+  })
+}
+
+// ## The note for the lead
+
+test "an edit of just the note for the lead is shown to its readers, and to nobody else" {
+  (was, now) = each(("", "Stuck"), ("Tired", "Stuck"), ("Tired", ""))
+  play(() => {
+    (ann, bo, lee) = (joined("Ann"), joined("Bo"), joined("Lee", :lead))
+    check_in(ann, "Fine", was)
+    move_clock(30m)
+    edit_check_in(ann, "Fine", now)
+    move_clock(5m)
+    edit_check_in(ann, "Fine", now)
+    expect said_to(bo) == "Fine"
+    notes = if now.is_empty() { "Fine" } else { "Fine | Stuck" }
+    for shown in [said_on(ann, "/"), said_to(lee)] {
+      expect shown == "{notes} | Edited 5 minutes ago"
+    }
+  })
+}
+
+test "each reader is shown the latest edit of what they can read" {
+  play(() => {
+    (ann, bo, lee) = (joined("Ann"), joined("Bo"), joined("Lee", :lead))
+    check_in(ann, "Fine", "Tired")
+    edit_check_in(ann, "Out at 3", "Tired")
+    move_clock(10m)
+    edit_check_in(ann, "Out at 3", "Stuck")
+    move_clock(5m)
+    expect said_to(bo) == "Out at 3 | Edited 15 minutes ago"
+    expect said_to(lee) == "Out at 3 | Stuck | Edited 5 minutes ago"
+    expect said_to(joined("Di", :lead)) == "Out at 3 | Edited 15 minutes ago"
+
+    edit_check_in(ann, "Out at 4", "Stuck")
+    move_clock(2m)
+    expect said_to(bo) == "Out at 4 | Edited 2 minutes ago"
+    expect said_to(lee) == "Out at 4 | Stuck | Edited 2 minutes ago"
+  })
+}
+
+test "clearing a note for the lead doesn't tell a newer lead that there was one" {
+  cleared = each("", " \n")
+  play(() => {
+    (ann, (bo, bo_id), lee) = (joined("Ann"), invited("Bo"), joined("Lee", :lead))
+    check_in(ann, "Fine", "Bo is hard to reach")
+    signed_in("admin").send(Server.people.set_role(bo_id, :lead))
+    edit_check_in(ann, "Fine", cleared)
+    move_clock(5m)
+    expect said_to(bo) == "Fine" and said_to(lee) == "Fine | Edited 5 minutes ago"
+
+    edit_check_in(ann, "Fine", "All well")
+    move_clock(2m)
+    expect said_to(bo) == "Fine | All well | Edited 2 minutes ago"
+    edit_check_in(ann, "Fine", cleared)
+    move_clock(3m)
+    expect said_to(bo) == "Fine | Edited 3 minutes ago"
   })
 }

@@ -130,8 +130,13 @@ pub type CheckInKey = (Text, Date)
 // `edited_at` is when the note for the team last changed, if it has since edits were recorded.
 pub data CheckIn { note: Note, at: Moment, edited_at: Moment? = none }
 
-// `promotions` is how many there had been when its text last changed.
-pub data LeadNote { text: Private<Note>, promotions: Int }
+// An edit of just the note for the lead. It isn't shown to a lead whose promotion has a later number
+// than `promotions`.
+pub data LeadEdit { at: Moment, promotions: Int }
+
+// `promotions` is how many there had been when its text last changed. It has a `last_edit` if the
+// check-in's latest edit changed only this note.
+pub data LeadNote { text: Private<Note>, promotions: Int, last_edit: LeadEdit? = none }
 
 pub LeadNote is store.Row {
   version = 2
