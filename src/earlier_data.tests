@@ -3,11 +3,13 @@
 import calls { CallError, Edit }
 import time { Date }
 import server/backend { fake_user }
+import server/private_rows { Private }
 import server/saved_state
 import ./account
+import ./check_ins { Notes, Posted }
 import ./items
 import ./offers
-import ./state { Item, Offer, Person, State, Wait }
+import ./state { CheckIn, Item, LeadNote, Note, Offer, Person, State, Wait }
 import ./today
 import ./waits
 
@@ -71,4 +73,22 @@ test "someone who only has too many waits can accept an item that has none" {
   offers.accept(fake_user("ann"), edit db, edit tx, "bo 3", "API")
   saved_state.run_rules(before, db, edit tx)
   expect tx.broken_rule is none and db.count_waits("ann") == 220
+}
+
+test "a check-in from before edits were recorded has no mark until it's next edited" {
+  (ann, date) = (fake_user("ann"), time.date(now))
+  notes = Notes { for_team: "Deploy is off", for_lead: "Tired" }
+  var db = earlier_state()
+  db.check_ins.insert(("ann", date), CheckIn { note: notes.for_team, at: now })
+  db.lead_notes.insert(("ann", date), LeadNote {
+    text: Private<Note>("ann", "Tired"),
+    promotions: 0,
+  })
+
+  expect today.mine(ann, db, now + 1h).check_in == Posted { date, at: now, notes, edited_at: none }
+
+  typed = each(Notes { ..notes, for_team: "Deploy is on" }, Notes { ..notes, for_lead: "" })
+  _ = check_ins.amend(ann, edit db, now + 2h, date, Edit.of(notes, typed))
+  expect today.mine(ann, db, now + 2h + 3m).check_in
+    == Posted { date, at: now, notes: typed, edited_at: now + 2h }
 }

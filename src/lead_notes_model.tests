@@ -1,5 +1,5 @@
 // Plays generated changes of role on the server, and on a plain model that lists each note's
-// readers by name.
+// readers by name, with the edit that each of them last saw.
 import calls { Edit }
 import server/scenarios { TestClient, anonymous, checkpoint, kill, move_clock, start }
 import ./account { email_of, mailed_code, signed_in }
@@ -32,30 +32,58 @@ type Steps = List<Step> where it.size <= 12
 
 data Written { text: Text, readers: List<Text> }
 
+// When a save was sent and answered, in whole milliseconds, as the server keeps its times.
+data Span { from: Int, to: Int }
+
+// `seen_by` has those who have since seen the note for the lead change.
+data Edits { for_team: Span? = none, seen_by: Map<Text, Span> = Map() }
+
 type Run {
   admin: TestClient,
   clients: Map<Text, TestClient> = Map(),
   codes: Map<Text, Text> = Map(),
   roles: Map<Text, Role> = Map(),
   notes: Map<Text, Written> = Map(),  // by author
+  edits: Map<Text, Edits> = Map(),    // by author
 }
 
 fn Run.record_role(edit self, name: Str, role: Role) {
   @roles[name] = role
   if role is not :member { return }
   for _, edit note in @notes { note.readers.retain(reader => reader != name) }
+  for author, edit edits in @edits {
+    if author != name { _ = edits.seen_by.swap_remove(name) }
+  }
+}
+
+fn Run.note_read_by(self, reader: Str, author: Str) -> Text {
+  note = @notes.get(author) else return ""
+  if author == reader or note.readers.has(reader) { note.text } else { "" }
 }
 
 fn Run.write(edit self, name: Str, notes: Notes) {
   author = @clients.get(name) else return
-  match author.send(Server.today.mine()).check_in {
+  move_clock(1m)
+  (posted, from) = (author.send(Server.today.mine()).check_in, Clock.now().ms())
+  match posted {
     some(was) => _ = author.send(Server.check_ins.amend(was.date, Edit.of(was.notes, notes)))
     none => author.send(Server.check_ins.post(notes))
   }
 
-  if @notes.get(name)?.text == notes.for_lead { return }
-  readers = @roles.keys().filter(reader => @roles.get(reader) != Role.member)
-  @notes[name] = Written { text: notes.for_lead, readers }
+  span = Span { from, to: Clock.now().ms() }
+  read_before = Map.of(@roles.keys(), reader => (copy reader, @note_read_by(reader, name)))
+  if @notes.get(name)?.text != notes.for_lead {
+    readers = @roles.keys().filter(reader => @roles.get(reader) != Role.member)
+    @notes[name] = Written { text: notes.for_lead, readers }
+  }
+
+  was = posted else return
+  if was.notes.for_team != notes.for_team { @edits[name] = Edits { for_team: span } }
+  for reader, text in read_before {
+    if @note_read_by(reader, name) != text {
+      @edits.get_or_insert(name, Edits {}).seen_by[reader] = span
+    }
+  }
 }
 
 fn Run.apply(edit self, step: Step) {
@@ -96,9 +124,14 @@ fn Run.check_screens(self) {
     on_team = client.send(Server.team.everyone()).map(it => (copy it.name, copy it.check_in))
     entries = client.send(Server.journal.day(none)).entries
     for (author, posted) in on_team + entries.map(it => (copy it.name, copy it.check_in)) {
-      note = @notes.get(author) else continue
-      expect posted?.notes.for_lead
-        == (if author == name or note.readers.has(name) { note.text } else { "" })
+      if not @notes.has(author) { continue }
+      expect posted?.notes.for_lead == @note_read_by(name, author)
+
+      edits = @edits.get(author) else Edits {}
+      match edits.seen_by.get(name) else edits.for_team {
+        some(span) => expect posted?.edited_at is some(at) and span.from <= at.ms() <= span.to
+        none => expect posted?.edited_at is none
+      }
     }
   }
 }
@@ -119,10 +152,22 @@ fn play_steps(steps: [Step]) {
   }
 }
 
+// Each reader is also shown the latest edit of what they read.
 test "a note is read by just those who have led ever since its text changed" (steps: Steps)
     with scenarios {
   set_time_limit(2m)
   play(() => play_steps(steps))
+}
+
+test "the latest edit is the one that was made last, even if the clock has gone back"
+    with scenarios {
+  play_without_page(() => play_steps([
+    :write(1, :stuck, :tired),
+    :set_clock_back,
+    :write(1, :stuck, :stuck),
+    :set_clock_back,
+    :write(1, :tired, :stuck),
+  ]))
 }
 
 test "an invitation that's sent again changes a role as any other change does" with scenarios {
