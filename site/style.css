@@ -28,6 +28,7 @@ label.inline { display: flex; align-items: center; gap: .5rem; white-space: nowr
 .title { margin: 0; font-weight: 550; overflow-wrap: anywhere }
 .facts { display: flex; flex-wrap: wrap; gap: .375rem; margin: 0 }
 .badge.away { background: var(--away-soft); color: var(--away) }
+:is(.need, .chain) .away { white-space: normal }
 .finished .title, .dropped .title { font-weight: 400 }
 .dropped .title { color: var(--muted-foreground); text-decoration: line-through }
 .ended-items .item { padding-block: .5rem }

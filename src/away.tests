@@ -1,3 +1,4 @@
+import calls { Edit }
 import test_tabs { css }
 import server/scenarios { move_clock, wait }
 import ./account { email_of, joined, signed_in }
@@ -91,8 +92,8 @@ test "a wait says that its owner is away from their first midnight to their last
     tab = ann.open_tab("/")
     for (later, shown) in [
       (24h * 6 + 5h + 59m, "Waiting for Kenji: API"),
-      (1m, "Waiting for Kenji: API Away through 12 March"),  // 15:00 UTC on the 7th
-      (24h * 5 - 1m, "Waiting for Kenji: API Away through 12 March"),
+      (1m, "Waiting for Kenji: API Kenji is away through 12 March"),  // 15:00 UTC on the 7th
+      (24h * 5 - 1m, "Waiting for Kenji: API Kenji is away through 12 March"),
       (1m, "Waiting for Kenji: API"),
     ] {
       move_clock(later)
@@ -110,18 +111,36 @@ test "time away shows wherever someone's items are waited for, drawn or chosen" 
     _ = (planned(ann, "App", [planned(kenji, "API", [planned(lee, "Keys")])]), planned(ann, "Docs"))
     kenji.send(Server.away.set(march(1), march(12)))
     tab = lee.open_tab("/")
-    expect tab.texts(css(".chain li:has(.away)")) == ["waits for Kenji: API Away through 12 March"]
+    expect tab.texts(css(".chain li:has(.away)"))
+      == ["waits for Kenji: API Kenji is away through 12 March"]
     tab.click("Add a wait to Keys")
     expect tab.texts(css(".choice small")) == ["Ann", "Ann", "Kenji Away through 12 March"]
 
     tab.visit("/team")
     expect tab.texts(css(".need"))
-      == ["Waiting for Kenji: API Away through 12 March", "Waiting for Lee: Keys"]
+      == ["Waiting for Kenji: API Kenji is away through 12 March", "Waiting for Lee: Keys"]
 
     tab.visit("/waits")
     expect tab.texts(css(".box:has(.away) :is(.title, .away)")) == ["API", "Away through 12 March"]
     expect tab.has_text(css("tbody"), "Kenji (Away through 12 March)")
     tab.click(css(".box", showing: "App"))
-    expect tab.texts(css("dialog .need")) == ["Waiting for Kenji: API Away through 12 March"]
+    expect tab.texts(css("dialog .need"))
+      == ["Waiting for Kenji: API Kenji is away through 12 March"]
+  })
+}
+
+test "on a phone, the longest name doesn't push its time away off the screen" {
+  set_time_limit(2m)
+  play(() => {
+    (kenji, ann, lee) = (joined("Kenji"), joined("Ann"), joined("Lee"))
+    _ = planned(ann, "App", [planned(kenji, "API", [planned(lee, "Keys")])])
+    _ = kenji.send(Server.account.rename(Edit.of("Kenji", "K".repeat(100))))
+    kenji.send(Server.away.set(march(1), march(12)))
+    for (reader, path) in [(ann, "/"), (ann, "/team"), (lee, "/")] {
+      tab = reader.open_tab(path)
+      tab.resize(390, 844)
+      label = tab.bounding_box(css(":is(.need, .chain) .away"))
+      expect label.x + label.width <= 390
+    }
   })
 }

@@ -29,9 +29,16 @@ pub view Away(through: Date?) {
   if through is some(last) { " " <span class="badge away">{away_text(last)}</span> }
 }
 
+// After an item's wording, a bare "Away" would read as if whoever is waiting were away.
+pub view OwnerAway(card: Card) {
+  if card.away_through is some(last) {
+    " " <span class="badge away">"{card.owner} is away through {day_text(last)}"</span>
+  }
+}
+
 pub view WaitingFor(needed: Card) {
   "Waiting for " <b>{needed.owner}</b> ": {needed.title}"
-  <Away through={needed.away_through}/>
+  <OwnerAway card={needed}/>
 }
 
 pub view Facts(item: OpenItem) {

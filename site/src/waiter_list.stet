@@ -1,7 +1,7 @@
 // The colleagues who are held up, each with the chains that explain why.
 import avatar { Avatar }
 import ../../src/chains { Chain, Waiter }
-import ./badges { Away }
+import ./badges { OwnerAway }
 import ./clock
 
 pub view WaiterList(waiters: [Waiter]) {
@@ -39,7 +39,7 @@ view ChainSteps(chain: Chain) {
         <li>
           <span class="muted">"waits for {card.owner}: "</span>
           {card.title}
-          <Away through={card.away_through}/>
+          <OwnerAway card={card}/>
         </li>
       }
       <li><span class="muted">"waits for "</span><b>{chain.last.title}</b></li>
