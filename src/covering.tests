@@ -47,6 +47,36 @@ test "only a lead offers someone else's item, only while they're away, and both 
   })
 }
 
+test "a lead's offer names whom it holds up, and stands if they're demoted or disabled"
+    with test_tabs {
+  play(() => {
+    (ann, bo, (cy, cy_id), (lee, lee_id)) =
+      (joined("Ann"), joined("Bo"), invited("Cy"), invited("Lee", :lead))
+    api = planned(ann, "API")
+    _ = planned(bo, "Screens", [api])
+    ann.send(Server.away.set(march(1), march(12)))
+    bos = bo.open_tab("/")
+    expect bos.texts(css(".need .away")) == ["Ann is away through 12 March"]
+    bos.visit("/team")
+    expect bos.texts(css("article[aria-label=Bo] .away")) == ["Ann is away through 12 March"]
+    expect bos.texts(css("article[aria-label=Ann] .away")) == ["Away through 12 March"]
+
+    lee.send(Server.offers.make(api, cy_id))
+    tab = cy.open_tab("/")
+    expect tab.texts(css(".incoming :is(.facts .badge, .note)")) == ["New today", "Holds up Bo"]
+
+    admin = signed_in("admin")
+    if each(false, true) {
+      admin.send(Server.people.set_disabled(lee_id, true))
+    } else {
+      admin.send(Server.people.set_role(lee_id, :member))
+    }
+
+    tab.click("Accept API")
+    expect tab.texts(css(".open-items :is(.title, .holds-up)")) == ["API", "Holds up 1 colleague"]
+  })
+}
+
 test "a lead can offer to themselves, and only they or the owner can withdraw that" {
   play(() => {
     (kenji, (lee, lee_id), admin) = (joined("Kenji"), invited("Lee", :lead), signed_in("admin"))

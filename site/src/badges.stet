@@ -41,9 +41,9 @@ pub view WaitingFor(needed: Card) {
   <OwnerAway card={needed}/>
 }
 
-pub view Facts(item: OpenItem) {
+pub view Facts(item: OpenItem, counts_held_up: Bool = true) {
   <p class="facts">
-    if item.held_up > 0 {
+    if counts_held_up and item.held_up > 0 {
       <span class="badge primary holds-up">
         "Holds up {item.held_up.with_noun("colleague", "colleagues")}"
       </span>

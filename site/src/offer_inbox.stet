@@ -25,7 +25,7 @@ view IncomingRow(offer: Incoming) {
     if @card.offer is some(made) and made.by_id != @card.owner_id {
       <small class="muted from">"Offered by {made.by}"</small>
     }
-    <Facts item={offer.item}/>
+    <Facts item={offer.item} counts_held_up={false}/>
     if not offer.held_up.is_empty() {
       <p class="note held-up">"Holds up {locale.list(offer.held_up)}"</p>
     }
