@@ -130,8 +130,8 @@ pub type CheckInKey = (Text, Date)
 // `edited_at` is when the note for the team last changed, if it has since edits were recorded.
 pub data CheckIn { note: Note, at: Moment, edited_at: Moment? = none }
 
-// An edit of just the note for the lead. It isn't shown to a lead whose promotion has a later number
-// than `promotions`.
+// An edit of just the note for the lead. It isn't shown to a lead whose promotion has a later
+// number than `promotions`.
 pub data LeadEdit { at: Moment, promotions: Int }
 
 // `promotions` is how many there had been when its text last changed. It has a `last_edit` if the
@@ -479,6 +479,18 @@ pub State is saved_state.Stored {
       team_rules.notes_keep_their_readers(before, after),
     )
     proved require readers
+
+    check_ins_last = tx.keeps_rule(
+      "a check-in keeps its day and its time",
+      team_rules.check_ins_last(before, after),
+    )
+    proved require check_ins_last
+
+    edits = tx.keeps_rule(
+      "an edit of a check-in is recorded just when a note changes",
+      team_rules.edits_are_recorded(before, after, tx.now),
+    )
+    proved require edits
   }
 
   // A new release also tests these on the rows that it starts with.

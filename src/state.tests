@@ -243,6 +243,60 @@ test "a note for the lead gains readers just when its text changes" {
   expect (tx.broken_rule is none) == (promotions == (if is_changed { 2 } else { 1 }))
 }
 
+const noon = Moment.epoch() + 12h
+
+// Returns whether Ann may make this edit at noon. She checked in at 9, edited her note for the team
+// at 10, and edited her note for the lead at 11.
+fn may_edit_check_in(make_edit: fn(edit State)) -> Bool {
+  var before = State {}
+  before.check_ins.put(("ann", day), CheckIn { note: "Fine", at: noon - 3h, edited_at: noon - 2h })
+  put_lead_note(edit before, "Tired", noon - 1h)
+  var after = copy before, tx = saved_state.fake_tx("ann", noon, 0)
+  make_edit(edit after)
+  saved_state.run_rules(before, after, edit tx)
+  tx.broken_rule is none
+}
+
+fn put_lead_note(edit db: State, text: Note, edited_at: Moment?) {
+  last_edit = edited_at.map(at => LeadEdit { at, promotions: 0 })
+  db.lead_notes.put(("ann", day), LeadNote { text: Private("ann", text), promotions: 0, last_edit })
+}
+
+test "a check-in keeps its day and its time" {
+  expect not may_edit_check_in(current => current.check_ins.remove(("ann", day)))
+  expect not may_edit_check_in(current => {
+    _ = current.check_ins.update(("ann", day), check_in => { check_in.at = noon })
+  })
+}
+
+test "a new check-in isn't marked as edited" {
+  (team_mark, lead_mark) = (each(none, some(noon)), each(none, some(noon)))
+  is_saved = is_allowed("ann", current => {
+    current.check_ins.put(("ann", day), CheckIn { note: "Fine", at: noon, edited_at: team_mark })
+    put_lead_note(edit current, "Tired", lead_mark)
+  })
+
+  expect is_saved == (team_mark is none and lead_mark is none)
+}
+
+test "an edit of a check-in is recorded just when a note changes" {
+  (note, for_lead, marks): (Note, Note, (Moment?, Moment?)) = each(
+    ("Fine", "Tired", (some(noon - 2h), some(noon - 1h))),
+    ("Fine", "Stuck", (some(noon - 2h), some(noon))),
+    ("Late", "Tired", (some(noon), none)),
+    ("Late", "Stuck", (some(noon), none)),
+  )
+
+  team_mark = each(none, some(noon - 2h), some(noon))
+  lead_mark = each(none, some(noon - 1h), some(noon))
+  is_saved = may_edit_check_in(current => {
+    current.check_ins.put(("ann", day), CheckIn { note, at: noon - 3h, edited_at: team_mark })
+    put_lead_note(edit current, for_lead, lead_mark)
+  })
+
+  expect is_saved == ((team_mark, lead_mark) == marks)
+}
+
 test "no item is opened past its owner's limit, by planning or by reopening" {
   (total, is_reopening) = (each(100, 101), each(false, true))
   is_saved = is_allowed("cy", current => {

@@ -1,9 +1,10 @@
 // The rules of NOTES.md that are about saved data. Each compares the State before a change with the
 // State after it, and `user_id` is whoever made the change.
 import server/members { Members }
+import server/private_rows { Private }
 import ./names
 import ./roles { Role }
-import ./state { HandoverKey, Item, State, Title, WaitKey, max_open_items, max_waits }
+import ./state { CheckInKey, HandoverKey, Item, Note, State, Title, WaitKey, max_open_items, max_waits }
 
 pub fn only_own_details(before: State, after: State, user_id: Str) -> Bool {
   after.people.all_changes(before.people, (id, _, _) => id == user_id)
@@ -376,4 +377,34 @@ pub fn notes_keep_their_readers(before: State, after: State) -> Bool {
     if old_note is some(was) and was.text == note.text { return note.promotions == was.promotions }
     note.promotions == before.promotions
   })
+}
+
+pub fn check_ins_last(before: State, after: State) -> Bool {
+  after.check_ins.all_changes(before.check_ins, (_, old_check_in, new_check_in) => {
+    was = old_check_in else return true
+    new_check_in?.at == was.at
+  })
+}
+
+pub fn edits_are_recorded(before: State, after: State, now: Moment) -> Bool {
+  after.check_ins.all_changes(before.check_ins, (key, _, _) => has_true_marks(before, after, key, now))
+    and after.lead_notes.all_changes(
+      before.lead_notes,
+      (key, _, _) => has_true_marks(before, after, key, now),
+    )
+}
+
+// An edit of just the note for the lead is recorded with that note, where the team can't see it.
+fn has_true_marks(before: State, after: State, key: CheckInKey, now: Moment) -> Bool {
+  edited_at = after.check_ins.get(key)?.edited_at
+  last_edit = after.lead_notes.get(key)?.last_edit
+  was = before.check_ins.get(key) else return edited_at is none and last_edit is none
+  if after.check_ins.get(key)?.note != was.note { return edited_at == now and last_edit is none }
+  if edited_at != was.edited_at { return false }
+  if text_for_lead(after, key) != text_for_lead(before, key) { return last_edit?.at == now }
+  last_edit == before.lead_notes.get(key)?.last_edit
+}
+
+fn text_for_lead(db: State, key: CheckInKey) -> Private<Note> {
+  db.lead_notes.get(key)?.text else Private<Note>(key.0, "")
 }
