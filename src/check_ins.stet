@@ -42,6 +42,9 @@ export mutation post(user: User, edit db: State, now: Now, notes: Notes) {
   spec today = (old db).today_for(user.id, now)
   claim succeeds == ((old db.check_ins).row((user.id, today)) is none)
   claim if succeeds { is_saved(db, old db, (user.id, today), notes, now) }
+  claim if succeeds {
+    every reader: User { find(db, reader, user.id, today)?.edited_at is none }
+  }
 
   key: CheckInKey = (user.id, db.today_for(user.id, now))
   if db.check_ins.has(key) {
@@ -75,6 +78,15 @@ export mutation amend(
     find(old db, user, user.id, date) is some(was) and result == change.over(was.notes)
   }
 
+  // No reader misses a change, or is shown an edit of something that they can't see.
+  claim if succeeds and has_sound_lead_note(old db, (user.id, date)) {
+    every reader: User {
+      find(old db, reader, user.id, date) is some(was)
+        and find(db, reader, user.id, date) is some(shown)
+        and shown.follows(was, now)
+    }
+  }
+
   posted = find(db, user, user.id, date) else fail calls.not_found("You didn't check in that day.")
   if date < db.today_for(user.id, now) {
     fail calls.invalid("That day is over, so its check-in can't be changed.")
@@ -100,6 +112,22 @@ fn last_edit_after(db: State, key: CheckInKey, for_lead: Note, now: Moment) -> L
 
   // A mark with no note would tell a newer lead that there had been one.
   LeadEdit { at: now, promotions: if for_lead.is_blank() { was.promotions } else { db.promotions } }
+}
+
+// Whether this may be what someone reads after a save at `now`, if they read `was` before it. One
+// blank note for the lead looks like another.
+spec fn Posted.follows(self, was: Posted, now: Moment) -> Bool {
+  if @notes == was.notes { return self == was }
+  looks_the_same = @notes.for_team == was.notes.for_team
+    and @notes.for_lead.is_blank()
+    and was.notes.for_lead.is_blank()
+  @date == was.date and @at == was.at and (looks_the_same or @edited_at == now)
+}
+
+// The store's rules only let a note for the lead be saved like this.
+spec fn has_sound_lead_note(db: State, key: CheckInKey) -> Bool {
+  note = db.lead_notes.row(key) else return true
+  note.text.owner == key.0 and note.promotions <= db.promotions
 }
 
 // Whether the check-in has been saved, with the note for the lead in its own table and nowhere

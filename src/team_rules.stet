@@ -4,7 +4,9 @@ import server/members { Members }
 import server/private_rows { Private }
 import ./names
 import ./roles { Role }
-import ./state { CheckInKey, HandoverKey, Item, Note, State, Title, WaitKey, max_open_items, max_waits }
+import ./state {
+  CheckInKey, HandoverKey, Item, Note, State, Title, WaitKey, max_open_items, max_waits,
+}
 
 pub fn only_own_details(before: State, after: State, user_id: Str) -> Bool {
   after.people.all_changes(before.people, (id, _, _) => id == user_id)
@@ -387,7 +389,10 @@ pub fn check_ins_last(before: State, after: State) -> Bool {
 }
 
 pub fn edits_are_recorded(before: State, after: State, now: Moment) -> Bool {
-  after.check_ins.all_changes(before.check_ins, (key, _, _) => has_true_marks(before, after, key, now))
+  after.check_ins.all_changes(
+    before.check_ins,
+    (key, _, _) => has_true_marks(before, after, key, now),
+  )
     and after.lead_notes.all_changes(
       before.lead_notes,
       (key, _, _) => has_true_marks(before, after, key, now),
