@@ -2,7 +2,7 @@
 
 The morning meeting in writing, for a team that's spread across time zones. Members add what they plan to do, tick off what they've finished, and name any colleague's item that theirs is waiting for.
 
-- **Today** has your open items with their ages, ordered by how many colleagues they hold up. It shows who is waiting on you and down which chain, and tells you when something that you were waiting for is reworded, handed over or done. You check in here, with a note for the team and, if you like, one just for your lead. You also set your time away, offer your items to colleagues, and answer their offers.
+- **Today** has your open items with their ages, ordered by how many colleagues they hold up. It shows who is waiting on you and down which chain, and tells you when something that you were waiting for is reworded, handed over or done. You check in here, with a note for the team and, if you like, one just for your lead. If you edit it later, it says when, on every screen that shows it. You also set your time away, offer your items to colleagues, and answer their offers.
 - **Team** has everyone's check-in, list and time away, and the time where they are. Leads offer the items of someone who is away from here.
 - **Journal** has any past day, for catching up.
 - **Waits** is for leads. It draws the waits, with stale items, circles of people and deadlocks marked.
@@ -39,7 +39,8 @@ Sign in at http://127.0.0.1:8081, put your name in Settings, and invite the team
 - A wait keeps the wording that its waiter knows, through any rewording, until they change that themselves. Its notice gets the same wording.
 - No item is planned, reopened or accepted that leaves its owner with over 100 open, and no wait is added, or comes with an item, that leaves its waiter with over 200.
 - Nobody gets a new name that someone else has. Which spellings are the same name is only tested.
-- Only its author can write a check-in.
+- Only its author can write a check-in. It's never erased, and keeps its day and its time.
+- The time of an edit is saved just when one of a check-in's notes changes. If only the note for the lead does, it's saved with that note.
 - Promotions are numbered in order. A note for the lead saves how many there have been when its text changes, and at no other time.
 - Only a lead or an admin can change someone else's details, or say when items go stale.
 
@@ -54,7 +55,9 @@ Sign in at http://127.0.0.1:8081, put your name in Settings, and invite the team
 - An item comes with its owner's last day away just while they're away, and with its offer's colleague just while that offer stands. Today has just the items that are on offer to you.
 - The lead gets every open item, and an arrow for each wait. An item or an arrow is marked as in a deadlock exactly if a chain of items leads back to it. Any other arrow is marked as in a circle exactly if it joins two people, and a chain of people leads back.
 
-**A note for the lead** makes no difference to what another ordinary member, or anyone whose promotion has a later number, is sent for Today, Team, the Journal, their account, or the choice of waits or of colleagues, even in a refusal. Posting or editing a check-in saves that note in one table alone. The one function that can open it gives it to its author, and to the leads and admins whose promotion came before it or before any were numbered, and to nobody else. That each promotion gets a number, and a move between lead and admin doesn't, is only tested. This says nothing of how long a reply takes, and a new query isn't covered until it's added to src/privacy.stet.
+**An edited check-in,** as it's looked up for any one reader, has no mark when it's posted. A save that changes what they read marks it with that save's time, and one that doesn't leaves their mark as it was. That covers a newer lead, when a note that they couldn't read is cleared. It leaves out a change from one blank note for the lead to another, such as a space. It assumes that the saved note is its author's, and counts no promotion that hasn't happened, which the rules above see to. That Today, Team and the Journal pass the mark on is only tested.
+
+**A note for the lead,** with the time of its edit, makes no difference to what another ordinary member, or anyone whose promotion has a later number, is sent for Today, Team, the Journal, their account, or the choice of waits or of colleagues, even in a refusal. Posting or editing a check-in saves that note in one table alone. The one function that can open it gives it to its author, and to the leads and admins whose promotion came before it or before any were numbered, and to nobody else. That each promotion gets a number, and a move between lead and admin doesn't, is only tested. This says nothing of how long a reply takes, and a new query isn't covered until it's added to src/privacy.stet.
 
 The proofs take Stet's store and sign-in on trust, and are about calls that return, so they don't rule out a panic. They take dates and ages from src/calendar.stet and ranks from src/roles.stet, which are only tested.
 
@@ -78,7 +81,7 @@ Everything else, which includes all of the page. So are these:
 - Accounts, who may open which screen, and that a member can't learn an email address.
 - That the replies to a colleague's own changes don't give away a note for the lead.
 
-The tests play several people at once, with screens that are out of date, lost replies and crashes. Most races are tried in some dozens of orders, and those at a limit in only a few. `stet test --for 5m` tries more. The whole server, the readers of each note for the lead, and the circles are compared with plain models on generated input. test/large_team.py runs 40 people, 400 open items and 500 waits through the built server, test/full_lists.py races past the limits, test/handovers.py hands over a full list while its owner races to drop it, and test/long_texts.py sends each export the longest text that fits.
+The tests play several people at once, with screens that are out of date, lost replies and crashes. Most races are tried in some dozens of orders, and those at a limit in only a few. `stet test --for 5m` tries more. The whole server, the readers of each note for the lead with the edits that they're shown, and the circles are compared with plain models on generated input. test/large_team.py runs 40 people, 400 open items and 500 waits through the built server, test/full_lists.py races past the limits, test/handovers.py hands over a full list while its owner races to drop it, and test/long_texts.py sends each export the longest text that fits.
 
 ## Reading the code
 Start with src/state.stet and src/team_rules.stet, which have the data and its rules, and src/access.stet, which says who may see and do what. src/graph.stet and src/board.stet work out who is held up, and src/proofs/ has the lemmas for that. src/offers.stet has offers and handovers. The page starts in site/src/app.stet.
