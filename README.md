@@ -23,43 +23,75 @@ Sign in at http://127.0.0.1:8081, put your name in Settings, and invite the team
     stet test --thorough --scripts    # runs the tests, and the built server, which needs Python 3.9
 
 ## What's proved
-**Every change that the server can save** keeps these, which are checked again before each save:
-- Only an item's owner can plan, reword, finish or reopen it. Nobody else can drop it, unless its owner is marked as having left. Such a drop is saved as due to the disabling, and no ending is saved that way while its owner is on the team.
+### Every saved change
+No change that the server can save breaks these rules, and they're checked again before each save. They say whose request can make a change, and not which of their requests. So it's proved that a colleague can't take your wait off, but only tested that clearing your time away doesn't.
+
+**Items**
+- Only an item's owner can plan, reword, finish or reopen it. Nobody else can drop it, unless its owner has left the team. Such a drop is saved as due to the disabling. No ending is saved that way while its owner is on the team.
 - No item is erased, or loses the date that it was planned on.
-- An item only changes hands by its new owner's own change, while it's open and an offer of it to them stands. That uses the offer up, and changes nothing else about the item, no wait, and no notice of an ending.
-- Each handover is recorded for good, with both people's dates. Each item that waits directly for it gets a notice, unless it's the new owner's, and only its owner can remove that.
-- An offer is only made of an open item, to someone else on the team, by its owner, or by a lead or an admin while the owner is away. Only its maker, its colleague or the owner can remove it without making another, unless the item ends or the colleague leaves, which always removes it.
-- A change of someone's period or zone removes others' offers of their items, unless they're away both before and after it. So going away again restores none, though setting the server's clock back could.
-- An answer is only given in one's own name, and only its reader can remove it.
+- Every open item belongs to someone on the team, so nobody leaves with an item open.
+- Planning, reopening or accepting an item never leaves someone with over 100 open. Adding a wait, or accepting an item that has some, never leaves them with over 200 waits.
+
+**Waits**
+- Nothing waits for an item that's finished or dropped, and such an item waits for nothing.
+- Only an item's owner can make it wait, and only for what is then a colleague's item. Nobody else can take the wait off, unless one of the two items ends.
+- When an item ends, each open item that was waiting for it gets a notice, and no item that wasn't waiting does. Only the waiter can remove it.
+- When an item is reworded, each wait for it keeps the wording that its waiter knows. Only the waiter can change that, and the notice of the item's end gets the same wording.
+
+**Time away, offers and handovers**
 - Nobody can change someone else's time away.
-- Every open item belongs to someone on the team. Nobody is removed, or marked as having left, with an item open.
-- No change leaves a wait on an item that's finished or dropped, or leaves such an item waiting.
-- Only an item's owner can make it wait, and only for what is then a colleague's item. The wait stays until they take it off, or one of the two items ends.
-- When an item ends, each open item that was waiting for it gets a notice, which only its owner can remove. A notice only ever comes from a wait whose awaited item has just ended.
-- A wait keeps the wording that its waiter knows, through any rewording, until they change that themselves. Its notice gets the same wording.
-- No item is planned, reopened or accepted that leaves its owner with over 100 open, and no wait is added, or comes with an item, that leaves its waiter with over 200.
-- Nobody gets a new name that someone else has. Which spellings are the same name is only tested.
+- Only an open item is offered, and only to someone on the team who doesn't own it. The offer is made by the owner, or by a lead or an admin while the owner is away.
+- An offer is removed when its item ends, or the colleague that it's made to leaves. Otherwise only its maker, that colleague or the owner can remove it, though a new offer replaces it.
+- Once someone is back, going away again or changing zone doesn't restore a lead's offer of their item. Setting the server's clock back can.
+- Nobody answers an offer in someone else's name. Only the person who is shown an answer can remove it.
+- An item only changes hands while it's open and on offer, and only by a request from the colleague that it's offered to. That uses the offer up. Nothing else about the item changes, and nor does any wait, or any notice of an ending.
+- Each handover is recorded for good, with both people's dates. Each item that waits directly for the item gets a notice, unless it's the new owner's. Only the waiter can remove that.
+
+**Check-ins**
 - Only its author can write a check-in. It's never erased, and keeps its day and its time.
-- The time of an edit is saved just when one of a check-in's notes changes. If only the note for the lead does, it's saved with that note.
-- Promotions are numbered in order. A note for the lead saves how many there have been when its text changes, and at no other time.
+- The time of an edit is saved whenever one of its notes changes, and at no other time. If only the note for the lead changes, the time is kept with that note, out of the team's sight.
+- Promotions to lead or admin are numbered in order. When the text of a note for the lead changes, and at no other time, the note records the latest number. That's what says which leads came after it.
+
+**People**
+- Nobody gets a new name that someone else has. Which spellings count as the same name is only tested.
 - Only a lead or an admin can change someone else's details, or say when items go stale.
 
-**A fair request goes through,** and saves what was asked, for planning, finishing, dropping and reopening an item, adding and removing a wait, dismissing a notice, a rewording, an answer or a handover, making, withdrawing, accepting and declining an offer, setting and clearing time away, and checking in. One that would pass a limit is refused. So is an acceptance in another wording, and an offer to someone who hasn't joined. Accepting or declining saves an answer for the owner and for the offer's maker. If a rewording or an edit of a check-in is accepted, it saves what was typed. Ending an item clears its waits and no others. Disabling someone changes nobody else's items, and no wait between those. These proofs are of each mutation's own code. Reaching it from the page, and passing the checks in the next section, are only tested.
+### Requests
+A request that the rules allow goes through, and saves what was asked. That's proved of:
+- Planning, finishing, dropping and reopening an item. Ending an item clears its waits, and no others.
+- Adding and removing a wait, and dismissing a notice, a rewording, an answer or a handover.
+- Making, withdrawing, accepting and declining an offer. The answer is saved for both the owner and the offer's maker.
+- Setting and clearing time away, and checking in.
 
-**What the screens are sent** agrees with the saved items and waits:
+A request that would pass a limit is refused. So is an offer to someone who hasn't joined, and accepting an item in a wording that it no longer has. Declining has no such check, and answers whichever offer of the item stands by then.
+
+If a rewording or an edit of a check-in is accepted, it saves what was typed. Disabling someone changes nobody else's items, and no wait between those.
+
+These proofs are of the server's code for each request. That the page sends the right one, and that it passes the four checks in the next section, are only tested.
+
+### What the screens are sent
+These are proved of the server's replies, and not of how the page shows them. They cover which person is meant. The name that's sent for them is only tested, except for an open item's owner and in "Waiting on you".
 - An item holds up exactly those colleagues whose items wait for it, directly or down a chain of any length. Each is counted once, and its owner never is.
 - On Today and Team, a person's list has each of their open items once, and nothing else, with what it's waiting for. Those that hold up the most colleagues come first, and then those with the greatest age in days. Team has everyone who hasn't left.
-- "Waiting on you" has exactly the colleagues whom your items hold up, each once and never you. Each has a chain to every item of yours that holds them up. It's made of saved waits, and none of their items has a shorter one. The same goes for an item that a lead opens.
-- Today has every notice on your open items, and no news without a notice. Each has the awaited item's wording, the one that its waiter knew if that differs, and whether it's now finished, dropped or open again.
-- Today has the wording that you know for just those of your waits where it differs from the present one.
-- An item comes with its owner's last day away just while they're away, and with its offer's colleague just while that offer stands. Today has just the items that are on offer to you.
+- "Waiting on you" has exactly the colleagues whom your items hold up, each once and never you. Each has a chain of real waits to every item of yours that holds them up, and it's their shortest. The same goes for an item that a lead opens.
+- Today has news for every notice on your open items, and none without a notice. It says whether the item is now finished, dropped or open again. It gives the item's wording, and the one that you knew if that differs.
+- Beside a wait, Today gives the wording that you know exactly when the item now has another.
+- An item comes with its owner's last day away exactly while they're away, and with whom it's offered to exactly while that offer stands. Today has all the items that are on offer to you, and no other offers to answer.
 - The lead gets every open item, and an arrow for each wait. An item or an arrow is marked as in a deadlock exactly if a chain of items leads back to it. Any other arrow is marked as in a circle exactly if it joins two people, and a chain of people leads back.
 
-**An edited check-in,** as it's looked up for any one reader, has no mark when it's posted. A save that changes what they read marks it with that save's time, and one that doesn't leaves their mark as it was. That covers a newer lead, when a note that they couldn't read is cleared. It leaves out a change from one blank note for the lead to another, such as a space. It assumes that the saved note is its author's, and counts no promotion that hasn't happened, which the rules above see to. That Today, Team and the Journal pass the mark on is only tested.
+### Edited check-ins
+A new check-in isn't marked as edited. If a save changes what you can read of it, it's marked for you with that save's time. If it doesn't, your mark stays as it was, as when a note for the lead that you couldn't read is cleared. A change from one blank note for the lead to another, such as a space, may or may not be marked.
 
-**A note for the lead,** with the time of its edit, makes no difference to what another ordinary member, or anyone whose promotion has a later number, is sent for Today, Team, the Journal, their account, or the choice of waits or of colleagues, even in a refusal. Posting or editing a check-in saves that note in one table alone. The one function that can open it gives it to its author, and to the leads and admins whose promotion came before it or before any were numbered, and to nobody else. That each promotion gets a number, and a move between lead and admin doesn't, is only tested. This says nothing of how long a reply takes, and a new query isn't covered until it's added to src/privacy.stet.
+That's proved of the function that looks up a check-in for a reader. That Today, Team and the Journal pass the mark on is only tested.
 
-The proofs take Stet's store and sign-in on trust, and are about calls that return, so they don't rule out a panic. They take dates and ages from src/calendar.stet and ranks from src/roles.stet, which are only tested.
+### Notes for the lead
+- A note for the lead is saved apart from its check-in, and only one function can open it. That gives it to its author, and to the leads and admins who were promoted before its text last changed, or before promotions were numbered. It gives it to nobody else.
+- Any other member, or a lead who was promoted later, gets the same replies whether or not the note exists, whatever it says and whenever it was edited. That covers Today, Team, the Journal, their account, and the lists to choose a wait or a colleague from, even when those are refused.
+
+The second rule doesn't cover Waits or People, which show no check-ins, or how long a reply takes. A new query isn't covered until it's added to src/privacy.stet. It's only tested that the note reaches its readers' screens, that each promotion gets a number, and that a move between lead and admin doesn't.
+
+### What the proofs assume
+They take Stet's store and sign-in on trust, and they don't rule out a panic. They take dates and ages from src/calendar.stet, and the order of the roles from src/roles.stet, which are only tested.
 
 ## What's checked as it runs
 Four rules aren't proved, but a change that breaks one isn't saved:
@@ -73,7 +105,7 @@ A new release also won't start on saved data that has a wait on an item that isn
 ## What's only tested
 Everything else, which includes all of the page. So are these:
 - Dates, ages and staleness, which check-in Team shows and whom it counts, and what the Journal and the lists of ended items show.
-- That a rewording, a free name, or an edit of a check-in, is accepted.
+- That a rewording, a free name, or an edit of a check-in, is accepted, and that a check-in can't be edited once its day is over.
 - That Today shows the saved answers and notices of handovers, and the names of those whom an offered item holds up. Who is listed to offer to.
 - That disabling or demoting someone withdraws their invitations, and no others.
 - The order of those who are waiting on you, each chain's date, and that no chain is shown twice.
