@@ -12,13 +12,13 @@ import ./team
 with scenarios
 
 // Returns the code in the invitation's link.
-fn sent_by(sender: TestClient, name: Str, role: Role = :member) -> Text {
+pub fn sent_by(sender: TestClient, name: Str, role: Role = :member) -> Text {
   since = checkpoint()
   sender.send(Server.people.invite(name, email_of(name), role))
   mailed_code(name, since)
 }
 
-fn is_accepted(code: Str) -> Bool {
+pub fn is_accepted(code: Str) -> Bool {
   anonymous().post_call(Server.reset.set_password(code, "a-password")).status() == 200
 }
 

@@ -1,0 +1,57 @@
+// Nobody is demoted unless an admin was asked, and agreed, while seeing the role that they had.
+import test_tabs { css }
+import server/scenarios { checkpoint, wait }
+import ./account { email_of, joined, mailed_code, signed_in }
+import ./check_ins { check_in }
+import ./invitations { is_accepted, sent_by }
+import ./main { play, play_without_page }
+import ./roles { Role }
+import ./team
+import ./people
+
+with scenarios
+
+fn role_of(name: Str) -> Role? {
+  signed_in("admin").send(Server.people.list()).first_where(it => it.name == name)?.role
+}
+
+// ## Inviting someone again
+
+const already_a_lead =
+  "Sam is already invited as a lead. Choose that role to send it again, or change it in the list."
+
+test "a lead's invitation isn't sent again as a member's, and the form keeps what was typed"
+    with test_tabs {
+  play(() => {
+    admin = signed_in("admin")
+    _ = sent_by(admin, "Sam", :lead)
+    check_in(joined("Ann"), "Fine", "Dentist")
+
+    (tab, since) = (admin.open_tab("/people"), checkpoint())
+    tab.type("Their name", "Sam")
+    tab.type("Their email", email_of("Sam"))
+    tab.click("Invite")
+    wait(1m)
+    expect role_of("Sam") == Role.lead and since.outgoing_calls("MAIL").is_empty()
+    expect tab.is_visible(already_a_lead)
+    expect tab.value("Their name") == "Sam" and tab.value("Their email") == email_of("Sam")
+
+    tab.type("Their role", "lead")
+    tab.click("Invite")
+    expect is_accepted(mailed_code("Sam", since)) and role_of("Sam") == Role.lead
+    expect signed_in("Sam").open_tab("/team").texts(css(".for-lead .note")) == ["Dentist"]
+  })
+}
+
+test "an invitation that's refused leaves the first link working, and a higher role is given" {
+  play_without_page(() => {
+    admin = signed_in("admin")
+    umas = sent_by(admin, "Uma", :admin)
+    expect admin.send(Server.people.invite("Uma Roy", email_of("Uma"), :lead)) fails e
+      and e.message.starts_with("Uma is already invited as an admin. ")
+    expect is_accepted(umas) and role_of("Uma") == Role.admin
+
+    _ = sent_by(admin, "Vic", :member)
+    expect is_accepted(sent_by(admin, "Vic", :lead)) and role_of("Vic") == Role.lead
+  })
+}
