@@ -6,7 +6,6 @@ import ./check_ins { check_in }
 import ./invitations { is_accepted, sent_by }
 import ./main { play, play_without_page }
 import ./roles { Role }
-import ./team
 import ./people
 
 with scenarios

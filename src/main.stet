@@ -10,6 +10,7 @@ import server/compression
 import server/config
 import server/earlier_pages
 import server/http
+import server/members
 import server/private_rows
 import server/saved_state
 import ./access
@@ -20,6 +21,9 @@ import ./state { database }
 
 // Only access.lead_note can look inside a note for the lead.
 claim never uses private_rows.read_as except [access.lead_note]
+
+// So every demotion has to meet what people.save_with_role requires.
+claim never uses members.set_role except [people.save_with_role]
 
 fn main() {
   system.private_file_modes()  // so that this machine's other users can't read what it saves

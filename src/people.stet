@@ -40,7 +40,8 @@ fn next_promotion(edit db: State) -> Standing {
   :promoted(db.promotions)
 }
 
-// A move between lead and admin leaves their standing as it was.
+// Only a request that asks before a demotion may make one. A move between lead and admin leaves
+// their standing as it was.
 fn save_with_role(
   staff: Staff,
   edit db: State,
@@ -48,7 +49,10 @@ fn save_with_role(
   id: Str,
   take person: Person,
   role: Role,
+  asks_first: Bool = false,
 ) {
+  proved require if tx.members.get(id) is some(was) and role.rank() < was.role { asks_first }
+
   old_rank = tx.members.get(id)?.role else fail calls.not_found()
   members.set_role(edit tx, id, role.rank(), members.as_staff(staff), database)
   if role is :member {
@@ -162,7 +166,7 @@ export mutation set_role(staff: Staff, edit db: State, edit tx: Tx, id: Text, ro
   roles.check_at_least(staff.role, :admin)
   person = db.people.get(id) else fail calls.not_found()
   is_demotion = tx.members.get(id) is some(was) and role.rank() < was.role
-  save_with_role(staff, edit db, edit tx, id, person, role)
+  save_with_role(staff, edit db, edit tx, id, person, role, asks_first: true)
   if is_demotion { withdraw_all_from(staff, edit db, edit tx, id) }
 }
 
