@@ -66,6 +66,9 @@ Only an admin can make someone a lead or an admin.
 30. An edit of just the note for the lead is only shown to those who can read that note. Clearing it isn't shown to a lead who couldn't read what was cleared.
 31. An edit never changes when I checked in, or for which day.
 
+### Demotions
+32. Nobody is demoted unless an admin was asked, and agreed. Inviting someone again with a lower role than they have is refused, and sends and changes nothing.
+
 ## Other things that a user would notice
 - Each person's day follows their own time zone, and so does the age of their items. The zone is taken from the first device that they use, and after that only changes in Settings.
 - An age is shown in calendar days, though only working days make an item stale.
@@ -98,6 +101,7 @@ Only an admin can make someone a lead or an admin.
 - A check-in keeps its date when its author changes zone, so after a move west it may count as tomorrow's, and yesterday's may be open to edits again. Team shows the one that they wrote last.
 - Someone who is disabled leaves the Team screen, and stays in the Journal. Enabling them doesn't reopen their items. A drop from before causes were recorded is shown as its owner's.
 - Making an admin a lead is a demotion too. People asks before any demotion, and before disabling, and says that invitations will be withdrawn.
+- The refusal of an invitation with a lower role uses the name that's in the list, and not the one that was typed. A lead, who can't invite a lead or an admin at all, isn't told to choose that role.
 - An invitation from before senders were recorded belongs to nobody, until it's sent again.
 - People who already shared a name before that was refused can keep it, and change its case or spacing.
 - An admin who is added at start-up is called "Admin", or else the first of "Admin 2", "Admin 3" and so on that's free.

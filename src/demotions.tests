@@ -54,3 +54,13 @@ test "an invitation that's refused leaves the first link working, and a higher r
     expect is_accepted(sent_by(admin, "Vic", :lead)) and role_of("Vic") == Role.lead
   })
 }
+
+test "a lead can't demote an invitee by inviting them either" {
+  role = each(Role.lead, Role.admin)
+  play_without_page(() => {
+    (code, lee) = (sent_by(signed_in("admin"), "Sam", role), joined("Lee", :lead))
+    expect lee.send(Server.people.invite("Sam", email_of("Sam"), :member)) fails e
+      and e.kind is :forbidden
+    expect is_accepted(code) and role_of("Sam") == role
+  })
+}

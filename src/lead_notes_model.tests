@@ -96,7 +96,11 @@ fn Run.apply(edit self, step: Step) {
     }
     :invite(who, role) if not @clients.has(names[who]) => {
       since = checkpoint()
-      @admin.send(Server.people.invite(names[who], email_of(names[who]), role))
+      reply = @admin.post_call(Server.people.invite(names[who], email_of(names[who]), role))
+      is_lower =
+        (@roles.get(names[who]), role) is (some(:lead), :member) | (some(:admin), :member | :lead)
+      expect reply.status() == (if is_lower { 400 } else { 200 })
+      if is_lower { return }
       @codes[names[who]] = mailed_code(names[who], since)
       @record_role(names[who], role)
     }
@@ -170,7 +174,8 @@ test "the latest edit is the one that was made last, even if the clock has gone 
   ]))
 }
 
-test "an invitation that's sent again changes a role as any other change does" with scenarios {
+test "an invitation that's sent again promotes as any other change does, and never demotes"
+    with scenarios {
   (first, second) = (each(Role.member, Role.lead), each(Role.member, Role.lead, Role.admin))
   play_without_page(() => play_steps([
     :invite(2, first),

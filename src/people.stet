@@ -103,6 +103,13 @@ Invitation is backend.Change {
   fn save(self, staff: Staff, edit db: State, edit tx: Tx) {
     if @role is not :member { roles.check_at_least(staff.role, :admin) }
     member = password_reset.invite(edit tx, @email, members.as_staff(staff), database)
+    if tx.members.get(member.id) is some(was) and @role.rank() < was.role {
+      (name, held) = (account.name_of(db, member.id), roles.with_rank(was.role))
+      fail calls.invalid(
+        "{name} is already invited as {held.with_article()}. Choose that role to send it again, or change it in the list."
+      )
+    }
+
     names.check_free_for(db, member.id, @name)
     saved = db.people.get(member.id)
     standing = saved?.standing else :member
