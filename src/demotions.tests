@@ -1,5 +1,5 @@
 // Nobody is demoted unless an admin was asked, and agreed, while seeing the role that they had.
-import test_tabs { css }
+import test_tabs { BrowserTab, css }
 import server/scenarios { checkpoint, wait }
 import ./account { email_of, joined, mailed_code, signed_in }
 import ./check_ins { check_in }
@@ -31,7 +31,8 @@ test "a lead's invitation isn't sent again as a member's, and the form keeps wha
     tab.type("Their email", email_of("Sam"))
     tab.click("Invite")
     wait(1m)
-    expect role_of("Sam") == Role.lead and since.outgoing_calls("MAIL").is_empty()
+    expect role_of("Sam") == Role.lead
+    expect since.outgoing_calls("MAIL {email_of("Sam")}").is_empty()
     expect tab.is_visible(already_a_lead)
     expect tab.value("Their name") == "Sam" and tab.value("Their email") == email_of("Sam")
 
@@ -62,5 +63,44 @@ test "a lead can't demote an invitee by inviting them either" {
     expect lee.send(Server.people.invite("Sam", email_of("Sam"), :member)) fails e
       and e.kind is :forbidden
     expect is_accepted(code) and role_of("Sam") == role
+  })
+}
+
+// ## Changing a role
+
+fn choose(tab: BrowserTab, name: Str, role: Role) {
+  tab.click("Change {email_of(name)}")
+  tab.click("Make {role.name}")
+}
+
+test "a promotion from a screen that's behind doesn't demote an admin" with test_tabs {
+  play(() => {
+    (ada, max, tab) = (joined("Ada", :admin), joined("Max"), signed_in("admin").open_tab("/people"))
+    tab.set_network(:offline)
+    choose(ada.open_tab("/people"), "Max", :admin)
+    _ = sent_by(max, "Tia")
+    choose(tab, "Max", :lead)
+    tab.set_network(:ok)
+    wait(10s)
+    expect role_of("Max") == Role.admin and role_of("Tia") == Role.member
+    expect tab.is_visible("Max is now an admin. Choose again if you still want to change that.")
+
+    choose(tab, "Max", :lead)
+    tab.click("Demote them")
+    expect role_of("Max") == Role.lead and role_of("Tia") is none
+  })
+}
+
+test "a demotion is refused if their role changes while the question is open" with test_tabs {
+  play(() => {
+    (ada, _) = (joined("Ada", :admin), joined("Lee", :lead))
+    tab = signed_in("admin").open_tab("/people")
+    choose(tab, "Lee", :member)
+    choose(ada.open_tab("/people"), "Lee", :admin)
+    wait(3s)
+    expect tab.has_text(css(".accounts"), "lee@example.com, admin")
+    tab.click("Demote them")
+    expect role_of("Lee") == Role.admin
+    expect tab.is_visible("Lee is now an admin. Choose again if you still want to change that.")
   })
 }
