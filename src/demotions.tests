@@ -104,3 +104,42 @@ test "a demotion is refused if their role changes while the question is open" wi
     expect tab.is_visible("Lee is now an admin. Choose again if you still want to change that.")
   })
 }
+
+// Returns whether there was a question.
+fn agree_if_asked(tab: BrowserTab) -> Bool {
+  is_asked = tab.is_visible("Demote them")
+  if is_asked { tab.click("Demote them") }
+  is_asked
+}
+
+// Ada gives Max his `real` role before the choice is made, or else before it reaches the server.
+test "a role only changes from the one that was shown, and only goes down after a question"
+    with test_tabs {
+  set_time_limit(2m)
+  (shown, real, chosen) = (each(Role.all), each(Role.all), each(Role.all))
+  is_stalled = each(true, false)
+  if chosen == shown { return }
+  play(() => {
+    (adas, _) = (joined("Ada", :admin).open_tab("/people"), joined("Max", shown))
+    tab = signed_in("admin").open_tab("/people")
+    if is_stalled {
+      tab.set_network(:offline)
+    } else {
+      tab.set_network(:late_request(5s), only: "set_role")
+      choose(tab, "Max", chosen)
+    }
+
+    if real != shown { choose(adas, "Max", real) }
+    _ = agree_if_asked(adas)
+    wait(3s)
+    if is_stalled { choose(tab, "Max", chosen) }
+    is_asked = agree_if_asked(tab)
+    if is_stalled { tab.set_network(:ok) }
+    wait(10s)
+
+    expect is_asked == (chosen.rank() < shown.rank())
+    expect role_of("Max") == (if real == shown { chosen } else { real })
+    refusal: Text = "Max is now {real.with_article()}. Choose again"
+    expect tab.screen().contains(refusal) == (real != shown)
+  })
+}
