@@ -67,7 +67,9 @@ Only an admin can make someone a lead or an admin.
 31. An edit never changes when I checked in, or for which day.
 
 ### Demotions
-32. Nobody is demoted unless an admin was asked, and agreed. Inviting someone again with a lower role than they have is refused, and sends and changes nothing.
+32. Nobody is demoted unless an admin was asked, and agreed, while seeing the role that they really had.
+33. Inviting someone again with a lower role than they have is refused, and sends and changes nothing.
+34. A change of role is refused if they no longer have the role that my screen showed when I chose it, even if they now have the one that I chose.
 
 ## Other things that a user would notice
 - Each person's day follows their own time zone, and so does the age of their items. The zone is taken from the first device that they use, and after that only changes in Settings.

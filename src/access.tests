@@ -55,6 +55,8 @@ test "only a lead can tell what a member's email address is" with scenarios {
     )
 
     answer_offers(admin, bo)
+    promoting = Server.people.set_role(people.id_of(admin, "bo"), :lead, :member)
+    expect bo.send(promoting) fails e and e.kind is :forbidden
   })
 }
 
@@ -137,7 +139,12 @@ fn set_up_users(name: Str) -> Customer {
   user.send(Server.offers.withdraw(built, admin_id))
   user.send(Server.offers.make(built, admin_id))
   admin.send(Server.people.invite("new-{name}", "new-{name}@example.com", :member))
-  admin.send(Server.people.set_role(people.id_of(admin, "new-{name}"), :lead))
+
+  // The test sends these again, so each leaves its person with the role that it says was shown.
+  for role in Role.all {
+    admin.send(Server.people.set_role(invited("kept-{role.name}-{name}", role).1, role, role))
+  }
+
   notes = Notes { for_team: "{name} is here", for_lead: "{name} is tired" }
   user.send(Server.check_ins.post(notes))
   _ = user.send(Server.check_ins.amend(user.send(Server.today.mine()).date, Edit.of(notes, notes)))

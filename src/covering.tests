@@ -69,7 +69,7 @@ test "a lead's offer names whom it holds up, and stands if they're demoted or di
     if each(false, true) {
       admin.send(Server.people.set_disabled(lee_id, true))
     } else {
-      admin.send(Server.people.set_role(lee_id, :member))
+      admin.send(Server.people.set_role(lee_id, :member, :lead))
     }
 
     tab.click("Accept API")
@@ -151,7 +151,7 @@ test "a lead who holds a request open through their demotion offers nothing" {
       () => lee.with_slow_body(3s).post_call(Server.offers.make(api, lee_id)),
       () => {
         wait(1s)
-        admin.post_call(Server.people.set_role(lee_id, role))
+        admin.post_call(Server.people.set_role(lee_id, role, :lead))
       },
     )
 

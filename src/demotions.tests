@@ -1,4 +1,5 @@
 // Nobody is demoted unless an admin was asked, and agreed, while seeing the role that they had.
+import tasks
 import test_tabs { BrowserTab, css }
 import server/scenarios { checkpoint, wait }
 import ./account { email_of, joined, mailed_code, signed_in }
@@ -6,7 +7,7 @@ import ./check_ins { check_in }
 import ./invitations { is_accepted, sent_by }
 import ./main { play, play_without_page }
 import ./roles { Role }
-import ./people
+import ./people { invited }
 
 with scenarios
 
@@ -141,5 +142,21 @@ test "a role only changes from the one that was shown, and only goes down after 
     expect role_of("Max") == (if real == shown { chosen } else { real })
     refusal: Text = "Max is now {real.with_article()}. Choose again"
     expect tab.screen().contains(refusal) == (real != shown)
+  })
+}
+
+test "of two admins who change someone's role at once, one is refused" {
+  play_without_page(() => {
+    ((_, max_id), ada, admin) = (invited("Max"), joined("Ada", :admin), signed_in("admin"))
+    (as_admin, as_lead) = simulate(
+      only: [],
+      () => tasks.all(
+        () => ada.post_call(Server.people.set_role(max_id, :admin, :member)),
+        () => admin.post_call(Server.people.set_role(max_id, :lead, :member)),
+      ),
+    )
+
+    expect (as_admin.status(), as_lead.status(), role_of("Max")) is (200, 400, some(:admin))
+      | (400, 200, some(:lead))
   })
 }

@@ -215,7 +215,7 @@ test "clearing a note for the lead doesn't tell a newer lead that there was one"
   play(() => {
     (ann, (bo, bo_id), lee) = (joined("Ann"), invited("Bo"), joined("Lee", :lead))
     check_in(ann, "Fine", "Bo is hard to reach")
-    signed_in("admin").send(Server.people.set_role(bo_id, :lead))
+    signed_in("admin").send(Server.people.set_role(bo_id, :lead, :member))
     edit_check_in(ann, "Fine", cleared)
     move_clock(5m)
     expect said_to(bo) == "Fine" and said_to(lee) == "Fine | Edited 5 minutes ago"

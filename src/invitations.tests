@@ -76,16 +76,16 @@ test "any loss of rights, and no other change, withdraws just the invitations th
     others = [sent_by(admin, "Handed over"), sent_by(admin, "Unrelated")]
     highest: Role = if was is :admin { :admin } else { :member }
     own = [sent_by(max, "Taken over"), sent_by(max, "Pending", highest), sent_by(max, "Promoted")]
-    admin.send(Server.people.set_role(id_of(admin, "Promoted"), :lead))
+    admin.send(Server.people.set_role(id_of(admin, "Promoted"), :lead, :member))
 
     match becomes {
-      some(role) => admin.send(Server.people.set_role(max_id, role))
+      some(role) => admin.send(Server.people.set_role(max_id, role, was))
       none => admin.send(Server.people.set_disabled(max_id, true))
     }
 
     // Giving their rights back restores nothing.
     admin.send(Server.people.set_disabled(max_id, false))
-    admin.send(Server.people.set_role(max_id, :admin))
+    admin.send(Server.people.set_role(max_id, :admin, becomes else was))
 
     staying: List<Text> = ["Accepted", "Admin", "Handed over", "Max", "Unrelated"]
     spared: List<Text> = if is_loss { [] } else { ["Pending", "Promoted", "Taken over"] }
@@ -103,7 +103,7 @@ test "an invitation that's sent just as its sender loses their rights doesn't ou
     loss = if is_disabled {
       Server.people.set_disabled(max_id, true)
     } else {
-      Server.people.set_role(max_id, :member)
+      Server.people.set_role(max_id, :member, :lead)
     }
 
     (losing, inviting) = simulate(

@@ -55,8 +55,12 @@ test "an old note for the lead is read by its author, and by whoever has been a 
     monday = Server.journal.day(ann.send(Server.today.mine()).date)
     wait(72h)
     expect ann.send(monday).entries[0].check_in?.notes.for_lead == "Overloaded"
-    for (role, shown) in [(Role.lead, "Overloaded"), (:member, ""), (:admin, "")] {
-      admin.send(Server.people.set_role(bo_id, role))
+    for (was, role, shown) in [
+      (Role.lead, Role.lead, "Overloaded"),
+      (:lead, :member, ""),
+      (:member, :admin, ""),
+    ] {
+      admin.send(Server.people.set_role(bo_id, role, was))
       expect bo.send(monday).entries[0].check_in?.notes.for_lead == shown
     }
   })

@@ -24,7 +24,7 @@ test "a new lead sees no sign of a note until its text changes" {
   play(() => {
     (lee, ann, (bo, bo_id)) = (joined("Lee", :lead), joined("Ann"), invited("Bo"))
     check_in(ann, "Fine", "Bo is hard to reach")
-    signed_in("admin").send(Server.people.set_role(bo_id, :lead))
+    signed_in("admin").send(Server.people.set_role(bo_id, :lead, :member))
     di = joined("Di", :lead)
     expect notes_shown_to(bo).is_empty() and notes_shown_to(di).is_empty()
     expect notes_shown_to(lee) == ["Bo is hard to reach"]
@@ -41,11 +41,11 @@ test "being made a member is a break, and being made an admin isn't" {
   play(() => {
     ((lee, lee_id), admin) = (invited("Lee", :lead), signed_in("admin"))
     check_in(joined("Ann"), "Fine", "Ann's")
-    admin.send(Server.people.set_role(lee_id, :admin))
+    admin.send(Server.people.set_role(lee_id, :admin, :lead))
     expect notes_shown_to(lee) == ["Ann's"]
 
-    admin.send(Server.people.set_role(lee_id, :member))
-    admin.send(Server.people.set_role(lee_id, :lead))
+    admin.send(Server.people.set_role(lee_id, :member, :admin))
+    admin.send(Server.people.set_role(lee_id, :lead, :member))
     check_in(joined("Cy"), "Fine", "Cy's")
     expect notes_shown_to(lee) == ["Cy's"]
 
@@ -71,7 +71,7 @@ test "a request that began before a demotion doesn't get a note that was written
       () => lee.with_slow_body(3s).post_call(Server.team.everyone()),
       () => {
         wait(1s)
-        expect admin.post_call(Server.people.set_role(lee_id, :member)).status() == 200
+        expect admin.post_call(Server.people.set_role(lee_id, :member, :lead)).status() == 200
         ann.post_call(Server.check_ins.post(Notes { for_team: "Fine", for_lead: "About Lee" }))
       },
     )

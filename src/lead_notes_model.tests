@@ -90,8 +90,9 @@ fn Run.apply(edit self, step: Step) {
   match step {
     :write(who, for_team, for_lead) =>
       @write(names[who], Notes { for_team: for_team.name, for_lead: for_lead?.name else "" })
-    :set_role(who, role) if @roles.has(names[who]) => {
-      @admin.send(Server.people.set_role(id_of(@admin, names[who]), role))
+    :set_role(who, role) => {
+      was = @roles.get(names[who]) else return
+      @admin.send(Server.people.set_role(id_of(@admin, names[who]), role, was))
       @record_role(names[who], role)
     }
     :invite(who, role) if not @clients.has(names[who]) => {

@@ -40,8 +40,8 @@ fn next_promotion(edit db: State) -> Standing {
   :promoted(db.promotions)
 }
 
-// Only a request that asks before a demotion may make one. A move between lead and admin leaves
-// their standing as it was.
+// A demotion needs `shown`, the role that the admin saw when the page asked them. A move between
+// lead and admin leaves their standing as it was.
 fn save_with_role(
   staff: Staff,
   edit db: State,
@@ -49,9 +49,11 @@ fn save_with_role(
   id: Str,
   take person: Person,
   role: Role,
-  asks_first: Bool = false,
+  shown: Role? = none,
 ) {
-  proved require if tx.members.get(id) is some(was) and role.rank() < was.role { asks_first }
+  proved require if tx.members.get(id) is some(was) and role.rank() < was.role {
+    shown == roles.with_rank(was.role)
+  }
 
   old_rank = tx.members.get(id)?.role else fail calls.not_found()
   members.set_role(edit tx, id, role.rank(), members.as_staff(staff), database)
@@ -167,14 +169,32 @@ fn remove_all(edit people: store.Table<Text, Person>, ids: [Text]) {
   for removed in ids { people.remove(removed) }
 }
 
-export mutation set_role(staff: Staff, edit db: State, edit tx: Tx, id: Text, role: Role) {
+// `shown` is the role that the admin's screen had when they chose. The page asks first if `role` is
+// below it.
+export mutation set_role(
+  staff: Staff,
+  edit db: State,
+  edit tx: Tx,
+  id: Text,
+  role: Role,
+  shown: Role,
+) {
   claim if succeeds { staff.role >= Role.admin.rank() }
+  claim if succeeds {
+    (old tx).members.get(id) is some(was) and roles.with_rank(was.role) == shown
+  }
 
   roles.check_at_least(staff.role, :admin)
   person = db.people.get(id) else fail calls.not_found()
-  is_demotion = tx.members.get(id) is some(was) and role.rank() < was.role
-  save_with_role(staff, edit db, edit tx, id, person, role, asks_first: true)
-  if is_demotion { withdraw_all_from(staff, edit db, edit tx, id) }
+  held = roles.with_rank(tx.members.get(id)?.role else fail calls.not_found())
+  if held != shown {
+    fail calls.invalid(
+      "{person.name} is now {held.with_article()}. Choose again if you still want to change that."
+    )
+  }
+
+  save_with_role(staff, edit db, edit tx, id, person, role, shown: shown)
+  if role.rank() < held.rank() { withdraw_all_from(staff, edit db, edit tx, id) }
 }
 
 // For someone who has left. They're signed out and can't sign in, their invitations are withdrawn,

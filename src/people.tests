@@ -63,7 +63,7 @@ test "a lead can't promote a member, and enabling one who never left drops nothi
   play(() => {
     ((lee, _), (ann, ann_id)) = (invited("Lee", :lead), invited("Ann"))
     _ = planned(ann, "API")
-    expect lee.send(Server.people.set_role(ann_id, :lead)) fails e and e.kind is :forbidden
+    expect lee.send(Server.people.set_role(ann_id, :lead, :member)) fails e and e.kind is :forbidden
     lee.send(Server.people.set_disabled(ann_id, false))
     expect ann.send(Server.today.mine()).open.size == 1
   })

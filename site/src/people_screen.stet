@@ -76,6 +76,7 @@ view AccountActions(person: Account, is_admin: Bool) {
   }
 
   fn set_role(role: Role) {
+    shown = person.role  // The row may change while the question is open.
     if person.lower_roles.has(role) {
       is_sure = await dialog.confirm(
         "Make {person.name} a {role.name}?",
@@ -86,7 +87,7 @@ view AccountActions(person: Account, is_admin: Bool) {
       if not is_sure { return }
     }
 
-    await Server.people.set_role(person.id, role)
+    await Server.people.set_role(person.id, role, shown)
   }
 
   <menus.Menu aria-label="Change {person.email}" class="ghost icon small">
