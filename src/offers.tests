@@ -1,9 +1,9 @@
 import calls { Edit }
-import test_tabs { css }
+import test_tabs { BrowserTab, css }
 import server/scenarios { TestClient, wait }
 import ./account { email_of, joined, signed_in }
 import ./away { march }
-import ./items { planned }
+import ./items { Title, planned }
 import ./main { play }
 import ./people { id_of, invited }
 import ./team
@@ -181,5 +181,47 @@ test "someone whose withdrawal is overtaken by the acceptance is told so" with t
     wait(5s)
     expect tab.screen().contains("“API” is already Cy's.")
     expect tab.has_text(css(".answer"), "Cy accepted “API”") and tab.count(css(".item")) == 0
+  })
+}
+
+// ## Answering from a screen that's behind
+
+// Cy declines "Rewrite the API" after it has got this wording. Returns Ann's tab and his.
+fn decline_from_behind(wording: Title, is_offered_again: Bool) -> (BrowserTab, BrowserTab) {
+  (ann, (cy, cy_id)) = (joined("Ann"), invited("Cy"))
+  api = planned(ann, "Rewrite the API")
+  ann.send(Server.offers.make(api, cy_id))
+  (anns, cys) = (ann.open_tab("/"), cy.open_tab("/"))
+  cys.set_network(:offline)
+  if is_offered_again { ann.send(Server.offers.withdraw(api, cy_id)) }
+  _ = ann.send(Server.items.reword(api, Edit<Title>.of("Rewrite the API", wording)))
+  if is_offered_again { ann.send(Server.offers.make(api, cy_id)) }
+
+  cys.click("Decline Rewrite the API")
+  cys.set_network(:ok)
+  wait(10s)
+  (anns, cys)
+}
+
+test "a wording that the colleague hasn't seen isn't declined" with test_tabs {
+  is_offered_again = each(true, false)
+  play(() => {
+    (anns, cys) = decline_from_behind("Review the API", is_offered_again)
+    expect anns.count(css(".answer")) == 0 and anns.texts(css(".offer p")) == ["Offered to Cy"]
+    expect cys.is_visible(
+      "It's been reworded to “Review the API”. Decline again if you still don't want it."
+    )
+
+    cys.click("Decline Review the API")
+    wait(3s)
+    expect anns.has_text(css(".answer"), "Cy declined “Review the API”")
+  })
+}
+
+test "an offer that's made again in the same wording is declined" with test_tabs {
+  play(() => {
+    (anns, _) = decline_from_behind("Rewrite the API", is_offered_again: true)
+    expect anns.has_text(css(".answer"), "Cy declined “Rewrite the API”")
+    expect anns.count(css(".offer")) == 0
   })
 }
