@@ -38,7 +38,7 @@ fn answer_offers(owner: TestClient, colleague: TestClient) {
   for id in [api, docs] { owner.send(Server.offers.make(id, colleague_id)) }
 
   colleague.send(Server.offers.accept(api, "API"))
-  colleague.send(Server.offers.decline(docs))
+  colleague.send(Server.offers.decline(docs, "Docs"))
 }
 
 // The test above lets a `:shared` route send anything. This one plays a scene twice, changing only
@@ -134,7 +134,7 @@ fn set_up_users(name: Str) -> Customer {
   for id in [given, refused] { admin.send(Server.offers.make(id, user_id)) }
 
   user.send(Server.offers.accept(given, "Ship it"))
-  user.send(Server.offers.decline(refused))
+  user.send(Server.offers.decline(refused, "Sell it"))
   user.send(Server.offers.make(built, admin_id))
   user.send(Server.offers.withdraw(built, admin_id))
   user.send(Server.offers.make(built, admin_id))

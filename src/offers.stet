@@ -87,7 +87,7 @@ export mutation accept(user: User, edit db: State, edit tx: Tx, id: Text, shown:
     (old db.items).row(id) is some(was) and db.items.row(id) == Item { ..was, owner_id: user.id }
   }
 
-  claim if succeeds { is_answered(db, old db, id, is_accepted: true) }
+  claim if succeeds { is_answered(db, old db, id, shown, is_accepted: true) }
 
   // No wait is lost or changed, and nor is any news of one.
   claim identical(db.waits, old db.waits) and identical(db.notices, old db.notices)
@@ -111,7 +111,7 @@ export mutation accept(user: User, edit db: State, edit tx: Tx, id: Text, shown:
     )
   }
 
-  answer(edit db, edit tx, id, item, offer, is_accepted: true)
+  answer(edit db, edit tx, id, item, offer, shown, is_accepted: true)
   number = db.handovers.count_under(id)
   waits.tell_of_handover(edit db, id, number, user.id)
   db.handovers.insert((id, number), Handover {
@@ -134,20 +134,23 @@ spec fn may_accept(db: State, person_id: Str, id: Str, shown: Str, now: Moment) 
     and (db.waits.count_under(id) == 0 or waits_with_it <= 200)
 }
 
-export mutation decline(user: User, edit db: State, edit tx: Tx, id: Text) {
+export mutation decline(user: User, edit db: State, edit tx: Tx, id: Text, shown: Title) {
   claim succeeds
     == ((old db.offers).row(id)?.to_id == user.id and (old db).has_standing_offer(id, tx.now))
   claim identical(db, State { ..old db, offers: db.offers, answers: db.answers })
     and db.offers.differs_only_at(old db.offers, id)
-  claim if succeeds { is_answered(db, old db, id, is_accepted: false) }
+  claim if succeeds { is_answered(db, old db, id, shown, is_accepted: false) }
 
   offer = access.offer_to_answer(db, user, id, tx.now)
   item = access.item(db, user, id)
-  answer(edit db, edit tx, id, item, offer, is_accepted: false)
+  answer(edit db, edit tx, id, item, offer, shown, is_accepted: false)
 }
 
-// Ends the offer, and tells the item's owner and the offer's maker.
-fn answer(edit db: State, edit tx: Tx, id: Str, item: Item, offer: Offer, is_accepted: Bool) {
+// Ends the offer, and tells the item's owner and the offer's maker. An answer is always to `shown`,
+// the wording that the colleague saw.
+fn answer(edit db: State, edit tx: Tx, id: Str, item: Item, offer: Offer, shown: Str, is_accepted: Bool) {
+  proved require item.title == shown
+
   db.offers.remove(id)
   answer_id = tx.new_id()
   given = Answer {
@@ -162,7 +165,7 @@ fn answer(edit db: State, edit tx: Tx, id: Str, item: Item, offer: Offer, is_acc
   if offer.by_id != item.owner_id { db.answers.insert((offer.by_id, answer_id), given) }
 }
 
-spec fn is_answered(after: State, before: State, id: Str, is_accepted: Bool) -> Bool {
+spec fn is_answered(after: State, before: State, id: Str, shown: Str, is_accepted: Bool) -> Bool {
   item = before.items.row(id) else return false
   offer = before.offers.row(id) else return false
   after.offers.row(id) is none and any answer_id: Text {
@@ -170,6 +173,7 @@ spec fn is_answered(after: State, before: State, id: Str, is_accepted: Bool) -> 
       and after.answers.row((item.owner_id, answer_id)) is some(given)
       and after.answers.row((offer.by_id, answer_id)) == given
       and given.title == item.title
+      and given.title == shown
       and given.to_id == offer.to_id
       and given.is_accepted == is_accepted
   }

@@ -124,7 +124,7 @@ test "only the latest offer is answered, in the wording that the item has" with 
     api = planned(ann, "API")
     for to_id in [bo_id, cy_id] { ann.send(Server.offers.make(api, to_id)) }
 
-    for call in [Server.offers.accept(api, "API"), Server.offers.decline(api)] {
+    for call in [Server.offers.accept(api, "API"), Server.offers.decline(api, "API")] {
       expect bo.send(call) fails e and e.message == "That offer no longer stands."
     }
 

@@ -35,6 +35,7 @@ type Step =
   | lead_offers(Which, to: Who)
   | withdraw(Which, by: Who)
   | answer(Which, by: Who, is_accepted: Bool)
+  | answer_as_shown(Which, by: Who, is_accepted: Bool, shown: Wording)
   | toggle_away(Who)  // for just that day
   | next_day
   | toggle_disabled(Who)
@@ -90,6 +91,8 @@ fn Model.allows(self, step: Step) -> Bool {
       and @offers.get(@ids[n]) is some(offer)
       and (by == offer.by or by == @owners[n])
     :answer(n, by, _) => @offers.get(@ids[n])?.to == by
+    :answer_as_shown(n, by, _, shown) =>
+      @offers.get(@ids[n])?.to == by and shown == @wording(@ids[n])
     :toggle_away(who) => not @has_left[who]
     :toggle_disabled(_) | :next_day | :crash => true
   }
@@ -141,7 +144,7 @@ fn Model.apply(edit self, step: Step) {
     :offer(n, to) => @offers[ids[n]] = ModelOffer { to, by: @owners[n] }
     :lead_offers(n, to) => @offers[ids[n]] = ModelOffer { to, by: 0 }
     :withdraw(n, _) => _ = @offers.swap_remove(ids[n])
-    :answer(n, _, is_accepted) => @answer(n, is_accepted)
+    :answer(n, _, is_accepted) | :answer_as_shown(n, _, is_accepted, _) => @answer(n, is_accepted)
     :toggle_away(who) => if @is_away[who] { @come_back(who) } else { @is_away[who] = true }
     :next_day => {
       @day += 1
@@ -182,9 +185,12 @@ fn Team.apply(edit self, step: Step, model: Model) -> Int {
       to = model.offers.get(@ids[n])?.to else 0
       @members[by].0.post_call(Server.offers.withdraw(@ids[n], @members[to].1))
     }
-    :answer(n, by, true) =>
-      @members[by].0.post_call(Server.offers.accept(@ids[n], model.wording(@ids[n]).name))
-    :answer(n, by, false) => @members[by].0.post_call(Server.offers.decline(@ids[n]))
+    :answer(n, by, is_accepted) =>
+      return @apply(:answer_as_shown(n, by, is_accepted, model.wording(@ids[n])), model)
+    :answer_as_shown(n, by, true, shown) =>
+      @members[by].0.post_call(Server.offers.accept(@ids[n], shown.name))
+    :answer_as_shown(n, by, false, shown) =>
+      @members[by].0.post_call(Server.offers.decline(@ids[n], shown.name))
     :toggle_away(who) if model.is_away[who] => @members[who].0.post_call(Server.away.clear())
     :toggle_away(who) =>
       @members[who].0.post_call(Server.away.set(march(model.day), march(model.day)))
@@ -319,5 +325,15 @@ test "the server agrees with the model when an item goes round, and a lead's off
     :lead_offers(0, 1), :lead_offers(2, 0), :lead_offers(5, 1), :answer(0, 1, true), :crash,
     :answer(5, 1, false), :next_day, :toggle_away(2), :answer(2, 0, true), :offer(0, 0),
     :answer(0, 0, true), :offer(1, 2), :answer(1, 2, true), :toggle_disabled(2),
+  ]))
+}
+
+test "the server agrees with the model whichever wording is answered" with scenarios {
+  (is_accepted, shown) = (each(true, false), each(Wording.all))
+  play_without_page(() => play_steps([
+    :offer(0, 1),
+    :reword(0, :building),
+    :answer_as_shown(0, 1, is_accepted, shown),
+    :answer(0, 1, false),
   ]))
 }

@@ -40,7 +40,7 @@ view IncomingRow(offer: Incoming) {
       <button
         class="ghost"
         aria-label="Decline {@card.title}"
-        on.click={await Server.offers.decline(@card.id)}
+        on.click={await Server.offers.decline(offer.item.card.id, offer.item.card.title)}
       >
         "Decline"
       </button>
