@@ -54,7 +54,7 @@ Only an admin can make someone a lead or an admin.
 20. An item always has exactly one owner, whatever happens at the same moment. Until it's accepted, it's wholly mine.
 21. An open item has one offer at most, to a colleague who has joined and isn't disabled. A new one replaces it, and only its maker or the item's owner can withdraw it.
 22. An offer ends when the item ends, or the owner or the colleague is disabled. An offer of someone else's item also ends when they're back. Nothing restores an offer.
-23. The owner and the offer's maker are each shown its answer, until they dismiss it.
+23. An answer to an offer is always to the wording that the colleague saw, so accepting and declining are both refused if the item now has another. The owner and the offer's maker are each shown the answer, until they dismiss it.
 24. A handover loses no wait, and never starts an item's age over. The item keeps its waits in both directions, with their dates and earlier wordings, and its undismissed news.
 25. Waits that come to join two of one person's items stay. They can be in a deadlock, but are never marked as in a circle of people.
 26. Everyone but the new owner who waits directly for an item is shown who had it and who has it now, until they dismiss that.
@@ -92,7 +92,7 @@ Only an admin can make someone a lead or an admin.
 - Of someone who hasn't checked in, Team says "Off hours" before 7 AM and at weekends, where they are, and otherwise "Not yet". It says neither while they're away.
 - Someone has opened the app once they have a time zone. Until then, their hours are UTC's.
 - An offer to me names those whom its item holds up, and doesn't also count them.
-- An answer gives the wording that was answered. An offer that's withdrawn, replaced or ended has no answer.
+- An answer gives the wording that was answered. An offer that's withdrawn, replaced or ended has no answer. If it's made again in the same wording, an answer from a screen that's behind goes to the new one.
 - Each handover is its own piece of news for a waiter, and outlasts the wait.
 - If an item that has ever changed hands is reopened, the news says who has it, and not who reopened it.
 - There's one check-in a day, whose notes may be blank. It can be edited until its author's midnight.

@@ -63,7 +63,7 @@ A request that the rules allow goes through, and saves what was asked. That's pr
 - Making, withdrawing, accepting and declining an offer. The answer is saved for both the owner and the offer's maker.
 - Setting and clearing time away, and checking in.
 
-A request that would pass a limit is refused. So is an offer to someone who hasn't joined, and accepting an item in a wording that it no longer has. Declining has no such check, and answers whichever offer of the item stands by then.
+A request that would pass a limit is refused. So is an offer to someone who hasn't joined, and accepting or declining an item in a wording that it no longer has.
 
 If a rewording or an edit of a check-in is accepted, it saves what was typed. Disabling someone changes nobody else's items, and no wait between those.
 

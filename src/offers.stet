@@ -136,19 +136,35 @@ spec fn may_accept(db: State, person_id: Str, id: Str, shown: Str, now: Moment) 
 
 export mutation decline(user: User, edit db: State, edit tx: Tx, id: Text, shown: Title) {
   claim succeeds
-    == ((old db.offers).row(id)?.to_id == user.id and (old db).has_standing_offer(id, tx.now))
+    == ((old db.offers).row(id)?.to_id == user.id
+      and (old db).has_standing_offer(id, tx.now)
+      and (old db.items).row(id)?.title == shown)
   claim identical(db, State { ..old db, offers: db.offers, answers: db.answers })
     and db.offers.differs_only_at(old db.offers, id)
   claim if succeeds { is_answered(db, old db, id, shown, is_accepted: false) }
 
   offer = access.offer_to_answer(db, user, id, tx.now)
   item = access.item(db, user, id)
+  if item.title != shown {
+    fail calls.invalid(
+      "It's been reworded to “{item.title}”. Decline again if you still don't want it."
+    )
+  }
+
   answer(edit db, edit tx, id, item, offer, shown, is_accepted: false)
 }
 
 // Ends the offer, and tells the item's owner and the offer's maker. An answer is always to `shown`,
 // the wording that the colleague saw.
-fn answer(edit db: State, edit tx: Tx, id: Str, item: Item, offer: Offer, shown: Str, is_accepted: Bool) {
+fn answer(
+  edit db: State,
+  edit tx: Tx,
+  id: Str,
+  item: Item,
+  offer: Offer,
+  shown: Str,
+  is_accepted: Bool,
+) {
   proved require item.title == shown
 
   db.offers.remove(id)
