@@ -1,8 +1,8 @@
-// Zooming in on the diagram of the waits, on a laptop. These need a layout, so they run in
-// Chromium.
+// Zooming in on the diagram, on a laptop. These need a layout, so they run in Chromium.
 import test_tabs { BoundingBox, BrowserTab, css }
 import server/scenarios { TestClient, wait }
 import ./account { joined }
+import ./away { march }
 import ./items { planned }
 import ./main { play }
 
@@ -29,13 +29,15 @@ fn frame_of(tab: BrowserTab) -> BoundingBox { tab.bounding_box(css(".zoomable-fr
 // A title's type is 14 pixels in a box that's 216 wide.
 fn type_size(tab: BrowserTab) -> F64 { tab.bounding_boxes(css(".box"))[0].width * 14.0 / 216.0 }
 
-// Whether the frame has a whole box that no button covers, and the arrows on both sides of it.
-// Those cross a gap that's a third as wide as the box.
+// Whether the frame has a whole box that no button covers, with its arrows. Those cross the gap to
+// the next column, which is a third as wide as a box.
 fn shows_a_box(tab: BrowserTab) -> Bool {
   (frame, buttons) = (frame_of(tab), ["Zoom in", "Zoom out"].map(it => tab.bounding_box(it)))
-  tab.bounding_boxes(css(".box")).any(box => {
-    gap = box.width / 3.0
-    is_within(BoundingBox { ..box, x: box.x - gap, width: box.width + 2.0 * gap }, frame)
+  boxes = tab.bounding_boxes(css(".box"))
+  boxes.any(box => {
+    before = if boxes.any(other => other.x < box.x - 1.0) { box.width / 3.0 } else { 0.0 }
+    after = if boxes.any(other => other.x > box.x + 1.0) { box.width / 3.0 } else { 0.0 }
+    is_within(BoundingBox { ..box, x: box.x - before, width: before + box.width + after }, frame)
       and not buttons.any(button => button.overlaps(box))
   })
 }
@@ -62,4 +64,37 @@ test "zooming in on a long chain reaches a whole box that can be read" {
       expect shows_a_box(tab)
     }
   })
+}
+
+type ChainLength = Int where 2 <= it <= 120
+type FanSize = Int where 0 <= it <= 20
+type WindowWidth = Int where 700 <= it <= 2000
+
+// A fan of items that wait for one other goes beside the chain, above it or below it, so there may
+// be no box in the middle of the drawing. Time away makes each box taller.
+fn check_zooming(length: Int, fan_size: Int, has_away_line: Bool, width: Int) {
+  team = team_with_chain(length)
+  keys = planned(team[1], "Keys")
+  for n in 0..fan_size { _ = planned(team[2], "Server {n}", [keys]) }
+
+  if has_away_line { team[1].send(Server.away.set(march(1), march(12))) }
+  tab = team[0].open_tab("/")
+  zoom_until_readable(tab, width, length + (if fan_size > 0 { fan_size + 1 } else { 0 }))
+  expect shows_a_box(tab)
+}
+
+test "zooming in reaches a whole box, whatever is drawn and however wide the window" (
+  length: ChainLength,
+  fan_size: FanSize,
+  has_away_line: Bool,
+  width: WindowWidth,
+) {
+  set_time_limit(5m)
+  play(() => check_zooming(length, fan_size, has_away_line, width))
+}
+
+test "zooming in reaches a whole box when the middle of the drawing is empty" {
+  set_time_limit(3m)
+  (length, fan_size) = each((30, 20), (12, 20), (100, 1), (100, 8))
+  play(() => check_zooming(length, fan_size, has_away_line: true, width: 800))
 }
