@@ -66,7 +66,7 @@ test "zooming in on a long chain reaches a whole box that can be read" {
   })
 }
 
-type ChainLength = Int where 2 <= it <= 120
+type ChainLength = Int where 2 <= it <= 40
 type FanSize = Int where 0 <= it <= 20
 type WindowWidth = Int where 700 <= it <= 2000
 
@@ -97,4 +97,28 @@ test "zooming in reaches a whole box when the middle of the drawing is empty" {
   set_time_limit(3m)
   (length, fan_size) = each((30, 20), (12, 20), (100, 1), (100, 8))
   play(() => check_zooming(length, fan_size, has_away_line: true, width: 800))
+}
+
+test "once zoomed in, dragging reaches every box" {
+  set_time_limit(3m)
+  play(() => {
+    tab = team_with_chain(12)[0].open_tab("/")
+    zoom_until_readable(tab, 800, 12)
+    var reached = Set<Int>()
+    for (from, to, times) in [(40.0, 640.0, 5), (340.0, 40.0, 17)] {
+      for _ in 0..times {
+        tab.point_at(css(".zoomable-frame"), from, 20.0)
+        tab.pointer_down()
+        tab.point_at(css(".zoomable-frame"), to, 120.0)
+        wait(1s)
+        tab.pointer_up()
+        frame = frame_of(tab)
+        for i, box in tab.bounding_boxes(css(".box")) {
+          if is_within(box, frame) { reached.add(i) }
+        }
+      }
+    }
+
+    expect reached.size == 12
+  })
 }

@@ -1,8 +1,10 @@
 .diagram { overflow: hidden; border: 1px solid var(--border); border-radius: var(--radius); background: var(--card) }
 
-/* The padding leaves room for the zoom buttons. */
-.diagram svg { display: block; width: 100%; height: auto; padding-block-end: 1.5rem }
-.diagram svg.fixed { padding: 0 }
+.diagram svg { display: block; width: 100%; height: auto }
+
+/* A long chain is drawn flat, but the frame has to hold a box once that's large enough to read. The
+   padding leaves room for the zoom buttons. On the drawing it would be enlarged too. */
+.diagram:not(:has(svg.fixed)) :global(.zoomable-frame) { min-height: 16rem; padding-block-end: 1.5rem }
 
 .faded { opacity: .2 }
 

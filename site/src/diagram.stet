@@ -5,7 +5,7 @@ import ../../src/circles { Arrow, Mark }
 import ../../src/listing { OpenItem }
 import ./badges
 import ./diagram_columns { Edge }
-import ./diagram_layout { Layout, Point, box_width, usual_box_height }
+import ./diagram_layout { Layout, Point, box_width, column_gap, usual_box_height }
 
 fn touches(arrow: Arrow, id: Str) -> Bool { arrow.waiting_id == id or arrow.needed_id == id }
 
@@ -32,7 +32,7 @@ fn curve_through(points: [Point]) -> Text {
 }
 
 // On a phone the frame has a fixed shape, which is its width over its height. On a larger screen it
-// has none, and is as tall as the drawing.
+// has none, and is at least as tall as the drawing.
 fn frame_shape(window_width: Int, window_height: Int) -> Int? {
   if window_height <= 480 and window_width > window_height { return 3 }
   if window_width <= 640 { 1 } else { none }
@@ -56,6 +56,30 @@ fn zoom_on(corner: Point, layout: Layout, shape: Int, window_width: Int) -> Zoom
   Zoom(across / F64(width), 0.5 + F64(x) / across, 0.5 + F64(y * shape) / across)
 }
 
+// A box's arrows cross the gap beside it, and shouldn't end on the very edge of the frame.
+const room_for_arrows = column_gap + 12
+
+// How far the frame has to move, along one direction, to have a box and the room on each side of
+// it. If those don't fit, that's to the box's middle. It's all in the drawing's pixels.
+fn move_to_show(start: Int, size: Int, frame_middle: F64, frame_size: F64) -> F64 {
+  offset = F64(start) + F64(size) / 2.0 - frame_middle
+  spare = max(0.0, (frame_size - F64(size)) / 2.0 - F64(room_for_arrows))
+  offset - offset.clamp(-spare, spare)
+}
+
+// Moves a frame that has no fixed shape to the nearest box, unless it shows one with its arrows.
+fn with_box_in_view(zoom: Zoom, layout: Layout, box_height: Int) -> Zoom {
+  (width, height) = (F64(layout.width), F64(layout.height))
+  moves = layout.corners.map(
+    corner => (
+      move_to_show(corner.x, box_width, zoom.x * width, width / zoom.scale),
+      move_to_show(corner.y, box_height, zoom.y * height, height / zoom.scale),
+    )
+  )
+  (right, down) = moves.min_by(((x, y)) => x.abs() + y.abs()) else return zoom
+  Zoom(zoom.scale, zoom.x + right / width, zoom.y + down / height)
+}
+
 // If any arrows are `singled_out`, the rest of the diagram fades. `on.open` gets an item's id.
 pub view Diagram(items: [OpenItem], arrows: [Arrow], singled_out: [Arrow], on.open: Text) {
   live drawn =
@@ -67,6 +91,7 @@ pub view Diagram(items: [OpenItem], arrows: [Arrow], singled_out: [Arrow], on.op
   live is_focused = not singled_out.is_empty()
   live shape = frame_shape(viewport.width, viewport.height)
   var zoom = Zoom()
+  var last_scale = 1.0
 
   // After this the view is the lead's own, and a colleague's change doesn't move it.
   task open_at_a_readable_size {
@@ -77,6 +102,18 @@ pub view Diagram(items: [OpenItem], arrows: [Arrow], singled_out: [Arrow], on.op
       (some(fixed), some(i)) => zoom_on(@layout.corners[i], @layout, fixed, viewport.width)
       else => Zoom()
     }
+  }
+
+  // "Zoom in" or a double click doubles the scale, or nearly so at its limit of 1,000, around a
+  // point where there may be no box. A pinch goes in smaller steps, and is left to follow the hand.
+  task keep_a_box_in_view {
+    restart on @zoom.scale
+
+    if @shape is none and @zoom.scale > 1.9 * @last_scale {
+      @zoom = with_box_in_view(@zoom, @layout, @box_height)
+    }
+
+    @last_scale = @zoom.scale
   }
 
   <figure class="diagram">

@@ -3,8 +3,9 @@ import ./diagram_columns { Edge }
 
 pub const box_width = 216
 pub const usual_box_height = 92
+pub const column_gap = 72
 
-const column_step = box_width + 72
+const column_step = box_width + column_gap
 const row_gap = 20
 const group_gap = 44
 const margin = 28
