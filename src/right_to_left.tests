@@ -1,19 +1,21 @@
 // A name or a title that's written from right to left stays in its own place in a line.
 import calls { Edit }
-import test_tabs { BrowserTab, css }
+import test_tabs { BrowserTab, css, role }
 import server/scenarios { TestClient, wait }
 import ./account { UserName, joined }
+import ./away { march }
 import ./items { Title, planned }
 import ./main { play }
 import ./offers
 import ./people { invited }
 import ./roles { Role }
+import ./waits
 
 with scenarios, test_tabs
 
 // Their address is made from `login`.
-fn joined_as(login: Str, name: UserName, role: Role = :member) -> (TestClient, Text) {
-  (member, id) = invited(login, role)
+fn joined_as(login: Str, name: UserName, given: Role = :member) -> (TestClient, Text) {
+  (member, id) = invited(login, given)
   _ = member.send(
     Server.account.rename(Edit<UserName>.of(UserName.of(login) else panic("it's short"), name))
   )
@@ -61,5 +63,127 @@ test "news, an answer and a wait read from left to right around a Hebrew or an A
     expect tab.texts(css(".need p")) == ["Waiting for {name}: Keys", "Waiting for {name}: {bug}"]
     owners = tab.bounding_boxes(css(".need b"))
     expect (owners[0].x - owners[1].x).abs() < 0.5
+  })
+}
+
+// ## Every screen
+
+fn has_hebrew(text: Str) -> Bool { text.chars.any(char => char is 'א'..='ת') }
+
+// The Hebrew words that aren't between Unicode's marks for an isolate.
+fn loose_words(text: Str) -> List<Text> {
+  var depth = 0, loose = ""
+  for char in text.chars {
+    if char == '\u{2068}' { depth += 1 }
+    if depth == 0 { loose.push_char(char) }
+    if char == '\u{2069}' { depth -= 1 }
+  }
+
+  loose.words().list().filter(word => has_hebrew(word)).map(word => Text(word))
+}
+
+// A <bdi> is an isolate too, and an avatar's initials have a box of their own.
+fn check_screen(tab: BrowserTab) {
+  var rest = tab.texts(css("body")).join(" "), outside = ""
+  for isolated in tab.texts(css("bdi, .avatar")) {
+    (before, some(after)) = rest.cut_text(isolated) else panic("it's on the screen")
+    outside.add(before)
+    rest = Text(after)
+  }
+
+  expect loose_words(outside + rest) == []
+}
+
+// Gives the screens each kind of line that has a name or a title, all in Hebrew. Returns Lee, an
+// admin whose Today has all of its kinds.
+fn hebrew_team() -> TestClient {
+  ((lee, lee_id), (ann, ann_id)) = (joined_as("Lee", "לאה", :admin), joined_as("Ann", "ענת", :lead))
+  ((bo, bo_id), (cy, cy_id)) = (joined_as("Bo", "בועז"), joined_as("Cy", "צבי"))
+  (api, keys, logo) = (planned(ann, "ממשק"), planned(ann, "מפתחות"), planned(ann, "סמל"))
+  (site, docs, budget) = (planned(bo, "אתר"), planned(bo, "תיעוד"), planned(bo, "תקציב"))
+  app = planned(lee, "יישום", [api, keys, logo, site, docs, budget, planned(cy, "שרת")])
+  launch = planned(bo, "השקה", [planned(ann, "בדיקה", [app])])
+  ann.send(Server.waits.add(api, launch))
+
+  for (id, was) in [(api, "ממשק"), (keys, "מפתחות")] {
+    _ = ann.send(
+      Server.items.reword(id, Edit<Title>.of(Title.of(was) else panic("it's short"), "חדש"))
+    )
+  }
+
+  for (id, title, taker, taker_id) in [
+    (site, "אתר", ann, ann_id),
+    (docs, "תיעוד", lee, lee_id),
+    (budget, "תקציב", lee, lee_id),
+  ] {
+    bo.send(Server.offers.make(id, taker_id))
+    taker.send(Server.offers.accept(id, Title.of(title) else panic("it's short")))
+  }
+
+  for (owner, id) in [(ann, keys), (ann, logo), (ann, site), (lee, docs)] {
+    owner.send(Server.items.end(id, :finished))
+    if id != keys { owner.send(Server.items.reopen(id)) }
+  }
+
+  lee.send(Server.items.end(planned(lee, "דוח"), :dropped))
+  lee.send(Server.people.set_disabled(cy_id, true))
+  for member in [ann, lee] { member.send(Server.away.set(march(1), march(12))) }
+  ann.send(Server.offers.make(app, bo_id))
+  lee.send(Server.offers.make(logo, bo_id))
+  bo.send(Server.offers.decline(logo, "סמל"))
+  lee.send(Server.offers.make(api, lee_id))
+  lee
+}
+
+test "every name and title is isolated from its line, on every screen and in every dialog" {
+  set_time_limit(2m)
+  play(() => {
+    tab = hebrew_team().open_tab("/")
+    visits: List<(Text, List<Text>)> = [
+      ("/", ["Finish יישום"]),
+      ("/", ["Add a wait to תקציב"]),
+      ("/", ["Offer יישום"]),
+      ("/team", []),
+      ("/journal", []),
+      ("/waits", [css(".box", showing: "יישום")]),
+      ("/waits", [css(".fold button")]),
+      ("/waits", [role(:button, "Owner")]),
+      ("/people", ["Change ann@example.com", "Make member"]),
+      ("/people", ["Change ann@example.com", "Disable"]),
+      ("/account", []),
+    ]
+    for width in [1280, 390] {
+      tab.resize(width, 800)
+      for (address, buttons) in visits {
+        tab.visit(address)
+        check_screen(tab)
+        for button in buttons { tab.click(button) }
+        check_screen(tab)
+      }
+    }
+  })
+}
+
+test "every name and title is isolated in a refusal" {
+  play(() => {
+    ((lee, lee_id), (ann, ann_id)) = (joined_as("Lee", "לאה", :admin), joined_as("Ann", "ענת"))
+    (cy, cy_id) = joined_as("Cy", "צבי")
+    (api, keys, site) = (planned(ann, "ממשק"), planned(ann, "מפתחות"), planned(cy, "אתר"))
+    ann.send(Server.offers.make(api, lee_id))
+    ann.send(Server.items.end(keys, :finished))
+    lee.send(Server.people.set_disabled(cy_id, true))
+    lee.send(Server.people.invite("שי", "sam@example.com", :lead))
+    app = planned(lee, "יישום")
+    for call in [
+      Server.offers.accept(api, "ישן"),
+      Server.offers.decline(api, "ישן"),
+      Server.offers.withdraw(api, ann_id),
+      Server.waits.add(app, keys),
+      Server.waits.add(app, site),
+      Server.people.invite("שי", "sam@example.com", :member),
+      Server.people.set_role(ann_id, :admin, :lead),
+    ] {
+      expect lee.send(call) fails e and has_hebrew(e.message) and loose_words(e.message).is_empty()
+    }
   })
 }
