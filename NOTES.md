@@ -108,6 +108,7 @@ Only an admin can make someone a lead or an admin.
 - An invitation from before senders were recorded belongs to nobody, until it's sent again.
 - People who already shared a name before that was refused can keep it, and change its case or spacing.
 - An admin who is added at start-up is called "Admin", or else the first of "Admin 2", "Admin 3" and so on that's free.
+- A name or a title that's written from right to left keeps its own place in a line, and the rest of the line keeps its English order. Its first letter decides which way its own words run. In a refusal, a question or a list of names, it has invisible marks around it, which are copied with the text.
 - An item has up to 200 characters, a note up to 2,000, and a name up to 100. Items can go stale after 1 to 30 working days.
 
 ### Decided by the owner

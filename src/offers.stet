@@ -3,6 +3,7 @@ import calls
 import text_search
 import time { Date }
 import server/backend { Now, Tx, User }
+import /share/bidi
 import ./access
 import ./account
 import ./items
@@ -66,7 +67,9 @@ export mutation withdraw(user: User, edit db: State, now: Now, id: Text, to_id: 
 
   item = access.item(db, user, id)
   if item.owner_id == to_id {
-    fail calls.invalid("“{item.title}” is already {account.name_of(db, to_id)}'s.")
+    fail calls.invalid(
+      "“{bidi.isolate(item.title)}” is already {bidi.isolate(account.name_of(db, to_id))}'s."
+    )
   }
 
   offer = db.standing_offer(id, now) else fail no_longer_stands()
@@ -100,7 +103,9 @@ export mutation accept(user: User, edit db: State, edit tx: Tx, id: Text, shown:
   }
 
   if item.title != shown {
-    fail calls.invalid("It's been reworded to “{item.title}”. Accept again if you still want it.")
+    fail calls.invalid(
+      "It's been reworded to “{bidi.isolate(item.title)}”. Accept again if you still want it."
+    )
   }
 
   items.check_has_room(db, user.id)
@@ -147,7 +152,7 @@ export mutation decline(user: User, edit db: State, edit tx: Tx, id: Text, shown
   item = access.item(db, user, id)
   if item.title != shown {
     fail calls.invalid(
-      "It's been reworded to “{item.title}”. Decline again if you still don't want it."
+      "It's been reworded to “{bidi.isolate(item.title)}”. Decline again if you still don't want it."
     )
   }
 

@@ -9,6 +9,7 @@ import server/backend { After, Staff, Tx }
 import server/members
 import server/password_reset
 import server/store
+import /share/bidi
 import ./account
 import ./account { UserName }
 import ./account_mail
@@ -106,7 +107,7 @@ Invitation is backend.Change {
     if @role is not :member { roles.check_at_least(staff.role, :admin) }
     member = password_reset.invite(edit tx, @email, members.as_staff(staff), database)
     if tx.members.get(member.id) is some(was) and @role.rank() < was.role {
-      (name, held) = (account.name_of(db, member.id), roles.with_rank(was.role))
+      (name, held) = (bidi.isolate(account.name_of(db, member.id)), roles.with_rank(was.role))
       fail calls.invalid(
         "{name} is already invited as {held.with_article()}. Choose that role to send it again, or change it in the list."
       )
@@ -189,7 +190,7 @@ export mutation set_role(
   held = roles.with_rank(tx.members.get(id)?.role else fail calls.not_found())
   if held != shown {
     fail calls.invalid(
-      "{person.name} is now {held.with_article()}. Choose again if you still want to change that."
+      "{bidi.isolate(person.name)} is now {held.with_article()}. Choose again if you still want to change that."
     )
   }
 

@@ -1,6 +1,6 @@
 // A name or a title that's written from right to left stays in its own place in a line.
 import calls { Edit }
-import test_tabs { BrowserTab, css, role }
+import test_tabs { BrowserTab, css }
 import server/scenarios { TestClient, wait }
 import ./account { UserName, joined }
 import ./away { march }
@@ -14,11 +14,9 @@ import ./waits
 with scenarios, test_tabs
 
 // Their address is made from `login`.
-fn joined_as(login: Str, name: UserName, given: Role = :member) -> (TestClient, Text) {
-  (member, id) = invited(login, given)
-  _ = member.send(
-    Server.account.rename(Edit<UserName>.of(UserName.of(login) else panic("it's short"), name))
-  )
+fn joined_as(login: UserName, name: UserName, role: Role = :member) -> (TestClient, Text) {
+  (member, id) = invited(login, role)
+  _ = member.send(Server.account.rename(Edit<UserName>.of(login, name)))
   (member, id)
 }
 
@@ -70,8 +68,8 @@ test "news, an answer and a wait read from left to right around a Hebrew or an A
 
 fn has_hebrew(text: Str) -> Bool { text.chars.any(char => char is 'א'..='ת') }
 
-// The Hebrew words that aren't between Unicode's marks for an isolate.
-fn loose_words(text: Str) -> List<Text> {
+// Leaves out what's between Unicode's marks for an isolate.
+fn loose_part(text: Str) -> Text {
   var depth = 0, loose = ""
   for char in text.chars {
     if char == '\u{2068}' { depth += 1 }
@@ -79,19 +77,21 @@ fn loose_words(text: Str) -> List<Text> {
     if char == '\u{2069}' { depth -= 1 }
   }
 
-  loose.words().list().filter(word => has_hebrew(word)).map(word => Text(word))
+  loose
 }
 
-// A <bdi> is an isolate too, and an avatar's initials have a box of their own.
+// A <bdi> is an isolate too. An avatar's initials have a box of their own, and so does a name in
+// the table's filter.
 fn check_screen(tab: BrowserTab) {
-  var rest = tab.texts(css("body")).join(" "), outside = ""
-  for isolated in tab.texts(css("bdi, .avatar")) {
+  var rest = loose_part(tab.texts(css("body")).join(" ")), outside = ""
+  for isolated in tab.texts(css("bdi, .avatar, label:has([type=checkbox])")) {
     (before, some(after)) = rest.cut_text(isolated) else panic("it's on the screen")
     outside.add(before)
     rest = Text(after)
   }
 
-  expect loose_words(outside + rest) == []
+  outside.add(rest)
+  expect outside.words().list().filter(word => has_hebrew(word)).join(" ") == ""
 }
 
 // Gives the screens each kind of line that has a name or a title, all in Hebrew. Returns Lee, an
@@ -146,8 +146,7 @@ test "every name and title is isolated from its line, on every screen and in eve
       ("/team", []),
       ("/journal", []),
       ("/waits", [css(".box", showing: "יישום")]),
-      ("/waits", [css(".fold button")]),
-      ("/waits", [role(:button, "Owner")]),
+      ("/waits", ["Filter by Owner"]),
       ("/people", ["Change ann@example.com", "Make member"]),
       ("/people", ["Change ann@example.com", "Disable"]),
       ("/account", []),
@@ -183,7 +182,9 @@ test "every name and title is isolated in a refusal" {
       Server.people.invite("שי", "sam@example.com", :member),
       Server.people.set_role(ann_id, :admin, :lead),
     ] {
-      expect lee.send(call) fails e and has_hebrew(e.message) and loose_words(e.message).is_empty()
+      expect lee.send(call) fails e
+        and has_hebrew(e.message)
+        and not has_hebrew(loose_part(e.message))
     }
   })
 }

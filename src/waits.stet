@@ -2,6 +2,7 @@
 import calls
 import text_search
 import server/backend { Now, User }
+import /share/bidi
 import ./access
 import ./account
 import ./board { Card }
@@ -38,11 +39,12 @@ export mutation add(user: User, edit db: State, now: Now, id: Text, needed_id: T
   _ = access.own_open_item(db, user, id)
   needed = access.colleagues_item(db, user, needed_id)
   if needed.ending is some(ending) {
-    owner = account.name_of(db, needed.owner_id)
+    owner = bidi.isolate(account.name_of(db, needed.owner_id))
+    title = bidi.isolate(needed.title)
     what_happened: Text = if ending.is_by_disabling {
-      "“{needed.title}” was dropped because {owner}'s account was disabled"
+      "“{title}” was dropped because {owner}'s account was disabled"
     } else {
-      "{owner} has already {ending.outcome.name} “{needed.title}”"
+      "{owner} has already {ending.outcome.name} “{title}”"
     }
 
     fail calls.invalid("{what_happened}, so there's nothing to wait for.")

@@ -1,9 +1,11 @@
 // The small facts that are shown beside an item, on every screen.
 import time { Date }
+import /share/bidi
 import ../../src/away { Period }
 import ../../src/board { Card }
 import ../../src/listing { OpenItem }
 import ./clock
+import ./isolated { Isolated }
 
 pub fn age_text(card: Card) -> Text {
   if card.age == 0 { return "New today" }
@@ -32,12 +34,13 @@ pub view Away(through: Date?) {
 // After an item's wording, a bare "Away" would read as if whoever is waiting were away.
 pub view OwnerAway(card: Card) {
   if card.away_through is some(last) {
-    " " <span class="badge away">"{card.owner} is away through {day_text(last)}"</span>
+    " "
+    <span class="badge away">"{bidi.isolate(card.owner)} is away through {day_text(last)}"</span>
   }
 }
 
 pub view WaitingFor(needed: Card) {
-  "Waiting for " <b>{needed.owner}</b> ": {needed.title}"
+  "Waiting for " <b><Isolated text={needed.owner}/></b> ": " <Isolated text={needed.title}/>
   <OwnerAway card={needed}/>
 }
 

@@ -1,12 +1,14 @@
 // The circles of people who are waiting on each other, in words.
 import icons { Icon }
+import /share/bidi
 import ../../src/circles { Circle }
 
 // Such as "Ann waits for Bo, who waits for Ann."
 fn in_words(circle: Circle) -> Text {
-  first = circle.names[0]
-  if circle.names.size == 1 { return "{first}'s own items wait for each other." }
-  "{first} waits for {circle.names[1..].join(", who waits for ")}, who waits for {first}."
+  names = circle.names.map(name => bidi.isolate(name))
+  first = names[0]
+  if names.size == 1 { return "{first}'s own items wait for each other." }
+  "{first} waits for {names[1..].join(", who waits for ")}, who waits for {first}."
 }
 
 // `chosen_id` is the circle that's singled out in the diagram. Only deadlocks are always in view.

@@ -6,6 +6,7 @@ import ../../src/listing { OpenItem }
 import ./badges
 import ./diagram_columns { Edge }
 import ./diagram_layout { Layout, Point, box_width, column_gap, usual_box_height }
+import ./isolated { Isolated }
 
 fn touches(arrow: Arrow, id: Str) -> Bool { arrow.waiting_id == id or arrow.needed_id == id }
 
@@ -177,8 +178,8 @@ view ItemBox(item: OpenItem, ...button) {
     class.deadlock={item.is_deadlocked}
     ...
   >
-    <span class="title">{item.card.title}</span>
-    <small class="owner">{item.card.owner}</small>
+    <span class="title"><Isolated text={item.card.title}/></span>
+    <small class="owner"><Isolated text={item.card.owner}/></small>
     if item.card.away_through is some(last) { <small class="away">{badges.away_text(last)}</small> }
     <small class="figures">
       <span class="age">{badges.age_text(item.card)}</span>

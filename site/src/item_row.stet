@@ -5,10 +5,12 @@ import locale
 import time { Date }
 import widgets/dialog
 import widgets/menus
+import /share/bidi
 import ../../src/items { Outcome }
 import ../../src/listing { EndedItem, OpenItem }
 import ../../src/today { MyDay }
 import ./badges { Facts }
+import ./isolated { Isolated }
 import ./offering { OfferPicker, OfferStrip }
 import ./wait_picker { WaitPicker }
 import ./wait_strips { HandoverStrip, Need, NewsStrip, RewordingStrip }
@@ -26,7 +28,11 @@ fn is_sure(item: OpenItem, own: [OpenItem], outcome: Outcome) -> Bool {
     "It's still waiting for a colleague, and that wait will be cleared."
   }
 
-  await dialog.confirm("{verb} “{item.card.title}”?", detail: detail, accept: "{verb} it")
+  await dialog.confirm(
+    "{verb} “{bidi.isolate(item.card.title)}”?",
+    detail: detail,
+    accept: "{verb} it",
+  )
 }
 
 pub view OpenRow(item: OpenItem, day: MyDay) {
@@ -50,7 +56,7 @@ pub view OpenRow(item: OpenItem, day: MyDay) {
       if @is_rewording {
         <TitleEditor item={item} on.close={@is_rewording = false}/>
       } else {
-        <p class="title">{item.card.title}</p>
+        <p class="title"><Isolated text={item.card.title}/></p>
       }
     </div>
     <button
@@ -114,7 +120,7 @@ pub view EndedRow(item: EndedItem, today: Date) {
       <Icon name={if item.outcome is :finished { icons.check } else { icons.x }}/>
     </span>
     <div class="body">
-      <p class="title">{item.title}</p>
+      <p class="title"><Isolated text={item.title}/></p>
       <small class="muted">
         day = locale.relative_date(item.date, today)
         if item.is_by_disabling {

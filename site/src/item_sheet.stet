@@ -4,6 +4,7 @@ import widgets/dialog
 import ../../src/listing { OpenItem }
 import ../../src/overview
 import ./badges { Away, Facts, WaitingFor }
+import ./isolated { Isolated }
 import ./waiter_list { WaiterList }
 
 pub view ItemSheet(item: OpenItem, on.close) {
@@ -13,8 +14,10 @@ pub view ItemSheet(item: OpenItem, on.close) {
     <div class="stack">
       <div class="who">
         <div>
-          <h2>{item.card.title}</h2>
-          <small class="muted">{item.card.owner}<Away through={item.card.away_through}/></small>
+          <h2><Isolated text={item.card.title}/></h2>
+          <small class="muted">
+            <Isolated text={item.card.owner}/><Away through={item.card.away_through}/>
+          </small>
         </div>
         <button class="ghost icon" aria-label="Close" on.click={on.close()}>
           <Icon name={icons.x}/>

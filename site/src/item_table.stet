@@ -1,8 +1,10 @@
 // Every open item, for a lead to sort, search and filter.
 import fields
 import extra/data_table { DataTable }
+import /share/bidi
 import ../../src/listing { OpenItem }
 import ./badges
+import ./isolated { Isolated }
 
 data Row {
   id: Text,
@@ -19,9 +21,10 @@ Row is fields.Fields
 fn Row.new(item: OpenItem) -> Row {
   var names = Map<Text, Text>()
   for needed in item.needs {
+    name = bidi.isolate(needed.owner)
     names[needed.owner_id] = match needed.away_through {
-      some(last) => "{needed.owner} ({badges.away_text(last)})"
-      none => needed.owner
+      some(last) => "{name} ({badges.away_text(last)})"
+      none => name
     }
   }
 
@@ -52,6 +55,8 @@ pub view ItemTable(items: [OpenItem]) {
     view cell(row, field) {
       if field == "freshness" {
         <span class="status" class.warning={row.freshness == "Stale"}>{row.freshness}</span>
+      } else if field == "title" or field == "owner" {
+        <Isolated text={@table.cell_text(row, field)}/>
       } else {
         {@table.cell_text(row, field)}
       }

@@ -5,6 +5,7 @@ import locale
 import time { Date }
 import ../../src/journal { Deed, Entry }
 import ./check_in { NoteTexts }
+import ./isolated { Isolated }
 import ./layout { Shell }
 
 view JournalScreen(edit date: Date? = none) at "/journal" in Shell {
@@ -44,7 +45,7 @@ view EntryCard(entry: Entry) {
   <article class="card stack" aria-label={entry.name}>
     <div class="who">
       <Avatar name={entry.name}/>
-      <div><h2>{entry.name}</h2></div>
+      <div><h2><Isolated text={entry.name}/></h2></div>
       if entry.check_in is not none { <span class="status success">"Checked in"</span> }
     </div>
     if entry.check_in is some(posted) { <div class="said"><NoteTexts posted={posted}/></div> }
@@ -63,14 +64,18 @@ view DeedLine(deed: Deed, owner: Str) {
       some(:dropped) => <span class="badge">"Dropped"</span>
     }
     <div>
-      <p class="title">{deed.title}</p>
+      <p class="title"><Isolated text={deed.title}/></p>
       match deed.handover {
-        some(:given(to)) => <small class="muted">"Handed over to {to}"</small>
-        some(:taken(from)) => <small class="muted">"Taken over from {from}"</small>
+        some(:given(to)) => <small class="muted">"Handed over to " <Isolated text={to}/></small>
+        some(:taken(from)) => <small class="muted">
+          "Taken over from " <Isolated text={from}/>
+        </small>
         none => {}
       }
       if deed.is_by_disabling {
-        <small class="muted">"Dropped because {owner}'s account was disabled"</small>
+        <small class="muted">
+          "Dropped because " <Isolated text={owner}/> "'s account was disabled"
+        </small>
       }
     </div>
   </li>

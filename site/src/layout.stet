@@ -7,6 +7,7 @@ import widgets/dialog
 import widgets/menus
 import widgets/toasts
 import ../../src/account
+import ./isolated { Isolated }
 import ./sign_in { SignInAgain }
 
 // Goes around every screen.
@@ -70,7 +71,7 @@ fn current(section: Str) -> Literal? {
 view AccountMenu(name: Str) {
   <menus.Menu aria-label="Your account" class="ghost">
     view label() {
-      <Avatar name={name}/> <span class="wide-only">{name}</span>
+      <Avatar name={name}/> <span class="wide-only"><Isolated text={name}/></span>
     }
     <menus.MenuLink href="/account">"Settings"</menus.MenuLink>
     <menus.MenuItem on.click={Server.sign_out("/")}>"Sign out"</menus.MenuItem>

@@ -2,9 +2,11 @@
 import icons { Icon }
 import locale
 import widgets/relative_time { RelativeTime }
+import /share/bidi
 import ../../src/inbox { Answered, Incoming }
 import ../../src/offers
 import ./badges { Away, Facts, WaitingFor }
+import ./isolated { Isolated }
 
 pub view OfferInbox(offers: [Incoming], answers: [Answered]) {
   for answer in answers { <AnswerStrip answer={answer}/> }
@@ -20,14 +22,18 @@ view IncomingRow(offer: Incoming) {
   live card = offer.item.card
 
   <li class="card" tabindex="-1">
-    <p class="title">{@card.title}</p>
-    <small class="muted from">"From {@card.owner}"<Away through={@card.away_through}/></small>
+    <p class="title"><Isolated text={@card.title}/></p>
+    <small class="muted from">
+      "From " <Isolated text={@card.owner}/><Away through={@card.away_through}/>
+    </small>
     if @card.offer is some(made) and made.by_id != @card.owner_id {
-      <small class="muted from">"Offered by {made.by}"</small>
+      <small class="muted from">"Offered by " <Isolated text={made.by}/></small>
     }
     <Facts item={offer.item} counts_held_up={false}/>
     if not offer.held_up.is_empty() {
-      <p class="note held-up">"Holds up {locale.list(offer.held_up)}"</p>
+      <p class="note held-up">
+        "Holds up {locale.list(offer.held_up.map(name => bidi.isolate(name)))}"
+      </p>
     }
     for needed in offer.item.needs { <p class="note need"><WaitingFor needed={needed}/></p> }
     <div class="row">
@@ -52,10 +58,10 @@ view AnswerStrip(answer: Answered) {
   <div class="strip news answer" class.good={answer.is_accepted}>
     <Icon name={if answer.is_accepted { icons.check } else { icons.info }}/>
     <p>
-      <b>{answer.colleague}</b>
+      <b><Isolated text={answer.colleague}/></b>
       if answer.is_accepted { " accepted " } else { " declined " }
-      if answer.owner is some(owner) { "{owner}'s " }
-      "“{answer.title}” " <RelativeTime at={answer.at} is_past={true}/>
+      if answer.owner is some(owner) { <Isolated text={owner}/> "'s " }
+      "“" <Isolated text={answer.title}/> "” " <RelativeTime at={answer.at} is_past={true}/>
     </p>
     <button
       class="ghost icon small"

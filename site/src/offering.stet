@@ -7,6 +7,7 @@ import widgets/dialog
 import ../../src/board { Card }
 import ../../src/offers
 import ./badges { Away }
+import ./isolated { Isolated }
 
 pub view OfferButton(item: Card) {
   var is_picking = false
@@ -26,10 +27,12 @@ pub view OfferPicker(item: Card, on.close) {
 
   <dialog.Dialog aria-label="Offer an item" class="picker" on.close={on.close()}>
     <div class="stack">
-      <h2>"Who should take over “{item.title}”?"</h2>
+      <h2>"Who should take over “" <Isolated text={item.title}/> "”?"</h2>
       <p class="muted">
         "Nothing changes until they accept."
-        if item.offer is some(offer) { " This replaces the offer to {offer.to}." }
+        if item.offer is some(offer) {
+          " This replaces the offer to " <Isolated text={offer.to}/> "."
+        }
       </p>
       if @choices is not none and @colleagues.is_empty() {
         <p class="empty">"Nobody else has joined yet."</p>
@@ -50,7 +53,9 @@ pub view OfferPicker(item: Card, on.close) {
           view row(choice) {
             <Avatar name={choice.name}/>
             <span class="choice">
-              <span class="title">{choice.name}<Away through={choice.away_through}/></span>
+              <span class="title">
+                <Isolated text={choice.name}/><Away through={choice.away_through}/>
+              </span>
             </span>
           }
         </combobox.Combobox>
@@ -67,8 +72,8 @@ pub view OfferStrip(item: Card) {
   <div class="strip offer">
     <Icon name={icons.forward}/>
     <p>
-      "Offered to " <b>{offer.to}</b>
-      if offer.by_id != item.owner_id { " by {offer.by}" }
+      "Offered to " <b><Isolated text={offer.to}/></b>
+      if offer.by_id != item.owner_id { " by " <Isolated text={offer.by}/> }
     </p>
     if offer.may_withdraw {
       <button

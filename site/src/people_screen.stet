@@ -4,9 +4,11 @@ import icons { Icon }
 import widgets/dialog
 import widgets/menus
 import widgets/toasts
+import /share/bidi
 import ../../src/account
 import ../../src/people { Account }
 import ../../src/roles { Role }
+import ./isolated { Isolated }
 import ./layout { Field, Shell }
 
 view PeopleScreen() at "/people" in Shell {
@@ -55,7 +57,7 @@ view InviteForm(is_admin: Bool) {
 view PersonRow(person: Account, is_admin: Bool) {
   <li tabindex="-1">
     <Avatar name={person.name}/>
-    <div>{person.name}<small>"{person.email}, {person.role.name}"</small></div>
+    <div><Isolated text={person.name}/><small>"{person.email}, {person.role.name}"</small></div>
     if person.is_invited { <span class="badge">"Invited"</span> }
     if person.is_disabled { <span class="badge warning">"Disabled"</span> }
     if person.may_change { <AccountActions person={person} is_admin={is_admin}/> }
@@ -67,7 +69,7 @@ const invitations_warning = "Any of their invitations that haven't been accepted
 view AccountActions(person: Account, is_admin: Bool) {
   fn disable() {
     is_sure = await dialog.confirm(
-      "Disable {person.name}?",
+      "Disable {bidi.isolate(person.name)}?",
       detail: "They'll be signed out, and their open items will be dropped. Whoever is waiting for those will be told. {invitations_warning}",
       accept: "Disable them",
       is_destructive: true,
@@ -79,7 +81,7 @@ view AccountActions(person: Account, is_admin: Bool) {
     shown = person.role  // The row may change while the question is open.
     if person.lower_roles.has(role) {
       is_sure = await dialog.confirm(
-        "Make {person.name} a {role.name}?",
+        "Make {bidi.isolate(person.name)} a {role.name}?",
         detail: invitations_warning,
         accept: "Demote them",
         is_destructive: true,

@@ -9,6 +9,7 @@ import ../../src/team { Teammate }
 import ./badges { Away, Facts, WaitingFor }
 import ./check_in { NoteTexts }
 import ./clock
+import ./isolated { Isolated }
 import ./layout { Shell }
 import ./offering { OfferButton, OfferStrip }
 
@@ -34,7 +35,7 @@ view TeammateCard(teammate: Teammate, now: Moment) {
     <div class="who">
       <Avatar name={teammate.name}/>
       <div>
-        <h2>{teammate.name}</h2>
+        <h2><Isolated text={teammate.name}/></h2>
         <small class="muted clock">{local_time(teammate.zone, now)}</small>
       </div>
       if teammate.has_checked_in {
@@ -69,7 +70,9 @@ view TeammateCard(teammate: Teammate, now: Moment) {
       for item in teammate.finished {
         <li class="finished">
           <Icon name={icons.check}/>
-          <p class="title"><span class="sr-only">"Finished: "</span>{item.title}</p>
+          <p class="title">
+            <span class="sr-only">"Finished: "</span><Isolated text={item.title}/>
+          </p>
         </li>
       }
     </ul>
@@ -81,7 +84,7 @@ view OpenLine(item: OpenItem, may_offer: Bool) {
   <li>
     <Icon name={icons.circle}/>
     <div>
-      <p class="title">{item.card.title}</p>
+      <p class="title"><Isolated text={item.card.title}/></p>
       <Facts item={item}/>
       <OfferStrip item={item.card}/>
       for needed in item.needs {

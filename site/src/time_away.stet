@@ -4,6 +4,7 @@ import ../../src/away { Period }
 import ../../src/listing { OpenItem }
 import ../../src/today { MyDay }
 import ./badges
+import ./isolated { Isolated }
 import ./layout { Field }
 import ./offering { OfferButton }
 
@@ -66,10 +67,10 @@ view ReadyToOffer(items: [OpenItem]) {
     for item in items key item.card.id {
       <li>
         <div>
-          <p class="title">{item.card.title}</p>
+          <p class="title"><Isolated text={item.card.title}/></p>
           <small class="muted">
             "Holds up {item.held_up.with_noun("colleague", "colleagues")}"
-            if item.card.offer is some(offer) { ", offered to {offer.to}" }
+            if item.card.offer is some(offer) { ", offered to " <Isolated text={offer.to}/> }
           </small>
         </div>
         <OfferButton item={item.card}/>

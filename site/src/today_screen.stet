@@ -1,5 +1,6 @@
 // A member's own day.
 import locale
+import /share/bidi
 import ../../src/chains { Waiter }
 import ../../src/items
 import ../../src/today { MyDay }
@@ -21,7 +22,7 @@ view TodayScreen() at "/" in Shell {
   // On a phone, the chains come after the plan, where they could be missed.
   if not @day.waiters.is_empty() {
     <a class="alert primary narrow-only" href="#waiting-on-you">
-      "Waiting on you: {locale.list(@day.waiters.map(waiter => copy waiter.name))}"
+      "Waiting on you: {locale.list(@day.waiters.map(waiter => bidi.isolate(waiter.name)))}"
     </a>
   }
   <div class="with-aside">

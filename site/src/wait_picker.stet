@@ -7,6 +7,7 @@ import ../../src/board { Card }
 import ../../src/listing { OpenItem }
 import ../../src/waits
 import ./badges { Away }
+import ./isolated { Isolated }
 
 const max_offered = 50
 
@@ -23,7 +24,7 @@ pub view WaitPicker(item: OpenItem, on.close) {
 
   <dialog.Dialog aria-label="Add a wait" class="picker" on.close={on.close()}>
     <div class="stack">
-      <h2>"What is “{item.card.title}” waiting for?"</h2>
+      <h2>"What is “" <Isolated text={item.card.title}/> "” waiting for?"</h2>
       if @choices is not none and @unchosen.is_empty() {
         <p class="empty">
           "Your colleagues have no other open items. Ask them to add the one that you need."
@@ -45,8 +46,10 @@ pub view WaitPicker(item: OpenItem, on.close) {
           view row(card) {
             <Avatar name={card.owner}/>
             <span class="choice">
-              <span class="title">{card.title}</span>
-              <small class="muted">{card.owner}<Away through={card.away_through}/></small>
+              <span class="title"><Isolated text={card.title}/></span>
+              <small class="muted">
+                <Isolated text={card.owner}/><Away through={card.away_through}/>
+              </small>
             </span>
           }
         </combobox.Combobox>

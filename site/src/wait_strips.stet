@@ -6,6 +6,7 @@ import ../../src/inbox { Passed }
 import ../../src/today { News }
 import ../../src/waits
 import ./badges { WaitingFor }
+import ./isolated { Isolated }
 
 pub view Need(item: Card, needed: Card) {
   <div class="strip need">
@@ -24,7 +25,7 @@ pub view Need(item: Card, needed: Card) {
 pub view RewordingStrip(item: Card, needed: Card, was: Str) {
   <div class="strip rewording">
     <Icon name={icons.pencil}/>
-    <p>"Reworded. It was “{was}”."</p>
+    <p>"Reworded. It was “" <Isolated text={was}/> "”."</p>
     <button
       class="ghost icon small"
       aria-label="Dismiss the rewording of {needed.title} for {item.title}"
@@ -39,7 +40,12 @@ pub view HandoverStrip(item: Card, passed: Passed) {
   <div class="strip handover">
     <Icon name={icons.forward}/>
     <p>
-      "“{passed.title}” passed from " <b>{passed.from}</b> " to " <b>{passed.to}</b> " "
+      "“"
+      <Isolated text={passed.title}/>
+      "” passed from "
+      <b><Isolated text={passed.from}/></b>
+      " to "
+      <b><Isolated text={passed.to}/></b> " "
       <RelativeTime at={passed.at} is_past={true}/>
     </p>
     <button
@@ -52,30 +58,39 @@ pub view HandoverStrip(item: Card, passed: Passed) {
   </div>
 }
 
+view Wordings(news: News) {
+  "“" <Isolated text={news.title}/> "”"
+  if news.was is some(was) { " (it was “" <Isolated text={was}/> "”)" }
+}
+
 pub view NewsStrip(news: News) {
   live is_good = news.ending?.outcome == :finished
-  live wordings: Text = match news.was {
-    some(was) => "“{news.title}” (it was “{was}”)"
-    none => "“{news.title}”"
-  }
 
   <div class="strip news" class.good={@is_good}>
     <Icon name={if @is_good { icons.check } else { icons.info }}/>
     <p>
       if news.ending is some(ending) and ending.is_by_disabling {
-        "{@wordings} was dropped because " <b>{news.owner}</b> "'s account was disabled "
+        <Wordings news={news}/>
+        " was dropped because "
+        <b><Isolated text={news.owner}/></b>
+        "'s account was disabled "
         <RelativeTime at={ending.at} is_past={true}/>
       } else if news.ending is some(ending) {
-        <b>{news.owner}</b>
-        " {ending.outcome.name} {@wordings} " <RelativeTime at={ending.at} is_past={true}/>
+        <b><Isolated text={news.owner}/></b>
+        " {ending.outcome.name} "
+        <Wordings news={news}/> " "
+        <RelativeTime at={ending.at} is_past={true}/>
       } else if news.is_own {
-        "{@wordings} is open again, on your own list."
+        <Wordings news={news}/> " is open again, on your own list."
       } else {
         // Whoever has it now may not be the one who reopened it.
         if news.has_changed_hands {
-          "{@wordings} is open again, and " <b>{news.owner}</b> " has it. "
+          <Wordings news={news}/>
+          " is open again, and "
+          <b><Isolated text={news.owner}/></b>
+          " has it. "
         } else {
-          <b>{news.owner}</b> " has reopened {@wordings}. "
+          <b><Isolated text={news.owner}/></b> " has reopened " <Wordings news={news}/> ". "
         }
         <button
           class="link"

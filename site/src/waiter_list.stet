@@ -3,6 +3,7 @@ import avatar { Avatar }
 import ../../src/chains { Chain, Waiter }
 import ./badges { OwnerAway }
 import ./clock
+import ./isolated { Isolated }
 
 pub view WaiterList(waiters: [Waiter]) {
   <ul class="items waiters">
@@ -10,7 +11,7 @@ pub view WaiterList(waiters: [Waiter]) {
       <li class="item">
         <Avatar name={waiter.name}/>
         <div class="body">
-          <p class="title">{waiter.name}</p>
+          <p class="title"><Isolated text={waiter.name}/></p>
           for chain in waiter.chains key chain.last.id { <ChainSteps chain={chain}/> }
         </div>
       </li>
@@ -34,15 +35,15 @@ view ChainSteps(chain: Chain) {
       ", for {in_words(clock.now - chain.since)}"
     </small>
     <ol>
-      <li>{chain.first.title}</li>
+      <li><Isolated text={chain.first.title}/></li>
       for card in chain.between {
         <li>
-          <span class="muted">"waits for {card.owner}: "</span>
-          {card.title}
+          <span class="muted">"waits for " <Isolated text={card.owner}/> ": "</span>
+          <Isolated text={card.title}/>
           <OwnerAway card={card}/>
         </li>
       }
-      <li><span class="muted">"waits for "</span><b>{chain.last.title}</b></li>
+      <li><span class="muted">"waits for "</span><b><Isolated text={chain.last.title}/></b></li>
     </ol>
   </div>
 }
