@@ -1,9 +1,7 @@
 # Notes
 
 ## Open questions
-What the owner has decided is at the end.
-
-- **Who is shown an edit of just the note for the lead?** Only its author and the leads who can read the note, since a mark would tell anyone else that there is one (rules 14 and 30). So two people can see different times on one check-in.
+None of our own. REVIEWS.md has the reviewers', and what the owner has decided is at the end.
 
 ## Rules that always hold
 
@@ -129,3 +127,4 @@ The brief left these open.
 - **May an unsent note for the lead be stored on the device?** It isn't, in case the device is shared, so a reload loses it with no warning.
 - **Should a lead's offer of someone else's item end if that lead is demoted or disabled?** No, it stands. The owner can withdraw it, and another lead can replace it.
 - **Whose calendar ages an item that has changed hands?** Its new owner's, from the date that it was planned on. So a handover across zones can move its age by a day, as a change of zone does.
+- **Who is shown an edit of just the note for the lead?** Only those who can read that note (rule 30). So two people can see different times on one check-in.

@@ -67,6 +67,8 @@ A request that would pass a limit is refused. So is an offer to someone who hasn
 
 If a rewording or an edit of a check-in is accepted, it saves what was typed. Disabling someone changes nobody else's items, and no wait between those.
 
+A change of role is refused unless an admin sends it, with the role that the person has. A role is never lowered without that, so no invitation can demote anyone. That the page sends the role that it showed, and asks before a demotion, is only tested.
+
 These proofs are of the server's code for each request. That the page sends the right one, and that it passes the four checks in the next section, are only tested.
 
 ### What the screens are sent
@@ -107,9 +109,11 @@ Everything else, which includes all of the page. So are these:
 - Dates, ages and staleness, which check-in Team shows and whom it counts, and what the Journal and the lists of ended items show.
 - That a rewording, a free name, or an edit of a check-in, is accepted, and that a check-in can't be edited once its day is over.
 - That Today shows the saved answers and notices of handovers, and the names of those whom an offered item holds up. Who is listed to offer to.
+- That an invitation or a change of role is accepted when it should be, and that a refused invitation sends no mail.
 - That disabling or demoting someone withdraws their invitations, and no others.
 - The order of those who are waiting on you, each chain's date, and that no chain is shown twice.
-- The list of circles above the diagram.
+- The list of circles above the diagram, and that zooming in reaches a box that can be read.
+- That a name or a title that's written from right to left keeps its place in a line.
 - Accounts, who may open which screen, and that a member can't learn an email address.
 - That the replies to a colleague's own changes don't give away a note for the lead.
 
