@@ -1,7 +1,9 @@
 # Notes
 
 ## Open questions
-None of our own. REVIEWS.md has the reviewers', and what the owner has decided is at the end.
+REVIEWS.md has the reviewers' questions, and what the owner has decided is at the end.
+
+- **Does a chain of thousands of items have to be readable?** Stet's frame enlarges 1,000 times at most. So in a window 800 pixels wide, titles reach 12 pixels for a chain of up to about 2,700 items, which takes 27 people with full lists. A longer one would have to be folded into rows.
 
 ## Rules that always hold
 
@@ -81,7 +83,7 @@ Only an admin can make someone a lead or an admin.
 - A colleague who is held up is shown with their shortest chain to each item that holds them up.
 - The diagram has every item that's stale or part of a wait, and marks every wait that's in a circle. The list above it has the deadlocks, and then the smallest circles folded into one line. Those are enough to cover every marked wait, and aren't every possible circle. A circle that shares a wait with a deadlock says so.
 - On a phone, the diagram opens at full size, on the item that holds up the most.
-- On a laptop it opens whole, in a frame that's tall enough for a box that can be read. If "Zoom in" or a double click would leave no whole box in the frame, with its arrows, the view moves to the nearest. The frame enlarges 1,000 times at most, which in a window 800 pixels wide makes a chain of up to about 2,700 items readable.
+- On a laptop it opens whole, in a frame that's tall enough for a box that can be read. If "Zoom in" or a double click would leave no whole box in the frame, with its arrows, the view moves to the nearest.
 - A chain says how long it has been whole, as in "Directly, for 2 days".
 - "People waiting" leaves out someone who only waits for their own items.
 - Members see which items are stale or in a deadlock too.
