@@ -8,9 +8,7 @@ The morning meeting in writing, for a team that's spread across time zones. Memb
 - **Waits** is for leads. It draws the waits, with stale items, circles of people and deadlocks marked.
 - **People** is where leads invite members and disable them. Admins also give out roles, and can demote or disable each other.
 
-[NOTES.md](NOTES.md) has the rules, and the owner's answers to what the brief leaves open.
-
-A name that's in use is refused, whatever its case or spacing. **Look-alike letters aren't caught,** so "Ann" with a Cyrillic А, or with an invisible character in it, counts as another name.
+[NOTES.md](NOTES.md) has the rules.
 
 ## Starting it
 It's written in Stet, and its tests and `stet run --watch` need Node 22.15 or later.
@@ -21,6 +19,20 @@ Sign in at http://127.0.0.1:8081, put your name in Settings, and invite the team
 
     stet prove --thorough             # proves the claims
     stet test --thorough --scripts    # runs the tests, and the built server, which needs Python 3.9
+
+## Known limits
+- A name that's in use is refused in most other spellings, but Turkish capitals aren't matched, so "Işık" and "IŞIK" count as two names. So does "Ann" with a look-alike letter or an invisible character in it.
+- Around New Year, whether a day away shows its year goes by UTC.
+- The Journal shows an item as it's worded now, so a new owner's rewording changes what it says was planned.
+- After a move west, Today may edit an earlier check-in than Team shows.
+- A disabled lead, once enabled, reads the notes for the lead from meanwhile. No screen tells a member who the leads are.
+- People says "Invited" even when the link is dead.
+- A wait begins with the wording that the item has when the request arrives, which may not be the one that was picked. A hand-made call can set any text as the earlier wording of one's own wait.
+- Someone who has dismissed the news of an item's end isn't told if it's reopened.
+- A note's indents aren't shown, and a reload loses an unsent note for the lead with no warning.
+- Setting the server's clock back can restore a lead's offer that had ended.
+- Team and Waits take many seconds if 40 people are all at both limits, of 100 open items and 200 waits. Well before that, open tabs keep the server busy even when nothing changes.
+- In a chain of thousands of items, the diagram can't be enlarged enough to read.
 
 ## What's proved
 ### Every saved change
