@@ -2,13 +2,12 @@ import calls { Edit }
 import server/access_test { Customer }
 import server/scenarios { TestClient, anonymous, move_clock, wait }
 import server/two_worlds
-import ./account { joined, signed_in }
 import ./check_ins { Notes }
-import ./items { planned }
+import ./helpers { id_of, joined, joined_with_id, planned, signed_in }
 import ./journal
 import ./main { play }
 import ./offers
-import ./people { invited }
+import ./people
 import ./team
 import ./today
 import ./waits
@@ -33,7 +32,7 @@ test "each route keeps users apart" with scenarios {
 
 // two_worlds can't find an offer to answer by itself.
 fn answer_offers(owner: TestClient, colleague: TestClient) {
-  colleague_id = people.id_of(signed_in("admin"), colleague.send(Server.account.me()).name)
+  colleague_id = id_of(signed_in("admin"), colleague.send(Server.account.me()).name)
   (api, docs) = (planned(owner, "API"), planned(owner, "Docs"))
   for id in [api, docs] { owner.send(Server.offers.make(id, colleague_id)) }
 
@@ -46,7 +45,7 @@ fn answer_offers(owner: TestClient, colleague: TestClient) {
 test "only a lead can tell what a member's email address is" with scenarios {
   set_time_limit(5m)
   two_worlds.run(play, worlds => {
-    (admin, (bo, _)) = (signed_in("admin"), invited("bo"))
+    (admin, bo) = (signed_in("admin"), joined("bo"))
     _ = worlds.secretly_either(
       owner: admin,
       outsiders: [bo, anonymous()],
@@ -55,7 +54,7 @@ test "only a lead can tell what a member's email address is" with scenarios {
     )
 
     answer_offers(admin, bo)
-    promoting = Server.people.set_role(people.id_of(admin, "bo"), :lead, :member)
+    promoting = Server.people.set_role(id_of(admin, "bo"), :lead, :member)
     expect bo.send(promoting) fails e and e.kind is :forbidden
   })
 }
@@ -83,7 +82,7 @@ test "a colleague can't tell that a note for the lead was added, changed or remo
     each(("", "Not fine", 0h), ("Not fine", "Worse than ever", 24h), ("Not fine", "", 72h))
   two_worlds.run(play, worlds => {
     (ann, bo) = (joined("ann"), joined("bo"))
-    check_ins.check_in(ann, "Fine", was)
+    helpers.check_in(ann, "Fine", was)
     posted = ann.send(Server.today.mine()).check_in else panic("she has checked in")
     wait(1m)
     change = Edit.of(posted.notes, Notes { for_team: "Fine", for_lead: now })
@@ -104,7 +103,7 @@ test "a colleague can't tell that a note for the lead was added, changed or remo
 
 test "what the team shares is refused to a visitor, and to someone who has left" with scenarios {
   play(() => {
-    (leaver, leaver_id) = invited("ann")
+    (leaver, leaver_id) = joined_with_id("ann")
     signed_in("admin").send(Server.people.set_disabled(leaver_id, true))
     for outsider in [anonymous(), leaver] {
       expect outsider.send(Server.team.everyone()) fails e and e.kind is :signed_out
@@ -126,10 +125,10 @@ const only_for_admins = """
 fn set_up_users(name: Str) -> Customer {
   (user, signed_out, admin) = (joined(name), joined("old-{name}"), signed_in("admin"))
   expect signed_out.post("/_calls/sign_out", "").status() == 204
-  ((lead, _), (leaver, leaver_id)) = (invited("lead-{name}", :lead), invited("left-{name}", :lead))
+  (lead, (leaver, leaver_id)) = (joined("lead-{name}", :lead), joined_with_id("left-{name}", :lead))
   user.send(Server.account.set_zone("Europe/Berlin"))
   built = planned(user, "{name} builds it", [planned(lead, "Design it")])
-  (user_id, admin_id) = (people.id_of(admin, name), people.id_of(admin, "admin"))
+  (user_id, admin_id) = (id_of(admin, name), id_of(admin, "admin"))
   (given, refused) = (planned(admin, "Ship it"), planned(admin, "Sell it"))
   for id in [given, refused] { admin.send(Server.offers.make(id, user_id)) }
 
@@ -142,7 +141,9 @@ fn set_up_users(name: Str) -> Customer {
 
   // The test sends these again, so each leaves its person with the role that it says was shown.
   for role in Role.all {
-    admin.send(Server.people.set_role(invited("kept-{role.name}-{name}", role).1, role, role))
+    admin.send(
+      Server.people.set_role(joined_with_id("kept-{role.name}-{name}", role).1, role, role)
+    )
   }
 
   notes = Notes { for_team: "{name} is here", for_lead: "{name} is tired" }

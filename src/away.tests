@@ -1,18 +1,13 @@
 import calls { Edit }
 import test_tabs { css }
 import server/scenarios { move_clock, wait }
-import ./account { email_of, joined, signed_in }
-import ./check_ins { check_in }
-import ./example_team { joined_in }
-import ./items { planned }
+import ./account
+import ./helpers { check_in, email_of, joined, joined_in, march, planned, signed_in }
 import ./main { play }
 import ./people
 import ./today
 
 with scenarios, test_tabs
-
-// A scene starts on the 1st.
-pub fn march(day: Int) -> Date { Date.of(2027, 3, day) else panic("March has 31 days") }
 
 test "a member sets, changes and clears their time away, and Team shows it in advance" {
   play(() => {

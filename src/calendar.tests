@@ -1,4 +1,4 @@
-fn march(day: Int) -> Date { Date.of(2027, 3, day) else panic("March has that day") }
+import ./helpers { march }
 
 test "the same moment is a different day in different zones" {
   now = march(2).start_of_day() + 1h

@@ -1,4 +1,4 @@
-import ./board { ItemNumber, board_of, generated_board }
+import ./board_helpers { ItemNumber, board_of, generated_board }
 
 fn ids_in(chain: Chain) -> List<Text> {
   [copy chain.first.id] + chain.between.map(card => copy card.id) + [copy chain.last.id]

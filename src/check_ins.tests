@@ -1,21 +1,12 @@
 import tasks
 import test_tabs { css }
-import server/scenarios { TestClient, wait }
-import ./account { joined }
+import server/scenarios { wait }
+import ./account
+import ./helpers { check_in, joined }
 import ./main { play, play_without_page }
 import ./today
 
 with scenarios
-
-pub fn check_in(member: TestClient, for_team: Note, for_lead: Note = "") {
-  member.send(Server.check_ins.post(Notes { for_team, for_lead }))
-}
-
-pub fn edit_check_in(author: TestClient, for_team: Note, for_lead: Note = "") {
-  posted = author.send(Server.today.mine()).check_in else panic("they've checked in")
-  change = Edit.of(posted.notes, Notes { for_team, for_lead })
-  _ = author.send(Server.check_ins.amend(posted.date, change))
-}
 
 test "a member checks in, edits it, and is asked again the next day" with test_tabs {
   play(() => {

@@ -1,4 +1,4 @@
-import ./board { ItemNumber, board_of, generated_board, joined_up }
+import ./board_helpers { ItemNumber, board_of, generated_board, joined_up }
 
 // Each circle's people, with a "!" after a deadlock's.
 fn circles_in(waits: Str) -> List<Text> {

@@ -2,16 +2,16 @@
 import tasks
 import test_tabs { css }
 import server/scenarios { move_clock, wait }
-import ./account { joined, signed_in }
-import ./away { march }
-import ./example_team { joined_in }
-import ./items { planned }
+import ./account
+import ./away
+import ./helpers { joined, joined_in, joined_with_id, march, offers_seen_by, planned, signed_in }
+import ./items
 import ./main { play }
-import ./offers { offers_seen_by }
-import ./people { invited }
-import ./today
+import ./offers
+import ./people
 import ./roles { Role }
 import ./team
+import ./today
 
 with scenarios
 
@@ -19,7 +19,7 @@ test "only a lead offers someone else's item, only while they're away, and both 
     with test_tabs {
   play(() => {
     (kenji, ann, (bo, bo_id), lee) =
-      (joined("Kenji"), joined("Ann"), invited("Bo"), joined("Lee", :lead))
+      (joined("Kenji"), joined("Ann"), joined_with_id("Bo"), joined("Lee", :lead))
     api = planned(kenji, "API")
     kenji.send(Server.away.set(march(8), march(12)))
     expect lee.send(Server.offers.make(api, bo_id)) fails e and e.kind is :forbidden
@@ -51,7 +51,7 @@ test "a lead's offer names whom it holds up, and stands if they're demoted or di
     with test_tabs {
   play(() => {
     (ann, bo, (cy, cy_id), (lee, lee_id)) =
-      (joined("Ann"), joined("Bo"), invited("Cy"), invited("Lee", :lead))
+      (joined("Ann"), joined("Bo"), joined_with_id("Cy"), joined_with_id("Lee", :lead))
     api = planned(ann, "API")
     _ = planned(bo, "Screens", [api])
     ann.send(Server.away.set(march(1), march(12)))
@@ -79,7 +79,8 @@ test "a lead's offer names whom it holds up, and stands if they're demoted or di
 
 test "a lead can offer to themselves, and only they or the owner can withdraw that" {
   play(() => {
-    (kenji, (lee, lee_id), admin) = (joined("Kenji"), invited("Lee", :lead), signed_in("admin"))
+    (kenji, (lee, lee_id), admin) =
+      (joined("Kenji"), joined_with_id("Lee", :lead), signed_in("admin"))
     api = planned(kenji, "API")
     kenji.send(Server.away.set(march(1), march(12)))
     for withdrawer in [kenji, lee] {
@@ -100,7 +101,8 @@ type Return = on_time | cleared | postponed | moved_east | moved_west | extended
 test "a lead's offer ends for good however its owner comes back, and their own offer stands" {
   how = each(Return.all)
   play(() => {
-    (kenji, (bo, bo_id), lee) = (joined_in("UTC", "Kenji"), invited("Bo"), joined("Lee", :lead))
+    (kenji, (bo, bo_id), lee) =
+      (joined_in("UTC", "Kenji"), joined_with_id("Bo"), joined("Lee", :lead))
     docs = planned(kenji, "Docs")
     kenji.send(Server.away.set(march(1), march(1)))
     lee.send(Server.offers.make(docs, bo_id))
@@ -144,7 +146,8 @@ test "a lead's offer ends for good however its owner comes back, and their own o
 test "a lead who holds a request open through their demotion offers nothing" {
   role = each(Role.lead, Role.member)
   play(() => {
-    (kenji, (lee, lee_id), admin) = (joined("Kenji"), invited("Lee", :lead), signed_in("admin"))
+    (kenji, (lee, lee_id), admin) =
+      (joined("Kenji"), joined_with_id("Lee", :lead), signed_in("admin"))
     api = planned(kenji, "API")
     kenji.send(Server.away.set(march(1), march(12)))
     (reply, _) = tasks.all(

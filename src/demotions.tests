@@ -2,12 +2,12 @@
 import tasks
 import test_tabs { BrowserTab, css }
 import server/scenarios { checkpoint, wait }
-import ./account { email_of, joined, mailed_code, signed_in }
-import ./check_ins { check_in }
-import ./invitations { is_accepted, sent_by }
+import ./helpers {
+  check_in, email_of, invitation_from, is_accepted, joined, joined_with_id, mailed_code, signed_in,
+}
 import ./main { play, play_without_page }
+import ./people
 import ./roles { Role }
-import ./people { invited }
 
 with scenarios
 
@@ -24,7 +24,7 @@ test "a lead's invitation isn't sent again as a member's, and the form keeps wha
     with test_tabs {
   play(() => {
     admin = signed_in("admin")
-    _ = sent_by(admin, "Sam", :lead)
+    _ = invitation_from(admin, "Sam", :lead)
     check_in(joined("Ann"), "Fine", "Dentist")
 
     (tab, since) = (admin.open_tab("/people"), checkpoint())
@@ -47,20 +47,20 @@ test "a lead's invitation isn't sent again as a member's, and the form keeps wha
 test "an invitation that's refused leaves the first link working, and a higher role is given" {
   play_without_page(() => {
     admin = signed_in("admin")
-    umas = sent_by(admin, "Uma", :admin)
+    umas = invitation_from(admin, "Uma", :admin)
     expect admin.send(Server.people.invite("Uma Roy", email_of("Uma"), :lead)) fails e
       and e.message.starts_with("Uma is already invited as an admin. ")
     expect is_accepted(umas) and role_of("Uma") == Role.admin
 
-    _ = sent_by(admin, "Vic", :member)
-    expect is_accepted(sent_by(admin, "Vic", :lead)) and role_of("Vic") == Role.lead
+    _ = invitation_from(admin, "Vic", :member)
+    expect is_accepted(invitation_from(admin, "Vic", :lead)) and role_of("Vic") == Role.lead
   })
 }
 
 test "a lead can't demote an invitee by inviting them either" {
   role = each(Role.lead, Role.admin)
   play_without_page(() => {
-    (code, lee) = (sent_by(signed_in("admin"), "Sam", role), joined("Lee", :lead))
+    (code, lee) = (invitation_from(signed_in("admin"), "Sam", role), joined("Lee", :lead))
     expect lee.send(Server.people.invite("Sam", email_of("Sam"), :member)) fails e
       and e.kind is :forbidden
     expect is_accepted(code) and role_of("Sam") == role
@@ -79,7 +79,7 @@ test "a promotion from a screen that's behind doesn't demote an admin" with test
     (ada, max, tab) = (joined("Ada", :admin), joined("Max"), signed_in("admin").open_tab("/people"))
     tab.set_network(:offline)
     choose(ada.open_tab("/people"), "Max", :admin)
-    _ = sent_by(max, "Tia")
+    _ = invitation_from(max, "Tia")
     choose(tab, "Max", :lead)
     tab.set_network(:ok)
     wait(10s)
@@ -147,7 +147,7 @@ test "a role only changes from the one that was shown, and only goes down after 
 
 test "of two admins who change someone's role at once, one is refused" {
   play_without_page(() => {
-    ((_, max_id), ada, admin) = (invited("Max"), joined("Ada", :admin), signed_in("admin"))
+    ((_, max_id), ada, admin) = (joined_with_id("Max"), joined("Ada", :admin), signed_in("admin"))
     (as_admin, as_lead) = simulate(
       only: [],
       () => tasks.all(

@@ -2,17 +2,17 @@
 import calls { Edit }
 import test_tabs { css }
 import server/scenarios { wait }
-import ./account { joined, signed_in }
-import ./items { Outcome, planned }
+import ./helpers { joined, joined_with_id, planned, signed_in }
+import ./items { Outcome }
 import ./main { play }
-import ./people { invited }
+import ./people
 import ./waits
 
 with scenarios, test_tabs
 
 test "a drop is put down to the disabling, until its owner drops the item herself" {
   play(() => {
-    ((ann, ann_id), bo, lee) = (invited("Ann"), joined("Bo"), joined("Lee", :lead))
+    ((ann, ann_id), bo, lee) = (joined_with_id("Ann"), joined("Bo"), joined("Lee", :lead))
     _ = planned(bo, "Screens", [planned(ann, "API")])
     for is_disabled in [true, false] { lee.send(Server.people.set_disabled(ann_id, is_disabled)) }
 
@@ -38,7 +38,7 @@ test "a drop is put down to the disabling, until its owner drops the item hersel
 test "whatever tells of an item's end gives its true cause, on a screen or in a refusal" {
   own_outcome: Outcome? = each(none, some(Outcome.dropped), some(Outcome.finished))
   play(() => {
-    ((ann, ann_id), lee) = (invited("Ann"), joined("Lee", :lead))
+    ((ann, ann_id), lee) = (joined_with_id("Ann"), joined("Lee", :lead))
     api = planned(ann, "API")
     app = planned(lee, "App", [api])
     if own_outcome is some(outcome) { ann.send(Server.items.end(api, outcome)) }

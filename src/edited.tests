@@ -2,12 +2,12 @@
 import calls { Edit }
 import tasks
 import test_tabs { BrowserTab, css }
-import server/scenarios { TestClient, kill, move_clock, start, wait }
-import ./account { joined, signed_in }
-import ./check_ins { Notes, check_in, edit_check_in }
-import ./example_team { joined_in }
+import server/scenarios { TestClient, move_clock, wait }
+import ./account
+import ./check_ins { Notes }
+import ./helpers { check_in, edit_check_in, joined, joined_in, joined_with_id, restart, signed_in }
 import ./main { play, play_without_page }
-import ./people { invited }
+import ./people
 import ./today
 
 with scenarios, test_tabs
@@ -44,10 +44,7 @@ test "an edit is shown on every screen, and leaves the time of the check-in alon
     move_clock(30m)
     save_note(ann.open_tab("/"), "Deploy is off")
     move_clock(5m)
-    if each(false, true) {
-      kill()
-      start([])
-    }
+    if each(false, true) { restart() }
 
     for shown in [said_on(ann, "/"), said_to(bo), said_to(lee)] {
       expect shown == "Deploy is off | Edited 5 minutes ago"
@@ -213,7 +210,7 @@ test "each reader is shown the latest edit of what they can read" {
 test "clearing a note for the lead doesn't tell a newer lead that there was one" {
   cleared = each("", " \n")
   play(() => {
-    (ann, (bo, bo_id), lee) = (joined("Ann"), invited("Bo"), joined("Lee", :lead))
+    (ann, (bo, bo_id), lee) = (joined("Ann"), joined_with_id("Bo"), joined("Lee", :lead))
     check_in(ann, "Fine", "Bo is hard to reach")
     signed_in("admin").send(Server.people.set_role(bo_id, :lead, :member))
     edit_check_in(ann, "Fine", cleared)

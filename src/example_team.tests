@@ -1,16 +1,8 @@
 // A believable team, partway through a week, for tests and screenshots.
 import server/scenarios { TestClient, wait }
-import ./account { joined }
-import ./check_ins { check_in }
-import ./items { planned }
-import ./roles { Role }
+import ./helpers { check_in, joined_in, planned }
+import ./items
 import ./waits
-
-pub fn joined_in(zone: Str, name: Str, role: Role = :member) -> TestClient {
-  member = joined(name, role)
-  member.send(Server.account.set_zone(zone))
-  member
-}
 
 // Plays Monday to Friday, and returns the lead and the member who holds up the most.
 pub fn example_week() -> (TestClient, TestClient) {

@@ -1,13 +1,15 @@
 // What happens when an offer is accepted.
-import calls { Edit }
+import calls
 import tasks
 import test_tabs { css }
-import server/scenarios { TestClient, kill, move_clock, start, wait }
-import ./account { joined, signed_in }
-import ./items { planned }
+import server/scenarios { TestClient, move_clock, wait }
+import ./helpers {
+  hand_over, joined, joined_with_id, offers_seen_by, planned, restart, reword, signed_in,
+}
+import ./items
 import ./main { play, play_without_page }
-import ./offers { offers_seen_by }
-import ./people { id_of, invited }
+import ./offers
+import ./people
 import ./today
 import ./waits
 
@@ -17,30 +19,15 @@ fn titles_of(member: TestClient) -> List<Text> {
   member.send(Server.today.mine()).open.map(item => "{item.card.title}")
 }
 
-pub fn hand_over(owner: TestClient, id: Str, colleague: TestClient) {
-  name = colleague.send(Server.account.me()).name
-  owner.send(Server.offers.make(id, id_of(signed_in("admin"), name)))
-  for offer in colleague.send(Server.today.mine()).offers {
-    colleague.send(Server.offers.accept(id, offer.item.card.title))
-  }
-}
-
-fn restart() {
-  kill()
-  start([])
-}
-
 test "an item is its new owner's in every way, with its age, its waits and their wordings"
     with test_tabs {
   is_restarted = each(false, true)
   play(() => {
-    (ann, bo, (cy, cy_id), di) = (joined("Ann"), joined("Bo"), invited("Cy"), joined("Di"))
+    (ann, bo, (cy, cy_id), di) = (joined("Ann"), joined("Bo"), joined_with_id("Cy"), joined("Di"))
     keys = planned(di, "Keys")
     api = planned(ann, "API", [keys])
-    _ = (
-      planned(bo, "Screens", [api]),
-      di.send(Server.items.reword(keys, Edit.of("Keys", "Certs"))),
-    )
+    _ = planned(bo, "Screens", [api])
+    reword(di, keys, "Keys", "Certs")
     move_clock(72h)
     ann.send(Server.offers.make(api, cy_id))
     expect cy.send(Server.items.end(api, :finished)) fails e and e.kind is :forbidden
@@ -65,8 +52,7 @@ test "an item is its new owner's in every way, with its age, its waits and their
       expect ann.send(Server.items.end(api, outcome)) fails e and e.kind is :forbidden
     }
 
-    expect ann.send(Server.items.reword(api, Edit.of("API", "Lunch"))) fails e
-      and e.kind is :forbidden
+    expect reword(ann, api, "API", "Lunch") fails e and e.kind is :forbidden
     expect bos.texts(css(".strip p"))
       == ["Waiting for Cy: API", "“API” passed from Ann to Cy 2 minutes ago"]
 
@@ -164,7 +150,7 @@ test "whatever races with an acceptance, the item has one owner, and its waiter 
   set_time_limit(2m)
   rival = each(Rival.all)
   play_without_page(() => {
-    (ann, (bo, bo_id), (cy, cy_id)) = (joined("Ann"), invited("Bo"), invited("Cy"))
+    (ann, (bo, bo_id), (cy, cy_id)) = (joined("Ann"), joined_with_id("Bo"), joined_with_id("Cy"))
     (api, admin) = (planned(ann, "API"), signed_in("admin"))
     _ = planned(bo, "App", [api])
     ann.send(Server.offers.make(api, cy_id))
@@ -201,7 +187,7 @@ test "whatever races with an acceptance, the item has one owner, and its waiter 
 
 test "a crash leaves an item with its offer, or else handed over" {
   play(() => {
-    (ann, (cy, cy_id)) = (joined("Ann"), invited("Cy"))
+    (ann, (cy, cy_id)) = (joined("Ann"), joined_with_id("Cy"))
     api = planned(ann, "API")
     ann.send(Server.offers.make(api, cy_id))
     reply = simulate(() => cy.post_call(Server.offers.accept(api, "API")))

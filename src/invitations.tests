@@ -1,26 +1,17 @@
 // What becomes of an invitation when its sender is disabled or demoted.
 import tasks
 import test_tabs { css }
-import server/scenarios { TestClient, anonymous, checkpoint }
-import ./account { email_of, joined, mailed_code, signed_in }
+import server/scenarios { TestClient }
+import ./account
+import ./helpers {
+  email_of, id_of, invitation_from, is_accepted, joined, joined_with_id, signed_in,
+}
 import ./main { play, play_without_page }
-import ./people { id_of, invited }
-import ./reset
+import ./people
 import ./roles { Role }
 import ./team
 
 with scenarios
-
-// Returns the code in the invitation's link.
-pub fn sent_by(sender: TestClient, name: Str, role: Role = :member) -> Text {
-  since = checkpoint()
-  sender.send(Server.people.invite(name, email_of(name), role))
-  mailed_code(name, since)
-}
-
-pub fn is_accepted(code: Str) -> Bool {
-  anonymous().post_call(Server.reset.set_password(code, "a-password")).status() == 200
-}
 
 // The names on People, which Team has to agree with.
 fn enabled_names(admin: TestClient) -> List<Text> {
@@ -34,9 +25,10 @@ test "disabling or demoting a lead withdraws their invitations, after saying so"
   (choice, answer) = each(("Disable", "Disable them"), ("Make member", "Demote them"))
   play(() => {
     (max, lee, admin) = (joined("Max", :lead), joined("Lee", :lead), signed_in("admin"))
-    (sams, tias, _) = (sent_by(max, "Sam"), sent_by(max, "Tia"), sent_by(max, "Uma"))
+    (sams, tias, _) =
+      (invitation_from(max, "Sam"), invitation_from(max, "Tia"), invitation_from(max, "Uma"))
     expect is_accepted(tias)
-    umas = sent_by(lee, "Uma")
+    umas = invitation_from(lee, "Uma")
 
     tab = admin.open_tab("/people")
     for button in ["Cancel", answer] {
@@ -50,14 +42,14 @@ test "disabling or demoting a lead withdraws their invitations, after saying so"
     expect not is_accepted(sams)
     expect not enabled_names(admin).has("Sam") and not tab.has_text(css(".accounts"), "Sam")
     expect signed_in("Tia").send(Server.account.me()).name == "Tia" and is_accepted(umas)
-    expect is_accepted(sent_by(lee, "Sam"))
+    expect is_accepted(invitation_from(lee, "Sam"))
   })
 }
 
 test "a disabled lead can't come back under a second address" {
   play(() => {
-    (max, max_id) = invited("Max", :lead)
-    code = sent_by(max, "Maxwell")
+    (max, max_id) = joined_with_id("Max", :lead)
+    code = invitation_from(max, "Maxwell")
     signed_in("admin").send(Server.people.set_disabled(max_id, true))
     expect not is_accepted(code)
   })
@@ -69,13 +61,21 @@ test "any loss of rights, and no other change, withdraws just the invitations th
   becomes: Role? = each(none, some(Role.member), some(Role.lead), some(Role.admin))
   is_loss = becomes is none | some(:member) or (was is :admin and becomes is some(:lead))
   play_without_page(() => {
-    ((max, max_id), admin) = (invited("Max", was), signed_in("admin"))
-    expect is_accepted(sent_by(max, "Accepted"))
-    _ = (sent_by(max, "Handed over"), sent_by(admin, "Taken over"), sent_by(max, "Shut out"))
+    ((max, max_id), admin) = (joined_with_id("Max", was), signed_in("admin"))
+    expect is_accepted(invitation_from(max, "Accepted"))
+    _ = (
+      invitation_from(max, "Handed over"),
+      invitation_from(admin, "Taken over"),
+      invitation_from(max, "Shut out"),
+    )
     admin.send(Server.people.set_disabled(id_of(admin, "Shut out"), true))
-    others = [sent_by(admin, "Handed over"), sent_by(admin, "Unrelated")]
+    others = [invitation_from(admin, "Handed over"), invitation_from(admin, "Unrelated")]
     highest: Role = if was is :admin { :admin } else { :member }
-    own = [sent_by(max, "Taken over"), sent_by(max, "Pending", highest), sent_by(max, "Promoted")]
+    own = [
+      invitation_from(max, "Taken over"),
+      invitation_from(max, "Pending", highest),
+      invitation_from(max, "Promoted"),
+    ]
     admin.send(Server.people.set_role(id_of(admin, "Promoted"), :lead, :member))
 
     match becomes {
@@ -99,7 +99,7 @@ test "any loss of rights, and no other change, withdraws just the invitations th
 test "an invitation that's sent just as its sender loses their rights doesn't outlast them" {
   is_disabled = each(false, true)
   play_without_page(() => {
-    ((max, max_id), admin) = (invited("Max", :lead), signed_in("admin"))
+    ((max, max_id), admin) = (joined_with_id("Max", :lead), signed_in("admin"))
     loss = if is_disabled {
       Server.people.set_disabled(max_id, true)
     } else {
@@ -122,8 +122,8 @@ test "an invitation that's sent just as its sender loses their rights doesn't ou
 
 test "someone who accepts just as their sender is disabled has either joined or gone" {
   play_without_page(() => {
-    ((max, max_id), admin) = (invited("Max", :lead), signed_in("admin"))
-    code = sent_by(max, "Sam")
+    ((max, max_id), admin) = (joined_with_id("Max", :lead), signed_in("admin"))
+    code = invitation_from(max, "Sam")
     (disabling, has_joined) = simulate(
       only: [],
       () => tasks.all(

@@ -1,17 +1,9 @@
 import test_tabs { css }
-import server/scenarios { TestClient, anonymous, kill, start, wait }
-import ./account { joined }
+import server/scenarios { anonymous, wait }
+import ./helpers { joined, restart }
 import ./main { play }
 import ./roles { Role }
 import ./today
-import ./waits
-
-// Returns the new item's id.
-pub fn planned(owner: TestClient, title: Title, needs: [Text] = []) -> Text {
-  id = owner.send(Server.items.plan(title))
-  for needed_id in needs { owner.send(Server.waits.add(id, needed_id)) }
-  id
-}
 
 test "a member's plans are listed for them, and not for a colleague" with scenarios, test_tabs {
   play(() => {
@@ -46,8 +38,7 @@ test "an item is planned once whatever the network does, and outlasts a crash"
     tab.set_network(each(:lost_request(1), :lost_reply(1), :repeat(5s)))
     tab.click("Add")
     wait(45s)
-    kill()
-    start([])
+    restart()
     expect ann.send(Server.today.mine()).open.size == 1
   })
 }

@@ -1,12 +1,11 @@
 import test_tabs { BrowserTab, css }
-import server/scenarios { kill, move_clock, start, wait }
-import ./account { joined, signed_in }
-import ./check_ins { check_in }
-import ./example_team { joined_in }
-import ./handovers { hand_over }
-import ./items { planned }
+import server/scenarios { move_clock, wait }
+import ./helpers {
+  check_in, hand_over, joined, joined_in, joined_with_id, planned, restart, signed_in,
+}
+import ./items
 import ./main { play }
-import ./people { invited }
+import ./people
 import ./roles { Role }
 import ./today
 
@@ -50,7 +49,7 @@ test "a day far in the past or the future is just empty" {
 
 test "an old note for the lead is read by its author, and by whoever has been a lead ever since" {
   play(() => {
-    (ann, (bo, bo_id), admin) = (joined("Ann"), invited("Bo", :lead), signed_in("admin"))
+    (ann, (bo, bo_id), admin) = (joined("Ann"), joined_with_id("Bo", :lead), signed_in("admin"))
     check_in(ann, "Fine", "Overloaded")
     monday = Server.journal.day(ann.send(Server.today.mine()).date)
     wait(72h)
@@ -68,7 +67,7 @@ test "an old note for the lead is read by its author, and by whoever has been a 
 
 test "someone who has left stays in the journal, with their items dropped on their own date" {
   play(() => {
-    ((ann, ann_id), admin) = (invited("Ann"), signed_in("admin"))
+    ((ann, ann_id), admin) = (joined_with_id("Ann"), signed_in("admin"))
     ann.send(Server.account.set_zone("Pacific/Honolulu"))
     _ = planned(ann, "API")
     sunday = Server.journal.day(ann.send(Server.today.mine()).date)
@@ -93,8 +92,7 @@ test "planning stays under whoever planned, and a handover is under both, on the
     move_clock(31h)
     hand_over(cy, api, kenji)
     kenji.send(Server.items.end(api, :finished))
-    kill()
-    start([])
+    restart()
 
     tab = ann.open_tab("/journal")
     expect deeds_shown(tab, 1) == "Ann | Planned | API"

@@ -1,11 +1,11 @@
 // Who can read a note for the lead, as people's roles change.
 import tasks
 import test_tabs { css }
-import server/scenarios { TestClient, kill, start, wait }
-import ./account { joined, signed_in }
-import ./check_ins { Notes, check_in, edit_check_in }
+import server/scenarios { TestClient, start, wait }
+import ./check_ins { Notes }
+import ./helpers { check_in, edit_check_in, joined, joined_with_id, restart, signed_in }
 import ./main { play }
-import ./people { invited }
+import ./people
 import ./team
 
 with scenarios, test_tabs
@@ -22,7 +22,7 @@ fn notes_shown_to(reader: TestClient) -> List<Text> {
 
 test "a new lead sees no sign of a note until its text changes" {
   play(() => {
-    (lee, ann, (bo, bo_id)) = (joined("Lee", :lead), joined("Ann"), invited("Bo"))
+    (lee, ann, (bo, bo_id)) = (joined("Lee", :lead), joined("Ann"), joined_with_id("Bo"))
     check_in(ann, "Fine", "Bo is hard to reach")
     signed_in("admin").send(Server.people.set_role(bo_id, :lead, :member))
     di = joined("Di", :lead)
@@ -39,7 +39,7 @@ test "a new lead sees no sign of a note until its text changes" {
 
 test "being made a member is a break, and being made an admin isn't" {
   play(() => {
-    ((lee, lee_id), admin) = (invited("Lee", :lead), signed_in("admin"))
+    ((lee, lee_id), admin) = (joined_with_id("Lee", :lead), signed_in("admin"))
     check_in(joined("Ann"), "Fine", "Ann's")
     admin.send(Server.people.set_role(lee_id, :admin, :lead))
     expect notes_shown_to(lee) == ["Ann's"]
@@ -49,8 +49,7 @@ test "being made a member is a break, and being made an admin isn't" {
     check_in(joined("Cy"), "Fine", "Cy's")
     expect notes_shown_to(lee) == ["Cy's"]
 
-    kill()
-    start([])
+    restart()
     expect notes_shown_to(lee) == ["Cy's"] and notes_shown_to(admin) == ["Ann's", "Cy's"]
   })
 }
@@ -66,7 +65,7 @@ test "an admin who is added at start-up reads only what's written afterwards" {
 
 test "a request that began before a demotion doesn't get a note that was written after it" {
   play(() => {
-    ((lee, lee_id), ann, admin) = (invited("Lee", :lead), joined("Ann"), signed_in("admin"))
+    ((lee, lee_id), ann, admin) = (joined_with_id("Lee", :lead), joined("Ann"), signed_in("admin"))
     (reply, _) = tasks.all(
       () => lee.with_slow_body(3s).post_call(Server.team.everyone()),
       () => {

@@ -1,13 +1,12 @@
 // Plays generated changes of role on the server, and on a plain model that lists each note's
 // readers by name, with the edit that each of them last saw.
 import calls { Edit }
-import server/scenarios { TestClient, anonymous, checkpoint, kill, move_clock, start }
-import ./account { email_of, mailed_code, signed_in }
+import server/scenarios { TestClient, checkpoint, move_clock }
 import ./check_ins { Notes }
+import ./helpers { email_of, id_of, is_accepted, mailed_code, restart, signed_in }
 import ./journal
 import ./main { play, play_without_page }
-import ./people { id_of }
-import ./reset
+import ./people
 import ./roles { Role }
 import ./team
 import ./today
@@ -107,7 +106,7 @@ fn Run.apply(edit self, step: Step) {
     }
     :accept(who) => {
       code = @codes.swap_remove(names[who]) else return
-      anonymous().send(Server.reset.set_password(code, "a-password"))
+      expect is_accepted(code)
       @clients[names[who]] = signed_in(names[who])
     }
     :disable_and_enable(who) if @clients.has(names[who]) => {
@@ -116,10 +115,7 @@ fn Run.apply(edit self, step: Step) {
       @clients[names[who]] = signed_in(names[who])
     }
     :set_clock_back => move_clock(-10m)
-    :crash => {
-      kill()
-      start([])
-    }
+    :crash => restart()
     else => {}
   }
 }

@@ -2,11 +2,10 @@
 import tasks
 import test_tabs { css }
 import server/scenarios { TestClient, wait }
-import ./account { joined }
-import ./items { Title, planned }
+import ./helpers { joined, joined_with_id, offers_seen_by, planned }
+import ./items { Title }
 import ./main { play, play_without_page }
 import ./offers
-import ./people { invited }
 import ./today
 import ./waits
 
@@ -107,7 +106,7 @@ test "however waits race for the last place, exactly one gets it" {
 test "of two offers that are accepted for the last place, one goes through and the other stands" {
   set_time_limit(2m)
   play_without_page(() => {
-    (ann, (cy, cy_id)) = (joined("Ann"), invited("Cy"))
+    (ann, (cy, cy_id)) = (joined("Ann"), joined_with_id("Cy"))
     (offered, _) = (planned_many(ann, 2), planned_many(cy, 99))
     for id in offered { ann.send(Server.offers.make(id, cy_id)) }
 
@@ -117,21 +116,21 @@ test "of two offers that are accepted for the last place, one goes through and t
 
     expect replies.count(reply => reply.status() == 200) == 1
     refused = replies.find_where(reply => reply.contains(too_many_items)) else panic("neither was")
-    expect offers.offers_seen_by(ann) == ["Ann's Job {refused} to Cy"]
+    expect offers_seen_by(ann) == ["Ann's Job {refused} to Cy"]
     expect cy.send(Server.today.mine()).open.size == 100
   })
 }
 
 test "an item's own waits count against whoever accepts it, and the waits for it don't" {
   play(() => {
-    (ann, bo, (di, di_id)) = (joined("Ann"), joined("Bo"), invited("Di"))
+    (ann, bo, (di, di_id)) = (joined("Ann"), joined("Bo"), joined_with_id("Di"))
     bos = planned_many(bo, 20)
     (api, dis) = (planned(ann, "API", bos[..2]), planned_many(di, 10, bos))
     _ = planned_many(bo, 5, [api])
     di.send(Server.waits.remove(dis[0], bos[0]))
     ann.send(Server.offers.make(api, di_id))
     expect di.send(Server.offers.accept(api, "API")) fails e and e.message.contains("200 waits")
-    expect offers.offers_seen_by(ann) == ["Ann's API to Di"]
+    expect offers_seen_by(ann) == ["Ann's API to Di"]
 
     di.send(Server.waits.remove(dis[0], bos[1]))
     di.send(Server.offers.accept(api, "API"))

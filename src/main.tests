@@ -1,7 +1,7 @@
 // Scenes run the real main on a simulated network, disk and clock. items.tests has examples.
 import server/scenarios
-import ./account { joined }             // so that stet eval has it
 import ./example_team { example_week }  // so that stet eval has it
+import ./helpers { joined }             // so that stet eval has it
 
 // Put any settings that the server needs here, as in "LIMIT=5".
 fn scene_settings() -> List<Text> {

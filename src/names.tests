@@ -3,9 +3,10 @@ import calls { Edit }
 import tasks
 import test_tabs
 import server/scenarios { start }
-import ./account { email_of, joined, signed_in }
+import ./account
+import ./helpers { email_of, id_of, joined, joined_with_id, signed_in }
 import ./main { play, play_without_page }
-import ./people { invited }
+import ./people
 
 with scenarios
 
@@ -14,7 +15,7 @@ const refusal = "Someone else already has that name."
 test "Settings and an invitation refuse a name that's in use, even by a disabled account"
     with test_tabs {
   play(() => {
-    ((_, ann_id), cy, admin) = (invited("Ann Lee"), joined("Cy"), signed_in("admin"))
+    ((_, ann_id), cy, admin) = (joined_with_id("Ann Lee"), joined("Cy"), signed_in("admin"))
     admin.send(Server.people.set_disabled(ann_id, each(false, true)))
     settings = cy.open_tab("/account")
     settings.type("Name", " ann  LEE ")
@@ -71,9 +72,7 @@ test "each way of naming an account refuses just the spellings of another's name
         resending = admin.post_call(Server.people.invite(wanted, email_of("Sam"), :member))
         admin.send(Server.people.invite("Sam", email_of("Sam"), :member))
         inviting = admin.post_call(Server.people.invite(wanted, email_of("new"), :member))
-        if inviting.status() == 200 {
-          admin.send(Server.people.withdraw(people.id_of(admin, "new")))
-        }
+        if inviting.status() == 200 { admin.send(Server.people.withdraw(id_of(admin, "new"))) }
 
         for reply in [renaming, resending, inviting] {
           expect if row == held_row { reply.contains(refusal) } else { reply.status() == 200 }

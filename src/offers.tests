@@ -1,26 +1,21 @@
-import calls { Edit }
+import calls
 import test_tabs { BrowserTab, css }
-import server/scenarios { TestClient, wait }
-import ./account { email_of, joined, signed_in }
-import ./away { march }
-import ./items { Title, planned }
+import server/scenarios { wait }
+import ./away
+import ./helpers {
+  email_of, id_of, joined, joined_with_id, march, offers_seen_by, planned, reword, signed_in,
+}
+import ./items { Title }
 import ./main { play }
-import ./people { id_of, invited }
-import ./team
+import ./people
 import ./today
 
 with scenarios
 
-// Every offer that this person can see on Team, such as "Ann's API to Cy".
-pub fn offers_seen_by(member: TestClient) -> List<Text> {
-  member.send(Server.team.everyone()).flat_map(teammate => teammate.open.filter_map(item => {
-    item.card.offer.map(offer => "{teammate.name}'s {item.card.title} to {offer.to}")
-  }))
-}
-
 test "a new offer replaces the last, and only the one that was shown is withdrawn" {
   play(() => {
-    (ann, (bo, bo_id), (cy, cy_id)) = (joined("Ann"), invited("Bo"), invited("Cy", :lead))
+    (ann, (bo, bo_id), (cy, cy_id)) =
+      (joined("Ann"), joined_with_id("Bo"), joined_with_id("Cy", :lead))
     api = planned(ann, "API")
     for to_id in [bo_id, cy_id] { ann.send(Server.offers.make(api, to_id)) }
 
@@ -39,7 +34,8 @@ test "a new offer replaces the last, and only the one that was shown is withdraw
 
 test "only an open item is offered, and only to a colleague who has joined and isn't disabled" {
   play(() => {
-    ((ann, ann_id), (_, bo_id), (_, cy_id)) = (invited("Ann"), invited("Bo"), invited("Cy"))
+    ((ann, ann_id), (_, bo_id), (_, cy_id)) =
+      (joined_with_id("Ann"), joined_with_id("Bo"), joined_with_id("Cy"))
     (api, admin) = (planned(ann, "API"), signed_in("admin"))
     admin.send(Server.people.invite("Sam", email_of("Sam"), :member))
     admin.send(Server.people.set_disabled(cy_id, true))
@@ -57,8 +53,8 @@ test "only an open item is offered, and only to a colleague who has joined and i
 test "an offer ends for good with its item, its owner or its colleague, and no other does" {
   ending = each("finished", "dropped", "Ann", "Cy")
   play(() => {
-    (ann, (bo, _), (_, cy_id), (_, di_id)) =
-      (joined("Ann"), invited("Bo"), invited("Cy"), invited("Di"))
+    (ann, bo, (_, cy_id), (_, di_id)) =
+      (joined("Ann"), joined("Bo"), joined_with_id("Cy"), joined_with_id("Di"))
     (api, admin) = (planned(ann, "API"), signed_in("admin"))
     ann.send(Server.offers.make(api, cy_id))
     bo.send(Server.offers.make(planned(bo, "App"), di_id))
@@ -120,7 +116,7 @@ test "someone who sets time away is shown the items that hold colleagues up, rea
 
 test "only the latest offer is answered, in the wording that the item has" with test_tabs {
   play(() => {
-    (ann, (bo, bo_id), (cy, cy_id)) = (joined("Ann"), invited("Bo"), invited("Cy"))
+    (ann, (bo, bo_id), (cy, cy_id)) = (joined("Ann"), joined_with_id("Bo"), joined_with_id("Cy"))
     api = planned(ann, "API")
     for to_id in [bo_id, cy_id] { ann.send(Server.offers.make(api, to_id)) }
 
@@ -131,7 +127,7 @@ test "only the latest offer is answered, in the wording that the item has" with 
     (anns, cys) = (ann.open_tab("/"), cy.open_tab("/"))
     cys.set_network(:late_request(2s), only: "offers/accept")
     cys.click("Accept API")
-    _ = ann.send(Server.items.reword(api, Edit.of("API", "Lunch")))
+    reword(ann, api, "API", "Lunch")
     wait(5s)
     expect cys.screen().contains("It's been reworded to “Lunch”.")
     expect cys.texts(css(".incoming .title")) == ["Lunch"]
@@ -150,7 +146,7 @@ test "only the latest offer is answered, in the wording that the item has" with 
 test "a colleague is shown an offer's age, its waits and whom it holds up, and accepts it once"
     with test_tabs {
   play(() => {
-    (ann, bo, (cy, cy_id), di) = (joined("Ann"), joined("Bo"), invited("Cy"), joined("Di"))
+    (ann, bo, (cy, cy_id), di) = (joined("Ann"), joined("Bo"), joined_with_id("Cy"), joined("Di"))
     api = planned(ann, "API", [planned(di, "Keys")])
     _ = planned(di, "Docs", [planned(bo, "Screens", [api])])
     wait(48h)
@@ -171,7 +167,7 @@ test "a colleague is shown an offer's age, its waits and whom it holds up, and a
 
 test "someone whose withdrawal is overtaken by the acceptance is told so" with test_tabs {
   play(() => {
-    (ann, (cy, cy_id)) = (joined("Ann"), invited("Cy"))
+    (ann, (cy, cy_id)) = (joined("Ann"), joined_with_id("Cy"))
     api = planned(ann, "API")
     ann.send(Server.offers.make(api, cy_id))
     tab = ann.open_tab("/")
@@ -188,13 +184,13 @@ test "someone whose withdrawal is overtaken by the acceptance is told so" with t
 
 // Cy declines "Rewrite the API" after it has got this wording. Returns Ann's tab and his.
 fn decline_from_behind(wording: Title, is_offered_again: Bool) -> (BrowserTab, BrowserTab) {
-  (ann, (cy, cy_id)) = (joined("Ann"), invited("Cy"))
+  (ann, (cy, cy_id)) = (joined("Ann"), joined_with_id("Cy"))
   api = planned(ann, "Rewrite the API")
   ann.send(Server.offers.make(api, cy_id))
   (anns, cys) = (ann.open_tab("/"), cy.open_tab("/"))
   cys.set_network(:offline)
   if is_offered_again { ann.send(Server.offers.withdraw(api, cy_id)) }
-  _ = ann.send(Server.items.reword(api, Edit<Title>.of("Rewrite the API", wording)))
+  reword(ann, api, "Rewrite the API", wording)
   if is_offered_again { ann.send(Server.offers.make(api, cy_id)) }
 
   cys.click("Decline Rewrite the API")

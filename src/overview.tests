@@ -1,8 +1,8 @@
 import test_tabs { BrowserTab, css }
 import server/scenarios { TestClient, wait }
-import ./account { joined }
 import ./example_team { example_week }
-import ./items { Outcome, planned }
+import ./helpers { joined, planned }
+import ./items { Outcome }
 import ./main { play }
 import ./waits
 

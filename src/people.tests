@@ -1,28 +1,14 @@
 import tasks
 import test_tabs { open_tab }
-import server/scenarios { TestClient, anonymous, checkpoint }
-import ./account { email_of, mailed_code, signed_in }
-import ./items { planned }
+import server/scenarios { checkpoint }
+import ./helpers {
+  email_of, id_of, is_accepted, joined, joined_with_id, mailed_code, planned, signed_in,
+}
 import ./main { play, play_without_page }
 import ./people
-import ./reset
-import ./roles { Role }
 import ./team
 import ./today
 import ./waits
-
-// Returns someone whom the admin has invited, and their account's id.
-pub fn invited(name: Str, role: Role = :member) -> (TestClient, Text) {
-  (admin, since) = (signed_in("admin"), checkpoint())
-  admin.send(Server.people.invite(name, email_of(name), role))
-  anonymous().send(Server.reset.set_password(mailed_code(name, since), "a-password"))
-  (signed_in(name), id_of(admin, name))
-}
-
-pub fn id_of(staff: TestClient, name: Str) -> Text {
-  everyone = staff.send(Server.people.list())
-  copy (everyone.first_where(it => it.email == email_of(name)) else panic("not listed")).id
-}
 
 test "an admin invites someone as a lead, demotes them, and disables them"
     with scenarios, test_tabs {
@@ -33,7 +19,7 @@ test "an admin invites someone as a lead, demotes them, and disables them"
     office.type("Their email", "ann@example.com")
     office.type("Their role", "lead")
     office.click("Invite")
-    anonymous().send(Server.reset.set_password(mailed_code("ann", since), "a-password"))
+    expect is_accepted(mailed_code("ann", since))
 
     ann = signed_in("ann")
     expect ann.send(Server.people.list()).size == 2
@@ -50,7 +36,7 @@ test "an admin invites someone as a lead, demotes them, and disables them"
 
 test "a lead can't give a role, or change their equals or an admin" with scenarios {
   play(() => {
-    ((ann, _), _) = (invited("ann", :lead), invited("bo", :lead))
+    (ann, _) = (joined("ann", :lead), joined("bo", :lead))
     inviting = Server.people.invite("cy", "cy@example.com", :lead)
     expect ann.send(inviting) fails e and e.kind is :forbidden
     for person in ann.send(Server.people.list()) {
@@ -61,7 +47,7 @@ test "a lead can't give a role, or change their equals or an admin" with scenari
 
 test "a lead can't promote a member, and enabling one who never left drops nothing" with scenarios {
   play(() => {
-    ((lee, _), (ann, ann_id)) = (invited("Lee", :lead), invited("Ann"))
+    (lee, (ann, ann_id)) = (joined("Lee", :lead), joined_with_id("Ann"))
     _ = planned(ann, "API")
     expect lee.send(Server.people.set_role(ann_id, :lead, :member)) fails e and e.kind is :forbidden
     lee.send(Server.people.set_disabled(ann_id, false))
@@ -71,7 +57,7 @@ test "a lead can't promote a member, and enabling one who never left drops nothi
 
 test "an admin can disable another, even the first, but not themselves" with scenarios {
   play(() => {
-    ((ann, ann_id), first) = (invited("ann", :admin), signed_in("admin"))
+    ((ann, ann_id), first) = (joined_with_id("ann", :admin), signed_in("admin"))
     ann.send(Server.people.set_disabled(id_of(ann, "admin"), true))
     expect first.send(Server.people.list()) fails e and e.kind is :signed_out
     expect ann.send(Server.people.set_disabled(ann_id, true)) fails e and e.kind is :forbidden
@@ -80,7 +66,7 @@ test "an admin can disable another, even the first, but not themselves" with sce
 
 test "when someone leaves, their open items are dropped and their waiters are told" with scenarios {
   play(() => {
-    ((ann, ann_id), (bo, _), admin) = (invited("Ann"), invited("Bo"), signed_in("admin"))
+    ((ann, ann_id), bo, admin) = (joined_with_id("Ann"), joined("Bo"), signed_in("admin"))
     ann.send(Server.items.end(planned(ann, "Keys"), :finished))
     _ = planned(bo, "App", [planned(ann, "API", [planned(bo, "Spec")])])
     admin.send(Server.people.set_disabled(ann_id, true))
@@ -101,7 +87,7 @@ test "when someone leaves, their open items are dropped and their waiters are to
 
 test "an item that's planned just as its owner is disabled isn't left open" with scenarios {
   play_without_page(() => {
-    ((ann, ann_id), admin) = (invited("Ann"), signed_in("admin"))
+    ((ann, ann_id), admin) = (joined_with_id("Ann"), signed_in("admin"))
     (disabling, planning) = simulate(
       only: [],
       () => tasks.all(
@@ -118,7 +104,7 @@ test "an item that's planned just as its owner is disabled isn't left open" with
 test "whoever waits for an item just as its owner is disabled is told, and isn't left waiting"
     with scenarios {
   play_without_page(() => {
-    ((ann, ann_id), admin) = (invited("Ann"), signed_in("admin"))
+    ((ann, ann_id), admin) = (joined_with_id("Ann"), signed_in("admin"))
     (api, app) = (planned(ann, "API"), planned(admin, "App"))
     (disabling, waiting) = simulate(
       only: [],
@@ -138,7 +124,7 @@ test "whoever waits for an item just as its owner is disabled is told, and isn't
 
 test "someone who has joined can't be renamed by a new invitation, or withdrawn" with scenarios {
   play(() => {
-    ((ann, ann_id), admin) = (invited("Ann"), signed_in("admin"))
+    ((ann, ann_id), admin) = (joined_with_id("Ann"), signed_in("admin"))
     expect admin.send(Server.people.invite("Impostor", email_of("Ann"), :member)) fails _
     expect admin.send(Server.people.withdraw(ann_id)) fails _
     expect ann.send(Server.account.me()).name == "Ann"

@@ -1,19 +1,13 @@
 // What someone is shown when the item that they're waiting for is reworded.
-import calls { Edit }
+import calls
 import test_tabs { css }
-import server/scenarios { TestClient, wait }
-import ./account { joined }
-import ./items { Title, planned }
+import server/scenarios { wait }
+import ./helpers { joined, planned, reword }
+import ./items
 import ./main { play }
 import ./waits
 
 with scenarios, test_tabs
-
-// This then waits for open tabs to catch up.
-fn reword(owner: TestClient, id: Str, from: Title, to: Title) {
-  _ = owner.send(Server.items.reword(id, Edit.of(from, to)))
-  wait(3s)
-}
 
 test "each waiter is shown the wording that they began with, also in the news of its end" {
   play(() => {
@@ -29,6 +23,7 @@ test "each waiter is shown the wording that they began with, also in the news of
     expect cys.texts(css(".strip p")) == ["Waiting for Ann: Lunch", "Reworded. It was “API v2”."]
 
     reword(ann, api, "Lunch", "API")
+    wait(3s)
     expect bos.count(css(".rewording")) == 0
     expect cys.texts(css(".strip p")) == ["Waiting for Ann: API", "Reworded. It was “API v2”."]
 
@@ -49,6 +44,7 @@ test "dismissing a rewording keeps the wait, and covers only the wording that wa
     tab.set_network(:late_request(2s), only: "dismiss_rewording")
     tab.click("Dismiss the rewording of Lunch for Screens")
     reword(ann, api, "Lunch", "Dinner")
+    wait(3s)
     expect tab.texts(css(".strip p")) == ["Waiting for Ann: Dinner", "Reworded. It was “Lunch”."]
 
     tab.click("Dismiss the rewording of Dinner for Screens")

@@ -2,12 +2,13 @@
 import calls { Edit }
 import test_tabs { BrowserTab, css }
 import server/scenarios { TestClient, wait }
-import ./account { UserName, joined }
-import ./away { march }
-import ./items { Title, planned }
+import ./account { UserName }
+import ./away
+import ./helpers { joined, joined_with_id, march, planned, reword }
+import ./items { Title }
 import ./main { play }
 import ./offers
-import ./people { invited }
+import ./people
 import ./roles { Role }
 import ./waits
 
@@ -15,7 +16,7 @@ with scenarios, test_tabs
 
 // Their address is made from `login`.
 fn joined_as(login: UserName, name: UserName, role: Role = :member) -> (TestClient, Text) {
-  (member, id) = invited(login, role)
+  (member, id) = joined_with_id(login, role)
   _ = member.send(Server.account.rename(Edit<UserName>.of(login, name)))
   (member, id)
 }
@@ -40,7 +41,7 @@ test "news, an answer and a wait read from left to right around a Hebrew or an A
   name: UserName = each("דנה", "ليلى")
   bug: Title = "תיקון באג"
   play(() => {
-    (ann, (bo, _), (dana, dana_id)) = (joined("Ann"), invited("Bo"), joined_as("Dana", name))
+    (ann, bo, (dana, dana_id)) = (joined("Ann"), joined("Bo"), joined_as("Dana", name))
     (fix, keys, logo, own) =
       (planned(ann, bug), planned(ann, "Keys"), planned(ann, "Logo"), planned(bo, bug))
     _ = planned(bo, "App", [fix, keys, logo, planned(dana, bug)])
@@ -105,11 +106,8 @@ fn hebrew_team() -> TestClient {
   launch = planned(bo, "השקה", [planned(ann, "בדיקה", [app])])
   ann.send(Server.waits.add(api, launch))
 
-  for (id, was) in [(api, "ממשק"), (keys, "מפתחות")] {
-    _ = ann.send(
-      Server.items.reword(id, Edit<Title>.of(Title.of(was) else panic("it's short"), "חדש"))
-    )
-  }
+  reword(ann, api, "ממשק", "חדש")
+  reword(ann, keys, "מפתחות", "חדש")
 
   for (id, title, taker, taker_id) in [
     (site, "אתר", ann, ann_id),

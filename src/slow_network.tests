@@ -2,7 +2,7 @@
 // browser has no keys in such fields, so these run in Chromium.
 import test_tabs { BrowserTab }
 import server/scenarios { wait }
-import ./account { joined }
+import ./helpers { joined }
 import ./main { play }
 import ./overview
 

@@ -1,8 +1,8 @@
 import test_tabs { css }
 import server/scenarios { move_clock, wait }
-import ./account { joined, signed_in }
-import ./check_ins { check_in }
-import ./items { planned }
+import ./account
+import ./helpers { check_in, joined, planned, signed_in }
+import ./items
 import ./main { play, play_without_page }
 import ./today
 

@@ -1,15 +1,15 @@
 // Plays generated steps on the server and on a plain model of NOTES.md. The proofs are about calls
 // that return, so this is also what shows that no order of steps leaves a screen that panics.
 import calls { Edit }
-import server/scenarios { TestClient, kill, move_clock, start }
-import ./account { signed_in }
-import ./away { march }
-import ./board { joined_up }
-import ./items { Outcome, Title, planned }
+import server/scenarios { TestClient, move_clock }
+import ./away
+import ./board_helpers { joined_up }
+import ./helpers { joined_with_id, march, planned, restart, signed_in }
+import ./items { Outcome, Title }
 import ./main { play_without_page }
 import ./offers
 import ./overview
-import ./people { invited }
+import ./people
 import ./team
 import ./today { MyDay }
 import ./waits
@@ -205,8 +205,7 @@ fn Team.apply(edit self, step: Step, model: Model) -> Int {
       toggled
     }
     :crash => {
-      kill()
-      start([])
+      restart()
       return 200
     }
   }
@@ -265,7 +264,7 @@ fn Team.check_screens(self, model: Model) {
 }
 
 fn play_steps(steps: [Step]) {
-  members = names.map(name => invited(name, if name == "Ann" { :lead } else { :member }))
+  members = names.map(name => joined_with_id(name, if name == "Ann" { :lead } else { :member }))
   ids = List.filled_by(6, n => planned(members[n % 3].0, "drafting"))
   var real = Team { admin: signed_in("admin"), members, ids }, model = Model { ids }
 

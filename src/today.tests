@@ -1,7 +1,7 @@
 import test_tabs { css }
 import server/scenarios { wait }
-import ./account { joined }
-import ./items { planned }
+import ./helpers { joined, planned }
+import ./items
 import ./main { play }
 import ./waits
 

@@ -1,8 +1,8 @@
 import tasks
 import test_tabs { css }
 import server/scenarios { TestClient, wait }
-import ./account { joined, signed_in }
-import ./items { Outcome, planned }
+import ./helpers { joined, planned, signed_in }
+import ./items { Outcome }
 import ./main { play, play_without_page }
 import ./today
 

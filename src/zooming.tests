@@ -1,9 +1,8 @@
 // Zooming in on the diagram, on a laptop. These need a layout, so they run in Chromium.
 import test_tabs { BoundingBox, BrowserTab, css }
 import server/scenarios { TestClient, wait }
-import ./account { joined }
-import ./away { march }
-import ./items { planned }
+import ./away
+import ./helpers { joined, march, planned }
 import ./main { play }
 
 with scenarios, test_tabs
