@@ -1,4 +1,4 @@
-"""What the scripts share: starting the built server, and calling it as the page would."""
+"""What the scripts share: running the built server, and calling it as the page would."""
 import json
 import os
 import re
@@ -24,10 +24,34 @@ def is_serving():
         return False
 
 
-def start_server():
-    settings = {"ADMIN_EMAIL": "admin@example.com", "ADMIN_PASSWORD": PASSWORD, "SMTP": "log"}
-    log = open(LOG, "a")
-    return subprocess.Popen(os.environ["PROGRAM"], env=os.environ | settings, stdout=log, stderr=log)
+class Server:
+    """Serves inside a `with` block, and is killed when that ends."""
+
+    def __enter__(self):
+        self.start()
+        return self
+
+    def __exit__(self, *_):
+        self.kill()
+
+    def start(self):
+        settings = {"ADMIN_EMAIL": "admin@example.com", "ADMIN_PASSWORD": PASSWORD, "SMTP": "log"}
+        with open(LOG, "a") as log:
+            self.process = subprocess.Popen(os.environ["PROGRAM"], env=os.environ | settings, stdout=log, stderr=log)
+        try:
+            wait_for(is_serving)
+        except BaseException:
+            self.kill()
+            raise
+
+    def kill(self):
+        self.process.kill()
+        self.process.wait()
+
+    def restart(self):
+        """As after a crash."""
+        self.kill()
+        self.start()
 
 
 class Client:
@@ -48,7 +72,7 @@ def signed_in(email):
     return client
 
 
-def invited(admin, number):
+def joined(admin, number):
     email = f"member{number}@example.com"
     admin.call("people/invite", name=f"Member {number}", email=email, role="member")
     codes = wait_for(lambda: re.findall(r"/reset#([\w.-]+)", open(LOG).read())[number:])

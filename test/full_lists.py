@@ -4,7 +4,7 @@ import time
 import urllib.error
 from concurrent.futures import ThreadPoolExecutor
 
-from built_server import invited, is_serving, signed_in, start_server, wait_for
+from built_server import Server, joined, signed_in
 
 
 def accepted(member, export, calls, limit):
@@ -24,11 +24,9 @@ def accepted(member, export, calls, limit):
 
 
 def main():
-    server = start_server()
-    try:
-        wait_for(is_serving)
+    with Server():
         admin = signed_in("admin@example.com")
-        pair = [invited(admin, number) for number in range(2)]
+        pair = [joined(admin, number) for number in range(2)]
         lists = [accepted(member, "items/plan", [{"title": "é" * 200}] * 120, 100) for member in pair]
         for member, own, others in zip(pair, lists, reversed(lists)):
             waits = [{"id": own[n], "needed_id": others[n - back]} for back in range(3) for n in range(100)]
@@ -41,9 +39,6 @@ def main():
 
         overview = admin.call("overview/get")
         assert (len(overview["items"]), len(overview["arrows"])) == (200, 400)
-    finally:
-        server.kill()
-        server.wait()
 
 
 main()

@@ -5,7 +5,7 @@ import time
 import urllib.error
 from concurrent.futures import ThreadPoolExecutor
 
-from built_server import invited, is_serving, signed_in, start_server, wait_for
+from built_server import Server, joined, signed_in
 
 TITLE = "é" * 200
 
@@ -31,11 +31,9 @@ def waits_of(admin):
 
 
 def main():
-    server = start_server()
-    try:
-        wait_for(is_serving)
+    with Server() as server:
         admin = signed_in("admin@example.com")
-        ann, bo, cy = (invited(admin, number) for number in range(3))
+        ann, bo, cy = (joined(admin, number) for number in range(3))
         anns, bos = ([member.call("items/plan", title=TITLE) for _ in range(100)] for member in (ann, bo))
         for member, own, others in [(ann, anns, bos), (bo, bos, anns)]:
             for n in range(200):
@@ -60,18 +58,12 @@ def main():
         taken = {item for item in anns if accepting[item].result()}
         assert taken == set(anns) - dropped
 
-        server.kill()
-        server.wait()
-        server = start_server()
-        wait_for(is_serving)
+        server.restart()
         assert waits_of(admin) == {wait for wait in waits if not dropped & set(wait)}
         assert {it["card"]["id"] for it in timed(cy, "today/mine")["open"]} == taken
         assert len(timed(bo, "today/mine")["handovers"]) == 2 * len(taken)
         assert len(timed(ann, "today/mine")["answers"]) == len(taken)
         timed(admin, "journal/day", wanted=None)
-    finally:
-        server.kill()
-        server.wait()
 
 
 main()

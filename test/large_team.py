@@ -8,7 +8,7 @@ import time
 import urllib.error
 from concurrent.futures import ThreadPoolExecutor
 
-from built_server import invited, is_serving, signed_in, start_server, wait_for
+from built_server import Server, joined, signed_in
 
 PEOPLE, ITEMS_EACH, WAITS = 40, 10, 500
 
@@ -55,11 +55,9 @@ def finish_in_a_race(item, owners):
 
 def main():
     random.seed(1)
-    server = start_server()
-    try:
-        wait_for(is_serving)
+    with Server() as server:
         admin = signed_in("admin@example.com")
-        team = [invited(admin, number) for number in range(PEOPLE)]
+        team = [joined(admin, number) for number in range(PEOPLE)]
         owners = {member.call("items/plan", title="é" * 200): member for member in team * ITEMS_EACH}
         waits = tangle(owners)
         check(admin, owners, waits)
@@ -69,14 +67,8 @@ def main():
             del owners[item]
             waits = {wait for wait in waits if item not in wait}
 
-        server.kill()
-        server.wait()
-        server = start_server()
-        wait_for(is_serving)
+        server.restart()
         check(admin, owners, waits)
-    finally:
-        server.kill()
-        server.wait()
 
 
 main()

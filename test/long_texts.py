@@ -8,7 +8,7 @@ import time
 import urllib.error
 from pathlib import Path
 
-from built_server import PASSWORD, is_serving, signed_in, start_server, wait_for
+from built_server import PASSWORD, Server, signed_in
 
 # A request can have 2 MB. Reading this once takes some hundredths of a second.
 LONG_TEXT, MOST_SECONDS = "é" + "x" * 1_990_000, 1
@@ -47,9 +47,7 @@ def seconds_for(client, export, arguments):
 
 
 def main():
-    server = start_server()
-    try:
-        wait_for(is_serving)
+    with Server():
         admin, times = signed_in("admin@example.com"), {}
         for export, kinds in exports():
             for long in [name for name in kinds if kinds[name] == "Text"]:
@@ -59,9 +57,6 @@ def main():
         slow = {call: seconds for call, seconds in times.items() if seconds >= MOST_SECONDS}
         print(f"The slowest of {len(times)} calls took {max(times.values())} s")
         assert not slow, slow
-    finally:
-        server.kill()
-        server.wait()
 
 
 main()
