@@ -2,7 +2,8 @@ import calls { Edit }
 import test_tabs { css }
 import server/scenarios { move_clock, wait }
 import ./account
-import ./helpers { check_in, email_of, joined, joined_in, march, planned, signed_in }
+import ./helpers { check_in, email_of, joined, joined_in, march, planned, reword, signed_in }
+import ./items
 import ./main { play }
 import ./people
 import ./today
@@ -40,6 +41,35 @@ test "a member sets, changes and clears their time away, and Team shows it in ad
     tab.click("Clear time away")
     wait(3s)
     expect tab.is_focused("Set time away") and team.count(css(".time-away")) == 0
+  })
+}
+
+test "setting, changing and clearing time away leaves a member's waits and news alone" {
+  play(() => {
+    (ann, bo) = (joined("Ann"), joined("Bo"))
+    (keys, logo) = (planned(bo, "Keys"), planned(bo, "Logo"))
+    _ = planned(bo, "App", [planned(ann, "API", [keys, logo])])
+    reword(bo, keys, "Keys", "Certs")
+    bo.send(Server.items.end(logo, :finished))
+    wait(2m + 5s)
+
+    tab = ann.open_tab("/")
+    told: List<Text> = [
+      "Waiting for Bo: Certs",
+      "Reworded. It was “Keys”.",
+      "Bo finished “Logo” 2 minutes ago",
+      "Bo",
+    ]
+    expect tab.texts(css(".strip p, .waiters .title")) == told
+    for (change, heading) in [
+      (Server.away.set(march(1), march(5)), "Away from 1 March through 5 March"),
+      (Server.away.set(march(8), march(12)), "Away from 8 March through 12 March"),
+      (Server.away.clear(), "Going away?"),
+    ] {
+      ann.send(change)
+      wait(3s)
+      expect tab.is_visible(heading) and tab.texts(css(".strip p, .waiters .title")) == told
+    }
   })
 }
 

@@ -114,3 +114,43 @@ test "an item that a colleague finishes on its first day is still listed as plan
     expect tab.texts(css("article[aria-label=Cy] .badge")) == ["Finished", "Handover"]
   })
 }
+
+// Each line under one person, as in "Planned | API".
+fn deeds_under(tab: BrowserTab, name: Str) -> List<Text> {
+  lines: Text = "article[aria-label={name}] .deeds li"
+  List.filled_by(tab.count(css(lines)), i => {
+    tab.texts(css("{lines}:nth-child({i + 1}) :is(.badge, .title, small)")).join(" | ")
+  })
+}
+
+test "a day's endings come first, then its plans, and then what was taken over and handed over" {
+  play(() => {
+    ((ann, ann_id), bo) = (joined_with_id("Ann"), joined("Bo"))
+    (api, docs, lunch) = (planned(ann, "API"), planned(ann, "Docs"), planned(ann, "Lunch"))
+    (_, keys) = (planned(ann, "Site"), planned(bo, "Keys"))
+    hand_over(ann, docs, bo)
+    hand_over(bo, keys, ann)
+    ann.send(Server.items.end(api, :finished))
+    ann.send(Server.items.end(lunch, :dropped))
+    signed_in("admin").send(Server.people.set_disabled(ann_id, true))
+
+    move_clock(24h)
+    tab = bo.open_tab("/journal")
+    expect tab.is_visible("Nobody has written anything for this day.")
+    tab.click("Previous day")
+    expect deeds_under(tab, "Ann") == [
+      "Finished | API",
+      "Dropped | Lunch",
+      "Dropped | Site | Dropped because Ann's account was disabled",
+      "Dropped | Keys | Dropped because Ann's account was disabled",
+      "Planned | Docs",
+      "Handover | Keys | Taken over from Bo",
+      "Handover | Docs | Handed over to Bo",
+    ]
+    expect deeds_under(tab, "Bo") == [
+      "Planned | Keys",
+      "Handover | Docs | Taken over from Ann",
+      "Handover | Keys | Handed over to Ann",
+    ]
+  })
+}

@@ -2,7 +2,7 @@
 import tasks
 import test_tabs { css }
 import server/scenarios { TestClient, wait }
-import ./helpers { joined, joined_with_id, offers_seen_by, planned }
+import ./helpers { joined, joined_with_id, offers_seen_by, planned, reword }
 import ./items { Title }
 import ./main { play, play_without_page }
 import ./offers
@@ -118,6 +118,24 @@ test "of two offers that are accepted for the last place, one goes through and t
     refused = replies.find_where(reply => reply.contains(too_many_items)) else panic("neither was")
     expect offers_seen_by(ann) == ["Ann's Job {refused} to Cy"]
     expect cy.send(Server.today.mine()).open.size == 100
+  })
+}
+
+test "someone with a full list is told of a rewording first, and can still decline" with test_tabs {
+  play(() => {
+    (ann, (cy, cy_id)) = (joined("Ann"), joined_with_id("Cy"))
+    (api, _) = (planned(ann, "API"), planned_many(cy, 100))
+    ann.send(Server.offers.make(api, cy_id))
+    reword(ann, api, "API", "Docs")
+    expect cy.send(Server.offers.accept(api, "API")) fails e
+      and e.message == "It's been reworded to “Docs”. Accept again if you still want it."
+    expect cy.send(Server.offers.accept(api, "Docs")) fails e and e.message == too_many_items
+    tab = ann.open_tab("/")
+    expect tab.texts(css(".offer p, .answer p")) == ["Offered to Cy"]
+
+    cy.send(Server.offers.decline(api, "Docs"))
+    wait(2m + 5s)
+    expect tab.texts(css(".offer p, .answer p")) == ["Cy declined “Docs” 2 minutes ago"]
   })
 }
 

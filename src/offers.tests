@@ -3,7 +3,8 @@ import test_tabs { BrowserTab, css }
 import server/scenarios { wait }
 import ./away
 import ./helpers {
-  email_of, id_of, joined, joined_with_id, march, offers_seen_by, planned, reword, signed_in,
+  email_of, id_of, invitation_from, joined, joined_with_id, march, offers_seen_by, planned, reword,
+  signed_in,
 }
 import ./items { Title }
 import ./main { play }
@@ -92,6 +93,28 @@ test "a member offers an item, which the team sees, and withdraws it" with test_
     tab.click("Withdraw the offer of API")
     wait(3s)
     expect tab.count(css(".offer")) == 0 and team.count(css(".offer")) == 0
+  })
+}
+
+test "the list of colleagues says when nobody has joined, and which offer it would replace"
+    with test_tabs {
+  play(() => {
+    admin = signed_in("admin")
+    _ = (planned(admin, "API"), invitation_from(admin, "Sam"))
+    tab = admin.open_tab("/")
+    for button in ["More for API", "Offer to a colleague"] { tab.click(button) }
+    expect tab.is_visible("Nobody else has joined yet.")
+
+    tab.click("Cancel")
+    _ = (joined("Bo"), joined("Cy"))
+    wait(3s)
+    for button in ["More for API", "Offer to a colleague"] { tab.click(button) }
+    tab.click(css(".choice", showing: "Bo"))
+    wait(3s)
+    for button in ["More for API", "Offer to a colleague"] { tab.click(button) }
+    expect tab.is_visible("Nothing changes until they accept. This replaces the offer to Bo.")
+    tab.click("Cancel")
+    expect tab.texts(css(".offer p")) == ["Offered to Bo"] and tab.count(css("dialog")) == 0
   })
 }
 

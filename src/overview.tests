@@ -1,7 +1,7 @@
 import test_tabs { BrowserTab, css }
 import server/scenarios { TestClient, wait }
 import ./example_team { example_week }
-import ./helpers { joined, planned }
+import ./helpers { hand_over, joined, planned }
 import ./items { Outcome }
 import ./main { play }
 import ./waits
@@ -87,6 +87,30 @@ test "the lead isn't told that two people in a deadlock may clear it by waiting"
     tab = lee.open_tab("/waits")
     tab.click(css(".fold button"))
     expect not tab.has_text(css(".circles"), "may clear by itself")
+  })
+}
+
+test "the advice on a deadlock changes when one person comes to have all of its items" {
+  play(() => {
+    (ann, lee) = (joined("Ann"), joined("Lee", :lead))
+    budget = planned(lee, "Budget")
+    quote = planned(ann, "Quote", [budget])
+    lee.send(Server.waits.add(budget, quote))
+    _ = planned(ann, "Hiring", [budget])
+    tab = lee.open_tab("/waits")
+    tab.click("1 circle that isn't a deadlock")
+    expect tab.texts(css(".circles small")) == [
+      "Their items wait for each other, so none can go first. They need to talk.",
+      "Some of these waits are in a deadlock above, so start with that.",
+    ]
+
+    hand_over(ann, quote, lee)
+    wait(3s)
+    expect tab.texts(css(".circles :is(.kind, .title, small, .fold)")) == [
+      "Deadlock",
+      "Lee's own items wait for each other.",
+      "None can go first, so they need to take a wait off.",
+    ]
   })
 }
 

@@ -1,8 +1,9 @@
 import tasks
-import test_tabs { open_tab }
+import test_tabs { css, open_tab }
 import server/scenarios { checkpoint }
 import ./helpers {
-  email_of, id_of, is_accepted, joined, joined_with_id, mailed_code, planned, signed_in,
+  email_of, id_of, invitation_from, is_accepted, joined, joined_with_id, mailed_code, planned,
+  signed_in,
 }
 import ./main { play, play_without_page }
 import ./people
@@ -31,6 +32,26 @@ test "an admin invites someone as a lead, demotes them, and disables them"
     office.click("Disable")
     office.click("Disable them")
     expect ann.send(Server.people.list()) fails e and e.kind is :signed_out
+  })
+}
+
+test "a lead withdraws an invitation, and disables and enables a member" with scenarios, test_tabs {
+  play(() => {
+    lee = joined("Lee", :lead)
+    (code, _) = (invitation_from(lee, "Sam"), planned(joined("Ann"), "API"))
+    office = lee.open_tab("/people")
+    for button in ["Change sam@example.com", "Withdraw the invitation"] { office.click(button) }
+    expect office.texts(css(".accounts bdi")) == ["Admin", "Lee", "Ann"] and not is_accepted(code)
+
+    for button in ["Change ann@example.com", "Disable", "Disable them"] { office.click(button) }
+    expect office.texts(css(".accounts li:has(.badge) :is(bdi, .badge)")) == ["Ann", "Disabled"]
+    for button in ["Change ann@example.com", "Enable"] { office.click(button) }
+    expect office.count(css(".accounts .badge")) == 0
+
+    anns = signed_in("Ann").open_tab("/")
+    expect anns.count(css(".open-items li")) == 0
+    expect anns.texts(css(".ended-items :is(.title, small)"))
+      == ["API", "Dropped because your account was disabled today"]
   })
 }
 

@@ -88,6 +88,20 @@ test "a member sees each chain that leads to them, until a link in it is finishe
   })
 }
 
+test "only a phone has a line at the top that names those who are waiting" {
+  set_time_limit(2m)
+  play(() => {
+    (ann, bo, cy) = (joined("Ann"), joined("Bo"), joined("Cy"))
+    _ = planned(cy, "Docs", [planned(bo, "App", [planned(ann, "API")])])
+    tab = ann.open_tab("/")
+    tab.resize(390, 844)
+    expect tab.is_visible("Waiting on you: Bo and Cy")
+    tab.resize(1280, 700)
+    expect not tab.is_visible("Waiting on you: Bo and Cy")
+    expect tab.is_visible("2 colleagues are waiting on you")
+  })
+}
+
 test "a colleague who needs two of a member's items is listed once, with both chains" {
   play(() => {
     (ann, bo) = (joined("Ann"), joined("Bo"))

@@ -110,6 +110,28 @@ test "a member finds a colleague's item, waits for it, and stops waiting" with t
   })
 }
 
+test "the list to choose a wait from says when it's empty, and how many it leaves out"
+    with test_tabs {
+  play(() => {
+    (ann, bo) = (joined("Ann"), joined("Bo"))
+    _ = planned(ann, "API")
+    tab = ann.open_tab("/")
+    tab.click("Add a wait to API")
+    expect tab.is_visible(
+      "Your colleagues have no other open items. Ask them to add the one that you need."
+    )
+
+    tab.click("Cancel")
+    for n in 1..=53 { _ = planned(bo, "Job {n}") }
+    wait(3s)
+    tab.click("Add a wait to API")
+    expect tab.count(css(".choice")) == 50 and tab.is_visible("Type to search the other 3.")
+    tab.type("Find a colleague's item", "bo 53")
+    expect tab.texts(css(".choice .title")) == ["Job 53"]
+    expect not tab.screen().contains("Type to search")
+  })
+}
+
 test "someone whose wait is overtaken by the finish is told that it's done" with test_tabs {
   play(() => {
     (ann, bo) = (joined("Ann"), joined("Bo"))
