@@ -1,5 +1,5 @@
-// What the server saves, and the rules that it follows. Rows are held in memory, and each change is
-// synced to a log on disk before the reply is sent.
+// What the server saves. Rows are held in memory, and each change is checked by the rules in rules/
+// and synced to a log on disk before the reply is sent.
 import json { Json }
 import time { Date }
 import server/members
@@ -8,7 +8,16 @@ import server/saved_state
 import server/store
 import ./calendar
 import ./roles { Role }
-import ./team_rules
+import ./rules/check_in_rules
+import ./rules/handover_rules
+import ./rules/invariants
+import ./rules/item_rules
+import ./rules/limit_rules
+import ./rules/offer_rules
+import ./rules/people_rules
+import ./rules/wait_rules
+
+// ## Saved types
 
 // A form shows the message that follows each `where`.
 pub type UserName = Text
@@ -161,6 +170,8 @@ pub type State {
 
 pub State is store.Tables
 
+// ## Lookups
+
 // The date where this person is.
 pub fn State.today_for(self, person_id: Str, now: Moment) -> Date {
   calendar.today(@people.get(person_id)?.zone, now)
@@ -214,6 +225,8 @@ pub fn State.is_on_team(self, person_id: Str) -> Bool {
   @people.get(person_id) is some(person) and not person.has_left
 }
 
+// ## Lookups for claims
+
 // Claims read the rows by these, so that they don't share a slip with the code.
 pub spec fn State.has_open_item(self, id: Str) -> Bool {
   @items.row(id) is some(item) and item.ending is none
@@ -259,6 +272,8 @@ pub spec fn State.is_valid(self) -> Bool {
 
 pub proof fn new_state_is_valid() { claim State {}.is_valid() }
 
+// ## The store
+
 pub const database = saved_state.Database<State>.new()
 
 // Users sign in with an email address that they've shown is theirs. Their session is in a cookie.
@@ -277,8 +292,9 @@ pub State is saved_state.Stored {
   keeps_jobs = true
   staff_role = Role.lead.rank()  // The lowest rank for an export that takes `Staff`.
 
-  // These run after every change, and nothing is saved if one is broken. Each `proved require` also
-  // shows that no mutation can break its rule. team_rules.stet spells them out.
+  // These run after every change, and nothing is saved if one is broken. In rules/, each `check`
+  // names its rules, and a `proved require` there shows that no mutation can break one. Their
+  // definitions follow in the same order, and so do the tests beside each file.
   fn rules(before: State, after: State, edit tx: saved_state.Tx) {
     // A new table won't compile until it's listed here, as a reminder to give it a rule.
     State {
@@ -293,226 +309,21 @@ pub State is saved_state.Stored {
       handover_notices: _,
       check_ins: _,
       lead_notes: _,
-      stale_after,
+      stale_after: _,
       promotions: _,
     } = after
 
-    own_details = tx.keeps_rule(
-      "only a lead can change someone else's details",
-      team_rules.only_own_details(before, after, tx.user_id) or tx.role >= Role.lead.rank(),
-    )
-    proved require own_details
-
-    own_time_away = tx.keeps_rule(
-      "nobody can change someone else's time away",
-      team_rules.only_own_time_away(before, after, tx.user_id),
-    )
-    proved require own_time_away
-
-    free_names = tx.keeps_rule(
-      "nobody is given a name that's in use",
-      team_rules.new_names_are_free(before, after),
-    )
-    proved require free_names
-
-    // These three are only checked, since a proof can't follow the library's edits to an account.
-    tx.guard_rule(
-      "someone is marked as having left just if their account is disabled",
-      team_rules.leavers_are_disabled(after, tx.members),
-    )
-
-    // A lead could otherwise let anyone read the notes for the lead.
-    tx.guard_rule(
-      "only an admin can make someone a lead or an admin",
-      tx.role >= Role.admin.rank()
-        or tx.members.new_roles().all(given => given.role == Role.member.rank()),
-    )
-
-    tx.guard_rule(
-      "someone's standing follows their role",
-      team_rules.standings_follow_roles(after, tx.members),
-    )
-
-    promotions =
-      tx.keeps_rule("a promotion is never backdated", team_rules.promotions_are_new(before, after))
-    proved require promotions
-
-    staleness = tx.keeps_rule(
-      "only a lead can say when items go stale",
-      stale_after == before.stale_after or tx.role >= Role.lead.rank(),
-    )
-    proved require staleness
-
-    own_items = tx.keeps_rule(
-      "only its owner can plan or change an item, though a leaver's can be dropped",
-      team_rules.only_own_items(before, after, tx.user_id),
-    )
-    proved require own_items
-
-    finishing = tx.keeps_rule(
-      "only its owner can finish an item",
-      team_rules.only_owners_finish(before, after, tx.user_id),
-    )
-    proved require finishing
-
-    causes = tx.keeps_rule(
-      "an ending is put down to its true cause",
-      team_rules.causes_are_true(before, after, tx.user_id),
-    )
-    proved require causes
-
-    items_last = tx.keeps_rule(
-      "an item is never erased, and keeps its age",
-      team_rules.items_last(before, after),
-    )
-    proved require items_last
-
-    accepted = tx.keeps_rule(
-      "an item only changes hands when a colleague accepts its offer",
-      team_rules.handovers_are_accepted(before, after, tx.user_id, tx.now),
-    )
-    proved require accepted
-
-    recorded = tx.keeps_rule(
-      "each handover is recorded, for good",
-      team_rules.handovers_are_recorded(before, after, tx.now),
-    )
-    proved require recorded
-
-    announced = tx.keeps_rule(
-      "whoever else waits for an item is told that it has changed hands",
-      team_rules.handovers_are_announced(before, after, tx.user_id),
-    )
-    proved require announced
-
-    // These two aren't invariants, since data that's already over a limit has to load.
-    item_limit = tx.keeps_rule(
-      "no item is opened past its owner's limit",
-      team_rules.new_items_fit(before, after),
-    )
-    proved require item_limit
-
-    wait_limit = tx.keeps_rule(
-      "no wait is added past its waiter's limit",
-      team_rules.new_waits_fit(before, after),
-    )
-    proved require wait_limit
-
-    own_waits = tx.keeps_rule(
-      "only its owner can make an item wait, and only for a colleague's",
-      team_rules.only_own_waits(before, after, tx.user_id),
-    )
-    proved require own_waits
-
-    waits_last = tx.keeps_rule(
-      "a wait stays until it's taken off, or one of its items ends",
-      team_rules.waits_last(before, after, tx.user_id),
-    )
-    proved require waits_last
-
-    told = tx.keeps_rule(
-      "whoever was waiting is told that the item has ended",
-      team_rules.waiters_are_told(before, after, tx.user_id),
-    )
-    proved require told
-
-    true_notices = tx.keeps_rule(
-      "a notice is only left for someone who was waiting, as the item ends",
-      team_rules.notices_are_true(before, after),
-    )
-    proved require true_notices
-
-    wordings = tx.keeps_rule(
-      "only a waiter can give up the wording that they know",
-      team_rules.known_wordings_last(before, after, tx.user_id),
-    )
-    proved require wordings
-
-    own_offers = tx.keeps_rule(
-      "an item is only offered to a colleague, by its owner or by a lead while they're away",
-      team_rules.offers_are_allowed(before, after, tx.user_id, tx.role, tx.now),
-    )
-    proved require own_offers
-
-    // This is only checked, since it reads the accounts.
-    tx.guard_rule(
-      "nothing is offered to someone who hasn't joined",
-      after.offers.all_new_values(
-        before.offers,
-        offer => offer.to_id,
-        id => tx.members.get(id)?.invited != true,
-      ),
-    )
-
-    offers_last = tx.keeps_rule(
-      "nobody else can take an offer away",
-      team_rules.offers_last(before, after, tx.user_id),
-    )
-    proved require offers_last
-
-    offers_end = tx.keeps_rule(
-      "an offer ends with its item, or when its colleague leaves",
-      team_rules.offers_end(before, after),
-    )
-    proved require offers_end
-
-    never_restored = tx.keeps_rule(
-      "an offer of someone else's item doesn't outlast their return",
-      team_rules.offers_end_on_return(before, after, tx.now),
-    )
-    proved require never_restored
-
-    own_answers = tx.keeps_rule(
-      "an answer is only given in one's own name, and only removed by its reader",
-      team_rules.only_own_answers(before, after, tx.user_id),
-    )
-    proved require own_answers
-
-    own_check_ins = tx.keeps_rule(
-      "only its author can write a check-in",
-      team_rules.only_own_check_ins(before, after, tx.user_id),
-    )
-    proved require own_check_ins
-
-    readers = tx.keeps_rule(
-      "a note for the lead gains readers just when its text changes",
-      team_rules.notes_keep_their_readers(before, after),
-    )
-    proved require readers
-
-    check_ins_last = tx.keeps_rule(
-      "a check-in keeps its day and its time",
-      team_rules.check_ins_last(before, after),
-    )
-    proved require check_ins_last
-
-    edits = tx.keeps_rule(
-      "an edit of a check-in is recorded just when a note changes",
-      team_rules.edits_are_recorded(before, after, tx.now),
-    )
-    proved require edits
+    people_rules.check(before, after, edit tx)
+    item_rules.check(before, after, edit tx)
+    wait_rules.check(before, after, edit tx)
+    offer_rules.check(before, after, edit tx)
+    handover_rules.check(before, after, edit tx)
+    limit_rules.check(before, after, edit tx)
+    check_in_rules.check(before, after, edit tx)
   }
 
   // A new release also tests these on the rows that it starts with.
   fn invariants(before: State, after: State, edit checks: saved_state.Checks) {
-    begin_open = team_rules.new_waits_join_open_items(before, after)
-    kept_begin_open = checks.keeps_rule("a new wait joins two open items", begin_open)
-    proved require kept_begin_open
-
-    cleared = team_rules.ended_items_have_no_waits(before, after)
-    kept_cleared = checks.keeps_rule("an item that has ended is in no wait", cleared)
-    proved require kept_cleared
-
-    owned = team_rules.open_items_have_owners(before, after)
-    kept_owned = checks.keeps_rule("an open item's owner is on the team", owned)
-    proved require kept_owned
-
-    none_left = team_rules.leavers_have_no_open_items(before, after)
-    kept_none_left = checks.keeps_rule("nobody leaves the team with an item open", none_left)
-    proved require kept_none_left
-
-    // Each of those looks only at what changed. Together they cover every row.
-    all_hold = checks.have_passed() and begin_open and cleared and owned and none_left
-    proved require if before.is_valid() and all_hold { after.is_valid() }
+    invariants.check(before, after, edit checks)
   }
 }
