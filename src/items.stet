@@ -138,11 +138,11 @@ pub fn drop_all_of(edit db: State, leaver_id: Str, now: Moment) {
     is_by_disabling: true,
   }
 
-  end_all(edit db.items, ids, ending)
+  set_endings(edit db.items, ids, ending)
   waits.clear(edit db, ids)
 }
 
-fn end_all(edit items: ItemTable, ids: [Text], ending: Ending) {
+fn set_endings(edit items: ItemTable, ids: [Text], ending: Ending) {
   claim are_ended(items, old items, ids, ending)
 
   for done, id in ids {

@@ -11,6 +11,7 @@ import ./roles { Role }
 import ./state {
   database, Answer, Handover, Item, ItemTable, Offer, OfferTable, State, Title, max_waits,
 }
+import ./tables
 import ./waits
 
 pub data Choice { key id: Text, name: Text, away_through: Date? }
@@ -230,7 +231,7 @@ fn end_all_by_others(edit offers: OfferTable, saved: ItemTable, owner_id: Str) {
     saved.get(id)?.owner_id == owner_id and offers.get(id)?.by_id != owner_id
   })
 
-  end_all(edit offers, ids)
+  tables.remove_all(edit offers, ids)
 }
 
 // Ends the offers to someone who has left, and those of their items.
@@ -247,17 +248,5 @@ pub fn end_all_with(edit offers: OfferTable, saved: ItemTable, leaver_id: Str) {
     saved.get(id)?.owner_id == leaver_id or offers.get(id)?.to_id == leaver_id
   })
 
-  end_all(edit offers, ids)
-}
-
-fn end_all(edit offers: OfferTable, item_ids: [Text]) {
-  claim every id: Text {
-    if item_ids.has(id) {
-      offers.row(id) is none
-    } else {
-      identical(offers.row(id), (old offers).row(id))
-    }
-  }
-
-  for ended in item_ids { offers.remove(ended) }
+  tables.remove_all(edit offers, ids)
 }

@@ -8,7 +8,6 @@ import calls
 import server/backend { After, Staff, Tx }
 import server/members
 import server/password_reset
-import server/store
 import /share/bidi
 import ./account
 import ./account { UserName }
@@ -19,6 +18,7 @@ import ./offers
 import ./roles
 import ./roles { Role }
 import ./state { database, Person, Standing, State, WaitKey }
+import ./tables
 
 // If the role went to whoever joined first, a stranger could take over a new server. If no admin
 // can sign in, a new ADMIN_EMAIL adds another, who can then disable the old ones.
@@ -155,19 +155,7 @@ fn withdraw_all(staff: Staff, edit db: State, edit tx: Tx, ids: [Text]) {
   }
 
   if ids.any(id => db.owns_open_items(id)) { panic("someone who has never signed in has no items") }
-  remove_all(edit db.people, ids)
-}
-
-fn remove_all(edit people: store.Table<Text, Person>, ids: [Text]) {
-  claim every id: Text {
-    if ids.has(id) {
-      people.row(id) is none
-    } else {
-      identical(people.row(id), (old people).row(id))
-    }
-  }
-
-  for removed in ids { people.remove(removed) }
+  tables.remove_all(edit db.people, ids)
 }
 
 // `shown` is the role that the admin's screen had when they chose. The page asks first if `role` is

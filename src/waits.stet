@@ -10,6 +10,7 @@ import ./state {
   HandoverNotice, HandoverNoticeKey, HandoverNoticeTable, ItemTable, Notice, NoticeTable, State,
   Title, Wait, WaitKey, WaitTable, max_waits,
 }
+import ./tables
 
 // The items that the user's could wait for, by their owner's name.
 export query choices(user: User, db: State, now: Now) -> List<Card> {
@@ -188,7 +189,7 @@ spec fn with_wording(saved: Wait?, title: Title) -> Wait? {
 pub fn clear(edit db: State, ids: [Text]) {
   keys = db.waits.all().keys()
   leave_notices(edit db.notices, db.waits, db.items, keys.filter(key => ids.has(key.1)))
-  remove_all(edit db.waits, keys.filter(key => ids.has(key.0) or ids.has(key.1)))
+  tables.remove_all(edit db.waits, keys.filter(key => ids.has(key.0) or ids.has(key.1)))
 }
 
 fn notice_for(waits: WaitTable, items: ItemTable, key: WaitKey) -> Notice {
@@ -202,12 +203,4 @@ fn leave_notices(edit notices: NoticeTable, waits: WaitTable, items: ItemTable, 
   }
 
   for told in keys { notices.put(told, notice_for(waits, items, told)) }
-}
-
-fn remove_all(edit waits: WaitTable, keys: [WaitKey]) {
-  claim every key: WaitKey {
-    waits.row(key) == if keys.has(key) { none } else { (old waits).row(key) }
-  }
-
-  for cleared in keys { waits.remove(cleared) }
 }
