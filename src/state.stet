@@ -309,7 +309,7 @@ pub State is saved_state.Stored {
       handover_notices: _,
       check_ins: _,
       lead_notes: _,
-      stale_after: _,
+      stale_after,
       promotions: _,
     } = after
 
@@ -320,10 +320,21 @@ pub State is saved_state.Stored {
     handover_rules.check(before, after, edit tx)
     limit_rules.check(before, after, edit tx)
     check_in_rules.check(before, after, edit tx)
+
+    // Keep a `proved require` here. Without one, the prover would ask the rules above of any two
+    // States, and not of each mutation.
+    staleness = tx.keeps_rule(
+      "only a lead can say when items go stale",
+      stale_after == before.stale_after or tx.role >= Role.lead.rank(),
+    )
+    proved require staleness
   }
 
   // A new release also tests these on the rows that it starts with.
   fn invariants(before: State, after: State, edit checks: saved_state.Checks) {
-    invariants.check(before, after, edit checks)
+    all_hold = invariants.check(before, after, edit checks)
+
+    // Each of those looks only at what changed. Together they cover every row.
+    proved require if before.is_valid() and all_hold { after.is_valid() }
   }
 }

@@ -3,7 +3,8 @@ import server/saved_state { Checks }
 import ../state { State }
 import ./terms { are_open }
 
-pub fn check(before: State, after: State, edit checks: Checks) {
+// Returns whether they all hold.
+pub fn check(before: State, after: State, edit checks: Checks) -> Bool {
   begin_open = new_waits_join_open_items(before, after)
   kept_begin_open = checks.keeps_rule("a new wait joins two open items", begin_open)
   proved require kept_begin_open
@@ -20,9 +21,7 @@ pub fn check(before: State, after: State, edit checks: Checks) {
   kept_none_left = checks.keeps_rule("nobody leaves the team with an item open", none_left)
   proved require kept_none_left
 
-  // Each of those looks only at what changed. Together they cover every row.
-  all_hold = checks.have_passed() and begin_open and cleared and owned and none_left
-  proved require if before.is_valid() and all_hold { after.is_valid() }
+  checks.have_passed() and begin_open and cleared and owned and none_left
 }
 
 fn new_waits_join_open_items(before: State, after: State) -> Bool {

@@ -1,6 +1,5 @@
 // The store's rules about items.
 import server/saved_state { Tx }
-import ../roles { Role }
 import ../state { Item, State }
 
 pub fn check(before: State, after: State, edit tx: Tx) {
@@ -25,12 +24,6 @@ pub fn check(before: State, after: State, edit tx: Tx) {
   items_last =
     tx.keeps_rule("an item is never erased, and keeps its age", items_last(before, after))
   proved require items_last
-
-  staleness = tx.keeps_rule(
-    "only a lead can say when items go stale",
-    after.stale_after == before.stale_after or tx.role >= Role.lead.rank(),
-  )
-  proved require staleness
 }
 
 fn only_own_items(before: State, after: State, user_id: Str) -> Bool {

@@ -1,4 +1,5 @@
 import time { Date }
+import ../roles { Role }
 import ../state { Ending, Outcome }
 import ../waits
 import ./changes {
@@ -87,9 +88,4 @@ test "an item that's in no wait can't be erased either" {
   before = example()
   after = edited(before, current => current.items.remove("cy's"))
   expect not items_last(before, after)
-}
-
-test "only a lead can say when items go stale" {
-  expect is_allowed("ann", :lead, current => { current.stale_after = 5 })
-  expect not is_allowed("ann", current => { current.stale_after = 5 })
 }
