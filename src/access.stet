@@ -232,10 +232,25 @@ pub fn item_to_offer(db: State, user: User, id: Str, now: Moment) -> Item {
   found
 }
 
+fn offer_to(db: State, colleague_id: Str, id: Str, now: Moment) -> Offer {
+  if db.standing_offer(id, now) is some(offer) and offer.to_id == colleague_id { return offer }
+  fail calls.invalid("That offer no longer stands.")
+}
+
 // Only its colleague may answer an offer.
 pub fn offer_to_answer(db: State, user: User, id: Str, now: Moment) -> Offer {
-  if db.standing_offer(id, now) is some(offer) and offer.to_id == user.id { return offer }
-  fail calls.invalid("That offer no longer stands.")
+  offer_to(db, user.id, id, now)
+}
+
+fn may_withdraw(user: User, owner_id: Str, maker_id: Str) -> Bool {
+  user.id == owner_id or user.id == maker_id
+}
+
+pub fn check_may_withdraw(db: State, user: User, id: Str, to_id: Str, now: Moment) {
+  offer = offer_to(db, to_id, id, now)
+  if not may_withdraw(user, item(db, user, id).owner_id, offer.by_id) {
+    fail calls.forbidden("Only its maker or the item's owner can withdraw that offer.")
+  }
 }
 
 // The answers that the user hasn't dismissed, the oldest first.
@@ -258,10 +273,6 @@ pub fn noticed_handovers(db: State, user: User, waiting: Card) -> List<(Handover
   db.handovers.get_all(
     db.handover_notices.all().under(waiting.id).keys().map(key => (copy key.1, key.2))
   )
-}
-
-pub fn may_withdraw(user: User, owner_id: Str, maker_id: Str) -> Bool {
-  user.id == owner_id or user.id == maker_id
 }
 
 // ## Check-ins

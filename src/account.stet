@@ -50,9 +50,7 @@ export mutation set_zone(user: User, edit db: State, now: Now, zone: Text) {
 
   var person = access.own_details(db, user)
   person.zone = zone
-  offers.end_if_back(edit db, user.id, now)
-  db.people.put(user.id, person)
-  offers.end_if_back(edit db, user.id, now)
+  offers.change_calendar(edit db, user.id, now, draft => draft.people.put(user.id, person))
 }
 
 export mutation sign_in(edit session: Session, email: Text, password: Password) by anyone {

@@ -21,14 +21,12 @@ export mutation set(user: User, edit db: State, now: Now, first: Date, last: Dat
     fail calls.invalid("The last day can't be in the past.", field: "last")
   }
 
-  offers.end_if_back(edit db, user.id, now)
-  db.time_away.put(user.id, Period { first, last })
-  offers.end_if_back(edit db, user.id, now)
+  period = Period { first, last }
+  offers.change_calendar(edit db, user.id, now, draft => draft.time_away.put(user.id, period))
 }
 
 export mutation clear(user: User, edit db: State, now: Now) {
   claim db.time_away.row(user.id) is none
 
-  db.time_away.remove(user.id)
-  offers.end_if_back(edit db, user.id, now)
+  offers.change_calendar(edit db, user.id, now, draft => draft.time_away.remove(user.id))
 }

@@ -8,11 +8,11 @@ import ./access
 import ./account
 import ./items
 import ./roles { Role }
-import ./state {
-  database, Answer, Handover, Item, ItemTable, Offer, OfferTable, State, Title, max_waits,
-}
+import ./state { database, Answer, Handover, Item, ItemTable, Offer, OfferTable, State, Title }
 import ./tables
 import ./waits
+
+// ## Making and withdrawing an offer
 
 pub data Choice { key id: Text, name: Text, away_through: Date? }
 
@@ -73,17 +73,29 @@ export mutation withdraw(user: User, edit db: State, now: Now, id: Text, to_id: 
     )
   }
 
-  offer = db.standing_offer(id, now) else fail no_longer_stands()
-  if offer.to_id != to_id { fail no_longer_stands() }
-  if not access.may_withdraw(user, item.owner_id, offer.by_id) {
-    fail calls.forbidden("Only its maker or the item's owner can withdraw that offer.")
-  }
-
+  access.check_may_withdraw(db, user, id, to_id, now)
   db.offers.remove(id)
 }
 
-// `shown` is the wording that their screen had. Changes are saved one at a time, so if the item or
-// the offer ends at the same moment, whichever comes second finds the other done.
+// ## Answering one
+
+// An offer as its colleague answers it. `shown` is the wording that their screen had.
+type SeenOffer { item_id: Text, item: Item, offer: Offer, shown: Title }
+  claim @item.title == @shown
+
+// If the item has been reworded since, the refusal ends with `advice`.
+fn seen_offer(db: State, user: User, id: Str, shown: Title, now: Moment, advice: Str) -> SeenOffer {
+  offer = access.offer_to_answer(db, user, id, now)
+  item = access.item(db, user, id)
+  if item.title != shown {
+    fail calls.invalid("It's been reworded to “{bidi.isolate(item.title)}”. {advice}")
+  }
+
+  SeenOffer { item_id: id, item, offer, shown }
+}
+
+// Changes are saved one at a time, so if the item or the offer ends at the same moment, whichever
+// comes second finds the other done.
 export mutation accept(user: User, edit db: State, edit tx: Tx, id: Text, shown: Title) {
   claim succeeds == may_accept(old db, user.id, id, shown, tx.now)
   claim db.items.differs_only_at(old db.items, id) and db.offers.differs_only_at(old db.offers, id)
@@ -96,37 +108,16 @@ export mutation accept(user: User, edit db: State, edit tx: Tx, id: Text, shown:
   // No wait is lost or changed, and nor is any news of one.
   claim identical(db.waits, old db.waits) and identical(db.notices, old db.notices)
 
-  offer = access.offer_to_answer(db, user, id, tx.now)
+  seen = seen_offer(db, user, id, shown, tx.now, "Accept again if you still want it.")
   access.check_on_team(db, user)
-  item = access.item(db, user, id)
-  if item.ending is not none or item.owner_id == user.id {
+  if seen.item.ending is not none or seen.item.owner_id == user.id {
     panic("the store's rules end an offer when its item ends or changes hands")
   }
 
-  if item.title != shown {
-    fail calls.invalid(
-      "It's been reworded to “{bidi.isolate(item.title)}”. Accept again if you still want it."
-    )
-  }
-
   items.check_has_room(db, user.id)
-  db.items.put(id, Item { ..item, owner_id: user.id })
-  if db.waits.count_under(id) > 0 and db.count_waits(user.id) > max_waits {
-    fail calls.invalid(
-      "Your items can have at most {max_waits} waits in all, and this one's would pass that. Take some off first."
-    )
-  }
-
-  answer(edit db, edit tx, id, item, offer, shown, is_accepted: true)
-  number = db.handovers.count_under(id)
-  waits.tell_of_handover(edit db, id, number, user.id)
-  db.handovers.insert((id, number), Handover {
-    from_id: item.owner_id,
-    from_date: db.today_for(item.owner_id, tx.now),
-    to_id: user.id,
-    to_date: db.today_for(user.id, tx.now),
-    at: tx.now,
-  })
+  waits.check_has_room_for_item(db, user.id, id)
+  answer(edit db, edit tx, seen, is_accepted: true)
+  hand_over(edit db, id, seen.item, user.id, tx.now)
 }
 
 spec fn may_accept(db: State, person_id: Str, id: Str, shown: Str, now: Moment) -> Bool {
@@ -140,6 +131,19 @@ spec fn may_accept(db: State, person_id: Str, id: Str, shown: Str, now: Moment) 
     and (db.waits.count_under(id) == 0 or waits_with_it <= 200)
 }
 
+fn hand_over(edit db: State, id: Str, item: Item, to_id: Str, now: Moment) {
+  db.items.put(id, Item { ..item, owner_id: to_id })
+  number = db.handovers.count_under(id)
+  waits.tell_of_handover(edit db, id, number, to_id)
+  db.handovers.insert((id, number), Handover {
+    from_id: item.owner_id,
+    from_date: db.today_for(item.owner_id, now),
+    to_id,
+    to_date: db.today_for(to_id, now),
+    at: now,
+  })
+}
+
 export mutation decline(user: User, edit db: State, edit tx: Tx, id: Text, shown: Title) {
   claim succeeds
     == ((old db.offers).row(id)?.to_id == user.id
@@ -149,31 +153,14 @@ export mutation decline(user: User, edit db: State, edit tx: Tx, id: Text, shown
     and db.offers.differs_only_at(old db.offers, id)
   claim if succeeds { is_answered(db, old db, id, shown, is_accepted: false) }
 
-  offer = access.offer_to_answer(db, user, id, tx.now)
-  item = access.item(db, user, id)
-  if item.title != shown {
-    fail calls.invalid(
-      "It's been reworded to “{bidi.isolate(item.title)}”. Decline again if you still don't want it."
-    )
-  }
-
-  answer(edit db, edit tx, id, item, offer, shown, is_accepted: false)
+  seen = seen_offer(db, user, id, shown, tx.now, "Decline again if you still don't want it.")
+  answer(edit db, edit tx, seen, is_accepted: false)
 }
 
-// Ends the offer, and tells the item's owner and the offer's maker. An answer is always to `shown`,
-// the wording that the colleague saw.
-fn answer(
-  edit db: State,
-  edit tx: Tx,
-  id: Str,
-  item: Item,
-  offer: Offer,
-  shown: Str,
-  is_accepted: Bool,
-) {
-  proved require item.title == shown
-
-  db.offers.remove(id)
+// Ends the offer, and tells the item's owner and the offer's maker.
+fn answer(edit db: State, edit tx: Tx, seen: SeenOffer, is_accepted: Bool) {
+  SeenOffer { item_id, item, offer, .. } = seen
+  db.offers.remove(item_id)
   answer_id = tx.new_id()
   given = Answer {
     title: item.title,
@@ -208,17 +195,19 @@ export mutation dismiss_answer(user: User, edit db: State, id: Text) {
   db.answers.remove((user.id, id))
 }
 
-fn no_longer_stands() -> calls.CallError { calls.invalid("That offer no longer stands.") }
+// ## Offers that end with no answer
 
-// Removes others' offers of this person's items, unless they're away. Call it both before and after
-// changing their period or their zone, so that going away again restores none.
-pub fn end_if_back(edit db: State, owner_id: Str, now: Moment) {
-  if db.away_through(owner_id, now) is none {
-    end_all_by_others(edit db.offers, db.items, owner_id)
+// Makes a change to someone's period away or to their zone. Others' offers of their items end
+// unless they're away both before and after it, so going away again restores none.
+pub fn change_calendar(edit db: State, owner_id: Str, now: Moment, change: fn(edit State)) {
+  was_away = db.away_through(owner_id, now) is not none
+  change(edit db)
+  if not was_away or db.away_through(owner_id, now) is none {
+    end_those_by_others(edit db.offers, db.items, owner_id)
   }
 }
 
-fn end_all_by_others(edit offers: OfferTable, saved: ItemTable, owner_id: Str) {
+fn end_those_by_others(edit offers: OfferTable, saved: ItemTable, owner_id: Str) {
   claim every id: Text {
     if saved.row(id)?.owner_id == owner_id and (old offers).row(id)?.by_id != owner_id {
       offers.row(id) is none
@@ -235,7 +224,7 @@ fn end_all_by_others(edit offers: OfferTable, saved: ItemTable, owner_id: Str) {
 }
 
 // Ends the offers to someone who has left, and those of their items.
-pub fn end_all_with(edit offers: OfferTable, saved: ItemTable, leaver_id: Str) {
+pub fn end_for_leaver(edit offers: OfferTable, saved: ItemTable, leaver_id: Str) {
   claim every id: Text {
     if saved.row(id)?.owner_id == leaver_id or (old offers).row(id)?.to_id == leaver_id {
       offers.row(id) is none

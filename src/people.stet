@@ -225,7 +225,7 @@ export mutation set_disabled(
   }
 
   if is_disabled {
-    offers.end_all_with(edit db.offers, db.items, id)
+    offers.end_for_leaver(edit db.offers, db.items, id)
     items.drop_all_of(edit db, id, tx.now)
   }
 

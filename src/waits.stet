@@ -64,6 +64,19 @@ export mutation add(user: User, edit db: State, now: Now, id: Text, needed_id: T
   db.notices.remove((id, needed_id))
 }
 
+// Refuses to let someone take over an item whose own waits would put them past the limit.
+pub fn check_has_room_for_item(db: State, person_id: Str, id: Str) {
+  if db.waits.count_under(id) == 0 { return }
+  with_it = db.waits.all()
+    .to_list()
+    .count(((key, _)) => key.0 == id or db.items.get(key.0)?.owner_id == person_id)
+  if with_it > max_waits {
+    fail calls.invalid(
+      "Your items can have at most {max_waits} waits in all, and this one's would pass that. Take some off first."
+    )
+  }
+}
+
 export mutation remove(user: User, edit db: State, id: Text, needed_id: Text) {
   claim succeeds == (old db).is_owner(user.id, id)
   claim db.waits.differs_only_at(old db.waits, (id, needed_id))
