@@ -2,7 +2,7 @@
 // test the user themselves.
 import calls
 import time { Date }
-import server/backend { User }
+import server/backend { Staff, User }
 import server/private_rows { Private }
 import ./account
 import ./board { Board, Card, Link, Offered }
@@ -18,6 +18,19 @@ import ./state {
 // An admin can do all that a lead can.
 pub fn is_lead(user: User) -> Bool { user.role >= Role.lead.rank() }
 pub fn is_admin(user: User) -> Bool { user.role >= Role.admin.rank() }
+
+pub fn check_may_give_roles(staff: Staff) {
+  if staff.role < Role.admin.rank() { fail calls.forbidden("You aren't allowed to do that.") }
+}
+
+pub fn check_may_invite_as(staff: Staff, role: Role) {
+  if role is not :member { check_may_give_roles(staff) }
+}
+
+// Whether People offers to change an account. Stet's accounts refuse a change to any other.
+pub fn may_change_account(staff: Staff, id: Str, rank: Int) -> Bool {
+  rank < staff.role or (rank == staff.role and staff.role >= Role.admin.rank() and id != staff.id)
+}
 
 pub fn own_details(db: State, user: User) -> Person {
   db.people.get(user.id) else fail calls.not_found("Your account has been removed.")

@@ -2,13 +2,11 @@
 import tasks
 import test_tabs { css }
 import server/scenarios { TestClient }
-import ./account
 import ./helpers {
   email_of, id_of, invitation_from, is_accepted, joined, joined_with_id, signed_in,
 }
 import ./main { play, play_without_page }
 import ./people
-import ./roles { Role }
 import ./team
 
 with scenarios

@@ -16,14 +16,15 @@ import server/saved_state
 import ./access
 import ./people
 import ./privacy
+import ./role_changes
 import ./routes
 import ./state { database }
 
 // Only access.lead_note can look inside a note for the lead.
 claim never uses private_rows.read_as except [access.lead_note]
 
-// So every demotion has to meet what people.save_with_role requires.
-claim never uses members.set_role except [people.save_with_role]
+// role_changes.grant lowers no role, so every demotion has to meet what people.set_role claims.
+claim never uses members.set_role except [role_changes.grant, people.set_role]
 
 fn main() {
   system.private_file_modes()  // so that this machine's other users can't read what it saves

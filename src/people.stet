@@ -7,18 +7,17 @@
 import calls
 import server/backend { After, Staff, Tx }
 import server/members
-import server/password_reset
 import /share/bidi
-import ./account
+import ./access
 import ./account { UserName }
 import ./account_mail
+import ./invitations { Invitation }
 import ./items
 import ./names
 import ./offers
-import ./roles
+import ./role_changes
 import ./roles { Role }
-import ./state { database, Person, Standing, State, WaitKey }
-import ./tables
+import ./state { database, Person, State, WaitKey }
 
 // If the role went to whoever joined first, a stranger could take over a new server. If no admin
 // can sign in, a new ADMIN_EMAIL adds another, who can then disable the old ones.
@@ -30,41 +29,10 @@ pub fn add_first_admin() {
     Role.admin.rank(),
     (draft, admin) => {
       name = names.for_new_admin(draft.state)
-      standing = next_promotion(edit draft.state)
+      standing = role_changes.next_promotion(edit draft.state)
       draft.state.people.insert(admin.id, Person { name, standing })
     },
   )
-}
-
-fn next_promotion(edit db: State) -> Standing {
-  db.promotions += 1
-  :promoted(db.promotions)
-}
-
-// A demotion needs `shown`, the role that the admin saw when the page asked them. A move between
-// lead and admin leaves their standing as it was.
-fn save_with_role(
-  staff: Staff,
-  edit db: State,
-  edit tx: Tx,
-  id: Str,
-  take person: Person,
-  role: Role,
-  shown: Role? = none,
-) {
-  proved require if tx.members.get(id) is some(was) and role.rank() < was.role {
-    shown == roles.with_rank(was.role)
-  }
-
-  old_rank = tx.members.get(id)?.role else fail calls.not_found()
-  members.set_role(edit tx, id, role.rank(), members.as_staff(staff), database)
-  if role is :member {
-    person.standing = :member
-  } else if old_rank < Role.lead.rank() {
-    person.standing = next_promotion(edit db)
-  }
-
-  db.people.put(id, person)
 }
 
 pub data Account {
@@ -87,10 +55,11 @@ export query list(staff: Staff) -> List<Account> {
     lower_roles: Role.all.filter(role => role.rank() < member.role),
     is_invited: member.invited,
     is_disabled: member.disabled,
-    may_change: member.role < staff.role
-      or (member.role == staff.role and staff.role >= Role.admin.rank() and member.id != staff.id),
+    may_change: access.may_change_account(staff, member.id, member.role),
   })
 }
+
+// ## Invitations
 
 // Adds a member, and mails them a link. Until they've used it, inviting them again sends a new one.
 // Checking the mail settings needs a port, which a transaction can't use. So this returns `After`,
@@ -100,63 +69,12 @@ export mutation invite(_: Staff, name: UserName, email: Text, role: Role) -> Aft
   After(Invitation { name, email, role })
 }
 
-data Invitation { name: UserName, email: Text, role: Role }
-
-Invitation is backend.Change {
-  fn save(self, staff: Staff, edit db: State, edit tx: Tx) {
-    if @role is not :member { roles.check_at_least(staff.role, :admin) }
-    member = password_reset.invite(edit tx, @email, members.as_staff(staff), database)
-    if tx.members.get(member.id) is some(was) and @role.rank() < was.role {
-      (name, held) = (bidi.isolate(account.name_of(db, member.id)), roles.with_rank(was.role))
-      fail calls.invalid(
-        "{name} is already invited as {held.with_article()}. Choose that role to send it again, or change it in the list."
-      )
-    }
-
-    names.check_free_for(db, member.id, @name)
-    saved = db.people.get(member.id)
-    standing = saved?.standing else :member
-    person = Person { name: @name, zone: saved?.zone, standing, invited_by: staff.id }
-    save_with_role(staff, edit db, edit tx, member.id, person, @role)
-
-    // The store's rule on names is too slow to prove of this change without these steps.
-    prove db.people.differs_only_at(old db.people, member.id)
-      and db.people.row(member.id)?.name == @name
-    prove ((old db.people).row(member.id) is some(was)
-        and names.key_of(was.name) == names.key_of(@name))
-      or db.people.entries()
-        .all(((id, other)) => id == member.id or names.key_of(other.name) != names.key_of(@name))
-  }
-}
-
-// Removes someone who hasn't accepted, which ends their link and frees their name and address.
+// `id` is that of someone who hasn't accepted their invitation.
 export mutation withdraw(staff: Staff, edit db: State, edit tx: Tx, id: Text) {
-  withdraw_all(staff, edit db, edit tx, [id])
+  invitations.remove_invitees(staff, edit db, edit tx, [id])
 }
 
-// Someone who loses their rights could otherwise get back in, by an invitation to a second address.
-fn withdraw_all_from(staff: Staff, edit db: State, edit tx: Tx, sender_id: Str) {
-  ids = db.people.all().keys().filter(id => {
-    db.people.get(id)?.invited_by == sender_id and tx.members.get(id)?.invited == true
-  })
-
-  withdraw_all(staff, edit db, edit tx, ids)
-}
-
-fn withdraw_all(staff: Staff, edit db: State, edit tx: Tx, ids: [Text]) {
-  claim every item_id: Text {
-    if db.items.row(item_id) is some(item) and item.ending is none {
-      identical(db.people.row(item.owner_id), (old db.people).row(item.owner_id))
-    }
-  }
-
-  for id in ids {
-    members.withdraw_invitation(edit tx, id, members.as_staff(staff), database)
-  }
-
-  if ids.any(id => db.owns_open_items(id)) { panic("someone who has never signed in has no items") }
-  tables.remove_all(edit db.people, ids)
-}
+// ## Roles
 
 // `shown` is the role that the admin's screen had when they chose. The page asks first if `role` is
 // below it.
@@ -173,18 +91,25 @@ export mutation set_role(
     (old tx).members.get(id) is some(was) and roles.with_rank(was.role) == shown
   }
 
-  roles.check_at_least(staff.role, :admin)
+  access.check_may_give_roles(staff)
   person = db.people.get(id) else fail calls.not_found()
-  held = roles.with_rank(tx.members.get(id)?.role else fail calls.not_found())
+  rank = role_changes.rank_of(tx, id)
+  held = roles.with_rank(rank)
   if held != shown {
     fail calls.invalid(
       "{bidi.isolate(person.name)} is now {held.with_article()}. Choose again if you still want to change that."
     )
   }
 
-  save_with_role(staff, edit db, edit tx, id, person, role, shown: shown)
-  if role.rank() < held.rank() { withdraw_all_from(staff, edit db, edit tx, id) }
+  if role.rank() < rank {
+    role_changes.demote(staff, edit db, edit tx, id, role)
+    invitations.withdraw_sent_by(staff, edit db, edit tx, id)
+  } else {
+    role_changes.grant(staff, edit db, edit tx, id, rank, role)
+  }
 }
+
+// ## Disabling
 
 // For someone who has left. They're signed out and can't sign in, their invitations are withdrawn,
 // their open items are dropped, and any offer of those, or to them, ends.
@@ -215,7 +140,7 @@ export mutation set_disabled(
 
   if is_disabled {
     members.disable(edit tx, id, members.as_staff(staff), database)
-    withdraw_all_from(staff, edit db, edit tx, id)
+    invitations.withdraw_sent_by(staff, edit db, edit tx, id)
   } else {
     members.enable(edit tx, id, members.as_staff(staff), database)
   }
