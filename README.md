@@ -132,7 +132,7 @@ Everything else, which includes all of the page. So are these:
 The tests play several people at once, with screens that are out of date, lost replies and crashes. Most races are tried in some dozens of orders, and those at a limit in only a few. `stet test --for 5m` tries more. The whole server, the readers of each note for the lead with the edits that they're shown, and the circles are compared with plain models on generated input. test/large_team.py runs 40 people, 400 open items and 500 waits through the built server, test/full_lists.py races past the limits, test/handovers.py hands over a full list while its owner races to drop it, and test/long_texts.py sends each export the longest text that fits.
 
 ## Reading the code
-Start with src/state.stet and src/rules/, which have the data and its rules, and src/access.stet, which says who may see and do what. src/graph.stet and src/board.stet work out who is held up, and src/proofs/ has the lemmas for that. src/offers.stet has offers and handovers. The page starts in site/src/app.stet.
+Start with src/state.stet and src/rules/, which have the data and its rules, and src/access.stet, which says who may see and do what. src/graph.stet and src/board.stet work out who is held up, and src/proofs/ has the lemmas for that. src/offers.stet has offers and handovers, and src/news.stet has what a waiter is told. The page starts in site/src/app.stet.
 
 The page uses Stet's look, data table, zoomable frame, dialogs, menus, toasts and combobox. It leaves out these parts that might have fitted:
 - **tree_view** for the chains, since waits join up and go round, and a chain should be readable without opening anything.

@@ -1,4 +1,4 @@
-// What Today tells a member about offers and handovers.
+// The offers that a member has to answer, and the answers to theirs, as Today shows them.
 import server/backend { User }
 import ./access
 import ./account
@@ -16,17 +16,6 @@ pub data Answered {
   owner: Text?,
   colleague: Text,
   is_accepted: Bool,
-  at: Moment,
-}
-
-// Says that an item changed hands while the member's `item_id` was waiting for it.
-pub data Passed {
-  item_id: Text,
-  needed_id: Text,
-  number: Int,
-  title: Text,
-  from: Text,
-  to: Text,
   at: Moment,
 }
 
@@ -64,19 +53,5 @@ pub fn answers(db: State, user: User) -> List<Answered> {
     colleague: account.name_of(db, answer.to_id),
     is_accepted: answer.is_accepted,
     at: answer.at,
-  })
-}
-
-pub fn handovers(db: State, user: User, items: [OpenItem]) -> List<Passed> {
-  items.flat_map(item => {
-    access.noticed_handovers(db, user, item.card).map((((needed_id, number), handover)) => Passed {
-      item_id: item.card.id,
-      needed_id,
-      number,
-      title: db.title_of(needed_id),
-      from: account.name_of(db, handover.from_id),
-      to: account.name_of(db, handover.to_id),
-      at: handover.at,
-    })
   })
 }

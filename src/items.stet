@@ -2,6 +2,7 @@
 import calls { Edit }
 import server/backend { Now, Tx, User }
 import ./access
+import ./news
 import ./state { Ending, Item, ItemTable, State, WaitKey, max_open_items }
 import ./waits
 
@@ -47,7 +48,7 @@ export mutation reword(user: User, edit db: State, id: Text, title: Edit<Title>)
   claim every key: WaitKey { db.waits.row(key)?.since == (old db.waits).row(key)?.since }
 
   var item = access.own_open_item(db, user, id)
-  waits.keep_wording(edit db.waits, id, item.title)
+  news.keep_wording(edit db.waits, id, item.title)
   item.title = title.over(item.title)
   db.items.put(id, item)
   item.title

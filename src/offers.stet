@@ -7,6 +7,7 @@ import /share/bidi
 import ./access
 import ./account
 import ./items
+import ./news
 import ./roles { Role }
 import ./state { database, Answer, Handover, Item, ItemTable, Offer, OfferTable, State, Title }
 import ./tables
@@ -134,7 +135,7 @@ spec fn may_accept(db: State, person_id: Str, id: Str, shown: Str, now: Moment) 
 fn hand_over(edit db: State, id: Str, item: Item, to_id: Str, now: Moment) {
   db.items.put(id, Item { ..item, owner_id: to_id })
   number = db.handovers.count_under(id)
-  waits.tell_of_handover(edit db, id, number, to_id)
+  news.tell_of_handover(edit db, id, number, to_id)
   db.handovers.insert((id, number), Handover {
     from_id: item.owner_id,
     from_date: db.today_for(item.owner_id, now),

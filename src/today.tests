@@ -1,5 +1,6 @@
 import test_tabs { css }
 import server/scenarios { wait }
+import ./account
 import ./helpers { joined, planned }
 import ./items
 import ./main { play }

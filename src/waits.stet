@@ -1,4 +1,4 @@
-// Saying what an item is waiting for.
+// Saying what an item is waiting for, and dismissing the news of it.
 import calls
 import text_search
 import server/backend { Now, User }
@@ -6,10 +6,8 @@ import /share/bidi
 import ./access
 import ./account
 import ./board { Card }
-import ./state {
-  HandoverNotice, HandoverNoticeKey, HandoverNoticeTable, ItemTable, Notice, NoticeTable, State,
-  Title, Wait, WaitKey, WaitTable, max_waits,
-}
+import ./news
+import ./state { State, Title, Wait, max_waits }
 import ./tables
 
 // The items that the user's could wait for, by their owner's name.
@@ -133,87 +131,9 @@ export mutation dismiss_handover(
   db.handover_notices.remove((id, needed_id, number))
 }
 
-// Leaves a notice on each item that waits for this one, apart from its new owner's.
-pub fn tell_of_handover(edit db: State, needed_id: Str, number: Int, new_owner_id: Str) {
-  claim identical(db, State { ..old db, handover_notices: db.handover_notices })
-  claim every key: HandoverNoticeKey {
-    if key.1 == needed_id
-        and key.2 == number
-        and db.waits.row((key.0, key.1)) is not none
-        and not db.is_owner(new_owner_id, key.0) {
-      db.handover_notices.row(key) is not none
-    } else {
-      identical(db.handover_notices.row(key), (old db.handover_notices).row(key))
-    }
-  }
-
-  keys = db.waits.all()
-    .keys()
-    .filter(key => key.1 == needed_id and db.items.get(key.0)?.owner_id != new_owner_id)
-  leave_handover_notices(edit db.handover_notices, keys, number)
-}
-
-fn leave_handover_notices(edit notices: HandoverNoticeTable, keys: [WaitKey], number: Int) {
-  claim every key: HandoverNoticeKey {
-    if key.2 == number and keys.has((key.0, key.1)) {
-      notices.row(key) is not none
-    } else {
-      identical(notices.row(key), (old notices).row(key))
-    }
-  }
-
-  for told in keys { notices.put((told.0, told.1, number), HandoverNotice {}) }
-}
-
-// Saves an item's wording in each wait on it that has none, before that's reworded.
-pub fn keep_wording(edit waits: WaitTable, needed_id: Str, title: Title) {
-  claim every key: WaitKey {
-    waits.row(key)
-      == if key.1 == needed_id {
-        with_wording((old waits).row(key), title)
-      } else {
-        (old waits).row(key)
-      }
-  }
-
-  keys = waits.all().keys().filter(key => key.1 == needed_id)
-  for done, kept in keys {
-    invariant every key: WaitKey {
-      waits.row(key)
-        == if keys[..done].has(key) {
-          with_wording((old waits).row(key), title)
-        } else {
-          (old waits).row(key)
-        }
-    }
-
-    _ = waits.update(kept, wait => {
-      if wait.known_as is none { wait.known_as = title }
-    })
-  }
-}
-
-spec fn with_wording(saved: Wait?, title: Title) -> Wait? {
-  wait = try saved
-  Wait { ..wait, known_as: wait.known_as else title }
-}
-
 // Removes every wait on items that have just ended, and every wait of their own.
 pub fn clear(edit db: State, ids: [Text]) {
   keys = db.waits.all().keys()
-  leave_notices(edit db.notices, db.waits, db.items, keys.filter(key => ids.has(key.1)))
+  news.tell_of_endings(edit db.notices, db.waits, db.items, keys.filter(key => ids.has(key.1)))
   tables.remove_all(edit db.waits, keys.filter(key => ids.has(key.0) or ids.has(key.1)))
-}
-
-fn notice_for(waits: WaitTable, items: ItemTable, key: WaitKey) -> Notice {
-  Notice { known_as: waits.get(key)?.known_as else items.get(key.1)?.title }
-}
-
-fn leave_notices(edit notices: NoticeTable, waits: WaitTable, items: ItemTable, keys: [WaitKey]) {
-  claim every key: WaitKey {
-    notices.row(key)
-      == if keys.has(key) { some(notice_for(waits, items, key)) } else { (old notices).row(key) }
-  }
-
-  for told in keys { notices.put(told, notice_for(waits, items, told)) }
 }

@@ -2,8 +2,7 @@
 import icons { Icon }
 import widgets/relative_time { RelativeTime }
 import ../../src/board { Card }
-import ../../src/inbox { Passed }
-import ../../src/today { News }
+import ../../src/news { EndingNews, HandoverNews }
 import ../../src/waits
 import ./badges { WaitingFor }
 import ./isolated { Isolated }
@@ -36,7 +35,7 @@ pub view RewordingStrip(item: Card, needed: Card, was: Str) {
   </div>
 }
 
-pub view HandoverStrip(item: Card, passed: Passed) {
+pub view HandoverStrip(item: Card, passed: HandoverNews) {
   <div class="strip handover">
     <Icon name={icons.forward}/>
     <p>
@@ -58,12 +57,12 @@ pub view HandoverStrip(item: Card, passed: Passed) {
   </div>
 }
 
-view Wordings(news: News) {
+view Wordings(news: EndingNews) {
   "“" <Isolated text={news.title}/> "”"
   if news.was is some(was) { " (it was “" <Isolated text={was}/> "”)" }
 }
 
-pub view NewsStrip(news: News) {
+pub view NewsStrip(news: EndingNews) {
   live is_good = news.ending?.outcome == :finished
 
   <div class="strip news" class.good={@is_good}>

@@ -4,6 +4,7 @@
 import time { Date }
 import server/members
 import server/saved_state { Tx }
+import ../news
 import ../roles { Role }
 import ../state { database, Ending, Handover, Item, Notice, Offer, Outcome, Person, State, Wait }
 import ../waits
@@ -92,7 +93,7 @@ pub fn mark_as_left(edit current: State, id: Str) {
 pub fn hand_over(edit current: State, to_id: Str) {
   _ = current.items.update("1", item => { item.owner_id = to_id })
   current.offers.remove("1")
-  waits.tell_of_handover(edit current, "1", 0, to_id)
+  news.tell_of_handover(edit current, "1", 0, to_id)
   current.handovers.put(("1", 0), Handover {
     from_id: "ann",
     from_date: day,

@@ -1,7 +1,7 @@
 import time { Date }
+import ../news
 import ../roles { Role }
 import ../state { Ending, Outcome }
-import ../waits
 import ./changes {
   broken_rule, day, edited, end_item, example, is_allowed, mark_as_left, member_and_lead,
 }
@@ -10,7 +10,7 @@ test "only its owner can plan or change an item" {
   (id, anns_item) = (each("1", "2"), Item { owner_id: "ann", title: "Docs", planned_on: day })
   user_id = each("ann", "bo")
   is_saved = is_allowed(user_id, current => {
-    waits.keep_wording(edit current.waits, id, "API")
+    news.keep_wording(edit current.waits, id, "API")
     current.items.put(id, anns_item)
   })
 
