@@ -53,11 +53,11 @@ button.tick:is(:hover, :focus-visible) { border-color: var(--success-mark); colo
 .strip > svg { flex: none; width: .9rem; height: .9rem }
 .strip p { margin: 0; padding-block: .3rem; overflow-wrap: anywhere }
 .rewording { margin-inline-start: 1.375rem; max-width: calc(100% - 1.375rem) }
-.news, .rewording, .handover { background: var(--warning-soft); color: var(--warning) }
+.ending, .rewording, .handover, .answer { background: var(--warning-soft); color: var(--warning) }
 .strip p:last-child { padding-inline-end: .5rem }
 .strip > button { flex: none }
 .offer { background: var(--accent); color: var(--primary-text) }
-.news.good { background: var(--success-soft); color: var(--success) }
+.strip.good { background: var(--success-soft); color: var(--success) }
 
 .incoming { display: grid; gap: .75rem; list-style: none; margin: 0; padding: 0 }
 .incoming li { display: grid; gap: .375rem; margin: 0; border-color: var(--primary-text); overflow-wrap: anywhere }

@@ -19,7 +19,7 @@ test "a drop is put down to the disabling, until its owner drops the item hersel
     wait(5m + 5s)
     (bos, journal, anns) =
       (bo.open_tab("/"), lee.open_tab("/journal"), signed_in("Ann").open_tab("/"))
-    expect bos.texts(css(".news p"))
+    expect bos.texts(css(".ending p"))
       == ["“API” was dropped because Ann's account was disabled 5 minutes ago"]
     expect journal.texts(css(".deeds small")) == ["Dropped because Ann's account was disabled"]
     expect anns.texts(css(".ended-items small"))
@@ -27,7 +27,7 @@ test "a drop is put down to the disabling, until its owner drops the item hersel
 
     for button in ["Reopen API", "More for API", "Drop"] { anns.click(button) }
     wait(2m + 5s)
-    expect bos.texts(css(".news p")) == ["Ann dropped “API” 2 minutes ago"]
+    expect bos.texts(css(".ending p")) == ["Ann dropped “API” 2 minutes ago"]
     expect journal.texts(css(".deeds .badge")) == ["Dropped", "Planned"]
       and journal.count(css(".deeds small")) == 0
     expect anns.texts(css(".ended-items small")) == ["You dropped it today"]

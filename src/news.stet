@@ -8,11 +8,13 @@ import ./access
 import ./account
 import ./listing { OpenItem }
 import ./state {
-  Ending, HandoverNotice, HandoverNoticeKey, HandoverNoticeTable, ItemTable, Notice, NoticeTable,
-  State, Title, Wait, WaitKey, WaitTable,
+  HandoverNotice, HandoverNoticeKey, HandoverNoticeTable, ItemTable, Notice, NoticeTable, State,
+  Title, Wait, WaitKey, WaitTable,
 }
 
 // ## Endings
+
+pub type Ending = state.Ending
 
 // Says what has become of an item that the member's `item_id` was waiting for. It has no ending if
 // it has since been reopened. `was` is the wording that they knew, if that isn't `title`.

@@ -29,8 +29,8 @@ test "each waiter is shown the wording that they began with, also in the news of
 
     ann.send(Server.items.end(api, :finished))
     wait(2m + 5s)
-    expect bos.texts(css(".news p")) == ["Ann finished “API” 2 minutes ago"]
-    expect cys.texts(css(".news p")) == ["Ann finished “API” (it was “API v2”) 2 minutes ago"]
+    expect bos.texts(css(".ending p")) == ["Ann finished “API” 2 minutes ago"]
+    expect cys.texts(css(".ending p")) == ["Ann finished “API” (it was “API v2”) 2 minutes ago"]
   })
 }
 
@@ -62,7 +62,7 @@ test "the news keeps the wording that was waited for, until they wait again" {
 
     reword(ann, api, "API", "Lunch")
     tab = bo.open_tab("/")
-    expect tab.has_text(css(".news"), "Ann has reopened “Lunch” (it was “API”).")
+    expect tab.has_text(css(".ending"), "Ann has reopened “Lunch” (it was “API”).")
     tab.click("Wait again for Lunch")
     expect tab.texts(css(".strip p")) == ["Waiting for Ann: Lunch"]
   })

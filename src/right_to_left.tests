@@ -30,8 +30,8 @@ fn check_line(tab: BrowserTab, line: Str, text: Str) {
     expect parts[i - 1].x + parts[i - 1].width <= parts[i].x + 0.5
   }
 
-  plain_time = tab.bounding_box(css(".news:not(.good, .answer) time"))
-  for time in tab.bounding_boxes(css("{line} time, .news:not(.good, .answer) time")) {
+  plain_time = tab.bounding_box(css(".ending:not(.good) time"))
+  for time in tab.bounding_boxes(css("{line} time, .ending:not(.good) time")) {
     expect (time.width - plain_time.width).abs() < 0.5
   }
 }
@@ -54,7 +54,7 @@ test "news, an answer and a wait read from left to right around a Hebrew or an A
     wait(2m + 5s)
 
     tab = bo.open_tab("/")
-    check_line(tab, ".news.good", "Ann finished “{bug}” 2 minutes ago")
+    check_line(tab, ".ending.good", "Ann finished “{bug}” 2 minutes ago")
     check_line(tab, ".handover", "“Keys” passed from Ann to {name} 2 minutes ago")
     check_line(tab, ".answer", "{name} declined “{bug}” 2 minutes ago")
 

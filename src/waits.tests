@@ -173,7 +173,7 @@ test "a member hears that an item was dropped and then reopened, and waits again
     ann.send(Server.items.end(api, :dropped))
     expect ann.send(Server.waits.dismiss_notice(app, api)) fails e and e.kind is :forbidden
     tab = bo.open_tab("/")
-    expect tab.has_text(css(".news"), "Ann dropped “API”")
+    expect tab.has_text(css(".ending"), "Ann dropped “API”")
 
     ann.send(Server.items.reopen(api))
     wait(3s)

@@ -13,7 +13,7 @@ import ./badges { Facts }
 import ./isolated { Isolated }
 import ./offering { OfferPicker, OfferStrip }
 import ./wait_picker { WaitPicker }
-import ./wait_strips { HandoverStrip, Need, NewsStrip, RewordingStrip }
+import ./wait_strips { EndingStrip, HandoverStrip, NeedStrip, RewordingStrip }
 
 // Reopening an item doesn't bring its waits back, so this asks before any are cleared.
 fn is_sure(item: OpenItem, own: [OpenItem], outcome: Outcome) -> Bool {
@@ -76,18 +76,18 @@ pub view OpenRow(item: OpenItem, day: MyDay) {
       <Facts item={item}/>
       <OfferStrip item={item.card}/>
       for needed in item.needs {
-        <Need item={item.card} needed={needed}/>
+        <NeedStrip item={item.card} needed={needed}/>
         for rewording in day.rewordings
             if rewording.item_id == item.card.id and rewording.needed_id == needed.id {
           <RewordingStrip item={item.card} needed={needed} was={rewording.was}/>
         }
       }
-      for passed in day.handovers
-          if passed.item_id == item.card.id
-          key (passed.needed_id, passed.number) {
-        <HandoverStrip item={item.card} passed={passed}/>
+      for handover in day.handovers
+          if handover.item_id == item.card.id
+          key (handover.needed_id, handover.number) {
+        <HandoverStrip item={item.card} news={handover}/>
       }
-      for piece in day.news if piece.item_id == item.card.id { <NewsStrip news={piece}/> }
+      for ending in day.news if ending.item_id == item.card.id { <EndingStrip news={ending}/> }
     </div>
     if @is_picking { <WaitPicker item={item} on.close={@is_picking = false}/> }
     if @is_offering {

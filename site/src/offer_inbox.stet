@@ -1,5 +1,5 @@
 // The offers that you have to answer, and the answers to yours.
-import icons { Icon }
+import icons
 import locale
 import widgets/relative_time { RelativeTime }
 import /share/bidi
@@ -7,6 +7,7 @@ import ../../src/inbox { Answered, Incoming }
 import ../../src/offers
 import ./badges { Away, Facts, WaitingFor }
 import ./isolated { Isolated }
+import ./strip { Strip }
 
 pub view OfferInbox(offers: [Incoming], answers: [Answered]) {
   for answer in answers { <AnswerStrip answer={answer}/> }
@@ -55,20 +56,16 @@ view IncomingRow(offer: Incoming) {
 }
 
 view AnswerStrip(answer: Answered) {
-  <div class="strip news answer" class.good={answer.is_accepted}>
-    <Icon name={if answer.is_accepted { icons.check } else { icons.info }}/>
-    <p>
-      <b><Isolated text={answer.colleague}/></b>
-      if answer.is_accepted { " accepted " } else { " declined " }
-      if answer.owner is some(owner) { <Isolated text={owner}/> "'s " }
-      "“" <Isolated text={answer.title}/> "” " <RelativeTime at={answer.at} is_past={true}/>
-    </p>
-    <button
-      class="ghost icon small"
-      aria-label="Dismiss {answer.colleague}'s answer about {answer.title}"
-      on.click={await Server.offers.dismiss_answer(answer.id)}
-    >
-      <Icon name={icons.x}/>
-    </button>
-  </div>
+  <Strip
+    kind="answer"
+    icon={if answer.is_accepted { icons.check } else { icons.info }}
+    is_good={answer.is_accepted}
+    aria-label="Dismiss {answer.colleague}'s answer about {answer.title}"
+    on.click={await Server.offers.dismiss_answer(answer.id)}
+  >
+    <b><Isolated text={answer.colleague}/></b>
+    if answer.is_accepted { " accepted " } else { " declined " }
+    if answer.owner is some(owner) { <Isolated text={owner}/> "'s " }
+    "“" <Isolated text={answer.title}/> "” " <RelativeTime at={answer.at} is_past={true}/>
+  </Strip>
 }
