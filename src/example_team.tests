@@ -1,10 +1,10 @@
-// A believable team, partway through a week, for tests and screenshots.
+// Whole teams, for tests and screenshots.
 import server/scenarios { TestClient, wait }
-import ./helpers { check_in, joined_in, planned }
+import ./helpers { check_in, joined, joined_in, planned }
 import ./items
 import ./waits
 
-// Plays Monday to Friday, and returns the lead and the member who holds up the most.
+// Plays a believable Monday to Friday, and returns the lead and the member who holds up the most.
 pub fn example_week() -> (TestClient, TestClient) {
   maya = joined_in("Europe/London", "Maya Okafor", :lead)
   priya = joined_in("Asia/Kolkata", "Priya Nair")
@@ -43,4 +43,20 @@ pub fn example_week() -> (TestClient, TestClient) {
   wait(1h)
 
   (maya, priya)
+}
+
+// Makes ten boxes, with a deadlock and four other circles, and returns the lead.
+pub fn tangled_team() -> TestClient {
+  (lee, ann) = (joined("Lee", :lead), joined("Ann"))
+  budget = planned(lee, "Budget")
+  lee.send(Server.waits.add(budget, planned(ann, "Quote", [budget])))
+  bo = joined("Bo")
+  (site, api) = (planned(bo, "Site"), planned(bo, "API"))
+  for name in ["Cy", "Di", "Ed"] {
+    bo.send(Server.waits.add(site, planned(joined(name), "{name}'s part", [api])))
+  }
+
+  flo = joined("Flo")
+  _ = planned(flo, "Launch", [planned(bo, "Icons", [planned(flo, "Logo")])])
+  lee
 }

@@ -1,6 +1,6 @@
 import test_tabs { BrowserTab, css }
-import server/scenarios { TestClient, wait }
-import ./example_team { example_week }
+import server/scenarios { wait }
+import ./example_team { example_week, tangled_team }
 import ./helpers { hand_over, joined, planned }
 import ./items { Outcome }
 import ./main { play }
@@ -114,22 +114,6 @@ test "the advice on a deadlock changes when one person comes to have all of its 
   })
 }
 
-// Makes ten boxes, with a deadlock and four other circles, and returns the lead.
-fn tangled_team() -> TestClient {
-  (lee, ann) = (joined("Lee", :lead), joined("Ann"))
-  budget = planned(lee, "Budget")
-  lee.send(Server.waits.add(budget, planned(ann, "Quote", [budget])))
-  bo = joined("Bo")
-  (site, api) = (planned(bo, "Site"), planned(bo, "API"))
-  for name in ["Cy", "Di", "Ed"] {
-    bo.send(Server.waits.add(site, planned(joined(name), "{name}'s part", [api])))
-  }
-
-  flo = joined("Flo")
-  _ = planned(flo, "Launch", [planned(bo, "Icons", [planned(flo, "Logo")])])
-  lee
-}
-
 test "a deadlock stays in view, and the other circles are one line that opens" {
   play(() => {
     tab = tangled_team().open_tab("/waits")
@@ -222,43 +206,6 @@ test "the diagram has each wait the right way round, with stale items and circle
     expect tab.count(css(".arrow.faded")) == 3
     tab.click(css(".fold button"))
     expect tab.count(css(".faded")) == 0
-  })
-}
-
-// A title's type is 14 pixels in a box that's 216 wide.
-fn check_opens_on(tab: BrowserTab, title: Str) {
-  (frame, box) =
-    (tab.bounding_box(css(".zoomable-frame")), tab.bounding_box(css(".box", showing: title)))
-  expect box.width * 14.0 / 216.0 >= 12.0
-  expect frame.x <= box.x and box.x + box.width <= frame.x + frame.width
-  expect frame.y <= box.y and box.y + box.height <= frame.y + frame.height
-  expect frame.height < 390.0
-}
-
-test "on a phone, the diagram opens at a readable size, on the item that holds up the most" {
-  set_time_limit(2m)
-  play(() => {
-    tab = tangled_team().open_tab("/")
-    for (width, height) in [(390, 844), (844, 390), (320, 568)] {
-      tab.resize(width, height)
-      tab.visit("/waits")
-      expect tab.count(css(".box")) == 10
-      check_opens_on(tab, "API")
-    }
-  })
-}
-
-test "on a phone, a tall diagram opens on that item too, even at its foot" {
-  set_time_limit(2m)
-  play(() => {
-    (lee, ann, bo) = (joined("Lee", :lead), joined("Ann"), joined("Bo"))
-    keys = planned(ann, "Keys")
-    for n in 0..20 { _ = planned(bo, "Server {n}", [keys]) }
-
-    _ = planned(lee, "Launch", [planned(bo, "App", [planned(ann, "API")])])
-    tab = lee.open_tab("/waits")
-    tab.resize(390, 844)
-    check_opens_on(tab, "API")
   })
 }
 

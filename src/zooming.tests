@@ -1,20 +1,13 @@
-// Zooming in on the diagram, on a laptop. These need a layout, so they run in Chromium.
+// How the diagram opens, and zooming in on it. These need a layout, so they run in Chromium.
 import test_tabs { BoundingBox, BrowserTab, css }
 import server/scenarios { TestClient, wait }
 import ./away
+import ./example_team { tangled_team }
 import ./helpers { joined, march, planned }
+import ./items
 import ./main { play }
 
 with scenarios, test_tabs
-
-// Three people have this many items in one chain. The first of them is the lead.
-fn team_with_chain(length: Int) -> List<TestClient> {
-  team: List<TestClient> = [joined("Lee", :lead), joined("Ann"), joined("Bo")]
-  var last = planned(team[0], "Step 0")
-  for n in 1..length { last = planned(team[n % 3], "Step {n}", [last]) }
-
-  team
-}
 
 fn is_within(inner: BoundingBox, outer: BoundingBox) -> Bool {
   outer.x <= inner.x
@@ -25,8 +18,53 @@ fn is_within(inner: BoundingBox, outer: BoundingBox) -> Bool {
 
 fn frame_of(tab: BrowserTab) -> BoundingBox { tab.bounding_box(css(".zoomable-frame")) }
 
-// A title's type is 14 pixels in a box that's 216 wide.
-fn type_size(tab: BrowserTab) -> F64 { tab.bounding_boxes(css(".box"))[0].width * 14.0 / 216.0 }
+// A title's type is 14 pixels in a box that's 216 wide, and can be read at 12.
+fn is_readable(box: BoundingBox) -> Bool { box.width * 14.0 / 216.0 >= 12.0 }
+
+// ## On a phone
+
+fn check_opens_on(tab: BrowserTab, title: Str) {
+  (frame, box) = (frame_of(tab), tab.bounding_box(css(".box", showing: title)))
+  expect is_readable(box) and is_within(box, frame) and frame.height < 390.0
+}
+
+test "on a phone, the diagram opens at a readable size, on the item that holds up the most" {
+  set_time_limit(2m)
+  play(() => {
+    tab = tangled_team().open_tab("/")
+    for (width, height) in [(390, 844), (844, 390), (320, 568)] {
+      tab.resize(width, height)
+      tab.visit("/waits")
+      expect tab.count(css(".box")) == 10
+      check_opens_on(tab, "API")
+    }
+  })
+}
+
+test "on a phone, a tall diagram opens on that item too, even at its foot" {
+  set_time_limit(2m)
+  play(() => {
+    (lee, ann, bo) = (joined("Lee", :lead), joined("Ann"), joined("Bo"))
+    keys = planned(ann, "Keys")
+    for n in 0..20 { _ = planned(bo, "Server {n}", [keys]) }
+
+    _ = planned(lee, "Launch", [planned(bo, "App", [planned(ann, "API")])])
+    tab = lee.open_tab("/waits")
+    tab.resize(390, 844)
+    check_opens_on(tab, "API")
+  })
+}
+
+// ## On a laptop
+
+// Three people have this many items in one chain. The first of them is the lead.
+fn team_with_chain(length: Int) -> List<TestClient> {
+  team: List<TestClient> = [joined("Lee", :lead), joined("Ann"), joined("Bo")]
+  var last = planned(team[0], "Step 0")
+  for n in 1..length { last = planned(team[n % 3], "Step {n}", [last]) }
+
+  team
+}
 
 // Whether the frame has a whole box that no button covers, with its arrows. Those cross the gap to
 // the next column, which is a third as wide as a box.
@@ -47,7 +85,7 @@ fn zoom_until_readable(tab: BrowserTab, width: Int, box_count: Int) {
   tab.visit("/waits")
   frame = frame_of(tab)
   expect tab.bounding_boxes(css(".box")).count(box => is_within(box, frame)) == box_count
-  while type_size(tab) < 12.0 {
+  while not is_readable(tab.bounding_boxes(css(".box"))[0]) {
     tab.click("Zoom in")
     wait(1s)
   }
@@ -119,5 +157,24 @@ test "once zoomed in, dragging reaches every box" {
     }
 
     expect reached.size == 12
+  })
+}
+
+// ## On either
+
+test "a colleague's change doesn't move the view" {
+  set_time_limit(2m)
+  (width, height) = each((390, 844), (1280, 700))
+  play(() => {
+    team = team_with_chain(6)
+    (tab, spare) = (team[0].open_tab("/"), planned(team[1], "Spare"))
+    tab.resize(width, height)
+    tab.visit("/waits")
+    tab.click("Zoom in")
+    wait(1s)
+    chosen = tab.bounding_boxes(css(".box"))
+    team[1].send(Server.items.end(spare, :finished))
+    wait(3s)
+    expect tab.texts(css(".stats dd"))[0] == "6" and tab.bounding_boxes(css(".box")) == chosen
   })
 }
