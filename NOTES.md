@@ -28,7 +28,7 @@ One server is one team, and nobody joins without an invitation.
 
 ### Waits
 8. Only I can say that my item is waiting, and I can only add a wait for a colleague's item.
-9. My wait stays until I take it off, or one of its two items is finished or dropped. That always clears it, even if it was added at the same moment.
+9. My wait stays until I take it off, or one of its two items is finished or dropped. Nothing waits for such an item, even if the wait was added at the same moment, and it waits for nothing itself.
 10. When what I was waiting for is finished or dropped, I'm told which.
 11. What I'm waiting for is never reworded without my Today showing it. That gives the wording from when I began waiting, or last dismissed a rewording, whenever it differs from the present one. So does the news of its end. Only I can dismiss a rewording, which keeps the wait, and covers only the wording that my screen showed.
 12. An item holds up each colleague who has an item that waits for it, directly or down a chain of items. Each is counted once, and its owner never is, even in a circle. My list has the items that hold up the most first.
